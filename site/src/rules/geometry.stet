@@ -1,0 +1,55 @@
+// Points and polygons on the map.
+import vectors { Vec2 }
+
+// Kilometres east and north of the vent.
+pub type Point = Vec2<F64>
+
+pub const vent = point(0.0, 0.0)
+
+pub fn point(x: F64, y: F64) -> Point { Vec2 { x, y } }
+
+pub fn distance(a: Point, b: Point) -> F64 { (a - b).length() }
+
+// A polygon's last corner is followed by its first.
+pub fn corner(polygon: [Point], index: Int) -> Point { polygon[index.floor_mod(polygon.size)] }
+
+// The shoelace sum, which is twice the area whichever way round the polygon runs.
+pub fn shoelace(polygon: [Point]) -> F64 {
+  var sum = 0.0
+  for i, here in polygon { sum += here.cross(corner(polygon, i + 1)) }
+  sum.abs()
+}
+
+pub fn encloses(polygon: [Point], place: Point) -> Bool {
+  var is_inside = false
+  for i, a in polygon {
+    b = corner(polygon, i + 1)
+    if (a.y > place.y) == (b.y > place.y) { continue }
+    if place.x < a.x + (place.y - a.y) / (b.y - a.y) * (b.x - a.x) { is_inside = not is_inside }
+  }
+
+  is_inside
+}
+
+pub fn crosses_itself(polygon: [Point]) -> Bool {
+  for i, a in polygon {
+    b = corner(polygon, i + 1)
+
+    // An edge always touches its neighbours, and the last edge is a neighbour of the first.
+    end = if i == 0 { polygon.size - 1 } else { polygon.size }
+    for j in i + 2..end {
+      if edges_cross(a, b, polygon[j], corner(polygon, j + 1)) { return true }
+    }
+  }
+
+  false
+}
+
+fn edges_cross(a: Point, b: Point, c: Point, d: Point) -> Bool {
+  is_left_of(a, b, c) != is_left_of(a, b, d) and is_left_of(c, d, a) != is_left_of(c, d, b)
+}
+
+// The margin keeps rounding from putting the points of a straight stretch on both sides of it.
+fn is_left_of(from: Point, to: Point, place: Point) -> Bool {
+  (to - from).cross(place - from) > 1e-9 * (to - from).length_squared()
+}

@@ -1,0 +1,13 @@
+// The quantities that a person gives the page. Their limits are far outside any real ash fall, and
+// keep every logarithm and square root finite.
+
+// In centimetres.
+pub type Thickness = F64
+  where 0.001 <= it <= 100_000.0, "Give a thickness from 0.001 to 100,000 cm."
+
+// In square kilometres, up to the surface of the Earth.
+pub type Area = F64
+  where 0.001 <= it <= 510_000_000.0, "Give an area from 0.001 to 510 million km²."
+
+// In kilograms per cubic metre, from the fluffiest fresh ash to solid basalt.
+pub type Density = Int where 100 <= it <= 3000, "Give a whole number from 100 to 3,000 kg/m³."
