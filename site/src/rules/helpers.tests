@@ -1,0 +1,13 @@
+import ./study { Method, Study }
+
+// A study of pasted contours, each a thickness and an area. Their ids count from 1.
+pub fn study_of(rows: [(F64, F64)], method: Method = :two_segments) -> Study {
+  var study = Study { method }
+  for (thickness, area) in rows { study.add(thickness, :pasted(area)) }
+  study
+}
+
+// The thickness halves every 2 km of √area as far as 8 km, where it's 8 cm, and then every 10 km.
+pub const bent: List<(F64, F64)> = [
+  (64.0, 4.0), (32.0, 16.0), (16.0, 36.0), (4.0, 324.0), (2.0, 784.0), (1.0, 1444.0),
+]

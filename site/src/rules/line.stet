@@ -1,0 +1,73 @@
+// A straight line through ln(thickness) against √area, and the volume of ash that it stands for.
+// The method is Pyle's (1989), as Fierstein and Nathenson (1992) extended it to two segments.
+
+// One centimetre of ash over one square kilometre.
+const cubic_metres_per_cm_km2 = 10_000.0
+
+// A line whose thickness changes by less than this fraction across its points is level. Otherwise
+// rounding could give a level line a slope of 1e-17, and so a volume.
+const least_change = 1e-6
+
+// A contour on the plot, where x is its √area in km, and y is the natural log of its thickness in
+// cm.
+pub data Plotted { id: Int, x: F64, y: F64 }
+
+pub data Line {
+  points: List<Plotted>,
+  mean_x: F64,
+  mean_y: F64,
+  // The sums of (x − x̄)², (x − x̄)(y − ȳ) and (y − ȳ)².
+  sum_xx: F64,
+  sum_xy: F64,
+  sum_yy: F64,
+  // The k in T = T₀ e^(−kx). It's positive if the ash thins with distance.
+  thinning: F64,
+}
+
+// The least-squares line through points that are in order of x. It takes two different x.
+pub fn Line.through(points: [Plotted]) -> Line? {
+  span = (try points.last()).x - (try points.first()).x
+  if span <= 0.0 { return none }
+
+  mean_x = points.sum(it => it.x) / F64(points.size)
+  mean_y = points.sum(it => it.y) / F64(points.size)
+  sum_xx = points.sum(it => (it.x - mean_x).powi(2))
+  sum_xy = points.sum(it => (it.x - mean_x) * (it.y - mean_y))
+  sum_yy = points.sum(it => (it.y - mean_y).powi(2))
+  slope = sum_xy / sum_xx
+  thinning = if slope.abs() * span < least_change { 0.0 } else { -slope }
+  Line { points, mean_x, mean_y, sum_xx, sum_xy, sum_yy, thinning }
+}
+
+pub fn Line.y_at(self, x: F64) -> F64 { @mean_y - @thinning * (x - @mean_x) }
+
+pub fn Line.thickness_at(self, x: F64) -> F64 { @y_at(x).exp() }
+
+// The sum of the squares of the points' heights above or below the line.
+pub fn Line.misfit(self) -> F64 { @points.sum(it => (it.y - @y_at(it.x)).powi(2)) }
+
+pub fn Line.crossing(self, other: Line) -> F64? {
+  if @thinning == other.thinning { return none }
+  (@y_at(0.0) - other.y_at(0.0)) / (@thinning - other.thinning)
+}
+
+// The cubic metres that lie outside the contour whose √area is x, however far the ash goes.
+pub fn Line.volume_beyond(self, x: F64) -> F64 {
+  proved require @thinning > 0.0
+
+  @tail(x)
+}
+
+// The cubic metres that lie between two contours. That's finite even if the line doesn't thin.
+pub fn Line.volume_between(self, from: F64, to: F64) -> F64 {
+  if @thinning == 0.0 {
+    return @thickness_at(from) * (to * to - from * from) * cubic_metres_per_cm_km2
+  }
+
+  @tail(from) - @tail(to)
+}
+
+// The integral of thickness over area, with its sign turned so that it counts from x outward.
+fn Line.tail(self, x: F64) -> F64 {
+  2.0 * @thickness_at(x) * (1.0 + @thinning * x) / @thinning.powi(2) * cubic_metres_per_cm_km2
+}

@@ -1,0 +1,46 @@
+fn line_of(points: [(F64, F64)]) -> Line? {
+  Line.through(points.map(((x, y)) => Plotted { id: 0, x, y }))
+}
+
+// Adds up thin rings of ash, without the formula.
+fn by_rings(line: Line, from: F64, to: F64) -> F64 {
+  width = (to - from) / 4000.0
+  var total = 0.0
+  for ring in 0..4000 {
+    inside = from + width * F64(ring)
+    square_metres = ((inside + width).powi(2) - inside.powi(2)) * 1e6
+    total += square_metres * line.thickness_at(inside + width / 2.0) / 100.0
+  }
+
+  total
+}
+
+test "a least-squares line, worked by hand" {
+  line = line_of([(1.0, 4.0), (2.0, 2.0), (6.0, 0.0)]) else panic("no line")
+  expect (line.mean_x, line.mean_y, line.sum_xx, line.sum_xy) == (3.0, 2.0, 14.0, -10.0)
+  expect line.thinning == 10.0 / 14.0
+  expect line.misfit().is_near(6.0 / 7.0, 1e-12)
+}
+
+test "a line takes two different areas" {
+  expect line_of([]) is none
+  expect line_of([(3.0, 1.0)]) is none
+  expect line_of([(3.0, 1.0), (3.0, 2.0)]) is none
+}
+
+test "rounding doesn't tilt a level line" {
+  expect line_of([(0.1, 0.7), (0.2, 1.3), (0.3, 0.7)])?.thinning == 0.0
+  expect line_of([(1.1, 0.1), (2.3, 0.1), (7.9, 0.1)])?.thinning == 0.0
+}
+
+test "the formula agrees with adding up rings, whether the ash thins or not" {
+  line = line_of([(2.0, 3.0), (12.0, each(-2.0, 2.9, 3.0, 5.0))]) else panic("no line")
+  from = each(0.0, 3.0)
+  expect (line.volume_between(from, 20.0) / by_rings(line, from, 20.0)).is_near(1.0, 1e-5)
+}
+
+test "the volume beyond a contour agrees with rings that go a long way out" {
+  line = line_of([(2.0, 3.0), (12.0, 1.0)]) else panic("no line")
+  if not (line.thinning > 0.0) { panic("it should thin") }
+  expect (line.volume_beyond(12.0) / by_rings(line, 12.0, 130.0)).is_near(1.0, 1e-5)
+}

@@ -1,0 +1,70 @@
+// Everything that the geologist decides, and that the answer is worked out from.
+import ./outline { Outline }
+import ./units { Area, Density, Thickness }
+
+pub type Extent = drawn(Outline) | pasted(Area)
+
+// Dropping a contour only marks it, so restoring it has nothing to rebuild.
+pub data Contour { key id: Int, thickness: Thickness, extent: Extent, is_dropped: Bool = false }
+
+pub fn Contour.area(self) -> Area {
+  match @extent {
+    :drawn(outline) => outline.area
+    :pasted(area) => area
+  }
+}
+
+pub fn Contour.outline(self) -> Outline? {
+  if @extent is :drawn(outline) { outline } else { none }
+}
+
+pub type Method = one_segment | two_segments
+
+pub data Study {
+  contours: List<Contour> = [],
+  method: Method = :two_segments,
+  // Where she put the break, as a √area in km, or none to leave that to the page. A fit may have to
+  // put it elsewhere while a contour is dropped, but never changes this.
+  chosen_break: F64? = none,
+  density: Density = 1000,
+}
+
+pub fn Study.contour(self, id: Int) -> Contour? { @contours.first_where(it => it.id == id) }
+
+// Every contour, from the innermost to the outermost.
+pub fn Study.outward(self) -> List<Contour> {
+  @contours.sorted_by(it => (it.area(), -it.thickness))
+}
+
+pub fn Study.kept(self) -> List<Contour> { @outward().filter(it => not it.is_dropped) }
+
+// Returns the new contour's id.
+pub fn Study.add(edit self, thickness: Thickness, take extent: Extent) -> ignorable Int {
+  claim every contour in old @contours { contour.id != result }
+
+  id = (@contours.map(it => it.id).max() else 0) + 1
+  @contours.push(Contour { id, thickness, extent })
+  id
+}
+
+pub fn Study.remove(edit self, id: Int) { @contours.retain(it => it.id != id) }
+
+pub fn Study.set_thickness(edit self, id: Int, thickness: Thickness) {
+  for edit contour in @contours {
+    if contour.id == id { contour.thickness = thickness }
+  }
+}
+
+pub fn Study.set_extent(edit self, id: Int, extent: Extent) {
+  for edit contour in @contours {
+    if contour.id == id { contour.extent = extent }
+  }
+}
+
+pub fn Study.set_dropped(edit self, id: Int, is_dropped: Bool) {
+  claim every contour in @contours { contour.id != id or contour.is_dropped == is_dropped }
+
+  for edit contour in @contours {
+    if contour.id == id { contour.is_dropped = is_dropped }
+  }
+}
