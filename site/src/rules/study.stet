@@ -62,7 +62,12 @@ pub fn Study.set_extent(edit self, id: Int, extent: Extent) {
 }
 
 pub fn Study.set_dropped(edit self, id: Int, is_dropped: Bool) {
-  claim every contour in @contours { contour.id != id or contour.is_dropped == is_dropped }
+  // Nothing changes but that one contour's mark.
+  claim identical(self, Study { ..old self, contours: @contours })
+  claim @contours.size == old @contours.size
+  claim every i, was in old @contours {
+    identical(@contours[i], if was.id == id { Contour { ..was, is_dropped } } else { was })
+  }
 
   for edit contour in @contours {
     if contour.id == id { contour.is_dropped = is_dropped }

@@ -1,0 +1,82 @@
+// The whole calculation, from a study's contours to a volume and a mass, or to a reason for none.
+import ./fit { Fit }
+import ./line { Plotted }
+import ./portions { Portions, Zone }
+import ./study { Contour, Study }
+
+// This is 100,000 km³, which is over ten times the largest eruption known.
+const most_cubic_metres = 100_000_000_000_000
+
+pub type Refusal = too_few_contours | does_not_thin | too_large(Zone) | too_small
+
+pub type Outcome = volume(Portions) | refused(Refusal)
+
+// The portions of a volume are in cubic metres.
+pub data Working { study: Study, points: List<Plotted>, fit: Fit?, outcome: Outcome }
+
+pub fn work_out(study: Study) -> Working {
+  // If the outer segment fails to thin, there's no volume, and that's the reason given.
+  claim if result.fit is some(fitted) {
+    (result.outcome == :refused(:does_not_thin)) == not (fitted.outermost().line.thinning > 0.0)
+  }
+
+  // There's never a volume without a line behind it, or one that can't be shared out.
+  claim if result.outcome is :volume(portions) { result.fit is not none and portions.total() > 0 }
+
+  points = study.kept().map(plot)
+  best = fit_for(study, points)
+  outcome = if best is some(found) { integrate(found) } else { :refused(:too_few_contours) }
+  Working { study, points, fit: best, outcome }
+}
+
+// Restoring a dropped contour gives back the whole of the earlier working, to the last bit.
+pub proof fn restoring_returns_the_earlier_answer(earlier: Study, id: Int) {
+  require every contour in earlier.contours { contour.id != id or not contour.is_dropped }
+
+  claim identical(
+    work_out(with_dropped(with_dropped(earlier, id, true), id, false)),
+    work_out(earlier),
+  )
+}
+
+pub fn with_dropped(take study: Study, id: Int, is_dropped: Bool) -> Study {
+  study.set_dropped(id, is_dropped)
+  study
+}
+
+pub fn plot(contour: Contour) -> Plotted {
+  Plotted { id: contour.id, x: contour.area().sqrt(), y: contour.thickness.ln() }
+}
+
+// A study that asks for two segments gets one for as long as it has too few contours for two.
+fn fit_for(study: Study, points: [Plotted]) -> Fit? {
+  if study.method == :two_segments and fit.two_segments(points, study.chosen_break) is some(two) {
+    return two
+  }
+
+  fit.one_segment(points)
+}
+
+fn integrate(fitted: Fit) -> Outcome {
+  (first, last) = (fitted.innermost(), fitted.outermost())
+  if not (last.line.thinning > 0.0) { return :refused(:does_not_thin) }
+
+  between = fitted.segments().sum(it => it.line.volume_between(it.from, it.to))
+  portions = Portions {
+    near: whole(first.line.volume_between(0.0, first.from)) else return :refused(:too_large(:near)),
+    measured: whole(between) else return :refused(:too_large(:measured)),
+    distant: whole(last.line.volume_beyond(last.to)) else return :refused(:too_large(:distant)),
+  }
+
+  if portions.total() > 0 { :volume(portions) } else { :refused(:too_small) }
+}
+
+fn whole(cubic_metres: F64) -> Int? { cubic_metres.round().to_int(0, most_cubic_metres) }
+
+pub fn Working.portions(self) -> Portions? {
+  if @outcome is :volume(portions) { portions } else { none }
+}
+
+pub fn Working.cubic_metres(self) -> Int? { @portions()?.total() }
+
+pub fn Working.kilograms(self) -> Int? { (try @cubic_metres()) * @study.density }

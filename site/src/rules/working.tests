@@ -1,0 +1,77 @@
+import ./helpers { bent, study_of }
+
+fn total_of(study: Study) -> F64 { F64(work_out(study).cubic_metres() else panic("no volume")) }
+
+test "one segment gives Pyle's 2T₀/k²" {
+  // T₀ is 1.28 m, and k is ln 2 for every 2,000 m.
+  expected = 2.0 * 1.28 / (2.0.ln() / 2000.0).powi(2)
+  expect total_of(study_of(bent[..3], method: :one_segment)).is_near(expected, 2.0)
+}
+
+test "two segments that meet give Fierstein and Nathenson's volume" {
+  (k, k1, x) = (2.0.ln() / 2000.0, 2.0.ln() / 10_000.0, 8000.0)
+  bend = (k1 * x + 1.0) / (k1 * k1) - (k * x + 1.0) / (k * k)
+  expected = 2.0 * 1.28 / (k * k) + 2.0 * 1.28 * bend * (-k * x).exp()
+  expect total_of(study_of(bent)).is_near(expected, 2.0)
+}
+
+test "the portions are divided at the innermost and outermost contours" {
+  // These come from Simpson's rule, in another program.
+  expect work_out(study_of(bent)).portions()
+    == Portions { near: 3_270_011, measured: 49_659_012, distant: 15_127_220 }
+}
+
+test "mass is volume times her density" {
+  working = work_out(Study { ..study_of(bent), density: 850 })
+  expect working.kilograms() == 68_056_243 * 850
+}
+
+test "an outer segment that's level or thickens gives no volume" {
+  outermost = each(4.0, 9.0)
+  study = study_of(bent[..3] + [(4.0, 324.0), (4.0, 784.0), (outermost, 1444.0)])
+  expect work_out(study).outcome == :refused(:does_not_thin)
+}
+
+test "a single line that thickens gives no volume either" {
+  expect work_out(study_of([(1.0, 4.0), (2.0, 9.0)])).outcome == :refused(:does_not_thin)
+}
+
+test "an inner segment that's level still has a volume" {
+  study = study_of([(10.0, 4.0), (10.0, 16.0), (4.0, 100.0), (1.0, 400.0)])
+  expect work_out(study).portions()?.near == 400_000
+}
+
+test "fewer than two areas give no volume" {
+  rows = [(5.0, 100.0), (2.0, 100.0)]
+  expect work_out(study_of(rows[..each(0..=2)])).outcome == :refused(:too_few_contours)
+}
+
+test "a volume that no eruption could have is refused" {
+  barely_thins = study_of([(10.0, 100.0), (9.9999, 10_000.0)])
+  expect work_out(barely_thins).outcome == :refused(:too_large(:distant))
+  cliff = study_of([(100.0, 100.0), (1.0, 100.001)])
+  expect work_out(cliff).outcome == :refused(:too_large(:near))
+  dusting = study_of([(0.002, 0.001), (0.001, 0.002)])
+  expect work_out(dusting).outcome == :refused(:too_small)
+}
+
+test "a dropped contour counts for as little as one that was never there" {
+  index = each(0..6)
+  dropped = work_out(with_dropped(study_of(bent), index + 1, true))
+  expect dropped.outcome == work_out(study_of(bent[..index] + bent[index + 1..])).outcome
+}
+
+test "a chosen break survives while there are too few contours for it" {
+  earlier = Study { ..study_of(bent), chosen_break: 25.0 }
+  var study = copy earlier
+  for id in [6, 5, 4] { study.set_dropped(id, true) }
+  expect work_out(study).fit is some(:one(_))
+  for id in [5, 6, 4] { study.set_dropped(id, false) }
+  expect work_out(study) == work_out(earlier)
+}
+
+// The steps cover every thickness and area that the page accepts.
+test "any contours have an outcome, which doesn't depend on their order" (steps: List<(u8, u8)>) {
+  rows = steps.map(((a, b)) => (0.001 * 1.074.powi(a), 0.001 * 1.111.powi(b)))
+  expect work_out(study_of(rows)).outcome == work_out(study_of(rows.reversed())).outcome
+}
