@@ -4,9 +4,15 @@ import vectors { Vec2 }
 // Kilometres east and north of the vent.
 pub type Point = Vec2<F64>
 
+pub const pi = 180.0.to_radians()
 pub const vent = point(0.0, 0.0)
 
 pub fn point(x: F64, y: F64) -> Point { Vec2 { x, y } }
+
+// The angle is in radians, anticlockwise from east.
+pub fn polar(radius: F64, angle: F64) -> Point { point(radius * angle.cos(), radius * angle.sin()) }
+
+pub fn to_ten_metres(place: Point) -> Point { place.map(km => km.round_to(2)) }
 
 pub fn distance(a: Point, b: Point) -> F64 { (a - b).length() }
 

@@ -1,6 +1,9 @@
 // Everything that the geologist decides, and that the answer is worked out from.
+import ./geometry { Point }
 import ./outline { Outline }
-import ./units { Area, Density, Thickness }
+import ./units { Area, Density, Depth, Thickness }
+
+pub data Reading { site: Text, place: Point, depth: Depth }
 
 pub type Extent = drawn(Outline) | pasted(Area)
 
@@ -21,6 +24,7 @@ pub fn Contour.outline(self) -> Outline? {
 pub type Method = one_segment | two_segments
 
 pub data Study {
+  readings: List<Reading> = [],
   contours: List<Contour> = [],
   method: Method = :two_segments,
   // Where she put the break, as a √area in km, or none to leave that to the page. A fit may have to

@@ -5,6 +5,9 @@
 pub type Thickness = F64
   where 0.001 <= it <= 100_000.0, "Give a thickness from 0.001 to 100,000 cm."
 
+// In centimetres too. A site can have no ash, though a contour can't.
+pub type Depth = F64 where 0.0 <= it <= 100_000.0
+
 // In square kilometres, up to the surface of the Earth.
 pub type Area = F64
   where 0.001 <= it <= 510_000_000.0, "Give an area from 0.001 to 510 million km²."
