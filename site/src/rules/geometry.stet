@@ -4,7 +4,6 @@ import vectors { Vec2 }
 // Kilometres east and north of the vent.
 pub type Point = Vec2<F64>
 
-pub const pi = 180.0.to_radians()
 pub const vent = point(0.0, 0.0)
 
 pub fn point(x: F64, y: F64) -> Point { Vec2 { x, y } }

@@ -1,4 +1,5 @@
 // Invents an ash fall, with readings and contours that agree about as well as real ones do.
+import math
 import random
 import ../rules/geometry { Point }
 import ../rules/outline { Outline }
@@ -49,7 +50,7 @@ fn Plume.slenderness(self) -> F64 { (1.0 - @stretch.powi(2)).sqrt() }
 // How far from the vent a contour of about 1 km² lies, in this direction.
 fn Plume.reach(self, angle: F64) -> F64 {
   off_axis = angle - @bearing.to_radians()
-  half_length = 1.0 / (geometry.pi * @slenderness()).sqrt()
+  half_length = 1.0 / (math.pi * @slenderness()).sqrt()
   lobes = 1.0 + 0.06 * (3.0 * off_axis).sin() + 0.03 * (5.0 * off_axis + 1.0).sin()
   lobes * half_length * @slenderness().powi(2) / (1.0 - @stretch * off_axis.cos())
 }

@@ -1,0 +1,109 @@
+// Every number in the working has a name here. The views print numbers only by those names, so a
+// number reads the same wherever it appears, and any of them can be selected.
+import ../rules/fit { Segment, Side }
+import ../rules/portions { Portions, Zone }
+import ../rules/printing { PrintedVolume, Quantity, precise, significant }
+import ../rules/study { Contour }
+import ../rules/working { Working, plot }
+
+pub type ContourFact = thickness | area | root_area | log_thickness
+
+pub type LineFact = mean_x | mean_y | sum_xx | sum_xy | thinning | vent_thickness | halving | volume
+
+pub type Figure =
+  | depth(index: Int)
+  | contour(id: Int, fact: ContourFact)
+  | line(side: Side, fact: LineFact)
+  | break_position
+  | portion(Zone)
+  | share(Zone)
+  | extrapolated
+  | total
+  | density
+  | mass
+
+// `shown` is for the page's sentences, and `exact` is for its arithmetic.
+pub data Value { title: Text, shown: Quantity, exact: Quantity }
+
+// This is none if the working has no such number, as when it gives no volume.
+pub fn value_of(working: Working, figure: Figure) -> Value? {
+  match figure {
+    :depth(index) => {
+      reading = try working.study.readings.get(index)
+      given("Ash depth at {reading.site}", reading.depth, "cm")
+    }
+    :contour(id, fact) => contour_value(try working.study.contour(id), fact)
+    :line(side, fact) => line_value(try working.fit?.segment(side), fact)
+    :break_position => derived("The break between the segments", try working.fit?.joint()?.x, "km")
+    :portion(zone) => portion_value(try working.portions(), zone)
+    :share(zone) => {
+      percent(
+        "{zone.title}: share of the total",
+        (try working.portions()).percentages().in_zone(zone),
+      )
+    }
+    :extrapolated => {
+      shares = (try working.portions()).percentages()
+      percent("The share that nobody measured", shares.near + shares.distant)
+    }
+    :total => {
+      portions = try working.portions()
+      whole("Total volume", PrintedVolume(portions).total(), portions.total(), "m³")
+    }
+    :density => given("Density of the deposit", F64(working.study.density), "kg/m³")
+    :mass => {
+      kilograms = try working.kilograms()
+      whole("Total mass", printing.mass(kilograms), kilograms, "kg")
+    }
+  }
+}
+
+// A contour goes by its thickness, as in "5 cm".
+pub fn name_of(contour: Contour) -> Text { "{precise(contour.thickness)} cm" }
+
+fn contour_value(contour: Contour, fact: ContourFact) -> Value {
+  name = "the {name_of(contour)} contour"
+  match fact {
+    :thickness => given("Thickness of {name}", contour.thickness, "cm")
+    :area if contour.extent is :pasted(area) => given("Area inside {name}", area, "km²")
+    :area => derived("Area inside {name}", contour.area(), "km²")
+    :root_area => derived("√area of {name}", plot(contour).x, "km")
+    :log_thickness => derived("Log thickness of {name}", plot(contour).y, "")
+  }
+}
+
+fn line_value(segment: Segment, fact: LineFact) -> Value? {
+  (line, name) = (segment.line, "the {segment.side.title}")
+  match fact {
+    :mean_x => derived("Mean √area along {name}", line.mean_x, "km")
+    :mean_y => derived("Mean log thickness along {name}", line.mean_y, "")
+    :sum_xx => derived("Sum of squares for {name}", line.sum_xx, "km²")
+    :sum_xy => derived("Sum of products for {name}", line.sum_xy, "km")
+    :thinning => derived("Thinning rate of {name}", line.thinning, "per km")
+    :vent_thickness => derived("Thickness at the vent, by {name}", line.thickness_at(0.0), "cm")
+    :halving if line.thinning <= 0.0 => none
+    :halving => derived("Halving distance of {name}", 2.0.ln() / line.thinning, "km")
+    :volume =>
+      derived("Measured volume under {name}", line.volume_between(segment.from, segment.to), "m³")
+  }
+}
+
+fn portion_value(portions: Portions, zone: Zone) -> Value {
+  whole("{zone.title}: volume", PrintedVolume(portions).in_zone(zone), portions.in_zone(zone), "m³")
+}
+
+// A number that somebody typed isn't cut to three figures.
+fn given(title: Str, value: F64, unit: Str) -> Value {
+  quantity = Quantity { number: precise(value), unit }
+  Value { title, shown: quantity, exact: quantity }
+}
+
+fn derived(title: Str, value: F64, unit: Str) -> Value {
+  Value { ..given(title, value, unit), shown: Quantity { number: significant(value), unit } }
+}
+
+fn whole(title: Str, shown: Quantity, count: Int, unit: Str) -> Value {
+  Value { title, shown, exact: Quantity { number: count.with_commas(), unit } }
+}
+
+fn percent(title: Str, count: Int) -> Value { given(title, F64(count), "%") }

@@ -1,0 +1,35 @@
+.headline h2 {
+  margin: 1rem 0 1.4rem;
+  font-size: clamp(1.6rem, 3.3vw, 2.7rem);
+  line-height: 1.16;
+  letter-spacing: -0.015em;
+}
+.headline h2 > span { display: block; }
+.unmeasured { color: var(--ember); }
+
+.refusal {
+  max-width: 42rem;
+  padding-left: 1rem;
+  border-left: 4px solid var(--ember);
+  font: 1.2rem/1.5 var(--font-heading);
+}
+
+.bar { display: flex; height: var(--bar-height, 1.1rem); }
+.headline .bar { --bar-height: 3.4rem; }
+.bar > div { background: var(--ash); print-color-adjust: exact; }
+.bar > .hatched {
+  background: repeating-linear-gradient(135deg, var(--ember) 0 1.4px, transparent 1.9px 5.66px);
+  box-shadow: inset 0 0 0 1px var(--ember);
+}
+
+.portions { display: grid; grid-template-columns: repeat(3, 1fr); gap: 0.75rem; margin: 0.6rem 0 0; }
+.portions .measured { text-align: center; }
+.portions .distant { text-align: right; }
+.portions dt { color: var(--ink); font-size: 0.95rem; font-weight: 700; }
+.portions dd { margin: 0; }
+.standing { color: var(--ember); font-size: 0.7rem; font-weight: 700; letter-spacing: 0.09em; line-height: 2; text-transform: uppercase; }
+.measured .standing { color: var(--faint-ink); }
+
+@media (width < 40rem) {
+  .portions, .portions dt { font-size: 0.8rem; }
+}
