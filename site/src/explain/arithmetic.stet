@@ -1,0 +1,90 @@
+// The sum behind each number. A sum is written in terms of other numbers, which are its sources, so
+// what the page highlights can't differ from what the arithmetic uses.
+import ../rules/geometry
+import ../rules/portions { Zone }
+import ../rules/printing { precise }
+import ../rules/study { Contour }
+import ../rules/working { Working }
+import ./figures { ContourFact, Figure, value_of }
+import ./line_arithmetic
+import ./sum { Explanation, Sum }
+
+// This is none if the working has no such number.
+pub fn explain(working: Working, figure: Figure) -> Explanation? {
+  _ = try value_of(working, figure)
+  match figure {
+    :depth(_) => Explanation {
+      note: "This was measured in the field. Readings guide the contours, and only the contours go into the sums.",
+    }
+    :contour(id, fact) => explain_contour(try working.study.contour(id), fact)
+    :line(side, fact) => try line_arithmetic.explain_line(try working.fit, side, fact)
+    :break_position => try line_arithmetic.explain_break(try working.fit)
+    :portion(zone) => line_arithmetic.explain_portion(try working.fit, zone)
+    :share(zone) => Explanation {
+      note: "The three shares are rounded together, so that they make exactly 100%.",
+      sum: Sum("# ÷ # × 100", [:portion(zone), :total]),
+    }
+    :extrapolated => Explanation {
+      note: "No contour limits the ash near the vent, or beyond the last contour. Those portions come from extending the fit, and are hatched wherever they appear.",
+      formula: "near + distant",
+      sum: Sum("# + #", [:share(:near), :share(:distant)]),
+    }
+    :total => Explanation {
+      note: "This is the bulk volume of the deposit, with the air between its grains.",
+      formula: "near + measured + distant",
+      sum: Sum("#\n+ #\n+ #", Zone.all.map(zone => Figure.portion(zone))),
+    }
+    :density => Explanation {
+      note: "This is yours to give. Weigh a known volume of the dry deposit.",
+    }
+    :mass => Explanation {
+      note: "One density is used for the whole deposit. A tonne is 1,000 kg.",
+      formula: "volume × density",
+      sum: Sum("# × #", [:total, :density]),
+    }
+  }
+}
+
+fn explain_contour(contour: Contour, fact: ContourFact) -> Explanation {
+  match fact {
+    :thickness => Explanation {
+      note: "This was given to the contour. The ash inside the line is taken to be at least this deep.",
+    }
+    :area if contour.outline() is some(outline) => Explanation {
+      note: "The line on the map has {outline.boundary.size} short edges. The shoelace formula finds its area from how far east (e) and north (n) each edge’s ends are.",
+      formula: "|Σ (e₁n₂ − e₂n₁)| ÷ 2",
+      sum: Sum("{precise(geometry.shoelace(outline.boundary))} ÷ 2", []),
+    }
+    :area => Explanation {
+      note: "This area was pasted or typed, so the map shows it only as a circle of that size.",
+    }
+    :root_area => Explanation {
+      note: "The root of an area is a kind of distance from the vent, which doesn’t depend on how the wind stretched the contour.",
+      formula: "x = √area",
+      sum: Sum("√(#)", [:contour(contour.id, :area)]),
+    }
+    :log_thickness => Explanation {
+      note: "Ash tends to thin by the same fraction with each kilometre, so its logarithm falls along a straight line.",
+      formula: "y = ln(thickness)",
+      sum: Sum("ln(#)", [:contour(contour.id, :thickness)]),
+    }
+  }
+}
+
+// The numbers that appear in this one's own sum.
+pub fn sources(working: Working, figure: Figure) -> List<Figure> {
+  explain(working, figure)?.sum?.figures() else []
+}
+
+// The ids of the contours that a number rests on, however many sums lie between.
+pub fn contours_behind(working: Working, figure: Figure) -> Set<Int> {
+  var ids = Set<Int>(), seen = Set<Figure>(), waiting: List<Figure> = [figure]
+  while waiting.pop() is some(next) {
+    if seen.has(next) { continue }
+    seen.add(next)
+    if next is :contour(id, _) { ids.add(id) }
+    waiting.append(sources(working, next))
+  }
+
+  ids
+}

@@ -1,0 +1,62 @@
+// A pocket calculator for the sums that the page prints. It shares no code with the page.
+type Keys { rest: Text }
+
+pub fn calculate(printed: Str) -> F64 {
+  var keys = Keys {
+    rest: printed.replace(" ", "").replace(",", "").replace("[", "(").replace("]", ")"),
+  }
+
+  answer = keys.sum()
+  expect keys.rest == ""
+  answer
+}
+
+fn Keys.accept(edit self, key: Str) -> Bool {
+  @rest = Text(@rest.strip_prefix(key) else return false)
+  true
+}
+
+fn Keys.sum(edit self) -> F64 {
+  var value = @product()
+  loop {
+    if @accept("+") {
+      value += @product()
+    } else if @accept("−") {
+      value -= @product()
+    } else {
+      return value
+    }
+  }
+}
+
+fn Keys.product(edit self) -> F64 {
+  var value = @factor()
+  loop {
+    if @accept("×") {
+      value *= @factor()
+    } else if @accept("÷") {
+      value /= @factor()
+    } else {
+      return value
+    }
+  }
+}
+
+fn Keys.factor(edit self) -> F64 {
+  if @accept("−") { return -@factor() }
+  if @accept("exp") { return @factor().exp() }
+  if @accept("ln") { return @factor().ln() }
+  if @accept("√") { return @factor().sqrt() }
+  if not @accept("(") { return @number() }
+
+  value = @sum()
+  if not @accept(")") { panic("a bracket isn't closed") }
+  if @accept("²") { value * value } else { value }
+}
+
+fn Keys.number(edit self) -> F64 {
+  end = @rest.bytes.skip(0, ascii_set("0123456789.e-"))
+  value = @rest[..end].to_float() else panic("a number is missing")
+  @rest = Text(@rest[end..])
+  value
+}

@@ -1,0 +1,43 @@
+// A sum as it's written out, with its numbers left as names so that each can be selected in turn.
+import ./figures { Figure }
+
+pub type Term = signs(Text) | number(Figure)
+
+pub type Sum { pub readonly lines: List<List<Term>> }
+
+// A number that was measured or chosen has no sum.
+pub data Explanation { note: Text, formula: Text = "", sum: Sum? = none }
+
+// Each # in the pattern stands for the next of the figures.
+pub fn Sum.new(pattern: Str, figures: [Figure]) -> Sum {
+  var lines = List<List<Term>>(), used = 0
+  for line in pattern.lines() {
+    var terms = List<Term>()
+    for i, signs in line.split('#').list() {
+      if i > 0 {
+        terms.push(:number(figures[used]))
+        used += 1
+      }
+
+      if not signs.is_empty() { terms.push(:signs(signs)) }
+    }
+
+    lines.push(terms)
+  }
+
+  if used != figures.size { panic("a sum has more figures than places for them") }
+  Sum { lines }
+}
+
+pub fn Sum.figures(self) -> List<Figure> {
+  @lines.flat_map(line => line.filter_map(term => if term is :number(figure) {
+    some(figure)
+  } else {
+    none
+  }))
+}
+
+// A pattern that has `term` once for each of `count` things.
+pub fn repeated(term: Str, count: Size, between: Str) -> Text {
+  List.filled(count, term).join(between)
+}
