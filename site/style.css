@@ -23,6 +23,9 @@
   --font-sans: "Helvetica Neue", Arial, "Liberation Sans", sans-serif;
 }
 
+h1, h2, p, figure { margin: 0; }
+h2 { font-family: var(--font-heading); font-weight: 700; }
+
 .paper { max-width: 1260px; margin: 0 auto; padding: 1.25rem 24px 3rem; color: var(--ink); }
 
 .masthead {
@@ -42,7 +45,24 @@
 
 main { display: grid; grid-template-columns: minmax(0, 1fr) 340px; gap: 32px; }
 
-.story { max-width: 46rem; color: var(--faint-ink); font: 1.1rem/1.45 var(--font-heading); }
+.story { max-width: 46rem; margin-top: 1.25rem; color: var(--faint-ink); font: 1.1rem/1.45 var(--font-heading); }
+
+/* A number that can be selected reads as part of its sentence. */
+button.figure {
+  all: unset;
+  margin: 0 -0.1em;
+  padding: 0 0.1em;
+  border-radius: 2px;
+  cursor: pointer;
+  line-height: 1.2;
+  white-space: nowrap;
+  text-decoration: underline dotted color-mix(in srgb, currentColor 60%, transparent) max(1px, 0.05em);
+  text-underline-offset: 0.18em;
+  transition: background-color 0.15s;
+}
+button.figure:hover, button.figure.source { background: var(--pale-marker); }
+button.figure[aria-pressed="true"] { background: var(--marker); color: var(--ink); }
+button.figure:focus-visible { outline: 2px solid var(--ink); }
 
 .colophon {
   margin-top: 3rem;

@@ -1,8 +1,16 @@
 // How Much Ash Fell: an eruption's volume from its ash depths, with all of the working shown.
 import widgets/tabs
+import widgets/tooltips
 import ./samples/eruptions { Eruption }
 import ./state/desk
+import ./state/selection
 import ./views/headline { Headline }
+import ./views/margin { Margin }
+
+fn open(eruption: Eruption) {
+  selection.clear()
+  desk.open(eruption)
+}
 
 view Page() {
   <div class="paper">
@@ -16,7 +24,7 @@ view Page() {
         aria-label="Eruptions"
         items={Eruption.all}
         selected={desk.eruption}
-        on.select={desk.open(value)}
+        on.select={open(value)}
       >
         view label(eruption) { {eruption.title} }
       </tabs.Tabs>
@@ -25,11 +33,13 @@ view Page() {
       <tabs.Panel id="eruptions">
         <Article key={desk.eruption.name}/>
       </tabs.Panel>
+      <Margin/>
     </main>
     <footer class="colophon">
       "The method is that of Pyle (1989), and of Fierstein and Nathenson (1992). "
       "Mount Orrel and its eruptions are invented."
     </footer>
+    <tooltips.Tooltips/>
   </div>
 }
 

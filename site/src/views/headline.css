@@ -1,6 +1,6 @@
 .headline h2 {
-  margin: 1rem 0 1.4rem;
-  font-size: clamp(1.6rem, 3.3vw, 2.7rem);
+  margin: 0.6rem 0 1.1rem;
+  font-size: clamp(1.6rem, 3.6vw, 2.9rem);
   line-height: 1.16;
   letter-spacing: -0.015em;
 }
@@ -15,7 +15,7 @@
 }
 
 .bar { display: flex; height: var(--bar-height, 1.1rem); }
-.headline .bar { --bar-height: 3.4rem; }
+.headline .bar { --bar-height: 3rem; }
 .bar > div { background: var(--ash); print-color-adjust: exact; }
 .bar > .hatched {
   background: repeating-linear-gradient(135deg, var(--ember) 0 1.4px, transparent 1.9px 5.66px);

@@ -5,7 +5,7 @@ import ../state/desk
 import ./number { Number }
 
 pub view Headline() {
-  <section class="headline" aria-label="The answer">
+  <section id="answer" class="headline" aria-label="The answer">
     match desk.current.outcome {
       :volume(portions) => <Answer portions={portions}/>
       :refused(refusal) => {

@@ -1,0 +1,10 @@
+// Helpers for reading the page. The volumes that the page tests expect were worked out in another
+// program, by Simpson's rule and not by the page's formulas.
+import test_tabs { BrowserTab, css }
+
+// The number with this title, in one part of the page.
+pub fn figure(within: Str, title: Str) -> Text { css("{within} [aria-description='{title}']") }
+
+pub fn sum_lines(tab: BrowserTab) -> List<Text> {
+  tab.texts(css(".workings .sum, .workings .result"))
+}
