@@ -40,12 +40,39 @@ h2 { font-family: var(--font-heading); font-weight: 700; }
 .masthead h1 { font-size: 1.9rem; font-weight: 700; }
 .masthead p { color: var(--faint-ink); font: italic 1.05rem var(--font-heading); }
 
-.contents { display: flex; gap: 0.25rem; align-items: center; border-bottom: 1px solid var(--rule); }
-.contents [role="tablist"] { flex: 1; min-width: 0; border: 0; box-shadow: none; }
+.contents { display: flex; flex-wrap: wrap; gap: 0.25rem; align-items: center; border-bottom: 1px solid var(--rule); }
+.contents [role="tablist"] { flex: 1 1 30rem; min-width: 0; border: 0; box-shadow: none; }
 
 main { display: grid; grid-template-columns: minmax(0, 1fr) 340px; gap: 32px; }
 
 .story { max-width: 46rem; margin-top: 1.25rem; color: var(--faint-ink); font: 1.1rem/1.45 var(--font-heading); }
+
+.step {
+  display: grid;
+  grid-template-columns: minmax(0, 1fr);
+  gap: 0.9rem;
+  margin-top: 1.75rem;
+  padding-top: 0.9rem;
+  border-top: 1px solid var(--ink);
+}
+.step + .step { margin-top: 3rem; }
+.step > h2 { display: flex; gap: 0.6rem; align-items: center; font-size: 1.6rem; line-height: 1.15; }
+.step > p { max-width: 46rem; font: 1.15rem/1.5 var(--font-heading); }
+.step-number {
+  flex: none;
+  width: 1.7rem;
+  border-radius: 50%;
+  background: var(--ink);
+  color: var(--paper);
+  font: 700 0.95rem/1.7rem var(--font-sans);
+  text-align: center;
+  print-color-adjust: exact;
+}
+
+tr.lit { --row-background: color-mix(in srgb, var(--pale-marker) 45%, var(--paper)); }
+tr.dropped button.figure { color: var(--faint-ink); text-decoration: line-through; }
+.contour-buttons { display: inline-flex; gap: 0.25rem; }
+.contour-buttons > :first-child { min-width: 4.4rem; }
 
 /* A number that can be selected reads as part of its sentence. */
 button.figure {

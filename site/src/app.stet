@@ -1,11 +1,31 @@
 // How Much Ash Fell: an eruption's volume from its ash depths, with all of the working shown.
+import icons { Icon }
+import widgets/shortcuts
 import widgets/tabs
 import widgets/tooltips
 import ./samples/eruptions { Eruption }
 import ./state/desk
 import ./state/selection
+import ./views/contour_buttons { ContourEditor }
+import ./views/contour_step { ContourStep }
 import ./views/headline { Headline }
 import ./views/margin { Margin }
+
+type Command = undo | redo | escape
+
+const commands: List<shortcuts.Command<Command>> = [
+  shortcuts.Command { id: :undo, label: "Undo", keys: "mod+z" },
+  shortcuts.Command { id: :redo, label: "Redo", keys: "mod+shift+z" },
+  shortcuts.Command { id: :escape, label: "Cancel", keys: "escape" },
+]
+
+fn run(command: Command) {
+  match command {
+    :undo => desk.undo()
+    :redo => desk.redo()
+    :escape => selection.clear()
+  }
+}
 
 fn open(eruption: Eruption) {
   selection.clear()
@@ -13,7 +33,12 @@ fn open(eruption: Eruption) {
 }
 
 view Page() {
-  <div class="paper">
+  var listener = shortcuts.Listener()
+
+  <div
+    class="paper"
+    on.keydown={if @listener.press(event, commands) is some(command) { run(command) }}
+  >
     <header class="masthead">
       <h1>"How Much Ash Fell"</h1>
       <p>"From ash depths to an eruption’s volume, with every step shown"</p>
@@ -28,6 +53,7 @@ view Page() {
       >
         view label(eruption) { {eruption.title} }
       </tabs.Tabs>
+      <HistoryButtons/>
     </div>
     <main>
       <tabs.Panel id="eruptions">
@@ -39,7 +65,22 @@ view Page() {
       "The method is that of Pyle (1989), and of Fierstein and Nathenson (1992). "
       "Mount Orrel and its eruptions are invented."
     </footer>
+    <ContourEditor/>
     <tooltips.Tooltips/>
+  </div>
+}
+
+view HistoryButtons() {
+  <div class="history">
+    <button class="ghost small" disabled={not desk.can_undo} on.click={run(:undo)}>
+      <Icon name={icons.undo_2}/>"Undo"
+    </button>
+    <button class="ghost small" disabled={not desk.can_redo} on.click={run(:redo)}>
+      <Icon name={icons.redo_2}/>"Redo"
+    </button>
+    <button class="ghost small" disabled={desk.is_untouched} on.click={desk.start_over()}>
+      "Start over"
+    </button>
   </div>
 }
 
@@ -47,5 +88,6 @@ view Article() {
   <article>
     <p class="story">{desk.eruption.story()}</p>
     <Headline/>
+    <ContourStep/>
   </article>
 }

@@ -1,10 +1,67 @@
-// The eruption that's open, and its working.
+// The eruption that's open and its working. Each eruption has a notebook, which is saved in the
+// browser at every change.
+import json { Json }
+import storage
+import extra/undo { History }
+import ../rules/study { Study }
 import ../rules/working { work_out }
 import ../samples/eruptions { Eruption }
 
+data Notebook { study: Study }
+
+// An eruption has no notebook until it's changed. They're kept by the eruption's name.
+data Shelf { notebooks: Map<Text, Notebook> = Map() }
+Shelf is Json
+
+live shelf = storage.slot("notebooks", Shelf {}, on.outside_change: @histories.clear())
+
+var histories = Map<Eruption, History<Notebook>>()
+
 pub var eruption = Eruption.april
 
-pub live study = @eruption.first_study()
+live notebook = @shelf.value.notebooks.get(@eruption.name)
+  else Notebook { study: @eruption.first_study() }
+
+pub live study = @notebook.study
 pub live current = work_out(@study)
 
+pub live can_undo = @histories.get(@eruption)?.can_undo() else false
+pub live can_redo = @histories.get(@eruption)?.can_redo() else false
+pub live is_untouched = @notebook.study == @eruption.first_study()
+
 pub fn open(next: Eruption) { @eruption = next }
+
+// Changes the study, as one step that can be undone.
+pub fn change(make_change: fn(edit Study)) {
+  var next = copy @notebook
+  make_change(edit next.study)
+  commit(next)
+}
+
+pub fn start_over() {
+  commit(Notebook { ..@notebook, study: @eruption.first_study() })
+}
+
+fn commit(next: Notebook) {
+  if next == @notebook { return }
+  before = copy @notebook
+  @histories.get_or_insert(@eruption, History.new(max_steps: 200)).record(before)
+  save(next)
+}
+
+pub fn undo() {
+  var next = copy @notebook
+  if edit @histories.get(@eruption) is some(history) { history.undo(edit next) }
+  save(next)
+}
+
+pub fn redo() {
+  var next = copy @notebook
+  if edit @histories.get(@eruption) is some(history) { history.redo(edit next) }
+  save(next)
+}
+
+fn save(next: Notebook) {
+  name = @eruption.name
+  @shelf.change(it => it.notebooks[name] = next)
+}

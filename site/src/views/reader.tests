@@ -8,3 +8,8 @@ pub fn figure(within: Str, title: Str) -> Text { css("{within} [aria-description
 pub fn sum_lines(tab: BrowserTab) -> List<Text> {
   tab.texts(css(".workings .sum, .workings .result"))
 }
+
+pub const april_answer: List<Text> = ["152 million m³", "42%"]
+
+// The headline's volume and its extrapolated share, or nothing if there's no volume.
+pub fn answer(tab: BrowserTab) -> List<Text> { tab.texts(css(".headline h2 .figure")) }
