@@ -1,4 +1,5 @@
 @import "stet/look";
+@import "./styles/map.css";
 
 @palette { color: #b93a1e; gray: warm; buttons: ink }
 
@@ -15,6 +16,7 @@
   --outer: light-dark(#77479b, #c8a2ea);
   --marker: light-dark(#ffd84a, #7d6200);
   --pale-marker: light-dark(#fdeeb0, #4b3f14);
+  --hatching: repeating-linear-gradient(135deg, var(--ember) 0 1.4px, transparent 1.9px 5.66px);
 
   --background: var(--paper);
   --radius: 3px;
@@ -68,6 +70,10 @@ main { display: grid; grid-template-columns: minmax(0, 1fr) 340px; gap: 32px; }
   text-align: center;
   print-color-adjust: exact;
 }
+
+.hatch-line { fill: var(--ember); }
+.key { display: flex; flex-wrap: wrap; gap: 0.2rem 1.25rem; margin-top: 0.45rem; color: var(--faint-ink); font-size: 0.82rem; }
+.swatch { display: inline-block; width: 1.3rem; height: 0.75rem; margin-right: 0.35rem; border: 1px solid var(--ember); background: var(--hatching); }
 
 tr.lit { --row-background: color-mix(in srgb, var(--pale-marker) 45%, var(--paper)); }
 tr.dropped button.figure { color: var(--faint-ink); text-decoration: line-through; }

@@ -3,6 +3,7 @@ import icons { Icon }
 import widgets/shortcuts
 import widgets/tabs
 import widgets/tooltips
+import ./map/camera
 import ./samples/eruptions { Eruption }
 import ./state/desk
 import ./state/selection
@@ -29,6 +30,7 @@ fn run(command: Command) {
 
 fn open(eruption: Eruption) {
   selection.clear()
+  camera.zoom_out()
   desk.open(eruption)
 }
 

@@ -38,6 +38,12 @@ pub fn precise(value: F64) -> Text {
   text
 }
 
+// The first of 1, 2, 5, 10, 20 and so on, or of their tenths, that's at least this large.
+pub fn round_step(least: F64) -> F64 {
+  power = 10.0.pow(least.log10().floor())
+  power * ([1.0, 2.0, 5.0].first_where(it => it * power >= least) else 10.0)
+}
+
 // A volume as it's printed. The total has three significant figures, and each portion is a count of
 // the total's last decimal place, so that the printed portions add up to the printed total.
 pub type PrintedVolume { counts: Portions, exponent: Int, unit: Text }

@@ -39,7 +39,7 @@ pub const sites = scatter_sites(64)
 fn scatter_sites(count: Int) -> List<Point> {
   var rng = random.new(11), found = List<Point>()
   while found.size < count {
-    place = geometry.to_ten_metres(geometry.polar(3.5 + 56.0 * rng.float(), 1.1 * rng.normal()))
+    place = geometry.to_ten_metres(geometry.polar(6.5 + 53.0 * rng.float(), 1.1 * rng.normal()))
     if can_be_site(place) and found.all(other => distance(place, other) > 4.2) { found.push(place) }
   }
 

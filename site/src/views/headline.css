@@ -18,7 +18,7 @@
 .headline .bar { --bar-height: 3rem; }
 .bar > div { background: var(--ash); print-color-adjust: exact; }
 .bar > .hatched {
-  background: repeating-linear-gradient(135deg, var(--ember) 0 1.4px, transparent 1.9px 5.66px);
+  background: var(--hatching);
   box-shadow: inset 0 0 0 1px var(--ember);
 }
 

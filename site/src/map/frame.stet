@@ -1,0 +1,62 @@
+// Which stretch of ground the map shows, and where a place falls on it.
+import math
+import ../rules/geometry { Point, point, vent }
+import ../rules/study { Contour, Study }
+
+// The map's size in its own units.
+pub const width = 840.0
+pub const height = 525.0
+
+// Both directions have the same scale, so areas on the map are true to each other.
+pub data Frame { centre: Point, units_per_km: F64 }
+
+pub fn Frame.between(south_west: Point, north_east: Point) -> Frame {
+  size = north_east - south_west
+  Frame {
+    centre: south_west.mix(north_east, 0.5),
+    units_per_km: min(width / size.x, height / size.y),
+  }
+}
+
+// Has room round the vent, the readings and the pasted contours. A drawn contour widens it only if
+// it wouldn't otherwise fit, so the ground never shifts under a line that's being drawn.
+pub fn Frame.around(study: Study) -> Frame {
+  pasted = study.contours.filter(it => it.extent is :pasted(_))
+  (low, high) = bounds(study.readings.map(it => it.place) + pasted.flat_map(boundary_of))
+  room = if low == high { 25.0 } else { 0.12 * (high - low).max_abs_component() }
+  roomy = Frame.between(low - point(room, room), high + point(room, room))
+
+  handles = study.contours.flat_map(it => it.outline()?.handles else [])
+  (south_west, north_east) =
+    bounds(handles + [roomy.place_at(0.0, 0.0), roomy.place_at(width, height)])
+  Frame.between(south_west, north_east)
+}
+
+fn bounds(places: [Point]) -> (Point, Point) {
+  var low = vent, high = vent
+  for place in places { (low, high) = (low.min(place), high.max(place)) }
+  (low, high)
+}
+
+pub fn Frame.spot(self, place: Point) -> Point {
+  offset = (place - @centre).scale(@units_per_km)
+  point(width / 2.0 + offset.x, height / 2.0 - offset.y).map(it => it.round_to(2))
+}
+
+pub fn Frame.place_at(self, x: F64, y: F64) -> Point {
+  @centre + point(x - width / 2.0, height / 2.0 - y).scale(1.0 / @units_per_km)
+}
+
+// An SVG path through these places.
+pub fn Frame.path(self, places: [Point]) -> Text {
+  "M" + places.map(place => @spot(place)).map(spot => "{spot.x} {spot.y}").join("L")
+}
+
+pub fn Frame.closed_path(self, places: [Point]) -> Text { "{@path(places)}Z" }
+
+// A pasted contour has no shape, so it's shown as a circle of its area round the vent.
+pub fn boundary_of(contour: Contour) -> List<Point> {
+  if contour.extent is :drawn(outline) { return outline.boundary }
+  radius = (contour.area() / math.pi).sqrt()
+  List.filled_by(120, i => geometry.polar(radius, (3.0 * F64(i)).to_radians()))
+}

@@ -1,0 +1,133 @@
+// The map of readings and contours.
+import ../explain/figures { Figure, name_of }
+import ../rules/geometry { Point, vent }
+import ../rules/printing { precise }
+import ../rules/study { Contour, Reading }
+import ../state/desk
+import ../state/selection
+import ../views/hatch { Hatch }
+import ./camera { Lens, Pin }
+import ./frame { boundary_of, height, width }
+import ./scenery
+
+pub view AshMap() {
+  <figure>
+    <div class="map">
+      <Lens>
+        <svg
+          viewBox="0 0 {width} {height}"
+          role="group"
+          aria-label="Readings and contours"
+          style.--pixel="{camera.pixel}px"
+        >
+          <Hatch id="map-hatch" scale={camera.pixel * 1.4}/>
+          if desk.eruption != :own { <scenery.Country/> }
+          <Deposit/>
+          for contour in desk.study.outward() { <ContourLine contour={contour}/> }
+          if desk.eruption != :own { <scenery.PlaceNames/> }
+          <scenery.Vent/>
+          <Readings/>
+          for contour in desk.study.outward() { <ContourLabel contour={contour}/> }
+        </svg>
+      </Lens>
+      <scenery.ScaleBar/>
+    </div>
+    <figcaption class="key">
+      <span>"▲ The vent"</span>
+      <span>"● A reading, in cm"</span>
+      <span><i class="swatch"></i>"Extrapolated"</span>
+      if desk.study.contours.any(it => it.extent is :pasted(_)) {
+        <span>"A pasted area is shown as a circle of that size."</span>
+      }
+    </figcaption>
+  </figure>
+}
+
+// Shades the ground between the contours, and hatches the rest.
+view Deposit() {
+  paths = desk.study.kept().map(it => camera.ground.closed_path(boundary_of(it)))
+
+  for i, path in paths key i { <path class="deposit" d={path}/> }
+  if paths.size >= 2 {
+    <path class="bare" d={paths[0]}/>
+    <path class="near" d={paths[0]} fill="url(#map-hatch)"/>
+    <path
+      class="distant"
+      d="M0 0H{width}V{height}H0Z{paths[paths.size - 1]}"
+      fill="url(#map-hatch)"
+    />
+  }
+}
+
+view ContourLine(contour: Contour) {
+  path = camera.ground.closed_path(boundary_of(contour))
+
+  <g
+    class="contour"
+    class.lit={selection.lit_contours.has(contour.id)}
+    class.dropped={contour.is_dropped}
+    data-id={contour.id}
+    on.click={selection.select(:contour(contour.id, :area))}
+  >
+    <path class="halo" d={path}/>
+    <path class="line" d={path}/>
+  </g>
+}
+
+view ContourLabel(contour: Contour) {
+  half_width = 3.2 * F64(name_of(contour).size) + 4.0
+
+  <Pin
+    place={label_place(contour, desk.study.readings)}
+    class="contour-label"
+    class.dropped={contour.is_dropped}
+    on.click={selection.select(:contour(contour.id, :area))}
+  >
+    <rect x={-half_width} y="-7.5" width={2.0 * half_width} height="15" rx="7.5"/>
+    <text y="3.8">{name_of(contour)}</text>
+  </Pin>
+}
+
+// A label goes on the far side from the vent, where contours are least crowded, and clear of
+// readings.
+fn label_place(contour: Contour, readings: [Reading]) -> Point {
+  best = boundary_of(contour).max_by(place => {
+    clearance = readings.map(it => geometry.distance(it.place, place)).min() else 0.0
+    place.length() + 2.0 * clearance + 0.01 * place.y
+  })
+
+  best else vent
+}
+
+view Readings() {
+  labelled = with_room_for_labels(desk.study.readings, camera.pixel / camera.ground.units_per_km)
+
+  for index, reading in desk.study.readings key index {
+    figure = Figure.depth(index)
+    <Pin
+      place={reading.place}
+      class="reading"
+      class.lit={selection.selected == figure or selection.sources.has(figure)}
+      on.click={selection.select(figure)}
+    >
+      <circle class="halo" r="9"/>
+      <circle r="2.2"/>
+      if labelled.has(index) { <text x="5" y="4">{precise(reading.depth)}</text> }
+    </Pin>
+  }
+}
+
+// Leaves out a label that would overlap an earlier one. Zooming in makes room for it.
+fn with_room_for_labels(readings: [Reading], km_per_pixel: F64) -> List<Int> {
+  var labelled = List<Int>()
+  for index, reading in readings {
+    is_clear = labelled.all(other => {
+      gap = (readings[other].place - reading.place).abs()
+      gap.x > 27.0 * km_per_pixel or gap.y > 13.0 * km_per_pixel
+    })
+
+    if is_clear { labelled.push(index) }
+  }
+
+  labelled
+}

@@ -1,0 +1,54 @@
+import test_tabs { BrowserTab, css, open_tab }
+import ../views/reader { figure }
+
+with test_tabs
+
+fn path_of(tab: BrowserTab, selector: Str) -> Text {
+  tab.attribute(css(".map {selector}"), "d") else panic("no path")
+}
+
+// Measures a drawn path by trapezoids. The map has ten units to a kilometre.
+fn square_km(path: Str) -> F64 {
+  numbers = path[1..path.size - 1].replace("L", " ")
+    .words()
+    .list()
+    .map(it => it.to_float() else panic("not a number"))
+  var area = 0.0
+  for i in 0..numbers.size by 2 {
+    next = (i + 2) % numbers.size
+    area += (numbers[next] - numbers[i]) * (numbers[next + 1] + numbers[i + 1]) / 2.0
+  }
+
+  area.abs() / 100.0
+}
+
+test "the line on the map encloses the area in the table" {
+  tab = open_tab("/")
+  expect tab.count(css(".map .reading")) == 64
+  expect square_km(path_of(tab, "[data-id='4'] .line")).round() == 455.0
+  expect tab.texts(figure(".contours", "Area inside the 5 cm contour")) == ["455 km²"]
+}
+
+test "the hatching stops at the innermost and outermost contours that are kept" {
+  tab = open_tab("/")
+  tab.click("Drop the 50 cm contour")
+  tab.click("Drop the 1 cm contour")
+  expect path_of(tab, ".near") == path_of(tab, "[data-id='2'] .line")
+  expect path_of(tab, ".distant").ends_with(path_of(tab, "[data-id='6'] .line"))
+}
+
+test "selecting a portion lights the contours that it rests on" {
+  tab = open_tab("/")
+  tab.click(figure(".headline", "Near the vent: volume"))
+  for id in 1..=7 {
+    expect (tab.count(css(".map .lit[data-id='{id}']")) == 1) == (id <= 3)
+  }
+}
+
+test "a contour or a reading can be selected on the map" {
+  tab = open_tab("/")
+  tab.click(css(".contour-label", text: "5 cm"))
+  expect tab.texts(css(".arithmetic .value")) == ["455 km²"]
+  tab.click(css(".map :nth-child(30 of .reading) .halo + circle"))
+  expect tab.texts(css(".arithmetic h2")) == ["Ash depth at Site 30"]
+}
