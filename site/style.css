@@ -1,4 +1,5 @@
 @import "stet/look";
+@import "./styles/charts.css";
 @import "./styles/map.css";
 
 @palette { color: #b93a1e; gray: warm; buttons: ink }
@@ -70,6 +71,9 @@ main { display: grid; grid-template-columns: minmax(0, 1fr) 340px; gap: 32px; }
   text-align: center;
   print-color-adjust: exact;
 }
+
+.toolbar { display: flex; flex-wrap: wrap; gap: 0.5rem 0.75rem; align-items: center; }
+p.caution { padding-left: 0.75rem; border-left: 3px solid var(--ink); font: 0.95rem/1.4 var(--font-sans); }
 
 .hatch-line { fill: var(--ember); }
 .key { display: flex; flex-wrap: wrap; gap: 0.2rem 1.25rem; margin-top: 0.45rem; color: var(--faint-ink); font-size: 0.82rem; }

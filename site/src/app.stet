@@ -9,6 +9,7 @@ import ./state/desk
 import ./state/selection
 import ./views/contour_buttons { ContourEditor }
 import ./views/contour_step { ContourStep }
+import ./views/fit_step { FitStep }
 import ./views/headline { Headline }
 import ./views/margin { Margin }
 
@@ -91,5 +92,6 @@ view Article() {
     <p class="story">{desk.eruption.story()}</p>
     <Headline/>
     <ContourStep/>
+    if desk.current.fit is some(fit) { <FitStep fit={fit}/> }
   </article>
 }

@@ -13,3 +13,7 @@ pub const april_answer: List<Text> = ["152 million m³", "42%"]
 
 // The headline's volume and its extrapolated share, or nothing if there's no volume.
 pub fn answer(tab: BrowserTab) -> List<Text> { tab.texts(css(".headline h2 .figure")) }
+
+pub fn coordinate(tab: BrowserTab, target: Str, name: Str) -> F64 {
+  tab.attribute(target, name)?.to_float() else panic("the attribute isn't a number")
+}

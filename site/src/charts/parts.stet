@@ -1,0 +1,30 @@
+// What the two charts have in common.
+import ../rules/geometry { Point }
+import ../rules/printing { precise }
+import ../state/layout
+import ./scale { Scale }
+
+// Both charts have √area along the bottom, and are drawn at one unit to a pixel.
+pub fn root_area_scale(high: F64) -> Scale {
+  Scale { low: 0.0, high, start: 46.0, end: layout.width - 10.0 }
+}
+
+pub view RootAreaAxis(across: Scale, y: F64) {
+  <g class="axis across">
+    <line x1={across.start} x2={across.end} y1={y} y2={y}/>
+    for i, tick in across.ticks() key i {
+      <line x1={across.at(tick)} x2={across.at(tick)} y1={y} y2={y + 5.0}/>
+      <text x={across.at(tick)} y={y + 18.0} text-anchor="middle">{precise(tick)}</text>
+    }
+    <text class="axis-title" x={across.end} y={y + 36.0} text-anchor="end">
+      "Square root of area, km →"
+    </text>
+  </g>
+}
+
+// A remark that's laid over a chart, with its bottom left corner at a spot. On a phone it goes
+// below.
+pub view Annotation(spot: Point, children: view(), ...p) {
+  left = spot.x.min_ignoring_nan(layout.width - 190.0)
+  <p class="annotation" style.left="{left}px" style.top="{spot.y}px" ...>children()</p>
+}

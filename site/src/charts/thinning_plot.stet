@@ -1,0 +1,165 @@
+// The logarithm of thickness against the square root of area, with the fitted segments.
+import ../explain/figures { name_of }
+import ../rules/fit { Fit, Segment }
+import ../rules/geometry { Point, point }
+import ../rules/line { Line }
+import ../rules/printing { precise }
+import ../rules/study { Contour }
+import ../rules/working { plot }
+import ../state/desk
+import ../state/layout
+import ../state/selection
+import ../views/hatch { Hatch }
+import ../views/number { Number }
+import ./parts { Annotation, RootAreaAxis, root_area_scale }
+import ./scale { Scale }
+
+const top = 52.0
+const bottom = 410.0
+
+// The axes allow for dropped contours too, so they hold still while the fit changes.
+live points = desk.study.contours.map(plot)
+live across = root_area_scale(1.3 * (@points.map(it => it.x).max() else 1.0))
+
+live up = Scale {
+  low: (@points.map(it => it.y).min() else 0.0) - 1.0,
+  high: (@points.map(it => it.y).max() else 0.0) + 2.0,
+  start: bottom,
+  end: top,
+}
+
+pub view ThinningPlot(fit: Fit) {
+  <figure class="chart plot">
+    <svg
+      viewBox="0 0 {layout.width} {bottom + 42.0}"
+      role="group"
+      aria-label="Thickness against the square root of area"
+    >
+      <Hatch id="plot-hatch"/>
+      <Unmeasured from={0.0} to={fit.innermost().from}/>
+      <Unmeasured from={fit.outermost().to} to={@across.high}/>
+      <ThicknessAxis/>
+      <RootAreaAxis across={@across} y={bottom}/>
+      <FittedLines fit={fit}/>
+      for contour in desk.study.outward() { <Dot contour={contour} fit={fit}/> }
+    </svg>
+    <Remarks fit={fit}/>
+  </figure>
+}
+
+view Unmeasured(from: F64, to: F64) {
+  width = @across.at(to) - @across.at(from)
+
+  <rect
+    class="band"
+    x={@across.at(from)}
+    y={top}
+    width={width}
+    height={bottom - top}
+    fill="url(#plot-hatch)"
+  />
+}
+
+view ThicknessAxis() {
+  <g class="axis up">
+    <text class="axis-title" x="0" y="14">"↑ Thickness in cm, on a logarithmic scale"</text>
+    for i, tick in @up.log_ticks() key i {
+      y = @up.at(tick.ln())
+      <line class="grid" x1={@across.start} x2={@across.end} y1={y} y2={y}/>
+      <text x={@across.start - 7.0} y={y} dy="4" text-anchor="end">{precise(tick)}</text>
+    }
+  </g>
+}
+
+view FittedLines(fit: Fit) {
+  (first, last) = (fit.innermost(), fit.outermost())
+
+  <clipPath id="plot-area"><rect y={top} width={@across.end} height={bottom - top}/></clipPath>
+  <g clip-path="url(#plot-area)">
+    <Stretch line={first.line} from={0.0} to={first.from} class="extension"/>
+    <Stretch line={last.line} from={last.to} to={@across.high} class="extension"/>
+    for segment in fit.segments() key segment.side.name {
+      <Stretch
+        line={segment.line}
+        from={segment.from}
+        to={segment.to}
+        class="segment {segment.side.name}"
+      />
+    }
+  </g>
+}
+
+view Stretch(line: Line, from: F64, to: F64, ...line) {
+  <line
+    x1={@across.at(from)}
+    y1={@up.at(line.y_at(from))}
+    x2={@across.at(to)}
+    y2={@up.at(line.y_at(to))}
+    ...
+  />
+}
+
+view Dot(contour: Contour, fit: Fit) {
+  fn select() { selection.select(:contour(contour.id, :root_area)) }
+
+  (x, y) = (@across.at(plot(contour).x), @up.at(plot(contour).y))
+  side = fit.segments().first_where(it => it.line.points.has(plot(contour)))?.side
+
+  <g
+    class="dot"
+    class.lit={selection.lit_contours.has(contour.id)}
+    class.outer={side == :outer}
+    class.dropped={contour.is_dropped}
+    role="button"
+    tabindex="0"
+    aria-label="The {name_of(contour)} contour on the plot"
+    on.click={select()}
+    on.keydown.enter={select()}
+    on.keydown.space.prevent={select()}
+  >
+    <circle class="halo" cx={x} cy={y} r="13"/>
+    <circle class="centre" cx={x} cy={y} r="6"/>
+  </g>
+  <text class="dot-label" x={x - 5.0} y={y + 19.0} text-anchor="end">{name_of(contour)}</text>
+}
+
+view Remarks(fit: Fit) {
+  spots = remark_spots(fit)
+
+  <Annotation spot={spots[0]} class="extrapolated">
+    <strong>"At the vent"</strong>
+    "the line reaches " <Number figure={:line(fit.innermost().side, :vent_thickness)}/>
+  </Annotation>
+  for i, segment in fit.segments() key i {
+    <Annotation spot={spots[i + 1]} class={segment.side.name}>
+      <strong>"The {segment.side.title}"</strong>
+      if segment.line.thinning > 0.0 {
+        "halves every " <Number figure={:line(segment.side, :halving)}/>
+      } else {
+        "doesn’t thin with distance"
+      }
+    </Annotation>
+  }
+}
+
+// One spot is above the line at the vent, and one above each segment. Any that would overlap the
+// next is moved up.
+fn remark_spots(fit: Fit) -> List<Point> {
+  var spots: List<Point> = [spot_above(fit.innermost().line, 0.0)]
+  for segment in fit.segments() {
+    spots.push(spot_above(segment.line, 0.6 * segment.from + 0.4 * segment.to))
+  }
+
+  for i in reverse 1..spots.size {
+    gap = (spots[i] - spots[i - 1]).abs()
+    if gap.x < 180.0 and gap.y < 40.0 { spots[i - 1].y = spots[i].y - 40.0 }
+  }
+
+  spots
+}
+
+// A line that rises has to be cleared at the remark's far end.
+fn spot_above(line: Line, x: F64) -> Point {
+  highest = max(line.y_at(x), line.y_at(x + 180.0 * @across.per_pixel()))
+  point(@across.at(x) + 14.0, (@up.at(highest) - 10.0).clamp(top + 40.0, bottom))
+}

@@ -1,0 +1,65 @@
+import test_tabs { BrowserTab, css, open_tab }
+import ../views/reader { answer, coordinate, figure }
+
+with test_tabs
+
+// Reads a spot off the plot by its printed axes, as a √area and a thickness to one decimal place.
+fn read_off(tab: BrowserTab, selector: Str, x: Str, y: Str) -> (F64, F64) {
+  [zero, ten_km] = ["0", "10"].map(
+    it => coordinate(tab, css(".plot .across text", text: it), "x")
+  ) else {
+    panic("no axis")
+  }
+
+  [one, ten_cm] = ["1", "10"].map(
+    it => coordinate(tab, css(".plot .up text", text: it), "y")
+  ) else {
+    panic("no axis")
+  }
+
+  root_area = 10.0 * (coordinate(tab, css(selector), x) - zero) / (ten_km - zero)
+  thickness = 10.0.pow((coordinate(tab, css(selector), y) - one) / (ten_cm - one))
+  (root_area.round_to(1), thickness.round_to(1))
+}
+
+test "the dots and the segments are where the axes say" {
+  tab = open_tab("/")
+  expect read_off(tab, "[aria-label^='The 5 cm'] .centre", "cx", "cy") == (21.3, 5.0)
+  expect read_off(tab, ".segment.inner", "x1", "y1") == (7.0, 50.8)
+  expect read_off(tab, ".segment.inner", "x2", "y2") == (17.1, 6.5)
+  expect read_off(tab, ".segment.outer", "x1", "y1") == (17.1, 6.5)
+  expect read_off(tab, ".segment.outer", "x2", "y2") == (43.0, 1.2)
+  expect tab.count(css(".dot.outer")) == 4
+}
+
+test "the remarks and equations give each segment's own numbers" {
+  tab = open_tab("/")
+  expect tab.texts(css(".plot .annotation .figure")) == ["210 cm", "3.42 km", "10.5 km"]
+  expect tab.texts(css(".equations .figure"))
+    == ["210 cm", "0.202 per km", "20.3 cm", "0.0662 per km"]
+  tab.click(figure(".plot", "Halving distance of the outer segment"))
+  expect tab.count(css(".dot.lit")) == 4 and tab.count(css(".dot.lit.outer")) == 4
+}
+
+test "one segment goes through all of the contours" {
+  tab = open_tab("/")
+  tab.click("One segment")
+  expect tab.count(css(".plot .segment")) == 1
+  expect answer(tab)[0] == "125 million m³"
+}
+
+test "the plot still shows a segment that fails to thin" {
+  tab = open_tab("/")
+  tab.click("Phoned in")
+  expect tab.has_text(css(".annotation.outer"), "doesn’t thin with distance")
+  expect answer(tab) == []
+}
+
+test "the page says so when there are too few contours for two segments" {
+  tab = open_tab("/")
+  tab.click("Out to sea")
+  tab.click("Two segments")
+  expect tab.is_visible("The outer segment rests on only two contours, so nothing checks it.")
+  tab.click("Drop the 8 cm contour")
+  expect tab.has_text(css(".fit .caution"), "there’s only one for now")
+}

@@ -1,0 +1,42 @@
+.inner, .only, .dot { --tone: var(--inner); }
+.outer { --tone: var(--outer); }
+.extrapolated { --tone: var(--ember); }
+
+.chart { position: relative; }
+.chart svg { display: block; width: 100%; overflow: visible; user-select: none; }
+
+.axis line { stroke: var(--ink); }
+.axis .grid { stroke: var(--rule); }
+.axis text, .dot-label { fill: var(--faint-ink); font-size: 12px; pointer-events: none; }
+.axis .axis-title { fill: var(--ink); font-weight: 700; }
+
+.band { opacity: 0.28; }
+.segment { stroke: var(--tone); stroke-width: 3; stroke-linecap: round; }
+.extension { stroke: var(--ember); stroke-width: 2.5; stroke-dasharray: 6 4; }
+
+.dot { cursor: pointer; }
+.dot .centre { fill: var(--tone); stroke: var(--paper); stroke-width: 2; }
+.dot.dropped .centre { fill: var(--paper); stroke: var(--faint-ink); stroke-dasharray: 2.7 2; }
+.dot .halo { fill: transparent; transition: fill 0.15s; }
+.dot:hover .halo { fill: var(--pale-marker); }
+.dot.lit .halo { fill: var(--marker); }
+
+.annotation {
+  position: absolute;
+  padding: 1px 5px 3px;
+  background: color-mix(in srgb, var(--paper) 88%, transparent);
+  font: italic 15px/17px var(--font-heading);
+  white-space: nowrap;
+  translate: 0 -100%;
+  pointer-events: none;
+}
+.annotation button.figure { font-style: normal; font-weight: 700; pointer-events: auto; }
+.annotation strong, .equations strong { display: block; color: var(--tone); font: 700 12.5px/17px var(--font-sans); }
+
+.equations { display: flex; flex-wrap: wrap; gap: 0.5rem 1.5rem; font-size: 0.85rem; }
+.equations p { flex: 1 1 22rem; padding-top: 0.3rem; border-top: 2px solid var(--tone); }
+
+@media (width < 40rem), print {
+  .annotation { position: static; white-space: normal; translate: none; }
+  .annotation strong { display: inline; margin-right: 0.3em; }
+}
