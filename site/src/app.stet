@@ -6,6 +6,7 @@ import widgets/tooltips
 import ./map/camera
 import ./samples/eruptions { Eruption }
 import ./state/desk
+import ./state/drag
 import ./state/selection
 import ./views/contour_buttons { ContourEditor }
 import ./views/contour_step { ContourStep }
@@ -22,6 +23,7 @@ const commands: List<shortcuts.Command<Command>> = [
 ]
 
 fn run(command: Command) {
+  if drag.cancel() { return }
   match command {
     :undo => desk.undo()
     :redo => desk.redo()
@@ -31,6 +33,7 @@ fn run(command: Command) {
 
 fn open(eruption: Eruption) {
   selection.clear()
+  drag.cancel()
   camera.zoom_out()
   desk.open(eruption)
 }

@@ -21,6 +21,15 @@
 .dot:hover .halo { fill: var(--pale-marker); }
 .dot.lit .halo { fill: var(--marker); }
 
+/* A finger that moves sideways drags the break, and one that moves up or down scrolls the page. */
+.plot svg { touch-action: pan-y pinch-zoom; }
+.break { cursor: ew-resize; outline: none; }
+.break .reach { fill: transparent; }
+.break line { stroke: var(--ink); }
+.break .grip { fill: var(--ink); }
+.break:is(:hover, :focus-visible) .grip { stroke: var(--marker); stroke-width: 7; paint-order: stroke; }
+.break text { fill: var(--paper); font-size: 12px; font-weight: 700; text-anchor: middle; pointer-events: none; }
+
 .annotation {
   position: absolute;
   padding: 1px 5px 3px;

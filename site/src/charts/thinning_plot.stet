@@ -11,6 +11,7 @@ import ../state/layout
 import ../state/selection
 import ../views/hatch { Hatch }
 import ../views/number { Number }
+import ./break_handle { BreakHandle }
 import ./parts { Annotation, RootAreaAxis, root_area_scale }
 import ./scale { Scale }
 
@@ -41,6 +42,9 @@ pub view ThinningPlot(fit: Fit) {
       <ThicknessAxis/>
       <RootAreaAxis across={@across} y={bottom}/>
       <FittedLines fit={fit}/>
+      if fit.joint() is some(joint) {
+        <BreakHandle x={joint.x} across={@across} top={top} bottom={bottom}/>
+      }
       for contour in desk.study.outward() { <Dot contour={contour} fit={fit}/> }
     </svg>
     <Remarks fit={fit}/>

@@ -59,11 +59,13 @@ view Deposit() {
   }
 }
 
+// A click on the line is a short cut to the area in the table, which the keyboard can reach.
 view ContourLine(contour: Contour) {
   path = camera.ground.closed_path(boundary_of(contour))
 
   <g
     class="contour"
+    role="presentation"
     class.lit={selection.lit_contours.has(contour.id)}
     class.dropped={contour.is_dropped}
     data-id={contour.id}

@@ -13,16 +13,19 @@ data Notebook { study: Study }
 data Shelf { notebooks: Map<Text, Notebook> = Map() }
 Shelf is Json
 
-live shelf = storage.slot("notebooks", Shelf {}, on.outside_change: @histories.clear())
+live shelf = storage.slot("notebooks", Shelf {}, on.outside_change: yield_to_other_tab())
 
 var histories = Map<Eruption, History<Notebook>>()
+
+// The study as it would be if the drag that's under way were let go.
+var previewed: Study? = none
 
 pub var eruption = Eruption.april
 
 live notebook = @shelf.value.notebooks.get(@eruption.name)
   else Notebook { study: @eruption.first_study() }
 
-pub live study = @notebook.study
+pub live study = @previewed else @notebook.study
 pub live current = work_out(@study)
 
 pub live can_undo = @histories.get(@eruption)?.can_undo() else false
@@ -36,6 +39,25 @@ pub fn change(make_change: fn(edit Study)) {
   var next = copy @notebook
   make_change(edit next.study)
   commit(next)
+}
+
+// Shows a change to the saved study without saving it, in place of any earlier preview.
+pub fn preview(make_change: fn(edit Study)) {
+  var next = copy @notebook.study
+  make_change(edit next)
+  @previewed = next
+}
+
+pub fn keep_preview() {
+  if @previewed.take() is some(kept) { commit(Notebook { ..@notebook, study: kept }) }
+}
+
+pub fn drop_preview() { @previewed = none }
+
+// An old version of a notebook would erase the other tab's work.
+fn yield_to_other_tab() {
+  @histories.clear()
+  drop_preview()
 }
 
 pub fn start_over() {

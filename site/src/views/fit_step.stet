@@ -1,5 +1,5 @@
 import ../charts/thinning_plot { ThinningPlot }
-import ../rules/fit { Fit }
+import ../rules/fit { Fit, Placement }
 import ../rules/study { Method }
 import ../state/desk
 import ./number { Number }
@@ -16,6 +16,7 @@ pub view FitStep(fit: Fit) {
         <MethodButton method={:one_segment} label="One segment"/>
         <MethodButton method={:two_segments} label="Two segments"/>
       </div>
+      if fit.joint() is some(joint) { <BreakStatus placement={joint.placement}/> }
     </div>
     <ThinningPlot fit={fit}/>
     <Equations fit={fit}/>
@@ -30,6 +31,22 @@ view MethodButton(method: Method, label: Str) {
   >
     {label}
   </button>
+}
+
+view BreakStatus(placement: Placement) {
+  <span>"The break is at " <Number figure={:break_position}/> ", {describe(placement)}"</span>
+  if desk.study.chosen_break is not none {
+    <button class="small" on.click={desk.change(it => it.chosen_break = none)}>
+      "Let the page place it"
+    </button>
+  }
+}
+
+table describe(placement: Placement) -> Str {
+  :at_crossing => "where the best two lines cross. Try dragging it."
+  :midway      => "midway between two contours. Try dragging it."
+  :chosen      => "where you put it."
+  :nudged      => "as near to your choice as it can be."
 }
 
 view Equations(fit: Fit) {
