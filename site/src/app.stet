@@ -13,6 +13,7 @@ import ./views/contour_step { ContourStep }
 import ./views/fit_step { FitStep }
 import ./views/headline { Headline }
 import ./views/margin { Margin }
+import ./views/volume_step { MassStep, VolumeStep }
 
 type Command = undo | redo | escape
 
@@ -95,6 +96,12 @@ view Article() {
     <p class="story">{desk.eruption.story()}</p>
     <Headline/>
     <ContourStep/>
-    if desk.current.fit is some(fit) { <FitStep fit={fit}/> }
+    if desk.current.fit is some(fit) {
+      <FitStep fit={fit}/>
+      if desk.current.outcome is :volume(_) {
+        <VolumeStep fit={fit}/>
+        <MassStep/>
+      }
+    }
   </article>
 }

@@ -21,6 +21,12 @@
 .dot:hover .halo { fill: var(--pale-marker); }
 .dot.lit .halo { fill: var(--marker); }
 
+.portion { stroke: var(--ember); stroke-width: 1.2; }
+.portion.measured { fill: var(--ash); stroke: var(--ash); }
+.portion.lit { filter: drop-shadow(0 0 2px var(--marker)) drop-shadow(0 0 3px var(--marker)); }
+.contour-mark { fill: var(--paper); stroke: var(--ink); }
+.contour-mark.lit { fill: var(--marker); }
+
 /* A finger that moves sideways drags the break, and one that moves up or down scrolls the page. */
 .plot svg { touch-action: pan-y pinch-zoom; }
 .break { cursor: ew-resize; outline: none; }

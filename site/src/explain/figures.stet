@@ -33,6 +33,7 @@ pub fn value_of(working: Working, figure: Figure) -> Value? {
       given("Ash depth at {reading.site}", reading.depth, "cm")
     }
     :contour(id, fact) => contour_value(try working.study.contour(id), fact)
+    :line(_, :volume) if working.portions() is none => none
     :line(side, fact) => line_value(try working.fit?.segment(side), fact)
     :break_position => derived("The break between the segments", try working.fit?.joint()?.x, "km")
     :portion(zone) => portion_value(try working.portions(), zone)

@@ -109,7 +109,7 @@ view Readings() {
     <Pin
       place={reading.place}
       class="reading"
-      class.lit={selection.selected == figure or selection.sources.has(figure)}
+      class.lit={selection.is_lit(figure)}
       on.click={selection.select(figure)}
     >
       <circle class="halo" r="9"/>

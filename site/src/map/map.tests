@@ -1,5 +1,5 @@
 import test_tabs { BrowserTab, css, open_tab }
-import ../views/reader { figure }
+import ../views/reader { area_inside, figure }
 
 with test_tabs
 
@@ -7,25 +7,12 @@ fn path_of(tab: BrowserTab, selector: Str) -> Text {
   tab.attribute(css(".map {selector}"), "d") else panic("no path")
 }
 
-// Measures a drawn path by trapezoids. The map has ten units to a kilometre.
-fn square_km(path: Str) -> F64 {
-  numbers = path[1..path.size - 1].replace("L", " ")
-    .words()
-    .list()
-    .map(it => it.to_float() else panic("not a number"))
-  var area = 0.0
-  for i in 0..numbers.size by 2 {
-    next = (i + 2) % numbers.size
-    area += (numbers[next] - numbers[i]) * (numbers[next + 1] + numbers[i + 1]) / 2.0
-  }
-
-  area.abs() / 100.0
-}
-
 test "the line on the map encloses the area in the table" {
   tab = open_tab("/")
   expect tab.count(css(".map .reading")) == 64
-  expect square_km(path_of(tab, "[data-id='4'] .line")).round() == 455.0
+
+  // The map has ten units to a kilometre.
+  expect (area_inside(tab, ".map [data-id='4'] .line") / 100.0).round() == 455.0
   expect tab.texts(figure(".contours", "Area inside the 5 cm contour")) == ["455 km²"]
 }
 

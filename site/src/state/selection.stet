@@ -12,6 +12,8 @@ pub live can_go_back = @trail.size > 1
 pub live sources = @selected.map(it => arithmetic.sources(desk.current, it)) else []
 pub live lit_contours = @selected.map(it => arithmetic.contours_behind(desk.current, it)) else Set()
 
+pub fn is_lit(figure: Figure) -> Bool { @selected == figure or @sources.has(figure) }
+
 pub fn select(figure: Figure) { @trail = [figure] }
 
 pub fn follow(source: Figure) { @trail.push(source) }

@@ -2,6 +2,7 @@ import ../charts/thinning_plot { ThinningPlot }
 import ../rules/fit { Fit, Placement }
 import ../rules/study { Method }
 import ../state/desk
+import ./headline { reason_for }
 import ./number { Number }
 import ./step { Step }
 
@@ -20,6 +21,11 @@ pub view FitStep(fit: Fit) {
     </div>
     <ThinningPlot fit={fit}/>
     <Equations fit={fit}/>
+    if desk.current.outcome is :refused(refusal) {
+      <p class="caution">
+        <strong>"The working stops here. "</strong> {reason_for(desk.current, refusal)}
+      </p>
+    }
     for caution in cautions(fit, desk.study.method) { <p class="caution">{caution}</p> }
   </Step>
 }

@@ -17,3 +17,19 @@ pub fn answer(tab: BrowserTab) -> List<Text> { tab.texts(css(".headline h2 .figu
 pub fn coordinate(tab: BrowserTab, target: Str, name: Str) -> F64 {
   tab.attribute(target, name)?.to_float() else panic("the attribute isn't a number")
 }
+
+// Measures a drawn path by trapezoids.
+pub fn area_inside(tab: BrowserTab, selector: Str) -> F64 {
+  path = tab.attribute(css(selector), "d") else panic("no path")
+  numbers = path[1..path.size - 1].replace("L", " ")
+    .words()
+    .list()
+    .map(it => it.to_float() else panic("not a number"))
+  var area = 0.0
+  for i in 0..numbers.size by 2 {
+    next = (i + 2) % numbers.size
+    area += (numbers[next] - numbers[i]) * (numbers[next + 1] + numbers[i + 1]) / 2.0
+  }
+
+  area.abs()
+}

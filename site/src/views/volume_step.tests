@@ -1,0 +1,55 @@
+import test_tabs { css, open_tab }
+import ./reader { answer, april_answer, area_inside, figure, sum_lines }
+
+with test_tabs
+
+test "the portions add up to the total" {
+  tab = open_tab("/")
+  expect tab.texts(css(".volume .figure"))
+    == ["42 million m³", "89 million m³", "21 million m³", "152 million m³"]
+}
+
+test "the bar and the chart give each portion its true share of the ink" {
+  tab = open_tab("/")
+  zones = ["near", "measured", "distant"]
+  areas = zones.map(zone => area_inside(tab, ".volume-chart .{zone}"))
+  widths = zones.map(zone => tab.bounding_box(css(".headline .bar .{zone}")).width)
+  for i, share in [0.2796, 0.5843, 0.1361] {
+    expect (widths[i] / widths.sum()).is_near(share, 0.001)
+
+    // The chart leaves off the far end of the tail.
+    expect (areas[i] / areas.sum()).is_near(share, 0.003)
+  }
+
+  expect tab.count(css(".headline .hatched:is(.near, .distant)")) == 2
+  expect tab.count(css(".headline .hatched")) == 2
+}
+
+test "her density changes the mass, and not the volume" {
+  tab = open_tab("/")
+  expect tab.texts(figure(".mass", "Total mass")) == ["144 million tonnes"]
+  tab.type("Density in kg/m³", "1200")
+  tab.click(figure(".mass", "Total mass"))
+  expect tab.texts(figure(".mass", "Total mass")) == ["182 million tonnes"]
+  expect sum_lines(tab) == ["151,759,435 m³ × 1,200 kg/m³", "= 182,111,322,000 kg"]
+  expect answer(tab) == april_answer
+}
+
+test "a density that no ash has is turned down" {
+  tab = open_tab("/")
+  tab.type("Density in kg/m³", each("", "1.2", "-5", "90000"))
+  tab.press("tab")
+  expect tab.value("Density in kg/m³") == "950"
+  expect tab.texts(figure(".mass", "Total mass")) == ["144 million tonnes"]
+}
+
+test "with no volume, there's none anywhere on the page, even in a sum that was open" {
+  tab = open_tab("/")
+  tab.click("Phoned in")
+  tab.click("Drop the 7 cm contour")
+  tab.click(figure(".headline", "Between the contours: volume"))
+  tab.click(css(".sum .figure:first-child"))
+  expect tab.has_text(css("main"), " m³") and tab.has_text(css("main"), "tonnes")
+  tab.click("Restore the 7 cm contour")
+  expect not tab.has_text(css("main"), " m³") and not tab.has_text(css("main"), "tonnes")
+}
