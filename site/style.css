@@ -73,6 +73,9 @@ main { display: grid; grid-template-columns: minmax(0, 1fr) 340px; gap: 32px; }
 }
 
 .toolbar { display: flex; flex-wrap: wrap; gap: 0.5rem 0.75rem; align-items: center; }
+label.inline { display: flex; gap: 0.5rem; align-items: center; }
+label.inline input { width: 4.5rem; }
+.hint { color: var(--faint-ink); font-size: 0.85rem; line-height: 1.25; }
 p.caution { padding-left: 0.75rem; border-left: 3px solid var(--ink); font: 0.95rem/1.4 var(--font-sans); }
 
 .hatch-line { fill: var(--ember); }

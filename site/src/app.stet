@@ -2,8 +2,10 @@
 import icons { Icon }
 import widgets/shortcuts
 import widgets/tabs
+import widgets/toasts
 import widgets/tooltips
 import ./map/camera
+import ./map/sketch
 import ./samples/eruptions { Eruption }
 import ./state/desk
 import ./state/drag
@@ -28,6 +30,7 @@ fn run(command: Command) {
   match command {
     :undo => desk.undo()
     :redo => desk.redo()
+    :escape if sketch.is_drawing => sketch.abandon()
     :escape => selection.clear()
   }
 }
@@ -35,6 +38,7 @@ fn run(command: Command) {
 fn open(eruption: Eruption) {
   selection.clear()
   drag.cancel()
+  sketch.abandon()
   camera.zoom_out()
   desk.open(eruption)
 }
@@ -73,6 +77,7 @@ view Page() {
       "Mount Orrel and its eruptions are invented."
     </footer>
     <ContourEditor/>
+    <toasts.ToastList/>
     <tooltips.Tooltips/>
   </div>
 }

@@ -29,6 +29,14 @@
 .map .reading .halo { fill: transparent; }
 .map .reading.lit .halo { fill: var(--marker); stroke: var(--ink); }
 
+.map .sketch { fill: var(--inner); fill-opacity: 0.1; stroke: var(--inner); stroke-width: calc(2 * var(--pixel)); }
+.map .handle { fill: var(--raised); stroke: var(--inner); stroke-width: 2; }
+.map .drawing-surface { fill: transparent; cursor: crosshair; }
+.map svg:has(.drawing-surface, .handle) { touch-action: none; }
+
+.map-tools { display: flex; flex-wrap: wrap; gap: 0.5rem 1rem; align-items: center; min-height: 2.4rem; }
+.map-tools .hint { flex: 1 1 14rem; }
+
 .scale-bar {
   position: absolute;
   bottom: 0.7rem;

@@ -16,6 +16,7 @@ pub live ground = if desk.eruption == :own {
 
 // The size of one screen pixel, in the map's units.
 pub live pixel = frame.width / layout.width / @zoom.scale
+pub live pixels_per_km = @ground.units_per_km / @pixel
 
 pub fn zoom_out() { @zoom = Zoom.new() }
 

@@ -47,6 +47,11 @@ pub fn Frame.place_at(self, x: F64, y: F64) -> Point {
   @centre + point(x - width / 2.0, height / 2.0 - y).scale(1.0 / @units_per_km)
 }
 
+// Keeps a pointer that has left the map just inside its edge, and rounds to the metre.
+pub fn Frame.nearest_place(self, x: F64, y: F64) -> Point {
+  @place_at(x.clamp(4.0, width - 4.0), y.clamp(4.0, height - 4.0)).map(km => km.round_to(3))
+}
+
 // An SVG path through these places.
 pub fn Frame.path(self, places: [Point]) -> Text {
   "M" + places.map(place => @spot(place)).map(spot => "{spot.x} {spot.y}").join("L")

@@ -9,6 +9,7 @@ import ../views/hatch { Hatch }
 import ./camera { Lens, Pin }
 import ./frame { boundary_of, height, width }
 import ./scenery
+import ./sketch { SketchLayer }
 
 pub view AshMap() {
   <figure>
@@ -28,6 +29,7 @@ pub view AshMap() {
           <scenery.Vent/>
           <Readings/>
           for contour in desk.study.outward() { <ContourLabel contour={contour}/> }
+          if sketch.is_drawing { <SketchLayer/> }
         </svg>
       </Lens>
       <scenery.ScaleBar/>
@@ -102,14 +104,14 @@ fn label_place(contour: Contour, readings: [Reading]) -> Point {
 }
 
 view Readings() {
-  labelled = with_room_for_labels(desk.study.readings, camera.pixel / camera.ground.units_per_km)
+  labelled = with_room_for_labels(desk.study.readings, camera.pixels_per_km)
 
   for index, reading in desk.study.readings key index {
     figure = Figure.depth(index)
     <Pin
       place={reading.place}
       class="reading"
-      class.lit={selection.is_lit(figure)}
+      class.lit={selection.is_lit(figure) or sketch.should_enclose(reading)}
       on.click={selection.select(figure)}
     >
       <circle class="halo" r="9"/>
@@ -120,12 +122,12 @@ view Readings() {
 }
 
 // Leaves out a label that would overlap an earlier one. Zooming in makes room for it.
-fn with_room_for_labels(readings: [Reading], km_per_pixel: F64) -> List<Int> {
+fn with_room_for_labels(readings: [Reading], pixels_per_km: F64) -> List<Int> {
   var labelled = List<Int>()
   for index, reading in readings {
     is_clear = labelled.all(other => {
-      gap = (readings[other].place - reading.place).abs()
-      gap.x > 27.0 * km_per_pixel or gap.y > 13.0 * km_per_pixel
+      gap = (readings[other].place - reading.place).abs().scale(pixels_per_km)
+      gap.x > 27.0 or gap.y > 13.0
     })
 
     if is_clear { labelled.push(index) }

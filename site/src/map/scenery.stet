@@ -24,8 +24,7 @@ pub view Vent() {
 }
 
 pub view ScaleBar() {
-  pixels_per_km = camera.ground.units_per_km / camera.pixel
-  km = printing.round_step(50.0 / pixels_per_km)
+  km = printing.round_step(50.0 / camera.pixels_per_km)
 
-  <div class="scale-bar" style.width="{km * pixels_per_km}px">"{precise(km)} km"</div>
+  <div class="scale-bar" style.width="{km * camera.pixels_per_km}px">"{precise(km)} km"</div>
 }

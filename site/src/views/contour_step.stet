@@ -1,9 +1,25 @@
+import icons { Icon }
 import ../map/map { AshMap }
+import ../map/sketch { SketchTools }
 import ./contour_table { ContourTable }
 import ./step { Step }
 
 pub view ContourStep() {
   <Step number={1} title="Draw round the ash">
+    <div class="map-tools">
+      if sketch.is_drawing {
+        <SketchTools/>
+        <span class="hint">
+          "Click or trace round the readings that light up, and end where you began."
+        </span>
+      } else {
+        <div class="toolbar">
+          <button class="primary" on.click={sketch.begin()}>
+            <Icon name={icons.pencil}/>"Draw a contour"
+          </button>
+        </div>
+      }
+    </div>
     <AshMap/>
     <p>
       "A contour encloses the ground where the ash is at least so deep. Only its area goes into the "

@@ -1,0 +1,115 @@
+// Drawing a new contour, by clicking its points or by tracing it in one stroke.
+import widgets/toasts
+import ../rules/geometry { Point, distance }
+import ../rules/outline { Outline, smooth_loop }
+import ../rules/study { Reading }
+import ../rules/units { Thickness }
+import ../state/desk
+import ../state/selection
+import ./camera { Pin }
+import ./frame { height, width }
+
+// In screen pixels. A stroke leaves a point every so often, and a press this near a point is on it.
+const stroke_spacing = 34.0
+const on_point = 12.0
+
+pub var is_drawing = false
+
+var points: List<Point> = []
+var thickness: Thickness? = none
+
+// The pointer that's tracing, while it's down.
+var pen: Int? = none
+
+pub fn begin() {
+  selection.clear()
+  (@is_drawing, @points, @thickness, @pen) = (true, [], none, none)
+}
+
+pub fn abandon() { @is_drawing = false }
+
+// The map lights up the readings that the new line ought to go round.
+pub fn should_enclose(reading: Reading) -> Bool {
+  @is_drawing and @thickness is some(least) and reading.depth >= least
+}
+
+fn finish() {
+  @pen = none
+  outline = Outline.through(@points) catch flaw {
+    toasts.show(flaw.message, kind: :warning)
+    return
+  }
+
+  given = @thickness else {
+    toasts.show("Give the contour’s thickness, and then finish it.")
+    Window.focus("new-thickness")
+    return
+  }
+
+  var id = 0
+  desk.change(study => id = study.add(given, :drawn(outline)))
+  selection.select(:contour(id, :area))
+  @is_drawing = false
+}
+
+fn press(event: PointerEvent) {
+  // Otherwise the map would pan, and take the focus from the thickness.
+  event.stop_propagation()
+  event.prevent_default()
+  if event.button != 0 or @pen is not none { return }
+
+  @pen = event.id
+  extend_to(place_under(event), on_point)
+}
+
+fn extend_to(place: Point, spacing: F64) {
+  if @points.size >= 3 and pixels_between(place, @points[0]) < on_point {
+    finish()
+  } else if @points.last().map(last => pixels_between(place, last) >= spacing) else true {
+    @points.push(place)
+  }
+}
+
+fn lift(event: PointerEvent) {
+  if @pen == event.id { @pen = none }
+}
+
+fn place_under(event: PointerEvent) -> Point {
+  camera.ground.nearest_place(event.x * width / event.width, event.y * height / event.height)
+}
+
+fn pixels_between(a: Point, b: Point) -> F64 { distance(a, b) * camera.pixels_per_km }
+
+pub view SketchLayer() {
+  if @points.size >= 2 {
+    <path class="sketch" d={camera.ground.closed_path(smooth_loop(@points))}/>
+  }
+  for i, place in @points key i {
+    <Pin place={place} class="handle">
+      <circle r={if i == 0 { 8 } else { 4 }}/>
+    </Pin>
+  }
+  <rect
+    class="drawing-surface"
+    width={width}
+    height={height}
+    on.pointerdown={press(event)}
+    on.pointermove={if @pen == event.id { extend_to(place_under(event), stroke_spacing) }}
+    on.pointerup={lift(event)}
+    on.pointercancel={lift(event)}
+  />
+}
+
+pub view SketchTools() {
+  <form class="toolbar" on.submit={finish()}>
+    <label class="inline">
+      "New contour, in cm"
+      <input id="new-thickness" inputmode="decimal" autofocus value={edit @thickness}/>
+    </label>
+    <button class="primary">"Finish"</button>
+    <button type="button" disabled={@points.is_empty()} on.click={@points.pop()}>
+      "Take back a point"
+    </button>
+    <button type="button" class="ghost" on.click={abandon()}>"Cancel"</button>
+  </form>
+}

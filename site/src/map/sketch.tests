@@ -1,0 +1,110 @@
+import test_tabs { BrowserTab, css, open_tab }
+import ../views/reader { answer, figure }
+
+with test_tabs
+
+const surface = ".drawing-surface"
+
+fn start_drawing(typed: Str) -> BrowserTab {
+  tab = open_tab("/")
+  tab.click("Last night")
+  tab.click("Draw a contour")
+  tab.type("New contour, in cm", typed)
+  tab
+}
+
+fn click_at(tab: BrowserTab, spots: [Point]) {
+  for spot in spots {
+    tab.point_at(css(surface), spot.x, spot.y)
+    tab.pointer_down()
+    tab.pointer_up()
+  }
+}
+
+// Spots round a circle on the screen. The map has ten pixels to a kilometre.
+fn circle(radius: F64, count: Size) -> List<Point> {
+  centre = geometry.point(300.0, 260.0)
+  List.filled_by(
+    count,
+    i => centre + geometry.polar(radius, (360.0 * F64(i) / F64(count)).to_radians()),
+  )
+}
+
+fn area_of(tab: BrowserTab, name: Str) -> F64 {
+  shown = tab.texts(figure(".contours", "Area inside the {name} contour"))[0]
+  shown.cut(' ').0.to_float() else panic("not a number")
+}
+
+test "two contours, one clicked and one traced, give a volume" {
+  set_time_limit(120s)
+  tab = start_drawing("20")
+  click_at(tab, circle(50.0, 10))
+  tab.click("Finish")
+  expect area_of(tab, "20 cm").is_near(78.5, 0.5) and answer(tab) == []
+
+  tab.click("Draw a contour")
+  tab.type("New contour, in cm", "5")
+  stroke = circle(100.0, 36)
+  tab.point_at(css(surface), stroke[0].x, stroke[0].y)
+  tab.pointer_down()
+  for spot in stroke + stroke[..1] { tab.point_at(css(surface), spot.x, spot.y) }
+  tab.pointer_up()
+  expect area_of(tab, "5 cm").is_near(314.2, 1.0)
+
+  // T₀ is 80 cm, and k is ln 4 for every 5√π km. That makes 65.39 for true circles, and the
+  // short edges of the drawn lines cut a tenth of a percent from it.
+  expect answer(tab)[0] == "65.3 million m³"
+}
+
+test "the readings that belong inside light up as the thickness is typed" {
+  tab = start_drawing("10")
+  depths = tab.texts(css(".reading text"))
+  expect tab.texts(css(".reading.lit text"))
+    == depths.filter(it => (it.to_float() else 0.0) >= 10.0)
+  expect tab.count(css(".reading.lit")) > 0
+}
+
+test "a line that's closed before it has a thickness waits for one" {
+  tab = start_drawing("")
+  click_at(tab, circle(50.0, 5) + circle(50.0, 1))
+  expect tab.is_focused("New contour, in cm") and tab.count(css(".map .handle")) == 5
+  tab.type("New contour, in cm", "2.5")
+  tab.press("enter")
+  expect tab.is_visible("Drop the 2.5 cm contour")
+}
+
+test "a line that crosses itself is refused, and can be mended" {
+  tab = start_drawing("5")
+  click_at(tab, circle(80.0, 4) + [geometry.point(330.0, 420.0)])
+  tab.click("Finish")
+  expect tab.has_text(css(".toasts"), "crosses itself") and tab.count(css(".map .contour")) == 0
+  tab.click("Take back a point")
+  tab.click("Finish")
+  expect tab.count(css(".map .contour")) == 1
+}
+
+test "a double click makes one point, and two points aren't a contour" {
+  tab = start_drawing("5")
+  click_at(tab, circle(80.0, 1) + circle(80.0, 2))
+  expect tab.count(css(".map .handle")) == 2
+  tab.click("Finish")
+  expect tab.has_text(css(".toasts"), "at least three points")
+}
+
+test "a half-drawn line goes at Escape, or when another eruption is opened" {
+  tab = start_drawing("5")
+  click_at(tab, circle(80.0, 4))
+  if each(true, false) { tab.press("escape") } else { tab.click("Your own") }
+  expect tab.count(css(".map .sketch")) == 0
+  tab.click("Draw a contour")
+  expect tab.count(css(".map .handle")) == 0 and tab.is_disabled("Undo")
+}
+
+test "a contour that's drawn while zoomed in has its true area" {
+  tab = start_drawing("20")
+  tab.click("Zoom in")
+  test_tabs.wait(1s)
+  click_at(tab, circle(100.0, 10).map(it => it + geometry.point(500.0, 250.0)))
+  tab.click("Finish")
+  expect area_of(tab, "20 cm").is_near(78.5, 0.5)
+}
