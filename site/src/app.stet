@@ -49,6 +49,8 @@ view Page() {
   <div
     class="paper"
     on.keydown={if @listener.press(event, commands) is some(command) { run(command) }}
+    on.pointerup={drag.finish(event)}
+    on.pointercancel={drag.cancel()}
   >
     <header class="masthead">
       <h1>"How Much Ash Fell"</h1>

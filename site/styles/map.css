@@ -31,6 +31,9 @@
 
 .map .sketch { fill: var(--inner); fill-opacity: 0.1; stroke: var(--inner); stroke-width: calc(2 * var(--pixel)); }
 .map .handle { fill: var(--raised); stroke: var(--inner); stroke-width: 2; }
+.map .handle .reach { fill: transparent; stroke: none; }
+.map .handle[role] { cursor: move; outline: none; }
+.map .handle[role]:is(:hover, :focus-visible) { fill: var(--inner); }
 .map .drawing-surface { fill: transparent; cursor: crosshair; }
 .map svg:has(.drawing-surface, .handle) { touch-action: none; }
 

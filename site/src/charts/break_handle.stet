@@ -47,8 +47,6 @@ pub view BreakHandle(x: F64, across: Scale, top: F64, bottom: F64) {
     aria-valuetext="{significant(x)} km"
     on.pointerdown={if drag.start(event) { @grabbed_at = x }}
     on.pointermove={follow(event)}
-    on.pointerup={drag.finish(event)}
-    on.pointercancel={drag.cancel()}
     on.keydown={press(event)}
   >
     <rect class="reach" x="-12" width="24" height={bottom - top}/>

@@ -8,6 +8,7 @@ import ../state/selection
 import ../views/hatch { Hatch }
 import ./camera { Lens, Pin }
 import ./frame { boundary_of, height, width }
+import ./handles { Handles }
 import ./scenery
 import ./sketch { SketchLayer }
 
@@ -29,7 +30,7 @@ pub view AshMap() {
           <scenery.Vent/>
           <Readings/>
           for contour in desk.study.outward() { <ContourLabel contour={contour}/> }
-          if sketch.is_drawing { <SketchLayer/> }
+          if sketch.is_drawing { <SketchLayer/> } else { <Handles/> }
         </svg>
       </Lens>
       <scenery.ScaleBar/>

@@ -28,6 +28,7 @@ pub fn travel(event: PointerEvent) -> Point? {
   offset
 }
 
+// The page calls this for every pointer that lifts, since what was held may have gone meanwhile.
 pub fn finish(event: PointerEvent) {
   if @grip?.pointer != event.id { return }
   @grip = none

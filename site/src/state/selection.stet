@@ -12,6 +12,9 @@ pub live can_go_back = @trail.size > 1
 pub live sources = @selected.map(it => arithmetic.sources(desk.current, it)) else []
 pub live lit_contours = @selected.map(it => arithmetic.contours_behind(desk.current, it)) else Set()
 
+// The contour whose own number is selected.
+pub live contour = if @selected is some(:contour(id, _)) { desk.study.contour(id) } else { none }
+
 pub fn is_lit(figure: Figure) -> Bool { @selected == figure or @sources.has(figure) }
 
 pub fn select(figure: Figure) { @trail = [figure] }

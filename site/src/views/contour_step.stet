@@ -18,6 +18,9 @@ pub view ContourStep() {
             <Icon name={icons.pencil}/>"Draw a contour"
           </button>
         </div>
+        <span class="hint">
+          "Select a contour that was drawn, and drag its points to reshape it."
+        </span>
       }
     </div>
     <AshMap/>

@@ -7,6 +7,7 @@ import ../rules/printing { listed, precise }
 import ../rules/working { Working }
 import ../state/desk
 import ../state/selection
+import ./contour_buttons { ContourButtons }
 import ./headline { PortionBar }
 import ./number { Number }
 
@@ -16,6 +17,7 @@ pub view Margin() {
     <div id="arithmetic" class="arithmetic" tabindex="-1" aria-live="polite">
       if selection.selected is some(figure) {
         <Arithmetic working={desk.current} figure={figure}/>
+        if selection.contour is some(contour) { <ContourButtons contour={contour}/> }
       } else {
         <Invitation/>
       }

@@ -1,0 +1,67 @@
+import test_tabs { BrowserTab, css, open_tab }
+import ../views/reader { area_inside, figure }
+
+with test_tabs
+
+// The first point of a sample's contour is its eastern tip.
+const tip = "Move point 1"
+
+fn select_contour() -> BrowserTab {
+  tab = open_tab("/")
+  tab.resize(1280, 1200)
+  tab.click(css(".contour-label", text: "5 cm"))
+  tab
+}
+
+fn pull_tip_to(tab: BrowserTab, x: F64) {
+  tab.hover(tip)
+  tab.pointer_down()
+  tab.point_at(css(".map"), x, 220.0)
+}
+
+fn area(tab: BrowserTab) -> Text {
+  tab.texts(figure(".contours", "Area inside the 5 cm contour"))[0]
+}
+
+test "a point follows the pointer, and the area follows the line" {
+  tab = select_contour()
+  pull_tip_to(tab, 470.0)
+  tab.pointer_up()
+  handle = tab.bounding_box(tip)
+  expect (handle.x + handle.width / 2.0 - tab.bounding_box(css(".map")).x).is_near(470.0, 1.0)
+  drawn = area_inside(tab, ".map [data-id='4'] .line") / 100.0
+  expect drawn > 470.0 and area(tab) == "{drawn.to_fixed(0)} km²"
+  tab.click("Undo")
+  expect area(tab) == "455 km²" and tab.is_disabled("Undo")
+}
+
+test "a point can't be pulled through the far side" {
+  tab = select_contour()
+  pull_tip_to(tab, 20.0)
+  tab.pointer_up()
+  expect area(tab) == "455 km²" and tab.is_disabled("Undo")
+}
+
+test "Escape puts a point back" {
+  tab = select_contour()
+  pull_tip_to(tab, 470.0)
+  expect area(tab) != "455 km²"
+  tab.press("escape")
+  tab.pointer_up()
+  expect area(tab) == "455 km²"
+}
+
+test "the arrow keys move a point" {
+  tab = select_contour()
+  tab.press_in(tip, "right")
+  expect area(tab) > "455 km²"
+  tab.press("left")
+  expect area(tab) == "455 km²"
+}
+
+test "a contour that's selected on the plot can be dropped from the margin" {
+  tab = open_tab("/")
+  tab.click("The 2 cm contour on the plot")
+  tab.click(css(".arithmetic button", text: "Drop"))
+  expect tab.texts(css(".contour-label.dropped")) == ["2 cm"]
+}
