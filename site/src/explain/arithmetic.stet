@@ -1,5 +1,6 @@
 // The sum behind each number. A sum is written in terms of other numbers, which are its sources, so
 // what the page highlights can't differ from what the arithmetic uses.
+import ../rules/doubts
 import ../rules/geometry
 import ../rules/portions { Zone }
 import ../rules/printing { precise }
@@ -17,6 +18,12 @@ pub fn explain(working: Working, figure: Figure) -> Explanation? {
       note: "This was measured in the field. Readings guide the contours, and only the contours go into the sums.",
     }
     :contour(id, fact) => explain_contour(try working.study.contour(id), fact)
+    :strays(id) => Explanation {
+      note: "This counts the readings that are too thin to be inside the line, or too deep to be outside it.",
+      counted: (try doubts.strays(working.study, try working.study.contour(id))).map(
+        index => Figure.depth(index)
+      ),
+    }
     :line(side, fact) => try line_arithmetic.explain_line(try working.fit, side, fact)
     :break_position => try line_arithmetic.explain_break(try working.fit)
     :portion(zone) => line_arithmetic.explain_portion(try working.fit, zone)
@@ -71,9 +78,10 @@ fn explain_contour(contour: Contour, fact: ContourFact) -> Explanation {
   }
 }
 
-// The numbers that appear in this one's own sum.
+// The numbers that appear in this one's own sum, or that it counts.
 pub fn sources(working: Working, figure: Figure) -> List<Figure> {
-  explain(working, figure)?.sum?.figures() else []
+  explanation = explain(working, figure) else return []
+  explanation.sum?.figures() else explanation.counted
 }
 
 // The ids of the contours that a number rests on, however many sums lie between.
@@ -82,7 +90,7 @@ pub fn contours_behind(working: Working, figure: Figure) -> Set<Int> {
   while waiting.pop() is some(next) {
     if seen.has(next) { continue }
     seen.add(next)
-    if next is :contour(id, _) { ids.add(id) }
+    if next is :contour(id, _) | :strays(id) { ids.add(id) }
     waiting.append(sources(working, next))
   }
 

@@ -1,5 +1,6 @@
 // Every number in the working has a name here. The views print numbers only by those names, so a
 // number reads the same wherever it appears, and any of them can be selected.
+import ../rules/doubts
 import ../rules/fit { Segment, Side }
 import ../rules/portions { Portions, Zone }
 import ../rules/printing { PrintedVolume, Quantity, precise, significant }
@@ -13,6 +14,7 @@ pub type LineFact = mean_x | mean_y | sum_xx | sum_xy | thinning | vent_thicknes
 pub type Figure =
   | depth(index: Int)
   | contour(id: Int, fact: ContourFact)
+  | strays(id: Int)
   | line(side: Side, fact: LineFact)
   | break_position
   | portion(Zone)
@@ -33,6 +35,12 @@ pub fn value_of(working: Working, figure: Figure) -> Value? {
       given("Ash depth at {reading.site}", reading.depth, "cm")
     }
     :contour(id, fact) => contour_value(try working.study.contour(id), fact)
+    :strays(id) => {
+      contour = try working.study.contour(id)
+      count = try doubts.strays(working.study, contour)?.size
+      unit = if count == 1 { "reading" } else { "readings" }
+      given("On the wrong side of the {name_of(contour)} contour", F64(count), unit)
+    }
     :line(_, :volume) if working.portions() is none => none
     :line(side, fact) => line_value(try working.fit?.segment(side), fact)
     :break_position => derived("The break between the segments", try working.fit?.joint()?.x, "km")

@@ -5,8 +5,13 @@ pub type Term = signs(Text) | number(Figure)
 
 pub type Sum { pub readonly lines: List<List<Term>> }
 
-// A number that was measured or chosen has no sum.
-pub data Explanation { note: Text, formula: Text = "", sum: Sum? = none }
+// A number that was measured or chosen has no sum, and nor does a count.
+pub data Explanation {
+  note: Text,
+  formula: Text = "",
+  sum: Sum? = none,
+  counted: List<Figure> = [],
+}
 
 // Each # in the pattern stands for the next of the figures.
 pub fn Sum.new(pattern: Str, figures: [Figure]) -> Sum {

@@ -13,7 +13,11 @@ pub live sources = @selected.map(it => arithmetic.sources(desk.current, it)) els
 pub live lit_contours = @selected.map(it => arithmetic.contours_behind(desk.current, it)) else Set()
 
 // The contour whose own number is selected.
-pub live contour = if @selected is some(:contour(id, _)) { desk.study.contour(id) } else { none }
+pub live contour = if @selected is some(:contour(id, _) | :strays(id)) {
+  desk.study.contour(id)
+} else {
+  none
+}
 
 pub fn is_lit(figure: Figure) -> Bool { @selected == figure or @sources.has(figure) }
 

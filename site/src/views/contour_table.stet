@@ -2,6 +2,8 @@
 import fields
 import extra/data_table
 import ../explain/figures { ContourFact }
+import ../rules/doubts
+import ../rules/study { Contour }
 import ../state/desk
 import ../state/selection
 import ./contour_buttons { ContourButtons }
@@ -21,6 +23,7 @@ pub view ContourTable() {
     column(:area, "Area inside"),
     column(:root_area, "√area"),
     column(:log_thickness, "ln(thickness)"),
+    data_table.column("check", "Check", has_data: false),
     data_table.actions_column("Changes", width: 150),
   ]
   live entries = desk.study.outward().map(it => Entry { id: it.id })
@@ -50,7 +53,21 @@ view Cell(entry: Entry, field: Text) {
 
   if ContourFact.from_name(field) is some(fact) {
     <Number figure={:contour(entry.id, fact)}/>
+  } else if field == "check" {
+    <Check contour={contour}/>
   } else {
     <ContourButtons contour={contour}/>
+  }
+}
+
+view Check(contour: Contour) {
+  if doubts.doubt_about(desk.study, contour.id) is some(doubt) {
+    <strong class="check">{doubt.message}</strong>
+  } else if doubts.strays(desk.study, contour) is some(strays) {
+    if strays.is_empty() {
+      <span class="check muted">"Agrees with the readings"</span>
+    } else {
+      <span class="check"><Number figure={:strays(contour.id)}/> " on the wrong side"</span>
+    }
   }
 }

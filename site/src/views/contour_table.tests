@@ -90,3 +90,19 @@ test "saved work that can't be read leaves the page usable" {
   tab.reload()
   expect answer(tab) == april_answer
 }
+
+test "the readings that contradict the hurried contour light up on the map" {
+  tab = open_tab("/")
+  tab.click(figure(".contours", "On the wrong side of the 2 cm contour"))
+  lit = tab.texts(css(".reading.lit text"))
+  expect lit.size >= 5 and lit.all(depth => depth.starts_with("1."))
+  expect tab.texts(css(".arithmetic .value")) == ["{lit.size} readings"]
+  expect tab.texts(css(".counted .figure")) == lit.map(depth => "{depth} cm")
+}
+
+test "the table points out the contour that was phoned in wrongly" {
+  tab = open_tab("/")
+  tab.click("Phoned in")
+  expect tab.texts(css(".check")) == ["No thinner than the one inside"]
+  expect tab.texts(css("tr:has(.check) .figure")).first() == "7 cm"
+}

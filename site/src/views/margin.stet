@@ -66,6 +66,11 @@ view Arithmetic(working: Working, figure: Figure) {
   if found is some(value) and arithmetic.explain(working, figure) is some(explanation) {
     <p class="value">{value.shown.text()}</p>
     <p class="note">{explanation.note}</p>
+    if not explanation.counted.is_empty() {
+      <p class="counted">
+        for i, source in explanation.counted key i { <Source working={working} figure={source}/> }
+      </p>
+    }
     if explanation.sum is some(sum) {
       <div class="workings">
         if not explanation.formula.is_empty() { <p class="formula">{explanation.formula}</p> }
