@@ -1,7 +1,9 @@
 import icons { Icon }
 import ../map/map { AshMap }
 import ../map/sketch { SketchTools }
+import ../state/desk
 import ./contour_table { ContourTable }
+import ./paste { PasteAreas, PasteReadings }
 import ./step { Step }
 
 pub view ContourStep() {
@@ -17,6 +19,8 @@ pub view ContourStep() {
           <button class="primary" on.click={sketch.begin()}>
             <Icon name={icons.pencil}/>"Draw a contour"
           </button>
+          <PasteAreas/>
+          if desk.eruption == :own { <PasteReadings/> }
         </div>
         <span class="hint">
           "Select a contour that was drawn, and drag its points to reshape it."

@@ -1,6 +1,6 @@
 // Helpers for reading the page. The volumes that the page tests expect were worked out in another
 // program, by Simpson's rule and not by the page's formulas.
-import test_tabs { BrowserTab, css }
+import test_tabs { BrowserTab, css, open_tab }
 
 // The number with this title, in one part of the page.
 pub fn figure(within: Str, title: Str) -> Text { css("{within} [aria-description='{title}']") }
@@ -32,4 +32,15 @@ pub fn area_inside(tab: BrowserTab, selector: Str) -> F64 {
   }
 
   area.abs()
+}
+
+pub const areas_field = "On each line, a thickness in cm and an area in km²"
+
+pub fn open_with_areas(lines: [Text]) -> BrowserTab {
+  tab = open_tab("/")
+  tab.click("Your own")
+  tab.click("Paste areas")
+  tab.type(areas_field, lines.join("\n"))
+  tab.click("Use {lines.size} contours")
+  tab
 }

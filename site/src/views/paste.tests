@@ -1,0 +1,50 @@
+import test_tabs { css, open_tab }
+import ./reader { answer, april_answer, areas_field, open_with_areas }
+
+with test_tabs
+
+test "areas pasted in any order give their volume" {
+  tab = open_with_areas(["4\t324", "64\t4", "32\t16", "1\t1444", "16\t36", "2\t784"])
+  expect tab.texts(css(".volume .figure"))
+    == ["3.3 million m³", "49.7 million m³", "15.1 million m³", "68.1 million m³"]
+  expect answer(tab) == ["68.1 million m³", "27%"]
+  tab.click("Paste areas")
+  expect tab.value(areas_field) == "" and tab.is_disabled("Use 0 contours")
+}
+
+test "one bad line holds back the paste, and closing the dialog doesn't lose the text" {
+  tab = open_tab("/")
+  tab.click("Paste areas")
+  tab.type(areas_field, "10; 50\n5; 1,200")
+  expect tab.texts(css(".mistakes p"))
+    == ["Line 2: “1,200” could be 1200 or 1.200. Write one of those."]
+  expect tab.is_disabled("Use 1 contour")
+  tab.press("escape")
+  expect answer(tab) == april_answer
+  tab.click("Paste areas")
+  expect tab.value(areas_field) == "10; 50\n5; 1,200"
+}
+
+test "pasted areas join the contours, unless they're to replace them" {
+  (replaces, rows) = each((false, 9), (true, 2))
+  tab = open_tab("/")
+  tab.click("Paste areas")
+  tab.type(areas_field, "0.5, 2900\n0.2, 4400")
+  if replaces { tab.click("Replace the contours that are there") }
+  tab.click("Use 2 contours")
+  expect tab.count(css(".plot .dot")) == rows
+  tab.click("Undo")
+  expect tab.count(css(".plot .dot")) == 7
+}
+
+test "pasted readings appear on the map, with north up and east to the right" {
+  tab = open_tab("/")
+  tab.click("Your own")
+  tab.click("Paste readings")
+  tab.type(css("textarea"), "Site,East,North,Depth\nSchool,6,3,14\nBridge,-2,-1,0.5")
+  tab.click("Use 2 readings")
+  expect tab.texts(css(".reading text")) == ["14", "0.5"]
+  [school, bridge] =
+    tab.bounding_boxes(css(".reading .halo")) else panic("two readings should show")
+  expect school.x > bridge.x and (school.x - bridge.x).is_near(2.0 * (bridge.y - school.y), 0.1)
+}
