@@ -15,6 +15,7 @@ import ./views/contour_step { ContourStep }
 import ./views/fit_step { FitStep }
 import ./views/headline { Headline }
 import ./views/margin { Margin }
+import ./views/trials_step { TrialsStep }
 import ./views/volume_step { MassStep, VolumeStep }
 
 type Command = undo | redo | escape
@@ -108,6 +109,7 @@ view Article() {
       if desk.current.outcome is :volume(_) {
         <VolumeStep fit={fit}/>
         <MassStep/>
+        <TrialsStep/>
       }
     }
   </article>

@@ -1,5 +1,4 @@
 // The logarithm of thickness against the square root of area, with the fitted segments.
-import ../explain/figures { name_of }
 import ../rules/fit { Fit, Segment }
 import ../rules/geometry { Point, point }
 import ../rules/line { Line }
@@ -116,7 +115,7 @@ view Dot(contour: Contour, fit: Fit) {
     class.dropped={contour.is_dropped}
     role="button"
     tabindex="0"
-    aria-label="The {name_of(contour)} contour on the plot"
+    aria-label="The {contour.name()} contour on the plot"
     on.click={select()}
     on.keydown.enter={select()}
     on.keydown.space.prevent={select()}
@@ -124,7 +123,7 @@ view Dot(contour: Contour, fit: Fit) {
     <circle class="halo" cx={x} cy={y} r="13"/>
     <circle class="centre" cx={x} cy={y} r="6"/>
   </g>
-  <text class="dot-label" x={x - 5.0} y={y + 19.0} text-anchor="end">{name_of(contour)}</text>
+  <text class="dot-label" x={x - 5.0} y={y + 19.0} text-anchor="end">{contour.name()}</text>
 }
 
 view Remarks(fit: Fit) {

@@ -44,6 +44,14 @@ pub fn explain(working: Working, figure: Figure) -> Explanation? {
     :density => Explanation {
       note: "This is yours to give. Weigh a known volume of the dry deposit.",
     }
+    :change(from) => {
+      current = (try from).with_commas()
+      Explanation {
+        note: "This compares that working’s total with the one in the headline.",
+        formula: "(this − current) ÷ current × 100",
+        sum: Sum("(# − {current})\n÷ {current} × 100", [:total]),
+      }
+    }
     :mass => Explanation {
       note: "One density is used for the whole deposit. A tonne is 1,000 kg.",
       formula: "volume × density",

@@ -18,7 +18,9 @@ fn varied_studies() -> List<Study> {
 }
 
 fn every_figure(study: Study) -> List<Figure> {
-  var all: List<Figure> = [:depth(0), :break_position, :extrapolated, :total, :density, :mass]
+  var all: List<Figure> = [
+    :depth(0), :break_position, :extrapolated, :total, :density, :mass, :change(9_000_000),
+  ]
   for zone in Zone.all { all.extend([:portion(zone), :share(zone)]) }
   for side in Side.all {
     all.append(LineFact.all.map(fact => Figure.line(side, fact)))

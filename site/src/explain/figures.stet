@@ -23,6 +23,8 @@ pub type Figure =
   | total
   | density
   | mass
+  // How far this working's total is from another's, which is given in cubic metres.
+  | change(from: Int?)
 
 // `shown` is for the page's sentences, and `exact` is for its arithmetic.
 pub data Value { title: Text, shown: Quantity, exact: Quantity }
@@ -39,7 +41,7 @@ pub fn value_of(working: Working, figure: Figure) -> Value? {
       contour = try working.study.contour(id)
       count = try doubts.strays(working.study, contour)?.size
       unit = if count == 1 { "reading" } else { "readings" }
-      given("On the wrong side of the {name_of(contour)} contour", F64(count), unit)
+      given("On the wrong side of the {contour.name()} contour", F64(count), unit)
     }
     :line(_, :volume) if working.portions() is none => none
     :line(side, fact) => line_value(try working.fit?.segment(side), fact)
@@ -59,6 +61,7 @@ pub fn value_of(working: Working, figure: Figure) -> Value? {
       portions = try working.portions()
       whole("Total volume", PrintedVolume(portions).total(), portions.total(), "m³")
     }
+    :change(from) => change_value(try from, try working.cubic_metres())
     :density => given("Density of the deposit", F64(working.study.density), "kg/m³")
     :mass => {
       kilograms = try working.kilograms()
@@ -67,11 +70,8 @@ pub fn value_of(working: Working, figure: Figure) -> Value? {
   }
 }
 
-// A contour goes by its thickness, as in "5 cm".
-pub fn name_of(contour: Contour) -> Text { "{precise(contour.thickness)} cm" }
-
 fn contour_value(contour: Contour, fact: ContourFact) -> Value {
-  name = "the {name_of(contour)} contour"
+  name = "the {contour.name()} contour"
   match fact {
     :thickness => given("Thickness of {name}", contour.thickness, "cm")
     :area if contour.extent is :pasted(area) => given("Area inside {name}", area, "km²")
@@ -99,6 +99,13 @@ fn line_value(segment: Segment, fact: LineFact) -> Value? {
 
 fn portion_value(portions: Portions, zone: Zone) -> Value {
   whole("{zone.title}: volume", PrintedVolume(portions).in_zone(zone), portions.in_zone(zone), "m³")
+}
+
+fn change_value(from: Int, to: Int) -> Value {
+  change = 100.0 * F64(to - from) / F64(from)
+  sign = if to > from { "+" } else if to < from { "−" } else { "" }
+  shown = Quantity { number: sign + change.abs().to_fixed(1), unit: "%" }
+  Value { ..given("Change from the current answer", change, "%"), shown }
 }
 
 // A number that somebody typed isn't cut to three figures.

@@ -1,5 +1,5 @@
 // The map of readings and contours.
-import ../explain/figures { Figure, name_of }
+import ../explain/figures { Figure }
 import ../rules/geometry { Point, vent }
 import ../rules/printing { precise }
 import ../rules/study { Contour, Reading }
@@ -80,7 +80,7 @@ view ContourLine(contour: Contour) {
 }
 
 view ContourLabel(contour: Contour) {
-  half_width = 3.2 * F64(name_of(contour).size) + 4.0
+  half_width = 3.2 * F64(contour.name().size) + 4.0
 
   <Pin
     place={label_place(contour, desk.study.readings)}
@@ -89,7 +89,7 @@ view ContourLabel(contour: Contour) {
     on.click={selection.select(:contour(contour.id, :area))}
   >
     <rect x={-half_width} y="-7.5" width={2.0 * half_width} height="15" rx="7.5"/>
-    <text y="3.8">{name_of(contour)}</text>
+    <text y="3.8">{contour.name()}</text>
   </Pin>
 }
 

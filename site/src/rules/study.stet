@@ -1,6 +1,7 @@
 // Everything that the geologist decides, and that the answer is worked out from.
 import ./geometry { Point }
 import ./outline { Outline }
+import ./printing { precise }
 import ./units { Area, Density, Depth, Thickness }
 
 pub data Reading { site: Text, place: Point, depth: Depth }
@@ -9,6 +10,9 @@ pub type Extent = drawn(Outline) | pasted(Area)
 
 // Dropping a contour only marks it, so restoring it has nothing to rebuild.
 pub data Contour { key id: Int, thickness: Thickness, extent: Extent, is_dropped: Bool = false }
+
+// A contour goes by its thickness, as in "5 cm".
+pub fn Contour.name(self) -> Text { "{precise(@thickness)} cm" }
 
 pub fn Contour.area(self) -> Area {
   match @extent {
@@ -21,7 +25,10 @@ pub fn Contour.outline(self) -> Outline? {
   if @extent is :drawn(outline) { outline } else { none }
 }
 
-pub type Method = one_segment | two_segments
+pub table Method | title: Str {
+  one_segment    | "one segment"
+  two_segments   | "two segments"
+}
 
 pub data Study {
   readings: List<Reading> = [],

@@ -4,6 +4,7 @@ import json { Json }
 import storage
 import extra/undo { History }
 import ../rules/study { Study }
+import ../rules/variants { Basis, Variant }
 import ../rules/working { work_out }
 import ../samples/eruptions { Eruption }
 
@@ -27,10 +28,13 @@ live notebook = @shelf.value.notebooks.get(@eruption.name)
 
 pub live study = @previewed else @notebook.study
 pub live current = work_out(@study)
+pub live trials = variants.trials(@current)
 
 pub live can_undo = @histories.get(@eruption)?.can_undo() else false
 pub live can_redo = @histories.get(@eruption)?.can_redo() else false
 pub live is_untouched = @notebook.study == @eruption.first_study()
+
+pub fn variant(basis: Basis) -> Variant? { @trials.first_where(it => it.basis == basis) }
 
 pub fn open(next: Eruption) { @eruption = next }
 

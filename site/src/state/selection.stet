@@ -1,27 +1,57 @@
 // The number whose arithmetic is showing, and what that lights up.
 import ../explain/arithmetic
 import ../explain/figures { Figure }
+import ../rules/variants { Basis }
 import ./desk
 
-// The numbers that were followed to get to the selected one, which is the last.
+// The numbers that were followed to get to the selected one, which is the last. They all belong to
+// one working.
 var trail: List<Figure> = []
+var trail_basis = Basis.current
 
-pub live selected = @trail.last()
+pub live variant = desk.variant(@trail_basis)
+pub live selected = @trail.last().map(it => up_to_date(it))
 pub live can_go_back = @trail.size > 1
 
-pub live sources = @selected.map(it => arithmetic.sources(desk.current, it)) else []
-pub live lit_contours = @selected.map(it => arithmetic.contours_behind(desk.current, it)) else Set()
+live sources: List<Figure> = if @variant is some(found) and @selected is some(figure) {
+  arithmetic.sources(found.working, figure)
+} else {
+  []
+}
+
+pub live lit_contours = if @variant is some(found) and @selected is some(figure) {
+  arithmetic.contours_behind(found.working, figure)
+} else {
+  Set<Int>()
+}
 
 // The contour whose own number is selected.
-pub live contour = if @selected is some(:contour(id, _) | :strays(id)) {
+pub live contour = if @trail_basis == :current
+    and @selected is some(:contour(id, _) | :strays(id)) {
   desk.study.contour(id)
 } else {
   none
 }
 
-pub fn is_lit(figure: Figure) -> Bool { @selected == figure or @sources.has(figure) }
+// A change is measured from the current total, even if that has moved since it was selected.
+fn up_to_date(figure: Figure) -> Figure {
+  if figure is :change(_) { :change(desk.current.cubic_metres()) } else { figure }
+}
 
-pub fn select(figure: Figure) { @trail = [figure] }
+pub fn is_selected(figure: Figure, basis: Basis = :current) -> Bool {
+  @trail_basis == basis and @selected == figure
+}
+
+pub fn is_source(figure: Figure, basis: Basis = :current) -> Bool {
+  is_baseline = @selected is some(:change(_)) and basis == :current and figure == :total
+  is_baseline or (@trail_basis == basis and @sources.has(figure))
+}
+
+pub fn is_lit(figure: Figure) -> Bool { is_selected(figure) or is_source(figure) }
+
+pub fn select(figure: Figure, basis: Basis = :current) {
+  (@trail, @trail_basis) = ([figure], basis)
+}
 
 pub fn follow(source: Figure) { @trail.push(source) }
 

@@ -1,6 +1,5 @@
 // Dropping, restoring, correcting and deleting one contour.
 import widgets/dialog
-import ../explain/figures { name_of }
 import ../rules/study { Contour }
 import ../rules/units { Area, Thickness }
 import ../state/desk
@@ -14,14 +13,14 @@ pub view ContourButtons(contour: Contour) {
   <span class="contour-buttons">
     <button
       class="small"
-      aria-label="{verb} the {name_of(contour)} contour"
+      aria-label="{verb} the {contour.name()} contour"
       on.click={desk.change(it => it.set_dropped(contour.id, not contour.is_dropped))}
     >
       {verb}
     </button>
     <button
       class="ghost small"
-      aria-label="Edit the {name_of(contour)} contour"
+      aria-label="Edit the {contour.name()} contour"
       on.click={@editing = contour.id}
     >
       "Edit"
@@ -59,7 +58,7 @@ view ContourForm(contour: Contour) {
   }
 
   <form on.submit={save()}>
-    <h2>"The {name_of(contour)} contour"</h2>
+    <h2>"The {contour.name()} contour"</h2>
     <label>"Thickness in cm" <input inputmode="decimal" required value={edit @thickness}/></label>
     if contour.extent is :pasted(_) {
       <label>"Area in km²" <input inputmode="decimal" required value={edit @area}/></label>

@@ -21,6 +21,7 @@ header { display: flex; gap: 0.4rem; align-items: center; }
 h2 { flex: 1; font: 700 0.95rem/1.3 var(--font-sans); letter-spacing: 0; }
 mark { background: var(--pale-marker); color: var(--ink); }
 
+.basis { justify-self: start; padding: 0 0.5rem; background: var(--ink); color: var(--paper); font-size: 0.8rem; font-weight: 700; }
 .value { font: 700 1.9rem/1.1 var(--font-heading); }
 .note { color: var(--faint-ink); font: 1rem/1.4 var(--font-heading); }
 .workings { padding: 0.7rem 0.8rem; border: 1px solid var(--rule); background: var(--paper); font-size: 0.85rem; line-height: 1.8; }

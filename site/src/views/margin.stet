@@ -12,11 +12,16 @@ import ./headline { PortionBar }
 import ./number { Number }
 
 pub view Margin() {
-  <aside class="margin" class.is-open={selection.selected is not none} aria-label="Arithmetic">
+  <aside
+    class="margin"
+    class.is-open={selection.selected is not none and selection.variant is not none}
+    aria-label="Arithmetic"
+  >
     <Tally/>
     <div id="arithmetic" class="arithmetic" tabindex="-1" aria-live="polite">
-      if selection.selected is some(figure) {
-        <Arithmetic working={desk.current} figure={figure}/>
+      if selection.selected is some(figure) and selection.variant is some(variant) {
+        if variant.basis != :current { <p class="basis">{variant.title}</p> }
+        <Arithmetic working={variant.working} figure={figure}/>
         if selection.contour is some(contour) { <ContourButtons contour={contour}/> }
       } else {
         <Invitation/>

@@ -1,19 +1,21 @@
 import ../explain/figures { Figure, value_of }
+import ../rules/variants { Basis }
 import ../state/desk
 import ../state/selection
 
-// A number from the working, which shows its arithmetic when it's selected.
-pub view Number(figure: Figure, has_unit: Bool = true) {
-  value = value_of(desk.current, figure) else return
+// A number from a working, which shows its arithmetic when it's selected.
+pub view Number(figure: Figure, basis: Basis = :current) {
+  variant = desk.variant(basis) else return
+  value = value_of(variant.working, figure) else return
 
   <button
     type="button"
     class="figure"
-    class.source={selection.sources.has(figure)}
-    aria-pressed={selection.selected == figure}
+    class.source={selection.is_source(figure, basis: basis)}
+    aria-pressed={selection.is_selected(figure, basis: basis)}
     aria-description={value.title}
-    on.click={selection.select(figure)}
+    on.click={selection.select(figure, basis: basis)}
   >
-    if has_unit { {value.shown.text()} } else { {value.shown.number} }
+    {value.shown.text()}
   </button>
 }

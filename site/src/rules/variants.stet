@@ -1,0 +1,37 @@
+// Other workings to set beside the current one. The page's only measure of uncertainty is how far
+// the answer moves when one decision is changed.
+import ./study { Method, Study }
+import ./working { Working, with_dropped, work_out }
+
+// Which working a number belongs to.
+pub type Basis = current | without(id: Int) | fitted(Method)
+
+pub data Variant { basis: Basis, title: Text, working: Working }
+
+// The current working, then one without each contour in turn, and then one with the other kind of
+// fit.
+pub fn trials(current: Working) -> List<Variant> {
+  study = current.study
+  var found: List<Variant> = [Variant { basis: :current, title: "As it stands", working: current }]
+  for contour in study.kept() {
+    found.push(Variant {
+      basis: :without(contour.id),
+      title: "Without the {contour.name()} contour",
+      working: work_out(with_dropped(study, contour.id, true)),
+    })
+  }
+
+  method: Method = if study.method == :one_segment { :two_segments } else { :one_segment }
+  refitted = work_out(Study { ..study, method })
+  if refitted.fit != current.fit {
+    found.push(Variant { basis: :fitted(method), title: "With {method.title}", working: refitted })
+  }
+
+  found
+}
+
+// The variants with the least and the greatest volume, among those that have one.
+pub fn extremes(variants: [Variant]) -> (Basis, Basis)? {
+  volumes = variants.filter_map(it => it.working.cubic_metres().map(volume => (it.basis, volume)))
+  ((try volumes.min_by(it => it.1)).0, (try volumes.max_by(it => it.1)).0)
+}

@@ -1,0 +1,76 @@
+// A table of several workings, whose bars share one scale.
+import fields
+import extra/data_table { Column }
+import ../rules/variants { Variant }
+import ../rules/working { Refusal }
+import ../state/desk
+import ./headline { PortionBar }
+import ./number { Number }
+
+pub data Entry { position: Int }
+pub Entry is fields.Fields
+
+pub fn column(field: Str, label: Str, numeric: Bool = true) -> Column {
+  data_table.column(field, label, numeric: numeric, has_data: false)
+}
+
+// `other_cell` draws the "title" column, and any of `more_columns`.
+pub view Comparison(
+  label: Str,
+  variants: [Variant],
+  more_columns: [Column] = [],
+  other_cell: view(Variant, Text),
+  ...div,
+) {
+  live columns: List<Column> = [
+    column("title", "Working", numeric: false),
+    column("bar", "Its portions", numeric: false),
+    column("volume", "Volume"),
+    column("change", "Change"),
+  ]
+  live entries = List.filled_by(variants.size, position => Entry { position })
+  live table =
+    data_table.table(@entries, it => "{it.position}", @columns + more_columns, is_paged: false)
+  live largest = variants.filter_map(it => it.working.cubic_metres()).max() else 1
+
+  <data_table.Table table={@table} label={label} class="comparison" ...>
+    view cell(entry, field) {
+      variant = variants.get(entry.position) else return
+      match field {
+        "bar" => <ScaledBar variant={variant} largest={@largest}/>
+        "volume" => <Number figure={:total} basis={variant.basis}/>
+        "change" => {
+          if variant.basis != :current {
+            <Number figure={:change(desk.current.cubic_metres())} basis={variant.basis}/>
+          }
+        }
+        else => other_cell(variant, field)
+      }
+    }
+  </data_table.Table>
+}
+
+view ScaledBar(variant: Variant, largest: Int) {
+  match variant.working.outcome {
+    :refused(refusal) => <span class="muted">"No volume: {in_brief(refusal)}"</span>
+    :volume(portions) => {
+      <div class="track">
+        <div class="scaled" style.width="{percent_of(portions.total(), largest)}%">
+          <PortionBar portions={portions}/>
+        </div>
+        if desk.current.cubic_metres() is some(current) {
+          <div class="benchmark" style.left="{percent_of(current, largest)}%"></div>
+        }
+      </div>
+    }
+  }
+}
+
+fn percent_of(part: Int, whole: Int) -> F64 { (100.0 * F64(part) / F64(whole)).round_to(2) }
+
+table in_brief(refusal: Refusal) -> Str {
+  :too_few_contours => "too few contours"
+  :does_not_thin    => "it doesn’t thin"
+  :too_large(_)     => "impossibly large"
+  :too_small        => "too small to count"
+}

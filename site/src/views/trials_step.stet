@@ -1,0 +1,29 @@
+import ../rules/variants
+import ../state/desk
+import ./comparison { Comparison }
+import ./number { Number }
+import ./step { Step }
+
+pub view TrialsStep() {
+  (least, greatest) = variants.extremes(desk.trials) else return
+
+  <Step number={5} title="See how firm it is" class="trials">
+    <p class="range">
+      "Here is the same working, with one decision changed at a time. "
+      if least != greatest {
+        "The answer runs from " <Number figure={:total} basis={least}/>
+        " to " <Number figure={:total} basis={greatest}/> ". "
+      }
+      if desk.trials.any(it => it.working.portions() is none) {
+        <strong>"A single change can leave no volume at all. "</strong>
+      }
+    </p>
+    <Comparison label="Trials" variants={desk.trials}>
+      view other_cell(variant, _) { "{variant.title}" }
+    </Comparison>
+    <p class="caution">
+      "This isn’t a confidence interval. Every trial assumes that the lines stay straight through the "
+      "hatching. Real deposits often thin more slowly far away, so the true volume may be larger than any of these."
+    </p>
+  </Step>
+}
