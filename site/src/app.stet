@@ -10,6 +10,7 @@ import ./samples/eruptions { Eruption }
 import ./state/desk
 import ./state/drag
 import ./state/selection
+import ./views/attempts { Attempts }
 import ./views/contour_buttons { ContourEditor }
 import ./views/contour_step { ContourStep }
 import ./views/fit_step { FitStep }
@@ -112,5 +113,6 @@ view Article() {
         <TrialsStep/>
       }
     }
+    <Attempts/>
   </article>
 }

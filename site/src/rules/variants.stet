@@ -4,9 +4,16 @@ import ./study { Method, Study }
 import ./working { Working, with_dropped, work_out }
 
 // Which working a number belongs to.
-pub type Basis = current | without(id: Int) | fitted(Method)
+pub type Basis = current | without(id: Int) | fitted(Method) | attempt(id: Int)
 
 pub data Variant { basis: Basis, title: Text, working: Working }
+
+// An attempt keeps its whole study and not just its answer, so its arithmetic can still be shown.
+pub data Attempt { id: Int, study: Study }
+
+pub fn Attempt.variant(self) -> Variant {
+  Variant { basis: :attempt(@id), title: "Attempt {@id}", working: work_out(@study) }
+}
 
 // The current working, then one without each contour in turn, and then one with the other kind of
 // fit.

@@ -4,11 +4,11 @@ import json { Json }
 import storage
 import extra/undo { History }
 import ../rules/study { Study }
-import ../rules/variants { Basis, Variant }
+import ../rules/variants { Attempt, Basis, Variant }
 import ../rules/working { work_out }
 import ../samples/eruptions { Eruption }
 
-data Notebook { study: Study }
+data Notebook { study: Study, attempts: List<Attempt> = [] }
 
 // An eruption has no notebook until it's changed. They're kept by the eruption's name.
 data Shelf { notebooks: Map<Text, Notebook> = Map() }
@@ -29,12 +29,19 @@ live notebook = @shelf.value.notebooks.get(@eruption.name)
 pub live study = @previewed else @notebook.study
 pub live current = work_out(@study)
 pub live trials = variants.trials(@current)
+pub live attempts = @notebook.attempts.map(it => it.variant())
+
+// The id of the attempt that's the same as the current study.
+pub live kept_as = @notebook.attempts.first_where(it => it.study == @study)?.id
 
 pub live can_undo = @histories.get(@eruption)?.can_undo() else false
 pub live can_redo = @histories.get(@eruption)?.can_redo() else false
 pub live is_untouched = @notebook.study == @eruption.first_study()
 
-pub fn variant(basis: Basis) -> Variant? { @trials.first_where(it => it.basis == basis) }
+pub fn variant(basis: Basis) -> Variant? {
+  if basis is :attempt(_) { return @attempts.first_where(it => it.basis == basis) }
+  @trials.first_where(it => it.basis == basis)
+}
 
 pub fn open(next: Eruption) { @eruption = next }
 
@@ -66,6 +73,20 @@ fn yield_to_other_tab() {
 
 pub fn start_over() {
   commit(Notebook { ..@notebook, study: @eruption.first_study() })
+}
+
+pub fn keep_attempt() {
+  id = (@notebook.attempts.last()?.id else 0) + 1
+  commit(Notebook { ..@notebook, attempts: @notebook.attempts + [Attempt { id, study: @study }] })
+}
+
+pub fn return_to(id: Int) {
+  attempt = @notebook.attempts.first_where(it => it.id == id) else return
+  commit(Notebook { ..@notebook, study: attempt.study })
+}
+
+pub fn forget_attempt(id: Int) {
+  commit(Notebook { ..@notebook, attempts: @notebook.attempts.filter(it => it.id != id) })
 }
 
 fn commit(next: Notebook) {

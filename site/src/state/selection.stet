@@ -1,6 +1,7 @@
 // The number whose arithmetic is showing, and what that lights up.
 import ../explain/arithmetic
 import ../explain/figures { Figure }
+import ../rules/study { Contour }
 import ../rules/variants { Basis }
 import ./desk
 
@@ -20,9 +21,18 @@ live sources: List<Figure> = if @variant is some(found) and @selected is some(fi
 }
 
 pub live lit_contours = if @variant is some(found) and @selected is some(figure) {
-  arithmetic.contours_behind(found.working, figure)
+  ids = arithmetic.contours_behind(found.working, figure)
+  behind = found.working.study.contours.filter(it => ids.has(it.id) and is_on_page(it))
+  Set.of(behind.map(it => it.id))
 } else {
   Set<Int>()
+}
+
+// An attempt's contour may have been changed or replaced since it was kept.
+fn is_on_page(kept: Contour) -> Bool {
+  desk.study.contour(kept.id) is some(now)
+    and now.thickness == kept.thickness
+    and now.area() == kept.area()
 }
 
 // The contour whose own number is selected.

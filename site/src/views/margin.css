@@ -29,6 +29,7 @@ mark { background: var(--pale-marker); color: var(--ink); }
 .result { margin-top: 0.4rem; padding-top: 0.3rem; border-top: 1px solid var(--ink); font-weight: 700; }
 .counted { display: flex; flex-wrap: wrap; gap: 0.5rem 0.8rem; }
 .rests-on { color: var(--faint-ink); font-size: 0.85rem; }
+footer { display: flex; align-items: center; justify-content: space-between; padding: 0.6rem 1rem; border-top: 1px solid var(--rule); font-size: 0.9rem; }
 
 /* With no room beside the article, the margin runs along the bottom of the window. */
 @media (width < 1080px) {
@@ -41,7 +42,7 @@ mark { background: var(--pale-marker); color: var(--ink); }
     border-inline: 0;
   }
   .tally { --bar-height: 0.6rem; gap: 0.2rem; padding-block: 0.4rem 0.6rem; }
-  .margin:not(.is-open) .arithmetic { display: none; }
+  .margin:not(.is-open) .arithmetic, footer { display: none; }
 }
 
 @media print {

@@ -7,6 +7,7 @@ import ../rules/printing { listed, precise }
 import ../rules/working { Working }
 import ../state/desk
 import ../state/selection
+import ./attempts { KeepButton }
 import ./contour_buttons { ContourButtons }
 import ./headline { PortionBar }
 import ./number { Number }
@@ -27,6 +28,10 @@ pub view Margin() {
         <Invitation/>
       }
     </div>
+    <footer>
+      <KeepButton class="small"/>
+      if not desk.attempts.is_empty() { <a href="#attempts">"Compare"</a> }
+    </footer>
   </aside>
 }
 

@@ -1,0 +1,87 @@
+// The attempts that she has kept, set beside the current working.
+import icons { Icon }
+import extra/data_table
+import widgets/toasts
+import ../explain/summary { decisions }
+import ../rules/variants { Variant }
+import ../state/desk
+import ../state/selection
+import ./comparison { Comparison, column }
+import ./number { Number }
+
+pub view KeepButton(...button) {
+  <button
+    disabled={desk.kept_as is not none or desk.study.contours.is_empty()}
+    on.click={desk.keep_attempt()}
+    ...
+  >
+    <Icon name={icons.bookmark}/>
+    if desk.kept_as is some(id) { "Kept as attempt {id}" } else { "Keep this attempt" }
+  </button>
+}
+
+pub view Attempts() {
+  live columns = [
+    column("extrapolated", "Hatched"),
+    column("mass", "Mass"),
+    data_table.actions_column("Changes", width: 96),
+  ]
+
+  <section id="attempts" class="step attempts" aria-label="Compare attempts">
+    <h2>"Compare attempts"</h2>
+    <p>
+      "Keep an attempt, change your mind about something, and see the two side by side. You can go back to any that you keep."
+    </p>
+    <div class="toolbar"><KeepButton/></div>
+    if not desk.attempts.is_empty() {
+      <Comparison
+        label="Attempts"
+        variants={desk.attempts + desk.trials[..1]}
+        more_columns={@columns}
+        other_cell={Cell}
+      />
+    }
+  </section>
+}
+
+view Cell(variant: Variant, field: Text) {
+  match field {
+    "title" => <div class="about">
+      <strong>{variant.title}</strong> <small>{decisions(variant.working)}</small>
+    </div>
+    "extrapolated" => <Number figure={:extrapolated} basis={variant.basis}/>
+    "mass" => <Number figure={:mass} basis={variant.basis}/>
+    else => {
+      :attempt(id) = variant.basis else return
+      <span class="attempt-buttons">
+        <button
+          class="ghost icon small"
+          aria-label="Go back to attempt {id}"
+          data-tip="Go back to this"
+          on.click={return_to(id)}
+        >
+          <Icon name={icons.rotate_ccw}/>
+        </button>
+        <button
+          class="ghost icon small"
+          aria-label="Forget attempt {id}"
+          data-tip="Forget this"
+          on.click={forget(id)}
+        >
+          <Icon name={icons.trash}/>
+        </button>
+      </span>
+    }
+  }
+}
+
+fn return_to(id: Int) {
+  selection.clear()
+  desk.return_to(id)
+}
+
+fn forget(id: Int) {
+  selection.clear()
+  desk.forget_attempt(id)
+  toasts.show("Attempt {id} is forgotten. Undo brings it back.")
+}

@@ -1,0 +1,71 @@
+import test_tabs { BrowserTab, css, in_row, open_tab }
+import ./reader { answer, april_answer, figure, sum_lines }
+
+with test_tabs
+
+fn keep(tab: BrowserTab) {
+  tab.click(css(".attempts button", text: "Keep this attempt"))
+}
+
+// April as it comes, and then with one segment and a greater density.
+fn with_two_attempts() -> BrowserTab {
+  tab = open_tab("/")
+  keep(tab)
+  tab.type("Density in kg/m³", "1200")
+  tab.click("One segment")
+  keep(tab)
+  tab
+}
+
+test "attempts hold still while the current working moves on, and outlast a reload" {
+  tab = with_two_attempts()
+  tab.click("Two segments")
+  tab.click("Drop the 2 cm contour")
+  tab.reload()
+  expect tab.texts(figure(".attempts", "Total volume"))
+    == ["152 million m³", "125 million m³", "144 million m³"]
+  expect tab.texts(figure(".attempts", "Change from the current answer")) == ["+5.5%", "−12.9%"]
+  expect tab.texts(figure(".attempts", "The share that nobody measured")) == ["42%", "23%", "40%"]
+  expect tab.texts(figure(".attempts", "Total mass"))
+    == ["144 million tonnes", "150 million tonnes", "173 million tonnes"]
+  expect tab.texts(css(".attempts small")) == [
+    "7 contours. Break at 17.1 km. Density 950 kg/m³.",
+    "7 contours. One segment. Density 1,200 kg/m³.",
+    "6 contours, without 2 cm. Break at 17.0 km. Density 1,200 kg/m³.",
+  ]
+}
+
+test "going back to an attempt restores it, and it can't be kept twice" {
+  tab = with_two_attempts()
+  tab.click("Go back to attempt 1")
+  expect answer(tab) == april_answer and tab.value("Density in kg/m³") == "950"
+  expect tab.is_disabled(css(".attempts button", text: "Kept as attempt 1"))
+}
+
+test "an attempt's arithmetic is its own, and a change follows the headline" {
+  tab = with_two_attempts()
+  tab.click(in_row("Attempt 1", figure("", "Total mass")))
+  expect sum_lines(tab)[0] == "151,759,435 m³ × 950 kg/m³"
+  tab.click(in_row("Attempt 2", figure("", "Change from the current answer")))
+  expect tab.texts(css(".arithmetic .value")) == ["0.0%"]
+  tab.click("Two segments")
+  expect tab.texts(css(".arithmetic .value")) == ["−17.4%"]
+}
+
+test "forgetting an attempt can be undone, and starting over forgets none" {
+  tab = with_two_attempts()
+  tab.click("Forget attempt 1")
+  expect tab.texts(css(".attempts strong")) == ["Attempt 2", "As it stands"]
+  tab.click("Undo")
+  tab.click("Start over")
+  expect tab.texts(css(".attempts strong")) == ["Attempt 1", "Attempt 2", "As it stands"]
+}
+
+test "an attempt that gave no volume can be compared too" {
+  tab = open_tab("/")
+  tab.click("Phoned in")
+  keep(tab)
+  tab.click("Drop the 7 cm contour")
+  expect tab.has_text(css(".attempts"), "No volume: it doesn’t thin")
+  expect tab.count(figure(".attempts", "Total volume")) == 1
+}
