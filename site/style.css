@@ -44,7 +44,7 @@ h2 { font-family: var(--font-heading); font-weight: 700; }
 .masthead p { color: var(--faint-ink); font: italic 1.05rem var(--font-heading); }
 
 .contents { display: flex; flex-wrap: wrap; gap: 0.25rem; align-items: center; border-bottom: 1px solid var(--rule); }
-.contents [role="tablist"] { flex: 1 1 30rem; min-width: 0; border: 0; box-shadow: none; }
+.contents [role="tablist"] { flex: 1 1 30rem; flex-wrap: wrap; row-gap: 0; min-width: 0; border: 0; box-shadow: none; }
 
 main { display: grid; grid-template-columns: minmax(0, 1fr) 340px; gap: 32px; }
 

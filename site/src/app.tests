@@ -12,3 +12,18 @@ test "each eruption has its own answer, or its own reason for none" {
   tab.click("Last night")
   expect tab.has_text(css(".refusal"), "at least two contours")
 }
+
+test "nothing is cut off on a phone, a tablet or a desktop" {
+  tab = open_tab("/")
+  tab.resize(each(360, 820, 1280), 800)
+  tab.click(css(".attempts button", text: "Keep this attempt"))
+  expect not tab.overflows_horizontally(css("html"))
+  article = tab.bounding_box(css("article"))
+  for box in tab.bounding_boxes(css("article button, article .track"))
+      .filter(it => it.width > 0.0) {
+    // A number's highlight reaches a little past its text.
+    expect box.x + box.width <= article.x + article.width + 3.0
+  }
+
+  expect not tab.overflows_horizontally(css(".trials tbody tr:first-child td:has(.track)"))
+}

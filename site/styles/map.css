@@ -49,3 +49,8 @@
   white-space: nowrap;
   pointer-events: none;
 }
+
+@media (width < 40rem) {
+  .map .town, .map .place-name { display: none; }
+  .map .reading { font-size: 10px; }
+}

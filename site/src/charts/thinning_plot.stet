@@ -106,12 +106,13 @@ view Dot(contour: Contour, fit: Fit) {
   fn select() { selection.select(:contour(contour.id, :root_area)) }
 
   (x, y) = (@across.at(plot(contour).x), @up.at(plot(contour).y))
-  side = fit.segments().first_where(it => it.line.points.has(plot(contour)))?.side
+  segment = fit.segments().first_where(it => it.line.points.has(plot(contour)))
+  is_rising = segment is some(own) and own.line.thinning < 0.0
 
   <g
     class="dot"
     class.lit={selection.lit_contours.has(contour.id)}
-    class.outer={side == :outer}
+    class.outer={segment?.side == :outer}
     class.dropped={contour.is_dropped}
     role="button"
     tabindex="0"
@@ -123,7 +124,14 @@ view Dot(contour: Contour, fit: Fit) {
     <circle class="halo" cx={x} cy={y} r="13"/>
     <circle class="centre" cx={x} cy={y} r="6"/>
   </g>
-  <text class="dot-label" x={x - 5.0} y={y + 19.0} text-anchor="end">{contour.name()}</text>
+  <text
+    class="dot-label"
+    x={if is_rising { x + 22.0 } else { x - 22.0 }}
+    y={y + 22.0}
+    text-anchor="middle"
+  >
+    {contour.name()}
+  </text>
 }
 
 view Remarks(fit: Fit) {

@@ -8,10 +8,10 @@ import ./frame { Frame }
 
 var zoom = Zoom.new()
 
-pub live ground = if desk.eruption == :own {
-  Frame.around(desk.study)
-} else {
+pub live ground = if desk.eruption.is_mapped {
   Frame.between(orrel.south_west, orrel.north_east)
+} else {
+  Frame.around(desk.study)
 }
 
 // The size of one screen pixel, in the map's units.

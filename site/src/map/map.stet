@@ -1,16 +1,18 @@
 // The map of readings and contours.
 import ../explain/figures { Figure }
-import ../rules/geometry { Point, vent }
 import ../rules/printing { precise }
-import ../rules/study { Contour, Reading }
+import ../rules/study { Contour }
 import ../state/desk
 import ../state/selection
 import ../views/hatch { Hatch }
 import ./camera { Lens, Pin }
 import ./frame { boundary_of, height, width }
 import ./handles { Handles }
+import ./labels { Labels }
 import ./scenery
 import ./sketch { SketchLayer }
+
+live placed = Labels(desk.study, camera.pixels_per_km)
 
 pub view AshMap() {
   <figure>
@@ -23,10 +25,10 @@ pub view AshMap() {
           style.--pixel="{camera.pixel}px"
         >
           <Hatch id="map-hatch" scale={camera.pixel * 1.4}/>
-          if desk.eruption != :own { <scenery.Country/> }
+          if desk.eruption.is_mapped { <scenery.Country/> }
           <Deposit/>
           for contour in desk.study.outward() { <ContourLine contour={contour}/> }
-          if desk.eruption != :own { <scenery.PlaceNames/> }
+          if desk.eruption.is_mapped { <scenery.PlaceNames/> }
           <scenery.Vent/>
           <Readings/>
           for contour in desk.study.outward() { <ContourLabel contour={contour}/> }
@@ -80,10 +82,11 @@ view ContourLine(contour: Contour) {
 }
 
 view ContourLabel(contour: Contour) {
+  place = @placed.contours.get(contour.id) else return
   half_width = 3.2 * F64(contour.name().size) + 4.0
 
   <Pin
-    place={label_place(contour, desk.study.readings)}
+    place={place}
     class="contour-label"
     class.dropped={contour.is_dropped}
     on.click={selection.select(:contour(contour.id, :area))}
@@ -93,20 +96,7 @@ view ContourLabel(contour: Contour) {
   </Pin>
 }
 
-// A label goes on the far side from the vent, where contours are least crowded, and clear of
-// readings.
-fn label_place(contour: Contour, readings: [Reading]) -> Point {
-  best = boundary_of(contour).max_by(place => {
-    clearance = readings.map(it => geometry.distance(it.place, place)).min() else 0.0
-    place.length() + 2.0 * clearance + 0.01 * place.y
-  })
-
-  best else vent
-}
-
 view Readings() {
-  labelled = with_room_for_labels(desk.study.readings, camera.pixels_per_km)
-
   for index, reading in desk.study.readings key index {
     figure = Figure.depth(index)
     <Pin
@@ -117,22 +107,7 @@ view Readings() {
     >
       <circle class="halo" r="9"/>
       <circle r="2.2"/>
-      if labelled.has(index) { <text x="5" y="4">{precise(reading.depth)}</text> }
+      if @placed.readings.has(index) { <text x="5" y="4">{precise(reading.depth)}</text> }
     </Pin>
   }
-}
-
-// Leaves out a label that would overlap an earlier one. Zooming in makes room for it.
-fn with_room_for_labels(readings: [Reading], pixels_per_km: F64) -> List<Int> {
-  var labelled = List<Int>()
-  for index, reading in readings {
-    is_clear = labelled.all(other => {
-      gap = (readings[other].place - reading.place).abs().scale(pixels_per_km)
-      gap.x > 27.0 or gap.y > 13.0
-    })
-
-    if is_clear { labelled.push(index) }
-  }
-
-  labelled
 }

@@ -2,12 +2,13 @@
 import ../rules/study { Study }
 import ./plume { Plume }
 
-pub table Eruption | title: Str {
-  april            | "The April eruption"
-  gale             | "Out to sea"
-  phoned_in        | "Phoned in"
-  last_night       | "Last night"
-  own              | "Your own"
+// One that's mapped is drawn over Mount Orrel's country, and the others on bare ground.
+pub table Eruption | title: Str           | is_mapped: Bool {
+  april            | "The April eruption" | true
+  gale             | "Out to sea"         | true
+  phoned_in        | "Phoned in"          | false
+  last_night       | "Last night"         | true
+  own              | "Your own"           | false
 }
 
 pub fn Eruption.story(self) -> Text {

@@ -6,8 +6,9 @@ import ../explain/summary { decisions }
 import ../rules/variants { Variant }
 import ../state/desk
 import ../state/selection
-import ./comparison { Comparison, column }
+import ./comparison { Comparison }
 import ./number { Number }
+import ./tables { numbers }
 
 pub view KeepButton(...button) {
   <button
@@ -22,15 +23,16 @@ pub view KeepButton(...button) {
 
 pub view Attempts() {
   live columns = [
-    column("extrapolated", "Hatched"),
-    column("mass", "Mass"),
+    numbers("extrapolated", "Hatched"),
+    numbers("mass", "Mass"),
     data_table.actions_column("Changes", width: 96),
   ]
 
   <section id="attempts" class="step attempts" aria-label="Compare attempts">
     <h2>"Compare attempts"</h2>
     <p>
-      "Keep an attempt, change your mind about something, and see the two side by side. You can go back to any that you keep."
+      "Keep an attempt, change your mind about something, and see the two side by side. "
+      "You can go back to any that you keep."
     </p>
     <div class="toolbar"><KeepButton/></div>
     if not desk.attempts.is_empty() {

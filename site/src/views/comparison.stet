@@ -1,18 +1,11 @@
 // A table of several workings, whose bars share one scale.
-import fields
 import extra/data_table { Column }
 import ../rules/variants { Variant }
 import ../rules/working { Refusal }
 import ../state/desk
 import ./headline { PortionBar }
 import ./number { Number }
-
-pub data Entry { position: Int }
-pub Entry is fields.Fields
-
-pub fn column(field: Str, label: Str, numeric: Bool = true) -> Column {
-  data_table.column(field, label, numeric: numeric, has_data: false)
-}
+import ./tables { Entry, numbers, one_page, words }
 
 // `other_cell` draws the "title" column, and any of `more_columns`.
 pub view Comparison(
@@ -20,22 +13,21 @@ pub view Comparison(
   variants: [Variant],
   more_columns: [Column] = [],
   other_cell: view(Variant, Text),
-  ...div,
 ) {
   live columns: List<Column> = [
-    column("title", "Working", numeric: false),
-    column("bar", "Its portions", numeric: false),
-    column("volume", "Volume"),
-    column("change", "Change"),
+    words("title", "Working"),
+    words("bar", "Its portions"),
+    numbers("volume", "Volume"),
+    numbers("change", "Change"),
   ]
-  live entries = List.filled_by(variants.size, position => Entry { position })
+  live entries = List.filled_by(variants.size, position => Entry { id: position })
   live table =
-    data_table.table(@entries, it => "{it.position}", @columns + more_columns, is_paged: false)
+    data_table.table(@entries, it => "{it.id}", @columns + more_columns, one_page(@entries))
   live largest = variants.filter_map(it => it.working.cubic_metres()).max() else 1
 
-  <data_table.Table table={@table} label={label} class="comparison" ...>
+  <data_table.Table table={@table} label={label}>
     view cell(entry, field) {
-      variant = variants.get(entry.position) else return
+      variant = variants.get(entry.id) else return
       match field {
         "bar" => <ScaledBar variant={variant} largest={@largest}/>
         "volume" => <Number figure={:total} basis={variant.basis}/>

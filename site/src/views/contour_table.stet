@@ -1,5 +1,4 @@
 // The contours as a table, from the innermost to the outermost.
-import fields
 import extra/data_table
 import ../explain/figures { ContourFact }
 import ../rules/doubts
@@ -8,26 +7,19 @@ import ../state/desk
 import ../state/selection
 import ./contour_buttons { ContourButtons }
 import ./number { Number }
-
-// Each cell is a figure of the working, so a row needs only its contour's id.
-pub data Entry { id: Int }
-pub Entry is fields.Fields
-
-fn column(fact: ContourFact, label: Str) -> data_table.Column {
-  data_table.column(fact.name, label, numeric: true, has_data: false)
-}
+import ./tables { Entry, numbers, one_page, words }
 
 pub view ContourTable() {
   live columns = [
-    column(:thickness, "Thickness"),
-    column(:area, "Area inside"),
-    column(:root_area, "√area"),
-    column(:log_thickness, "ln(thickness)"),
-    data_table.column("check", "Check", has_data: false),
+    numbers(ContourFact.thickness.name, "Thickness"),
+    numbers(ContourFact.area.name, "Area inside"),
+    numbers(ContourFact.root_area.name, "√area", cell_class: "wide-only"),
+    numbers(ContourFact.log_thickness.name, "ln(thickness)", cell_class: "wide-only"),
+    words("check", "Check"),
     data_table.actions_column("Changes", width: 150),
   ]
   live entries = desk.study.outward().map(it => Entry { id: it.id })
-  live table = data_table.table(@entries, it => "{it.id}", @columns, is_paged: false)
+  live table = data_table.table(@entries, it => "{it.id}", @columns, one_page(@entries))
 
   <data_table.Table
     table={@table}

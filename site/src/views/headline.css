@@ -22,7 +22,8 @@
   box-shadow: inset 0 0 0 1px var(--ember);
 }
 
-.portions { display: grid; grid-template-columns: repeat(3, 1fr); gap: 0.75rem; margin: 0.6rem 0 0; }
+.portions { display: grid; grid-template-columns: repeat(3, 1fr); gap: 0 0.75rem; margin: 0.6rem 0 0; }
+.portions > div { display: grid; grid-row: span 3; grid-template-rows: subgrid; }
 .portions .measured { text-align: center; }
 .portions .distant { text-align: right; }
 .portions dt { color: var(--ink); font-size: 0.95rem; font-weight: 700; }
