@@ -29,6 +29,11 @@ pub type Figure =
 // `shown` is for the page's sentences, and `exact` is for its arithmetic.
 pub data Value { title: Text, shown: Quantity, exact: Quantity }
 
+// A negative number gets brackets, so that its sign isn't taken for a subtraction.
+pub fn Value.in_a_sum(self) -> Text {
+  if @exact.number.starts_with("−") { "({@exact.text()})" } else { @exact.text() }
+}
+
 // This is none if the working has no such number, as when it gives no volume.
 pub fn value_of(working: Working, figure: Figure) -> Value? {
   match figure {

@@ -1,6 +1,9 @@
 // A working in plain words.
 import ../rules/printing { listed, precise, significant }
-import ../rules/working { Working }
+import ../rules/working { Refusal, Working }
+import ./arithmetic { explain }
+import ./figures { Figure, value_of }
+import ./sum { Term }
 
 // The choices that tell one attempt from another.
 pub fn decisions(working: Working) -> Text {
@@ -15,4 +18,81 @@ pub fn decisions(working: Working) -> Text {
   }
 
   "{text}. Density {working.study.density.with_commas()} kg/m³."
+}
+
+pub fn reason_for(working: Working, refusal: Refusal) -> Text {
+  outer = working.fit?.outermost().side.title else "line"
+  match refusal {
+    :too_few_contours =>
+      "It takes at least two contours of different areas to fit a line. Draw some "
+        + "on the map, paste their areas, or restore any that you dropped."
+    :does_not_thin =>
+      "The {outer} doesn’t thin with distance. Followed outward, its ash would never "
+        + "run out, so the volume would be infinite. Check its contours, and correct or drop any that you doubt."
+    :too_large(:distant) =>
+      "The {outer} thins so slowly that over 100,000 km³ would lie beyond the "
+        + "last contour, which is far more than any known eruption. Check its contours."
+    :too_large(_) => "The fit puts over 100,000 km³ of ash inside the contours, which is far more "
+      + "than any known eruption. Check the units, and look for two contours of almost the same area."
+    :too_small => "These contours hold only about a cubic metre of ash, or less. Check that the "
+      + "thicknesses are in cm and the areas in km²."
+  }
+}
+
+// The whole working as plain text, for a report or for a colleague to check.
+pub fn report(title: Str, working: Working) -> Text {
+  contours = working.study.outward().map(it => {
+    "{it.name()}, {precise(it.area())} km²{if it.is_dropped { " (dropped)" } else { "" }}"
+  })
+
+  var paragraphs: List<Text> = [
+    "How Much Ash Fell: {title}",
+    verdict(working),
+    decisions(working),
+    contours.join("\n"),
+  ]
+  var written = Set<Figure>()
+  for figure in [Figure.mass, Figure.extrapolated] {
+    write_sums(working, figure, edit written, edit paragraphs)
+  }
+
+  paragraphs.join("\n\n") + "\n"
+}
+
+fn verdict(working: Working) -> Text {
+  if working.outcome is :refused(refusal) {
+    return "No volume can be given. {reason_for(working, refusal)}"
+  }
+
+  "About {known(working, :total).shown.text()} of ash fell, "
+    + "weighing {known(working, :mass).shown.text()}. "
+    + "{known(working, :extrapolated).shown.text()} of it is extrapolated."
+}
+
+// Writes a number's sum once, after the sums of its sources.
+fn write_sums(
+  working: Working,
+  figure: Figure,
+  edit written: Set<Figure>,
+  edit paragraphs: List<Text>,
+) {
+  if written.has(figure) { return }
+  written.add(figure)
+  sum = explain(working, figure)?.sum else return
+  for source in sum.figures() { write_sums(working, source, edit written, edit paragraphs) }
+
+  lines = sum.lines.map(line => line.map(term => spelled(working, term)).join(""))
+  value = known(working, figure)
+  paragraphs.push("{value.title}\n  {lines.join(" ")}\n  = {value.exact.text()}")
+}
+
+fn spelled(working: Working, term: Term) -> Text {
+  match term {
+    :signs(signs) => signs
+    :number(figure) => known(working, figure).in_a_sum()
+  }
+}
+
+fn known(working: Working, figure: Figure) -> figures.Value {
+  value_of(working, figure) else panic("a working with a volume has all of its numbers")
 }

@@ -8,6 +8,7 @@ import ../state/desk
 import ../state/selection
 import ./comparison { Comparison }
 import ./number { Number }
+import ./report { ReportButton }
 import ./tables { numbers }
 
 pub view KeepButton(...button) {
@@ -34,7 +35,7 @@ pub view Attempts() {
       "Keep an attempt, change your mind about something, and see the two side by side. "
       "You can go back to any that you keep."
     </p>
-    <div class="toolbar"><KeepButton/></div>
+    <div class="toolbar"><KeepButton/><ReportButton/></div>
     if not desk.attempts.is_empty() {
       <Comparison
         label="Attempts"

@@ -1,8 +1,8 @@
 import ../charts/thinning_plot { ThinningPlot }
+import ../explain/summary { reason_for }
 import ../rules/fit { Fit, Placement }
 import ../rules/study { Method }
 import ../state/desk
-import ./headline { reason_for }
 import ./number { Number }
 import ./step { Step }
 

@@ -114,10 +114,9 @@ view Source(working: Working, figure: Figure) {
   }
 
   value = value_of(working, figure) else return
-  text = value.exact.text()
 
   <button type="button" class="figure source" data-tip={value.title} on.click={follow()}>
-    if text.starts_with("−") { "({text})" } else { {text} }
+    {value.in_a_sum()}
   </button>
 }
 
