@@ -48,6 +48,9 @@
 .annotation button.figure { font-style: normal; font-weight: 700; pointer-events: auto; }
 .annotation strong, .equations strong { display: block; color: var(--tone); font: 700 12.5px/17px var(--font-sans); }
 
+.annotation.one-line strong { display: inline; }
+.leader { stroke: var(--faint-ink); }
+
 .equations { display: flex; flex-wrap: wrap; gap: 0.5rem 1.5rem; font-size: 0.85rem; }
 .equations p { flex: 1 1 22rem; padding-top: 0.3rem; border-top: 2px solid var(--tone); }
 

@@ -7,11 +7,12 @@ import ../state/desk
 import ../state/layout
 import ../state/selection
 import ../views/hatch { Hatch }
-import ./parts { RootAreaAxis, root_area_scale }
+import ../views/number { Number }
+import ./parts { Annotation, RootAreaAxis, root_area_scale }
 import ./scale { Scale }
 
-const top = 34.0
-const bottom = 230.0
+const top = 104.0
+const bottom = 300.0
 
 pub view VolumeChart(fit: Fit) {
   // Under 5% of the distant portion lies beyond this.
@@ -37,6 +38,9 @@ pub view VolumeChart(fit: Fit) {
           d={area_under(curve_of(fit, zone, far), across, up)}
           fill="url(#volume-hatch)"
         />
+        middle = balance_point(curve_of(fit, zone, far))
+        x = across.at(middle.x)
+        <line class="leader" x1={x} x2={x} y1={remark_y(zone) - 18.0} y2={up.at(middle.y)}/>
       }
       <RootAreaAxis across={across} y={bottom}/>
       for contour in desk.current.points key contour.id {
@@ -49,12 +53,36 @@ pub view VolumeChart(fit: Fit) {
         />
       }
     </svg>
+    for zone in Zone.all {
+      x = across.at(balance_point(curve_of(fit, zone, far)).x)
+      <Annotation
+        spot={point(x + 2.0, remark_y(zone))}
+        class="one-line"
+        class.extrapolated={zone.is_extrapolated}
+      >
+        <strong>"{zone.title} "</strong> <Number figure={:share(zone)}/>
+      </Annotation>
+    }
     <figcaption class="key">
       <span>"Equal areas on this chart hold equal volumes."</span>
       <span>"○ A contour"</span>
       <span><i class="swatch"></i>"Extrapolated"</span>
     </figcaption>
   </figure>
+}
+
+// The remarks step down from left to right, so none can cross the next one's leader line.
+fn remark_y(zone: Zone) -> F64 { 50.0 + 22.0 * F64(Int(zone)) }
+
+// A point of a curve that has about half of its ash on either side.
+fn balance_point(points: [Point]) -> Point {
+  var remaining = points.sum(it => it.y) / 2.0
+  for candidate in points {
+    remaining -= candidate.y
+    if remaining <= 0.0 { return candidate }
+  }
+
+  points[points.size - 1]
 }
 
 fn curve_of(fit: Fit, zone: Zone, far: F64) -> List<Point> {

@@ -5,7 +5,7 @@ with test_tabs
 
 test "areas pasted in any order give their volume" {
   tab = open_with_areas(["4\t324", "64\t4", "32\t16", "1\t1444", "16\t36", "2\t784"])
-  expect tab.texts(css(".volume .figure"))
+  expect tab.texts(css(".volume .big-sum .figure"))
     == ["3.3 million m³", "49.7 million m³", "15.1 million m³", "68.1 million m³"]
   expect answer(tab) == ["68.1 million m³", "27%"]
   tab.click("Paste areas")

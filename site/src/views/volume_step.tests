@@ -5,8 +5,10 @@ with test_tabs
 
 test "the portions add up to the total" {
   tab = open_tab("/")
-  expect tab.texts(css(".volume .figure"))
+  expect tab.texts(css(".volume .big-sum .figure"))
     == ["42 million m³", "89 million m³", "21 million m³", "152 million m³"]
+  expect tab.texts(css(".volume .annotation"))
+    == ["Near the vent 28%", "Between the contours 58%", "Beyond the last contour 14%"]
 }
 
 test "the bar and the chart give each portion its true share of the ink" {
