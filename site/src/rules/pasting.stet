@@ -7,6 +7,11 @@ import ./units { Area, Depth, Thickness }
 // Half of the way round the Earth.
 const farthest_km = 20_000.0
 
+// The trials take time that grows with the cube of the number of contours. Without these limits, a
+// paste of the wrong sheet would be saved, and would then freeze the page at every visit.
+const most_contours = 100
+const most_readings = 2000
+
 const other_units: List<Text> = [
   "mm", "m", "m2", "m²", "ha", "millimetres", "millimeters", "metres", "meters", "inches", "miles",
 ]
@@ -19,9 +24,14 @@ pub fn Pasted.is_usable(self) -> Bool { @mistakes.is_empty() and not @rows.is_em
 
 type Unreadable { problem: Text }
 
-pub fn areas(text: Str) -> Pasted<(Thickness, Area)> { read_lines(text, cells => read_area(cells)) }
+// `existing` is the number of contours that these would join.
+pub fn areas(text: Str, existing: Int = 0) -> Pasted<(Thickness, Area)> {
+  read_lines(text, most_contours - existing, cells => read_area(cells))
+}
 
-pub fn readings(text: Str) -> Pasted<Reading> { read_lines(text, cells => read_reading(cells)) }
+pub fn readings(text: Str) -> Pasted<Reading> {
+  read_lines(text, most_readings, cells => read_reading(cells))
+}
 
 fn read_area(cells: [Text]) -> (Thickness, Area) {
   [thickness, area] = cells
@@ -47,10 +57,20 @@ fn read_reading(cells: [Text]) -> Reading {
   Reading { site, place, depth }
 }
 
-fn read_lines<T: Owned>(text: Str, read_row: fn([Text]) -> T fails Unreadable) -> Pasted<T> {
+fn read_lines<T: Owned>(
+  text: Str,
+  room: Int,
+  read_row: fn([Text]) -> T fails Unreadable,
+) -> Pasted<T> {
   var pasted = Pasted<T> {}, is_first = true
   for index, line in text.lines() {
     if line.is_blank() { continue }
+    if pasted.rows.size >= room {
+      problem = "The page has room for only {max(room, 0).with_commas()} of these."
+      pasted.mistakes.push(Mistake { line_number: index + 1, problem })
+      continue
+    }
+
     cells = cells_of(line.trim())
     {
       if is_first and is_heading(cells) {

@@ -54,3 +54,8 @@ test "no line after the first is silently left out" (text: Text) {
   pasted = areas(whole)
   expect pasted.rows.size + pasted.mistakes.size == whole.lines().count(it => not it.is_blank())
 }
+
+test "a paste can bring the contours up to a hundred, and no further" {
+  expect areas("1, 1\n".repeat(93), existing: 7).is_usable()
+  expect areas("1, 1\n".repeat(95), existing: 7).mistakes.map(it => it.line_number) == [94, 95]
+}

@@ -11,7 +11,7 @@ pub view PasteAreas() {
   var is_open = false
   var text = ""
   var replaces = false
-  live pasted = pasting.areas(@text)
+  live pasted = pasting.areas(@text, existing: if @replaces { 0 } else { desk.study.contours.size })
 
   fn accept() {
     if not @pasted.is_usable() { return }

@@ -48,3 +48,27 @@ test "pasted readings appear on the map, with north up and east to the right" {
     tab.bounding_boxes(css(".reading .halo")) else panic("two readings should show")
   expect school.x > bridge.x and (school.x - bridge.x).is_near(2.0 * (bridge.y - school.y), 0.1)
 }
+
+test "the largest pastes are drawn in full" {
+  set_time_limit(120s)
+  tab = open_with_areas(List.filled_by(100, i => "{200 - i}, {(i + 1) * (i + 1)}"))
+  tab.click("Paste readings")
+  tab.paste(css("textarea"), List.filled_by(2000, i => "S,{i % 50},{i / 50},3").join("\n"))
+  tab.click(css("dialog .primary"))
+  expect tab.count(css(".map .reading")) == 2000
+  expect tab.count(css(".contours .contour-buttons")) == 100
+    and tab.count(css(".trials .track")) == 102
+}
+
+test "extreme contours get a reason and not a broken page" {
+  (text, reason) = each(
+    ("100, 100|1, 100.001", "inside the contours"),
+    ("10, 100|9.9999, 10000", "thins so slowly"),
+    ("100000, 0.001|0.001, 510000000", "inside the contours"),
+    ("0.002, 0.001|0.001, 0.002", "a cubic metre"),
+    ("5, 100|5, 400", "The line doesn’t thin"),
+    ("5, 100|2, 100", "different areas"),
+  )
+  tab = open_with_areas(text.replace("|", "\n").lines().map(it => Text(it)))
+  expect answer(tab) == [] and tab.has_text(css(".refusal"), reason)
+}

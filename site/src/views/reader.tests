@@ -40,7 +40,7 @@ pub fn open_with_areas(lines: [Text]) -> BrowserTab {
   tab = open_tab("/")
   tab.click("Your own")
   tab.click("Paste areas")
-  tab.type(areas_field, lines.join("\n"))
+  tab.paste(areas_field, lines.join("\n"))
   tab.click("Use {lines.size} contours")
   tab
 }
