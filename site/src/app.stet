@@ -30,6 +30,7 @@ const commands: List<shortcuts.Command<Command>> = [
 fn run(command: Command) {
   if drag.cancel() { return }
   match command {
+    :undo if sketch.has_points => sketch.take_back()
     :undo => desk.undo()
     :redo => desk.redo()
     :escape if sketch.is_drawing => sketch.abandon()
@@ -88,7 +89,11 @@ view Page() {
 
 view HistoryButtons() {
   <div class="history">
-    <button class="ghost small" disabled={not desk.can_undo} on.click={run(:undo)}>
+    <button
+      class="ghost small"
+      disabled={not (desk.can_undo or sketch.has_points)}
+      on.click={run(:undo)}
+    >
       <Icon name={icons.undo_2}/>"Undo"
     </button>
     <button class="ghost small" disabled={not desk.can_redo} on.click={run(:redo)}>

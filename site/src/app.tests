@@ -27,3 +27,17 @@ test "nothing is cut off on a phone, a tablet or a desktop" {
 
   expect not tab.overflows_horizontally(css(".trials tbody tr:first-child td:has(.track)"))
 }
+
+test "a reload comes back to the same eruption" {
+  tab = open_tab("/")
+  tab.click("Out to sea")
+  tab.reload()
+  expect tab.has_text(css(".story"), "A gale")
+}
+
+test "random use never breaks the page" {
+  set_time_limit(120s)
+  tab = open_tab("/")
+  tab.click(each("The April eruption", "Phoned in", "Your own"))
+  tab.run_random_steps(60)
+}

@@ -21,10 +21,14 @@ var thickness: Thickness? = none
 // The pointer that's tracing, while it's down.
 var pen: Int? = none
 
+pub live has_points = @is_drawing and not @points.is_empty()
+
 pub fn begin() {
   selection.clear()
   (@is_drawing, @points, @thickness, @pen) = (true, [], none, none)
 }
+
+pub fn take_back() { @points.pop() }
 
 pub fn abandon() { @is_drawing = false }
 
@@ -107,7 +111,7 @@ pub view SketchTools() {
       <input id="new-thickness" inputmode="decimal" autofocus value={edit @thickness}/>
     </label>
     <button class="primary">"Finish"</button>
-    <button type="button" disabled={@points.is_empty()} on.click={@points.pop()}>
+    <button type="button" disabled={not @has_points} on.click={take_back()}>
       "Take back a point"
     </button>
     <button type="button" class="ghost" on.click={abandon()}>"Cancel"</button>

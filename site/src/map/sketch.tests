@@ -108,3 +108,35 @@ test "a contour that's drawn while zoomed in has its true area" {
   tab.click("Finish")
   expect area_of(tab, "20 cm").is_near(78.5, 0.5)
 }
+
+test "Undo in the middle of a line takes back a point, and not the contour before it" {
+  tab = start_drawing("20")
+  click_at(tab, circle(50.0, 3) + circle(50.0, 1))
+  tab.click("Draw a contour")
+  click_at(tab, circle(90.0, 2))
+  tab.click("Undo")
+  expect tab.count(css(".map .handle")) == 1 and tab.count(css(".map .contour")) == 1
+}
+
+test "a finger can trace a contour, and carry on after its touch is cut off" {
+  tab = test_tabs.open_blank_tab()
+  tab.add_touch_screen()
+  tab.visit("/")
+  tab.click("Last night")
+  tab.click("Draw a contour")
+  tab.type("New contour, in cm", "5")
+  stroke = circle(100.0, 12) + circle(100.0, 1)
+  for i, spot in stroke {
+    if i == 5 { tab.cancel_touch() }
+    if i is 0 | 5 {
+      tab.finger_down(css(surface), spot.x, spot.y)
+    } else {
+      tab.finger_move(css(surface), spot.x, spot.y)
+    }
+  }
+
+  tab.finger_up()
+
+  // A test's finger slides in straight lines, so this is a dodecagon, whose area is 3r².
+  expect area_of(tab, "5 cm").is_near(300.0, 1.0)
+}

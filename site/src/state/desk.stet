@@ -21,7 +21,10 @@ var histories = Map<Eruption, History<Notebook>>()
 // The study as it would be if the drag that's under way were let go.
 var previewed: Study? = none
 
-pub var eruption = Eruption.april
+// Each browser tab remembers its own eruption through a reload.
+live opened = storage.slot("eruption", Text(""), area: :session)
+
+pub live eruption = Eruption.from_name(@opened.value) else Eruption.april
 
 live notebook = @shelf.value.notebooks.get(@eruption.name)
   else Notebook { study: @eruption.first_study() }
@@ -43,7 +46,7 @@ pub fn variant(basis: Basis) -> Variant? {
   @trials.first_where(it => it.basis == basis)
 }
 
-pub fn open(next: Eruption) { @eruption = next }
+pub fn open(next: Eruption) { @opened.set(next.name) }
 
 // Changes the study, as one step that can be undone.
 pub fn change(make_change: fn(edit Study)) {

@@ -9,7 +9,9 @@ pub view Headline() {
     match desk.current.outcome {
       :volume(portions) => <Answer portions={portions}/>
       :refused(refusal) => {
-        <h2>"No volume can be given."</h2>
+        <h2>
+          if refusal == :too_few_contours { "No volume yet." } else { "No volume can be given." }
+        </h2>
         <p class="refusal" role="status">{reason_for(desk.current, refusal)}</p>
       }
     }
