@@ -63,15 +63,25 @@ fn press(event: PointerEvent) {
   if event.button != 0 or @pen is not none { return }
 
   @pen = event.id
-  extend_to(place_under(event), on_point)
+  place = place_under(event)
+  if is_closing(place, on_point) { finish() } else { extend_to(place, on_point) }
+}
+
+// A hand seldom comes back exactly to where it began, so a stroke closes from farther off than a
+// click.
+fn trace_to(place: Point) {
+  last = @points.last() else return
+  if pixels_between(place, last) < on_point { return }
+  if is_closing(place, 2.0 * on_point) { finish() } else { extend_to(place, stroke_spacing) }
+}
+
+fn is_closing(place: Point, within: F64) -> Bool {
+  @points.size >= 3 and pixels_between(place, @points[0]) < within
 }
 
 fn extend_to(place: Point, spacing: F64) {
-  if @points.size >= 3 and pixels_between(place, @points[0]) < on_point {
-    finish()
-  } else if @points.last().map(last => pixels_between(place, last) >= spacing) else true {
-    @points.push(place)
-  }
+  if @points.last() is some(last) and pixels_between(place, last) < spacing { return }
+  @points.push(place)
 }
 
 fn lift(event: PointerEvent) {
@@ -98,7 +108,7 @@ pub view SketchLayer() {
     width={width}
     height={height}
     on.pointerdown={press(event)}
-    on.pointermove={if @pen == event.id { extend_to(place_under(event), stroke_spacing) }}
+    on.pointermove={if @pen == event.id { trace_to(place_under(event)) }}
     on.pointerup={lift(event)}
     on.pointercancel={lift(event)}
   />

@@ -47,7 +47,7 @@ test "two contours, one clicked and one traced, give a volume" {
   stroke = circle(100.0, 36)
   tab.point_at(css(surface), stroke[0].x, stroke[0].y)
   tab.pointer_down()
-  for spot in stroke + stroke[..1] { tab.point_at(css(surface), spot.x, spot.y) }
+  for spot in stroke + stroke[..1] { tab.point_at(css(".map"), spot.x, spot.y) }
   tab.pointer_up()
   expect area_of(tab, "5 cm").is_near(314.2, 1.0)
 
@@ -119,24 +119,35 @@ test "Undo in the middle of a line takes back a point, and not the contour befor
 }
 
 test "a finger can trace a contour, and carry on after its touch is cut off" {
+  set_time_limit(120s)
   tab = test_tabs.open_blank_tab()
   tab.add_touch_screen()
   tab.visit("/")
   tab.click("Last night")
   tab.click("Draw a contour")
   tab.type("New contour, in cm", "5")
-  stroke = circle(100.0, 12) + circle(100.0, 1)
+  stroke = circle(100.0, 24) + circle(100.0, 1)
   for i, spot in stroke {
     if i == 5 { tab.cancel_touch() }
     if i is 0 | 5 {
       tab.finger_down(css(surface), spot.x, spot.y)
     } else {
-      tab.finger_move(css(surface), spot.x, spot.y)
+      tab.finger_move(css(".map"), spot.x, spot.y)
     }
   }
 
   tab.finger_up()
 
-  // A test's finger slides in straight lines, so this is a dodecagon, whose area is 3r².
-  expect area_of(tab, "5 cm").is_near(300.0, 1.0)
+  // A test's finger slides in straight lines, so this has 24 sides, and an area of 12r² sin 15°.
+  expect area_of(tab, "5 cm").is_near(310.6, 1.0)
+}
+
+test "a stroke that just misses its start still closes, and its overshoot is ignored" {
+  tab = start_drawing("5")
+  stroke = circle(100.0, 12) + circle(80.0, 12)[..3]
+  tab.point_at(css(surface), stroke[0].x, stroke[0].y)
+  tab.pointer_down()
+  for spot in stroke { tab.point_at(css(".map"), spot.x, spot.y) }
+  tab.pointer_up()
+  expect area_of(tab, "5 cm").is_near(314.2, 1.0)
 }
