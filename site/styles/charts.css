@@ -55,6 +55,7 @@
 .equations p { flex: 1 1 22rem; padding-top: 0.3rem; border-top: 2px solid var(--tone); }
 
 @media (width < 40rem), print {
+  .leader { display: none; }
   .annotation { position: static; white-space: normal; translate: none; }
   .annotation strong { display: inline; margin-right: 0.3em; }
 }

@@ -26,6 +26,7 @@
 .map .contour-label.dropped text { fill: var(--faint-ink); text-decoration: line-through; }
 
 .map .reading { fill: var(--ink); font-size: 11px; }
+.map .reading.lit text { translate: 6px; font-weight: 700; }
 .map .reading .halo { fill: transparent; }
 .map .reading.lit .halo { fill: var(--marker); stroke: var(--ink); }
 

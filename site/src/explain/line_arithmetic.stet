@@ -66,7 +66,7 @@ fn mean(formula: Str, figures: [Figure]) -> Explanation {
 fn volume_between(segment: Segment, from: Figure, to: Figure) -> Explanation {
   (t0, k) = constants(segment)
   note =
-    "This is the ash under the {segment.side.title}, from a √area of a to one of b. {about_units}"
+    "This is the ash under the {segment.side.title}, from √area = a to √area = b. {about_units}"
   if segment.line.thinning == 0.0 {
     return Explanation {
       note,
@@ -77,7 +77,7 @@ fn volume_between(segment: Segment, from: Figure, to: Figure) -> Explanation {
 
   Explanation {
     note,
-    formula: "2T₀ ÷ k² × [(1 + ka) exp(−ka) − (1 + kb) exp(−kb)]",
+    formula: "2T₀ ÷ k² × [(1 + ka) exp(−ka)\n− (1 + kb) exp(−kb)]",
     sum: Sum(
       "2 × # ÷ (#)²\n× [(1 + # × #)\n× exp(−# × #)\n− (1 + # × #)\n× exp(−# × #)]\n× 10,000",
       [t0, k, k, from, k, from, k, to, k, to],
@@ -131,7 +131,7 @@ pub fn explain_break(fit: Fit) -> Explanation? {
   match joint.placement {
     :at_crossing => Explanation {
       note: "{search} The break is where those lines cross.",
-      formula: "ln(inner T₀ ÷ outer T₀) ÷ (inner k − outer k)",
+      formula: "ln(inner T₀ ÷ outer T₀)\n÷ (inner k − outer k)",
       sum: Sum("ln(# ÷ #)\n÷ (# − #)", [inner_t0, outer_t0, inner_k, outer_k]),
     }
     :midway => Explanation {

@@ -25,7 +25,7 @@ mark { background: var(--pale-marker); color: var(--ink); }
 .value { font: 700 1.9rem/1.1 var(--font-heading); }
 .note { color: var(--faint-ink); font: 1rem/1.4 var(--font-heading); }
 .workings { padding: 0.7rem 0.8rem; border: 1px solid var(--rule); background: var(--paper); font-size: 0.85rem; line-height: 1.8; }
-.formula { margin-bottom: 0.4rem; font: italic 1.05rem/1.35 var(--font-heading); }
+.formula { white-space: pre-line; margin-bottom: 0.4rem; font: italic 1.05rem/1.35 var(--font-heading); }
 .result { margin-top: 0.4rem; padding-top: 0.3rem; border-top: 1px solid var(--ink); font-weight: 700; }
 .counted { display: flex; flex-wrap: wrap; gap: 0.5rem 0.8rem; }
 .rests-on { color: var(--faint-ink); font-size: 0.85rem; }

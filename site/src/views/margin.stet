@@ -88,6 +88,7 @@ view Arithmetic(working: Working, figure: Figure) {
         <p class="result">"= {value.exact.text()}"</p>
       </div>
       <p class="rests-on">{rests_on(working, figure)}</p>
+      <p class="rests-on">"The page keeps more figures than it prints."</p>
     }
   } else {
     <p class="note">"It isn’t part of the working since your last change."</p>
