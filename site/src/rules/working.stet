@@ -23,6 +23,11 @@ pub fn work_out(study: Study) -> Working {
   // There's never a volume without a line behind it, or one that can't be shared out.
   claim if result.outcome is :volume(portions) { result.fit is not none and portions.total() > 0 }
 
+  // Only contours that are kept are handed to the fit.
+  claim every point in result.points {
+    any contour in study.contours { contour.id == point.id and not contour.is_dropped }
+  }
+
   points = study.kept().map(plot)
   best = fit_for(study, points)
   outcome = if best is some(found) { integrate(found) } else { :refused(:too_few_contours) }
