@@ -15,11 +15,13 @@ pub fn explain(working: Working, figure: Figure) -> Explanation? {
   _ = try value_of(working, figure)
   match figure {
     :depth(_) => Explanation {
-      note: "This was measured in the field. Readings guide the contours, and only the contours go into the sums.",
+      note: "This was measured in the field. Readings guide the contours, and only the contours "
+        + "go into the sums.",
     }
     :contour(id, fact) => explain_contour(try working.study.contour(id), fact)
     :strays(id) => Explanation {
-      note: "This counts the readings that are too thin to be inside the line, or too deep to be outside it.",
+      note: "This counts the readings that are too thin to be inside the line, or too deep to be "
+        + "outside it.",
       counted: (try doubts.strays(working.study, try working.study.contour(id))).map(
         index => Figure.depth(index)
       ),
@@ -32,7 +34,8 @@ pub fn explain(working: Working, figure: Figure) -> Explanation? {
       sum: Sum("# ÷ # × 100", [:portion(zone), :total]),
     }
     :extrapolated => Explanation {
-      note: "No contour limits the ash near the vent, or beyond the last contour. Those portions come from extending the fit, and are hatched wherever they appear.",
+      note: "No contour limits the ash near the vent, or beyond the last contour. Those portions "
+        + "come from extending the fit, and are hatched wherever they appear.",
       formula: "near + distant",
       sum: Sum("# + #", [:share(:near), :share(:distant)]),
     }
@@ -63,10 +66,12 @@ pub fn explain(working: Working, figure: Figure) -> Explanation? {
 fn explain_contour(contour: Contour, fact: ContourFact) -> Explanation {
   match fact {
     :thickness => Explanation {
-      note: "This was given to the contour. The ash inside the line is taken to be at least this deep.",
+      note: "This was given to the contour. The ash inside the line is taken to be at least this "
+        + "deep.",
     }
     :area if contour.outline() is some(outline) => Explanation {
-      note: "The line on the map has {outline.boundary.size} short edges. The shoelace formula finds its area from how far east (e) and north (n) each edge’s ends are.",
+      note: "The line on the map has {outline.boundary.size} short edges. The shoelace formula "
+        + "finds its area from how far east (e) and north (n) each edge’s ends are.",
       formula: "|Σ (e₁n₂ − e₂n₁)| ÷ 2",
       sum: Sum("{precise(geometry.shoelace(outline.boundary))} ÷ 2", []),
     }
@@ -74,12 +79,14 @@ fn explain_contour(contour: Contour, fact: ContourFact) -> Explanation {
       note: "This area was pasted or typed, so the map shows it only as a circle of that size.",
     }
     :root_area => Explanation {
-      note: "The root of an area is a kind of distance from the vent, which doesn’t depend on how the wind stretched the contour.",
+      note: "The root of an area is a kind of distance from the vent, which doesn’t depend on "
+        + "how the wind stretched the contour.",
       formula: "x = √area",
       sum: Sum("√(#)", [:contour(contour.id, :area)]),
     }
     :log_thickness => Explanation {
-      note: "Ash tends to thin by the same fraction with each kilometre, so its logarithm falls along a straight line.",
+      note: "Ash tends to thin by the same fraction with each kilometre, so its logarithm falls "
+        + "along a straight line.",
       formula: "y = ln(thickness)",
       sum: Sum("ln(#)", [:contour(contour.id, :thickness)]),
     }

@@ -33,12 +33,14 @@ pub fn explain_line(fit: Fit, side: Side, fact: LineFact) -> Explanation? {
       ),
     }
     :thinning => Explanation {
-      note: "This is the downward slope of the least-squares line. The ash thins with distance only if it’s above zero.",
+      note: "This is the downward slope of the least-squares line. The ash thins with distance "
+        + "only if it’s above zero.",
       formula: "k = −Σ(x − x̄)(y − ȳ) ÷ Σ(x − x̄)²",
       sum: Sum("−# ÷ #", [:line(side, :sum_xy), :line(side, :sum_xx)]),
     }
     :vent_thickness => Explanation {
-      note: "Nobody measured this. It’s where the line arrives if it’s followed back to an area of zero.",
+      note: "Nobody measured this. It’s where the line arrives if it’s followed back to an area "
+        + "of zero.",
       formula: "T₀ = exp(ȳ + k x̄)",
       sum: Sum("exp(#\n+ # × #)", [mean_y, k, mean_x]),
     }
@@ -92,7 +94,8 @@ pub fn explain_portion(fit: Fit, zone: Zone) -> Explanation {
     :measured => {
       pieces = fit.segments().map(it => Figure.line(it.side, :volume))
       Explanation {
-        note: "This is the ash between the innermost and the outermost contour, where the fit has contours on both sides.",
+        note: "This is the ash between the innermost and the outermost contour, where the fit "
+          + "has contours on both sides.",
         sum: Sum(repeated("#", pieces.size, " + "), pieces),
       }
     }
@@ -101,7 +104,8 @@ pub fn explain_portion(fit: Fit, zone: Zone) -> Explanation {
 
 fn near_volume(segment: Segment) -> Explanation {
   ((t0, k), x) = (constants(segment), first_x(segment))
-  note = "This follows the {segment.side.title} inward from the innermost contour, at x, to the vent. {about_units}"
+  note = "This follows the {segment.side.title} inward from the innermost contour, at x, to the "
+    + "vent. {about_units}"
   if segment.line.thinning == 0.0 {
     return Explanation { note, formula: "T₀ x²", sum: Sum("# × (#)² × 10,000", [t0, x]) }
   }
@@ -116,7 +120,8 @@ fn near_volume(segment: Segment) -> Explanation {
 fn distant_volume(segment: Segment) -> Explanation {
   ((t0, k), x) = (constants(segment), last_x(segment))
   Explanation {
-    note: "This follows the {segment.side.title} outward from the last contour, at x, without end. {about_units}",
+    note: "This follows the {segment.side.title} outward from the last contour, at x, without "
+      + "end. {about_units}",
     formula: "2T₀ ÷ k² × (1 + kx) exp(−kx)",
     sum: Sum("2 × # ÷ (#)²\n× (1 + # × #)\n× exp(−# × #)\n× 10,000", [t0, k, k, x, k, x]),
   }
@@ -139,10 +144,12 @@ pub fn explain_break(fit: Fit) -> Explanation? {
       sum: Sum("(# + #) ÷ 2", [last_x(inner), first_x(outer)]),
     }
     :chosen => Explanation {
-      note: "You put the break here. The inner line is used up to it, and the outer line beyond it.",
+      note: "You put the break here. The inner line is used up to it, and the outer line beyond "
+        + "it.",
     }
     :nudged => Explanation {
-      note: "Where you put the break, one segment would have fewer than two contours. This is the nearest place that works.",
+      note: "Where you put the break, one segment would have fewer than two contours. This is "
+        + "the nearest place that works.",
     }
   }
 }

@@ -28,12 +28,14 @@ pub fn reason_for(working: Working, refusal: Refusal) -> Text {
         + "on the map, paste their areas, or restore any that you dropped."
     :does_not_thin =>
       "The {outer} doesn’t thin with distance. Followed outward, its ash would never "
-        + "run out, so the volume would be infinite. Check its contours, and correct or drop any that you doubt."
+        + "run out, so the volume would be infinite. Check its contours, and correct or drop "
+        + "any that you doubt."
     :too_large(:distant) =>
       "The {outer} thins so slowly that over 100,000 km³ would lie beyond the "
         + "last contour, which is far more than any known eruption. Check its contours."
     :too_large(_) => "The fit puts over 100,000 km³ of ash inside the contours, which is far more "
-      + "than any known eruption. Check the units, and look for two contours of almost the same area."
+      + "than any known eruption. Check the units, and look for two contours of almost the "
+      + "same area."
     :too_small => "These contours hold only about a cubic metre of ash, or less. Check that the "
       + "thicknesses are in cm and the areas in km²."
   }

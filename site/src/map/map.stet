@@ -88,6 +88,7 @@ view ContourLabel(contour: Contour) {
   <Pin
     place={place}
     class="contour-label"
+    role="presentation"
     class.dropped={contour.is_dropped}
     on.click={selection.select(:contour(contour.id, :area))}
   >
@@ -102,6 +103,7 @@ view Readings() {
     <Pin
       place={reading.place}
       class="reading"
+      role="presentation"
       class.lit={selection.is_lit(figure) or sketch.should_enclose(reading)}
       on.click={selection.select(figure)}
     >

@@ -24,7 +24,7 @@ pub fn trials(current: Working) -> List<Variant> {
     found.push(Variant {
       basis: :without(contour.id),
       title: "Without the {contour.name()} contour",
-      working: work_out(with_dropped(study, contour.id, true)),
+      working: work_out(with_dropped(copy study, contour.id, true)),
     })
   }
 

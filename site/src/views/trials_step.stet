@@ -22,8 +22,9 @@ pub view TrialsStep() {
       view other_cell(variant, _) { "{variant.title}" }
     </Comparison>
     <p class="caution">
-      "This isn’t a confidence interval. Every trial assumes that the lines stay straight through the "
-      "hatching. Real deposits often thin more slowly far away, so the true volume may be larger than any of these."
+      "This isn’t a confidence interval. Every trial assumes that the lines stay straight "
+      "through the hatching. Real deposits often thin more slowly far away, so the true volume "
+      "may be larger than any of these."
     </p>
   </Step>
 }
