@@ -63,3 +63,13 @@ test "the page says so when there are too few contours for two segments" {
   tab.click("Drop the 8 cm contour")
   expect tab.has_text(css(".fit .caution"), "there’s only one for now")
 }
+
+test "the hatching and the dashes lie outside the contours, and each dash extends its own segment" {
+  tab = open_tab("/")
+  expect read_off(tab, ".extension:first-child", "x1", "y1").1.round() == 210.0
+  expect read_off(tab, ".extension + .extension", "x2", "y2") == (56.0, 0.5)
+
+  bands = tab.bounding_boxes(css(".plot .band"))
+  dots = tab.bounding_boxes(css(".plot .halo")).map(it => it.x + it.width / 2.0)
+  expect (bands[0].x + bands[0].width).is_near(dots[0], 0.1) and bands[1].x.is_near(dots[6], 0.1)
+}

@@ -39,3 +39,13 @@ test "a contour or a reading can be selected on the map" {
   tab.click(css(".map :nth-child(30 of .reading) .halo + circle"))
   expect tab.texts(css(".arithmetic h2")) == ["Ash depth at Site 30"]
 }
+
+test "the scale bar stays true when the map is zoomed" {
+  tab = open_tab("/")
+  expect tab.texts(css(".scale-bar")) == ["5 km"]
+    and tab.bounding_box(css(".scale-bar")).width == 50.0
+  for _ in 0..2 { tab.click("Zoom in") }
+  test_tabs.wait(1s)
+  expect tab.texts(css(".scale-bar")) == ["2 km"]
+    and tab.bounding_box(css(".scale-bar")).width == 80.0
+}

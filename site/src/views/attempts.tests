@@ -69,3 +69,13 @@ test "an attempt that gave no volume can be compared too" {
   expect tab.has_text(css(".attempts"), "No volume: it doesn’t thin")
   expect tab.count(figure(".attempts", "Total volume")) == 1
 }
+
+test "an attempt doesn't light a contour that has changed since it was kept" {
+  tab = open_tab("/")
+  keep(tab)
+  tab.click("Edit the 2 cm contour")
+  tab.type("Thickness in cm", "1.5")
+  tab.click("Save")
+  tab.click(in_row("Attempt 1", figure("", "Total volume")))
+  expect tab.texts(css(".dot:not(.lit) + .dot-label")) == ["1.5 cm"]
+}

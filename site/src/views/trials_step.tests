@@ -31,3 +31,10 @@ test "two contours alone aren't given a range" {
   expect tab.count(css(".range .figure")) == 0
   expect tab.has_text(css(".range"), "no volume at all")
 }
+
+test "every bar is marked at the current answer" {
+  tab = open_tab("/")
+  current = tab.bounding_boxes(css(".trials .scaled"))[0]
+  marks = tab.bounding_boxes(css(".trials .benchmark"))
+  expect marks.size == 9 and marks.all(it => it.x.is_near(current.x + current.width, 0.5))
+}
