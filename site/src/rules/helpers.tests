@@ -11,3 +11,8 @@ pub fn study_of(rows: [(F64, F64)], method: Method = :two_segments) -> Study {
 pub const bent: List<(F64, F64)> = [
   (64.0, 4.0), (32.0, 16.0), (16.0, 36.0), (4.0, 324.0), (2.0, 784.0), (1.0, 1444.0),
 ]
+
+// The last two are so close together that a line through them alone is very steep.
+pub const steep_ended: List<(F64, F64)> = [
+  (50.0, 25.0), (20.0, 100.0), (10.0, 225.0), (5.0, 625.0), (2.0, 2025.0), (1.0, 2100.0),
+]

@@ -1,4 +1,4 @@
-import ./helpers { bent, study_of }
+import ./helpers { bent, steep_ended, study_of }
 
 fn total_of(study: Study) -> F64 { F64(work_out(study).cubic_metres() else panic("no volume")) }
 
@@ -74,4 +74,9 @@ test "a chosen break survives while there are too few contours for it" {
 test "any contours have an outcome, which doesn't depend on their order" (steps: List<(u8, u8)>) {
   rows = steps.map(((a, b)) => (0.001 * 1.074.powi(a), 0.001 * 1.111.powi(b)))
   expect work_out(study_of(rows)).outcome == work_out(study_of(rows.reversed())).outcome
+}
+
+test "a steep pair of outer contours doesn't pile up ash inside them" {
+  expect work_out(study_of(steep_ended)).portions()
+    == Portions { near: 17_380_810, measured: 107_503_254, distant: 26_104_798 }
 }

@@ -1,4 +1,4 @@
-import ../rules/working { work_out }
+import ../rules/working { with_dropped, work_out }
 
 test "April's segments cross between their contours" {
   expect work_out(april_study).fit?.joint()?.placement == :at_crossing
@@ -15,4 +15,10 @@ test "the areas that were phoned in give a volume only once the slip is mended" 
   expect work_out(study).outcome == :refused(:does_not_thin)
   study.set_thickness(6, 0.7)
   expect work_out(study).outcome is :volume(_)
+}
+
+test "April's ash doesn't leap at the break when its 3 cm contour is dropped" {
+  working = work_out(with_dropped(april_study, 5, true))
+  expect working.cubic_metres() == 152_944_665
+  expect working.fit?.joint()?.x.round_to(1) == 16.7
 }
