@@ -48,3 +48,60 @@ test "the segments share out every point, each on its own side of the break" (
   expect outer.line.points.all(it => it.x >= joint.x)
   expect inner.to == joint.x and outer.from == joint.x
 }
+
+// So few values make level runs, shared areas and ties common.
+type Coordinate = Int where 1 <= it <= 12
+type Rows = List<(Coordinate, Coordinate)> where 4 <= it.size <= 10
+
+fn drawn(rows: Rows) -> List<Plotted> { plotted(rows.sorted().map(((x, y)) => (F64(x), F64(y)))) }
+
+// The least sum of squared misses that any two lines can have if they meet at this x. Such a pair
+// is a mix of three shapes, and this takes each shape out of the heights in turn (Gram–Schmidt).
+fn least_misses(points: [Plotted], x: F64) -> F64 {
+  var columns: List<List<F64>> = [
+    points.map(_ => 1.0),
+    points.map(it => it.x),
+    points.map(it => (it.x - x).abs()),
+    points.map(it => it.y),
+  ]
+  for shape in 0..3 {
+    for later in shape + 1..4 {
+      share = dot(columns[shape], columns[later]) / dot(columns[shape], columns[shape])
+      for i in 0..points.size { columns[later][i] -= share * columns[shape][i] }
+    }
+  }
+
+  dot(columns[3], columns[3])
+}
+
+fn dot(a: [F64], b: [F64]) -> F64 { List.filled_by(a.size, i => a[i] * b[i]).sum() }
+
+test "wherever the break is, the segments are the closest two lines that meet there" (
+  rows: Rows,
+  wanted: u8?,
+) {
+  points = drawn(rows)
+  some(:two(inner, outer, joint)) = two_segments(points, wanted.map(x => F64(x) / 4.0)) else return
+  expect inner.line.y_at(joint.x).is_near(outer.line.y_at(joint.x), 1e-9)
+
+  misses = points.sum(it => {
+    line = if it.x < joint.x { inner.line } else { outer.line }
+    (it.y - line.y_at(it.x)).powi(2)
+  })
+
+  expect misses.is_near(least_misses(points, joint.x), 1e-9)
+}
+
+test "no break fits better than the page's, and none nearer the vent fits as well" (rows: Rows) {
+  points = drawn(rows)
+  joint = two_segments(points, none)?.joint() else return
+  places = points.chunks_by(it => it.x).map(it => it[0].x)
+  (low, high) = (places[1], places[places.size - 2])
+  expect low <= joint.x <= high
+
+  best = least_misses(points, joint.x)
+  for x in List.filled_by(49, i => F64(i) / 4.0).filter(it => low <= it <= high) {
+    expect least_misses(points, x) > best - 1e-9
+    if x < joint.x - 0.25 { expect least_misses(points, x) > best + 1e-9 }
+  }
+}

@@ -15,6 +15,12 @@ pub type Outcome = volume(Portions) | refused(Refusal)
 pub data Working { study: Study, points: List<Plotted>, fit: Fit?, outcome: Outcome }
 
 pub fn work_out(study: Study) -> Working {
+  // The ash never steps up or down at the break.
+  claim if result.fit is some(:two(inner, outer, joint)) {
+    (inside, outside) = (inner.line.y_at(joint.x), outer.line.y_at(joint.x))
+    not (inside < outside or inside > outside)
+  }
+
   // If the outer segment fails to thin, there's no volume, and that's the reason given.
   claim if result.fit is some(fitted) {
     (result.outcome == :refused(:does_not_thin)) == not (fitted.outermost().line.thinning > 0.0)
