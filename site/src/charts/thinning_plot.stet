@@ -106,7 +106,7 @@ view Dot(contour: Contour, fit: Fit) {
   fn select() { selection.select(:contour(contour.id, :root_area)) }
 
   (x, y) = (@across.at(plot(contour).x), @up.at(plot(contour).y))
-  segment = copy fit.segments().first_where(it => it.line.points.has(plot(contour)))
+  segment = copy fit.segments().first_where(it => it.own.points.has(plot(contour)))
   is_rising = segment is some(own) and own.line.thinning < 0.0
 
   <g

@@ -87,12 +87,12 @@ fn contour_value(contour: Contour, fact: ContourFact) -> Value {
 }
 
 fn line_value(segment: Segment, fact: LineFact) -> Value? {
-  (line, name) = (segment.line, "the {segment.side.title}")
+  (line, own, name) = (segment.line, segment.own, "the {segment.side.title}")
   match fact {
-    :mean_x => derived("Mean √area along {name}", line.mean_x, "km")
-    :mean_y => derived("Mean log thickness along {name}", line.mean_y, "")
-    :sum_xx => derived("Sum of squares for {name}", line.sum_xx, "km²")
-    :sum_xy => derived("Sum of products for {name}", line.sum_xy, "km")
+    :mean_x => derived("Mean √area along {name}", own.line.x, "km")
+    :mean_y => derived("Mean log thickness along {name}", own.line.y, "")
+    :sum_xx => derived("Sum of squares for {name}", own.sum_xx, "km²")
+    :sum_xy => derived("Sum of products for {name}", own.sum_xy, "km")
     :thinning => derived("Thinning rate of {name}", line.thinning, "per km")
     :vent_thickness => derived("Thickness at the vent, by {name}", line.thickness_at(0.0), "cm")
     :halving if line.thinning <= 0.0 => none

@@ -9,7 +9,7 @@ const about_units = "A centimetre of ash over a square kilometre is 10,000 m³."
 
 pub fn explain_line(fit: Fit, side: Side, fact: LineFact) -> Explanation? {
   segment = try fit.segment(side)
-  points = segment.line.points
+  points = segment.own.points
   (mean_x, mean_y, k) =
     (Figure.line(side, :mean_x), Figure.line(side, :mean_y), Figure.line(side, :thinning))
 
@@ -163,6 +163,6 @@ fn x_of(point: Plotted) -> Figure { :contour(point.id, :root_area) }
 
 fn y_of(point: Plotted) -> Figure { :contour(point.id, :log_thickness) }
 
-fn first_x(segment: Segment) -> Figure { x_of(segment.line.points[0]) }
+fn first_x(segment: Segment) -> Figure { x_of(segment.own.points[0]) }
 
-fn last_x(segment: Segment) -> Figure { x_of(segment.line.points[segment.line.points.size - 1]) }
+fn last_x(segment: Segment) -> Figure { x_of(segment.own.points[segment.own.points.size - 1]) }

@@ -1,5 +1,5 @@
 // One or two straight segments through the contours, and the break between them.
-import ./line { Line, Plotted }
+import ./line { Line, Plotted, Trend }
 
 pub table Side | title: Str {
   only         | "line"
@@ -7,8 +7,9 @@ pub table Side | title: Str {
   outer        | "outer segment"
 }
 
-// A line, and the stretch of √area that it covers between the contours.
-pub data Segment { side: Side, line: Line, from: F64, to: F64 }
+// A line, and the stretch of √area that it covers between the contours. `own` is the contours of
+// that stretch, fitted by themselves.
+pub data Segment { side: Side, line: Line, own: Trend, from: F64, to: F64 }
 
 // Why the break is where it is. It's `nudged` if her choice would leave a segment short of
 // contours.
@@ -46,8 +47,14 @@ pub fn Fit.joint(self) -> Break? {
 
 // The points have to be in order of x, here and below.
 pub fn one_segment(points: [Plotted]) -> Fit? {
-  line = try Line.through(points)
-  :one(Segment { side: :only, line, from: points[0].x, to: points[points.size - 1].x })
+  own = try Trend.through(points)
+  :one(Segment {
+    side: :only,
+    line: own.line,
+    own,
+    from: points[0].x,
+    to: points[points.size - 1].x,
+  })
 }
 
 // This is none unless each segment can have two contours of different areas.
@@ -55,13 +62,27 @@ pub fn two_segments(points: [Plotted], chosen_break: F64?) -> Fit? {
   candidates = splits(points)
   split = try match chosen_break {
     some(x) => candidates.min_by(it => (it.nearest_in_gap(x) - x).abs())
-    none => candidates.min_by(it => it.inner.misfit() + it.outer.misfit())
+    none => candidates.min_by(
+      it => it.inner.line.misfit(it.inner.points) + it.outer.line.misfit(it.outer.points)
+    )
   }
 
   joint = split.place_break(chosen_break)
   :two(
-    Segment { side: :inner, line: split.inner, from: points[0].x, to: joint.x },
-    Segment { side: :outer, line: split.outer, from: joint.x, to: points[points.size - 1].x },
+    Segment {
+      side: :inner,
+      line: split.inner.line,
+      own: split.inner,
+      from: points[0].x,
+      to: joint.x,
+    },
+    Segment {
+      side: :outer,
+      line: split.outer.line,
+      own: split.outer,
+      from: joint.x,
+      to: points[points.size - 1].x,
+    },
     joint,
   )
 }
@@ -73,14 +94,14 @@ pub fn break_limits(points: [Plotted]) -> (F64, F64)? {
 }
 
 // A way to share the points between two lines. The break goes in the gap between the two groups.
-type Split { inner: Line, outer: Line, gap_start: F64, gap_end: F64 }
+type Split { inner: Trend, outer: Trend, gap_start: F64, gap_end: F64 }
 
 fn splits(points: [Plotted]) -> List<Split> {
   var found = List<Split>()
   for count in 1..points.size {
     (gap_start, gap_end) = (points[count - 1].x, points[count].x)
-    inner = Line.through(points[..count]) else continue
-    outer = Line.through(points[count..]) else continue
+    inner = Trend.through(points[..count]) else continue
+    outer = Trend.through(points[count..]) else continue
     if gap_start < gap_end { found.push(Split { inner, outer, gap_start, gap_end }) }
   }
 
@@ -95,7 +116,7 @@ fn Split.place_break(self, chosen: F64?) -> Break {
     return Break { x, placement: if x == wanted { :chosen } else { :nudged } }
   }
 
-  if @inner.crossing(@outer) is some(x) and @gap_start <= x <= @gap_end {
+  if @inner.line.crossing(@outer.line) is some(x) and @gap_start <= x <= @gap_end {
     return Break { x, placement: :at_crossing }
   }
 

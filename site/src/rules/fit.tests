@@ -5,7 +5,7 @@ fn plotted(points: [(F64, F64)]) -> List<Plotted> {
   List.filled_by(points.size, i => Plotted { id: i + 1, x: points[i].0, y: points[i].1 })
 }
 
-fn inner_ids(fit: Fit?) -> List<Int>? { fit.map(it => it.innermost().line.points.map(p => p.id)) }
+fn inner_ids(fit: Fit?) -> List<Int>? { fit.map(it => it.innermost().own.points.map(p => p.id)) }
 
 test "left to itself, the break goes where the best two lines cross" {
   fit = two_segments(bend, none)
@@ -43,9 +43,9 @@ test "the segments share out every point, each on its own side of the break" (
 ) {
   points = plotted(rows.sorted().map(((x, y)) => (F64(x), F64(y))))
   some(:two(inner, outer, joint)) = two_segments(points, wanted.map(x => F64(x))) else return
-  expect inner.line.points + outer.line.points == points
-  expect inner.line.points.all(it => it.x <= joint.x)
-  expect outer.line.points.all(it => it.x >= joint.x)
+  expect inner.own.points + outer.own.points == points
+  expect inner.own.points.all(it => it.x <= joint.x)
+  expect outer.own.points.all(it => it.x >= joint.x)
   expect inner.to == joint.x and outer.from == joint.x
 }
 

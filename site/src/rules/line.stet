@@ -12,20 +12,21 @@ const least_change = 1e-6
 // cm.
 pub data Plotted { id: Int, x: F64, y: F64 }
 
-pub data Line {
+// A line through the spot (x, y). `thinning` is the k in T = T₀ e^(−kx), which is positive if the
+// ash thins with distance.
+pub data Line { x: F64, y: F64, thinning: F64 }
+
+// Some points fitted by themselves. The line's spot is their mean, (x̄, ȳ).
+pub data Trend {
   points: List<Plotted>,
-  mean_x: F64,
-  mean_y: F64,
-  // The sums of (x − x̄)², (x − x̄)(y − ȳ) and (y − ȳ)².
+  // The sums of (x − x̄)² and (x − x̄)(y − ȳ).
   sum_xx: F64,
   sum_xy: F64,
-  sum_yy: F64,
-  // The k in T = T₀ e^(−kx). It's positive if the ash thins with distance.
-  thinning: F64,
+  line: Line,
 }
 
 // The least-squares line through points that are in order of x. It takes two different x.
-pub fn Line.through(points: [Plotted]) -> Line? {
+pub fn Trend.through(points: [Plotted]) -> Trend? {
   span = (try points.last()).x - (try points.first()).x
   if span <= 0.0 { return none }
 
@@ -33,18 +34,22 @@ pub fn Line.through(points: [Plotted]) -> Line? {
   mean_y = points.sum(it => it.y) / F64(points.size)
   sum_xx = points.sum(it => (it.x - mean_x).powi(2))
   sum_xy = points.sum(it => (it.x - mean_x) * (it.y - mean_y))
-  sum_yy = points.sum(it => (it.y - mean_y).powi(2))
-  slope = sum_xy / sum_xx
-  thinning = if slope.abs() * span < least_change { 0.0 } else { -slope }
-  Line { points, mean_x, mean_y, sum_xx, sum_xy, sum_yy, thinning }
+  line = Line { x: mean_x, y: mean_y, thinning: thinning_of(sum_xy / sum_xx, span) }
+  Trend { points, sum_xx, sum_xy, line }
 }
 
-pub fn Line.y_at(self, x: F64) -> F64 { @mean_y - @thinning * (x - @mean_x) }
+fn thinning_of(slope: F64, span: F64) -> F64 {
+  if slope.abs() * span < least_change { 0.0 } else { -slope }
+}
+
+pub fn Line.y_at(self, x: F64) -> F64 { @y - @thinning * (x - @x) }
 
 pub fn Line.thickness_at(self, x: F64) -> F64 { @y_at(x).exp() }
 
 // The sum of the squares of the points' heights above or below the line.
-pub fn Line.misfit(self) -> F64 { @points.sum(it => (it.y - @y_at(it.x)).powi(2)) }
+pub fn Line.misfit(self, points: [Plotted]) -> F64 {
+  points.sum(it => (it.y - @y_at(it.x)).powi(2))
+}
 
 pub fn Line.crossing(self, other: Line) -> F64? {
   if @thinning == other.thinning { return none }

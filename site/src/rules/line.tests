@@ -1,6 +1,8 @@
-fn line_of(points: [(F64, F64)]) -> Line? {
-  Line.through(points.map(((x, y)) => Plotted { id: 0, x, y }))
+fn trend_of(points: [(F64, F64)]) -> Trend? {
+  Trend.through(points.map(((x, y)) => Plotted { id: 0, x, y }))
 }
+
+fn line_of(points: [(F64, F64)]) -> Line? { trend_of(points)?.line }
 
 // Adds up thin rings of ash, without the formula.
 fn by_rings(line: Line, from: F64, to: F64) -> F64 {
@@ -16,10 +18,11 @@ fn by_rings(line: Line, from: F64, to: F64) -> F64 {
 }
 
 test "a least-squares line, worked by hand" {
-  line = line_of([(1.0, 4.0), (2.0, 2.0), (6.0, 0.0)]) else panic("no line")
-  expect (line.mean_x, line.mean_y, line.sum_xx, line.sum_xy) == (3.0, 2.0, 14.0, -10.0)
+  trend = trend_of([(1.0, 4.0), (2.0, 2.0), (6.0, 0.0)]) else panic("no line")
+  line = trend.line
+  expect (line.x, line.y, trend.sum_xx, trend.sum_xy) == (3.0, 2.0, 14.0, -10.0)
   expect line.thinning == 10.0 / 14.0
-  expect line.misfit().is_near(6.0 / 7.0, 1e-12)
+  expect line.misfit(trend.points).is_near(6.0 / 7.0, 1e-12)
 }
 
 test "a line takes two different areas" {

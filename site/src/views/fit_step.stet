@@ -79,7 +79,7 @@ fn cautions(fit: Fit, method: Method) -> List<Text> {
     )
   }
 
-  for segment in fit.segments().filter(it => it.line.points.size == 2) {
+  for segment in fit.segments().filter(it => it.own.points.size == 2) {
     found.push("The {segment.side.title} rests on only two contours, so nothing checks it.")
   }
 
