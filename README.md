@@ -29,17 +29,22 @@ Open one of four eruptions of the invented Mount Orrel, or **Your own**, where y
 - Proved: dropping a contour and then restoring it gives an identical fit, break and volume, and a dropped contour isn't among the points that are handed to the fit.
 - Only tested: the buttons, restoring after a reload, and restoring several in another order.
 
+**The fitted thickness is the same on both sides of the break.**
+- Proved: wherever the break is, neither line is above the other there.
+- Only tested: that they're the closest such lines, that the page's break is the best one, and how they're drawn.
+
 **If the outer segment fails to thin with distance, there's no volume, and the page says why.** With one segment, that's the only line.
 - Proved: the calculation refuses for that reason exactly when the outermost line's thinning rate isn't above zero.
 - Only tested: finding that rate, that sound contours do get a volume, and what the page then shows.
 
-Everything else is only tested. The volumes are compared with the published formulas and with numerical integration. Every kind of sum that the page prints is keyed into a separate calculator, which has to get the printed answer. Page tests read back the figures, the map, the charts and the bars, and try interrupted drags, bad pastes, touch, two tabs and random use.
+Everything else is only tested. The fit is compared with a plain model, and the volumes with the published formulas and with numerical integration. Every kind of sum that the page prints is keyed into a separate calculator, which has to get the printed answer. Page tests read back the figures, the map, the charts and the bars, and try interrupted drags, bad pastes, touch, two tabs and random use.
 
 ## Where the brief was silent
 
 - **"Extrapolated" goes by the contours.** It's all the ash inside the innermost kept contour, and all of it beyond the outermost. A stray reading out there doesn't count as measuring it, since readings never enter the sums.
-- **Each segment is its own least-squares line,** after Pyle (1989) and Fierstein and Nathenson (1992). The page takes the split that fits best. It puts the break where the lines cross, or midway between the two groups of contours if they don't cross there. Anywhere but the crossing, the plot shows a step.
-- **A segment needs two contours of different areas.** A break that would leave fewer is nudged, and with too few for two segments the page fits one. It says so, and remembers your choice.
+- **The two segments always meet at the break.** Of the pairs of lines that meet there, they have the least sum of squared misses in ln(thickness), with each kept contour counted once. So each line rests on all of the contours. The volumes follow Pyle (1989) and Fierstein and Nathenson (1992).
+- **Left to the page, the break goes where that sum is least,** and nearest the vent on a tie. Sums that differ only by rounding are a tie.
+- **The break lies from the second-smallest area to the second-largest,** and may sit on a contour. One outside those limits is nudged, and with fewer than four different areas the page fits one segment. It says so, and remembers your choice.
 - **The range isn't a confidence interval.** It's the least and the greatest of the trials, all of which assume straight lines.
 - **There's also no volume** if a portion is over 100,000 km³, or if all three round to 0 m³. A line that changes by less than a millionth across its contours counts as level.
 - **A paste is taken whole or not at all.** It has to be in cm, km and km², and a cell such as "1,200" is refused as ambiguous. It can bring the contours up to 100, or hold 2,000 readings.

@@ -22,7 +22,7 @@ test "the answer follows the break as it's dragged, and one Undo takes it all ba
   pull_to(tab, "25")
   expect position(tab) == "25.0 km" and tab.count(css(".dot.outer")) == 3
   tab.pointer_up()
-  expect sum_lines(tab).last() == "= 144,006,061 m³"
+  expect sum_lines(tab).last() == "= 150,136,963 m³"
   tab.click("Undo")
   expect answer(tab) == april_answer and tab.is_disabled("Undo")
 }

@@ -1,7 +1,7 @@
 // The logarithm of thickness against the square root of area, with the fitted segments.
 import ../rules/fit { Fit, Segment }
 import ../rules/geometry { Point, point }
-import ../rules/line { Line }
+import ../rules/line { Line, Plotted }
 import ../rules/printing { precise }
 import ../rules/study { Contour }
 import ../rules/working { plot }
@@ -106,7 +106,7 @@ view Dot(contour: Contour, fit: Fit) {
   fn select() { selection.select(:contour(contour.id, :root_area)) }
 
   (x, y) = (@across.at(plot(contour).x), @up.at(plot(contour).y))
-  segment = copy fit.segments().first_where(it => it.own.points.has(plot(contour)))
+  segment = segment_of(fit, plot(contour))
   is_rising = segment is some(own) and own.line.thinning < 0.0
 
   <g
@@ -132,6 +132,12 @@ view Dot(contour: Contour, fit: Fit) {
   >
     {contour.name()}
   </text>
+}
+
+// A contour on the break is drawn as the outer segment's, unless the inner one has only one other.
+fn segment_of(fit: Fit, dot: Plotted) -> Segment? {
+  owners = fit.segments().filter(it => it.own.points.has(dot))
+  if fit.innermost().own.points.size == 2 { owners.first() } else { owners.last() }
 }
 
 view Remarks(fit: Fit) {

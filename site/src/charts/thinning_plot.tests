@@ -1,5 +1,5 @@
 import test_tabs { BrowserTab, css, open_tab }
-import ../views/reader { answer, coordinate, figure }
+import ../views/reader { answer, coordinate, figure, open_with_areas }
 
 with test_tabs
 
@@ -38,7 +38,7 @@ test "the remarks and equations give each segment's own numbers" {
   expect tab.texts(css(".equations .figure"))
     == ["210 cm", "0.202 per km", "20.3 cm", "0.0662 per km"]
   tab.click(figure(".plot", "Halving distance of the outer segment"))
-  expect tab.count(css(".dot.lit")) == 4 and tab.count(css(".dot.lit.outer")) == 4
+  expect tab.count(css(".dot.lit")) == 7 and tab.count(css(".dot.lit.outer")) == 4
 }
 
 test "one segment goes through all of the contours" {
@@ -59,7 +59,7 @@ test "the page says so when there are too few contours for two segments" {
   tab = open_tab("/")
   tab.click("Out to sea")
   tab.click("Two segments")
-  expect tab.is_visible("The outer segment rests on only two contours, so nothing checks it.")
+  expect tab.is_visible("The outer segment spans only two contours, so nothing checks it.")
   tab.click("Drop the 8 cm contour")
   expect tab.has_text(css(".fit .caution"), "there’s only one for now")
 }
@@ -72,4 +72,15 @@ test "the hatching and the dashes lie outside the contours, and each dash extend
   bands = tab.bounding_boxes(css(".plot .band"))
   dots = tab.bounding_boxes(css(".plot .halo")).map(it => it.x + it.width / 2.0)
   expect (bands[0].x + bands[0].width).is_near(dots[0], 0.1) and bands[1].x.is_near(dots[6], 0.1)
+}
+
+test "the segments are drawn to meet, even where their own contours' lines wouldn't" {
+  tab = open_with_areas(["50, 25", "20, 100", "10, 225", "5, 625", "2, 2025", "1, 2100"])
+  expect answer(tab) == ["151 million m³", "29%"]
+  expect read_off(tab, ".segment.inner", "x2", "y2") == (13.3, 11.0)
+  expect read_off(tab, ".segment.outer", "x1", "y1") == (13.3, 11.0)
+  tab.press_in("Break between the segments", "end")
+  expect answer(tab)[0] == "138 million m³"
+  expect read_off(tab, ".segment.inner", "x2", "y2") == (45.0, 1.5)
+  expect read_off(tab, ".segment.outer", "x1", "y1") == (45.0, 1.5)
 }

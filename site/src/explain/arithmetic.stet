@@ -28,6 +28,7 @@ pub fn explain(working: Working, figure: Figure) -> Explanation? {
     }
     :line(side, fact) => try line_arithmetic.explain_line(try working.fit, side, fact)
     :break_position => try line_arithmetic.explain_break(try working.fit)
+    :break_height => try line_arithmetic.explain_break_height(try working.fit)
     :portion(zone) => line_arithmetic.explain_portion(try working.fit, zone)
     :share(zone) => Explanation {
       note: "The three shares are rounded together, so that they make exactly 100%.",
@@ -93,10 +94,10 @@ fn explain_contour(contour: Contour, fact: ContourFact) -> Explanation {
   }
 }
 
-// The numbers that appear in this one's own sum, or that it counts.
+// The numbers that appear in this one's own sum, and any that it counts.
 pub fn sources(working: Working, figure: Figure) -> List<Figure> {
   explanation = explain(working, figure) else return []
-  explanation.sum?.figures() else explanation.counted
+  (explanation.sum?.figures() else []) + explanation.counted
 }
 
 // The ids of the contours that a number rests on, however many sums lie between.

@@ -1,5 +1,5 @@
 import ../rules/fit { Side }
-import ../rules/helpers { bent, study_of }
+import ../rules/helpers { bent, steep_ended, study_of }
 import ../rules/study { Study }
 import ../rules/working { with_dropped, work_out }
 import ../samples/eruptions { Eruption }
@@ -14,12 +14,17 @@ fn varied_studies() -> List<Study> {
     Study { ..study_of(bent), chosen_break: 1.0 },
     study_of([(10.0, 4.0), (10.0, 16.0)] + outer),
     study_of([(10.0, 4.0), (14.0, 16.0)] + outer),
+    study_of([(10.0, 4.0), (10.0, 16.0), (5.0, 100.0), (1.0, 400.0)]),
+    study_of([(10.0, 4.0), (14.0, 16.0), (8.0, 100.0), (1.0, 400.0)]),
+    study_of(steep_ended),
+    Study { ..study_of(bent + [(5.0, 324.0)]), chosen_break: 18.0 },
   ]
 }
 
 fn every_figure(study: Study) -> List<Figure> {
   var all: List<Figure> = [
-    :depth(0), :break_position, :extrapolated, :total, :density, :mass, :change(9_000_000),
+    :depth(0), :break_position, :break_height, :extrapolated, :total, :density, :mass,
+    :change(9_000_000),
   ]
   for zone in Zone.all { all.extend([:portion(zone), :share(zone)]) }
   for side in Side.all {
@@ -47,34 +52,69 @@ fn written_out(working: Working, sum: Sum) -> Text {
     .join("")
 }
 
-test "every sum, as printed, gives its answer on a calculator" {
+// Returns how many sums there were.
+fn key_in_every_sum(study: Study, precision: F64) -> Int {
+  working = work_out(study)
   var checked = 0
-  for study in varied_studies() {
-    working = work_out(study)
-    for figure in every_figure(study) {
-      expect (explain(working, figure) is none) == (value_of(working, figure) is none)
-      sum = explain(working, figure)?.sum else continue
-      answer = calculate(printed(working, figure))
+  for figure in every_figure(study) {
+    expect (explain(working, figure) is none) == (value_of(working, figure) is none)
+    sum = explain(working, figure)?.sum else continue
+    answer = calculate(printed(working, figure))
 
+    tolerance = match figure {
       // A share is a whole percentage, and everything else is printed to six figures.
-      tolerance = if figure is :share(_) { 1.0 } else { 5e-5 * answer.abs() }
-      expect calculate(written_out(working, sum)).is_near(answer, tolerance)
-      checked += 1
+      :share(_) => 1.0
+      // This is a logarithm, so it's the thickness behind it that has those figures.
+      :line(_, :own_height) => precision
+      else => precision * answer.abs()
     }
+
+    expect calculate(written_out(working, sum)).is_near(answer, tolerance)
+    checked += 1
   }
 
-  expect checked > 200
+  checked
 }
 
-test "a number rests on just the contours of the segments that it uses" {
-  working = work_out(with_dropped(study_of(bent), 5, true))
+test "every sum, as printed, gives its answer on a calculator" {
+  expect varied_studies().sum(study => key_in_every_sum(study, 5e-5)) > 200
+
+  // Subtracting this outer segment's √areas, 45 and 45.8258, leaves only four of their figures.
+  expect key_in_every_sum(Study { ..study_of(steep_ended), chosen_break: 45.0 }, 2e-4) > 40
+}
+
+test "a number rests on just the contours that it uses, and a joined line uses them all" {
+  study = Study { ..study_of(bent), chosen_break: each(none, some(12.0)) }
+  working = work_out(with_dropped(study, 5, true))
   (figure, ids) = each(
-    (Figure.portion(:near), "123"),
-    (Figure.portion(:distant), "46"),
+    (Figure.line(:inner, :own_thinning), "123"),
+    (Figure.line(:outer, :own_thinning), "46"),
+    (Figure.portion(:near), "12346"),
+    (Figure.portion(:distant), "12346"),
     (Figure.mass, "12346"),
     (Figure.contour(2, :root_area), "2"),
     (Figure.density, ""),
   )
   behind = contours_behind(working, figure)
   for id in 1..=6 { expect behind.has(id) == ids.contains("{id}") }
+}
+
+test "a break that the page placed rests on every contour" {
+  for study in varied_studies().filter(it => it.chosen_break is none) {
+    working = work_out(study)
+    if working.fit?.joint() is none { continue }
+    expect contours_behind(working, :break_position).size == working.points.size
+  }
+}
+
+test "following a number's sources never leads back to it" {
+  for study in varied_studies() {
+    working = work_out(study)
+    var waiting = Map.of(every_figure(study), figure => (figure, sources(working, figure)))
+    while waiting.size > 0 {
+      names = Set.of(waiting.keys())
+      waiting.retain((_, needs) => needs.any(it => names.has(it)))
+      expect waiting.size < names.size
+    }
+  }
 }

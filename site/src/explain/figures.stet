@@ -1,7 +1,7 @@
 // Every number in the working has a name here. The views print numbers only by those names, so a
 // number reads the same wherever it appears, and any of them can be selected.
 import ../rules/doubts
-import ../rules/fit { Segment, Side }
+import ../rules/fit { Break, Segment, Side }
 import ../rules/portions { Portions, Zone }
 import ../rules/printing { PrintedVolume, Quantity, precise, significant }
 import ../rules/study { Contour }
@@ -9,7 +9,19 @@ import ../rules/working { Working, plot }
 
 pub type ContourFact = thickness | area | root_area | log_thickness
 
-pub type LineFact = mean_x | mean_y | sum_xx | sum_xy | thinning | vent_thickness | halving | volume
+pub type LineFact =
+  | mean_x
+  | mean_y
+  | sum_xx
+  | sum_xy
+  // These three are steps in joining two segments, so a single line doesn't have them.
+  | own_thinning
+  | own_height
+  | weight
+  | thinning
+  | vent_thickness
+  | halving
+  | volume
 
 pub type Figure =
   | depth(index: Int)
@@ -17,6 +29,7 @@ pub type Figure =
   | strays(id: Int)
   | line(side: Side, fact: LineFact)
   | break_position
+  | break_height
   | portion(Zone)
   | share(Zone)
   | extrapolated
@@ -49,8 +62,12 @@ pub fn value_of(working: Working, figure: Figure) -> Value? {
       given("On the wrong side of the {contour.name()} contour", F64(count), unit)
     }
     :line(_, :volume) if working.portions() is none => none
-    :line(side, fact) => line_value(try working.fit?.segment(side), fact)
+    :line(side, fact) => line_value(try working.fit?.segment(side), working.fit?.joint(), fact)
     :break_position => derived("The break between the segments", try working.fit?.joint()?.x, "km")
+    :break_height => {
+      some(:two(inner, _, joint)) = working.fit else return none
+      derived("Log thickness where the segments meet", inner.line.y_at(joint.x), "")
+    }
     :portion(zone) => portion_value(try working.portions(), zone)
     :share(zone) => {
       percent(
@@ -86,13 +103,22 @@ fn contour_value(contour: Contour, fact: ContourFact) -> Value {
   }
 }
 
-fn line_value(segment: Segment, fact: LineFact) -> Value? {
+fn line_value(segment: Segment, joint: Break?, fact: LineFact) -> Value? {
   (line, own, name) = (segment.line, segment.own, "the {segment.side.title}")
   match fact {
     :mean_x => derived("Mean √area along {name}", own.line.x, "km")
     :mean_y => derived("Mean log thickness along {name}", own.line.y, "")
     :sum_xx => derived("Sum of squares for {name}", own.sum_xx, "km²")
     :sum_xy => derived("Sum of products for {name}", own.sum_xy, "km")
+    :own_thinning if joint is none => none
+    :own_thinning =>
+      derived("Thinning rate of {name}’s contours alone", own.line.thinning, "per km")
+    :own_height => derived(
+      "Log thickness at the break, by {name}’s contours alone",
+      own.line.y_at(try joint?.x),
+      "",
+    )
+    :weight => derived("Weight of {name} at the break", own.weight_at(try joint?.x), "")
     :thinning => derived("Thinning rate of {name}", line.thinning, "per km")
     :vent_thickness => derived("Thickness at the vent, by {name}", line.thickness_at(0.0), "cm")
     :halving if line.thinning <= 0.0 => none

@@ -12,6 +12,7 @@ pub fn explain_line(fit: Fit, side: Side, fact: LineFact) -> Explanation? {
   points = segment.own.points
   (mean_x, mean_y, k) =
     (Figure.line(side, :mean_x), Figure.line(side, :mean_y), Figure.line(side, :thinning))
+  (sum_xx, sum_xy) = (Figure.line(side, :sum_xx), Figure.line(side, :sum_xy))
 
   match fact {
     :mean_x => mean("x̄ = Σx ÷ n", points.map(x_of))
@@ -32,17 +33,52 @@ pub fn explain_line(fit: Fit, side: Side, fact: LineFact) -> Explanation? {
         points.flat_map(it => [x_of(it), mean_x, y_of(it), mean_y]),
       ),
     }
-    :thinning => Explanation {
+    :thinning if side != :only => Explanation {
+      note: "This is the downward slope of the closest line to this segment’s contours that passes "
+        + "through the break, at √area = b and log thickness = c. The ash thins with distance only "
+        + "if it’s above zero.",
+      formula: "k = −[Σ(x − x̄)(y − ȳ) + n(x̄ − b)(ȳ − c)]\n÷ [Σ(x − x̄)² + n(x̄ − b)²]",
+      sum: Sum("−[#\n+ {points.size} × (# − #)\n× (# − #)]\n÷ [#\n+ {points.size} × (# − #)²]", [
+        sum_xy,
+        mean_x,
+        :break_position,
+        mean_y,
+        :break_height,
+        sum_xx,
+        mean_x,
+        :break_position,
+      ]),
+    }
+    :thinning | :own_thinning => Explanation {
       note: "This is the downward slope of the least-squares line. The ash thins with distance "
         + "only if it’s above zero.",
       formula: "k = −Σ(x − x̄)(y − ȳ) ÷ Σ(x − x̄)²",
-      sum: Sum("−# ÷ #", [:line(side, :sum_xy), :line(side, :sum_xx)]),
+      sum: Sum("−# ÷ #", [sum_xy, sum_xx]),
+    }
+    :own_height => Explanation {
+      note: "Fitted by themselves, this segment’s contours give a line that has this height at the "
+        + "break, where √area = b.",
+      formula: "h = ȳ − k (b − x̄)",
+      sum: Sum("# − #\n× (# − #)", [mean_y, :line(side, :own_thinning), :break_position, mean_x]),
+    }
+    :weight => Explanation {
+      note: "This is how firmly this segment’s contours fix the thickness at the break, where "
+        + "√area = b. It’s small if they’re few, bunched together or far from it.",
+      formula: "w = 1 ÷ [1 ÷ n + (b − x̄)² ÷ Σ(x − x̄)²]",
+      sum: Sum("1 ÷ [1 ÷ {points.size}\n+ (# − #)²\n÷ #]", [:break_position, mean_x, sum_xx]),
     }
     :vent_thickness => Explanation {
       note: "Nobody measured this. It’s where the line arrives if it’s followed back to an area "
         + "of zero.",
-      formula: "T₀ = exp(ȳ + k x̄)",
-      sum: Sum("exp(#\n+ # × #)", [mean_y, k, mean_x]),
+      formula: if side == :only {
+        "T₀ = exp(ȳ + k x̄)"
+      } else {
+        "T₀ = exp(break’s y + k × break’s x)"
+      },
+      sum: Sum(
+        "exp(#\n+ # × #)",
+        if side == :only { [mean_y, k, mean_x] } else { [:break_height, k, :break_position] },
+      ),
     }
     :halving => Explanation {
       note: "Along this line, the ash is half as thick each time that √area grows by this much.",
@@ -129,19 +165,27 @@ fn distant_volume(segment: Segment) -> Explanation {
 
 pub fn explain_break(fit: Fit) -> Explanation? {
   :two(inner, outer, joint) = fit else return none
-  ((inner_t0, inner_k), (outer_t0, outer_k)) = (constants(inner), constants(outer))
-  search =
-    "The page tried every way to share the contours between two lines, and kept the closest fit."
+  search = "Of all the places where two lines could meet, this one misses the contours least."
 
   match joint.placement {
-    :at_crossing => Explanation {
-      note: "{search} The break is where those lines cross.",
-      formula: "ln(inner T₀ ÷ outer T₀)\n÷ (inner k − outer k)",
-      sum: Sum("ln(# ÷ #)\n÷ (# − #)", [inner_t0, outer_t0, inner_k, outer_k]),
+    :at_crossing => {
+      facts: List<LineFact> = [:mean_y, :own_thinning, :mean_x]
+      Explanation {
+        note: "{search} It’s where the lines of the two sides’ contours cross, each fitted alone.",
+        formula: "[inner (ȳ + k x̄) − outer (ȳ + k x̄)]\n÷ (inner k − outer k)",
+        sum: Sum(
+          "[#\n+ # × #\n− #\n− # × #]\n÷ (# − #)",
+          facts.map(fact => Figure.line(:inner, fact))
+            + facts.map(fact => Figure.line(:outer, fact))
+            + [:line(:inner, :own_thinning), :line(:outer, :own_thinning)],
+        ),
+      }
     }
-    :midway => Explanation {
-      note: "{search} Those lines don’t cross between their contours, so the break is midway.",
-      sum: Sum("(# + #) ÷ 2", [last_x(inner), first_x(outer)]),
+    :on_contour => Explanation {
+      note: "{search} They lie at these √areas, and the break is on one of them.",
+      counted: (inner.own.points.filter(it => it.x < joint.x) + outer.own.points).map(x_of),
+      formula: "√area",
+      sum: Sum("√(#)", [:contour(outer.own.points[0].id, :area)]),
     }
     :chosen => Explanation {
       note: "You put the break here. The inner line is used up to it, and the outer line beyond "
@@ -151,6 +195,36 @@ pub fn explain_break(fit: Fit) -> Explanation? {
       note: "Where you put the break, one segment would have fewer than two contours. This is "
         + "the nearest place that works.",
     }
+  }
+}
+
+pub fn explain_break_height(fit: Fit) -> Explanation? {
+  :two(_, outer, joint) = fit else return none
+  (inner_w, outer_w) = (Figure.line(:inner, :weight), Figure.line(:outer, :weight))
+  weighted: List<Figure> = [
+    inner_w,
+    :line(:inner, :own_height),
+    outer_w,
+    :line(:outer, :own_height),
+  ]
+  note = "By themselves, each side’s contours reach their own height h at the break. The closest "
+    + "two lines that meet there do so at the weighted mean of those heights."
+  shared = outer.own.points.filter(it => it.x == joint.x).map(y_of)
+  if shared.is_empty() {
+    return Explanation {
+      note,
+      formula: "Σwh ÷ Σw",
+      sum: Sum("(# × #\n+ # × #)\n÷ (# + #)", weighted + [inner_w, outer_w]),
+    }
+  }
+
+  Explanation {
+    note: "{note} A contour on the break is on both sides, so it’s taken off once.",
+    formula: "(Σwh − Σy on the break)\n÷ (Σw − contours on the break)",
+    sum: Sum(
+      "(# × #\n+ # × #{"\n− #".repeat(shared.size)})\n÷ (# + # − {shared.size})",
+      weighted + shared + [inner_w, outer_w],
+    ),
   }
 }
 

@@ -10,6 +10,7 @@ pub data Explanation {
   note: Text,
   formula: Text = "",
   sum: Sum? = none,
+  // The numbers that it takes into account without their being in a sum.
   counted: List<Figure> = [],
 }
 

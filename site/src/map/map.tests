@@ -24,9 +24,12 @@ test "the hatching stops at the innermost and outermost contours that are kept" 
   expect path_of(tab, ".distant").ends_with(path_of(tab, "[data-id='6'] .line"))
 }
 
-test "selecting a portion lights the contours that it rests on" {
+test "selecting a number lights the contours that it rests on" {
   tab = open_tab("/")
   tab.click(figure(".headline", "Near the vent: volume"))
+  expect tab.count(css(".map .lit[data-id]")) == 7
+  tab.click(figure(".equations", "Thinning rate of the inner segment"))
+  tab.click(css(".sum [data-tip='Sum of squares for the inner segment']"))
   for id in 1..=7 {
     expect (tab.count(css(".map .lit[data-id='{id}']")) == 1) == (id <= 3)
   }

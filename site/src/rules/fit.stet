@@ -1,6 +1,9 @@
 // One or two straight segments through the contours, and the break between them.
 import ./line { Line, Plotted, Trend }
 
+// Two places, or two fits' misses, that are closer than this differ only by rounding.
+const rounding = 1e-10
+
 pub table Side | title: Str {
   only         | "line"
   inner        | "inner segment"
@@ -8,16 +11,15 @@ pub table Side | title: Str {
 }
 
 // A line, and the stretch of √area that it covers between the contours. `own` is the contours of
-// that stretch, fitted by themselves.
+// that stretch, fitted by themselves. A contour that's on the break is in both stretches.
 pub data Segment { side: Side, line: Line, own: Trend, from: F64, to: F64 }
 
 // Why the break is where it is. It's `nudged` if her choice would leave a segment short of
 // contours.
-pub type Placement = at_crossing | midway | chosen | nudged
+pub type Placement = at_crossing | on_contour | chosen | nudged
 
 pub data Break { x: F64, placement: Placement }
 
-// Each segment is fitted to its own contours alone, so that neither can hide a fault in the other.
 pub type Fit = one(Segment) | two(inner: Segment, outer: Segment, joint: Break)
 
 pub fn Fit.innermost(self) -> Segment {
@@ -57,68 +59,87 @@ pub fn one_segment(points: [Plotted]) -> Fit? {
   })
 }
 
-// This is none unless each segment can have two contours of different areas.
+// This is none unless there are contours of four different areas.
 pub fn two_segments(points: [Plotted], chosen_break: F64?) -> Fit? {
-  candidates = splits(points)
-  split = try match chosen_break {
-    some(x) => candidates.min_by(it => (it.nearest_in_gap(x) - x).abs())
-    none => candidates.min_by(
-      it => it.inner.line.misfit(it.inner.points) + it.outer.line.misfit(it.outer.points)
-    )
+  joint = try match chosen_break {
+    some(wanted) => nearest_break(points, wanted)
+    none => best_break(points)
   }
 
-  joint = split.place_break(chosen_break)
-  :two(
-    Segment {
-      side: :inner,
-      line: split.inner.line,
-      own: split.inner,
-      from: points[0].x,
-      to: joint.x,
-    },
-    Segment {
-      side: :outer,
-      line: split.outer.line,
-      own: split.outer,
-      from: joint.x,
-      to: points[points.size - 1].x,
-    },
-    joint,
-  )
+  joined_at(points, joint)
 }
 
 // The least and the greatest √area that a break can have.
 pub fn break_limits(points: [Plotted]) -> (F64, F64)? {
-  candidates = splits(points)
-  ((try candidates.first()).gap_start, (try candidates.last()).gap_end)
+  places = middle_places(points)
+  (try places.first(), try places.last())
 }
 
-// A way to share the points between two lines. The break goes in the gap between the two groups.
-type Split { inner: Trend, outer: Trend, gap_start: F64, gap_end: F64 }
-
-fn splits(points: [Plotted]) -> List<Split> {
-  var found = List<Split>()
-  for count in 1..points.size {
-    (gap_start, gap_end) = (points[count - 1].x, points[count].x)
-    inner = Trend.through(points[..count]) else continue
-    outer = Trend.through(points[count..]) else continue
-    if gap_start < gap_end { found.push(Split { inner, outer, gap_start, gap_end }) }
-  }
-
-  found
+// Each different √area, from the second-smallest to the second-largest.
+fn middle_places(points: [Plotted]) -> List<F64> {
+  var places = points.map(it => it.x)
+  places.dedup()
+  if places.size < 4 { [] } else { places[1..places.size - 1] }
 }
 
-fn Split.nearest_in_gap(self, x: F64) -> F64 { x.clamp(@gap_start, @gap_end) }
+// The two lines with the least sum of squared misses, of those that meet at this break. They meet
+// at a weighted mean of the heights that each side's contours reach by themselves.
+fn joined_at(points: [Plotted], joint: Break) -> Fit? {
+  x = joint.x
+  (start, end) = (points.partition_point(it => it.x < x), points.partition_point(it => it.x <= x))
+  (inner, outer) = (try Trend.through(points[..end]), try Trend.through(points[start..]))
+  (inner_weight, outer_weight) = (inner.weight_at(x), outer.weight_at(x))
 
-fn Split.place_break(self, chosen: F64?) -> Break {
-  if chosen is some(wanted) {
-    x = @nearest_in_gap(wanted)
-    return Break { x, placement: if x == wanted { :chosen } else { :nudged } }
+  // A contour on the break has been counted on both sides, so it's taken off once.
+  shared = points[start..end]
+  weighted = inner_weight * inner.line.y_at(x) + outer_weight * outer.line.y_at(x)
+  y = (weighted - shared.sum(it => it.y)) / (inner_weight + outer_weight - F64(shared.size))
+
+  (from, to) = (points[0].x, points[points.size - 1].x)
+  :two(
+    Segment { side: :inner, line: inner.pinned_at(x, y), own: inner, from, to: x },
+    Segment { side: :outer, line: outer.pinned_at(x, y), own: outer, from: x, to },
+    joint,
+  )
+}
+
+fn nearest_break(points: [Plotted], wanted: F64) -> Break? {
+  (low, high) = try break_limits(points)
+
+  // Rounding mustn't leave a contour out of the outer segment when she put the break on it.
+  meant = middle_places(points).first_where(it => it.is_near(wanted, rounding)) else wanted
+  x = meant.clamp(low, high)
+  Break { x, placement: if x == meant { :chosen } else { :nudged } }
+}
+
+// Between two neighbouring contours, the best break is where the two sides' own lines cross. If
+// they don't cross there, it's on one of those contours (Hudson, 1966). So no other place needs
+// trying.
+fn best_break(points: [Plotted]) -> Break? {
+  on_contours =
+    middle_places(points).filter_map(x => joined_at(points, Break { x, placement: :on_contour }))
+  var scores = on_contours.filter_map(score)
+  for i in 1..on_contours.size {
+    joint = crossing(on_contours[i - 1].innermost(), on_contours[i].outermost()) else continue
+    scores.push(try score(try joined_at(points, joint)))
   }
 
-  if @inner.line.crossing(@outer.line) is some(x) and @gap_start <= x <= @gap_end {
-    return Break { x, placement: :at_crossing }
-  }
+  least = try scores.map(it => it.misses).min()
+  scores.filter(it => it.misses <= least + rounding).min_by(it => it.joint.x)?.joint
+}
 
-  Break { x: (@gap_start + @gap_end) / 2.0, placement: :midway }
+fn crossing(inner: Segment, outer: Segment) -> Break? {
+  x = try inner.own.line.crossing(outer.own.line)
+  is_between = inner.to + rounding < x < outer.from - rounding
+  if is_between { Break { x, placement: :at_crossing } } else { none }
+}
+
+// `misses` is the root of the sum of squared misses, which rounding moves by about as much in a
+// close fit as in a poor one.
+type Score { joint: Break, misses: F64 }
+
+fn score(fit: Fit) -> Score? {
+  :two(inner, outer, joint) = fit else return none
+  inside = inner.own.points.filter(it => it.x < joint.x)
+  Score { joint, misses: (inner.line.misfit(inside) + outer.line.misfit(outer.own.points)).sqrt() }
 }

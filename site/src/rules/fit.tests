@@ -14,9 +14,24 @@ test "left to itself, the break goes where the best two lines cross" {
   expect joint.x.is_near(5.0, 1e-9) and joint.placement == :at_crossing
 }
 
-test "lines that don't cross between their contours get a break midway" {
-  stepped = plotted([(1.0, 9.0), (2.0, 8.0), (4.0, 2.0), (5.0, each(1.0, 1.1))])
-  expect two_segments(stepped, none)?.joint() == Break { x: 3.0, placement: :midway }
+test "lines that don't cross between their contours get a break on a contour" {
+  (last, x) = each((0.9, 2.0), (1.1, 4.0))
+  stepped = plotted([(1.0, 9.0), (2.0, 8.0), (4.0, 2.0), (5.0, last)])
+  expect two_segments(stepped, none)?.joint() == Break { x, placement: :on_contour }
+}
+
+test "a tie goes to the break that's nearest the vent" {
+  symmetric = plotted([(1.0, 9.0), (2.0, 8.0), (4.0, 2.0), (5.0, 1.0)])
+  straight = plotted([1.0, 2.0, 3.3, 4.7, 9.1, 17.9].map(x => (x, 3.1 - 0.37 * x)))
+  for points in [symmetric, straight] {
+    expect two_segments(points, none)?.joint() == Break { x: 2.0, placement: :on_contour }
+  }
+}
+
+test "a break that misses a contour only by rounding is on it" {
+  kinked = plotted([0.1, 0.2, 0.3, 0.7, 1.3].map(x => (x, 1.7 * (x - 0.3).abs() - 2.9 * x)))
+  expect two_segments(kinked, none)?.joint() == Break { x: 0.3, placement: :on_contour }
+  expect two_segments(kinked, 3.0 * 0.1)?.joint() == Break { x: 0.3, placement: :chosen }
 }
 
 test "a chosen break decides which contours each segment has" {
@@ -43,9 +58,8 @@ test "the segments share out every point, each on its own side of the break" (
 ) {
   points = plotted(rows.sorted().map(((x, y)) => (F64(x), F64(y))))
   some(:two(inner, outer, joint)) = two_segments(points, wanted.map(x => F64(x))) else return
-  expect inner.own.points + outer.own.points == points
-  expect inner.own.points.all(it => it.x <= joint.x)
-  expect outer.own.points.all(it => it.x >= joint.x)
+  expect inner.own.points == points.filter(it => it.x <= joint.x)
+  expect outer.own.points == points.filter(it => it.x >= joint.x)
   expect inner.to == joint.x and outer.from == joint.x
 }
 

@@ -38,6 +38,20 @@ pub fn Trend.through(points: [Plotted]) -> Trend? {
   Trend { points, sum_xx, sum_xy, line }
 }
 
+// How firmly the points hold their line at x. Pulling it d away from its height there, and letting
+// it tilt to suit, adds this times d² to the sum of squared misses.
+pub fn Trend.weight_at(self, x: F64) -> F64 {
+  1.0 / (1.0 / F64(@points.size) + (x - @line.x).powi(2) / @sum_xx)
+}
+
+// The line that's closest to the points, of those that pass through (x, y).
+pub fn Trend.pinned_at(self, x: F64, y: F64) -> Line {
+  (count, across, up) = (F64(@points.size), @line.x - x, @line.y - y)
+  slope = (@sum_xy + count * across * up) / (@sum_xx + count * across * across)
+  span = max(@points[@points.size - 1].x, x) - min(@points[0].x, x)
+  Line { x, y, thinning: thinning_of(slope, span) }
+}
+
 fn thinning_of(slope: F64, span: F64) -> F64 {
   if slope.abs() * span < least_change { 0.0 } else { -slope }
 }

@@ -1,4 +1,5 @@
 import ./helpers { bent, steep_ended, study_of }
+import ./printing { significant }
 
 fn total_of(study: Study) -> F64 { F64(work_out(study).cubic_metres() else panic("no volume")) }
 
@@ -37,7 +38,7 @@ test "a single line that thickens gives no volume either" {
 }
 
 test "an inner segment that's level still has a volume" {
-  study = study_of([(10.0, 4.0), (10.0, 16.0), (4.0, 100.0), (1.0, 400.0)])
+  study = study_of([(10.0, 4.0), (10.0, 16.0), (5.0, 100.0), (1.0, 400.0)])
   expect work_out(study).portions()?.near == 400_000
 }
 
@@ -79,4 +80,13 @@ test "any contours have an outcome, which doesn't depend on their order" (steps:
 test "a steep pair of outer contours doesn't pile up ash inside them" {
   expect work_out(study_of(steep_ended)).portions()
     == Portions { near: 17_380_810, measured: 107_503_254, distant: 26_104_798 }
+}
+
+test "both lines give the same thickness at the page's break, and at the farthest one" {
+  (chosen_break, km, cm, total) =
+    each((none, "13.3", "11.0", 150_988_862), (some(99.0), "45.0", "1.54", 138_268_811))
+  working = work_out(Study { ..study_of(steep_ended), chosen_break })
+  some(:two(inner, outer, joint)) = working.fit else panic("no break")
+  expect significant(joint.x) == km and working.cubic_metres() == total
+  for segment in [inner, outer] { expect significant(segment.line.thickness_at(joint.x)) == cm }
 }

@@ -50,7 +50,7 @@ view BreakStatus(placement: Placement) {
 
 table describe(placement: Placement) -> Str {
   :at_crossing => "where the best two lines cross. Try dragging it."
-  :midway      => "midway between two contours. Try dragging it."
+  :on_contour  => "on the contour where it fits best. Try dragging it."
   :chosen      => "where you put it."
   :nudged      => "as near to your choice as it can be."
 }
@@ -79,8 +79,10 @@ fn cautions(fit: Fit, method: Method) -> List<Text> {
     )
   }
 
+  // Joined segments rest on each other's contours too.
+  verb = if fit is :one(_) { "rests on" } else { "spans" }
   for segment in fit.segments().filter(it => it.own.points.size == 2) {
-    found.push("The {segment.side.title} rests on only two contours, so nothing checks it.")
+    found.push("The {segment.side.title} {verb} only two contours, so nothing checks it.")
   }
 
   found

@@ -17,7 +17,7 @@ test "a source can be followed, and the way back is kept" {
   tab.click(figure(".headline", "Total volume"))
   tab.click("42,438,801 m³")
   expect tab.texts(css(".arithmetic h2")) == ["Near the vent: volume"]
-  expect tab.is_visible("Rests on the 50, 20 and 10 cm contours.")
+  expect tab.is_visible("Rests on the 50, 20, 10, 5, 3, 2 and 1 cm contours.")
   tab.click("Back")
   expect tab.texts(css(".arithmetic h2")) == ["Total volume"] and not tab.is_visible("Back")
 }

@@ -5,11 +5,11 @@ with test_tabs
 
 test "each trial has its own volume, change and bar, and the range spans them" {
   tab = open_tab("/")
-  millions = [152, 112, 150, 151, 152, 137, 144, 170, 125]
+  millions = [152, 164, 150, 151, 152, 153, 144, 170, 125]
   expect tab.texts(figure(".trials table", "Total volume")) == millions.map(it => "{it} million m³")
   expect tab.texts(figure(".trials", "Change from the current answer"))
-    == ["−26.2%", "−1.0%", "−0.3%", "+0.0%", "−9.9%", "−5.2%", "+12.2%", "−17.4%"]
-  expect tab.texts(css(".range .figure")) == ["112 million m³", "170 million m³"]
+    == ["+8.1%", "−1.0%", "−0.3%", "+0.0%", "+0.8%", "−5.2%", "+12.2%", "−17.4%"]
+  expect tab.texts(css(".range .figure")) == ["125 million m³", "170 million m³"]
 
   bars = tab.bounding_boxes(css(".trials .scaled"))
   for i, volume in millions {
