@@ -33,9 +33,9 @@ Open one of four eruptions of the invented Mount Orrel, or **Your own**, where y
 - Proved: wherever the break is, neither line is above the other there.
 - Only tested: that they're the closest such lines, that the page's break is the best one, and how they're drawn.
 
-**If the outer segment fails to thin with distance, there's no volume, and the page says why.** With one segment, that's the only line.
-- Proved: the calculation refuses for that reason exactly when the outermost line's thinning rate isn't above zero.
-- Only tested: finding that rate, that sound contours do get a volume, and what the page then shows.
+**There's no volume unless the outer segment thins with distance, and the contours at or beyond the break, fitted by themselves, do too.** The page says which failed, and names the segment if both did. With one segment, that's the only line.
+- Proved: the calculation refuses for the first reason exactly when the outermost line's thinning rate isn't above zero, and for the second exactly when that rate is but the rate of its own contours isn't.
+- Only tested: picking out those contours, finding the two rates, that sound contours do get a volume, and what the page then shows.
 
 Everything else is only tested. The fit is compared with a plain model, and the volumes with the published formulas and with numerical integration. Every kind of sum that the page prints is keyed into a separate calculator, which has to get the printed answer. Page tests read back the figures, the map, the charts and the bars, and try interrupted drags, bad pastes, touch, two tabs and random use.
 

@@ -1,4 +1,5 @@
 import test_tabs { css, open_tab }
+import ./views/reader { open_with_areas }
 
 with test_tabs
 
@@ -11,6 +12,18 @@ test "each eruption has its own answer, or its own reason for none" {
   expect tab.has_text(css(".refusal"), "The outer segment doesn’t thin with distance.")
   tab.click("Last night")
   expect tab.has_text(css(".refusal"), "at least two contours")
+}
+
+test "level outer contours are the reason in the headline, the attempts and the download" {
+  tab = open_with_areas(["40, 25", "20, 100", "10, 225", "2, 400", "2, 900"])
+  reason = "The contours at or beyond the break, fitted by themselves, don’t thin with distance."
+  expect tab.texts(css(".headline h2")) == ["No volume can be given."]
+  expect tab.has_text(css(".refusal"), reason)
+  tab.click(css(".attempts button", text: "Keep this attempt"))
+  expect tab.has_text(css(".attempts"), "No volume: its outer contours don’t thin")
+  tab.click("Download the working")
+  text = tab.downloads()[0].text()
+  expect text.contains(reason) and text.contains("Break at 20.0 km")
 }
 
 test "nothing is cut off on a phone, a tablet or a desktop" {

@@ -30,6 +30,10 @@ pub fn reason_for(working: Working, refusal: Refusal) -> Text {
       "The {outer} doesn’t thin with distance. Followed outward, its ash would never "
         + "run out, so the volume would be infinite. Check its contours, and correct or drop "
         + "any that you doubt."
+    :contours_do_not_thin =>
+      "The contours at or beyond the break, fitted by themselves, don’t thin with distance. The "
+        + "outer segment slopes down only because it has to meet the inner one. Check those "
+        + "contours, and correct or drop any that you doubt."
     :too_large(:distant) =>
       "The {outer} thins so slowly that over 100,000 km³ would lie beyond the "
         + "last contour, which is far more than any known eruption. Check its contours."

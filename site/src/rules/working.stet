@@ -7,7 +7,12 @@ import ./study { Contour, Study }
 // This is 100,000 km³, which is over ten times the largest eruption known.
 const most_cubic_metres = 100_000_000_000_000
 
-pub type Refusal = too_few_contours | does_not_thin | too_large(Zone) | too_small
+pub type Refusal =
+  | too_few_contours
+  | does_not_thin
+  | contours_do_not_thin
+  | too_large(Zone)
+  | too_small
 
 pub type Outcome = volume(Portions) | refused(Refusal)
 
@@ -24,6 +29,18 @@ pub fn work_out(study: Study) -> Working {
   // If the outer segment fails to thin, there's no volume, and that's the reason given.
   claim if result.fit is some(fitted) {
     (result.outcome == :refused(:does_not_thin)) == not (fitted.outermost().line.thinning > 0.0)
+  }
+
+  // If it thins but its own contours don't, that's the reason instead.
+  claim if result.fit is some(fitted) {
+    outer = fitted.outermost()
+    (result.outcome == :refused(:contours_do_not_thin))
+      == (outer.line.thinning > 0.0 and not (outer.own.line.thinning > 0.0))
+  }
+
+  // Joining the lines never hides a bad outer end.
+  claim if result.outcome is :volume(_) and result.fit is some(:two(_, outer, _)) {
+    outer.line.thinning > 0.0 and outer.own.line.thinning > 0.0
   }
 
   // There's never a volume without a line behind it, or one that can't be shared out.
@@ -71,6 +88,7 @@ fn fit_for(study: Study, points: [Plotted]) -> Fit? {
 fn integrate(fitted: Fit) -> Outcome {
   (first, last) = (fitted.innermost(), fitted.outermost())
   if not (last.line.thinning > 0.0) { return :refused(:does_not_thin) }
+  if not (last.own.line.thinning > 0.0) { return :refused(:contours_do_not_thin) }
 
   between = fitted.segments().sum(it => it.line.volume_between(it.from, it.to))
   portions = Portions {

@@ -33,6 +33,39 @@ test "an outer segment that's level or thickens gives no volume" {
   expect work_out(study).outcome == :refused(:does_not_thin)
 }
 
+test "outer contours that don't thin give no volume, even though the joined line does thin" {
+  rows = [(40.0, 25.0), (20.0, 100.0), (10.0, 225.0), (2.0, 400.0), (each(2.0, 2.1), 900.0)]
+  working = work_out(study_of(rows))
+  some(:two(_, outer, joint)) = working.fit else panic("no break")
+  expect joint.x == 20.0 and outer.line.thinning > 0.0
+  expect working.outcome == :refused(:contours_do_not_thin)
+}
+
+test "a joined line that thickens gives no volume, even though its own contours thin" {
+  study = study_of([(2.0, 25.0), (1.0, 100.0), (10.0, 400.0), (9.0, 900.0)])
+  expect work_out(Study { ..study, chosen_break: 15.0 }).outcome == :refused(:does_not_thin)
+}
+
+type Small = Int where 1 <= it <= 9
+type Rows = List<(Small, Small)> where 4 <= it.size <= 9
+
+// Each row is a number of doublings and a √area, so whole numbers give the slope's sign exactly.
+test "there's no volume unless the contours at or beyond the break thin" (
+  rows: Rows,
+  wanted: Small?,
+) {
+  study = study_of(rows.map(((y, x)) => (2.0.powi(y), F64(x * x))))
+  working = work_out(Study { ..study, chosen_break: wanted.map(x => F64(x)) })
+  joint = working.fit?.joint() else return
+  outer = rows.filter(((_, x)) => F64(x) >= joint.x)
+  rise = outer.sum(a => outer.sum(b => (a.0 - b.0) * (a.1 - b.1)))
+  if rise >= 0 {
+    expect working.outcome is :refused(:does_not_thin | :contours_do_not_thin)
+  } else {
+    expect working.outcome != :refused(:contours_do_not_thin)
+  }
+}
+
 test "a single line that thickens gives no volume either" {
   expect work_out(study_of([(1.0, 4.0), (2.0, 9.0)])).outcome == :refused(:does_not_thin)
 }
