@@ -86,19 +86,19 @@ fn middle_places(points: [Plotted]) -> List<F64> {
 // at a weighted mean of the heights that each side's contours reach by themselves.
 fn joined_at(points: [Plotted], joint: Break) -> Fit? {
   x = joint.x
-  (start, end) = (points.partition_point(it => it.x < x), points.partition_point(it => it.x <= x))
-  (inner, outer) = (try Trend.through(points[..end]), try Trend.through(points[start..]))
+  inner = try Trend.through(points[..points.partition_point(it => it.x <= x)])
+  outer = try Trend.through(points[points.partition_point(it => it.x < x)..])
   (inner_weight, outer_weight) = (inner.weight_at(x), outer.weight_at(x))
 
   // A contour on the break has been counted on both sides, so it's taken off once.
-  shared = points[start..end]
+  shared = points.filter(it => it.x == x)
   weighted = inner_weight * inner.line.y_at(x) + outer_weight * outer.line.y_at(x)
   y = (weighted - shared.sum(it => it.y)) / (inner_weight + outer_weight - F64(shared.size))
 
   (from, to) = (points[0].x, points[points.size - 1].x)
   :two(
-    Segment { side: :inner, line: inner.pinned_at(x, y), own: inner, from, to: x },
-    Segment { side: :outer, line: outer.pinned_at(x, y), own: outer, from: x, to },
+    Segment { side: :inner, line: inner.pinned_at(x, y, x - from), own: inner, from, to: x },
+    Segment { side: :outer, line: outer.pinned_at(x, y, to - x), own: outer, from: x, to },
     joint,
   )
 }
@@ -118,10 +118,10 @@ fn nearest_break(points: [Plotted], wanted: F64) -> Break? {
 fn best_break(points: [Plotted]) -> Break? {
   on_contours =
     middle_places(points).filter_map(x => joined_at(points, Break { x, placement: :on_contour }))
-  var scores = on_contours.filter_map(score)
+  var scores = on_contours.filter_map(it => score(it, points))
   for i in 1..on_contours.size {
     joint = crossing(on_contours[i - 1].innermost(), on_contours[i].outermost()) else continue
-    scores.push(try score(try joined_at(points, joint)))
+    scores.push(try score(try joined_at(points, joint), points))
   }
 
   least = try scores.map(it => it.misses).min()
@@ -138,8 +138,9 @@ fn crossing(inner: Segment, outer: Segment) -> Break? {
 // close fit as in a poor one.
 type Score { joint: Break, misses: F64 }
 
-fn score(fit: Fit) -> Score? {
+fn score(fit: Fit, points: [Plotted]) -> Score? {
   :two(inner, outer, joint) = fit else return none
-  inside = inner.own.points.filter(it => it.x < joint.x)
-  Score { joint, misses: (inner.line.misfit(inside) + outer.line.misfit(outer.own.points)).sqrt() }
+  inside = points.partition_point(it => it.x < joint.x)
+  squares = inner.line.misfit(points[..inside]) + outer.line.misfit(points[inside..])
+  Score { joint, misses: squares.sqrt() }
 }

@@ -44,11 +44,11 @@ pub fn Trend.weight_at(self, x: F64) -> F64 {
   1.0 / (1.0 / F64(@points.size) + (x - @line.x).powi(2) / @sum_xx)
 }
 
-// The line that's closest to the points, of those that pass through (x, y).
-pub fn Trend.pinned_at(self, x: F64, y: F64) -> Line {
+// The line that's closest to the points, of those that pass through (x, y). `span` is the stretch
+// of √area that it will cover.
+pub fn Trend.pinned_at(self, x: F64, y: F64, span: F64) -> Line {
   (count, across, up) = (F64(@points.size), @line.x - x, @line.y - y)
   slope = (@sum_xy + count * across * up) / (@sum_xx + count * across * across)
-  span = max(@points[@points.size - 1].x, x) - min(@points[0].x, x)
   Line { x, y, thinning: thinning_of(slope, span) }
 }
 
