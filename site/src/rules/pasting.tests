@@ -39,6 +39,19 @@ test "a heading that names other units, or the other order, is refused" {
   expect areas("{heading}\n10, 50").mistakes.map(it => it.line_number) == [1]
 }
 
+test "a heading that says the numbers are something else holds back the paste" {
+  heading = each(
+    "Thickness (cm),Sqrt area (km)",
+    "Isopach area (km2),Thickness (cm)",
+    "Thickness (in),Area (sq mi)",
+  )
+  expect areas("{heading}\n10,7\n5,14\n1,30").mistakes.map(it => it.line_number) == [1]
+}
+
+test "a heading with north before east holds back the readings" {
+  expect readings("Site,North,East,Depth\nSchool,6,3,14").mistakes.map(it => it.line_number) == [1]
+}
+
 test "a reading can be west of the vent, and can have no ash" {
   expect readings("Mill Lane, −3.5, 2, 0").rows
     == [Reading { site: "Mill Lane", place: point(-3.5, 2.0), depth: 0.0 }]
