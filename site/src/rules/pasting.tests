@@ -72,3 +72,49 @@ test "a paste can bring the contours up to a hundred, and no further" {
   expect areas("1, 1\n".repeat(93), existing: 7).is_usable()
   expect areas("1, 1\n".repeat(95), existing: 7).mistakes.map(it => it.line_number) == [94, 95]
 }
+
+// Builds on a right heading, so that one thing alone is wrong with it.
+type Slip = before(Stray) | after(Stray) | instead(Stray) | extra(Stray) | swapped | missing
+
+// No name or unit is made right by any of these.
+type Stray = letters(u32) | sign(u8)
+
+fn spelled(stray: Stray) -> Text {
+  match stray {
+    :letters(seed) => "q{seed.hex(1)}"
+    :sign(choice) => ["√", "^½", "%", "log ", "(ft)", "²"][Int(choice) % 6]
+  }
+}
+
+test "a heading is skipped only if every cell is right for its place" (
+  is_areas: Bool,
+  place: u8,
+  slip: Slip,
+) {
+  var cells: List<Text> = if is_areas {
+    ["Thickness (cm)", "Area"]
+  } else {
+    ["Site", "East (km)", "North", "Depth"]
+  }
+
+  expect mistakes_under(cells, is_areas) == []
+
+  at = Int(place) % cells.size
+  match slip {
+    :before(stray) => cells[at] = spelled(stray) + cells[at]
+    :after(stray) => cells[at] += spelled(stray)
+    :instead(stray) => cells[at] = spelled(stray)
+    :extra(stray) => cells.push(spelled(stray))
+    :swapped => cells.swap(at, (at + 1) % cells.size)
+    :missing => _ = cells.remove(at)
+  }
+
+  mistakes = mistakes_under(cells, is_areas)
+  expect mistakes.map(it => it.line_number) == [2]
+  expect mistakes[0].problem.contains("delete the heading")
+}
+
+fn mistakes_under(heading: [Text], is_areas: Bool) -> List<Mistake> {
+  top = "\n{heading.join(",")}\n"
+  if is_areas { areas("{top}10,49").mistakes } else { readings("{top}School,6,3,14").mistakes }
+}
