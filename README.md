@@ -48,6 +48,17 @@ Everything else is only tested. The fit is compared with a plain model, and the 
 - **The range isn't a confidence interval.** It's the least and the greatest of the trials, all of which assume straight lines.
 - **There's also no volume** if a portion is over 100,000 km³, or if all three round to 0 m³. A line that changes by less than a millionth across its contours counts as level.
 - **A paste is taken whole or not at all.** It has to be in cm, km and km², and a cell such as "1,200" is refused as ambiguous. It can bring the contours up to 100, or hold 2,000 readings.
+- **A heading is skipped only if it names every column, in order, with no unit or the right one.** Any other heading holds back the paste, and nothing is converted. A heading is a first line in which no cell is a number. Capitals and spaces don't matter, and a unit is written as in `Area (km2)`, `Area [km2]`, `Area km2`, `area_km2` or `Area/km2`.
+
+  | Paste | Column | Names | Unit |
+  |-|-|-|-|
+  | Areas | 1 | Thickness, Isopach thickness, Depth, T | cm |
+  | | 2 | Area, Isopach area, A | km², km2, km^2, sq km |
+  | Readings | 1 | Site, Name, Site name, Station | |
+  | | 2 | East | km |
+  | | 3 | North | km |
+  | | 4 | Depth, Ash depth, Thickness | cm |
+
 - **An attempt is the whole study,** so going back to one also brings back its readings and its density.
 
 ## The code

@@ -12,8 +12,27 @@ const farthest_km = 20_000.0
 const most_contours = 100
 const most_readings = 2000
 
-const other_units: List<Text> = [
-  "mm", "m", "m2", "m²", "ha", "millimetres", "millimeters", "metres", "meters", "inches", "miles",
+// What a heading may call a column, and how it may write the unit. README.md lists these too.
+type Column { title: Text, names: List<Text>, units: List<Text> = [] }
+
+const area_columns: List<Column> = [
+  Column {
+    title: "Thickness (cm)",
+    names: ["thickness", "isopach thickness", "depth", "t"],
+    units: ["cm"],
+  },
+  Column {
+    title: "Area (km²)",
+    names: ["area", "isopach area", "a"],
+    units: ["km²", "km2", "km^2", "sq km"],
+  },
+]
+
+const reading_columns: List<Column> = [
+  Column { title: "Site", names: ["site", "name", "site name", "station"] },
+  Column { title: "East (km)", names: ["east"], units: ["km"] },
+  Column { title: "North (km)", names: ["north"], units: ["km"] },
+  Column { title: "Depth (cm)", names: ["depth", "ash depth", "thickness"], units: ["cm"] },
 ]
 
 pub data Mistake { key line_number: Int, problem: Text }
@@ -26,11 +45,11 @@ type Unreadable { problem: Text }
 
 // `existing` is the number of contours that these would join.
 pub fn areas(text: Str, existing: Int = 0) -> Pasted<(Thickness, Area)> {
-  read_lines(text, most_contours - existing, cells => read_area(cells))
+  read_lines(text, area_columns, most_contours - existing, cells => read_area(cells))
 }
 
 pub fn readings(text: Str) -> Pasted<Reading> {
-  read_lines(text, most_readings, cells => read_reading(cells))
+  read_lines(text, reading_columns, most_readings, cells => read_reading(cells))
 }
 
 fn read_area(cells: [Text]) -> (Thickness, Area) {
@@ -59,6 +78,7 @@ fn read_reading(cells: [Text]) -> Reading {
 
 fn read_lines<T: Owned>(
   text: Str,
+  columns: [Column],
   room: Int,
   read_row: fn([Text]) -> T fails Unreadable,
 ) -> Pasted<T> {
@@ -74,7 +94,7 @@ fn read_lines<T: Owned>(
     cells = cells_of(line.trim())
     {
       if is_first and is_heading(cells) {
-        check_heading(cells)
+        check_heading(cells, columns)
       } else {
         pasted.rows.push(read_row(cells))
       }
@@ -95,25 +115,37 @@ fn cells_of(line: Str) -> List<Text> {
   line.split_text(separator).list().map(cell => Text(cell.trim()))
 }
 
+// A heading has nothing like a number in it. Signs don't decide that, so “√area” is a word and “~5”
+// is a number, though a bad one.
 fn is_heading(cells: [Text]) -> Bool {
-  cells.all(cell => cell.bytes.first() is some('a'..='z' | 'A'..='Z'))
+  cells.all(cell => {
+    cell.bytes.first_where(it => it is 'a'..='z' | 'A'..='Z' | '0'..='9') is not some('0'..='9')
+  })
 }
 
-// A heading is skipped, unless it shows that the numbers below it would be misread.
-fn check_heading(cells: [Text]) {
-  var heading = cells.join(" ").lower_ascii()
-  for mark in ["(", ")", "[", "]", "_", "/", "^"] { heading = heading.replace(mark, " ") }
-  words = heading.words().list()
-  if words.any(word => other_units.has(word) or word is "lat" | "latitude") {
-    fail Unreadable {
-      problem: "Convert thicknesses to cm, distances to km and areas to km² first.",
-    }
-  }
+// A heading is skipped only if it says just what the numbers below it will be taken for.
+fn check_heading(cells: [Text], columns: [Column]) {
+  var is_expected = cells.size == columns.size
+  for i, cell in cells { is_expected = is_expected and columns[i].is_named_by(cell) }
+  if is_expected { return }
 
-  if heading.starts_with("area") {
-    fail Unreadable { problem: "Put the thickness before the area." }
+  fail Unreadable {
+    problem: "The columns have to be {columns.map(it => it.title).join(", ")}, in that order. "
+      + "Nothing is converted. If your numbers are already so, you can delete the heading.",
   }
 }
+
+fn Column.is_named_by(self, cell: Str) -> Bool {
+  var endings: List<Text> = [""]
+  for unit in @units {
+    endings.extend([unit, "({unit})", "[{unit}]", "_{unit}", "/{unit}"])
+  }
+
+  written = squeezed(cell)
+  @names.any(name => endings.any(ending => written == squeezed(name + ending)))
+}
+
+fn squeezed(text: Str) -> Text { text.lower_ascii().replace(" ", "") }
 
 fn number(cell: Str, unit: Str) -> F64 {
   digits = (cell.strip_suffix(unit) else cell).trim().replace("−", "-")

@@ -48,6 +48,42 @@ test "a heading that says the numbers are something else holds back the paste" {
   expect areas("{heading}\n10,7\n5,14\n1,30").mistakes.map(it => it.line_number) == [1]
 }
 
+test "a heading of recognised names, with no units or the right ones, is skipped" {
+  heading = each(
+    "",
+    "Thickness (cm),Area (km2)",
+    "thickness,area",
+    "THICKNESS AREA",
+    "thickness_cm;area_km2",
+    "Isopach thickness [cm]\tIsopach area [km²]",
+    "Depth cm, Area (sq km)",
+    "T/cm, A/km^2",
+  )
+  expect areas("{heading}\n10,49\n5,196\n1,900")
+    == Pasted { rows: [(10.0, 49.0), (5.0, 196.0), (1.0, 900.0)] }
+}
+
+test "so is such a heading over readings" {
+  heading = each(
+    "Site,East,North,Depth",
+    "Name,East (km),North (km),Depth (cm)",
+    "Site name,east_km,north_km,Ash depth",
+    "station east north thickness",
+  )
+  expect readings("{heading}\nSchool,6,3,14") == readings("School,6,3,14")
+}
+
+test "a heading is told from a bad row by its having no numbers" {
+  (line, is_taken_for_heading) = each(
+    ("Thickness (cm),√Area (km)", true),
+    ("Thickness (cm),Area (km)", true),
+    ("# T (in) A (mi2)", true),
+    ("~10,~49", false),
+    ("ten,49", false),
+  )
+  expect areas(line).mistakes[0].problem.contains("heading") == is_taken_for_heading
+}
+
 test "a heading with north before east holds back the readings" {
   expect readings("Site,North,East,Depth\nSchool,6,3,14").mistakes.map(it => it.line_number) == [1]
 }

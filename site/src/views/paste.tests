@@ -25,6 +25,34 @@ test "one bad line holds back the paste, and closing the dialog doesn't lose the
   expect tab.value(areas_field) == "10; 50\n5; 1,200"
 }
 
+test "a heading for other numbers holds back the paste until it's mended or deleted" {
+  tab = open_tab("/")
+  tab.click("Your own")
+  tab.click("Paste areas")
+  tab.type(areas_field, "Thickness (cm),Sqrt area (km)\n10,7\n5,14\n1,30")
+  expect tab.texts(css(".mistakes p")) == [
+    "Line 1: The columns have to be Thickness (cm), Area (km²), in that order. Nothing is "
+      + "converted. If your numbers are already so, you can delete the heading.",
+  ]
+  expect tab.is_disabled("Use 3 contours")
+  heading = each("Thickness (cm),Area (km2)\n", "thickness,area\n", "")
+  tab.type(areas_field, "{heading}10,49\n5,196\n1,900")
+  tab.click("Use 3 contours")
+  expect answer(tab)[0] == "40.3 million m³"
+}
+
+test "a wrong heading over readings is answered with the readings' columns" {
+  tab = open_tab("/")
+  tab.click("Your own")
+  tab.click("Paste readings")
+  tab.type(css("textarea"), "Site,North,East,Depth\nSchool,6,3,14")
+  expect tab.has_text(
+    css(".mistakes"),
+    "Line 1: The columns have to be Site, East (km), North (km), Depth (cm),",
+  )
+  expect tab.is_disabled("Use 1 reading")
+}
+
 test "pasted areas join the contours, unless they're to replace them" {
   (replaces, rows) = each((false, 9), (true, 2))
   tab = open_tab("/")
