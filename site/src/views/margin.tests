@@ -29,3 +29,14 @@ test "the selection goes when it's closed, or when another eruption is opened" {
   tab.click(each("Close the arithmetic", "Out to sea"))
   expect sum_lines(tab) == [] and tab.count(css(".source")) == 0
 }
+
+test "with one segment, the volume between the contours shows the sum that gives it" {
+  tab = open_tab("/")
+  tab.click("Out to sea")
+  expect tab.texts(figure(".headline", "Total volume")) == ["225 million m³"]
+  tab.click(figure(".headline", "Between the contours: volume"))
+  lines = sum_lines(tab)
+  expect lines.first()?.starts_with("2 × ") == true and lines.last() == "= 54,379,518 m³"
+  expect tab.has_text(css(".workings .formula"), "2T₀ ÷ k²")
+  expect tab.is_visible("Rests on the 10, 8, 6 and 5 cm contours.")
+}
