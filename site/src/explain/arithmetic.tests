@@ -83,6 +83,16 @@ test "every sum, as printed, gives its answer on a calculator" {
   expect key_in_every_sum(Study { ..study_of(steep_ended), chosen_break: 45.0 }, 2e-4) > 40
 }
 
+test "no sum is just another number" {
+  for study in varied_studies() {
+    working = work_out(study)
+    for figure in every_figure(study) {
+      sum = explain(working, figure)?.sum else continue
+      expect sum.figures().all(it => printed(working, it) != written_out(working, sum))
+    }
+  }
+}
+
 test "a number rests on just the contours that it uses, and a joined line uses them all" {
   study = Study { ..study_of(bent), chosen_break: each(none, some(12.0)) }
   working = work_out(with_dropped(study, 5, true))
