@@ -127,13 +127,11 @@ pub fn explain_portion(fit: Fit, zone: Zone) -> Explanation {
   match zone {
     :near => near_volume(fit.innermost())
     :distant => distant_volume(fit.outermost())
-    :measured => {
-      pieces = fit.segments().map(it => Figure.line(it.side, :volume))
-      Explanation {
-        note: "This is the ash between the innermost and the outermost contour, where the fit "
-          + "has contours on both sides.",
-        sum: Sum(repeated("#", pieces.size, " + "), pieces),
-      }
+    :measured if fit is :one(only) => volume_between(only, first_x(only), last_x(only))
+    :measured => Explanation {
+      note: "This is the ash between the innermost and the outermost contour, where the fit "
+        + "has contours on both sides.",
+      sum: Sum("# + #", [:line(:inner, :volume), :line(:outer, :volume)]),
     }
   }
 }
