@@ -84,3 +84,32 @@ test "the segments are drawn to meet, even where their own contours' lines would
   expect read_off(tab, ".segment.inner", "x2", "y2") == (45.0, 1.5)
   expect read_off(tab, ".segment.outer", "x1", "y1") == (45.0, 1.5)
 }
+
+fn labels_touching_an_axis(tab: BrowserTab) -> List<Text> {
+  numbers = tab.bounding_boxes(css(".plot .axis text"))
+  names = tab.texts(css(".dot-label"))
+  var touching = List<Text>()
+  for i, label in tab.bounding_boxes(css(".dot-label")) {
+    touches = numbers.any(it => {
+      max(it.x, label.x) <= min(it.x + it.width, label.x + label.width)
+        and max(it.y, label.y) <= min(it.y + it.height, label.y + label.height)
+    })
+
+    if touches { touching.push(names[i]) }
+  }
+
+  touching
+}
+
+test "the labels of small inner contours keep clear of the axis's numbers" {
+  tab = open_with_areas([
+    "20, 20", "10, 170", "5, 900", "2, 9000", "1, 27000", "0.5, 47000", "0.25, 78000",
+    "0.1, 130000", "0.05, 170000",
+  ])
+  tab.click("One segment")
+  expect answer(tab)[0] == "1.19 km³" and tab.count(css(".dot-label")) == 9
+  for width in [1280, 360] {
+    tab.resize(width, 800)
+    expect labels_touching_an_axis(tab) == []
+  }
+}
