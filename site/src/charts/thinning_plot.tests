@@ -113,3 +113,16 @@ test "the labels of small inner contours keep clear of the axis's numbers" {
     expect labels_touching_an_axis(tab) == []
   }
 }
+
+// The two columns of dots are at the plot's edges, and go through every thickness that's accepted.
+test "no label touches a number of either axis, whatever its length and place" {
+  set_time_limit(120s)
+  thicknesses = List.filled_by(13, i => (0.001 * 4.64.powi(i)).to_fixed(8))
+  tab = open_with_areas(
+    thicknesses.flat_map(it => ["{it}, 0.001", "{it}, 510000000"]) + ["0.001, 100000000"]
+  )
+  for width in [1280, 820, 360] {
+    tab.resize(width, 800)
+    expect labels_touching_an_axis(tab) == []
+  }
+}
