@@ -17,15 +17,32 @@ import ./scale { Scale }
 const top = 52.0
 const bottom = 410.0
 
+// In pixels, how far a label is below its dot and to the side, and about how wide a letter is.
+const label_offset = 22.0
+const letter_width = 7.0
+
 // The axes allow for dropped contours too, so they hold still while the fit changes.
 live points = desk.study.contours.map(plot)
-live across = root_area_scale(1.3 * (@points.map(it => it.x).max() else 1.0))
+live grid = root_area_scale(1.3 * (@points.map(it => it.x).max() else 1.0))
+live across = with_room_for_labels(@grid, desk.study.contours)
 
 live up = Scale {
   low: (@points.map(it => it.y).min() else 0.0) - 1.0,
   high: (@points.map(it => it.y).max() else 0.0) + 2.0,
   start: bottom,
   end: top,
+}
+
+// Moves zero to the right, until no label sticks out of the grid into the thickness axis's numbers.
+fn with_room_for_labels(whole: Scale, contours: [Contour]) -> Scale {
+  var start = whole.start
+  for contour in contours {
+    leftmost = whole.start + label_offset + F64(contour.name().char_count()) * letter_width / 2.0
+    along = plot(contour).x / whole.high
+    start = max(start, (leftmost - along * whole.end) / (1.0 - along))
+  }
+
+  Scale { ..whole, start: start.ceil() }
 }
 
 pub view ThinningPlot(fit: Fit) {
@@ -68,8 +85,8 @@ view ThicknessAxis() {
     <text class="axis-title" x="0" y="14">"↑ Thickness in cm, on a logarithmic scale"</text>
     for i, tick in @up.log_ticks() key i {
       y = @up.at(tick.ln())
-      <line class="grid" x1={@across.start} x2={@across.end} y1={y} y2={y}/>
-      <text x={@across.start - 7.0} y={y} dy="4" text-anchor="end">{precise(tick)}</text>
+      <line class="grid" x1={@grid.start} x2={@grid.end} y1={y} y2={y}/>
+      <text x={@grid.start - 7.0} y={y} dy="4" text-anchor="end">{precise(tick)}</text>
     }
   </g>
 }
@@ -126,8 +143,8 @@ view Dot(contour: Contour, fit: Fit) {
   </g>
   <text
     class="dot-label"
-    x={if is_rising { x + 22.0 } else { x - 22.0 }}
-    y={y + 22.0}
+    x={if is_rising { x + label_offset } else { x - label_offset }}
+    y={min(y + label_offset, bottom - 3.0)}
     text-anchor="middle"
   >
     {contour.name()}
