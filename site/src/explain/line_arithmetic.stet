@@ -37,8 +37,8 @@ pub fn explain_line(fit: Fit, side: Side, fact: LineFact) -> Explanation? {
       note: "This is the downward slope of the closest line to this segment’s contours that passes "
         + "through the break, at √area = b and log thickness = c. The ash thins with distance only "
         + "if it’s above zero.",
-      formula: "k = −[Σ(x − x̄)(y − ȳ) + n(x̄ − b)(ȳ − c)]\n÷ [Σ(x − x̄)² + n(x̄ − b)²]",
-      sum: Sum("−[#\n+ {points.size} × (# − #)\n× (# − #)]\n÷ [#\n+ {points.size} × (# − #)²]", [
+      formula: "k = −[Σ(x − x̄)(y − ȳ)\n+ n(x̄ − b)(ȳ − c)]\n÷ [Σ(x − x̄)² + n(x̄ − b)²]",
+      sum: Sum("−[ #\n+ {points.size} × (# − #)\n× (# − #)]\n÷ [ #\n+ {points.size} × (# − #)²]", [
         sum_xy,
         mean_x,
         :break_position,
@@ -172,7 +172,7 @@ pub fn explain_break(fit: Fit) -> Explanation? {
         note: "{search} It’s where the lines of the two sides’ contours cross, each fitted alone.",
         formula: "[inner (ȳ + k x̄) − outer (ȳ + k x̄)]\n÷ (inner k − outer k)",
         sum: Sum(
-          "[#\n+ # × #\n− #\n− # × #]\n÷ (# − #)",
+          "[ #\n+ # × #\n− #\n− # × # ]\n÷ (# − #)",
           facts.map(fact => Figure.line(:inner, fact))
             + facts.map(fact => Figure.line(:outer, fact))
             + [:line(:inner, :own_thinning), :line(:outer, :own_thinning)],
