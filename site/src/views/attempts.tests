@@ -79,3 +79,38 @@ test "an attempt doesn't light a contour that has changed since it was kept" {
   tab.click(in_row("Attempt 1", figure("", "Total volume")))
   expect tab.texts(css(".dot:not(.lit) + .dot-label")) == ["1.5 cm"]
 }
+
+test "saved work opens, and its attempts and its download have joined segments" {
+  rows = [(50, 25), (20, 100), (10, 225), (5, 625), (2, 2025), (1, 2100)]
+  contours = List.filled_by(6, i => {
+    `{"id":`
+      + "{i + 1}"
+      + `,"thickness":`
+      + "{rows[i].0}"
+      + `,"extent":{"pasted":`
+      + "{rows[i].1}"
+      + `},"is_dropped":false}`
+  })
+
+  study = `{"readings":[],"contours":[`
+    + contours.join(",")
+    + `],"method":"two_segments","density":1000,"chosen_break":`
+  tab = open_tab("/")
+  tab.store(
+    :local,
+    "notebooks",
+    `{"notebooks":{"own":{"study":`
+      + study
+      + `45},"attempts":[{"id":1,"study":`
+      + study
+      + `null}}]}}}`,
+  )
+  tab.reload()
+  tab.click("Your own")
+  expect tab.texts(figure(".attempts", "Total volume")) == ["151 million m³", "138 million m³"]
+
+  tab.click("Download the working")
+  lines = tab.downloads()[0].text().lines()
+  meeting = lines.find("Log thickness where the segments meet") else panic("they don't meet")
+  expect lines[meeting + 2] == "  = 0.433217" and lines[meeting..].has("  = 138,268,811 m³")
+}
