@@ -31,7 +31,7 @@ Open one of four eruptions of the invented Mount Orrel, or **Your own**, where y
 
 **The fitted thickness is the same on both sides of the break.**
 - Proved: wherever the break is, neither line is above the other there.
-- Only tested: that they're the closest such lines, that the page's break is the best one, and how they're drawn.
+- Only tested: that the lines are finite, that they're the closest two that meet, that the page's break is the best one, and how they're drawn.
 
 **There's no volume unless the outer segment thins with distance, and the contours at or beyond the break, fitted by themselves, do too.** The page says which failed, and names the segment if both did. With one segment, that's the only line.
 - Proved: the calculation refuses for the first reason exactly when the outermost line's thinning rate isn't above zero, and for the second exactly when that rate is but the rate of its own contours isn't.

@@ -61,9 +61,9 @@ view ScaledBar(variant: Variant, largest: Int) {
 fn percent_of(part: Int, whole: Int) -> F64 { (100.0 * F64(part) / F64(whole)).round_to(2) }
 
 table in_brief(refusal: Refusal) -> Str {
-  :too_few_contours => "too few contours"
-  :does_not_thin    => "it doesn’t thin"
+  :too_few_contours     => "too few contours"
+  :does_not_thin        => "it doesn’t thin"
   :contours_do_not_thin => "its outer contours don’t thin"
-  :too_large(_)     => "impossibly large"
-  :too_small        => "too small to count"
+  :too_large(_)         => "impossibly large"
+  :too_small            => "too small to count"
 }
