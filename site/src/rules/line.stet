@@ -79,11 +79,20 @@ pub fn Line.volume_beyond(self, x: F64) -> F64 {
 
 // The cubic metres that lie between two contours. That's finite even if the line doesn't thin.
 pub fn Line.volume_between(self, from: F64, to: F64) -> F64 {
-  if @thinning == 0.0 {
-    return @thickness_at(from) * (to * to - from * from) * cubic_metres_per_cm_km2
+  is_gentle = (@thinning * (to - from)).abs() < 0.1
+  if is_gentle { @gentle_volume(from, to - from) } else { @tail(from) - @tail(to) }
+}
+
+// Where the thickness hardly changes, the two tails are vast and nearly equal, so their difference
+// is mostly rounding. This is the same integral as a series, which ten terms take to the last bit.
+fn Line.gentle_volume(self, from: F64, width: F64) -> F64 {
+  var sum = 0.0, factor = 1.0
+  for n in 1..=10 {
+    sum += factor * (from / F64(n) + width / F64(n + 1))
+    factor *= -@thinning * width / F64(n)
   }
 
-  @tail(from) - @tail(to)
+  2.0 * @thickness_at(from) * width * sum * cubic_metres_per_cm_km2
 }
 
 // The integral of thickness over area, with its sign turned so that it counts from x outward.

@@ -1,21 +1,10 @@
+import ./helpers { by_rings }
+
 fn trend_of(points: [(F64, F64)]) -> Trend? {
   Trend.through(points.map(((x, y)) => Plotted { id: 0, x, y }))
 }
 
 fn line_of(points: [(F64, F64)]) -> Line? { trend_of(points)?.line }
-
-// Adds up thin rings of ash, without the formula.
-fn by_rings(line: Line, from: F64, to: F64) -> F64 {
-  width = (to - from) / 4000.0
-  var total = 0.0
-  for ring in 0..4000 {
-    inside = from + width * F64(ring)
-    square_metres = ((inside + width).powi(2) - inside.powi(2)) * 1e6
-    total += square_metres * line.thickness_at(inside + width / 2.0) / 100.0
-  }
-
-  total
-}
 
 test "a least-squares line, worked by hand" {
   trend = trend_of([(1.0, 4.0), (2.0, 2.0), (6.0, 0.0)]) else panic("no line")
@@ -46,4 +35,10 @@ test "the volume beyond a contour agrees with rings that go a long way out" {
   line = line_of([(2.0, 3.0), (12.0, 1.0)]) else panic("no line")
   if not (line.thinning > 0.0) { panic("it should thin") }
   expect (line.volume_beyond(12.0) / by_rings(line, 12.0, 130.0)).is_near(1.0, 1e-5)
+}
+
+test "a line that's nearly level keeps its figures, however short the stretch" {
+  line = Line { x: 0.0, y: 2.0, thinning: each(1.0, -1.0) * 0.5.powi(each(2..40)) }
+  (from, to) = each((0.0, 0.04), (0.0, 1.0), (30.0, 30.5))
+  expect (line.volume_between(from, to) / by_rings(line, from, to)).is_near(1.0, 1e-8)
 }

@@ -75,6 +75,15 @@ test "an inner segment that's level still has a volume" {
   expect work_out(study).portions()?.near == 400_000
 }
 
+test "an inner segment that's nearly level has nearly the volume of a level one" {
+  area = each(0.001, 0.01, 1.0)
+  second = each(9.9999, 9.99998, 10.0001)
+  study = study_of([(10.0, area), (second, 10_000.0), (5.0, 40_000.0), (2.5, 90_000.0)])
+
+  // Ten centimetres over a square kilometre is 100,000 m³.
+  expect work_out(study).portions()?.near == (area * 100_000.0).round().to_int()
+}
+
 test "fewer than two areas give no volume" {
   rows = [(5.0, 100.0), (2.0, 100.0)]
   expect work_out(study_of(rows[..each(0..=2)])).outcome == :refused(:too_few_contours)
