@@ -12,6 +12,13 @@ const least_change = 1e-6
 // cm.
 pub data Plotted { id: Int, x: F64, y: F64 }
 
+// The points are in order of √area, and each is a finite way beyond the vent.
+pub spec fn are_outward(points: [Plotted]) -> Bool {
+  every i, point in points {
+    0.0 < point.x and point.x.is_finite() and every j in 0..i { points[j].x <= point.x }
+  }
+}
+
 // A line through the spot (x, y). `thinning` is the k in T = T₀ e^(−kx), which is positive if the
 // ash thins with distance.
 pub data Line { x: F64, y: F64, thinning: F64 }

@@ -1,6 +1,6 @@
 // The whole calculation, from a study's contours to a volume and a mass, or to a reason for none.
 import ./fit { Fit }
-import ./line { Plotted }
+import ./line { Plotted, are_outward }
 import ./portions { Portions, Zone }
 import ./study { Contour, Study }
 
@@ -46,12 +46,20 @@ pub fn work_out(study: Study) -> Working {
   // There's never a volume without a line behind it, or one that can't be shared out.
   claim if result.outcome is :volume(portions) { result.fit is not none and portions.total() > 0 }
 
+  // Each kept contour is plotted once, at its own area and thickness, and nothing else is.
+  claim is_permutation(
+    result.points,
+    study.contours.filter(it => not it.is_dropped).map(it => plot(it)),
+  )
+  claim are_outward(result.points)
+  claim identical(result.study, study)
+
   // Only contours that are kept are handed to the fit.
   claim every point in result.points {
     any contour in study.contours { contour.id == point.id and not contour.is_dropped }
   }
 
-  points = study.kept().map(plot)
+  points = study.kept().map(plot).sorted_by(it => it.x)
   best = fit_for(study, points)
   outcome = if best is some(found) { integrate(found) } else { :refused(:too_few_contours) }
   Working { study, points, fit: best, outcome }
@@ -73,6 +81,14 @@ pub fn with_dropped(take study: Study, id: Int, is_dropped: Bool) -> Study {
 }
 
 pub fn plot(contour: Contour) -> Plotted {
+  claim result.id == contour.id and identical(result.y, contour.thickness.ln())
+  claim match contour.extent {
+    :drawn(outline) => result.x == outline.area.sqrt()
+    :pasted(area) => result.x == area.sqrt()
+  }
+
+  claim 0.03 < result.x < 23_000.0
+
   Plotted { id: contour.id, x: contour.area().sqrt(), y: contour.thickness.ln() }
 }
 
