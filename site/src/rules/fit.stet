@@ -1,5 +1,7 @@
 // One or two straight segments through the contours, and the break between them.
-import ./line { Line, Plotted, Trend }
+import ./line { Line, Plotted, Trend, are_outward, has_two_areas }
+
+part proofs/fit
 
 // Two places, or two fits' misses, that are closer than this differ only by rounding.
 const rounding = 1e-10
@@ -47,8 +49,51 @@ pub fn Fit.joint(self) -> Break? {
   if self is :two(_, _, joint) { joint } else { none }
 }
 
-// The points have to be in order of x, here and below.
+// There are two different areas at or inside x.
+pub spec fn has_two_inside(points: [Plotted], x: F64) -> Bool {
+  any a in points {
+    any b in points { a.x < b.x <= x }
+  }
+}
+
+// There are two different areas at or beyond x.
+pub spec fn has_two_beyond(points: [Plotted], x: F64) -> Bool {
+  any a in points {
+    any b in points { x <= a.x < b.x }
+  }
+}
+
+// x lies from the second-smallest √area to the second-largest.
+pub spec fn can_break_at(points: [Plotted], x: F64) -> Bool {
+  opaque
+
+  has_two_inside(points, x) and has_two_beyond(points, x)
+}
+
+pub spec fn has_four_areas(points: [Plotted]) -> Bool {
+  any a in points {
+    any b in points {
+      a.x < b.x and has_two_inside(points, a.x) and has_two_beyond(points, b.x)
+    }
+  }
+}
+
+// The break is where she put it, or else as near to that as it can be, and its placement says so.
+pub spec fn Break.honours(self, chosen_break: F64?, points: [Plotted]) -> Bool {
+  wanted = chosen_break else return @placement is :at_crossing | :on_contour
+  match @placement {
+    :chosen => @x == wanted or @x.is_near(wanted, 1e-10)
+    :nudged => not can_break_at(points, wanted) and every x: F64 {
+      if wanted < x < @x or @x < x < wanted { not can_break_at(points, x) }
+    }
+    else => false
+  }
+}
+
 pub fn one_segment(points: [Plotted]) -> Fit? {
+  proved require are_outward(points)
+  claim (result is not none) == has_two_areas(points)
+
   own = try Trend.through(points)
   :one(Segment {
     side: :only,
@@ -61,6 +106,14 @@ pub fn one_segment(points: [Plotted]) -> Fit? {
 
 // This is none unless there are contours of four different areas.
 pub fn two_segments(points: [Plotted], chosen_break: F64?) -> Fit? {
+  proved require are_outward(points)
+  claim (result is not none) == has_four_areas(points)
+  claim if result is some(fitted) {
+    fitted is :two(_, _, joint)
+      and can_break_at(points, joint.x)
+      and joint.honours(chosen_break, points)
+  }
+
   joint = try match chosen_break {
     some(wanted) => nearest_break(points, wanted)
     none => best_break(points)
@@ -71,20 +124,53 @@ pub fn two_segments(points: [Plotted], chosen_break: F64?) -> Fit? {
 
 // The least and the greatest √area that a break can have.
 pub fn break_limits(points: [Plotted]) -> (F64, F64)? {
+  claim if are_outward(points) { (result is not none) == has_four_areas(points) }
+  claim if are_outward(points) and result is some((low, high)) {
+    every x: F64 { can_break_at(points, x) == (low <= x <= high) }
+  }
+
   places = middle_places(points)
   (try places.first(), try places.last())
 }
 
 // Each different √area, from the second-smallest to the second-largest.
 fn middle_places(points: [Plotted]) -> List<F64> {
+  claim if are_outward(points) { result.is_empty() == not has_four_areas(points) }
+  claim if are_outward(points) {
+    every x in result { can_break_at(points, x) }
+  }
+
+  claim if are_outward(points) and not result.is_empty() {
+    every x: F64 {
+      can_break_at(points, x) == (result[0] <= x <= result[result.size - 1])
+    }
+  }
+
   var places = points.map(it => it.x)
   places.dedup()
+  prove if are_outward(points) and places.size >= 4 {
+    every x: F64 {
+      can_break_at(points, x) == (places[1] <= x <= places[places.size - 2])
+    }
+  } by {
+    limits_of(points, places)
+  }
+
   if places.size < 4 { [] } else { places[1..places.size - 1] }
 }
 
 // The two lines with the least sum of squared misses, of those that meet at this break. They meet
 // at a weighted mean of the heights that each side's contours reach by themselves.
 fn joined_at(points: [Plotted], joint: Break) -> Fit? {
+  proved require are_outward(points)
+  claim (result is not none) == (can_break_at(points, joint.x))
+  claim if result is some(fitted) {
+    fitted is :two(inner, outer, at)
+      and identical(at, joint)
+      and inner.to == joint.x
+      and outer.from == joint.x
+  }
+
   x = joint.x
   inner = try Trend.through(points[..points.partition_point(it => it.x <= x)])
   outer = try Trend.through(points[points.partition_point(it => it.x < x)..])
@@ -104,11 +190,17 @@ fn joined_at(points: [Plotted], joint: Break) -> Fit? {
 }
 
 fn nearest_break(points: [Plotted], wanted: F64) -> Break? {
+  proved require are_outward(points)
+  claim (result is not none) == has_four_areas(points)
+  claim if result is some(joint) {
+    can_break_at(points, joint.x) and joint.honours(wanted, points)
+  }
+
   (low, high) = try break_limits(points)
 
   // Rounding mustn't leave a contour out of the outer segment when she put the break on it.
   meant = middle_places(points).first_where(it => it.is_near(wanted, rounding)) else wanted
-  x = meant.clamp(low, high)
+  x = meant.max_ignoring_nan(low).min_ignoring_nan(high)
   Break { x, placement: if x == meant { :chosen } else { :nudged } }
 }
 
@@ -116,19 +208,52 @@ fn nearest_break(points: [Plotted], wanted: F64) -> Break? {
 // they don't cross there, it's on one of those contours (Hudson, 1966). So no other place needs
 // trying.
 fn best_break(points: [Plotted]) -> Break? {
+  proved require are_outward(points)
+  claim (result is not none) == has_four_areas(points)
+  claim if result is some(joint) {
+    can_break_at(points, joint.x) and joint.honours(none, points)
+  }
+
   on_contours =
     middle_places(points).filter_map(x => joined_at(points, Break { x, placement: :on_contour }))
+  prove on_contours.is_empty() == not has_four_areas(points)
+  prove every it in on_contours {
+    it is :two(inner, outer, joint)
+      and inner.to == joint.x
+      and outer.from == joint.x
+      and can_break_at(points, joint.x)
+      and joint.placement == :on_contour
+  }
+
   var scores = on_contours.filter_map(it => score(it, points))
   for i in 1..on_contours.size {
+    invariant scores.is_empty() == on_contours.is_empty()
+    invariant every it in scores {
+      can_break_at(points, it.joint.x) and it.joint.honours(none, points)
+    }
+
     joint = crossing(on_contours[i - 1].innermost(), on_contours[i].outermost()) else continue
+    prove can_break_at(points, joint.x)
     scores.push(try score(try joined_at(points, joint), points))
   }
 
+  winner(scores)
+}
+
+// The break with the least misses, and the nearest to the vent of any that tie.
+fn winner(scores: [Score]) -> Break? {
+  claim (result is none) == scores.is_empty()
+  claim if result is some(joint) {
+    any entry in scores { identical(entry.joint, joint) }
+  }
+
   least = try scores.map(it => it.misses).min()
-  scores.filter(it => it.misses <= least + rounding).min_by(it => it.joint.x)?.joint
+  scores.filter(it => not (it.misses > least + rounding)).min_by(it => it.joint.x)?.joint
 }
 
 fn crossing(inner: Segment, outer: Segment) -> Break? {
+  claim if result is some(joint) { inner.to <= joint.x <= outer.from }
+
   x = try inner.own.line.crossing(outer.own.line)
   is_between = inner.to + rounding < x < outer.from - rounding
   if is_between { Break { x, placement: :at_crossing } } else { none }
@@ -139,6 +264,8 @@ fn crossing(inner: Segment, outer: Segment) -> Break? {
 type Score { joint: Break, misses: F64 }
 
 fn score(fit: Fit, points: [Plotted]) -> Score? {
+  claim identical(result?.joint, fit.joint())
+
   :two(inner, outer, joint) = fit else return none
   inside = points.partition_point(it => it.x < joint.x)
   squares = inner.line.misfit(points[..inside]) + outer.line.misfit(points[inside..])

@@ -46,6 +46,10 @@ test "a break is nudged so that each segment keeps two contours" {
   expect break_limits(bend) == (2.0, 20.0)
 }
 
+test "a break that isn't a number doesn't cost her the second segment" {
+  expect two_segments(bend, F64.nan())?.joint() == Break { x: 2.0, placement: :nudged }
+}
+
 test "two segments take four different areas" {
   expect two_segments(bend[..3], none) is none
   expect two_segments(plotted([(1.0, 9.0), (2.0, 8.0), (2.0, 7.0), (4.0, 6.0)]), none) is none

@@ -12,10 +12,16 @@ const least_change = 1e-6
 // cm.
 pub data Plotted { id: Int, x: F64, y: F64 }
 
-// The points are in order of √area, and each is a finite way beyond the vent.
+// The points are in order of √area, and each is a finite way from the vent.
 pub spec fn are_outward(points: [Plotted]) -> Bool {
   every i, point in points {
-    0.0 < point.x and point.x.is_finite() and every j in 0..i { points[j].x <= point.x }
+    0.0 <= point.x and point.x.is_finite() and every j in 0..i { points[j].x <= point.x }
+  }
+}
+
+pub spec fn has_two_areas(points: [Plotted]) -> Bool {
+  any a in points {
+    any b in points { a.x < b.x }
   }
 }
 
@@ -34,6 +40,9 @@ pub data Trend {
 
 // The least-squares line through points that are in order of x. It takes two different x.
 pub fn Trend.through(points: [Plotted]) -> Trend? {
+  claim if result is some(trend) { identical(trend.points, points) }
+  claim if are_outward(points) { (result is not none) == has_two_areas(points) }
+
   span = (try points.last()).x - (try points.first()).x
   if span <= 0.0 { return none }
 

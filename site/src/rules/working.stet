@@ -1,6 +1,6 @@
 // The whole calculation, from a study's contours to a volume and a mass, or to a reason for none.
-import ./fit { Fit }
-import ./line { Plotted, are_outward }
+import ./fit { Fit, can_break_at, has_four_areas }
+import ./line { Plotted, are_outward, has_two_areas }
 import ./portions { Portions, Zone }
 import ./study { Contour, Study }
 
@@ -59,7 +59,23 @@ pub fn work_out(study: Study) -> Working {
     any contour in study.contours { contour.id == point.id and not contour.is_dropped }
   }
 
-  points = study.kept().map(plot).sorted_by(it => it.x)
+  // There's a fit whenever there are two different areas, and otherwise there are too few.
+  claim (result.fit is not none) == has_two_areas(result.points)
+  claim (result.outcome == :refused(:too_few_contours)) == (result.fit is none)
+
+  // She gets two segments exactly when she asks for them and has four different areas.
+  claim (result.fit is some(:two(_, _, _)))
+    == (study.method == :two_segments and has_four_areas(result.points))
+
+  // The break lies from the second-smallest area to the second-largest.
+  claim if result.fit is some(:two(_, _, joint)) { can_break_at(result.points, joint.x) }
+
+  // It's where she put it, or as near to that as those limits allow.
+  claim if result.fit is some(:two(_, _, joint)) {
+    joint.honours(study.chosen_break, result.points)
+  }
+
+  points = plot_kept(study)
   best = fit_for(study, points)
   outcome = if best is some(found) { integrate(found) } else { :refused(:too_few_contours) }
   Working { study, points, fit: best, outcome }
@@ -80,6 +96,16 @@ pub fn with_dropped(take study: Study, id: Int, is_dropped: Bool) -> Study {
   study
 }
 
+fn plot_kept(study: Study) -> List<Plotted> {
+  claim is_permutation(result, study.contours.filter(it => not it.is_dropped).map(it => plot(it)))
+  claim are_outward(result)
+  claim every point in result {
+    any contour in study.contours { contour.id == point.id and not contour.is_dropped }
+  }
+
+  study.kept().map(plot).sorted_by(it => it.x)
+}
+
 pub fn plot(contour: Contour) -> Plotted {
   claim result.id == contour.id and identical(result.y, contour.thickness.ln())
   claim match contour.extent {
@@ -94,6 +120,8 @@ pub fn plot(contour: Contour) -> Plotted {
 
 // A study that asks for two segments gets one for as long as it has too few contours for two.
 fn fit_for(study: Study, points: [Plotted]) -> Fit? {
+  proved require are_outward(points)
+
   if study.method == :two_segments and fit.two_segments(points, study.chosen_break) is some(two) {
     return two
   }
