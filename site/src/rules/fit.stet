@@ -90,9 +90,38 @@ pub spec fn Break.honours(self, chosen_break: F64?, points: [Plotted]) -> Bool {
   }
 }
 
+// `own` is the least-squares line of just these points.
+spec fn Segment.owns(self, points: [Plotted]) -> Bool {
+  identical(@own.points, points) and identical(Trend.through(@own.points), some(@own))
+}
+
+// Each segment has its right name, and its own contours are exactly those on its side of the break.
+pub spec fn Fit.shares_out(self, points: [Plotted]) -> Bool {
+  match self {
+    :one(only) => only.side == :only and only.owns(points) and identical(only.line, only.own.line)
+    :two(inner, outer, joint) => inner.side == :inner
+      and outer.side == :outer
+      and inner.owns(points.filter(it => it.x <= joint.x))
+      and outer.owns(points.filter(it => it.x >= joint.x))
+  }
+}
+
+// The segments run from the innermost contour to the outermost, with no gap or overlap.
+pub spec fn Fit.spans(self, points: [Plotted]) -> Bool {
+  if points.is_empty() { return false }
+  (first, last) = (points[0].x, points[points.size - 1].x)
+  match self {
+    :one(only) => first == only.from and only.from < only.to and only.to == last
+    :two(inner, outer, joint) => first < joint.x < last
+      and (inner.from, inner.to) == (first, joint.x)
+      and (outer.from, outer.to) == (joint.x, last)
+  }
+}
+
 pub fn one_segment(points: [Plotted]) -> Fit? {
   proved require are_outward(points)
   claim (result is not none) == has_two_areas(points)
+  claim if result is some(fitted) { fitted.shares_out(points) and fitted.spans(points) }
 
   own = try Trend.through(points)
   :one(Segment {
@@ -113,6 +142,8 @@ pub fn two_segments(points: [Plotted], chosen_break: F64?) -> Fit? {
       and can_break_at(points, joint.x)
       and joint.honours(chosen_break, points)
   }
+
+  claim if result is some(fitted) { fitted.shares_out(points) and fitted.spans(points) }
 
   joint = try match chosen_break {
     some(wanted) => nearest_break(points, wanted)
@@ -170,6 +201,8 @@ fn joined_at(points: [Plotted], joint: Break) -> Fit? {
       and inner.to == joint.x
       and outer.from == joint.x
   }
+
+  claim if result is some(fitted) { fitted.shares_out(points) and fitted.spans(points) }
 
   x = joint.x
   inner = try Trend.through(points[..points.partition_point(it => it.x <= x)])

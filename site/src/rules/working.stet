@@ -75,6 +75,12 @@ pub fn work_out(study: Study) -> Working {
     joint.honours(study.chosen_break, result.points)
   }
 
+  // The outer segment's own contours are exactly the kept ones at or beyond the break.
+  claim if result.fit is some(fitted) { fitted.shares_out(result.points) }
+
+  // The measured stretch runs from the innermost contour to the outermost, with no gap or overlap.
+  claim if result.fit is some(fitted) { fitted.spans(result.points) }
+
   points = plot_kept(study)
   best = fit_for(study, points)
   outcome = if best is some(found) { integrate(found) } else { :refused(:too_few_contours) }
