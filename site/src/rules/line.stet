@@ -26,8 +26,10 @@ pub spec fn has_two_areas(points: [Plotted]) -> Bool {
 }
 
 // A line through the spot (x, y). `thinning` is the k in T = T₀ e^(−kx), which is positive if the
-// ash thins with distance.
+// ash thins with distance. The prover can't bound a logarithm, so that these are all numbers is
+// checked whenever a line is made.
 pub data Line { x: F64, y: F64, thinning: F64 }
+  where x.is_finite() and y.is_finite() and thinning.is_finite()
 
 // Some points fitted by themselves. The line's spot is their mean, (x̄, ȳ).
 pub data Trend {

@@ -23,7 +23,7 @@ pub fn work_out(study: Study) -> Working {
   // The ash never steps up or down at the break.
   claim if result.fit is some(:two(inner, outer, joint)) {
     (inside, outside) = (inner.line.y_at(joint.x), outer.line.y_at(joint.x))
-    not (inside < outside or inside > outside)
+    inside.is_finite() and inside == outside
   }
 
   // If the outer segment fails to thin, there's no volume, and that's the reason given.

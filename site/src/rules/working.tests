@@ -132,3 +132,25 @@ test "both lines give the same thickness at the page's break, and at the farthes
   expect significant(joint.x) == km and working.cubic_metres() == total
   for segment in [inner, outer] { expect significant(segment.line.thickness_at(joint.x)) == cm }
 }
+
+type Step = Int where 0 <= it <= 3
+type Crowd = List<(Step, Step, Step)> where 4 <= it.size <= 12
+
+// Areas that differ only in their last bits bring the fit's divisors as near to zero as they go.
+test "areas that all but coincide still get lines that are numbers" (
+  crowd: Crowd,
+  is_chosen: Bool,
+) {
+  rows = crowd.map(
+    ((thickness, area, bits)) => (
+      [0.001, 1.0, 1.000001, 100_000.0][thickness],
+      [0.001, 0.001, 100.0, 509_999_999.0][area] * (1.0 + F64(bits) * 4e-16),
+    )
+  )
+  chosen_break = if is_chosen { some(rows[0].1.sqrt()) } else { none }
+  segments = work_out(Study { ..study_of(rows), chosen_break }).fit?.segments() else []
+
+  areas = Set.of(rows.map(it => it.1.sqrt().bits())).size
+  expect segments.size == min(areas / 2, 2)
+  expect segments.all(it => it.line.y_at(it.from).is_finite() and it.line.y_at(it.to).is_finite())
+}
