@@ -123,8 +123,7 @@ fn line_value(segment: Segment, joint: Break?, fact: LineFact) -> Value? {
     :vent_thickness => derived("Thickness at the vent, by {name}", line.thickness_at(0.0), "cm")
     :halving if line.thinning <= 0.0 => none
     :halving => derived("Halving distance of {name}", 2.0.ln() / line.thinning, "km")
-    :volume =>
-      derived("Measured volume under {name}", line.volume_between(segment.from, segment.to), "m³")
+    :volume => derived("Measured volume under {name}", segment.volume(), "m³")
   }
 }
 

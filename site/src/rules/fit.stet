@@ -16,6 +16,8 @@ pub table Side | title: Str {
 // that stretch, fitted by themselves. A contour that's on the break is in both stretches.
 pub data Segment { side: Side, line: Line, own: Trend, from: F64, to: F64 }
 
+pub fn Segment.volume(self) -> F64 { @line.volume_between(@from, @to) }
+
 // Why the break is where it is. It's `nudged` if her choice would leave a segment short of
 // contours.
 pub type Placement = at_crossing | on_contour | chosen | nudged
@@ -111,17 +113,28 @@ pub spec fn Fit.spans(self, points: [Plotted]) -> Bool {
   if points.is_empty() { return false }
   (first, last) = (points[0].x, points[points.size - 1].x)
   match self {
-    :one(only) => first == only.from and only.from < only.to and only.to == last
+    :one(only) => first < last and identical((only.from, only.to), (first, last))
     :two(inner, outer, joint) => first < joint.x < last
-      and (inner.from, inner.to) == (first, joint.x)
-      and (outer.from, outer.to) == (joint.x, last)
+      and identical((inner.from, inner.to), (first, joint.x))
+      and identical((outer.from, outer.to), (joint.x, last))
   }
+}
+
+// Both lines have the same height at the break, and it's a number.
+pub spec fn Fit.meets(self) -> Bool {
+  :two(inner, outer, joint) = self else return true
+  height = inner.line.y_at(joint.x)
+  height.is_finite() and height == outer.line.y_at(joint.x)
+}
+
+spec fn Fit.is_sound_for(self, points: [Plotted]) -> Bool {
+  @shares_out(points) and @spans(points) and @meets()
 }
 
 pub fn one_segment(points: [Plotted]) -> Fit? {
   proved require are_outward(points)
   claim (result is not none) == has_two_areas(points)
-  claim if result is some(fitted) { fitted.shares_out(points) and fitted.spans(points) }
+  claim if result is some(fitted) { fitted.is_sound_for(points) }
 
   own = try Trend.through(points)
   :one(Segment {
@@ -143,7 +156,7 @@ pub fn two_segments(points: [Plotted], chosen_break: F64?) -> Fit? {
       and joint.honours(chosen_break, points)
   }
 
-  claim if result is some(fitted) { fitted.shares_out(points) and fitted.spans(points) }
+  claim if result is some(fitted) { fitted.is_sound_for(points) }
 
   joint = try match chosen_break {
     some(wanted) => nearest_break(points, wanted)
@@ -202,7 +215,7 @@ fn joined_at(points: [Plotted], joint: Break) -> Fit? {
       and outer.from == joint.x
   }
 
-  claim if result is some(fitted) { fitted.shares_out(points) and fitted.spans(points) }
+  claim if result is some(fitted) { fitted.is_sound_for(points) }
 
   x = joint.x
   inner = try Trend.through(points[..points.partition_point(it => it.x <= x)])

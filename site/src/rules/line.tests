@@ -42,3 +42,20 @@ test "a line that's nearly level keeps its figures, however short the stretch" {
   (from, to) = each((0.0, 0.04), (0.0, 1.0), (30.0, 30.5))
   expect (line.volume_between(from, to) / by_rings(line, from, to)).is_near(1.0, 1e-8)
 }
+
+// So it's never less than nothing, which would be refused as too large.
+test "a stretch holds between its area times its least thickness, and times its greatest" (
+  start: u8,
+  width: u8,
+  change: u8,
+  is_rising: Bool,
+) {
+  from = 1.04.powi(start) - 1.0
+  to = from + 1e-4 * 1.078.powi(width)
+  fall = 1e-9 * 1.11.powi(change) * (if is_rising { -1.0 } else { 1.0 })
+  line = Line { x: from, y: 0.0, thinning: fall / (to - from) }
+
+  mean_cm = line.volume_between(from, to) / ((to - from) * (to + from) * 10_000.0)
+  last_cm = (-fall).exp()
+  expect min(1.0, last_cm) * (1.0 - 1e-12) <= mean_cm <= max(1.0, last_cm) * (1.0 + 1e-12)
+}

@@ -21,10 +21,7 @@ pub data Working { study: Study, points: List<Plotted>, fit: Fit?, outcome: Outc
 
 pub fn work_out(study: Study) -> Working {
   // The ash never steps up or down at the break.
-  claim if result.fit is some(:two(inner, outer, joint)) {
-    (inside, outside) = (inner.line.y_at(joint.x), outer.line.y_at(joint.x))
-    inside.is_finite() and inside == outside
-  }
+  claim if result.fit is some(fitted) { fitted.meets() }
 
   // If the outer segment fails to thin, there's no volume, and that's the reason given.
   claim if result.fit is some(fitted) {
@@ -81,10 +78,58 @@ pub fn work_out(study: Study) -> Working {
   // The measured stretch runs from the innermost contour to the outermost, with no gap or overlap.
   claim if result.fit is some(fitted) { fitted.spans(result.points) }
 
+  // Each portion is the ash in its own stretch, and a refusal for size is true of that ash.
+  claim if result.fit is some(fitted) and thins(fitted) {
+    result.outcome.accounts_for(fitted, result.points)
+  }
+
   points = plot_kept(study)
   best = fit_for(study, points)
-  outcome = if best is some(found) { integrate(found) } else { :refused(:too_few_contours) }
+  outcome = if best is some(found) {
+    integrate(found, proof_only(points))
+  } else {
+    :refused(:too_few_contours)
+  }
+
   Working { study, points, fit: best, outcome }
+}
+
+spec fn thins(fitted: Fit) -> Bool {
+  match fitted {
+    :one(outer) | :two(_, outer, _) => outer.line.thinning > 0.0 and outer.own.line.thinning > 0.0
+  }
+}
+
+// The cubic metres in a zone, to the nearest one. Each stretch begins where the one before it ends:
+// at the vent, the innermost contour, the break and the outermost contour.
+spec fn ash_in(zone: Zone, fitted: Fit, points: [Plotted]) -> F64 {
+  require thins(fitted) and not points.is_empty()
+
+  (first, last) = (points[0].x, points[points.size - 1].x)
+  cubic_metres = match (zone, fitted) {
+    (:near, :one(inner) | :two(inner, _, _)) => inner.line.volume_between(0.0, first)
+    (:measured, :one(only)) => only.line.volume_between(first, last)
+    (:measured, :two(inner, outer, joint)) =>
+      inner.line.volume_between(first, joint.x) + outer.line.volume_between(joint.x, last)
+    (:distant, :one(outer) | :two(_, outer, _)) => outer.line.volume_beyond(last)
+  }
+
+  cubic_metres.round()
+}
+
+// The outcome of a fit that thins. The limit, 1e14 m³, is 100,000 km³.
+spec fn Outcome.accounts_for(self, fitted: Fit, points: [Plotted]) -> Bool {
+  require thins(fitted)
+
+  not points.is_empty() and match self {
+    :volume(portions) => every zone: Zone {
+      portions.in_zone(zone) <= 100_000 * 1_000_000_000
+        and ash_in(zone, fitted, points).to_int() == portions.in_zone(zone)
+    }
+    :refused(:too_large(zone)) => not (0.0 <= ash_in(zone, fitted, points) <= 1e14)
+    :refused(:too_small) => every zone: Zone { ash_in(zone, fitted, points).to_int() == 0 }
+    else => false
+  }
 }
 
 // Restoring a dropped contour gives back the whole of the earlier working, to the last bit.
@@ -135,12 +180,18 @@ fn fit_for(study: Study, points: [Plotted]) -> Fit? {
   fit.one_segment(points)
 }
 
-fn integrate(fitted: Fit) -> Outcome {
+fn integrate(fitted: Fit, points: ProofOnly<List<Plotted>>) -> Outcome {
+  proved require fitted.spans(points)
+  claim if thins(fitted) { result.accounts_for(fitted, points) }
+
   (first, last) = (fitted.innermost(), fitted.outermost())
   if not (last.line.thinning > 0.0) { return :refused(:does_not_thin) }
   if not (last.own.line.thinning > 0.0) { return :refused(:contours_do_not_thin) }
 
-  between = fitted.segments().sum(it => it.line.volume_between(it.from, it.to))
+  between = if fitted is :one(only) { only.volume() } else { first.volume() + last.volume() }
+  prove identical(ash_in(:near, fitted, points), first.line.volume_between(0.0, first.from).round())
+  prove identical(ash_in(:measured, fitted, points), between.round())
+  prove identical(ash_in(:distant, fitted, points), last.line.volume_beyond(last.to).round())
   portions = Portions {
     near: whole(first.line.volume_between(0.0, first.from)) else return :refused(:too_large(:near)),
     measured: whole(between) else return :refused(:too_large(:measured)),
@@ -150,7 +201,12 @@ fn integrate(fitted: Fit) -> Outcome {
   if portions.total() > 0 { :volume(portions) } else { :refused(:too_small) }
 }
 
-fn whole(cubic_metres: F64) -> Int? { cubic_metres.round().to_int(0, most_cubic_metres) }
+fn whole(cubic_metres: F64) -> Int? {
+  claim if result is none { not (0.0 <= cubic_metres.round() <= 1e14) }
+  claim if result is some(count) { cubic_metres.round().to_int() == count }
+
+  cubic_metres.round().to_int(0, most_cubic_metres)
+}
 
 pub fn Working.portions(self) -> Portions? {
   if @outcome is :volume(portions) { portions } else { none }

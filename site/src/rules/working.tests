@@ -1,4 +1,5 @@
-import ./helpers { bent, steep_ended, study_of }
+import ./helpers { bent, by_rings, steep_ended, study_of }
+import ./line { Line }
 import ./printing { significant }
 
 fn total_of(study: Study) -> F64 { F64(work_out(study).cubic_metres() else panic("no volume")) }
@@ -153,4 +154,42 @@ test "areas that all but coincide still get lines that are numbers" (
   areas = Set.of(rows.map(it => it.1.sqrt().bits())).size
   expect segments.size == min(areas / 2, 2)
   expect segments.all(it => it.line.y_at(it.from).is_finite() and it.line.y_at(it.to).is_finite())
+}
+
+test "the limit is 100,000 km³ for each portion, and not for the total" {
+  // With T₀ = 100 m and k = 1 per 1,000 km there are 200,000 km³, and (1 + kx) exp(−kx) of that
+  // lies beyond x. That share is a half at 1,678.35 km.
+  (last, is_refused) = each((1678.0, true), (1679.0, false))
+  working = work_out(study_of([900.0, last].map(x => (10_000.0 * (-x / 1000.0).exp(), x * x))))
+  expect (working.outcome == :refused(:too_large(:distant))) == is_refused
+  expect is_refused or total_of(working.study).is_near(2e14, 10.0)
+}
+
+// Each step makes a slope ten times as gentle, until it can only just be told from level.
+type Gentleness = Int where 0 <= it <= 5
+
+test "contours read off two lines get the ash that's under those lines" (
+  gaps: [Small; 5],
+  scale: Step,
+  inner_gentleness: Gentleness,
+  is_rising: Bool,
+  outer_steepness: Small,
+) {
+  km = 10.0.powi(scale - 1) / 2.0
+  places = List.filled_by(5, i => km * F64(gaps[..i + 1].sum(it => Int(it))))
+  (first, x, last) = (places[0], places[2], places[4])
+  slope = 0.1.powi(inner_gentleness) / (x - first) / 2.0
+  inner = Line { x, y: 3.0, thinning: if is_rising { -slope } else { slope } }
+  outer = Line { x, y: 3.0, thinning: F64(outer_steepness) / (last - x) }
+  rows = places.map(it => ((if it < x { inner } else { outer }).thickness_at(it), it * it))
+
+  portions = work_out(study_of(rows)).portions() else panic("sound contours were refused")
+  expected = [
+    by_rings(inner, 0.0, first),
+    by_rings(inner, first, x) + by_rings(outer, x, last),
+    by_rings(outer, last, last + 20.0 / outer.thinning),
+  ]
+  for i, zone in Zone.all {
+    expect F64(portions.in_zone(zone)).is_near(expected[i], 0.5 + 1e-5 * expected[i])
+  }
 }
