@@ -22,6 +22,16 @@ pub fn Portions.in_zone(self, zone: Zone) -> Int {
   }
 }
 
+// These counts of a unit stand for the exact portions.
+pub spec fn Portions.stand_for(self, exact: Portions, unit: Int) -> Bool {
+  (near, measured, distant) =
+    (@near * unit - exact.near, @measured * unit - exact.measured, @distant * unit - exact.distant)
+  -unit < 2 * (near + measured + distant) <= unit
+    and -unit < near < unit
+    and -unit < measured < unit
+    and -unit < distant < unit
+}
+
 // Counts each portion in whole units, by the method of largest remainders. Rounding each one by
 // itself could print 33 + 33 + 33 = 100.
 pub fn Portions.in_units_of(self, unit: Int) -> Portions {

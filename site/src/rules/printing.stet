@@ -1,14 +1,42 @@
 // How numbers are written on the page.
 import ./portions { Portions, Zone }
 
+part proofs/printing
+
 pub data Quantity { number: Text, unit: Text = "" }
 
 pub fn Quantity.text(self) -> Text {
   if @unit is "" | "%" { "{@number}{@unit}" } else { "{@number} {@unit}" }
 }
 
+// What a reader takes a printed volume to be.
+pub spec fn Quantity.in_cubic_metres(self) -> Int? {
+  hundredths = try hundredths_in(@number)
+  match @unit {
+    "m³" if hundredths % 100 == 0 => hundredths / 100
+    "million m³" => hundredths * 10_000
+    "km³" => hundredths * 10_000_000
+    else => none
+  }
+}
+
+// Reads a number that has at most two decimal places, such as 1,200 or 0.05.
+spec fn hundredths_in(number: [u8]) -> Int? {
+  (whole, fraction) = number.cut('.')
+  ones = try parsed_int(whole.filter(c => c != ','))
+  places = fraction else return 100 * ones
+  match places.size {
+    1 => 100 * ones + 10 * (try parsed_int(places))
+    2 => 100 * ones + (try parsed_int(places))
+    else => none
+  }
+}
+
 // Writes `count` × 10^`exponent` in full, with commas. No float is involved, so nothing is rounded.
 fn decimal(count: Int, exponent: Int) -> Text {
+  claim if count >= 0 and exponent >= -2 { hundredths_in(result) == count * 10.power(exponent + 2) }
+
+  proof decimal_reads_back(count, exponent)
   if exponent >= 0 { return (count * 10.pow(exponent)).with_commas() }
   one = 10.pow(-exponent)
   "{(count / one).with_commas()}.{(count % one).zero_pad(-exponent)}"
@@ -47,8 +75,26 @@ pub fn round_step(least: F64) -> F64 {
 // A volume as it's printed. The total has three significant figures, and each portion is a count of
 // the total's last decimal place, so that the printed portions add up to the printed total.
 pub type PrintedVolume { counts: Portions, exponent: Int, unit: Text }
+  claim if @unit == "m³" {
+    @exponent >= 0
+  } else {
+    @unit is "million m³" | "km³" and @exponent >= -2
+  }
+
+// The cubic metres that one count stands for.
+spec fn PrintedVolume.place(self) -> Int {
+  match @unit {
+    "m³" => 10.power(@exponent)
+    "million m³" => 10.power(@exponent + 2) * 10_000
+    else => 10.power(@exponent + 2) * 10_000_000
+  }
+}
 
 pub fn PrintedVolume.new(cubic_metres: Portions) -> PrintedVolume {
+  claim result.place() == last_place(cubic_metres.total())
+  claim result.counts.stand_for(cubic_metres, result.place())
+
+  proof digits_of(cubic_metres.total())
   digits = "{cubic_metres.total()}".size
   hidden_digits = max(digits - 3, 0)
   (unit, unit_digits) = volume_unit(digits)
@@ -67,7 +113,53 @@ pub fn PrintedVolume.total(self) -> Quantity { @quantity(@counts.total()) }
 pub fn PrintedVolume.in_zone(self, zone: Zone) -> Quantity { @quantity(@counts.in_zone(zone)) }
 
 fn PrintedVolume.quantity(self, count: Int) -> Quantity {
+  claim if count >= 0 { result.in_cubic_metres() == count * @place() }
+
   Quantity { number: decimal(count, @exponent), unit: @unit }
+}
+
+// The text that's printed, read with its unit, is the exact volume to three significant figures.
+pub proof fn a_printed_volume_reads_back(exact: Portions) {
+  claim if PrintedVolume(exact) returns printed {
+    are_printed_as(
+      exact,
+      printed.in_zone(:near),
+      printed.in_zone(:measured),
+      printed.in_zone(:distant),
+      printed.total(),
+    )
+  }
+}
+
+// The total is correctly rounded, the portions add up to it, and none is out by a whole last digit.
+pub spec fn are_printed_as(
+  exact: Portions,
+  near: Quantity,
+  measured: Quantity,
+  distant: Quantity,
+  total: Quantity,
+) -> Bool {
+  (some(a), some(b), some(c), some(sum)) = (
+    near.in_cubic_metres(),
+    measured.in_cubic_metres(),
+    distant.in_cubic_metres(),
+    total.in_cubic_metres(),
+  ) else return false
+  whole = exact.near + exact.measured + exact.distant
+  place = last_place(whole)
+  a + b + c == sum
+    and sum % place == 0
+    and -place < 2 * (sum - whole) <= place
+    and -place < a - exact.near < place
+    and -place < b - exact.measured < place
+    and -place < c - exact.distant < place
+}
+
+// What the third figure of a number counts. A number under 1,000 is exact.
+pub spec fn last_place(number: Int) -> Int {
+  claim result >= 1
+
+  if number < 1000 { 1 } else { 10 * last_place(number / 10) }
 }
 
 pub fn mass(kilograms: Int) -> Quantity {

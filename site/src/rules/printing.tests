@@ -23,6 +23,12 @@ test "portions are printed in the total's unit, to the total's last place" {
     == ["0.03 km³", "2.00 km³", "0.00 km³", "2.03 km³"]
 }
 
+test "a volume changes its unit at a million m³ and at a km³, and the largest can be printed" {
+  totals = [1, 999_499, 1_000_000, 999_499_999, 1_000_000_000, 300_000_000_000_000]
+  expect totals.map(it => printed(0, it, 0)[3].text())
+    == ["1 m³", "999,000 m³", "1.00 million m³", "999 million m³", "1.00 km³", "300,000 km³"]
+}
+
 test "the digits that are printed add up" (near: u32, measured: u32, distant: u32) {
   numbers = printed(near, measured, distant).map(it => it.number)
   places = numbers.map(it => it.cut('.').1?.size)
