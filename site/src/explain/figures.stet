@@ -3,7 +3,7 @@
 import ../rules/doubts
 import ../rules/fit { Break, Segment, Side }
 import ../rules/portions { Portions, Zone }
-import ../rules/printing { PrintedVolume, Quantity, precise, significant }
+import ../rules/printing { PrintedVolume, Quantity, are_printed_as, precise, significant }
 import ../rules/study { Contour }
 import ../rules/working { Working, plot }
 
@@ -49,6 +49,26 @@ pub fn Value.in_a_sum(self) -> Text {
 
 // This is none if the working has no such number, as when it gives no volume.
 pub fn value_of(working: Working, figure: Figure) -> Value? {
+  // A refusal leaves no volume to print, nor any number that's made from one.
+  claim if figure is :total | :portion(_) | :share(_) | :extrapolated | :mass {
+    (result is none) == (working.outcome is :refused(_))
+  }
+
+  claim if figure is :change(_) | :line(_, :volume) and working.outcome is :refused(_) {
+    result is none
+  }
+
+  // The sums show each volume to the cubic metre, and the mass is the total times her density.
+  claim if working.outcome is :volume(portions) and result is some(value) {
+    total = portions.near + portions.measured + portions.distant
+    match figure {
+      :portion(zone) => value.exact.is_exactly(portions.in_zone(zone), "m³")
+      :total => value.exact.is_exactly(total, "m³")
+      :mass => value.exact.is_exactly(total * working.study.density, "kg")
+      else => true
+    }
+  }
+
   match figure {
     :depth(index) => {
       reading = try working.study.readings.get(index)
@@ -90,6 +110,42 @@ pub fn value_of(working: Working, figure: Figure) -> Value? {
       whole("Total mass", printing.mass(kilograms), kilograms, "kg")
     }
   }
+}
+
+// The volumes in the page's sentences add up as they're printed, and are the working's, rounded.
+pub proof fn the_printed_volumes_are_the_working_ones(working: Working, exact: Portions) {
+  require working.outcome == :volume(exact)
+
+  claim if value_of(working, :portion(:near)) returns some(near)
+      and value_of(working, :portion(:measured)) returns some(measured)
+      and value_of(working, :portion(:distant)) returns some(distant)
+      and value_of(working, :total) returns some(total) {
+    are_printed_as(exact, near.shown, measured.shown, distant.shown, total.shown)
+  }
+
+  printing.a_printed_volume_reads_back(exact)
+}
+
+// The printed shares make 100%, the headline's is the near one plus the distant one, and none of
+// the four is a whole point from the truth.
+pub proof fn the_printed_shares_add_up(working: Working, exact: Portions) {
+  require working.outcome == :volume(exact)
+
+  claim value_of(working, :share(:near))?.shown.in_percent() is some(near)
+    and value_of(working, :share(:measured))?.shown.in_percent() is some(measured)
+    and value_of(working, :share(:distant))?.shown.in_percent() is some(distant)
+    and value_of(working, :extrapolated)?.shown.in_percent() is some(headline)
+    and near + measured + distant == 100
+    and headline == near + distant
+    and is_share(near, exact.near, exact)
+    and is_share(measured, exact.measured, exact)
+    and is_share(distant, exact.distant, exact)
+    and is_share(headline, exact.near + exact.distant, exact)
+}
+
+spec fn is_share(points: Int, part: Int, exact: Portions) -> Bool {
+  total = exact.near + exact.measured + exact.distant
+  -total < points * total - 100 * part < total
 }
 
 fn contour_value(contour: Contour, fact: ContourFact) -> Value {
@@ -152,4 +208,9 @@ fn whole(title: Str, shown: Quantity, count: Int, unit: Str) -> Value {
   Value { title, shown, exact: Quantity { number: count.with_commas(), unit } }
 }
 
-fn percent(title: Str, count: Int) -> Value { given(title, F64(count), "%") }
+fn percent(title: Str, count: Int) -> Value {
+  claim result.shown.in_percent() == count and result.exact == result.shown
+
+  quantity = Quantity { number: "{count}", unit: "%" }
+  Value { title, shown: quantity, exact: quantity }
+}

@@ -7,6 +7,9 @@ pub table Zone | title: Str                | is_extrapolated: Bool {
   distant      | "Beyond the last contour" | true
 }
 
+// The zones that are hatched are the two that make up the headline's share.
+claim every zone: Zone { zone.is_extrapolated == (zone is :near | :distant) }
+
 // These are whole numbers, since floats don't add up exactly. There's no field for the total, so it
 // can't disagree with its parts.
 pub data Portions { near: Int, measured: Int, distant: Int }

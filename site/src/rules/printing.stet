@@ -9,6 +9,14 @@ pub fn Quantity.text(self) -> Text {
   if @unit is "" | "%" { "{@number}{@unit}" } else { "{@number} {@unit}" }
 }
 
+pub spec fn Quantity.is_exactly(self, count: Int, unit: Str) -> Bool {
+  @number == decimal_with_commas(count) and @unit == unit
+}
+
+pub spec fn Quantity.in_percent(self) -> Int? {
+  if @unit == "%" { parsed_int(@number) } else { none }
+}
+
 // What a reader takes a printed volume to be.
 pub spec fn Quantity.in_cubic_metres(self) -> Int? {
   hundredths = try hundredths_in(@number)

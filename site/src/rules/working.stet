@@ -16,8 +16,18 @@ pub type Refusal =
 
 pub type Outcome = volume(Portions) | refused(Refusal)
 
-// The portions of a volume are in cubic metres.
-pub data Working { study: Study, points: List<Plotted>, fit: Fit?, outcome: Outcome }
+// The portions of a volume are in cubic metres. Only `work_out` makes a Working, so its claims hold
+// of every one.
+pub type Working {
+  pub readonly study: Study,
+  pub readonly points: List<Plotted>,
+  pub readonly fit: Fit?,
+  pub readonly outcome: Outcome,
+}
+  claim if @outcome is :volume(portions) {
+    portions.near + portions.measured + portions.distant > 0
+      and every zone: Zone { portions.in_zone(zone) <= most_cubic_metres }
+  }
 
 pub fn work_out(study: Study) -> Working {
   // The ash never steps up or down at the break.
