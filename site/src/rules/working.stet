@@ -152,7 +152,39 @@ pub proof fn restoring_returns_the_earlier_answer(earlier: Study, id: Int) {
   )
 }
 
+// So does any run of drops and restores, in any order, that leaves the same contours dropped.
+pub proof fn restoring_in_any_order(earlier: Study, presses: [(Int, Bool)]) {
+  claim if after_presses(earlier, presses) returns later
+      and every i, was in earlier.contours { later.contours[i].is_dropped == was.is_dropped } {
+    identical(work_out(later), work_out(earlier))
+  }
+}
+
+// Each press is a contour's id, and whether to drop it or restore it.
+fn after_presses(earlier: Study, presses: [(Int, Bool)]) -> Study {
+  claim differs_only_in_marks(result, earlier)
+
+  var study = copy earlier
+  for (id, is_dropped) in presses {
+    invariant differs_only_in_marks(study, earlier)
+
+    study.set_dropped(id, is_dropped)
+  }
+
+  study
+}
+
+spec fn differs_only_in_marks(later: Study, earlier: Study) -> Bool {
+  identical(later, Study { ..earlier, contours: later.contours })
+    and later.contours.size == earlier.contours.size
+    and every i, now in later.contours {
+      identical(now, Contour { ..earlier.contours[i], is_dropped: now.is_dropped })
+    }
+}
+
 pub fn with_dropped(take study: Study, id: Int, is_dropped: Bool) -> Study {
+  claim every contour in result.contours { contour.id != id or contour.is_dropped == is_dropped }
+
   study.set_dropped(id, is_dropped)
   study
 }
