@@ -41,14 +41,26 @@ pub data Pasted<T> { rows: List<T> = [], mistakes: List<Mistake> = [] }
 
 pub fn Pasted.is_usable(self) -> Bool { @mistakes.is_empty() and not @rows.is_empty() }
 
+// Each line that isn't blank gives a row or a mistake, apart from one at most, which is for a
+// heading.
+pub spec fn Pasted.accounts_for(self, text: Str) -> Bool {
+  0 <= text.lines().count(it => not it.is_blank()) - @rows.size - @mistakes.size <= 1
+}
+
 type Unreadable { problem: Text }
 
 // `existing` is the number of contours that these would join.
 pub fn areas(text: Str, existing: Int = 0) -> Pasted<(Thickness, Area)> {
+  claim result.rows.is_empty() or existing + result.rows.size <= 100
+  claim result.accounts_for(text)
+
   read_lines(text, area_columns, most_contours - existing, cells => read_area(cells))
 }
 
 pub fn readings(text: Str) -> Pasted<Reading> {
+  claim result.rows.size <= 2000
+  claim result.accounts_for(text)
+
   read_lines(text, reading_columns, most_readings, cells => read_reading(cells))
 }
 
@@ -82,8 +94,16 @@ fn read_lines<T: Owned>(
   room: Int,
   read_row: fn([Text]) -> T fails Unreadable,
 ) -> Pasted<T> {
+  claim result.rows.size <= max(room, 0) and result.accounts_for(text)
+
   var pasted = Pasted<T> {}, is_first = true
   for index, line in text.lines() {
+    invariant 0
+      <= text.lines()[..index].count(it => not it.is_blank())
+        - pasted.rows.size
+        - pasted.mistakes.size
+      <= Int(not is_first)
+
     if line.is_blank() { continue }
     if pasted.rows.size >= room {
       problem = "The page has room for only {max(room, 0).with_commas()} of these."

@@ -37,8 +37,31 @@ pub fn trials(current: Working) -> List<Variant> {
   found
 }
 
+spec fn has_less(a: Variant, b: Variant) -> Bool {
+  a.working.cubic_metres() is some(small)
+    and b.working.cubic_metres() is some(large)
+    and small < large
+}
+
 // The variants with the least and the greatest volume, among those that have one.
 pub fn extremes(variants: [Variant]) -> (Basis, Basis)? {
+  claim (result is none) == every it in variants { it.working.outcome is :refused(_) }
+  claim if result is some((least, _)) {
+    any low in variants {
+      low.basis == least
+        and low.working.outcome is :volume(_)
+        and every it in variants { not has_less(it, low) }
+    }
+  }
+
+  claim if result is some((_, greatest)) {
+    any high in variants {
+      high.basis == greatest
+        and high.working.outcome is :volume(_)
+        and every it in variants { not has_less(high, it) }
+    }
+  }
+
   volumes = variants.filter_map(it => it.working.cubic_metres().map(volume => (it.basis, volume)))
   ((try volumes.min_by(it => it.1)).0, (try volumes.max_by(it => it.1)).0)
 }
