@@ -28,6 +28,19 @@ test "a tie goes to the break that's nearest the vent" {
   }
 }
 
+test "a fit that's better by more than rounding isn't a tie" {
+  stepped = plotted([(1.0, 9.0), (2.0, 8.0), (4.0, 2.0), (5.0, 1.0 + 1e-8)])
+  expect two_segments(stepped, none)?.joint()?.x == 4.0
+}
+
+test "a line is level if it changes by less than a millionth along its own length" {
+  (change, is_level) = each((0.9e-6, true), (1.1e-6, false), (-0.9e-6, true), (-1.1e-6, false))
+  points = plotted([10.0, 15.0, 20.0, 25.0, 30.0].map(x => (x, change * x / 10.0)))
+  some(:two(inner, outer, _)) = two_segments(points, 20.0) else panic("no break")
+  some(:one(only)) = one_segment(points[..3]) else panic("no line")
+  for segment in [inner, outer, only] { expect (segment.line.thinning == 0.0) == is_level }
+}
+
 test "a break that misses a contour only by rounding is on it" {
   kinked = plotted([0.1, 0.2, 0.3, 0.7, 1.3].map(x => (x, 1.7 * (x - 0.3).abs() - 2.9 * x)))
   expect two_segments(kinked, none)?.joint() == Break { x: 0.3, placement: :on_contour }

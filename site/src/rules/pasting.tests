@@ -10,6 +10,10 @@ test "the usual ways to write a row all read the same" {
   expect areas(row) == Pasted { rows: [(2.5, 120.0)] }
 }
 
+test "a comma after a lone zero can only be a decimal point" {
+  expect areas("0,125; 120") == Pasted { rows: [(0.125, 120.0)] }
+}
+
 test "a heading and blank lines are skipped, but still counted as lines" {
   pasted = areas("\nThickness (cm), Area (km2)\n10, 50\n\nten, fifty\n5, 200")
   expect pasted.rows == [(10.0, 50.0), (5.0, 200.0)]
@@ -80,6 +84,7 @@ test "a heading is told from a bad row by its having no numbers" {
     ("# T (in) A (mi2)", true),
     ("~10,~49", false),
     ("ten,49", false),
+    ("10,49,7", false),
   )
   expect areas(line).mistakes[0].problem.contains("heading") == is_taken_for_heading
 }
@@ -107,6 +112,10 @@ test "no line after the first is silently left out" (text: Text) {
 test "a paste can bring the contours up to a hundred, and no further" {
   expect areas("1, 1\n".repeat(93), existing: 7).is_usable()
   expect areas("1, 1\n".repeat(95), existing: 7).mistakes.map(it => it.line_number) == [94, 95]
+}
+
+test "a paste can hold two thousand readings, and no more" {
+  expect readings("A, 1, 1, 1\n".repeat(2001)).mistakes.map(it => it.line_number) == [2001]
 }
 
 // Builds on a right heading, so that one thing alone is wrong with it.

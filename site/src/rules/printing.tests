@@ -9,6 +9,14 @@ test "three significant figures" {
   expect values.map(it => significant(it)) == expected
 }
 
+test "a number of any size reads back to as many figures as it's given" (digits: i32, power: i8) {
+  value = F64(digits) * 10.0.powi(power / 4)
+  for (text, error) in [(significant(value), 5.001e-3), (precise(value), 5.001e-6)] {
+    number = text.replace(",", "").replace("−", "-").to_float() else panic("not a number")
+    expect number.is_near(value, error * value.abs())
+  }
+}
+
 test "a precise number loses only the zeros that say nothing" {
   expect [100.0, 0.5, 1234.5678, 2e6, 1e20].map(precise)
     == ["100", "0.5", "1,234.57", "2,000,000", "1.00000e20"]
@@ -42,6 +50,11 @@ test "a mass is given in tonnes" {
   expect mass(52_000).text() == "52.0 tonnes"
   expect mass(57_847_806_550).text() == "57.8 million tonnes"
   expect mass(2_000_000_000_000).text() == "2.00 billion tonnes"
+}
+
+test "a mass changes its unit at a million tonnes and at a billion" {
+  expect [999_000_000, 1_000_000_000, 999_000_000_000, 1_000_000_000_000].map(it => mass(it).text())
+    == ["999,000 tonnes", "1.00 million tonnes", "999 million tonnes", "1.00 billion tonnes"]
 }
 
 test "a list reads as a sentence" {
