@@ -1,6 +1,6 @@
 // Other workings to set beside the current one. The page's only measure of uncertainty is how far
 // the answer moves when one decision is changed.
-import ./study { Method, Study }
+import ./study { Contour, Method, Study }
 import ./working { Working, with_dropped, work_out }
 
 // Which working a number belongs to.
@@ -12,15 +12,36 @@ pub data Variant { basis: Basis, title: Text, working: Working }
 pub data Attempt { id: Int, study: Study }
 
 pub fn Attempt.variant(self) -> Variant {
+  claim identical(result.working.study, @study)
+
   Variant { basis: :attempt(@id), title: "Attempt {@id}", working: work_out(@study) }
+}
+
+spec fn Variant.is_trial_of(self, study: Study) -> Bool {
+  tried = @working.study
+  match @basis {
+    :current => identical(tried, study)
+    :fitted(method) => method != study.method and identical(tried, Study { ..study, method })
+    :without(id) => identical(tried, Study { ..study, contours: tried.contours })
+      and tried.contours.size == study.contours.size
+      and every i, was in study.contours {
+        identical(tried.contours[i], Contour { ..was, is_dropped: was.is_dropped or was.id == id })
+      }
+    :attempt(_) => false
+  }
 }
 
 // The current working, then one without each contour in turn, and then one with the other kind of
 // fit.
 pub fn trials(current: Working) -> List<Variant> {
+  // Each trial changes the one decision that it's named for, and nothing else.
+  claim every trial in result { trial.is_trial_of(current.study) }
+
   study = current.study
   var found: List<Variant> = [Variant { basis: :current, title: "As it stands", working: current }]
   for contour in study.kept() {
+    invariant every trial in found { trial.is_trial_of(study) }
+
     found.push(Variant {
       basis: :without(contour.id),
       title: "Without the {contour.name()} contour",

@@ -7,6 +7,10 @@ test "each kept contour is left out once, and the other fit is tried" {
     == [:current, :without(1), :without(3), :without(4), :without(5), :fitted(:one_segment)]
 }
 
+test "from one segment, the other fit has two" {
+  expect bases(study_of(bent, method: :one_segment)).last() == :fitted(:two_segments)
+}
+
 test "the other fit isn't offered when only one is possible" {
   expect bases(study_of(bent[..3], method: each(Method.one_segment, Method.two_segments))).size == 4
 }
