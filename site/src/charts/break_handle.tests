@@ -77,6 +77,7 @@ test "a break that's pushed aside by a dropped contour goes back when that's res
   earlier = tab.texts(css("main"))
   tab.click("Drop the 1 cm contour")
   expect position(tab) == "27.6 km"
+  expect tab.has_text(css(".fit"), "as near to your choice as it can be")
   tab.click("Restore the 1 cm contour")
   expect tab.texts(css("main")) == earlier
 }

@@ -1,5 +1,5 @@
 import test_tabs { BrowserTab, css, in_row, open_tab }
-import ./reader { answer, april_answer, figure, sum_lines }
+import ./reader { answer, april_answer, figure, open_with_areas, sum_lines }
 
 with test_tabs
 
@@ -42,6 +42,19 @@ test "going back to an attempt restores it, and it can't be kept twice" {
   expect tab.is_disabled(css(".attempts button", text: "Kept as attempt 1"))
 }
 
+test "going back to an attempt brings back its readings" {
+  tab = open_with_areas(["10, 50", "2, 400"])
+  for depth in [14, 9] {
+    tab.click("Paste readings")
+    tab.type(css("textarea"), "School,6,3,{depth}")
+    tab.click("Use 1 reading")
+    keep(tab)
+  }
+
+  tab.click("Go back to attempt 1")
+  expect tab.texts(css(".reading text")) == ["14"]
+}
+
 test "an attempt's arithmetic is its own, and a change follows the headline" {
   tab = with_two_attempts()
   tab.click(in_row("Attempt 1", figure("", "Total mass")))
@@ -68,6 +81,17 @@ test "an attempt that gave no volume can be compared too" {
   tab.click("Drop the 7 cm contour")
   expect tab.has_text(css(".attempts"), "No volume: it doesn’t thin")
   expect tab.count(figure(".attempts", "Total volume")) == 1
+}
+
+test "an attempt that's refused for its size or for too few contours says which" {
+  (inner, outer, reason) = each(
+    ("10, 100", "9.9999, 10000", "impossibly large"),
+    ("0.002, 0.001", "0.001, 0.002", "too small to count"),
+    ("5, 100", "2, 100", "too few contours"),
+  )
+  tab = open_with_areas([inner, outer])
+  keep(tab)
+  expect tab.has_text(css(".attempts"), "No volume: {reason}")
 }
 
 test "an attempt doesn't light a contour that has changed since it was kept" {

@@ -65,6 +65,26 @@ test "pasted areas join the contours, unless they're to replace them" {
   expect tab.count(css(".plot .dot")) == 7
 }
 
+test "the contours that are there count toward the hundred, unless they're replaced" {
+  tab = open_tab("/")
+  tab.click("Paste areas")
+  tab.paste(areas_field, "1, 1\n".repeat(94))
+  expect tab.texts(css(".mistakes p")) == ["Line 94: The page has room for only 93 of these."]
+  tab.click("Replace the contours that are there")
+  expect not tab.is_disabled("Use 94 contours")
+}
+
+test "a break that she chose goes with the contours that are replaced" {
+  replaces = each(false, true)
+  tab = open_tab("/")
+  tab.press_in("Break between the segments", "right")
+  tab.click("Paste areas")
+  tab.paste(areas_field, "64, 4\n32, 16\n4, 324\n2, 784")
+  if replaces { tab.click("Replace the contours that are there") }
+  tab.click("Use 4 contours")
+  expect tab.is_visible("Let the page place it") == not replaces
+}
+
 test "pasted readings appear on the map, with north up and east to the right" {
   tab = open_tab("/")
   tab.click("Your own")

@@ -1,5 +1,5 @@
 import test_tabs { css, open_tab }
-import ./reader { answer, april_answer, area_inside, figure, sum_lines }
+import ./reader { answer, april_answer, area_inside, figure, open_with_areas, sum_lines }
 
 with test_tabs
 
@@ -9,6 +9,24 @@ test "the portions add up to the total" {
     == ["42 million m³", "89 million m³", "21 million m³", "152 million m³"]
   expect tab.texts(css(".volume .annotation"))
     == ["Near the vent 28%", "Between the contours 58%", "Beyond the last contour 14%"]
+}
+
+test "the headline, the sum and the margin agree on what's extrapolated" {
+  tab = open_tab("/")
+  expect tab.texts(css(".portions dt, .portions dd")) == [
+    "Near the vent", "42 million m³ · 28%", "Extrapolated",
+    "Between the contours", "89 million m³ · 58%", "Measured",
+    "Beyond the last contour", "21 million m³ · 14%", "Extrapolated",
+  ]
+  expect tab.texts(css(".big-sum .extrapolated .figure")) == ["42 million m³", "21 million m³"]
+  expect tab.texts(css(".tally .figure")) == april_answer
+}
+
+test "a mass that's too large for a float to hold is still exact" {
+  tab = open_with_areas(["400, 810000", "180, 2890000"])
+  tab.type("Density in kg/m³", "2999")
+  tab.click(figure(".mass", "Total mass"))
+  expect sum_lines(tab) == ["19,717,310,260,697 m³ × 2,999 kg/m³", "= 59,132,213,471,830,303 kg"]
 }
 
 test "the bar and the chart give each portion its true share of the ink" {
