@@ -122,8 +122,6 @@ pub proof fn the_printed_volumes_are_the_working_ones(working: Working, exact: P
       and value_of(working, :total) returns some(total) {
     are_printed_as(exact, near.shown, measured.shown, distant.shown, total.shown)
   }
-
-  printing.a_printed_volume_reads_back(exact)
 }
 
 // The printed shares make 100%, the headline's is the near one plus the distant one, and none of

@@ -52,14 +52,14 @@ pub fn Fit.joint(self) -> Break? {
 }
 
 // There are two different areas at or inside x.
-pub spec fn has_two_inside(points: [Plotted], x: F64) -> Bool {
+spec fn has_two_inside(points: [Plotted], x: F64) -> Bool {
   any a in points {
     any b in points { a.x < b.x <= x }
   }
 }
 
 // There are two different areas at or beyond x.
-pub spec fn has_two_beyond(points: [Plotted], x: F64) -> Bool {
+spec fn has_two_beyond(points: [Plotted], x: F64) -> Bool {
   any a in points {
     any b in points { x <= a.x < b.x }
   }
@@ -207,7 +207,7 @@ fn middle_places(points: [Plotted]) -> List<F64> {
 // at a weighted mean of the heights that each side's contours reach by themselves.
 fn joined_at(points: [Plotted], joint: Break) -> Fit? {
   proved require are_outward(points)
-  claim (result is not none) == (can_break_at(points, joint.x))
+  claim (result is not none) == can_break_at(points, joint.x)
   claim if result is some(fitted) {
     fitted is :two(inner, outer, at)
       and identical(at, joint)
@@ -273,7 +273,6 @@ fn best_break(points: [Plotted]) -> Break? {
 
   var scores = on_contours.filter_map(it => score(it, points))
   for i in 1..on_contours.size {
-    invariant scores.is_empty() == on_contours.is_empty()
     invariant every it in scores {
       can_break_at(points, it.joint.x) and it.joint.honours(none, points)
     }
@@ -294,6 +293,8 @@ fn winner(scores: [Score]) -> Break? {
   }
 
   least = try scores.map(it => it.misses).min()
+
+  // Put this way round, it leaves a winner even if a score isn't a number.
   scores.filter(it => not (it.misses > least + rounding)).min_by(it => it.joint.x)?.joint
 }
 

@@ -160,16 +160,12 @@ pub proof fn restoring_in_any_order(earlier: Study, presses: [(Int, Bool)]) {
   }
 }
 
-// Each press is a contour's id, and whether to drop it or restore it.
+// Each press is a contour's id, and whether to drop it or restore it. Only the proof uses this.
 fn after_presses(earlier: Study, presses: [(Int, Bool)]) -> Study {
   claim differs_only_in_marks(result, earlier)
 
   var study = copy earlier
-  for (id, is_dropped) in presses {
-    invariant differs_only_in_marks(study, earlier)
-
-    study.set_dropped(id, is_dropped)
-  }
+  for (id, is_dropped) in presses { study.set_dropped(id, is_dropped) }
 
   study
 }
@@ -196,6 +192,7 @@ fn plot_kept(study: Study) -> List<Plotted> {
     any contour in study.contours { contour.id == point.id and not contour.is_dropped }
   }
 
+  // They're in order of area already, but the prover can't tell that their roots are too.
   study.kept().map(plot).sorted_by(it => it.x)
 }
 

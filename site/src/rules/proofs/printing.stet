@@ -21,8 +21,6 @@ proof fn commas_read_back(number: Int, fraction: [u8]) {
   claim (decimal_with_commas(number) + "." + fraction).cut('.').1 == some(fraction)
 
   decimal_without_commas(number)
-  int_reads_back(number, 0)
-  cut_join(decimal_with_commas(number), '.', fraction)
 }
 
 // The three forms of a printed volume: whole, in tenths and in hundredths.
@@ -39,12 +37,4 @@ proof fn decimal_reads_back(count: Int, exponent: Int) {
   }
 
   commas_read_back(count * 10.power(exponent), [])
-  if count >= 0 {
-    commas_read_back(count / 10, zero_padded(count % 10, 1))
-    commas_read_back(count / 100, zero_padded(count % 100, 2))
-    int_reads_back(count % 10, 1)
-    int_reads_back(count % 100, 2)
-    digits_of(count % 10)
-    digits_of(count % 100)
-  }
 }
