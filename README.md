@@ -21,30 +21,51 @@ Open one of four eruptions of the invented Mount Orrel, or **Your own**, where y
 
 ## The rules that it keeps
 
+The proofs go from a study's contours to the text of its volumes and shares. They're about calls that return, so they don't rule out a panic. They take the least-squares arithmetic and the formula for the ash under a line as given, and say nothing of what a view draws. Those are only tested.
+
 **The near, measured and distant portions add up to the total.** They're whole cubic metres, and the total is defined as their sum.
-- Proved: once they're rounded for printing they add up to the correctly rounded total, their percentages add up to 100, and rounding moves none of them by a whole last digit.
-- Only tested: writing those rounded numbers as text.
+- Proved: each portion is what the formula gives for its own stretch and line, to the nearest cubic metre. The stretches run from the vent to the innermost contour, on through the break to the outermost, and then without end, with no gap or overlap.
+- Proved: the printed total, read with its unit, is the total rounded to three figures. The printed portions add up to it, and none is out by a whole unit of that third figure.
+- Proved: the printed shares make 100%, the headline's is the near share plus the distant one, and none of the four is out by a whole point.
+- Proved: the sums print the portions and the total exactly, and the mass as exactly the total times your density.
+- Only tested: the formula, the mass in tonnes, and the printing of every other number.
 
 **Restoring a dropped contour returns exactly the earlier answer.**
-- Proved: dropping a contour and then restoring it gives an identical fit, break and volume, and a dropped contour isn't among the points that are handed to the fit.
-- Only tested: the buttons, restoring after a reload, and restoring several in another order.
+- Proved: any run of drops and restores that leaves the same contours dropped gives an identical fit, break and volume.
+- Only tested: the buttons, and restoring after a reload.
+
+**You get the fit that you asked for, of the contours that you kept.**
+- Proved: each kept contour is handed to the fit once, at the root of its own area and the log of its own thickness, and no other is.
+- Proved: there's a fit exactly when there are two different areas, and it has two segments exactly when you ask for two and there are four.
+- Proved: the break keeps to its limits. One that you chose is where you put it, to within 1e-10 km, or else at the nearer limit and marked as nudged.
+- Only tested: the area of a drawn contour, that the lines are the closest ones, and that the page's own break is the best.
 
 **The fitted thickness is the same on both sides of the break.**
-- Proved: wherever the break is, neither line is above the other there.
-- Only tested: that the lines are finite, that they're the closest two that meet, that the page's break is the best one, and how they're drawn.
+- Checked at run time, whenever a line is made: its position and slope are finite numbers. That this check never fails is only tested.
+- Proved, given that check: wherever the break is, both lines have the same finite height there.
+- Only tested: how they're drawn.
 
 **There's no volume unless the outer segment thins with distance, and the contours at or beyond the break, fitted by themselves, do too.** The page says which failed, and names the segment if both did. With one segment, that's the only line.
-- Proved: the calculation refuses for the first reason exactly when the outermost line's thinning rate isn't above zero, and for the second exactly when that rate is but the rate of its own contours isn't.
-- Only tested: picking out those contours, finding the two rates, that sound contours do get a volume, and what the page then shows.
+- Proved: the calculation refuses for the first reason exactly when the outermost line's thinning rate isn't above zero, and for the second exactly when that rate is but the rate of its own contours isn't. That second rate is fitted to exactly the kept contours at or beyond the break.
+- Proved: after any refusal there's no volume, share or mass to print.
+- Only tested: finding the two rates, and the words that give the reason.
 
-Everything else is only tested. The fit is compared with a plain model, and the volumes with the published formulas and with numerical integration. Every kind of sum that the page prints is keyed into a separate calculator, which has to get the printed answer. Page tests read back the figures, the map, the charts and the bars, and try interrupted drags, bad pastes, touch, two tabs and random use.
+**Sound contours aren't refused.**
+- Proved: "too few" means that there aren't two different areas. If both rates are above zero there's a volume, unless the formula's answer for a portion isn't a number from 0 to 100,000 km³ ("too large"), or all three round to 0 m³ ("too small").
+- Only tested: that the formula's answer is never negative, even under a line that's nearly level, and that contours which lie on thinning lines get rates above zero.
+
+**Smaller rules.**
+- Proved: each trial's study differs from yours only in the decision that it's named for, an attempt is worked out from the study that was kept, and the range's ends are the least and the greatest of the trials that have a volume. That every trial is made is only tested.
+- Proved: a paste never gives more rows than its limit, and every line that isn't blank is counted as a row or a mistake, bar one at most. That the one is a heading, and reading the numbers, are only tested.
+
+Everything else is only tested. The fit is compared with a plain model, and the volumes with the published formulas and with numerical integration. Every kind of sum that the page prints is keyed into a separate calculator, which has to get the printed answer. That's on sample studies: under a line that's very nearly level, the printed formula subtracts two almost equal numbers, so a calculator loses figures that the page keeps. Page tests read back the figures, the map, the charts and the bars, and try interrupted drags, bad pastes, touch, two tabs and random use.
 
 ## Where the brief was silent
 
 - **"Extrapolated" goes by the contours.** It's all the ash inside the innermost kept contour, and all of it beyond the outermost. A stray reading out there doesn't count as measuring it, since readings never enter the sums.
 - **The two segments always meet at the break.** Of the pairs of lines that meet there, they have the least sum of squared misses in ln(thickness), with each kept contour counted once. So each line rests on all of the contours. The volumes follow Pyle (1989) and Fierstein and Nathenson (1992).
 - **Left to the page, the break goes where that sum is least,** and nearest the vent on a tie. Sums that differ only by rounding are a tie.
-- **The break lies from the second-smallest area to the second-largest,** and may sit on a contour. One outside those limits is nudged, and with fewer than four different areas the page fits one segment. It says so, and remembers your choice.
+- **The break lies from the second-smallest area to the second-largest,** and may sit on a contour. One outside those limits is nudged, and with fewer than four different areas the page fits one segment. It says so, and remembers your choice. Areas so close that their roots are the same float count as one.
 - **The range isn't a confidence interval.** It's the least and the greatest of the trials, all of which assume straight lines.
 - **There's also no volume** if a portion is over 100,000 km³, or if all three round to 0 m³. A line that changes by less than a millionth along its length counts as level.
 - **A paste is taken whole or not at all.** It has to be in cm, km and km², and a cell such as "1,200" is refused as ambiguous. It can bring the contours up to 100, or hold 2,000 readings.
@@ -65,7 +86,7 @@ Everything else is only tested. The fit is compared with a plain model, and the 
 
 | In site/src | |
 |-|-|
-| rules/ | The geometry, the fit, the volume and the rounding, with their claims. Start at working.stet. |
+| rules/ | The geometry, the fit, the volume and the rounding, with their claims. Start at working.stet. The lemmas are in rules/proofs/. |
 | explain/ | The name, the value and the sum of every number. |
 | samples/ | The volcano and its eruptions. |
 | state/ | What's saved, undone, selected and dragged. |
