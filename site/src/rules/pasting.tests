@@ -163,3 +163,12 @@ fn mistakes_under(heading: [Text], is_areas: Bool) -> List<Mistake> {
   top = "\n{heading.join(",")}\n"
   if is_areas { areas("{top}10,49").mistakes } else { readings("{top}School,6,3,14").mistakes }
 }
+
+test "a spreadsheet's row with one empty cell isn't split at its number's comma" {
+  row = each("2,5\t", "2,5", "\t1,200")
+  expect areas("10\t50\n{row}").mistakes.map(it => it.line_number) == [2]
+}
+
+test "among decimal commas, a point may be a thousands mark" {
+  expect areas("10\t450\n2,5\t1.200").mistakes.map(it => it.line_number) == [2]
+}
