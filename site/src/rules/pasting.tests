@@ -172,3 +172,39 @@ test "a spreadsheet's row with one empty cell isn't split at its number's comma"
 test "among decimal commas, a point may be a thousands mark" {
   expect areas("10\t450\n2,5\t1.200").mistakes.map(it => it.line_number) == [2]
 }
+
+// A cell's number is its digits times a power of ten, from 0.001 to 9,999.
+type Digits = Int where 1 <= it <= 9999
+type Places = Int where 0 <= it <= 3
+type Cell { digits: Digits, places: Places }
+
+fn Cell.value(self) -> F64 { F64(@digits) / F64(10.pow(@places)) }
+
+fn written(cell: Cell?, decimal_mark: Str, thousands_mark: Str) -> Text {
+  given = cell else return ""
+  if given.places == 0 {
+    return given.digits.with_commas().replace(",", thousands_mark)
+  }
+
+  given.value().to_fixed(given.places).replace(".", decimal_mark)
+}
+
+// The first row shows how the sheet is written. Without such a row, nothing could tell.
+test "however a sheet is written, it's read as it was meant or held back" (
+  rows: List<(Cell?, Cell?)>,
+) {
+  separator = each("\t", ";", " ")
+  (decimal, thousands) = each((".", ""), (".", ","), (",", ""), (",", "."))
+  for (thickness, area) in rows {
+    cells = [written(thickness, decimal, thousands), written(area, decimal, thousands)]
+    pasted = areas("20{decimal}5{separator}30\n{cells.join(separator)}")
+    var meant: List<(F64?, F64?)> = [(20.5, 30.0)]
+    if (thickness, area) != (none, none) { meant.push((thickness?.value(), area?.value())) }
+
+    if pasted.is_usable() {
+      expect pasted.rows.map(it => (some(F64(it.0)), some(F64(it.1)))) == meant
+    } else {
+      expect decimal == "," or cells.any(it => it.is_empty() or it.has(','))
+    }
+  }
+}
