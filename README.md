@@ -68,7 +68,7 @@ Everything else is only tested. The fit is compared with a plain model, and the 
 - **The break lies from the second-smallest area to the second-largest,** and may sit on a contour. One outside those limits is nudged, and with fewer than four different areas the page fits one segment. It says so, and remembers your choice. Areas so close that their roots are the same float count as one.
 - **The range isn't a confidence interval.** It's the least and the greatest of the trials, all of which assume straight lines.
 - **There's also no volume** if a portion is over 100,000 km³, or if all three round to 0 m³. A line that changes by less than a millionth along its length counts as level.
-- **A paste is taken whole or not at all.** It has to be in cm, km and km², and a cell such as "1,200" is refused as ambiguous. It can bring the contours up to 100, or hold 2,000 readings.
+- **A paste is taken whole or not at all.** It has to be in cm, km and km², and a cell such as "1,200" is refused as ambiguous. So is "1.200" if another number has a decimal comma, and a row such as "2,5" if any row is split by tabs, semicolons or spaces. It can bring the contours up to 100, or hold 2,000 readings.
 - **A heading is skipped only if it names every column, in order, with no unit or the right one.** Any other heading holds back the paste, and nothing is converted. A heading is a first line in which no cell is a number. Capitals and spaces don't matter, and a unit is written as in `Area (km2)`, `Area [km2]`, `Area km2`, `area_km2` or `Area/km2`.
 
   | Paste | Column | Names | Unit |

@@ -49,41 +49,71 @@ pub spec fn Pasted.accounts_for(self, text: Str) -> Bool {
 
 type Unreadable { problem: Text }
 
+// How a paste is written. One row alone may not show that.
+type Style { is_split_at_commas: Bool, has_decimal_commas: Bool }
+
+fn style_of(text: Str) -> Style {
+  rows = text.lines().filter(line => not is_heading(cells_of(line)))
+  Style {
+    is_split_at_commas: not rows.any(line => has_other_separator(line)),
+    has_decimal_commas: rows.any(line => cells_of(line).any(cell => has_decimal_comma(cell))),
+  }
+}
+
+fn has_other_separator(line: Str) -> Bool {
+  line.has('\t') or line.has(';') or (not line.has(',') and cells_of(line).size > 1)
+}
+
+fn has_decimal_comma(cell: Str) -> Bool {
+  is_like_a_number(cell) and cell.has(',') and not may_mark_thousands(cell, ',')
+}
+
+// As the comma may in 1,200, but not in 1,25 or 0,125.
+fn may_mark_thousands(digits: Str, mark: u8) -> Bool {
+  (whole, some(rest)) = digits.bytes.cut(mark) else return false
+  whole.any(it => it is '1'..='9') and rest.skip(0, ascii_set("0123456789")) == 3
+}
+
 // `existing` is the number of contours that these would join.
 pub fn areas(text: Str, existing: Int = 0) -> Pasted<(Thickness, Area)> {
   claim result.rows.is_empty() or existing + result.rows.size <= 100
   claim result.accounts_for(text)
 
-  read_lines(text, area_columns, most_contours - existing, cells => read_area(cells))
+  read_lines(
+    text,
+    area_columns,
+    most_contours - existing,
+    (cells, style) => read_area(cells, style),
+  )
 }
 
 pub fn readings(text: Str) -> Pasted<Reading> {
   claim result.rows.size <= 2000
   claim result.accounts_for(text)
 
-  read_lines(text, reading_columns, most_readings, cells => read_reading(cells))
+  read_lines(text, reading_columns, most_readings, (cells, style) => read_reading(cells, style))
 }
 
-fn read_area(cells: [Text]) -> (Thickness, Area) {
+fn read_area(cells: [Text], style: Style) -> (Thickness, Area) {
   [thickness, area] = cells
     else fail Unreadable { problem: "Give two numbers: a thickness, and then an area." }
   (
-    Thickness.of(number(thickness, "cm"))
+    Thickness.of(style.number(thickness, "cm"))
       else fail Unreadable { problem: "A thickness has to be from 0.001 to 100,000 cm." },
-    Area.of(number(area.replace("km2", "km²"), "km²"))
+    Area.of(style.number(area.replace("km2", "km²"), "km²"))
       else fail Unreadable { problem: "An area has to be from 0.001 to 510 million km²." },
   )
 }
 
-fn read_reading(cells: [Text]) -> Reading {
+fn read_reading(cells: [Text], style: Style) -> Reading {
   [site, east, north, typed_depth] = cells
     else fail Unreadable { problem: "Give a site’s name, its km east, its km north and its depth." }
-  place = point(number(east, "km"), number(north, "km"))
+  place = point(style.number(east, "km"), style.number(north, "km"))
   if place.length() > farthest_km {
     fail Unreadable { problem: "Give the site’s place in km from the vent." }
   }
 
-  depth = Depth.of(number(typed_depth, "cm"))
+  depth = Depth.of(style.number(typed_depth, "cm"))
     else fail Unreadable { problem: "A depth has to be from 0 to 100,000 cm." }
   Reading { site, place, depth }
 }
@@ -92,10 +122,11 @@ fn read_lines<T: Owned>(
   text: Str,
   columns: [Column],
   room: Int,
-  read_row: fn([Text]) -> T fails Unreadable,
+  read_row: fn([Text], Style) -> T fails Unreadable,
 ) -> Pasted<T> {
   claim result.rows.size <= max(room, 0) and result.accounts_for(text)
 
+  style = style_of(text)
   var pasted = Pasted<T> {}, is_first = true
   for index, line in text.lines() {
     invariant 0
@@ -111,12 +142,13 @@ fn read_lines<T: Owned>(
       continue
     }
 
-    cells = cells_of(line.trim())
+    cells = cells_of(line)
     {
       if is_first and is_heading(cells) {
         check_heading(cells, columns)
       } else {
-        pasted.rows.push(read_row(cells))
+        style.check_commas(line, cells)
+        pasted.rows.push(read_row(cells, style))
       }
     } catch e {
       pasted.mistakes.push(Mistake { line_number: index + 1, problem: e.problem })
@@ -129,18 +161,28 @@ fn read_lines<T: Owned>(
 }
 
 fn cells_of(line: Str) -> List<Text> {
-  separator = ["\t", ";", ","].first_where(it => line.contains(it))
-    else return line.words().list().map(word => Text(word))
+  row = line.trim()
+  separator = ["\t", ";", ","].first_where(it => row.contains(it))
+    else return row.words().list().map(word => Text(word))
 
-  line.split_text(separator).list().map(cell => Text(cell.trim()))
+  row.split_text(separator).list().map(cell => Text(cell.trim()))
 }
 
-// A heading has nothing like a number in it. Signs don't decide that, so “√area” is a word and “~5”
-// is a number, though a bad one.
-fn is_heading(cells: [Text]) -> Bool {
-  cells.all(cell => {
-    cell.bytes.first_where(it => it is 'a'..='z' | 'A'..='Z' | '0'..='9') is not some('0'..='9')
-  })
+// Among rows that are split some other way, “2,5” may be all that's left of one with an empty cell.
+fn Style.check_commas(self, line: Str, cells: [Text]) {
+  [first, second] = cells else return
+  if @is_split_at_commas or line.trim() != "{first},{second}" { return }
+
+  fail Unreadable {
+    problem: "“{first},{second}” could be one number. If it’s two, put a space after the comma.",
+  }
+}
+
+fn is_heading(cells: [Text]) -> Bool { not cells.any(cell => is_like_a_number(cell)) }
+
+// Signs don't decide this, so “√area” is a word and “~5” is a number, though a bad one.
+fn is_like_a_number(cell: Str) -> Bool {
+  cell.bytes.first_where(it => it is 'a'..='z' | 'A'..='Z' | '0'..='9') is some('0'..='9')
 }
 
 // A heading is skipped only if it says just what the numbers below it will be taken for.
@@ -167,14 +209,16 @@ fn Column.is_named_by(self, cell: Str) -> Bool {
 
 fn squeezed(text: Str) -> Text { text.lower_ascii().replace(" ", "") }
 
-fn number(cell: Str, unit: Str) -> F64 {
+fn Style.number(self, cell: Str, unit: Str) -> F64 {
   digits = (cell.strip_suffix(unit) else cell).trim().replace("−", "-")
-  if digits.cut(',') is (whole, some(rest)) and rest.size == 3 and whole != "0" {
+  pointed = digits.replace(",", ".")
+  value = pointed.to_float() else fail Unreadable { problem: "“{cell}” isn’t a number of {unit}." }
+  if may_mark_thousands(digits, ',') or (@has_decimal_commas and may_mark_thousands(digits, '.')) {
+    fraction = if @has_decimal_commas { "{digits}0" } else { pointed }
     fail Unreadable {
-      problem: "“{cell}” could be {whole}{rest} or {whole}.{rest}. Write one of those.",
+      problem: "“{cell}” could be {pointed.replace(".", "")} or {fraction}. Write one of those.",
     }
   }
 
-  digits.replace(",", ".").to_float()
-    else fail Unreadable { problem: "“{cell}” isn’t a number of {unit}." }
+  value
 }

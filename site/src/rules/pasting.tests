@@ -173,6 +173,16 @@ test "among decimal commas, a point may be a thousands mark" {
   expect areas("10\t450\n2,5\t1.200").mistakes.map(it => it.line_number) == [2]
 }
 
+test "what a refusal tells her to write is taken" {
+  expect areas("2,5\t1.200").mistakes[0].problem.contains("1200 or 1.2000")
+  expect areas("2,5\t1200\n3\t1.2000\n2, 5")
+    == Pasted { rows: [(2.5, 1200.0), (3.0, 1.2), (2.0, 5.0)] }
+}
+
+test "a comma in a site's name isn't a decimal comma" {
+  expect readings("Mill, upper\t1.125\t2\t3").rows.map(it => it.place.x) == [1.125]
+}
+
 // A cell's number is its digits times a power of ten, from 0.001 to 9,999.
 type Digits = Int where 1 <= it <= 9999
 type Places = Int where 0 <= it <= 3
