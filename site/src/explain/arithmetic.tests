@@ -128,3 +128,26 @@ test "following a number's sources never leads back to it" {
     }
   }
 }
+
+fn key_in_the_volumes(working: Working) {
+  figures: List<Figure> = Zone.all.map(zone => Figure.portion(zone))
+  for figure in figures
+      + (working.fit?.segments() else []).map(it => Figure.line(it.side, :volume)) {
+    sum = explain(working, figure)?.sum else panic("a volume has no sum")
+    answer = calculate(printed(working, figure))
+
+    // A portion is rounded to a cubic metre.
+    expect calculate(written_out(working, sum)).is_near(answer, 0.5 + 2e-4 * answer)
+  }
+}
+
+test "the volumes under a nearly level line can be keyed in" {
+  rows = [(10.0, 0.001), (9.9999, 10_000.0), (5.0, 40_000.0), (2.5, 90_000.0)]
+  key_in_the_volumes(work_out(study_of(rows)))
+}
+
+test "so can those under a line that would be too thick for any number at the vent" {
+  working = work_out(study_of([(20.0, 100.0), (10.0, 400.0), (2.0, 2025.0), (1.0, 2027.7009)]))
+  key_in_the_volumes(working)
+  expect printed(working, :line(:outer, :vent_thickness)) == "over 1e308"
+}
