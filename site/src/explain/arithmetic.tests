@@ -151,3 +151,30 @@ test "so can those under a line that would be too thick for any number at the ve
   key_in_the_volumes(working)
   expect printed(working, :line(:outer, :vent_thickness)) == "over 1e308"
 }
+
+type Power = Int where 0 <= it <= 3
+type Gentleness = Int where 0 <= it <= 12
+
+// Every √area has few enough figures to be printed exactly, so only the formula can lose any.
+test "a volume's sum can be keyed in, however gentle or steep its line" (
+  closeness: [Power; 2],
+  gentleness: [Gentleness; 2],
+  is_rising: Bool,
+  is_one_segment: Bool,
+) {
+  (before, after) = (0.25 * 0.1.powi(closeness[0]), 0.25 * 0.1.powi(closeness[1]))
+  inner_fall = 0.4.powi(gentleness[0]) * (if is_rising { -1.0 } else { 1.0 })
+  outer_fall = 0.45.powi(gentleness[1])
+  inner = [2.0, 1.0].map(n => (1.0 - n * before, n * inner_fall))
+  outer = [0.0, 1.0, 2.0].map(n => (1.0 + n * after, -n * outer_fall))
+
+  spots = if is_one_segment { outer } else { inner + outer }
+  study = study_of(spots.map(((x, y)) => (y.exp(), x * x)))
+  working = work_out(Study { ..study, chosen_break: 1.0 })
+  if working.outcome == :refused(:too_large(:near)) {
+    // Followed back to the vent, so steep a line holds over 100,000 km³.
+    expect (if is_one_segment { outer_fall / after } else { inner_fall / before }) > 25.0
+  } else {
+    key_in_the_volumes(working)
+  }
+}

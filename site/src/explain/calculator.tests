@@ -11,6 +11,14 @@ pub fn calculate(printed: Str) -> F64 {
   answer
 }
 
+// It keeps ten figures, and two digits of exponent.
+fn held(value: F64) -> F64 {
+  if not (value.abs() < 1e100) { panic("the calculator overflows") }
+  if value.abs() < 1e-99 { return 0.0 }
+  last_place = 10.0.pow(value.abs().log10().floor() - 9.0)
+  (value / last_place).round() * last_place
+}
+
 fn Keys.accept(edit self, key: Str) -> Bool {
   @rest = Text(@rest.strip_prefix(key) else return false)
   true
@@ -37,14 +45,14 @@ fn Keys.product(edit self) -> F64 {
     } else if @accept("÷") {
       value /= @factor()
     } else {
-      return value
+      return held(value)
     }
   }
 }
 
 fn Keys.factor(edit self) -> F64 {
   if @accept("−") { return -@factor() }
-  if @accept("exp") { return @factor().exp() }
+  if @accept("exp") { return held(@factor().exp()) }
   if @accept("ln") { return @factor().ln() }
   if @accept("√") { return @factor().sqrt() }
   if not @accept("(") { return @number() }
