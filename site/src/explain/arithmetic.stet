@@ -27,6 +27,7 @@ pub fn explain(working: Working, figure: Figure) -> Explanation? {
       ),
     }
     :line(side, fact) => try line_arithmetic.explain_line(try working.fit, side, fact)
+    :vent_position => Explanation { note: "A contour at the vent itself would have no area." }
     :break_position => try line_arithmetic.explain_break(try working.fit)
     :break_height => try line_arithmetic.explain_break_height(try working.fit)
     :portion(zone) => line_arithmetic.explain_portion(try working.fit, zone)

@@ -23,8 +23,8 @@ fn varied_studies() -> List<Study> {
 
 fn every_figure(study: Study) -> List<Figure> {
   var all: List<Figure> = [
-    :depth(0), :break_position, :break_height, :extrapolated, :total, :density, :mass,
-    :change(9_000_000),
+    :depth(0), :vent_position, :break_position, :break_height, :extrapolated, :total, :density,
+    :mass, :change(9_000_000),
   ]
   for zone in Zone.all { all.extend([:portion(zone), :share(zone)]) }
   for side in Side.all {

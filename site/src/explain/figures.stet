@@ -28,6 +28,7 @@ pub type Figure =
   | contour(id: Int, fact: ContourFact)
   | strays(id: Int)
   | line(side: Side, fact: LineFact)
+  | vent_position
   | break_position
   | break_height
   | portion(Zone)
@@ -83,6 +84,7 @@ pub fn value_of(working: Working, figure: Figure) -> Value? {
     }
     :line(_, :volume) if working.portions() is none => none
     :line(side, fact) => line_value(try working.fit?.segment(side), working.fit?.joint(), fact)
+    :vent_position => given("√area at the vent", 0.0, "km")
     :break_position => derived("The break between the segments", try working.fit?.joint()?.x, "km")
     :break_height => {
       some(:two(inner, _, joint)) = working.fit else return none
@@ -174,11 +176,18 @@ fn line_value(segment: Segment, joint: Break?, fact: LineFact) -> Value? {
     )
     :weight => derived("Weight of {name} at the break", own.weight_at(try joint?.x), "")
     :thinning => derived("Thinning rate of {name}", line.thinning, "per km")
-    :vent_thickness => derived("Thickness at the vent, by {name}", line.thickness_at(0.0), "cm")
+    :vent_thickness => vent_thickness("Thickness at the vent, by {name}", line.thickness_at(0.0))
     :halving if line.thinning <= 0.0 => none
     :halving => derived("Halving distance of {name}", 2.0.ln() / line.thinning, "km")
     :volume => derived("Measured volume under {name}", segment.volume(), "m³")
   }
+}
+
+// A steep line that's followed back to the vent can pass the largest float.
+fn vent_thickness(title: Str, cm: F64) -> Value {
+  if cm.is_finite() { return derived(title, cm, "cm") }
+  quantity = Quantity { number: "over 1e308", unit: "cm" }
+  Value { title, shown: quantity, exact: quantity }
 }
 
 fn portion_value(portions: Portions, zone: Zone) -> Value {

@@ -7,6 +7,14 @@ import ./sum { Explanation, Sum, repeated }
 
 const about_units = "A centimetre of ash over a square kilometre is 10,000 m³."
 
+// The usual formulas don't suit a calculator everywhere. If ln(thickness) changes by less than
+// `gentle` along a stretch, they subtract two numbers that are nearly equal. If it changes by more
+// than `steep` from the vent, they multiply a vast number by a tiny one.
+const gentle = 0.005
+const steep = 20.0
+
+const thickness_pattern = "exp(# − #\n× (# − #))"
+
 pub fn explain_line(fit: Fit, side: Side, fact: LineFact) -> Explanation? {
   segment = try fit.segment(side)
   points = segment.own.points
@@ -113,6 +121,10 @@ fn volume_between(segment: Segment, from: Figure, to: Figure) -> Explanation {
     }
   }
 
+  rate = segment.line.thinning.abs()
+  if rate * (segment.to - segment.from) < gentle { return gentle_volume(segment, from, to, note) }
+  if rate * segment.to > steep { return steep_volume(segment, from, to, note) }
+
   Explanation {
     note,
     formula: "2T₀ ÷ k² × [(1 + ka) exp(−ka)\n− (1 + kb) exp(−kb)]",
@@ -121,6 +133,39 @@ fn volume_between(segment: Segment, from: Figure, to: Figure) -> Explanation {
       [t0, k, k, from, k, from, k, to, k, to],
     ),
   }
+}
+
+fn gentle_volume(segment: Segment, from: Figure, to: Figure, note: Str) -> Explanation {
+  Explanation {
+    note: "{note} The thickness T changes so little from a to b that it falls or rises evenly, to "
+      + "five figures.",
+    formula: "(b − a) ÷ 3\n× [(2a + b) T(a) + (a + 2b) T(b)]",
+    sum: Sum(
+      "(# − #) ÷ 3\n× [(2 × # + #)\n× {thickness_pattern}\n+ (# + 2 × #)\n× {thickness_pattern}]"
+        + "\n× 10,000",
+      [to, from, from, to] + thickness_at(segment, from) + [from, to] + thickness_at(segment, to),
+    ),
+  }
+}
+
+fn steep_volume(segment: Segment, from: Figure, to: Figure, note: Str) -> Explanation {
+  (_, k) = constants(segment)
+  Explanation {
+    note: "{note} T(a) and T(b) are the line’s thickness at the two ends.",
+    formula: "2 ÷ k² × [(1 + ka) T(a) − (1 + kb) T(b)]",
+    sum: Sum(
+      "2 ÷ (#)²\n× [(1 + # × #)\n× {thickness_pattern}\n− (1 + # × #)\n× {thickness_pattern}]"
+        + "\n× 10,000",
+      [k, k, from] + thickness_at(segment, from) + [k, to] + thickness_at(segment, to),
+    ),
+  }
+}
+
+// The numbers for `thickness_pattern`, which follows the line to x from a spot among its contours.
+fn thickness_at(segment: Segment, x: Figure) -> List<Figure> {
+  (_, k) = constants(segment)
+  if segment.side != :only { return [:break_height, k, x, :break_position] }
+  [:line(:only, :mean_y), k, x, :line(:only, :mean_x)]
 }
 
 pub fn explain_portion(fit: Fit, zone: Zone) -> Explanation {
@@ -144,6 +189,11 @@ fn near_volume(segment: Segment) -> Explanation {
     return Explanation { note, formula: "T₀ x²", sum: Sum("# × (#)² × 10,000", [t0, x]) }
   }
 
+  change = segment.line.thinning.abs() * segment.from
+  with_ends = "{note} Here a is 0, and b is x."
+  if change < gentle { return gentle_volume(segment, :vent_position, x, with_ends) }
+  if change > steep { return steep_volume(segment, :vent_position, x, with_ends) }
+
   Explanation {
     note,
     formula: "2T₀ ÷ k² × [1 − (1 + kx) exp(−kx)]",
@@ -153,9 +203,21 @@ fn near_volume(segment: Segment) -> Explanation {
 
 fn distant_volume(segment: Segment) -> Explanation {
   ((t0, k), x) = (constants(segment), last_x(segment))
+  note = "This follows the {segment.side.title} outward from the last contour, at x, without "
+    + "end. {about_units}"
+  if segment.line.thinning * segment.to > steep {
+    return Explanation {
+      note: "{note} T(x) is the line’s thickness there.",
+      formula: "2 ÷ k² × (1 + kx) T(x)",
+      sum: Sum(
+        "2 ÷ (#)²\n× (1 + # × #)\n× {thickness_pattern}\n× 10,000",
+        [k, k, x] + thickness_at(segment, x),
+      ),
+    }
+  }
+
   Explanation {
-    note: "This follows the {segment.side.title} outward from the last contour, at x, without "
-      + "end. {about_units}",
+    note,
     formula: "2T₀ ÷ k² × (1 + kx) exp(−kx)",
     sum: Sum("2 × # ÷ (#)²\n× (1 + # × #)\n× exp(−# × #)\n× 10,000", [t0, k, k, x, k, x]),
   }
