@@ -65,3 +65,34 @@ test "a contour that's selected on the plot can be dropped from the margin" {
   tab.click(css(".arithmetic button", text: "Drop"))
   expect tab.texts(css(".contour-label.dropped")) == ["2 cm"]
 }
+
+// Nothing else on this map reaches as far as the contour, so the map is framed round it. Its points
+// are east, north, west and south of the vent.
+fn select_contour_that_fills_the_map() -> BrowserTab {
+  tab = open_tab("/")
+  tab.resize(1280, 1200)
+  tab.click("Your own")
+  tab.click("Draw a contour")
+  tab.type("New contour, in cm", "5")
+  for (x, y) in [(620.0, 262.0), (420.0, 137.0), (220.0, 262.0), (420.0, 387.0)] {
+    tab.point_at(css(".drawing-surface"), x, y)
+    tab.pointer_down()
+    tab.pointer_up()
+  }
+
+  tab.click("Finish")
+  tab.click("Paste areas")
+  tab.paste(css("textarea"), "50, 10")
+  tab.click("Use 1 contour")
+  tab.click(figure(".contours", "Area inside the 5 cm contour"))
+  tab
+}
+
+fn square_km(tab: BrowserTab) -> F64 { area(tab).cut(' ').0.to_float() else panic("not a number") }
+
+test "the easternmost point on the map can be moved east" {
+  tab = select_contour_that_fills_the_map()
+  before = square_km(tab)
+  tab.press_in(tip, "right")
+  expect square_km(tab) > before
+}
