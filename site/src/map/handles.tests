@@ -96,3 +96,26 @@ test "the easternmost point on the map can be moved east" {
   tab.press_in(tip, "right")
   expect square_km(tab) > before
 }
+
+test "on every side of the map, a point goes where it's sent and the ground holds still" {
+  set_time_limit(120s)
+  tab = select_contour_that_fills_the_map()
+  for i, outward in ["right", "up", "left", "down"] {
+    (name, before) = ("Move point {i + 1}", square_km(tab))
+    tab.hover(name)
+    (map, vent, start) =
+      (tab.bounding_box(css(".map")), tab.bounding_box(css(".vent")), tab.bounding_box(name))
+    (x, y) = (0.9 * start.x + 0.1 * vent.x + 12.0, 0.9 * start.y + 0.1 * vent.y + 12.0)
+    tab.pointer_down()
+    tab.point_at(css(".map"), x - map.x, y - map.y)
+    held = tab.bounding_box(name)
+    expect tab.bounding_box(css(".vent")) == vent
+    expect (held.x + held.width / 2.0).is_near(x, 1.0)
+    expect (held.y + held.height / 2.0).is_near(y, 1.0)
+    tab.press("escape")
+    tab.pointer_up()
+
+    tab.press_in(name, outward)
+    expect square_km(tab) > before
+  }
+}
