@@ -8,10 +8,11 @@ import ./frame { Frame }
 
 var zoom = Zoom.new()
 
+// A drag doesn't move the ground until it's let go.
 pub live ground = if desk.eruption.is_mapped {
   Frame.between(orrel.south_west, orrel.north_east)
 } else {
-  Frame.around(desk.study)
+  Frame.around(desk.saved_study)
 }
 
 // The size of one screen pixel, in the map's units.

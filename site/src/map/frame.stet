@@ -22,20 +22,23 @@ pub fn Frame.between(south_west: Point, north_east: Point) -> Frame {
 // it wouldn't otherwise fit, so the ground never shifts under a line that's being drawn.
 pub fn Frame.around(study: Study) -> Frame {
   pasted = study.contours.filter(it => it.extent is :pasted(_))
-  (low, high) = bounds(study.readings.map(it => it.place) + pasted.flat_map(boundary_of))
-  room = if low == high { 25.0 } else { 0.12 * (high - low).max_abs_component() }
-  roomy = Frame.between(low - point(room, room), high + point(room, room))
+  given = study.readings.map(it => it.place) + pasted.flat_map(boundary_of)
+  roomy = with_room_round(given)
 
   handles = study.contours.flat_map(it => it.outline()?.handles else [])
-  (south_west, north_east) =
-    bounds(handles + [roomy.place_at(0.0, 0.0), roomy.place_at(width, height)])
-  Frame.between(south_west, north_east)
+  if handles.all(it => roomy.shows(it)) { roomy } else { with_room_round(given + handles) }
 }
 
-fn bounds(places: [Point]) -> (Point, Point) {
+fn Frame.shows(self, place: Point) -> Bool {
+  spot = @spot(place)
+  0.0 <= spot.x <= width and 0.0 <= spot.y <= height
+}
+
+fn with_room_round(places: [Point]) -> Frame {
   var low = vent, high = vent
   for place in places { (low, high) = (low.min(place), high.max(place)) }
-  (low, high)
+  room = if low == high { 25.0 } else { 0.12 * (high - low).max_abs_component() }
+  Frame.between(low - point(room, room), high + point(room, room))
 }
 
 pub fn Frame.spot(self, place: Point) -> Point {

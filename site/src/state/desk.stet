@@ -29,7 +29,8 @@ pub live eruption = Eruption.from_name(@opened.value) else Eruption.april
 live notebook = @shelf.value.notebooks.get(@eruption.name)
   else Notebook { study: @eruption.first_study() }
 
-pub live study = @previewed else @notebook.study
+pub live saved_study = @notebook.study
+pub live study = @previewed else @saved_study
 pub live current = work_out(@study)
 pub live trials = variants.trials(@current)
 pub live attempts = @notebook.attempts.map(it => it.variant())
