@@ -35,3 +35,12 @@ test "a saved outline comes back the same" {
   outline = Outline.through(ring(7.0, 9))
   expect Outline.from_stand_in(outline.stand_in()) == outline
 }
+
+test "a line that crosses itself at one of its own points is refused" {
+  twice_round = (ring(2.0, 3) + ring(2.0, 3)).reversed()
+  expect Outline.through(each(looped, twice_round)) fails :crosses_itself
+}
+
+const looped = on_grid([(2, 1), (3, 1), (1, 0), (1, 3), (4, 4), (3, 1)])
+
+fn on_grid(spots: [(Int, Int)]) -> List<Point> { spots.map(((x, y)) => point(F64(x), F64(y))) }
