@@ -44,3 +44,36 @@ test "a line that crosses itself at one of its own points is refused" {
 const looped = on_grid([(2, 1), (3, 1), (1, 0), (1, 3), (4, 4), (3, 1)])
 
 fn on_grid(spots: [(Int, Int)]) -> List<Point> { spots.map(((x, y)) => point(F64(x), F64(y))) }
+
+// So small a grid makes it common for a line to meet itself exactly.
+type Step = Int where 0 <= it <= 4
+type Spots = List<(Step, Step)> where 3 <= it.size <= 5
+
+// Going east, such a line is met heading north and south by turns, and always the same way first.
+test "a line that's taken goes once round its ground" (spots: Spots) {
+  drawn = on_grid(spots.map(((x, y)) => (Int(x), Int(y))))
+  for again in drawn {
+    boundary = (Outline.through(drawn + [again]) catch _ { continue }).boundary
+    var first_headings = Set<Bool>()
+    for row in 0..60 {
+      headings = headings_across(boundary, F64(row) / 10.0 - 1.0027)
+      for i in 1..headings.size { expect headings[i] != headings[i - 1] }
+      if headings.first() is some(first) { first_headings.add(first) }
+    }
+
+    expect first_headings.size == 1
+  }
+}
+
+// Whether each edge that crosses this parallel heads north, from west to east.
+fn headings_across(boundary: [Point], y: F64) -> List<Bool> {
+  var crossings = List<(F64, Bool)>()
+  for i, a in boundary {
+    b = corner(boundary, i + 1)
+    if (a.y > y) != (b.y > y) {
+      crossings.push((a.mix(b, (y - a.y) / (b.y - a.y)).x, b.y > y))
+    }
+  }
+
+  crossings.sorted_by(it => it.0).map(it => it.1)
+}
