@@ -50,6 +50,23 @@ pub fn crosses_itself(polygon: [Point]) -> Bool {
   false
 }
 
+// Whether a corner lies on an edge other than its own two. The line may cross itself there, though
+// no two of its edges do.
+pub fn touches_itself(polygon: [Point]) -> Bool {
+  for i, a in polygon {
+    b = corner(polygon, i + 1)
+    for j in i + 2..i + polygon.size {
+      if is_on_edge(a, b, corner(polygon, j)) { return true }
+    }
+  }
+
+  false
+}
+
+fn is_on_edge(from: Point, to: Point, place: Point) -> Bool {
+  distance(from, place) + distance(place, to) - distance(from, to) < 1e-10
+}
+
 fn edges_cross(a: Point, b: Point, c: Point, d: Point) -> Bool {
   is_left_of(a, b, c) != is_left_of(a, b, d) and is_left_of(c, d, a) != is_left_of(c, d, b)
 }

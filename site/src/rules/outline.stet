@@ -4,8 +4,8 @@ import ./units { Area }
 
 const steps_between_handles = 8
 
-// The map draws the same `boundary` that the area is measured from. Only `Outline.through` makes
-// one, so none crosses itself, which would cancel one loop's area against another's.
+// The map draws the same `boundary` that the area is measured from. `Outline.through` refuses a
+// line that crosses itself, which would cancel one loop's area against another's.
 pub type Outline {
   pub readonly handles: List<Point>,
   pub readonly boundary: List<Point>,
@@ -19,6 +19,12 @@ pub table Flaw   | message: Str {
 }
 
 pub fn Outline.through(handles: [Point]) -> Outline fails Flaw {
+  outline = measure(handles)
+  if geometry.touches_itself(outline.boundary) { fail Flaw.crosses_itself }
+  outline
+}
+
+fn measure(handles: [Point]) -> Outline fails Flaw {
   if handles.size < 3 { fail Flaw.too_few_points }
   boundary = smooth_loop(handles)
   if geometry.crosses_itself(boundary) { fail Flaw.crosses_itself }
@@ -34,12 +40,13 @@ pub fn Outline.with_handle_at(self, index: Int, place: Point) -> Outline fails F
 
 pub fn Outline.encloses(self, place: Point) -> Bool { geometry.encloses(@boundary, place) }
 
-// Only the handles are saved.
+// Only the handles are saved. A saved line may touch itself, and refusing it here would make all
+// of her work unreadable.
 pub Outline is StandIn {
   fn stand_in(self) -> List<Point> { @handles }
 
   fn from_stand_in(take handles: List<Point>) -> Outline? {
-    Outline.through(handles) catch _ { return none }
+    measure(handles) catch _ { return none }
   }
 }
 

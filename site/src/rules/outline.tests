@@ -41,6 +41,10 @@ test "a line that crosses itself at one of its own points is refused" {
   expect Outline.through(each(looped, twice_round)) fails :crosses_itself
 }
 
+test "but one that's already saved still opens" {
+  expect Outline.from_stand_in(looped)?.handles == looped
+}
+
 const looped = on_grid([(2, 1), (3, 1), (1, 0), (1, 3), (4, 4), (3, 1)])
 
 fn on_grid(spots: [(Int, Int)]) -> List<Point> { spots.map(((x, y)) => point(F64(x), F64(y))) }
@@ -52,8 +56,8 @@ type Spots = List<(Step, Step)> where 3 <= it.size <= 5
 // Going east, such a line is met heading north and south by turns, and always the same way first.
 test "a line that's taken goes once round its ground" (spots: Spots) {
   drawn = on_grid(spots.map(((x, y)) => (Int(x), Int(y))))
-  for again in drawn {
-    boundary = (Outline.through(drawn + [again]) catch _ { continue }).boundary
+  for last in on_grid(List.filled_by(25, i => (i % 5, i / 5))) {
+    boundary = (Outline.through(drawn + [last]) catch _ { continue }).boundary
     var first_headings = Set<Bool>()
     for row in 0..60 {
       headings = headings_across(boundary, F64(row) / 10.0 - 1.0027)
