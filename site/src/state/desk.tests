@@ -26,3 +26,38 @@ test "Start over can still be undone after another tab has changed another erupt
   first.click("Undo")
   expect first.count(css("tr.dropped")) == 1 and second.count(css("tr.dropped")) == 1
 }
+
+test "saving a dialog that she hasn't typed in changes nothing, whatever another tab has done" {
+  set_time_limit(120s)
+  (first, second) = (open_on("Phoned in"), open_on("Phoned in"))
+  for contour in ["40, 14", "40, 9", "25, 20"] {
+    first.click(css(".contours tbody tr:first-child button", text: "Edit"))
+    second.click("Paste areas")
+    second.paste(css("textarea"), contour)
+    second.click("Replace the contours that are there")
+    second.click("Use 1 contour")
+    theirs = second.stored(:local, "notebooks")
+    first.click("Save")
+    expect first.stored(:local, "notebooks") == theirs
+  }
+}
+
+test "another tab's change ends the history of its own eruption, and of no other" {
+  set_time_limit(120s)
+  titles = ["The April eruption", "Out to sea", "Phoned in"]
+  (first, second) = (open_tab("/"), open_tab("/"))
+  toggle = css(".contours tbody tr:first-child .contour-buttons > :first-child")
+  for title in titles {
+    first.click(title)
+    first.click(toggle)
+  }
+
+  for changed, their_title in titles {
+    second.click(their_title)
+    second.click(toggle)
+    for i, title in titles {
+      first.click(title)
+      expect first.is_disabled("Undo") == (i <= changed)
+    }
+  }
+}
