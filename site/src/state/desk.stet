@@ -17,6 +17,7 @@ Shelf is Json
 live shelf = storage.slot("notebooks", Shelf {}, on.outside_change: yield_to_other_tab())
 
 var histories = Map<Eruption, History<Notebook>>()
+var saved_by_this_tab = Map<Eruption, Notebook>()
 
 // The study as it would be if the drag that's under way were let go.
 var previewed: Study? = none
@@ -69,9 +70,9 @@ pub fn keep_preview() {
 
 pub fn drop_preview() { @previewed = none }
 
-// An old version of a notebook would erase the other tab's work.
+// An old version of a notebook that the other tab has changed would erase its work.
 fn yield_to_other_tab() {
-  @histories.clear()
+  @histories.retain((it, _) => @shelf.value.notebooks.get(it.name) == @saved_by_this_tab.get(it))
   drop_preview()
 }
 
@@ -113,6 +114,7 @@ pub fn redo() {
 }
 
 fn save(next: Notebook) {
+  @saved_by_this_tab[@eruption] = next
   name = @eruption.name
   @shelf.change(it => it.notebooks[name] = next)
 }

@@ -34,7 +34,8 @@ pub view ContourEditor() {
   contour = desk.study.contour(id) else return
 
   <dialog.Dialog aria-label="Edit a contour" on.close={@editing = none}>
-    <ContourForm contour={contour} key={id}/>
+    // If another tab changes these numbers, the form starts again from them.
+    <ContourForm contour={contour} key="{id} {contour.thickness} {contour.area()}"/>
   </dialog.Dialog>
 }
 
