@@ -61,3 +61,13 @@ test "another tab's change ends the history of its own eruption, and of no other
     }
   }
 }
+
+test "she's told when her saved work can't be read, and only then" {
+  tab = open_tab("/")
+  tab.click("Drop the 2 cm contour")
+  tab.reload()
+  expect tab.count(css(".unread")) == 0
+  tab.store(:local, "notebooks", `{"notebooks": {"own": {"study": {"density": -4}}}}`)
+  tab.reload()
+  expect tab.has_text(css(".unread"), "can’t be read")
+}
