@@ -77,6 +77,7 @@ label.inline { display: flex; gap: 0.5rem; align-items: center; }
 label.inline input { width: 4.5rem; }
 .hint { color: var(--faint-ink); font-size: 0.85rem; line-height: 1.25; }
 p.caution { padding-left: 0.75rem; border-left: 3px solid var(--ink); font: 0.95rem/1.4 var(--font-sans); }
+p.unread { margin-top: 1.25rem; }
 
 .hatch-line { fill: var(--ember); }
 .key { display: flex; flex-wrap: wrap; gap: 0.2rem 1.25rem; margin-top: 0.45rem; color: var(--faint-ink); font-size: 0.82rem; }

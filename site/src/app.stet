@@ -107,6 +107,12 @@ view HistoryButtons() {
 
 view Article() {
   <article>
+    if desk.is_unreadable {
+      <p class="caution unread" role="alert">
+        <strong>"The work that’s saved in this browser can’t be read. "</strong>
+        "The page has started afresh, and your next change will take its place."
+      </p>
+    }
     <p class="story">{desk.eruption.story()}</p>
     <Headline/>
     <ContourStep/>

@@ -15,6 +15,7 @@ data Shelf { notebooks: Map<Text, Notebook> = Map() }
 Shelf is Json
 
 live shelf = storage.slot("notebooks", Shelf {}, on.outside_change: yield_to_other_tab())
+pub live is_unreadable = @shelf.is_unreadable
 
 var histories = Map<Eruption, History<Notebook>>()
 var saved_by_this_tab = Map<Eruption, Notebook>()
