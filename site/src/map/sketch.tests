@@ -151,3 +151,10 @@ test "a stroke that just misses its start still closes, and its overshoot is ign
   tab.pointer_up()
   expect area_of(tab, "5 cm").is_near(314.2, 1.0)
 }
+
+test "Ctrl+Z in the middle of a line takes back a point, and not its thickness" {
+  tab = start_drawing("5")
+  click_at(tab, circle(90.0, 2))
+  tab.press("ctrl+z")
+  expect tab.count(css(".map .handle")) == 1 and tab.value("New contour, in cm") == "5"
+}

@@ -120,3 +120,14 @@ test "extreme contours get a reason and not a broken page" {
   tab = open_with_areas(text.replace("|", "\n").lines().map(it => Text(it)))
   expect answer(tab) == [] and tab.has_text(css(".refusal"), reason)
 }
+
+test "rows that she has typed are still there after she draws a contour" {
+  tab = open_tab("/")
+  tab.click("Paste areas")
+  tab.type(areas_field, "10, 50")
+  tab.press("escape")
+  tab.click("Draw a contour")
+  tab.click("Cancel")
+  tab.click("Paste areas")
+  expect tab.value(areas_field) == "10, 50"
+}
