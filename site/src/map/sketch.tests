@@ -91,7 +91,7 @@ test "a double click makes one point, and two points aren't a contour" {
   expect tab.has_text(css(".toasts"), "at least three points")
 }
 
-test "a half-drawn line goes at Escape, or when another eruption is opened" {
+test "a half-drawn line goes at Escape, and doesn't follow her to another eruption" {
   tab = start_drawing("5")
   click_at(tab, circle(80.0, 4))
   if each(true, false) { tab.press("escape") } else { tab.click("Your own") }
@@ -157,4 +157,57 @@ test "Ctrl+Z in the middle of a line takes back a point, and not its thickness" 
   click_at(tab, circle(90.0, 2))
   tab.press("ctrl+z")
   expect tab.count(css(".map .handle")) == 1 and tab.value("New contour, in cm") == "5"
+}
+
+test "Undo and Redo step through a line's points, by key or by button, and touch nothing else" {
+  set_time_limit(120s)
+  tab = open_tab("/")
+  tab.click("Drop the 2 cm contour")
+  tab.click("Undo")
+  tab.click("Draw a contour")
+  tab.type("New contour, in cm", "5")
+  click_at(tab, circle(90.0, 5))
+  drawn = tab.attribute(css(".sketch"), "d")
+
+  var left = 5
+  for (step, change) in [("ctrl+z", -1), ("ctrl+shift+z", 1), ("Undo", -1), ("Redo", 1)] {
+    for _ in 0..2 {
+      if step.has('+') { tab.press(step) } else { tab.click(step) }
+      left += change
+      expect tab.count(css(".map .handle")) == left
+      expect tab.value("New contour, in cm") == "5" and tab.count(css("tr.dropped")) == 0
+    }
+  }
+
+  expect tab.attribute(css(".sketch"), "d") == drawn and tab.is_disabled("Redo")
+}
+
+test "everything that's unfinished waits while she looks at each other eruption" {
+  set_time_limit(120s)
+  dialogs = ["Paste areas", "Paste readings"]
+  tab = open_tab("/")
+  tab.click("Your own")
+  for name in dialogs {
+    tab.click(name)
+    tab.paste(css("textarea"), name)
+    tab.press("escape")
+  }
+
+  tab.click("Draw a contour")
+  tab.type("New contour, in cm", "5")
+  click_at(tab, circle(90.0, 3))
+  drawn = tab.attribute(css(".sketch"), "d")
+  for other in ["The April eruption", "Out to sea", "Phoned in", "Last night"] {
+    tab.click(other)
+    tab.click("Draw a contour")
+    tab.click("Your own")
+    expect tab.attribute(css(".sketch"), "d") == drawn and tab.value("New contour, in cm") == "5"
+  }
+
+  tab.click("Finish")
+  for name in dialogs {
+    tab.click(name)
+    expect tab.value(css("textarea")) == name
+    tab.press("escape")
+  }
 }
