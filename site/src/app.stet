@@ -32,6 +32,7 @@ fn run(command: Command) {
   match command {
     :undo if sketch.has_points => sketch.take_back()
     :undo => desk.undo()
+    :redo if sketch.can_put_back => sketch.put_back()
     :redo => desk.redo()
     :escape if sketch.is_drawing => sketch.abandon()
     :escape => selection.clear()
@@ -41,7 +42,7 @@ fn run(command: Command) {
 fn open(eruption: Eruption) {
   selection.clear()
   drag.cancel()
-  sketch.abandon()
+  sketch.change_eruption(desk.eruption, eruption)
   camera.zoom_out()
   desk.open(eruption)
 }
@@ -96,7 +97,7 @@ view HistoryButtons() {
     >
       <Icon name={icons.undo_2}/>"Undo"
     </button>
-    <button class="ghost small" disabled={not desk.can_redo} on.click={run(:redo)}>
+    <button class="ghost small" disabled={not (desk.can_redo or sketch.can_put_back)} on.click={run(:redo)}>
       <Icon name={icons.redo_2}/>"Redo"
     </button>
     <button class="ghost small" disabled={desk.is_untouched} on.click={desk.start_over()}>

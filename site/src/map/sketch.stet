@@ -1,9 +1,11 @@
 // Drawing a new contour, by clicking its points or by tracing it in one stroke.
+import widgets/shortcuts
 import widgets/toasts
 import ../rules/geometry { Point, distance }
 import ../rules/outline { Outline, smooth_loop }
 import ../rules/study { Reading }
 import ../rules/units { Thickness }
+import ../samples/eruptions { Eruption }
 import ../state/desk
 import ../state/selection
 import ./camera { Pin }
@@ -13,38 +15,55 @@ import ./frame { height, width }
 const stroke_spacing = 34.0
 const on_point = 12.0
 
+type Sketch { points: List<Point> = [], taken_back: List<Point> = [], thickness: Thickness? = none }
+
 pub var is_drawing = false
 
-var points: List<Point> = []
-var thickness: Thickness? = none
+var draft = Sketch {}
+
+// The lines that she was drawing in the eruptions that aren't open.
+var set_aside = Map<Eruption, Sketch>()
 
 // The pointer that's tracing, while it's down.
 var pen: Int? = none
 
-pub live has_points = @is_drawing and not @points.is_empty()
+pub live has_points = @is_drawing and not @draft.points.is_empty()
+pub live can_put_back = @is_drawing and not @draft.taken_back.is_empty()
 
 pub fn begin() {
   selection.clear()
-  (@is_drawing, @points, @thickness, @pen) = (true, [], none, none)
+  (@is_drawing, @draft, @pen) = (true, Sketch {}, none)
 }
 
-pub fn take_back() { @points.pop() }
+pub fn take_back() {
+  if @draft.points.pop() is some(place) { @draft.taken_back.push(place) }
+}
+
+pub fn put_back() {
+  if @draft.taken_back.pop() is some(place) { @draft.points.push(place) }
+}
+
+pub fn change_eruption(from: Eruption, to: Eruption) {
+  if @is_drawing { @set_aside[from] = @draft }
+  waiting = @set_aside.swap_remove(to)
+  (@is_drawing, @draft, @pen) = (waiting is not none, waiting else Sketch {}, none)
+}
 
 pub fn abandon() { @is_drawing = false }
 
 // The map lights up the readings that the new line ought to go round.
 pub fn should_enclose(reading: Reading) -> Bool {
-  @is_drawing and @thickness is some(least) and reading.depth >= least
+  @is_drawing and @draft.thickness is some(least) and reading.depth >= least
 }
 
 fn finish() {
   @pen = none
-  outline = Outline.through(@points) catch flaw {
+  outline = Outline.through(@draft.points) catch flaw {
     toasts.show(flaw.message, kind: :warning)
     return
   }
 
-  given = @thickness else {
+  given = @draft.thickness else {
     toasts.show("Give the contour’s thickness, and then finish it.")
     Window.focus("new-thickness")
     return
@@ -70,18 +89,19 @@ fn press(event: PointerEvent) {
 // A hand seldom comes back exactly to where it began, so a stroke closes from farther off than a
 // click.
 fn trace_to(place: Point) {
-  last = @points.last() else return
+  last = @draft.points.last() else return
   if pixels_between(place, last) < on_point { return }
   if is_closing(place, 2.0 * on_point) { finish() } else { extend_to(place, stroke_spacing) }
 }
 
 fn is_closing(place: Point, within: F64) -> Bool {
-  @points.size >= 3 and pixels_between(place, @points[0]) < within
+  @draft.points.size >= 3 and pixels_between(place, @draft.points[0]) < within
 }
 
 fn extend_to(place: Point, spacing: F64) {
-  if @points.last() is some(last) and pixels_between(place, last) < spacing { return }
-  @points.push(place)
+  if @draft.points.last() is some(last) and pixels_between(place, last) < spacing { return }
+  @draft.points.push(place)
+  @draft.taken_back.clear()
 }
 
 fn lift(event: PointerEvent) {
@@ -95,10 +115,10 @@ fn place_under(event: PointerEvent) -> Point {
 fn pixels_between(a: Point, b: Point) -> F64 { distance(a, b) * camera.pixels_per_km }
 
 pub view SketchLayer() {
-  if @points.size >= 2 {
-    <path class="sketch" d={camera.ground.closed_path(smooth_loop(@points))}/>
+  if @draft.points.size >= 2 {
+    <path class="sketch" d={camera.ground.closed_path(smooth_loop(@draft.points))}/>
   }
-  for i, place in @points key i {
+  for i, place in @draft.points key i {
     <Pin place={place} class="handle">
       <circle r={if i == 0 { 8 } else { 4 }}/>
     </Pin>
@@ -114,11 +134,28 @@ pub view SketchLayer() {
   />
 }
 
+// The thickness keeps the focus while she draws, and the page's Undo isn't heard from a field.
+fn press_in_thickness(event: KeyEvent) {
+  match shortcuts.keys_of(event) {
+    some("mod+z") if @has_points => take_back()
+    some("mod+shift+z") if @can_put_back => put_back()
+    else => return
+  }
+
+  event.prevent_default()
+}
+
 pub view SketchTools() {
   <form class="toolbar" on.submit={finish()}>
     <label class="inline">
       "New contour, in cm"
-      <input id="new-thickness" inputmode="decimal" autofocus value={edit @thickness}/>
+      <input
+        id="new-thickness"
+        inputmode="decimal"
+        autofocus
+        value={edit @draft.thickness}
+        on.keydown={press_in_thickness(event)}
+      />
     </label>
     <button class="primary">"Finish"</button>
     <button type="button" disabled={not @has_points} on.click={take_back()}>

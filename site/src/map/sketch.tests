@@ -179,7 +179,11 @@ test "Undo and Redo step through a line's points, by key or by button, and touch
     }
   }
 
-  expect tab.attribute(css(".sketch"), "d") == drawn and tab.is_disabled("Redo")
+  expect tab.attribute(css(".sketch"), "d") == drawn
+
+  // With every point back, Redo goes on to the drop that she undid before she began.
+  tab.click("Redo")
+  expect tab.count(css("tr.dropped")) == 1 and tab.is_disabled("Redo")
 }
 
 test "everything that's unfinished waits while she looks at each other eruption" {

@@ -7,11 +7,15 @@ import ../state/selection
 
 const most_mistakes_shown = 4
 
+// These outlast the views, which go while she draws or opens another eruption.
+var typed_areas = ""
+var typed_readings = ""
+
 pub view PasteAreas() {
   var is_open = false
-  var text = ""
   var replaces = false
-  live pasted = pasting.areas(@text, existing: if @replaces { 0 } else { desk.study.contours.size })
+  live pasted =
+    pasting.areas(@typed_areas, existing: if @replaces { 0 } else { desk.study.contours.size })
 
   fn accept() {
     if not @pasted.is_usable() { return }
@@ -21,7 +25,7 @@ pub view PasteAreas() {
     })
 
     selection.clear()
-    (@is_open, @text, @replaces) = (false, "", false)
+    (@is_open, @typed_areas, @replaces) = (false, "", false)
   }
 
   <button on.click={@is_open = true}><Icon name={icons.clipboard_paste}/>"Paste areas"</button>
@@ -31,7 +35,11 @@ pub view PasteAreas() {
         <h2>"Contours by their areas"</h2>
         <label>
           "On each line, a thickness in cm and an area in km²"
-          <textarea autofocus placeholder="20, 45\n10, 130\n5, 410" value={edit @text}></textarea>
+          <textarea
+            autofocus
+            placeholder="20, 45\n10, 130\n5, 410"
+            value={edit @typed_areas}
+          ></textarea>
         </label>
         <Mistakes mistakes={@pasted.mistakes}/>
         if not desk.study.contours.is_empty() {
@@ -52,14 +60,13 @@ pub view PasteAreas() {
 
 pub view PasteReadings() {
   var is_open = false
-  var text = ""
-  live pasted = pasting.readings(@text)
+  live pasted = pasting.readings(@typed_readings)
 
   fn accept() {
     if not @pasted.is_usable() { return }
     desk.change(study => study.readings = @pasted.rows)
     selection.clear()
-    (@is_open, @text) = (false, "")
+    (@is_open, @typed_readings) = (false, "")
   }
 
   <button on.click={@is_open = true}><Icon name={icons.map_pin}/>"Paste readings"</button>
@@ -72,7 +79,7 @@ pub view PasteReadings() {
           <textarea
             autofocus
             placeholder="School, 6.2, 1.5, 14\nBridge, -2, -8.4, 0.5"
-            value={edit @text}
+            value={edit @typed_readings}
           ></textarea>
         </label>
         <p class="hint">
