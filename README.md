@@ -19,6 +19,8 @@ Open one of four eruptions of the invented Mount Orrel, or **Your own**, where y
 
 **Select any number with a dotted line under it** to see its sum. Its sources light up on the map, the plot and the tables, and each can be followed in turn. Ctrl or ⌘ with Z undoes a change, and Escape abandons a drag or a drawing.
 
+To draw without a mouse, Tab until a cross appears on the map, move it with the arrow keys (with Shift for small steps), and press Enter at each point. **Find a reading**, under the map, selects one by its site.
+
 ## The rules that it keeps
 
 The proofs go from a study's contours to the text of its volumes and shares. They're about calls that return, so they don't rule out a panic. They take the least-squares arithmetic and the formula for the ash under a line as given, and say nothing of what a view draws. Those are only tested.

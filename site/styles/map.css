@@ -35,11 +35,15 @@
 .map .handle .reach { fill: transparent; stroke: none; }
 .map .handle[role] { cursor: move; outline: none; }
 .map .handle[role]:is(:hover, :focus-visible) { fill: var(--inner); }
+.map .pencil { stroke: var(--inner); stroke-width: 2.5; outline: none; opacity: 0; pointer-events: none; }
+.map .pencil:focus { opacity: 1; }
 .map .drawing-surface { fill: transparent; cursor: crosshair; }
 .map svg:has(.drawing-surface, .handle) { touch-action: none; }
 
-.map-tools { display: flex; flex-wrap: wrap; gap: 0.5rem 1rem; align-items: center; min-height: 2.4rem; }
+.map-tools { display: flex; flex-wrap: wrap; gap: 0.5rem 1rem; align-items: center; min-height: 3.2rem; }
 .map-tools .hint { flex: 1 1 14rem; }
+
+.key select { width: auto; max-width: 11rem; min-height: 0; height: auto; margin-left: auto; padding-block: 0; font-size: inherit; }
 
 .scale-bar {
   position: absolute;

@@ -1,6 +1,6 @@
 // How the open eruption's map is framed and zoomed.
 import extra/zoomable { Zoom, Zoomable }
-import ../rules/geometry { Point }
+import ../rules/geometry { Point, point }
 import ../samples/orrel
 import ../state/desk
 import ../state/layout
@@ -20,6 +20,30 @@ pub live pixel = frame.width / layout.width / @zoom.scale
 pub live pixels_per_km = @ground.units_per_km / @pixel
 
 pub fn zoom_out() { @zoom = Zoom.new() }
+
+// The place that's in the middle of the screen.
+pub live middle = @ground.nearest_place(@zoom.x * frame.width, @zoom.y * frame.height)
+
+pub fn bring_into_view(place: Point) {
+  (spot, half) = (@ground.spot(place), 0.5 / @zoom.scale)
+  (x, y) = (spot.x / frame.width, spot.y / frame.height)
+  if (x - @zoom.x).abs() <= half and (y - @zoom.y).abs() <= half { return }
+  @zoom = Zoom.new(scale: @zoom.scale, x: x.clamp(half, 1.0 - half), y: y.clamp(half, 1.0 - half))
+}
+
+// The place that's this many screen pixels right and down from another.
+pub fn shifted(place: Point, pixels: Point) -> Point {
+  spot = @ground.spot(place) + pixels.scale(@pixel)
+  @ground.nearest_place(spot.x, spot.y)
+}
+
+pub table direction_of(key: Str) -> Point? {
+  "ArrowLeft"  => point(-1.0, 0.0)
+  "ArrowRight" => point(1.0, 0.0)
+  "ArrowUp"    => point(0.0, -1.0)
+  "ArrowDown"  => point(0.0, 1.0)
+  else         => none
+}
 
 pub view Lens(children: view()) {
   <Zoomable label="Map of the ash fall" zoom={edit @zoom} most={16.0}>children()</Zoomable>

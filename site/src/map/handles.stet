@@ -1,10 +1,10 @@
 // The points of the selected contour, which can be dragged or moved by the arrow keys.
-import ../rules/geometry { Point, point }
+import ../rules/geometry { Point }
 import ../rules/outline { Outline }
 import ../state/desk
 import ../state/drag
 import ../state/selection
-import ./camera { Pin }
+import ./camera { Pin, direction_of, shifted }
 
 pub view Handles() {
   contour = selection.contour else return
@@ -26,10 +26,12 @@ view Handle(id: Int, index: Int, place: Point) {
   }
 
   fn press(event: KeyEvent) {
-    offset = nudge(event.key) else return
+    direction = direction_of(event.key) else return
     event.prevent_default()
-    outline = reshaped(id, index, shifted(place, offset)) else return
+    next = shifted(place, direction.scale(5.0))
+    outline = reshaped(id, index, next) else return
     desk.change(it => it.set_extent(id, :drawn(outline)))
+    camera.bring_into_view(next)
   }
 
   <Pin
@@ -40,6 +42,7 @@ view Handle(id: Int, index: Int, place: Point) {
     aria-label="Move point {index + 1}"
     on.pointerdown={if drag.start(event) { @grabbed_at = place }}
     on.pointermove={follow(event)}
+    on.focus={camera.bring_into_view(place)}
     on.keydown={press(event)}
   >
     <circle class="reach" r="13"/>
@@ -50,18 +53,4 @@ view Handle(id: Int, index: Int, place: Point) {
 fn reshaped(id: Int, index: Int, place: Point) -> Outline? {
   outline = try desk.study.contour(id)?.outline()
   outline.with_handle_at(index, place) catch _ { return none }
-}
-
-// The place that's this many screen pixels right and down from another.
-fn shifted(place: Point, pixels: Point) -> Point {
-  spot = camera.ground.spot(place) + pixels.scale(camera.pixel)
-  camera.ground.nearest_place(spot.x, spot.y)
-}
-
-table nudge(key: Str) -> Point? {
-  "ArrowLeft"  => point(-5.0, 0.0)
-  "ArrowRight" => point(5.0, 0.0)
-  "ArrowUp"    => point(0.0, -5.0)
-  "ArrowDown"  => point(0.0, 5.0)
-  else         => none
 }

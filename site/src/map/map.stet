@@ -44,8 +44,27 @@ pub view AshMap() {
       if desk.study.contours.any(it => it.extent is :pasted(_)) {
         <span>"A pasted area is shown as a circle of that size."</span>
       }
+      if not desk.study.readings.is_empty() { <ReadingFinder/> }
     </figcaption>
   </figure>
+}
+
+// The keyboard's way to a reading, since there are too many for each to be a stop for Tab.
+view ReadingFinder() {
+  live shown: Int? = if selection.selected is some(:depth(index)) { index } else { none }
+
+  fn find(choice: Int?) {
+    index = choice else return selection.clear()
+    selection.select(:depth(index))
+    camera.bring_into_view(desk.study.readings[index].place)
+  }
+
+  <select aria-label="Find a reading" value={@shown} on.change={find(value)}>
+    <option value="">"Find a reading"</option>
+    for index, reading in desk.study.readings key index {
+      <option value="{index}">{reading.site}</option>
+    }
+  </select>
 }
 
 // Shades the ground between the contours, and hatches the rest.

@@ -82,7 +82,10 @@ fn press(event: PointerEvent) {
   if event.button != 0 or @pen is not none { return }
 
   @pen = event.id
-  place = place_under(event)
+  mark(place_under(event))
+}
+
+fn mark(place: Point) {
   if is_closing(place, on_point) { finish() } else { extend_to(place, on_point) }
 }
 
@@ -132,6 +135,34 @@ pub view SketchLayer() {
     on.pointerup={lift(event)}
     on.pointercancel={lift(event)}
   />
+  <Pencil/>
+}
+
+// The keyboard's pointer, which shows only while it has the focus.
+view Pencil() {
+  var moved_to: Point? = none
+  live place = @moved_to else camera.middle
+
+  fn steer(event: KeyEvent) {
+    direction = camera.direction_of(event.key) else return
+    event.prevent_default()
+    @moved_to = camera.shifted(@place, direction.scale(if event.shift { 3.0 } else { 15.0 }))
+    camera.bring_into_view(@place)
+  }
+
+  <Pin
+    place={@place}
+    class="pencil"
+    role="button"
+    tabindex="0"
+    aria-label="Pencil: the arrow keys move it, and Enter adds a point"
+    on.focus={camera.bring_into_view(@place)}
+    on.keydown={steer(event)}
+    on.keydown.enter.prevent={mark(@place)}
+    on.keydown.space.prevent={mark(@place)}
+  >
+    <path d="M-14 0H14M0 -14V14"/>
+  </Pin>
 }
 
 // The thickness keeps the focus while she draws, and the page's Undo isn't heard from a field.

@@ -12,7 +12,8 @@ pub view ContourStep() {
       if sketch.is_drawing {
         <SketchTools/>
         <span class="hint">
-          "Click or trace round the readings that light up, and end where you began."
+          "Click or trace round the readings that light up, and end where you began. "
+          "Or Tab until a cross appears, and use the arrows and Enter."
         </span>
       } else {
         <div class="toolbar">
