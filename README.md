@@ -57,7 +57,7 @@ The proofs go from a study's contours to the text of its volumes and shares. The
 - Only tested: that the formula's answer is never negative, even under a line that's nearly level, and that contours which lie on thinning lines get rates above zero.
 
 **Smaller rules.**
-- Proved: each trial's study differs from yours only in the decision that it's named for, an attempt is worked out from the study that was kept, and the range's ends are the least and the greatest of the trials that have a volume. That every trial is made is only tested.
+- Proved: there's a trial without each kept contour, each trial's study differs from yours only in the decision that it's named for, an attempt is worked out from the study that was kept, and the range's ends are the least and the greatest of the trials that have a volume. That the other fit gets its trial is only tested.
 - Proved: a paste never gives more rows than its limit, and every line that isn't blank is counted as a row or a mistake, bar one at most. That the one is a heading, and reading the numbers, are only tested.
 
 Everything else is only tested. The fit is compared with a plain model, and the volumes with the published formulas and with numerical integration. Every kind of sum that the page prints is keyed into a separate calculator, which has to get the printed answer. That's on sample studies, and for the volumes, on lines from nearly level to very steep, where the page prints other forms of the formula. A sum's numbers have six figures, so fewer are left when it subtracts the √areas of two contours that almost coincide. Page tests read back the figures, the map, the charts and the bars, and try interrupted drags, bad pastes, touch, two tabs and random use.

@@ -12,7 +12,7 @@ pub data Variant { basis: Basis, title: Text, working: Working }
 pub data Attempt { id: Int, study: Study }
 
 pub fn Attempt.variant(self) -> Variant {
-  claim identical(result.working.study, @study)
+  claim result.basis == :attempt(@id) and identical(result.working.study, @study)
 
   Variant { basis: :attempt(@id), title: "Attempt {@id}", working: work_out(@study) }
 }
@@ -37,10 +37,19 @@ pub fn trials(current: Working) -> List<Variant> {
   // Each trial changes the one decision that it's named for, and nothing else.
   claim every trial in result { trial.is_trial_of(current.study) }
 
+  // The working as it stands comes first, and no kept contour is spared its trial.
+  claim result.size > 0 and result[0].basis == :current
+  claim every contour in current.study.contours {
+    contour.is_dropped or any trial in result { trial.basis == :without(contour.id) }
+  }
+
   study = current.study
   var found: List<Variant> = [Variant { basis: :current, title: "As it stands", working: current }]
-  for contour in study.kept() {
+  kept = study.kept()
+  for i, contour in kept {
     invariant every trial in found { trial.is_trial_of(study) }
+    invariant found.size == i + 1 and found[0].basis == :current
+    invariant every j in 0..i { found[j + 1].basis == :without(kept[j].id) }
 
     found.push(Variant {
       basis: :without(contour.id),
