@@ -65,7 +65,8 @@ fn has_other_separator(line: Str) -> Bool {
 }
 
 fn has_decimal_comma(cell: Str) -> Bool {
-  is_like_a_number(cell) and cell.has(',') and not may_mark_thousands(cell, ',')
+  is_before_a_digit = cell.bytes.cut(',').1?.first() is some('0'..='9')
+  is_like_a_number(cell) and is_before_a_digit and not may_mark_thousands(cell, ',')
 }
 
 // As the comma may in 1,200, but not in 1,25 or 0,125.

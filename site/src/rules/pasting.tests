@@ -180,7 +180,8 @@ test "what a refusal tells her to write is taken" {
 }
 
 test "a comma in a site's name isn't a decimal comma" {
-  expect readings("Mill, upper\t1.125\t2\t3").rows.map(it => it.place.x) == [1.125]
+  site = each("Mill, upper", "12 Mill Lane, Tolle", "Pits 1,2")
+  expect readings("{site}\t1.125\t2\t3").rows.map(it => it.place.x) == [1.125]
 }
 
 // A cell's number is its digits times a power of ten, from 0.001 to 9,999.
