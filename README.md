@@ -7,6 +7,16 @@ A web page that turns ash depths into an eruption's volume, shows every step, an
     stet prove          # proves the claims
     stet release        # writes the site to site/dist
 
+## Open questions for the owner
+
+The page does each of these today, and no claim forbids it.
+
+1. **Should one segment be allowed to count ash that the contours rule out?** Take 100, 59; 50, 112; 30, 394; 20, 991; 10, 4997; 3, 19689; 2, 97043; 1, 664722; 0.5, 4154343, in cm and km². The measured portion is 1.4 times what the rings would hold if each were as deep as its inner contour. The page could warn, or refuse.
+2. **Should a thickening last contour always stop the volume?** Only the outer segment as a whole has to thin. Phoned in gets 65 million m³ with one segment, and 97 million with the break dragged inward, with its 7 cm slip still in. The table marks that contour, but the headline and the download don't.
+3. **Should Start over and going back to an attempt ask first?** Both replace the current study, readings included. Only Undo brings it back, and a reload ends Undo.
+4. **Should work be kept more firmly?** It's in the browser's local storage, which can lose its last minute if the browser is killed, and is full after about 35 attempts of the largest study. A half-drawn line and the rows in a paste dialog don't outlast a reload. Sturdier storage would mean moving the work that's saved.
+5. **Should "1.200" always be refused in a paste?** With no decimal comma beside it, it's read as 1.2, though a German sheet of whole numbers means 1200. Refusing it would also hold back 1.125.
+
 ## Using it
 
 Open one of four eruptions of the invented Mount Orrel, or **Your own**, where you can paste readings.
@@ -60,7 +70,7 @@ The proofs go from a study's contours to the text of its volumes and shares. The
 - Proved: there's a trial without each kept contour, each trial's study differs from yours only in the decision that it's named for, an attempt is worked out from the study that was kept, and the range's ends are the least and the greatest of the trials that have a volume. That the other fit gets its trial is only tested.
 - Proved: a paste never gives more rows than its limit, and every line that isn't blank is counted as a row or a mistake, bar one at most. That the one is a heading, and reading the numbers, are only tested.
 
-Everything else is only tested. The fit is compared with a plain model, and the volumes with the published formulas and with numerical integration. Every kind of sum that the page prints is keyed into a separate calculator, which has to get the printed answer. That's on sample studies, and for the volumes, on lines from nearly level to very steep, where the page prints other forms of the formula. A sum's numbers have six figures, so fewer are left when it subtracts the √areas of two contours that almost coincide. Page tests read back the figures, the map, the charts and the bars, and try interrupted drags, bad pastes, touch, two tabs and random use.
+Everything else is only tested. The fit is compared with a plain model, and the volumes with the published formulas and with numerical integration. Every kind of sum that the page prints is keyed into a separate calculator, which has to get the printed answer. That's on sample studies, and for the volumes, on lines from nearly level to very steep, where the page prints other forms of the formula. A sum's numbers have six figures, so fewer are left when it subtracts the √areas of two contours that almost coincide. Page tests read back the figures, the map, the charts and the bars, and try interrupted drags, bad pastes, touch, keys alone, two tabs and random use.
 
 ## Where the brief was silent
 
@@ -82,6 +92,9 @@ Everything else is only tested. The fit is compared with a plain model, and the 
   | | 3 | North | km |
   | | 4 | Depth, Ash depth, Thickness | cm |
 
+- **Each eruption has its own Undo, and its own half-drawn line.** A change in another tab ends Undo for that eruption alone, and an open Edit dialog starts again from the new numbers.
+- **If the saved work can't be read,** the page says so and starts afresh.
+- **A drawn line may not cross or touch itself.**
 - **An attempt is the whole study,** so going back to one also brings back its readings and its density.
 
 ## The code
