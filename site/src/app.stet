@@ -97,7 +97,11 @@ view HistoryButtons() {
     >
       <Icon name={icons.undo_2}/>"Undo"
     </button>
-    <button class="ghost small" disabled={not (desk.can_redo or sketch.can_put_back)} on.click={run(:redo)}>
+    <button
+      class="ghost small"
+      disabled={not (desk.can_redo or sketch.can_put_back)}
+      on.click={run(:redo)}
+    >
       <Icon name={icons.redo_2}/>"Redo"
     </button>
     <button class="ghost small" disabled={desk.is_untouched} on.click={desk.start_over()}>
