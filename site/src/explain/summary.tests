@@ -1,0 +1,96 @@
+import ../rules/helpers { study_of }
+import ../rules/outline { Outline }
+import ../rules/geometry { polar }
+import ../rules/study { Method, Study }
+import ../rules/working { work_out }
+
+// What the download says between its answer and its list of decisions.
+fn said_after_the_answer(working: Working) -> Text {
+  paragraph = report("", working).split_text("\n\n").list()[2]
+  if paragraph == decisions(working) { "" } else { paragraph }
+}
+
+type Fall = Int where 0 <= it <= 30
+type Growth = Int where 1 <= it <= 400
+type Step { fall: Fall, growth: Growth, is_dropped: Bool }
+type Steps = List<Step> where 3 <= it.size <= 9
+
+// Whole centimetres and square kilometres give the limits exactly, with no float.
+test "a volume has a caution exactly when its contours are out of order or rule it out" (
+  steps: Steps,
+  method: Method,
+  slip: u8,
+) {
+  rows = List.filled_by(steps.size, i => {
+    slipped = if i == Int(slip) { 10 } else { 1 }
+    thickness = slipped * (1 + steps[i + 1..].sum(it => Int(it.fall)))
+    (thickness, steps[..i + 1].sum(it => Int(it.growth)))
+  })
+
+  // They're pasted from the outside in, so that their ids don't give their order.
+  var study = study_of(rows.reversed().map(((cm, km2)) => (F64(cm), F64(km2))), method: method)
+  var kept = List<(Int, Int)>()
+  for i, step in steps {
+    if step.is_dropped { study.set_dropped(steps.size - i, true) } else { kept.push(rows[i]) }
+  }
+
+  working = work_out(study)
+  said = said_after_the_answer(working)
+  measured = working.portions()?.measured else {
+    expect said == ""
+    return
+  }
+
+  var troubles = "", least = 0, most = 0
+  for i in 1..kept.size {
+    ((inner_cm, inner_km2), (cm, km2)) = (kept[i - 1], kept[i])
+    if cm >= inner_cm {
+      troubles += " The {cm.with_commas()} cm contour is no thinner than the one inside."
+    }
+
+    least += (km2 - inner_km2) * cm * 10_000
+    most += (km2 - inner_km2) * inner_cm * 10_000
+  }
+
+  poorly =
+    "Caution: The fit follows the contours poorly. Its measured {measured.with_commas()} m³ is"
+  hold = "that the rings between them can hold,"
+  if not troubles.is_empty() {
+    expect said == "Caution:{troubles}"
+  } else if measured > most {
+    expect said == "{poorly} above the most {hold} {most.with_commas()} m³."
+  } else if measured < least {
+    expect said == "{poorly} below the least {hold} {least.with_commas()} m³."
+  } else {
+    expect said == ""
+  }
+}
+
+type Ring = round_the_vent | far_away | pasted | dropped
+
+// Each ring is wider and thinner than the last. A drawn one encloses another only if they're in the
+// same place, and nothing can be told of a pasted one.
+test "a caution names each drawn contour that doesn't enclose the kept one inside it" (
+  rings: [Ring; 5],
+) {
+  var study = Study { method: :one_segment }, inside: Ring? = none, troubles = ""
+  for i, ring in rings {
+    centre = polar(if ring == :round_the_vent { 0.0 } else { 50.0 }, 0.0)
+    outline = Outline.through(List.filled_by(6, k => centre + polar(F64(i + 1), F64(k) * 1.047)))
+    cm = 2.pow(5 - i)
+    id = study.add(F64(cm), if ring == :pasted { :pasted(outline.area) } else { :drawn(outline) })
+    if ring == :dropped {
+      study.set_dropped(id, true)
+      continue
+    }
+
+    if (inside, ring) is (some(:round_the_vent), :far_away) | (some(:far_away), :round_the_vent) {
+      troubles += " The {cm} cm contour doesn’t enclose the one inside."
+    }
+
+    inside = ring
+  }
+
+  expect said_after_the_answer(work_out(study))
+    == if troubles.is_empty() { "" } else { "Caution:{troubles}" }
+}
