@@ -11,11 +11,9 @@ A web page that turns ash depths into an eruption's volume, shows every step, an
 
 The page does each of these today, and no claim forbids it.
 
-1. **Should one segment be allowed to count ash that the contours rule out?** Take 100, 59; 50, 112; 30, 394; 20, 991; 10, 4997; 3, 19689; 2, 97043; 1, 664722; 0.5, 4154343, in cm and km². The measured portion is 1.4 times what the rings would hold if each were as deep as its inner contour. The page could warn, or refuse.
-2. **Should a thickening last contour always stop the volume?** Only the outer segment as a whole has to thin. Phoned in gets 65 million m³ with one segment, and 97 million with the break dragged inward, with its 7 cm slip still in. The table marks that contour, but the headline and the download don't.
-3. **Should Start over and going back to an attempt ask first?** Both replace the current study, readings included. Only Undo brings it back, and a reload ends Undo.
-4. **Should work be kept more firmly?** It's in the browser's local storage, which can lose its last minute if the browser is killed, and is full after about 35 attempts of the largest study. A half-drawn line and the rows in a paste dialog don't outlast a reload. Sturdier storage would mean moving the work that's saved.
-5. **Should "1.200" always be refused in a paste?** With no decimal comma beside it, it's read as 1.2, though a German sheet of whole numbers means 1200. Refusing it would also hold back 1.125.
+1. **Should Start over and going back to an attempt ask first?** Both replace the current study, readings included. Only Undo brings it back, and a reload ends Undo.
+2. **Should work be kept more firmly?** It's in the browser's local storage, which can lose its last minute if the browser is killed, and is full after about 35 attempts of the largest study. A half-drawn line and the rows in a paste dialog don't outlast a reload. Sturdier storage would mean moving the work that's saved.
+3. **Should "1.200" always be refused in a paste?** With no decimal comma beside it, it's read as 1.2, though a German sheet of whole numbers means 1200. Refusing it would also hold back 1.125.
 
 ## Using it
 
@@ -23,7 +21,7 @@ Open one of four eruptions of the invented Mount Orrel, or **Your own**, where y
 
 1. **Draw a contour** by clicking or tracing, or **paste areas**. Select a drawn contour to drag its points. The table says which contours the readings contradict, and any can be dropped and restored.
 2. Fit **one or two segments** to ln(thickness) against √area. Drag the break, or move it with the arrow keys.
-3. Read the volume in its three portions, and give your **density** for the mass.
+3. Read the volume in its three portions, and give your **density** for the mass. A doubtful volume has a **caution** under the headline, in the download and on its attempt's row.
 4. See how far the answer moves when each contour is left out, or the other fit is used.
 5. **Keep attempts** to compare them or go back to one, and download the working as text.
 
@@ -44,6 +42,7 @@ The proofs go from a study's contours to the text of its volumes and shares. The
 
 **Restoring a dropped contour returns exactly the earlier answer.**
 - Proved: any run of drops and restores that leaves the same contours dropped gives an identical fit, break and volume.
+- Proved: dropping a contour and restoring it gives an identical caution, or again none.
 - Only tested: the buttons, and restoring after a reload.
 
 **You get the fit that you asked for, of the contours that you kept.**
@@ -62,6 +61,11 @@ The proofs go from a study's contours to the text of its volumes and shares. The
 - Proved: after any refusal there's no volume, share or mass to print.
 - Only tested: finding the two rates, and the words that give the reason.
 
+**A doubtful volume is still given, but with a caution.** If any kept contour is no thinner than the one inside it, or doesn't enclose it, the caution names each such contour. Otherwise the measured portion is compared with the rings between neighbouring kept contours. The most that they can hold is the sum of each ring's area times its inner contour's thickness, and the least uses the outer contour's. Above the most or below the least, in whole m³, the caution gives the portion and that limit. Readings on the wrong side give no caution.
+- Proved: there's a caution exactly when there's a volume and either a contour is doubted or the portion passes a limit. It lists every doubted contour and no other, or else gives a limit that was passed.
+- Proved: a volume with no caution has kept contours that each are thinner than the last.
+- Only tested: whether one line encloses another, adding up the two limits, the words, and that the headline, the download and the rows show them. The headline and the download print the same sentence.
+
 **Sound contours aren't refused.**
 - Proved: "too few" means that there aren't two different areas. If both rates are above zero there's a volume, unless the formula's answer for a portion isn't a number from 0 to 100,000 km³ ("too large"), or all three round to 0 m³ ("too small").
 - Only tested: that the formula's answer is never negative, even under a line that's nearly level, and that contours which lie on thinning lines get rates above zero.
@@ -70,7 +74,7 @@ The proofs go from a study's contours to the text of its volumes and shares. The
 - Proved: there's a trial without each kept contour, each trial's study differs from yours only in the decision that it's named for, an attempt is worked out from the study that was kept, and the range's ends are the least and the greatest of the trials that have a volume. That the other fit gets its trial is only tested.
 - Proved: a paste never gives more rows than its limit, and every line that isn't blank is counted as a row or a mistake, bar one at most. That the one is a heading, and reading the numbers, are only tested.
 
-Everything else is only tested. The fit is compared with a plain model, and the volumes with the published formulas and with numerical integration. Every kind of sum that the page prints is keyed into a separate calculator, which has to get the printed answer. That's on sample studies, and for the volumes, on lines from nearly level to very steep, where the page prints other forms of the formula. A sum's numbers have six figures, so fewer are left when it subtracts the √areas of two contours that almost coincide. Page tests read back the figures, the map, the charts and the bars, and try interrupted drags, bad pastes, touch, keys alone, two tabs and random use.
+Everything else is only tested. The fit is compared with a plain model, and the volumes with the published formulas and with numerical integration. Every kind of sum that the page prints is keyed into a separate calculator, which has to get the printed answer. That's on sample studies, and for the volumes, on lines from nearly level to very steep, where the page prints other forms of the formula. A sum's numbers have six figures, so fewer are left when it subtracts the areas or √areas of two contours that almost coincide. Page tests read back the figures, the map, the charts and the bars, and try interrupted drags, bad pastes, touch, keys alone, two tabs and random use.
 
 ## Where the brief was silent
 
@@ -79,6 +83,7 @@ Everything else is only tested. The fit is compared with a plain model, and the 
 - **Left to the page, the break goes where that sum is least,** and nearest the vent on a tie. Sums that differ only by rounding are a tie.
 - **The break lies from the second-smallest area to the second-largest,** and may sit on a contour. One outside those limits is nudged, and with fewer than four different areas the page fits one segment. It says so, and remembers your choice. Areas so close that their roots are the same float count as one.
 - **The range isn't a confidence interval.** It's the least and the greatest of the trials, all of which assume straight lines.
+- **A contour has one trouble at a time.** If it's no thinner and also doesn't enclose the one inside, the table and the caution give the first. Enclosing is checked only when both were drawn.
 - **There's also no volume** if a portion is over 100,000 km³, or if all three round to 0 m³. A line that changes by less than a millionth along its length counts as level.
 - **A paste is taken whole or not at all.** It has to be in cm, km and km², and a cell such as "1,200" is refused as ambiguous. So is "1.200" if another number has a decimal comma, and a row such as "2,5" if any row is split by tabs, semicolons or spaces. It can bring the contours up to 100, or hold 2,000 readings.
 - **A heading is skipped only if it names every column, in order, with no unit or the right one.** Any other heading holds back the paste, and nothing is converted. A heading is a first line in which no cell is a number. Capitals and spaces don't matter, and a unit is written as in `Area (km2)`, `Area [km2]`, `Area km2`, `area_km2` or `Area/km2`.

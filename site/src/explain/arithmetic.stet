@@ -1,5 +1,6 @@
 // The sum behind each number. A sum is written in terms of other numbers, which are its sources, so
 // what the page highlights can't differ from what the arithmetic uses.
+import ../rules/caution { Limit, Ring, ring_within, rings }
 import ../rules/doubts
 import ../rules/geometry
 import ../rules/portions { Zone }
@@ -8,7 +9,7 @@ import ../rules/study { Contour }
 import ../rules/working { Working }
 import ./figures { ContourFact, Figure, value_of }
 import ./line_arithmetic
-import ./sum { Explanation, Sum }
+import ./sum { Explanation, Sum, repeated }
 
 // This is none if the working has no such number.
 pub fn explain(working: Working, figure: Figure) -> Explanation? {
@@ -62,6 +63,28 @@ pub fn explain(working: Working, figure: Figure) -> Explanation? {
       formula: "volume × density",
       sum: Sum("# × #", [:total, :density]),
     }
+    :ring(id) => Explanation {
+      note: "This is the ground inside one contour and outside the next smaller one that’s kept.",
+      formula: "outer area − inner area",
+      sum: Sum("# − #", [
+        :contour(id, :area),
+        :contour((try ring_within(working.study, id)).inner.id, :area),
+      ]),
+    }
+    :limit(limit) => explain_limit(rings(working.study), limit)
+  }
+}
+
+fn explain_limit(between: [Ring], limit: Limit) -> Explanation {
+  side = if limit == :most { "inner" } else { "outer" }
+  Explanation {
+    note: "This takes each ring between two neighbouring contours to be as deep as its {side} one, "
+      + "and doesn’t use the fit. {line_arithmetic.about_units}",
+    formula: "Σ ({side} thickness × ring’s area)",
+    sum: Sum("({repeated("# × #", between.size, "\n+ ")})\n× 10,000", between.flat_map(it => [
+      Figure.contour(it.contour_for(limit).id, :thickness),
+      Figure.ring(it.outer.id),
+    ])),
   }
 }
 

@@ -1,3 +1,4 @@
+import ../rules/caution { Limit }
 import ../rules/fit { Side }
 import ../rules/helpers { bent, steep_ended, study_of }
 import ../rules/study { Study }
@@ -7,6 +8,7 @@ import ./calculator { calculate }
 import ./figures { LineFact }
 
 // Between them, these have every kind of break, and inner lines that thin, stay level and thicken.
+// The last two hold less than the least, and more than the most.
 fn varied_studies() -> List<Study> {
   outer: List<(F64, F64)> = [(0.8, 100.0), (0.3, 400.0)]
   Eruption.all.map(it => it.first_study()) + [
@@ -18,6 +20,8 @@ fn varied_studies() -> List<Study> {
     study_of([(10.0, 4.0), (14.0, 16.0), (8.0, 100.0), (1.0, 400.0)]),
     study_of(steep_ended),
     Study { ..study_of(bent + [(5.0, 324.0)]), chosen_break: 18.0 },
+    study_of([(10.0, 1.0), (9.0, 400.0), (1.0, 441.0)]),
+    study_of([(100.0, 1.0), (90.0, 2.0), (1.0, 4.0), (0.9, 400.0)], method: :one_segment),
   ]
 }
 
@@ -27,12 +31,14 @@ fn every_figure(study: Study) -> List<Figure> {
     :mass, :change(9_000_000),
   ]
   for zone in Zone.all { all.extend([:portion(zone), :share(zone)]) }
+  all.append(Limit.all.map(limit => Figure.limit(limit)))
   for side in Side.all {
     all.append(LineFact.all.map(fact => Figure.line(side, fact)))
   }
 
   for it in study.contours {
     all.append(ContourFact.all.map(fact => Figure.contour(it.id, fact)))
+    all.push(:ring(it.id))
   }
 
   all

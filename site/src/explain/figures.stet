@@ -1,5 +1,6 @@
 // Every number in the working has a name here. The views print numbers only by those names, so a
 // number reads the same wherever it appears, and any of them can be selected.
+import ../rules/caution { Limit, caution_about, ring_within }
 import ../rules/doubts
 import ../rules/fit { Break, Segment, Side }
 import ../rules/portions { Portions, Zone }
@@ -37,6 +38,10 @@ pub type Figure =
   | total
   | density
   | mass
+  // The area between a kept contour and the one inside it.
+  | ring(id: Int)
+  // A working has this number only while its caution gives it.
+  | limit(Limit)
   // How far this working's total is from another's, which is given in cubic metres.
   | change(from: Int?)
 
@@ -55,7 +60,7 @@ pub fn value_of(working: Working, figure: Figure) -> Value? {
     (result is none) == (working.outcome is :refused(_))
   }
 
-  claim if figure is :change(_) | :line(_, :volume) and working.outcome is :refused(_) {
+  claim if figure is :change(_) | :line(_, :volume) | :limit(_) and working.outcome is :refused(_) {
     result is none
   }
 
@@ -105,6 +110,13 @@ pub fn value_of(working: Working, figure: Figure) -> Value? {
       portions = try working.portions()
       whole("Total volume", PrintedVolume(portions).total(), portions.total(), "m³")
     }
+    :ring(id) => {
+      ring = try ring_within(working.study, id)
+      title = "Area between the {ring.inner.name()} and {ring.outer.name()} contours"
+      derived(title, ring.area(), "km²")
+    }
+    :limit(limit) if caution_about(working) != :poor_fit(limit) => none
+    :limit(limit) => limit_value(limit, limit.cubic_metres(working.study))
     :change(from) => change_value(try from, try working.cubic_metres())
     :density => given("Density of the deposit", F64(working.study.density), "kg/m³")
     :mass => {
@@ -192,6 +204,11 @@ fn vent_thickness(title: Str, cm: F64) -> Value {
 
 fn portion_value(portions: Portions, zone: Zone) -> Value {
   whole("{zone.title}: volume", PrintedVolume(portions).in_zone(zone), portions.in_zone(zone), "m³")
+}
+
+fn limit_value(limit: Limit, cubic_metres: Int) -> Value {
+  quantity = Quantity { number: cubic_metres.with_commas(), unit: "m³" }
+  Value { title: "The {limit.name} that the rings can hold", shown: quantity, exact: quantity }
 }
 
 fn change_value(from: Int, to: Int) -> Value {

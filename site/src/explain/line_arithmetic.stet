@@ -5,7 +5,7 @@ import ../rules/portions { Zone }
 import ./figures { Figure, LineFact }
 import ./sum { Explanation, Sum, repeated }
 
-const about_units = "A centimetre of ash over a square kilometre is 10,000 m³."
+pub const about_units = "A centimetre of ash over a square kilometre is 10,000 m³."
 
 // The usual formulas don't suit a calculator everywhere. If ln(thickness) changes by less than
 // `gentle` along a stretch, they subtract two numbers that are nearly equal. If it changes by more

@@ -1,4 +1,5 @@
 // A working in plain words.
+import ../rules/caution { Caution, Limit, caution_about }
 import ../rules/printing { listed, precise, significant }
 import ../rules/working { Refusal, Working }
 import ./arithmetic { explain }
@@ -45,20 +46,47 @@ pub fn reason_for(working: Working, refusal: Refusal) -> Text {
   }
 }
 
+// The headline and the download both print this, with its numbers to the cubic metre.
+pub fn caution_in_full(caution: Caution) -> List<Term> {
+  match caution {
+    :doubted(doubted) => [
+      :signs(doubted.map(it => "The {it.contour.name()} contour {it.doubt.trouble}.").join(" ")),
+    ]
+    :poor_fit(limit) => [
+      :signs("The fit follows the contours poorly. Its measured "),
+      :number(:portion(:measured)),
+      :signs(" is {past(limit)} that the rings between them can hold, "),
+      :number(:limit(limit)),
+      :signs("."),
+    ]
+  }
+}
+
+table past(limit: Limit) -> Str {
+  :least => "below the least"
+  :most  => "above the most"
+}
+
+pub fn caution_in_brief(caution: Caution) -> Text {
+  :doubted(doubted) = caution else return "the fit follows the contours poorly."
+  names = listed(doubted.map(it => precise(it.contour.thickness)))
+  "check the {names} cm {if doubted.size == 1 { "contour" } else { "contours" }}."
+}
+
 // The whole working as plain text, for a report or for a colleague to check.
 pub fn report(title: Str, working: Working) -> Text {
   contours = working.study.outward().map(it => {
     "{it.name()}, {precise(it.area())} km²{if it.is_dropped { " (dropped)" } else { "" }}"
   })
 
-  var paragraphs: List<Text> = [
-    "How Much Ash Fell: {title}",
-    verdict(working),
-    decisions(working),
-    contours.join("\n"),
-  ]
+  var paragraphs: List<Text> = ["How Much Ash Fell: {title}", verdict(working)]
+  if caution_about(working) is some(caution) {
+    paragraphs.push("Caution: " + caution_in_full(caution).map(it => spelled(working, it)).join(""))
+  }
+
+  paragraphs.extend([decisions(working), contours.join("\n")])
   var written = Set<Figure>()
-  for figure in [Figure.mass, Figure.extrapolated] {
+  for figure in [Figure.mass, Figure.extrapolated, Figure.limit(:least), Figure.limit(:most)] {
     write_sums(working, figure, edit written, edit paragraphs)
   }
 

@@ -10,8 +10,16 @@ fn said_after_the_answer(working: Working) -> Text {
   if paragraph == decisions(working) { "" } else { paragraph }
 }
 
-type Fall = Int where 0 <= it <= 30
+// It takes a cliff and then a long plain for a fit to pass the most.
+table Fall | cm: Int {
+  slight   | 1
+  fair     | 7
+  cliff    | 900
+  level    | 0
+}
+
 type Growth = Int where 1 <= it <= 400
+type Spread = Int where 1 <= it <= 5
 type Step { fall: Fall, growth: Growth, is_dropped: Bool }
 type Steps = List<Step> where 3 <= it.size <= 9
 
@@ -20,11 +28,12 @@ test "a volume has a caution exactly when its contours are out of order or rule 
   steps: Steps,
   method: Method,
   slip: u8,
+  spread: Spread,
 ) {
   rows = List.filled_by(steps.size, i => {
     slipped = if i == Int(slip) { 10 } else { 1 }
-    thickness = slipped * (1 + steps[i + 1..].sum(it => Int(it.fall)))
-    (thickness, steps[..i + 1].sum(it => Int(it.growth)))
+    thickness = slipped * (10 + steps[i + 1..].sum(it => it.fall.cm))
+    (thickness, steps[..i + 1].sum(it => Int(it.growth)) * Int(spread).pow(min(i, 7)))
   })
 
   // They're pasted from the outside in, so that their ids don't give their order.

@@ -1,16 +1,22 @@
 // Reasons to doubt a contour. They're only advice, and never change the answer.
 import ./study { Contour, Study }
 
-pub table Doubt | message: Str {
-  no_thinner    | "No thinner than the one inside"
-  not_nested    | "Doesn’t enclose the one inside"
+// The message stands alone, and the trouble follows a contour's name.
+pub table Doubt | message: Str                     | trouble: Str {
+  no_thinner    | "No thinner than the one inside" | "is no thinner than the one inside"
+  not_nested    | "Doesn’t enclose the one inside" | "doesn’t enclose the one inside"
 }
 
 // Compares a contour that's kept with the next smaller one that's kept.
 pub fn doubt_about(study: Study, id: Int) -> Doubt? {
   kept = study.kept()
   position = try kept.find_where(it => it.id == id)
-  (inside, contour) = (try kept[..position].last(), kept[position])
+  doubt_between(try kept[..position].last(), kept[position])
+}
+
+pub fn doubt_between(inside: Contour, contour: Contour) -> Doubt? {
+  claim (result == :no_thinner) == not (contour.thickness < inside.thickness)
+
   if contour.thickness >= inside.thickness { return :no_thinner }
 
   (inner, outer) = (try inside.outline(), try contour.outline())

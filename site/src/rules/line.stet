@@ -2,7 +2,7 @@
 // The method is Pyle's (1989), as Fierstein and Nathenson (1992) extended it to two segments.
 
 // One centimetre of ash over one square kilometre.
-const cubic_metres_per_cm_km2 = 10_000.0
+pub const cubic_metres_per_cm_km2 = 10_000.0
 
 // A line whose thickness changes by less than this fraction across its points is level. Otherwise
 // rounding could give a level line a slope of 1e-17, and so a volume.

@@ -2,7 +2,8 @@
 import icons { Icon }
 import extra/data_table
 import widgets/toasts
-import ../explain/summary { decisions }
+import ../explain/summary { caution_in_brief, decisions }
+import ../rules/caution { caution_about }
 import ../rules/variants { Variant }
 import ../state/desk
 import ../state/selection
@@ -51,6 +52,9 @@ view Cell(variant: Variant, field: Text) {
   match field {
     "title" => <div class="about">
       <strong>{variant.title}</strong> <small>{decisions(variant.working)}</small>
+      if caution_about(variant.working) is some(caution) {
+        <div class="caution">"Caution: {caution_in_brief(caution)}"</div>
+      }
     </div>
     "extrapolated" => <Number figure={:extrapolated} basis={variant.basis}/>
     "mass" => <Number figure={:mass} basis={variant.basis}/>

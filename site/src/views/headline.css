@@ -5,6 +5,7 @@
   letter-spacing: -0.015em;
 }
 .headline h2 > span { display: block; }
+.headline .caution { margin-bottom: 1.1rem; font-size: 1.05rem; }
 .unmeasured { color: var(--ember); }
 
 .refusal {

@@ -1,5 +1,6 @@
 // The answer, or the reason that there isn't one.
-import ../explain/summary { reason_for }
+import ../explain/summary { caution_in_full, reason_for }
+import ../rules/caution { Caution, caution_about }
 import ../rules/portions { Portions, Zone }
 import ../state/desk
 import ./number { Number }
@@ -25,6 +26,7 @@ view Answer(portions: Portions) {
       <Number figure={:extrapolated}/> " of it lies where nobody measured."
     </span>
   </h2>
+  if caution_about(desk.current) is some(caution) { <FullCaution caution={caution}/> }
   <PortionBar portions={portions}/>
   <dl class="portions">
     for zone in Zone.all {
@@ -39,6 +41,18 @@ view Answer(portions: Portions) {
       </div>
     }
   </dl>
+}
+
+view FullCaution(caution: Caution) {
+  <p class="caution" role="status">
+    <strong>"Caution: "</strong>
+    for i, term in caution_in_full(caution) key i {
+      match term {
+        :signs(words) => "{words}"
+        :number(figure) => <Number figure={figure} is_exact={true}/>
+      }
+    }
+  </p>
 }
 
 // The sentences beside a bar give its numbers, so screen readers can skip it.

@@ -1,5 +1,5 @@
 import test_tabs { BrowserTab, css, open_tab }
-import ./reader { answer, open_with_areas }
+import ./reader { answer, figure, open_with_areas, sum_lines }
 
 with test_tabs
 
@@ -55,6 +55,37 @@ test "so does one that counts less than they must hold" {
     "Caution: The fit follows the contours poorly. Its measured 20,797,396 m³ is below the "
       + "least that the rings between them can hold, 36,320,000 m³.",
   ]
+}
+
+test "the limit shows its sum and lights its sources, and the download has that sum too" {
+  tab = open_with_areas(["10, 1", "9, 400", "5, 420", "1, 441"])
+  tab.click("Drop the 5 cm contour")
+  tab.click(figure(".headline", "The least that the rings can hold"))
+  expect sum_lines(tab) == ["(9 cm × 399 km²", "+ 1 cm × 41 km²)", "× 10,000", "= 36,320,000 m³"]
+  expect tab.texts(css(".contours .source")) == ["9 cm", "1 cm"]
+  expect tab.texts(css(".dot.lit + .dot-label")) == ["10 cm", "9 cm", "1 cm"]
+  tab.click(css(".workings .figure", text: "41 km²"))
+  expect sum_lines(tab) == ["441 km² − 400 km²", "= 41 km²"]
+
+  tab.click("Download the working")
+  expect tab.downloads()[0]
+    .text()
+    .ends_with(
+      "The least that the rings can hold\n  (9 cm × 399 km² + 1 cm × 41 km²) × 10,000\n"
+        + "  = 36,320,000 m³\n"
+    )
+}
+
+test "every doubted contour is named, and the limits then go unsaid" {
+  tab = open_with_areas(["10, 1", "12, 4", "9, 400", "9, 420", "1, 441"])
+  tab.click("One segment")
+  expect cautions(tab) == [
+    "Caution: The 12 cm contour is no thinner than the one inside. "
+      + "The 9 cm contour is no thinner than the one inside.",
+  ]
+  tab.click(css(".attempts button", text: "Keep this attempt"))
+  expect tab.texts(css(".attempts tbody tr:first-child .caution"))
+    == ["Caution: check the 12 and 9 cm contours."]
 }
 
 test "readings on the wrong side give no caution, and nor does a refusal" {

@@ -4,7 +4,7 @@ import ../state/desk
 import ../state/selection
 
 // A number from a working, which shows its arithmetic when it's selected.
-pub view Number(figure: Figure, basis: Basis = :current) {
+pub view Number(figure: Figure, basis: Basis = :current, is_exact: Bool = false) {
   variant = desk.variant(basis) else return
   value = value_of(variant.working, figure) else return
 
@@ -16,6 +16,6 @@ pub view Number(figure: Figure, basis: Basis = :current) {
     aria-description={value.title}
     on.click={selection.select(figure, basis: basis)}
   >
-    {value.shown.text()}
+    {if is_exact { value.exact.text() } else { value.shown.text() }}
   </button>
 }
