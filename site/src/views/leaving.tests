@@ -55,3 +55,69 @@ test "going back to an attempt asks, and either way of going on is one step of U
   tab.click("Undo")
   expect volumes(tab) == ["152 million m³", "144 million m³"]
 }
+
+type Reply = keep | discard | cancel
+type Step = weigh(is_heavy: Bool) | refit | keep | forget | start_over(Reply) | go_back(Reply)
+
+// Two decisions are enough to tell studies apart.
+type Choices { density: Int = 800, is_one_segment: Bool = true }
+
+fn choices_in(row: Str) -> Choices {
+  density = [700, 800, 900].first_where(it => row.contains("Density {it}")) else panic("no density")
+  Choices { density, is_one_segment: row.contains("One segment") }
+}
+
+test "whatever she has done, a study that isn't kept goes only if she discards it" (
+  steps: [Step; 8],
+) {
+  set_time_limit(120s)
+  tab = open_tab("/")
+  tab.click("Out to sea")
+  keep_attempt(tab)
+  tab.click("Two segments")
+  var current = Choices { is_one_segment: false }, kept: List<Choices> = [Choices {}]
+  for step in steps {
+    match step {
+      :weigh(is_heavy) => {
+        current.density = if is_heavy { 900 } else { 700 }
+        tab.type("Density in kg/m³", "{current.density}")
+        tab.press("enter")
+      }
+      :refit => {
+        current.is_one_segment = not current.is_one_segment
+        tab.click(if current.is_one_segment { "One segment" } else { "Two segments" })
+      }
+      :keep if kept.has(current) => continue
+      :keep => {
+        kept.push(current)
+        keep_attempt(tab)
+      }
+      :forget if kept.size == 1 => continue
+      :forget => {
+        kept.remove(0)
+        tab.click(css(".attempts tbody tr:first-child [aria-label^=Forget]"))
+      }
+      :start_over(_) if current == Choices {} => continue
+      :start_over(reply) | :go_back(reply) => {
+        (button, next) = if step is :start_over(_) {
+          (Text("Start over"), Choices {})
+        } else {
+          (css(".attempts tbody tr:first-child [aria-label^=Go]"), kept[0])
+        }
+
+        tab.click(button)
+        is_unkept = current != Choices {} and not kept.has(current)
+        expect is_asking(tab) == is_unkept
+        if is_unkept {
+          tab.click([keep_it, discard_it, "Cancel"][Int(reply)])
+          if reply == :keep { kept.push(current) }
+          if reply != :cancel { current = next }
+        } else {
+          current = next
+        }
+      }
+    }
+
+    expect tab.texts(css(".attempts small")).map(row => choices_in(row)) == kept + [current]
+  }
+}
