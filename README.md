@@ -11,9 +11,7 @@ A web page that turns ash depths into an eruption's volume, shows every step, an
 
 The page does each of these today, and no claim forbids it.
 
-1. **Should Start over and going back to an attempt ask first?** Both replace the current study, readings included. Only Undo brings it back, and a reload ends Undo.
-2. **Should work be kept more firmly?** It's in the browser's local storage, which can lose its last minute if the browser is killed, and is full after about 35 attempts of the largest study. A half-drawn line and the rows in a paste dialog don't outlast a reload. Sturdier storage would mean moving the work that's saved.
-3. **Should "1.200" always be refused in a paste?** With no decimal comma beside it, it's read as 1.2, though a German sheet of whole numbers means 1200. Refusing it would also hold back 1.125.
+1. **Should "1.200" always be refused in a paste?** With no decimal comma beside it, it's read as 1.2, though a German sheet of whole numbers means 1200. Refusing it would also hold back 1.125.
 
 ## Using it
 
@@ -44,6 +42,10 @@ The proofs go from a study's contours to the text of its volumes and shares. The
 - Proved: any run of drops and restores that leaves the same contours dropped gives an identical fit, break and volume.
 - Proved: dropping a contour and restoring it gives an identical caution, or again none.
 - Only tested: the buttons, and restoring after a reload.
+
+**Start over and going back to an attempt never discard unkept work unless you say so.** Both ask first, unless the current study is the same as a kept attempt or the eruption's starting study. You can keep it as an attempt and go on, discard it and go on, or cancel, as Escape does. Either way of going on is one step of Undo.
+- Proved: the rule that both use asks exactly then. Unless you discard it, the study that you leave is afterwards a kept attempt or the starting study, and no attempt is lost.
+- Only tested: the buttons, the dialog, Undo and saving.
 
 **You get the fit that you asked for, of the contours that you kept.**
 - Proved: each kept contour is handed to the fit once, at the root of its own area and the log of its own thickness, and no other is.
@@ -97,10 +99,11 @@ Everything else is only tested. The fit is compared with a plain model, and the 
   | | 3 | North | km |
   | | 4 | Depth, Ash depth, Thickness | cm |
 
-- **Each eruption has its own Undo, and its own half-drawn line.** A change in another tab ends Undo for that eruption alone, and an open Edit dialog starts again from the new numbers.
+- **Each eruption has its own Undo, and its own half-drawn line.** A change in another tab ends Undo for that eruption alone, and withdraws an open question about leaving its study. An open Edit dialog starts again from the new numbers.
+- **Work is kept in the browser's local storage,** which can lose its last minute if the browser is killed, and is full after about 35 attempts of the largest study. Undo, a half-drawn line and the rows in a paste dialog don't outlast a reload.
 - **If the saved work can't be read,** the page says so and starts afresh.
 - **A drawn line may not cross or touch itself.**
-- **An attempt is the whole study,** so going back to one also brings back its readings and its density.
+- **An attempt is the whole study,** so going back to one also brings back its readings and its density. Its answer isn't saved, so an old attempt is worked out again, and gets any caution, by today's rules.
 
 ## The code
 

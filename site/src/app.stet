@@ -15,6 +15,7 @@ import ./views/contour_buttons { ContourEditor }
 import ./views/contour_step { ContourStep }
 import ./views/fit_step { FitStep }
 import ./views/headline { Headline }
+import ./views/leaving { LeavingDialog, go_to }
 import ./views/margin { Margin }
 import ./views/trials_step { TrialsStep }
 import ./views/volume_step { MassStep, VolumeStep }
@@ -83,6 +84,7 @@ view Page() {
       "Mount Orrel and its eruptions are invented."
     </footer>
     <ContourEditor/>
+    <LeavingDialog/>
     <toasts.ToastList/>
     <tooltips.Tooltips/>
   </div>
@@ -104,7 +106,7 @@ view HistoryButtons() {
     >
       <Icon name={icons.redo_2}/>"Redo"
     </button>
-    <button class="ghost small" disabled={desk.is_untouched} on.click={desk.start_over()}>
+    <button class="ghost small" disabled={desk.is_untouched} on.click={go_to(:start)}>
       "Start over"
     </button>
   </div>

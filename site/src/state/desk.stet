@@ -3,12 +3,11 @@
 import json { Json }
 import storage
 import extra/undo { History }
+import ../rules/notebook { Notebook, Reply }
 import ../rules/study { Study }
-import ../rules/variants { Attempt, Basis, Variant }
+import ../rules/variants { Basis, Variant }
 import ../rules/working { work_out }
 import ../samples/eruptions { Eruption }
-
-data Notebook { study: Study, attempts: List<Attempt> = [] }
 
 // An eruption has no notebook until it's changed. They're kept by the eruption's name.
 data Shelf { notebooks: Map<Text, Notebook> = Map() }
@@ -22,6 +21,13 @@ var saved_by_this_tab = Map<Eruption, Notebook>()
 
 // The study as it would be if the drag that's under way were let go.
 var previewed: Study? = none
+
+pub type Destination = start | attempt(id: Int)
+
+// Where she was going when she had to be asked, and the notebook that she was asked about.
+pub data Question { destination: Destination, about: Notebook }
+
+pub var question: Question? = none
 
 // Each browser tab remembers its own eruption through a reload.
 live opened = storage.slot("eruption", Text(""), area: :session)
@@ -75,21 +81,36 @@ pub fn drop_preview() { @previewed = none }
 fn yield_to_other_tab() {
   @histories.retain((it, _) => @shelf.value.notebooks.get(it.name) == @saved_by_this_tab.get(it))
   drop_preview()
-}
 
-pub fn start_over() {
-  commit(Notebook { ..@notebook, study: @eruption.first_study() })
+  // Her reply could discard work that she hasn't seen.
+  if @question?.about != @notebook { withdraw_question() }
 }
 
 pub fn keep_attempt() {
-  id = (@notebook.attempts.last()?.id else 0) + 1
-  commit(Notebook { ..@notebook, attempts: @notebook.attempts + [Attempt { id, study: @study }] })
+  var next = copy @notebook
+  next.keep(@study)
+  commit(next)
 }
 
-pub fn return_to(id: Int) {
-  attempt = @notebook.attempts.first_where(it => it.id == id) else return
-  commit(Notebook { ..@notebook, study: attempt.study })
+// Returns whether she has gone there. If she needs to give a reply first, this asks her.
+pub fn go_to(destination: Destination, reply: Reply?) -> Bool {
+  first = @eruption.first_study()
+  wanted = match destination {
+    :start => first
+    :attempt(id) => @notebook.attempts.first_where(it => it.id == id)?.study else return false
+  }
+
+  next = @notebook.moved_to(wanted, first, reply) else {
+    @question = Question { destination, about: @notebook }
+    return false
+  }
+
+  withdraw_question()
+  commit(next)
+  true
 }
+
+pub fn withdraw_question() { @question = none }
 
 pub fn forget_attempt(id: Int) {
   commit(Notebook { ..@notebook, attempts: @notebook.attempts.filter(it => it.id != id) })

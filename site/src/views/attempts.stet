@@ -8,6 +8,7 @@ import ../rules/variants { Variant }
 import ../state/desk
 import ../state/selection
 import ./comparison { Comparison }
+import ./leaving { go_to }
 import ./number { Number }
 import ./report { ReportButton }
 import ./tables { numbers }
@@ -65,7 +66,7 @@ view Cell(variant: Variant, field: Text) {
           class="ghost icon small"
           aria-label="Go back to attempt {id}"
           data-tip="Go back to this"
-          on.click={return_to(id)}
+          on.click={go_to(:attempt(id))}
         >
           <Icon name={icons.rotate_ccw}/>
         </button>
@@ -80,11 +81,6 @@ view Cell(variant: Variant, field: Text) {
       </span>
     }
   }
-}
-
-fn return_to(id: Int) {
-  selection.clear()
-  desk.return_to(id)
 }
 
 fn forget(id: Int) {

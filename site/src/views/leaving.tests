@@ -1,3 +1,4 @@
+import random
 import test_tabs { BrowserTab, css, open_tab }
 import ./reader { answer, figure, open_with_areas }
 
@@ -56,8 +57,54 @@ test "going back to an attempt asks, and either way of going on is one step of U
   expect volumes(tab) == ["152 million m³", "144 million m³"]
 }
 
-type Reply = keep | discard | cancel
-type Step = weigh(is_heavy: Bool) | refit | keep | forget | start_over(Reply) | go_back(Reply)
+test "readings with no contours can be kept too, and Enter keeps them" {
+  tab = open_tab("/")
+  tab.click("Your own")
+  tab.click("Paste readings")
+  tab.paste(css("textarea"), "A, 1, 1, 12")
+  tab.click("Use 1 reading")
+  tab.click("Start over")
+  tab.press("enter")
+  expect tab.count(css(".reading")) == 0
+  tab.click("Go back to attempt 1")
+  expect tab.texts(css(".reading text")) == ["12"]
+}
+
+test "Cancel leaves her selection, and Undo isn't heard while she's asked" {
+  tab = open_tab("/")
+  keep_attempt(tab)
+  tab.click("Drop the 2 cm contour")
+  tab.click(figure(".headline", "Total volume"))
+  tab.click("Go back to attempt 1")
+  tab.press("ctrl+z")
+  tab.press("escape")
+  expect tab.texts(css(".arithmetic .value")) == ["144 million m³"]
+}
+
+test "a drawn starting study is still known for one after a reload" {
+  tab = open_tab("/")
+  tab.click("Drop the 2 cm contour")
+  tab.click("Start over")
+  tab.click(keep_it)
+  tab.reload()
+  tab.click("Go back to attempt 1")
+  expect not is_asking(tab) and answer(tab)[0] == "144 million m³"
+}
+
+test "the question is withdrawn if another tab changes that eruption, and only then" {
+  (first, second) = (open_tab("/"), open_tab("/"))
+  first.click("Drop the 2 cm contour")
+  first.click("Start over")
+  second.click("Phoned in")
+  second.click("Drop the 7 cm contour")
+  expect is_asking(first)
+  second.click("The April eruption")
+  second.click("Drop the 3 cm contour")
+  expect not is_asking(first) and first.count(css("tr.dropped")) == 2
+}
+
+type Press = keep | discard | cancel
+type Step = weigh(is_heavy: Bool) | refit | keep | forget | start_over(Press) | go_back(Press)
 
 // Two decisions are enough to tell studies apart.
 type Choices { density: Int = 800, is_one_segment: Bool = true }
@@ -67,16 +114,26 @@ fn choices_in(row: Str) -> Choices {
   Choices { density, is_one_segment: row.contains("One segment") }
 }
 
-test "whatever she has done, a study that isn't kept goes only if she discards it" (
-  steps: [Step; 8],
-) {
+// Every kind of step several times over, in an order that the seed picks.
+fn shuffled_steps(seed: u8) -> List<Step> {
+  var steps = List<Step>(), rng = random.new(seed)
+  for press in Press.all[..] + Press.all {
+    steps.extend([:weigh(true), :weigh(false), :refit, :refit, :keep, :forget, :forget])
+    steps.extend([:start_over(press), :go_back(press)])
+  }
+
+  rng.shuffle(edit steps)
+  steps
+}
+
+test "whatever she has done, a study that isn't kept goes only if she discards it" {
   set_time_limit(120s)
   tab = open_tab("/")
   tab.click("Out to sea")
   keep_attempt(tab)
   tab.click("Two segments")
   var current = Choices { is_one_segment: false }, kept: List<Choices> = [Choices {}]
-  for step in steps {
+  for step in shuffled_steps(each(1, 2, 3)) {
     match step {
       :weigh(is_heavy) => {
         current.density = if is_heavy { 900 } else { 700 }
@@ -98,7 +155,7 @@ test "whatever she has done, a study that isn't kept goes only if she discards i
         tab.click(css(".attempts tbody tr:first-child [aria-label^=Forget]"))
       }
       :start_over(_) if current == Choices {} => continue
-      :start_over(reply) | :go_back(reply) => {
+      :start_over(press) | :go_back(press) => {
         (button, next) = if step is :start_over(_) {
           (Text("Start over"), Choices {})
         } else {
@@ -109,9 +166,9 @@ test "whatever she has done, a study that isn't kept goes only if she discards i
         is_unkept = current != Choices {} and not kept.has(current)
         expect is_asking(tab) == is_unkept
         if is_unkept {
-          tab.click([keep_it, discard_it, "Cancel"][Int(reply)])
-          if reply == :keep { kept.push(current) }
-          if reply != :cancel { current = next }
+          tab.click([keep_it, discard_it, "Cancel"][Int(press)])
+          if press == :keep { kept.push(current) }
+          if press != :cancel { current = next }
         } else {
           current = next
         }
