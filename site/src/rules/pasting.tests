@@ -219,3 +219,28 @@ test "however a sheet is written, it's read as it was meant or held back" (
     }
   }
 }
+
+test "an area with a thousands point is held back, though no decimal comma gives it away" {
+  expect areas("10;1.200\n5;3.400\n2;9.800").mistakes.map(it => it.problem) == [
+    "“1.200” could be 1200 or 1.2000. Write one of those.",
+    "“3.400” could be 3400 or 3.4000. Write one of those.",
+    "“9.800” could be 9800 or 9.8000. Write one of those.",
+  ]
+}
+
+test "an area's thousands comma isn't answered with a thousands point" {
+  expect areas("10;1,200").mistakes[0].problem.contains("1200 or 1.2000.")
+  expect areas("10;{each("1200", "1.2000")}").is_usable()
+}
+
+test "a message doesn't offer a spelling that's out of range" {
+  expect areas("150,000;5").mistakes.map(it => it.problem)
+    == ["“150,000” could be misread. If you mean 150.000, write that."]
+  expect areas("5;-1,200").mistakes.map(it => it.problem)
+    == ["An area has to be from 0.001 to 510 million km²."]
+}
+
+test "a thickness or a reading with three decimal places is taken as it stands" {
+  expect areas("1.125;40") == Pasted { rows: [(1.125, 40.0)] }
+  expect readings("A;1.125;2;3").rows.map(it => it.place.x) == [1.125]
+}

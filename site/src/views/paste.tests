@@ -25,6 +25,22 @@ test "one bad line holds back the paste, and closing the dialog doesn't lose the
   expect tab.value(areas_field) == "10; 50\n5; 1,200"
 }
 
+test "a German sheet's areas are held back until she says what they are" {
+  tab = open_tab("/")
+  tab.click("Your own")
+  tab.click("Paste areas")
+  tab.type(areas_field, "10;1.200\n5;3.400\n2;9.800")
+  expect tab.count(css(".mistakes p")) == 3 and tab.is_disabled("Use 0 contours")
+  (rows, volume) = each(
+    ("10;1200\n5;3400\n2;9800", "739 million m³"),
+    ("10;1.2000\n5;3.400\n2;9.800", "739,000 m³"),
+    ("10;153.938\n5;437.435\n2;1485.451", "108 million m³"),
+  )
+  tab.type(areas_field, rows)
+  tab.click("Use 3 contours")
+  expect answer(tab)[0] == volume
+}
+
 test "a heading for other numbers holds back the paste until it's mended or deleted" {
   tab = open_tab("/")
   tab.click("Your own")
