@@ -244,3 +244,72 @@ test "a thickness or a reading with three decimal places is taken as it stands" 
   expect areas("1.125;40") == Pasted { rows: [(1.125, 40.0)] }
   expect readings("A;1.125;2;3").rows.map(it => it.place.x) == [1.125]
 }
+
+// A way to write a number, and what its point says about the paste.
+type Point = no_point | ambiguous | decimal
+
+table Spelling | digits: Str | point: Point {
+  whole        | "1200"      | :no_point
+  one_digit    | "1.200"     | :ambiguous
+  three_digits | "153.938"   | :ambiguous
+  signed       | "+12.500"   | :ambiguous
+  four_digits  | "1485.451"  | :decimal
+  zero_first   | "0.125"     | :decimal
+  padded       | "01.125"    | :decimal
+  no_digits    | ".125"      | :decimal
+  two_places   | "3.40"      | :decimal
+  four_places  | "1.2000"    | :decimal
+  exponent     | "1.200e1"   | :decimal
+}
+
+type Spellings = List<(Spelling, Spelling)> where it.size <= 3
+
+test "ambiguous areas hold back a paste, unless another number shows that a point is decimal" (
+  rows: Spellings,
+  has_units: Bool,
+) {
+  (cm, km2) = if has_units { (" cm", "km2") } else { ("", "") }
+  separator = each("\t", ";", ",")
+  pasted = areas(rows.map(it => "{it.0.digits}{cm}{separator}{it.1.digits}{km2}").join("\n"))
+
+  is_shown = rows.any(it => it.0.point == :decimal or it.1.point == :decimal)
+  for i, (_, area) in rows {
+    is_held = pasted.mistakes.any(it => it.line_number == i + 1)
+    expect is_held == (area.point == :ambiguous and not is_shown)
+  }
+}
+
+// The spellings that a message tells her to write.
+fn offered_by(problem: Str) -> List<Text> {
+  words = (problem.cut_text("”").1 else "").words().list()
+  words
+    .filter(it => it.bytes.any(byte => byte.is_digit()))
+    .map(it => Text(it[..it.size - Int(it.ends_with(".") or it.ends_with(","))]))
+}
+
+test "whichever spelling a message offers is taken in that cell, and means what the cell could" {
+  row = each("_;5", "5;_", "5;_ km²", "A;_;2;3", "A;_;15000;3", "A;15000;_;3", "A;1;2;_")
+  is_areas = not row.starts_with("A")
+  var offers = 0
+  for other in ["2", "2.5", "2,5"] {
+    top = if is_areas { "{other};7" } else { "B;{other};1;1" }
+    for whole in ["1", "-1", "15", "150", "1485", "600000"] {
+      for ending in [",200", ".200", ",000", ",200e1", ".200e1"] {
+        cell = whole + ending
+        mistake = mistakes_in("{top}\n{row.replace("_", cell)}", is_areas).first() else continue
+        meanings = ["", "."].map(mark => (whole + mark + ending[1..]).to_float())
+        for spelling in offered_by(mistake.problem) {
+          expect mistakes_in("{top}\n{row.replace("_", spelling)}", is_areas) == []
+          expect meanings.has(spelling.replace(",", ".").to_float())
+          offers += 1
+        }
+      }
+    }
+  }
+
+  expect offers > 50
+}
+
+fn mistakes_in(text: Str, is_areas: Bool) -> List<Mistake> {
+  if is_areas { areas(text).mistakes } else { readings(text).mistakes }
+}
