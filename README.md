@@ -7,12 +7,6 @@ A web page that turns ash depths into an eruption's volume, shows every step, an
     stet prove          # proves the claims
     stet release        # writes the site to site/dist
 
-## Open questions for the owner
-
-The page does each of these today, and no claim forbids it.
-
-1. **Should "1.200" always be refused in a paste?** With no decimal comma beside it, it's read as 1.2, though a German sheet of whole numbers means 1200. Refusing it would also hold back 1.125.
-
 ## Using it
 
 Open one of four eruptions of the invented Mount Orrel, or **Your own**, where you can paste readings.
@@ -88,6 +82,8 @@ Everything else is only tested. The fit is compared with a plain model, and the 
 - **A contour has one trouble at a time.** If it's no thinner and also doesn't enclose the one inside, the table and the caution give the first. Enclosing is checked only when both were drawn.
 - **There's also no volume** if a portion is over 100,000 km³, or if all three round to 0 m³. A line that changes by less than a millionth along its length counts as level.
 - **A paste is taken whole or not at all.** It has to be in cm, km and km², and a cell such as "1,200" is refused as ambiguous. So is "1.200" if another number has a decimal comma, and a row such as "2,5" if any row is split by tabs, semicolons or spaces. It can bring the contours up to 100, or hold 2,000 readings.
+- **A pasted area is ambiguous if it's one to three digits, not starting with 0, then a point and exactly three digits,** as "1.200" is. It holds back the paste, unless some number in that paste has a point and isn't of that form, such as 3.4, 0.125 or 1485.451. A unit or a plus sign makes no difference. The rule doesn't apply to thicknesses or readings.
+- **A message offers only spellings that are then taken in that cell,** such as 1200 and 1.2000. One that would be out of range isn't offered.
 - **A heading is skipped only if it names every column, in order, with no unit or the right one.** Any other heading holds back the paste, and nothing is converted. A heading is a first line in which no cell is a number. Capitals and spaces don't matter, and a unit is written as in `Area (km2)`, `Area [km2]`, `Area km2`, `area_km2` or `Area/km2`.
 
   | Paste | Column | Names | Unit |

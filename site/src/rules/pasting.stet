@@ -50,13 +50,14 @@ pub spec fn Pasted.accounts_for(self, text: Str) -> Bool {
 type Unreadable { problem: Text }
 
 // How a paste is written. One row alone may not show that.
-type Style { is_split_at_commas: Bool, has_decimal_commas: Bool }
+type Style { is_split_at_commas: Bool, has_decimal_commas: Bool, has_decimal_points: Bool }
 
 fn style_of(text: Str) -> Style {
   rows = text.lines().filter(line => not is_heading(cells_of(line)))
   Style {
     is_split_at_commas: not rows.any(line => has_other_separator(line)),
     has_decimal_commas: rows.any(line => cells_of(line).any(cell => has_decimal_comma(cell))),
+    has_decimal_points: rows.any(line => cells_of(line).any(cell => has_decimal_point(cell))),
   }
 }
 
@@ -67,6 +68,24 @@ fn has_other_separator(line: Str) -> Bool {
 fn has_decimal_comma(cell: Str) -> Bool {
   is_before_a_digit = cell.bytes.cut(',').1?.first() is some('0'..='9')
   is_like_a_number(cell) and is_before_a_digit and not may_mark_thousands(cell, ',')
+}
+
+// Only areas ask this, so a reading's units aren't among these.
+fn has_decimal_point(cell: Str) -> Bool {
+  ["cm", "km²", "km2"].any(unit => {
+    digits = digits_in(cell, unit)
+    digits.has('.') and digits.to_float() is not none and not is_like_thousands(digits)
+  })
+}
+
+// One to three digits that don't start with 0, a point, and exactly three more, as in 1.200.
+fn is_like_thousands(digits: Str) -> Bool {
+  unsigned = digits.strip_prefix("+") else digits
+  (whole, some(rest)) = unsigned.bytes.cut('.') else return false
+  1 <= whole.size <= 3
+    and whole[0] != '0'
+    and rest.size == 3
+    and [whole, rest].all(part => part.all(it => it.is_digit()))
 }
 
 // As the comma may in 1,200, but not in 1,25 or 0,125.
@@ -99,25 +118,32 @@ fn read_area(cells: [Text], style: Style) -> (Thickness, Area) {
   [thickness, area] = cells
     else fail Unreadable { problem: "Give two numbers: a thickness, and then an area." }
   (
-    Thickness.of(style.number(thickness, "cm"))
+    Thickness.of(style.number(thickness, "cm", it => Thickness.of(it) is not none))
       else fail Unreadable { problem: "A thickness has to be from 0.001 to 100,000 cm." },
-    Area.of(style.number(area.replace("km2", "km²"), "km²"))
-      else fail Unreadable { problem: "An area has to be from 0.001 to 510 million km²." },
+    Area.of(
+      style.number(area.replace("km2", "km²"), "km²", it => Area.of(it) is not none, is_area: true)
+    ) else fail Unreadable { problem: "An area has to be from 0.001 to 510 million km²." },
   )
 }
 
 fn read_reading(cells: [Text], style: Style) -> Reading {
   [site, east, north, typed_depth] = cells
     else fail Unreadable { problem: "Give a site’s name, its km east, its km north and its depth." }
-  place = point(style.number(east, "km"), style.number(north, "km"))
-  if place.length() > farthest_km {
+
+  // A north that can't be read gets its own message, once the east has been read.
+  least_north = value_of(digits_in(north, "km")) else 0.0
+  x = style.number(east, "km", it => is_on_earth(it, least_north))
+  y = style.number(north, "km", it => is_on_earth(x, it))
+  if not is_on_earth(x, y) {
     fail Unreadable { problem: "Give the site’s place in km from the vent." }
   }
 
-  depth = Depth.of(style.number(typed_depth, "cm"))
+  depth = Depth.of(style.number(typed_depth, "cm", it => Depth.of(it) is not none))
     else fail Unreadable { problem: "A depth has to be from 0 to 100,000 cm." }
-  Reading { site, place, depth }
+  Reading { site, place: point(x, y), depth }
 }
+
+fn is_on_earth(east: F64, north: F64) -> Bool { point(east, north).length() <= farthest_km }
 
 fn read_lines<T: Owned>(
   text: Str,
@@ -210,16 +236,51 @@ fn Column.is_named_by(self, cell: Str) -> Bool {
 
 fn squeezed(text: Str) -> Text { text.lower_ascii().replace(" ", "") }
 
-fn Style.number(self, cell: Str, unit: Str) -> F64 {
-  digits = (cell.strip_suffix(unit) else cell).trim().replace("−", "-")
+fn digits_in(cell: Str, unit: Str) -> Text {
+  (cell.strip_suffix(unit) else cell).trim().replace("−", "-")
+}
+
+// Takes a comma or a point for a decimal mark.
+fn value_of(digits: Str) -> F64? { digits.replace(",", ".").to_float() }
+
+// The caller refuses a number that's out of range. `is_in_range` keeps a message from offering one.
+fn Style.number(
+  self,
+  cell: Str,
+  unit: Str,
+  is_in_range: fn(F64) -> Bool,
+  is_area: Bool = false,
+) -> F64 {
+  digits = digits_in(cell, unit)
+  value = value_of(digits) else fail Unreadable { problem: "“{cell}” isn’t a number of {unit}." }
+  is_ambiguous = may_mark_thousands(digits, ',')
+    or (@has_decimal_commas and may_mark_thousands(digits, '.'))
+    or (is_area and not @has_decimal_points and is_like_thousands(digits))
+  if not is_ambiguous { return value }
+
   pointed = digits.replace(",", ".")
-  value = pointed.to_float() else fail Unreadable { problem: "“{cell}” isn’t a number of {unit}." }
-  if may_mark_thousands(digits, ',') or (@has_decimal_commas and may_mark_thousands(digits, '.')) {
-    fraction = if @has_decimal_commas { "{digits}0" } else { pointed }
-    fail Unreadable {
-      problem: "“{cell}” could be {pointed.replace(".", "")} or {fraction}. Write one of those.",
-    }
+  fraction = if @has_decimal_commas {
+    with_four_places(digits)
+  } else if is_area {
+    with_four_places(pointed)
+  } else {
+    pointed
   }
 
-  value
+  offered = [pointed.replace(".", ""), fraction].filter(
+    it => value_of(it) is some(meant) and is_in_range(meant)
+  )
+  problem = match offered {
+    [] => return value
+    [only] => "“{cell}” could be misread. If you mean {only}, write that."
+    else => "“{cell}” could be {offered.join(" or ")}. Write one of those."
+  }
+
+  fail Unreadable { problem }
+}
+
+// The zero goes before any exponent.
+fn with_four_places(digits: Str) -> Text {
+  end = digits.bytes.find_in(ascii_set("eE")) else digits.size
+  "{digits[..end]}0{digits[end..]}"
 }

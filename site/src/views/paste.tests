@@ -17,7 +17,7 @@ test "one bad line holds back the paste, and closing the dialog doesn't lose the
   tab.click("Paste areas")
   tab.type(areas_field, "10; 50\n5; 1,200")
   expect tab.texts(css(".mistakes p"))
-    == ["Line 2: “1,200” could be 1200 or 1.200. Write one of those."]
+    == ["Line 2: “1,200” could be 1200 or 1.2000. Write one of those."]
   expect tab.is_disabled("Use 1 contour")
   tab.press("escape")
   expect answer(tab) == april_answer
@@ -126,7 +126,7 @@ test "the largest pastes are drawn in full" {
 
 test "extreme contours get a reason and not a broken page" {
   (text, reason) = each(
-    ("100, 100|1, 100.001", "inside the contours"),
+    ("100, 100|1, 100.0010", "inside the contours"),
     ("10, 100|9.9999, 10000", "thins so slowly"),
     ("100000, 0.001|0.001, 510000000", "inside the contours"),
     ("0.002, 0.001|0.001, 0.002", "a cubic metre"),
