@@ -126,3 +126,27 @@ test "no label touches a number of either axis, whatever its length and place" {
     expect labels_touching_an_axis(tab) == []
   }
 }
+
+// How many times a note lies over a dot, a dot's label or another note.
+fn count_covered(tab: BrowserTab) -> Int {
+  marks = tab.bounding_boxes(css(".plot .halo, .plot .dot-label"))
+  notes = tab.bounding_boxes(css(".plot .annotation"))
+  var covered = 0
+  for i, note in notes {
+    covered += (marks + notes[..i]).count(it => it.overlaps(note))
+  }
+
+  covered
+}
+
+test "no note hides a contour of Phoned in, and each dot can be selected" {
+  tab = open_tab("/")
+  tab.resize(each(1280, 390), 800)
+  tab.click("Phoned in")
+  tab.click("One segment")
+  expect tab.count(css(".plot .annotation")) == 2 and count_covered(tab) == 0
+  for cm in ["30", "15", "8", "3", "1.5", "7"] {
+    tab.click("The {cm} cm contour on the plot")
+    expect tab.texts(css(".arithmetic h2")) == ["√area of the {cm} cm contour"]
+  }
+}
