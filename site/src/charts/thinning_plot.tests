@@ -1,3 +1,4 @@
+import random
 import test_tabs { BrowserTab, css, open_tab }
 import ../views/reader { answer, coordinate, figure, open_with_areas }
 
@@ -148,5 +149,31 @@ test "no note hides a contour of Phoned in, and each dot can be selected" {
   for cm in ["30", "15", "8", "3", "1.5", "7"] {
     tab.click("The {cm} cm contour on the plot")
     expect tab.texts(css(".arithmetic h2")) == ["√area of the {cm} cm contour"]
+  }
+}
+
+// The last study is so crowded that it leaves a note no room.
+test "however the dots are scattered, no note covers one, its label or another note" {
+  set_time_limit(120s)
+  tab = open_with_areas(["10, 50", "2, 400"])
+  tab.resize(each(1280, 660), 800)
+  var rng = random.new(7)
+  for count in [2, 2, 4, 5, 6, 8, 12, 20, 100] {
+    slope = 8.0 * rng.float() - 2.0
+    rows = List.filled_by(count, _ => {
+      along = rng.float()
+      thickness = (3.0 + 3.0 * rng.float() - slope * along).exp()
+      "{thickness.to_fixed(4)}, {(1.0 + 30.0 * along).powi(2).to_fixed(1)}"
+    })
+
+    tab.click("Paste areas")
+    tab.paste(css("textarea"), rows.join("\n"))
+    tab.click("Replace the contours that are there")
+    tab.click("Use {count} contours")
+    for method in ["One segment", "Two segments"] {
+      tab.click(method)
+      expect tab.count(css(".plot .annotation")) == 1 + tab.count(css(".plot .segment"))
+      expect count_covered(tab) == 0
+    }
   }
 }
