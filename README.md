@@ -69,6 +69,7 @@ The proofs go from a study's contours to the text of its volumes and shares. The
 **Smaller rules.**
 - Proved: there's a trial without each kept contour, each trial's study differs from yours only in the decision that it's named for, an attempt is worked out from the study that was kept, and the range's ends are the least and the greatest of the trials that have a volume. That the other fit gets its trial is only tested.
 - Proved: a paste never gives more rows than its limit, and every line that isn't blank is counted as a row or a mistake, bar one at most. That the one is a heading, and reading the numbers, are only tested.
+- Proved: the place that's chosen for a note on the plot overlaps none of the places that it's told are taken. That those are where the dots and labels are drawn, and that the note fits its place, are only tested.
 
 Everything else is only tested. The fit is compared with a plain model, and the volumes with the published formulas and with numerical integration. Every kind of sum that the page prints is keyed into a separate calculator, which has to get the printed answer. That's on sample studies, and for the volumes, on lines from nearly level to very steep, where the page prints other forms of the formula. A sum's numbers have six figures, so fewer are left when it subtracts the areas or √areas of two contours that almost coincide. Page tests read back the figures, the map, the charts and the bars, and try interrupted drags, bad pastes, touch, keys alone, two tabs and random use.
 
@@ -98,6 +99,7 @@ Everything else is only tested. The fit is compared with a plain model, and the 
 - **Each eruption has its own Undo, and its own half-drawn line.** A change in another tab ends Undo for that eruption alone, and withdraws an open question about leaving its study. An open Edit dialog starts again from the new numbers.
 - **Work is kept in the browser's local storage,** which can lose its last minute if the browser is killed, and is full after about 35 attempts of the largest study. Undo, a half-drawn line and the rows in a paste dialog don't outlast a reload.
 - **If the saved work can't be read,** the page says so and starts afresh.
+- **A note on the plot moves up or along its line** to keep clear of the dots, their labels and the other notes. If there's no room nearby it goes below the plot, as every note does on a phone.
 - **A drawn line may not cross or touch itself.**
 - **An attempt is the whole study,** so going back to one also brings back its readings and its density. Its answer isn't saved, so an old attempt is worked out again, and gets any caution, by today's rules.
 

@@ -48,6 +48,8 @@
 .annotation button.figure { font-style: normal; font-weight: 700; pointer-events: auto; }
 .annotation strong, .equations strong { display: block; color: var(--tone); font: 700 12.5px/17px var(--font-sans); }
 
+.annotation.below { position: static; translate: none; }
+.annotation.below strong { display: inline; margin-right: 0.3em; }
 .annotation.one-line strong { display: inline; }
 .leader { stroke: var(--faint-ink); }
 

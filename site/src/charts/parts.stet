@@ -22,9 +22,12 @@ pub view RootAreaAxis(across: Scale, y: F64) {
   </g>
 }
 
-// A remark that's laid over a chart, with its bottom left corner at a spot. On a phone it goes
-// below.
-pub view Annotation(spot: Point, children: view(), ...p) {
-  left = spot.x.min_ignoring_nan(layout.width - 190.0)
-  <p class="annotation" style.left="{left}px" style.top="{spot.y}px" ...>children()</p>
+// In pixels, the room that a remark is allowed, unless it has a long number.
+pub const annotation_width = 190.0
+
+// A remark that's laid over a chart, with its bottom left corner at a spot. On a phone, or if it
+// has no spot, it goes below.
+pub view Annotation(spot: Point?, children: view(), ...p) {
+  left = (spot?.x else 0.0).min_ignoring_nan(layout.width - annotation_width)
+  <p class="annotation" class.below={spot is none} style.left="{left}px" style.top="{spot?.y else 0.0}px" ...>children()</p>
 }

@@ -1,6 +1,7 @@
 // The logarithm of thickness against the square root of area, with the fitted segments.
+import ../explain/figures { Figure, value_of }
 import ../rules/fit { Fit, Segment }
-import ../rules/geometry { Point, point }
+import ../rules/geometry { Point, distance, point }
 import ../rules/line { Line, Plotted }
 import ../rules/printing { precise }
 import ../rules/study { Contour }
@@ -11,7 +12,8 @@ import ../state/selection
 import ../views/hatch { Hatch }
 import ../views/number { Number }
 import ./break_handle { BreakHandle }
-import ./parts { Annotation, RootAreaAxis, root_area_scale }
+import ./parts { Annotation, RootAreaAxis, annotation_width, root_area_scale }
+import ./room { Patch, first_clear }
 import ./scale { Scale }
 
 const top = 52.0
@@ -20,6 +22,9 @@ const bottom = 410.0
 // In pixels, how far a label is below its dot and to the side, and about how wide a letter is.
 const label_offset = 22.0
 const letter_width = 7.0
+
+const halo_radius = 13.0
+const remark_height = 40.0
 
 // The axes allow for dropped contours too, so they hold still while the fit changes.
 live points = desk.study.contours.map(plot)
@@ -37,7 +42,7 @@ live up = Scale {
 fn with_room_for_labels(whole: Scale, contours: [Contour]) -> Scale {
   var start = whole.start
   for contour in contours {
-    leftmost = whole.start + label_offset + F64(contour.name().char_count()) * letter_width / 2.0
+    leftmost = whole.start + label_offset + label_width(contour) / 2.0
     along = plot(contour).x / whole.high
     start = max(start, (leftmost - along * whole.end) / (1.0 - along))
   }
@@ -122,9 +127,8 @@ view Stretch(line: Line, from: F64, to: F64, ...line) {
 view Dot(contour: Contour, fit: Fit) {
   fn select() { selection.select(:contour(contour.id, :root_area)) }
 
-  (x, y) = (@across.at(plot(contour).x), @up.at(plot(contour).y))
+  (centre, label) = (dot_spot(contour), label_spot(contour, fit))
   segment = segment_of(fit, plot(contour))
-  is_rising = segment is some(own) and own.line.thinning < 0.0
 
   <g
     class="dot"
@@ -138,18 +142,27 @@ view Dot(contour: Contour, fit: Fit) {
     on.keydown.enter={select()}
     on.keydown.space.prevent={select()}
   >
-    <circle class="halo" cx={x} cy={y} r="13"/>
-    <circle class="centre" cx={x} cy={y} r="6"/>
+    <circle class="halo" cx={centre.x} cy={centre.y} r={halo_radius}/>
+    <circle class="centre" cx={centre.x} cy={centre.y} r="6"/>
   </g>
-  <text
-    class="dot-label"
-    x={if is_rising { x + label_offset } else { x - label_offset }}
-    y={min(y + label_offset, bottom - 3.0)}
-    text-anchor="middle"
-  >
-    {contour.name()}
-  </text>
+  <text class="dot-label" x={label.x} y={label.y} text-anchor="middle">{contour.name()}</text>
 }
+
+fn dot_spot(contour: Contour) -> Point {
+  point(@across.at(plot(contour).x), @up.at(plot(contour).y))
+}
+
+// The middle of the label's baseline.
+fn label_spot(contour: Contour, fit: Fit) -> Point {
+  dot = dot_spot(contour)
+  is_rising = segment_of(fit, plot(contour)) is some(own) and own.line.thinning < 0.0
+  point(
+    if is_rising { dot.x + label_offset } else { dot.x - label_offset },
+    min(dot.y + label_offset, bottom - 3.0),
+  )
+}
+
+fn label_width(contour: Contour) -> F64 { F64(contour.name().char_count()) * letter_width }
 
 // A contour on the break is drawn as the outer segment's, unless the inner one has only one other.
 fn segment_of(fit: Fit, dot: Plotted) -> Segment? {
@@ -176,24 +189,56 @@ view Remarks(fit: Fit) {
   }
 }
 
-// One spot is above the line at the vent, and one above each segment. Any that would overlap the
-// next is moved up.
-fn remark_spots(fit: Fit) -> List<Point> {
-  var spots: List<Point> = [spot_above(fit.innermost().line, 0.0)]
+// One spot is above the line at the vent, and one above each segment. Each keeps clear of the dots,
+// their labels and the remarks after it, and is none if there's no room nearby.
+fn remark_spots(fit: Fit) -> List<Point?> {
+  first = fit.innermost()
+  var choices: List<List<Patch>> = [
+    places_above(first.line, 0.0, :line(first.side, :vent_thickness)),
+  ]
   for segment in fit.segments() {
-    spots.push(spot_above(segment.line, 0.6 * segment.from + 0.4 * segment.to))
+    x = 0.6 * segment.from + 0.4 * segment.to
+    choices.push(places_above(segment.line, x, :line(segment.side, :halving)))
   }
 
-  for i in reverse 1..spots.size {
-    gap = (spots[i] - spots[i - 1]).abs()
-    if gap.x < 180.0 and gap.y < 40.0 { spots[i - 1].y = spots[i].y - 40.0 }
+  var spots = List<Point?>()
+  var taken = desk.study.contours.flat_map(contour => [
+    Patch.around(dot_spot(contour), halo_radius, halo_radius),
+    Patch.around(label_spot(contour, fit) - point(0.0, 4.0), label_width(contour) / 2.0 + 2.0, 9.0),
+  ])
+  for places in choices.reversed() {
+    found = first_clear(places, taken)
+    if found is some(patch) { taken.push(patch) }
+    spots.insert(0, found.map(it => point(it.left, it.bottom)))
   }
 
   spots
 }
 
+// Where a remark with this number could go: just above the line at x, or else higher up or a little
+// way along it. The nearest come first.
+fn places_above(line: Line, x: F64, figure: Figure) -> List<Patch> {
+  letters = value_of(desk.current, figure)?.shown.text().char_count() else 0
+  width = max(annotation_width, 120.0 + 9.0 * F64(letters))
+
+  var corners = List<Point>()
+  for pixels in -120..=120 by 20 {
+    var corner = spot_above(line, max(x + F64(pixels) * @across.per_pixel(), 0.0))
+    corner.x = min(corner.x, layout.width - width)
+    while corner.y >= top + remark_height {
+      corners.push(corner)
+      corner.y -= 4.0
+    }
+  }
+
+  wanted = spot_above(line, x)
+  corners.sorted_by(it => distance(it, wanted)).map(it => {
+    Patch { left: it.x, right: it.x + width, top: it.y - remark_height, bottom: it.y }
+  })
+}
+
 // A line that rises has to be cleared at the remark's far end.
 fn spot_above(line: Line, x: F64) -> Point {
   highest = max(line.y_at(x), line.y_at(x + 180.0 * @across.per_pixel()))
-  point(@across.at(x) + 14.0, (@up.at(highest) - 10.0).clamp(top + 40.0, bottom))
+  point(@across.at(x) + 14.0, (@up.at(highest) - 10.0).clamp(top + remark_height, bottom))
 }

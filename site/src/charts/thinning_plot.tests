@@ -145,14 +145,16 @@ test "no note hides a contour of Phoned in, and each dot can be selected" {
   tab.resize(each(1280, 390), 800)
   tab.click("Phoned in")
   tab.click("One segment")
-  expect tab.count(css(".plot .annotation")) == 2 and count_covered(tab) == 0
+  expect tab.count(css(".plot .annotation:not(.below)")) == 2 and count_covered(tab) == 0
   for cm in ["30", "15", "8", "3", "1.5", "7"] {
     tab.click("The {cm} cm contour on the plot")
     expect tab.texts(css(".arithmetic h2")) == ["√area of the {cm} cm contour"]
+
+    // On a phone, the arithmetic takes the lower half of the window until it's closed.
+    tab.click("Close the arithmetic")
   }
 }
 
-// The last study is so crowded that it leaves a note no room.
 test "however the dots are scattered, no note covers one, its label or another note" {
   set_time_limit(120s)
   tab = open_with_areas(["10, 50", "2, 400"])
@@ -176,4 +178,14 @@ test "however the dots are scattered, no note covers one, its label or another n
       expect count_covered(tab) == 0
     }
   }
+}
+
+test "a note that has no room goes below the plot, with its number" {
+  set_time_limit(120s)
+  tab = open_with_areas(List.filled_by(49, i => {
+    "{(0.01 * 10.0.powi(i / 7) * 0.9.powi(i % 7)).to_fixed(5)}, {(10 * (i % 7) + 1).pow(2)}"
+  }))
+
+  tab.click("One segment")
+  expect tab.count(css(".plot .annotation.below .figure")) == 2 and count_covered(tab) == 0
 }
