@@ -29,5 +29,13 @@ pub const annotation_width = 190.0
 // has no spot, it goes below.
 pub view Annotation(spot: Point?, children: view(), ...p) {
   left = (spot?.x else 0.0).min_ignoring_nan(layout.width - annotation_width)
-  <p class="annotation" class.below={spot is none} style.left="{left}px" style.top="{spot?.y else 0.0}px" ...>children()</p>
+  <p
+    class="annotation"
+    class.below={spot is none}
+    style.left="{left}px"
+    style.top="{spot?.y else 0.0}px"
+    ...
+  >
+    children()
+  </p>
 }

@@ -22,7 +22,7 @@ test "Start over can still be undone after another tab has changed another erupt
   (first, second) = (open_on("Phoned in"), open_on("Out to sea"))
   first.click("Drop the 7 cm contour")
   first.click("Start over")
-  first.click("Discard it and go on")
+  first.click("Discard and go on")
   second.click("Drop the 8 cm contour")
   first.click("Undo")
   expect first.count(css("tr.dropped")) == 1 and second.count(css("tr.dropped")) == 1

@@ -61,7 +61,7 @@ test "a deletion can be undone and redone, and so can starting over" {
   tab.click("Redo")
   expect answer(tab) == without
   tab.click("Start over")
-  tab.click("Discard it and go on")
+  tab.click("Discard and go on")
   expect answer(tab) == april_answer
   tab.click("Undo")
   expect answer(tab) == without

@@ -26,10 +26,10 @@ pub view LeavingDialog() {
       </p>
       <footer>
         <button type="button" class="ghost danger" on.click={go_to(destination, reply: :discard)}>
-          "Discard it and go on"
+          "Discard and go on"
         </button>
         <button type="button" on.click={desk.withdraw_question()}>"Cancel"</button>
-        <button class="primary" autofocus>"Keep it and go on"</button>
+        <button class="primary" autofocus>"Keep and go on"</button>
       </footer>
     </form>
   </dialog.Dialog>

@@ -4,8 +4,8 @@ import ./reader { answer, figure, open_with_areas }
 
 with test_tabs
 
-const keep_it = "Keep it and go on"
-const discard_it = "Discard it and go on"
+const keep_it = "Keep and go on"
+const discard_it = "Discard and go on"
 
 fn is_asking(tab: BrowserTab) -> Bool { tab.count(css("dialog")) == 1 }
 
