@@ -60,7 +60,7 @@ The proofs go from a study's contours to the text of its volumes and shares. The
 **A doubtful volume is still given, but with a caution.** If any kept contour is no thinner than the one inside it, or doesn't enclose it, the caution names each such contour. Otherwise the measured portion is compared with the rings between neighbouring kept contours. The most that they can hold is the sum of each ring's area times its inner contour's thickness, and the least uses the outer contour's. Above the most or below the least, in whole m³, the caution gives the portion and that limit. Readings on the wrong side give no caution.
 - Proved: there's a caution exactly when there's a volume and either a contour is doubted or the portion passes a limit. It lists every doubted contour and no other, or else gives a limit that was passed.
 - Proved: a volume with no caution has kept contours that each are thinner than the last.
-- Only tested: whether one line encloses another, adding up the two limits, the words, and that the headline, the download and the rows show them. The headline and the download print the same sentence.
+- Only tested: putting the contours in order of area, whether one line encloses another, adding up the two limits, the words, and that the headline, the download and the rows show them. The headline and the download print the same sentence.
 
 **Sound contours aren't refused.**
 - Proved: "too few" means that there aren't two different areas. If both rates are above zero there's a volume, unless the formula's answer for a portion isn't a number from 0 to 100,000 km³ ("too large"), or all three round to 0 m³ ("too small").
