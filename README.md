@@ -12,14 +12,28 @@ A web page that turns ash depths into an eruption's volume, shows every step, an
 Open one of four eruptions of the invented Mount Orrel, or **Your own**, where you can paste readings.
 
 1. **Draw a contour** by clicking or tracing, or **paste areas**. Select a drawn contour to drag its points. The table says which contours the readings contradict, and any can be dropped and restored.
-2. Fit **one or two segments** to ln(thickness) against √area. Drag the break, or move it with the arrow keys.
-3. Read the volume in its three portions, and give your **density** for the mass. A doubtful volume has a **caution** under the headline, in the download and on its attempt's row.
-4. See how far the answer moves when each contour is left out, or the other fit is used.
+2. Fit **one or two segments**, a **power law** or a **Weibull** curve to ln(thickness) against √area. Drag the break, or move it with the arrow keys. Type the power law's **limits**, or leave them blank. Each fit that has a volume shows its **typical miss**.
+3. Read the volume in its three portions, and give your **density** for the mass. A doubtful volume has a **caution** under the headline, in the download, and on its trial's or attempt's row.
+4. See how far the answer moves when each contour is left out, or another fit is used. A sentence under the headline gives the least and the greatest volume among the fits.
 5. **Keep attempts** to compare them or go back to one, and download the working as text.
 
 **Select any number with a dotted line under it** to see its sum. Its sources light up on the map, the plot and the tables, and each can be followed in turn. Ctrl or ⌘ with Z undoes a change, and Escape abandons a drag or a drawing.
 
 To draw without a mouse, Tab until a cross appears on the map, move it with the arrow keys (with Shift for small steps), and press Enter at each point. **Find a reading**, under the map, selects one by its site.
+
+## The two curves
+
+Here x is √area in km, and each kept contour counts once. Under either curve, the portions divide at the innermost and the outermost kept contour, and the rules for level lines, too large, too small and cautions are the same as for the segments.
+
+**The power law** is thickness = C × x^(−m), from the least-squares line of ln(thickness) against ln x. It needs two different areas, and there's no volume unless m is above zero.
+- Inside the near limit the thickness stays at its value there, and beyond the far limit there's no ash.
+- A limit is a √area from 0.001 to 100,000 km. Anything else gets a message and changes nothing. Left blank, they're half the innermost kept contour's √area, and three times the outermost's.
+- A near limit outside the innermost kept contour is nudged to it, and so is a far limit inside the outermost. The page says so, and remembers what you typed.
+- The limits belong to the study, whichever fit is chosen, so Undo, attempts, saving and the power law's trial include them.
+
+**The Weibull curve** is thickness = θ × (x/λ)^(n−2) × exp(−(x/λ)^n), from the vent without end. For each n from 0.20 to 2.00, in hundredths, the page takes the least-squares line of ln(thickness) − (n−2) ln x against x^n. It uses the n whose squared misses sum least, and the smallest on a tie. There's no volume, for the first of these reasons that applies: there aren't four different areas, that line doesn't fall, or n is 0.20.
+
+**A fit's typical miss** is the root of its mean squared miss in ln(thickness).
 
 ## The rules that it keeps
 
@@ -79,7 +93,7 @@ Everything else is only tested. The fit is compared with a plain model, and the 
 - **The two segments always meet at the break.** Of the pairs of lines that meet there, they have the least sum of squared misses in ln(thickness), with each kept contour counted once. So each line rests on all of the contours. The volumes follow Pyle (1989) and Fierstein and Nathenson (1992).
 - **Left to the page, the break goes where that sum is least,** and nearest the vent on a tie. Sums that differ only by rounding are a tie.
 - **The break lies from the second-smallest area to the second-largest,** and may sit on a contour. One outside those limits is nudged, and with fewer than four different areas the page fits one segment. It says so, and remembers your choice. Areas so close that their roots are the same float count as one.
-- **The range isn't a confidence interval.** It's the least and the greatest of the trials, all of which assume straight lines.
+- **The range isn't a confidence interval.** It's the least and the greatest of the trials that have a volume, each of which assumes that its fit holds where nobody measured.
 - **A contour has one trouble at a time.** If it's no thinner and also doesn't enclose the one inside, the table and the caution give the first. Enclosing is checked only when both were drawn.
 - **There's also no volume** if a portion is over 100,000 km³, or if all three round to 0 m³. A line that changes by less than a millionth along its length counts as level.
 - **A paste is taken whole or not at all.** It has to be in cm, km and km², and a cell such as "1,200" is refused as ambiguous. So is "1.200" if another number has a decimal comma, and a row such as "2,5" if any row is split by tabs, semicolons or spaces. It can bring the contours up to 100, or hold 2,000 readings.
