@@ -1,4 +1,4 @@
-import ./line { Line }
+import ./line { Line, Plotted }
 import ./study { Method, Study }
 
 // A study of pasted contours, each a thickness and an area. Their ids count from 1.
@@ -29,4 +29,25 @@ pub fn by_rings(line: Line, from: F64, to: F64) -> F64 {
   }
 
   total
+}
+
+// The thickness is 400 cm ÷ x².
+pub const inverse_square: List<(F64, F64)> = [(100.0, 4.0), (25.0, 16.0), (4.0, 100.0), (1.0, 400.0)]
+
+// Rows that are in order of area, as the fits are given them.
+pub fn points_of(rows: [(F64, F64)]) -> List<Plotted> {
+  List.filled_by(rows.size, i => Plotted { id: i + 1, x: rows[i].1.sqrt(), y: rows[i].0.ln() })
+}
+
+// Adds up a curve's ash by Simpson's rule, over rings that widen as they go outward.
+pub fn by_widening_rings(from: F64, to: F64, thickness_at: fn(F64) -> F64) -> F64 {
+  step = (to / from).ln() / 4000.0
+  var total = 0.0
+  for ring in 0..=4000 {
+    x = from * (step * F64(ring)).exp()
+    weight = if ring is 0 | 4000 { 1.0 } else if ring % 2 == 1 { 4.0 } else { 2.0 }
+    total += weight * 2.0 * x * x * 1e6 * thickness_at(x) / 100.0
+  }
+
+  total * step / 3.0
 }

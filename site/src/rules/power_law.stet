@@ -1,0 +1,66 @@
+// Thickness as C × x^(−m), where x is √area (Bonadonna and Houghton, 2005). Its volume is infinite
+// at one end or the other, so it's only followed between two limits.
+import ./line { Plotted, Trend, cubic_metres_per_cm_km2 }
+import ./portions { Zone }
+import ./units { Reach }
+
+pub type End = near | far
+
+// Why a limit is where it is. It's `nudged` if what she typed would cut into the contours.
+pub type Origin = blank | typed | nudged
+
+pub data Cutoff { x: F64, origin: Origin }
+
+// `trend` is the line of ln(thickness) against ln x, so its thinning rate is m. The contours run
+// from `from` to `to`.
+pub data PowerLaw { trend: Trend, from: F64, to: F64, near: Cutoff, far: Cutoff }
+
+// This is none unless there are two different areas. The points are in order of x.
+pub fn PowerLaw.through(points: [Plotted], near_limit: Reach?, far_limit: Reach?) -> PowerLaw? {
+  trend = try Trend.through(points.map(it => Plotted { ..it, x: it.x.ln() }))
+  (from, to) = (points[0].x, points[points.size - 1].x)
+  near = match near_limit {
+    none => Cutoff { x: from / 2.0, origin: :blank }
+    some(x) if x > from => Cutoff { x: from, origin: :nudged }
+    some(x) => Cutoff { x, origin: :typed }
+  }
+
+  far = match far_limit {
+    none => Cutoff { x: 3.0 * to, origin: :blank }
+    some(x) if x < to => Cutoff { x: to, origin: :nudged }
+    some(x) => Cutoff { x, origin: :typed }
+  }
+
+  PowerLaw { trend, from, to, near, far }
+}
+
+pub fn PowerLaw.exponent(self) -> F64 { @trend.line.thinning }
+
+// The C of the formula, which is its thickness at 1 km.
+pub fn PowerLaw.coefficient(self) -> F64 { @trend.line.thickness_at(0.0) }
+
+pub fn PowerLaw.limit(self, end: End) -> Cutoff {
+  if end == :near { @near } else { @far }
+}
+
+// The log of the thickness, for any x up to the far limit.
+pub fn PowerLaw.y_at(self, x: F64) -> F64 { @trend.line.y_at(max(x, @near.x).ln()) }
+
+pub fn PowerLaw.volume_in(self, zone: Zone) -> F64 {
+  match zone {
+    :near => disc(@trend, @near.x) + volume_between(@trend, @near.x, @from)
+    :measured => volume_between(@trend, @from, @to)
+    :distant => volume_between(@trend, @to, @far.x)
+  }
+}
+
+// The cubic metres inside x, if they all had the thickness that's there.
+fn disc(trend: Trend, x: F64) -> F64 {
+  trend.line.thickness_at(x.ln()) * x * x * cubic_metres_per_cm_km2
+}
+
+// This is 2C (b^(2−m) − a^(2−m)) ÷ (2 − m), in a form that keeps its figures when m is close to 2.
+fn volume_between(trend: Trend, from: F64, to: F64) -> F64 {
+  (power, span) = (2.0 - trend.line.thinning, (to / from).ln())
+  2.0 * disc(trend, from) * (if power == 0.0 { span } else { (power * span).expm1() / power })
+}
