@@ -1,10 +1,7 @@
 // One or two straight segments through the contours, and the break between them.
-import ./line { Line, Plotted, Trend, are_outward, has_two_areas }
+import ./line { Line, Plotted, Trend, are_outward, has_two_areas, rounding }
 
 part proofs/fit
-
-// Two places, or two fits' misses, that are closer than this differ only by rounding.
-const rounding = 1e-10
 
 pub table Side | title: Str {
   only         | "line"

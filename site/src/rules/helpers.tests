@@ -51,3 +51,8 @@ pub fn by_widening_rings(from: F64, to: F64, thickness_at: fn(F64) -> F64) -> F6
 
   total * step / 3.0
 }
+
+// Phoned in, with its slip mended.
+pub const mended: List<(F64, F64)> = [
+  (30.0, 14.0), (15.0, 38.0), (8.0, 72.0), (3.0, 210.0), (1.5, 430.0), (0.7, 740.0),
+]

@@ -8,6 +8,9 @@ pub const cubic_metres_per_cm_km2 = 10_000.0
 // rounding could give a level line a slope of 1e-17, and so a volume.
 const least_change = 1e-6
 
+// Two places, or two fits' misses, that are closer than this differ only by rounding.
+pub const rounding = 1e-10
+
 // A contour on the plot, where x is its √area in km, and y is the natural log of its thickness in
 // cm.
 pub data Plotted { id: Int, x: F64, y: F64 }
