@@ -123,7 +123,7 @@ view Article() {
     <p class="story">{desk.eruption.story()}</p>
     <Headline/>
     <ContourStep/>
-    if desk.current.fit is some(fit) {
+    if desk.current.fit() is some(fit) {
       <FitStep fit={fit}/>
       if desk.current.outcome is :volume(_) {
         <VolumeStep fit={fit}/>

@@ -27,11 +27,11 @@ pub fn explain(working: Working, figure: Figure) -> Explanation? {
         index => Figure.depth(index)
       ),
     }
-    :line(side, fact) => try line_arithmetic.explain_line(try working.fit, side, fact)
+    :line(side, fact) => try line_arithmetic.explain_line(try working.fit(), side, fact)
     :vent_position => Explanation { note: "A contour at the vent itself would have no area." }
-    :break_position => try line_arithmetic.explain_break(try working.fit)
-    :break_height => try line_arithmetic.explain_break_height(try working.fit)
-    :portion(zone) => line_arithmetic.explain_portion(try working.fit, zone)
+    :break_position => try line_arithmetic.explain_break(try working.fit())
+    :break_height => try line_arithmetic.explain_break_height(try working.fit())
+    :portion(zone) => line_arithmetic.explain_portion(try working.fit(), zone)
     :share(zone) => Explanation {
       note: "The three shares are rounded together, so that they make exactly 100%.",
       sum: Sum("# ÷ # × 100", [:portion(zone), :total]),

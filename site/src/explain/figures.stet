@@ -88,11 +88,12 @@ pub fn value_of(working: Working, figure: Figure) -> Value? {
       given("On the wrong side of the {contour.name()} contour", F64(count), unit)
     }
     :line(_, :volume) if working.portions() is none => none
-    :line(side, fact) => line_value(try working.fit?.segment(side), working.fit?.joint(), fact)
+    :line(side, fact) => line_value(try working.fit()?.segment(side), working.fit()?.joint(), fact)
     :vent_position => given("√area at the vent", 0.0, "km")
-    :break_position => derived("The break between the segments", try working.fit?.joint()?.x, "km")
+    :break_position =>
+      derived("The break between the segments", try working.fit()?.joint()?.x, "km")
     :break_height => {
-      some(:two(inner, _, joint)) = working.fit else return none
+      some(:two(inner, _, joint)) = working.fit() else return none
       derived("Log thickness where the segments meet", inner.line.y_at(joint.x), "")
     }
     :portion(zone) => portion_value(try working.portions(), zone)

@@ -12,7 +12,7 @@ pub fn decisions(working: Working) -> Text {
   dropped = working.study.outward().filter(it => it.is_dropped).map(it => precise(it.thickness))
   if not dropped.is_empty() { text += ", without {listed(dropped)} cm" }
 
-  text += match working.fit {
+  text += match working.fit() {
     some(:one(_)) => ". One segment"
     some(:two(_, _, joint)) => ". Break at {significant(joint.x)} km"
     none => ""
@@ -22,11 +22,18 @@ pub fn decisions(working: Working) -> Text {
 }
 
 pub fn reason_for(working: Working, refusal: Refusal) -> Text {
-  outer = working.fit?.outermost().side.title else "line"
+  outer = working.fit()?.outermost().side.title else "curve"
+  is_power_law = working.model is some(:power_law(_))
   match refusal {
     :too_few_contours =>
       "It takes at least two contours of different areas to fit a line. Draw some "
         + "on the map, paste their areas, or restore any that you dropped."
+    :too_few_for_weibull =>
+      "The Weibull curve needs four contours of different areas. Draw some on the map, paste "
+        + "their areas, or restore any that you dropped."
+    :does_not_thin if is_power_law =>
+      "The power law doesn’t thin with distance, since its m isn’t above zero. Check the "
+        + "contours, and correct or drop any that you doubt."
     :does_not_thin =>
       "The {outer} doesn’t thin with distance. Followed outward, its ash would never "
         + "run out, so the volume would be infinite. Check its contours, and correct or drop "
@@ -35,6 +42,19 @@ pub fn reason_for(working: Working, refusal: Refusal) -> Text {
       "The contours at or beyond the break, fitted by themselves, don’t thin with distance. The "
         + "outer segment slopes down only because it has to meet the inner one. Check those "
         + "contours, and correct or drop any that you doubt."
+    :never_runs_out =>
+      "The line behind the Weibull curve doesn’t fall. Followed outward, its ash would never run "
+        + "out, so the volume would be infinite. Check the contours, or try another fit."
+    :unsettled =>
+      "The best n is 0.20, the smallest that’s tried, so the contours don’t settle the Weibull "
+        + "curve. Check the contours, or try another fit."
+    :too_large(:near) if is_power_law =>
+      "The power law puts over 100,000 km³ of ash inside the innermost contour, which is far more "
+        + "than any known eruption. Check its near limit and the units, and look for two "
+        + "contours of almost the same area."
+    :too_large(:distant) if is_power_law =>
+      "The power law puts over 100,000 km³ of ash between the last contour and its far limit, "
+        + "which is far more than any known eruption. Check that limit, and the contours."
     :too_large(:distant) =>
       "The {outer} thins so slowly that over 100,000 km³ would lie beyond the "
         + "last contour, which is far more than any known eruption. Check its contours."

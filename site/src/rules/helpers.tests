@@ -32,7 +32,9 @@ pub fn by_rings(line: Line, from: F64, to: F64) -> F64 {
 }
 
 // The thickness is 400 cm ÷ x².
-pub const inverse_square: List<(F64, F64)> = [(100.0, 4.0), (25.0, 16.0), (4.0, 100.0), (1.0, 400.0)]
+pub const inverse_square: List<(F64, F64)> = [
+  (100.0, 4.0), (25.0, 16.0), (4.0, 100.0), (1.0, 400.0),
+]
 
 // Rows that are in order of area, as the fits are given them.
 pub fn points_of(rows: [(F64, F64)]) -> List<Plotted> {

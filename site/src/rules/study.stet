@@ -2,7 +2,7 @@
 import ./geometry { Point }
 import ./outline { Outline }
 import ./printing { precise }
-import ./units { Area, Density, Depth, Thickness }
+import ./units { Area, Density, Depth, Reach, Thickness }
 
 pub data Reading { site: Text, place: Point, depth: Depth }
 
@@ -25,9 +25,12 @@ pub fn Contour.outline(self) -> Outline? {
   if @extent is :drawn(outline) { outline } else { none }
 }
 
-pub table Method | title: Str {
-  one_segment    | "one segment"
-  two_segments   | "two segments"
+// The label stands alone, and the title goes in a sentence.
+pub table Method | label: Str     | title: Str {
+  one_segment    | "One segment"  | "one segment"
+  two_segments   | "Two segments" | "two segments"
+  power_law      | "Power law"    | "the power law"
+  weibull        | "Weibull"      | "Weibull"
 }
 
 pub data Study {
@@ -38,6 +41,9 @@ pub data Study {
   // put it elsewhere while a contour is dropped, but never changes this.
   chosen_break: F64? = none,
   density: Density = 1000,
+  // The power law's limits as she typed them. A fit may nudge them too, and never changes these.
+  near_limit: Reach? = none,
+  far_limit: Reach? = none,
 }
 
 pub fn Study.contour(self, id: Int) -> Contour? { @contours.first_where(it => it.id == id) }

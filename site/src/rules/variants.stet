@@ -60,7 +60,7 @@ pub fn trials(current: Working) -> List<Variant> {
 
   method: Method = if study.method == :one_segment { :two_segments } else { :one_segment }
   refitted = work_out(Study { ..study, method })
-  if refitted.fit != current.fit {
+  if refitted.fit() != current.fit() {
     found.push(Variant { basis: :fitted(method), title: "With {method.title}", working: refitted })
   }
 

@@ -1,8 +1,11 @@
 // The whole calculation, from a study's contours to a volume and a mass, or to a reason for none.
 import ./fit { Fit, can_break_at, has_four_areas }
 import ./line { Plotted, are_outward, has_two_areas }
+import ./model { Model }
 import ./portions { Portions, Zone }
+import ./power_law { PowerLaw }
 import ./study { Contour, Study }
+import ./weibull { Weibull, least_shape }
 
 // This is 100,000 km³, which is over ten times the largest eruption known.
 const most_cubic_metres = 100_000_000_000_000
@@ -11,6 +14,10 @@ pub type Refusal =
   | too_few_contours
   | does_not_thin
   | contours_do_not_thin
+  // These three are the Weibull curve's.
+  | too_few_for_weibull
+  | never_runs_out
+  | unsettled
   | too_large(Zone)
   | too_small
 
@@ -21,7 +28,7 @@ pub type Outcome = volume(Portions) | refused(Refusal)
 pub type Working {
   pub readonly study: Study,
   pub readonly points: List<Plotted>,
-  pub readonly fit: Fit?,
+  pub readonly model: Model?,
   pub readonly outcome: Outcome,
 }
   claim if @outcome is :volume(portions) {
@@ -31,27 +38,27 @@ pub type Working {
 
 pub fn work_out(study: Study) -> Working {
   // The ash never steps up or down at the break.
-  claim if result.fit is some(fitted) { fitted.meets() }
+  claim if result.fit() is some(fitted) { fitted.meets() }
 
   // If the outer segment fails to thin, there's no volume, and that's the reason given.
-  claim if result.fit is some(fitted) {
+  claim if result.fit() is some(fitted) {
     (result.outcome == :refused(:does_not_thin)) == not (fitted.outermost().line.thinning > 0.0)
   }
 
   // If it thins but its own contours don't, that's the reason instead.
-  claim if result.fit is some(fitted) {
+  claim if result.fit() is some(fitted) {
     outer = fitted.outermost()
     (result.outcome == :refused(:contours_do_not_thin))
       == (outer.line.thinning > 0.0 and not (outer.own.line.thinning > 0.0))
   }
 
   // Joining the lines never hides a bad outer end.
-  claim if result.outcome is :volume(_) and result.fit is some(:two(_, outer, _)) {
+  claim if result.outcome is :volume(_) and result.fit() is some(:two(_, outer, _)) {
     outer.line.thinning > 0.0 and outer.own.line.thinning > 0.0
   }
 
-  // There's never a volume without a line behind it, or one that can't be shared out.
-  claim if result.outcome is :volume(portions) { result.fit is not none and portions.total() > 0 }
+  // There's never a volume without a fit behind it, or one that can't be shared out.
+  claim if result.outcome is :volume(portions) { result.model is not none and portions.total() > 0 }
 
   // Each kept contour is plotted once, at its own area and thickness, and nothing else is.
   claim is_permutation(
@@ -66,42 +73,50 @@ pub fn work_out(study: Study) -> Working {
     any contour in study.contours { contour.id == point.id and not contour.is_dropped }
   }
 
-  // There's a fit whenever there are two different areas, and otherwise there are too few.
-  claim (result.fit is not none) == has_two_areas(result.points)
-  claim (result.outcome == :refused(:too_few_contours)) == (result.fit is none)
+  // She gets segments whenever she asks for them and has two different areas.
+  claim (result.fit() is not none)
+    == (study.method is :one_segment | :two_segments and has_two_areas(result.points))
+
+  // Contours are too few exactly when they give no fit.
+  claim (result.outcome == :refused(:too_few_contours))
+    == (result.model is none and study.method != :weibull)
+  claim (result.outcome == :refused(:too_few_for_weibull))
+    == (result.model is none and study.method == :weibull)
 
   // She gets two segments exactly when she asks for them and has four different areas.
-  claim (result.fit is some(:two(_, _, _)))
+  claim (result.fit() is some(:two(_, _, _)))
     == (study.method == :two_segments and has_four_areas(result.points))
 
   // The break lies from the second-smallest area to the second-largest.
-  claim if result.fit is some(:two(_, _, joint)) { can_break_at(result.points, joint.x) }
+  claim if result.fit() is some(:two(_, _, joint)) { can_break_at(result.points, joint.x) }
 
   // It's where she put it, or as near to that as those limits allow.
-  claim if result.fit is some(:two(_, _, joint)) {
+  claim if result.fit() is some(:two(_, _, joint)) {
     joint.honours(study.chosen_break, result.points)
   }
 
   // The outer segment's own contours are exactly the kept ones at or beyond the break.
-  claim if result.fit is some(fitted) { fitted.shares_out(result.points) }
+  claim if result.fit() is some(fitted) { fitted.shares_out(result.points) }
 
   // The measured stretch runs from the innermost contour to the outermost, with no gap or overlap.
-  claim if result.fit is some(fitted) { fitted.spans(result.points) }
+  claim if result.fit() is some(fitted) { fitted.spans(result.points) }
 
   // Each portion is the ash in its own stretch, and a refusal for size is true of that ash.
-  claim if result.fit is some(fitted) and thins(fitted) {
+  claim if result.fit() is some(fitted) and thins(fitted) {
     result.outcome.accounts_for(fitted, result.points)
   }
 
   points = plot_kept(study)
-  best = fit_for(study, points)
-  outcome = if best is some(found) {
-    integrate(found, proof_only(points))
-  } else {
-    :refused(:too_few_contours)
+  model = model_for(study, points)
+  outcome = match model {
+    some(:straight(fitted)) => integrate(fitted, proof_only(points))
+    some(:power_law(law)) => integrate_power_law(law)
+    some(:weibull(curve)) => integrate_weibull(curve)
+    none if study.method == :weibull => :refused(:too_few_for_weibull)
+    none => :refused(:too_few_contours)
   }
 
-  Working { study, points, fit: best, outcome }
+  Working { study, points, model, outcome }
 }
 
 spec fn thins(fitted: Fit) -> Bool {
@@ -208,6 +223,16 @@ pub fn plot(contour: Contour) -> Plotted {
   Plotted { id: contour.id, x: contour.area().sqrt(), y: contour.thickness.ln() }
 }
 
+fn model_for(study: Study, points: [Plotted]) -> Model? {
+  proved require are_outward(points)
+
+  match study.method {
+    :one_segment | :two_segments => :straight(try fit_for(study, points))
+    :power_law => :power_law(try PowerLaw.through(points, study.near_limit, study.far_limit))
+    :weibull => :weibull(try Weibull.through(points))
+  }
+}
+
 // A study that asks for two segments gets one for as long as it has too few contours for two.
 fn fit_for(study: Study, points: [Plotted]) -> Fit? {
   proved require are_outward(points)
@@ -231,10 +256,26 @@ fn integrate(fitted: Fit, points: ProofOnly<List<Plotted>>) -> Outcome {
   prove identical(ash_in(:near, fitted, points), first.line.volume_between(0.0, first.from).round())
   prove identical(ash_in(:measured, fitted, points), between.round())
   prove identical(ash_in(:distant, fitted, points), last.line.volume_beyond(last.to).round())
+  counted(first.line.volume_between(0.0, first.from), between, last.line.volume_beyond(last.to))
+}
+
+fn integrate_power_law(law: PowerLaw) -> Outcome {
+  if not (law.exponent() > 0.0) { return :refused(:does_not_thin) }
+  counted(law.volume_in(:near), law.volume_in(:measured), law.volume_in(:distant))
+}
+
+fn integrate_weibull(curve: Weibull) -> Outcome {
+  if not (curve.fall() > 0.0) { return :refused(:never_runs_out) }
+  if curve.shape == least_shape { return :refused(:unsettled) }
+  counted(curve.volume_in(:near), curve.volume_in(:measured), curve.volume_in(:distant))
+}
+
+// Rounds three portions to whole cubic metres, unless they're too large or too small.
+fn counted(near: F64, measured: F64, distant: F64) -> Outcome {
   portions = Portions {
-    near: whole(first.line.volume_between(0.0, first.from)) else return :refused(:too_large(:near)),
-    measured: whole(between) else return :refused(:too_large(:measured)),
-    distant: whole(last.line.volume_beyond(last.to)) else return :refused(:too_large(:distant)),
+    near: whole(near) else return :refused(:too_large(:near)),
+    measured: whole(measured) else return :refused(:too_large(:measured)),
+    distant: whole(distant) else return :refused(:too_large(:distant)),
   }
 
   if portions.total() > 0 { :volume(portions) } else { :refused(:too_small) }
@@ -245,6 +286,11 @@ fn whole(cubic_metres: F64) -> Int? {
   claim if result is some(count) { cubic_metres.round().to_int() == count }
 
   cubic_metres.round().to_int(0, most_cubic_metres)
+}
+
+// The straight segments, if that's what was fitted.
+pub fn Working.fit(self) -> Fit? {
+  if @model is some(:straight(fitted)) { fitted } else { none }
 }
 
 pub fn Working.portions(self) -> Portions? {

@@ -1,6 +1,8 @@
-import ./helpers { bent, by_rings, steep_ended, study_of }
+import ./helpers { bent, by_rings, inverse_square, mended, steep_ended, study_of }
 import ./line { Line }
 import ./printing { significant }
+import ./study { Method }
+import ./units { Reach }
 
 fn total_of(study: Study) -> F64 { F64(work_out(study).cubic_metres() else panic("no volume")) }
 
@@ -37,7 +39,7 @@ test "an outer segment that's level or thickens gives no volume" {
 test "outer contours that don't thin give no volume, even though the joined line does thin" {
   rows = [(40.0, 25.0), (20.0, 100.0), (10.0, 225.0), (2.0, 400.0), (each(2.0, 2.1), 900.0)]
   working = work_out(study_of(rows))
-  some(:two(_, outer, joint)) = working.fit else panic("no break")
+  some(:two(_, outer, joint)) = working.fit() else panic("no break")
   expect joint.x == 20.0 and outer.line.thinning > 0.0
   expect working.outcome == :refused(:contours_do_not_thin)
 }
@@ -57,7 +59,7 @@ test "there's no volume unless the contours at or beyond the break thin" (
 ) {
   study = study_of(rows.map(((y, x)) => (2.0.powi(y), F64(x * x))))
   working = work_out(Study { ..study, chosen_break: wanted.map(x => F64(x)) })
-  joint = working.fit?.joint() else return
+  joint = working.fit()?.joint() else return
   outer = rows.filter(((_, x)) => F64(x) >= joint.x)
   rise = outer.sum(a => outer.sum(b => (a.0 - b.0) * (a.1 - b.1)))
   if rise >= 0 {
@@ -109,15 +111,17 @@ test "a chosen break survives while there are too few contours for it" {
   earlier = Study { ..study_of(bent), chosen_break: 25.0 }
   var study = copy earlier
   for id in [6, 5, 4] { study.set_dropped(id, true) }
-  expect work_out(study).fit is some(:one(_))
+  expect work_out(study).fit() is some(:one(_))
   for id in [5, 6, 4] { study.set_dropped(id, false) }
   expect work_out(study) == work_out(earlier)
 }
 
 // The steps cover every thickness and area that the page accepts.
 test "any contours have an outcome, which doesn't depend on their order" (steps: List<(u8, u8)>) {
+  method = each(Method.one_segment, Method.two_segments, Method.power_law, Method.weibull)
   rows = steps.map(((a, b)) => (0.001 * 1.074.powi(a), 0.001 * 1.111.powi(b)))
-  expect work_out(study_of(rows)).outcome == work_out(study_of(rows.reversed())).outcome
+  expect work_out(study_of(rows, method: method)).outcome
+    == work_out(study_of(rows.reversed(), method: method)).outcome
 }
 
 test "a steep pair of outer contours doesn't pile up ash inside them" {
@@ -129,7 +133,7 @@ test "both lines give the same thickness at the page's break, and at the farthes
   (chosen_break, km, cm, total) =
     each((none, "13.3", "11.0", 150_988_862), (some(99.0), "45.0", "1.54", 138_268_811))
   working = work_out(Study { ..study_of(steep_ended), chosen_break })
-  some(:two(inner, outer, joint)) = working.fit else panic("no break")
+  some(:two(inner, outer, joint)) = working.fit() else panic("no break")
   expect significant(joint.x) == km and working.cubic_metres() == total
   for segment in [inner, outer] { expect significant(segment.line.thickness_at(joint.x)) == cm }
 }
@@ -149,11 +153,18 @@ test "areas that all but coincide still get lines that are numbers" (
     )
   )
   chosen_break = if is_chosen { some(rows[0].1.sqrt()) } else { none }
-  segments = work_out(Study { ..study_of(rows), chosen_break }).fit?.segments() else []
+  segments = work_out(Study { ..study_of(rows), chosen_break }).fit()?.segments() else []
 
   areas = Set.of(rows.map(it => it.1.sqrt().bits())).size
   expect segments.size == min(areas / 2, 2)
   expect segments.all(it => it.line.y_at(it.from).is_finite() and it.line.y_at(it.to).is_finite())
+
+  // A curve may take such areas for one, but it's always fitted to those that are well apart.
+  apart = Set.of(crowd.map(it => max(Int(it.1), 1))).size > 1
+  for (method, needed) in [(Method.power_law, 2), (Method.weibull, 4)] {
+    has_model = work_out(study_of(rows, method: method)).model is not none
+    if apart or areas < needed { expect has_model == (areas >= needed) }
+  }
 }
 
 test "the limit is 100,000 km³ for each portion, and not for the total" {
@@ -192,4 +203,61 @@ test "contours read off two lines get the ash that's under those lines" (
   for i, zone in Zone.all {
     expect F64(portions.in_zone(zone)).is_near(expected[i], 0.5 + 1e-5 * expected[i])
   }
+}
+
+test "limits that are nudged are remembered, and hold again once there's room for them" {
+  study = Study { ..study_of(inverse_square, method: :power_law), near_limit: 3.0, far_limit: 15.0 }
+  expect work_out(study).portions()
+    == Portions { near: 4_000_000, measured: 18_420_681, distant: 0 }
+  dropped = with_dropped(study, 1, true)
+  expect work_out(dropped).portions()
+    == Portions { near: 6_301_457, measured: 12_875_503, distant: 0 }
+  expect work_out(with_dropped(dropped, 1, false)) == work_out(study)
+}
+
+// The steps cover every limit that the page accepts.
+test "the power law's limits never change its measured portion" (near: u8?, far: u8?) {
+  limits = [near, far].map(it => Reach.of(0.001 * 1.0749.powi(try it)))
+  (near_limit, far_limit) = (limits[0], limits[1])
+  working = work_out(Study { ..study_of(mended, method: :power_law), near_limit, far_limit })
+  expect working.portions()?.measured == 21_863_953
+}
+
+test "contours that thicken outward, or are level, give no volume under any fit" {
+  step = each(0.0, 1.0)
+  rows = List.filled_by(4, i => (1.0 + step * F64(i), 100.0 * F64(i + 1).powi(2)))
+  for method in Method.all {
+    reason: Refusal = if method == :weibull { :never_runs_out } else { :does_not_thin }
+    expect work_out(study_of(rows, method: method)).outcome == :refused(reason)
+  }
+}
+
+test "the Weibull curve gives the first of its reasons that applies" {
+  // With a fourth contour, the first of these would have a line that doesn't fall.
+  (power, count, reason) = each(
+    (1.0, 3, Refusal.too_few_for_weibull),
+    (-2.0, 0, Refusal.too_few_for_weibull),
+    (-2.0, 4, Refusal.unsettled),
+  )
+  rows = [2.0, 4.0, 10.0, 20.0][..count].map(x => (400.0 * x.pow(power), x * x))
+  expect work_out(study_of(rows, method: :weibull)).outcome == :refused(reason)
+
+  rising = [2.0, 4.0, 10.0, 20.0].map(x => (x.pow(-1.8) * x.pow(0.2).exp(), x * x))
+  working = work_out(study_of(rising, method: :weibull))
+  expect working.model is some(:weibull(curve)) and curve.shape == 20
+  expect working.outcome == :refused(:never_runs_out)
+}
+
+test "a curve's volume is refused too if no eruption could have it" {
+  steep = study_of([(1000.0, 100.0), (1.0, 400.0)], method: :power_law)
+  expect work_out(steep).outcome is :volume(_)
+  expect work_out(Study { ..steep, near_limit: 0.001 }).outcome == :refused(:too_large(:near))
+  gentle = Study { ..study_of([(10.0, 4.0), (9.0, 400.0)], method: :power_law), far_limit: 1e5 }
+  expect work_out(gentle).outcome == :refused(:too_large(:distant))
+
+  method = each(Method.power_law, Method.weibull)
+  vast = study_of(mended.map(((cm, km2)) => (cm * 3000.0, km2 * 1e5)), method: method)
+  expect work_out(vast).outcome == :refused(:too_large(:near))
+  dusting = [(0.004, 0.001), (0.003, 0.0015), (0.002, 0.002), (0.001, 0.0025)]
+  expect work_out(study_of(dusting, method: method)).outcome == :refused(:too_small)
 }

@@ -64,6 +64,9 @@ table in_brief(refusal: Refusal) -> Str {
   :too_few_contours     => "too few contours"
   :does_not_thin        => "it doesn’t thin"
   :contours_do_not_thin => "its outer contours don’t thin"
+  :too_few_for_weibull  => "it needs four areas"
+  :never_runs_out       => "its line doesn’t fall"
+  :unsettled            => "n is 0.20, so the contours don’t settle it"
   :too_large(_)         => "impossibly large"
   :too_small            => "too small to count"
 }

@@ -11,7 +11,11 @@ pub view Headline() {
       :volume(portions) => <Answer portions={portions}/>
       :refused(refusal) => {
         <h2>
-          if refusal == :too_few_contours { "No volume yet." } else { "No volume can be given." }
+          if refusal is :too_few_contours | :too_few_for_weibull {
+            "No volume yet."
+          } else {
+            "No volume can be given."
+          }
         </h2>
         <p class="refusal" role="status">{reason_for(desk.current, refusal)}</p>
       }
