@@ -7,6 +7,8 @@ import ../rules/portions { Zone }
 import ../rules/printing { precise }
 import ../rules/study { Contour }
 import ../rules/working { Working }
+import ./curve_arithmetic
+import ./curve_volumes
 import ./figures { ContourFact, Figure, value_of }
 import ./line_arithmetic
 import ./sum { Explanation, Sum, repeated }
@@ -31,7 +33,18 @@ pub fn explain(working: Working, figure: Figure) -> Explanation? {
     :vent_position => Explanation { note: "A contour at the vent itself would have no area." }
     :break_position => try line_arithmetic.explain_break(try working.fit())
     :break_height => try line_arithmetic.explain_break_height(try working.fit())
-    :portion(zone) => line_arithmetic.explain_portion(try working.fit(), zone)
+    :straightened(id, axis) => curve_arithmetic.explain_straightened(try working.model, id, axis)
+    :curve(fact) => try curve_arithmetic.explain_curve(try working.model, fact)
+    :cutoff(end) => {
+      some(:power_law(law)) = working.model else return none
+      curve_arithmetic.explain_cutoff(law, end)
+    }
+    :misses(_) => curve_arithmetic.explain_misses(working.points)
+    :portion(zone) => match try working.model {
+      :straight(fit) => line_arithmetic.explain_portion(fit, zone)
+      :power_law(law) => curve_volumes.explain_power_law_portion(law, zone)
+      :weibull(curve) => curve_volumes.explain_weibull_portion(curve, zone)
+    }
     :share(zone) => Explanation {
       note: "The three shares are rounded together, so that they make exactly 100%.",
       sum: Sum("# ÷ # × 100", [:portion(zone), :total]),

@@ -1,27 +1,44 @@
 import ../rules/caution { Limit }
 import ../rules/fit { Side }
-import ../rules/helpers { bent, steep_ended, study_of }
-import ../rules/study { Study }
+import ../rules/helpers { bent, inverse_square, mended, steep_ended, study_of }
+import ../rules/power_law { End }
+import ../rules/study { Method, Study }
+import ../rules/units { Reach }
+import ../rules/weibull { Shape }
 import ../rules/working { with_dropped, work_out }
 import ../samples/eruptions { Eruption }
 import ./calculator { calculate }
-import ./figures { LineFact }
+import ./figures { Axis, CurveFact, LineFact }
 
 // Between them, these have every kind of break, and inner lines that thin, stay level and thicken.
 // The last two hold less than the least, and more than the most.
 fn varied_studies() -> List<Study> {
   outer: List<(F64, F64)> = [(0.8, 100.0), (0.3, 400.0)]
-  Eruption.all.map(it => it.first_study()) + [
-    Study { ..study_of(bent), chosen_break: 22.0 },
-    Study { ..study_of(bent), chosen_break: 1.0 },
-    study_of([(10.0, 4.0), (10.0, 16.0)] + outer),
-    study_of([(10.0, 4.0), (14.0, 16.0)] + outer),
-    study_of([(10.0, 4.0), (10.0, 16.0), (5.0, 100.0), (1.0, 400.0)]),
-    study_of([(10.0, 4.0), (14.0, 16.0), (8.0, 100.0), (1.0, 400.0)]),
-    study_of(steep_ended),
-    Study { ..study_of(bent + [(5.0, 324.0)]), chosen_break: 18.0 },
-    study_of([(10.0, 1.0), (9.0, 400.0), (1.0, 441.0)]),
-    study_of([(100.0, 1.0), (90.0, 2.0), (1.0, 4.0), (0.9, 400.0)], method: :one_segment),
+  Eruption.all.map(it => it.first_study())
+    + [
+      Study { ..study_of(bent), chosen_break: 22.0 },
+      Study { ..study_of(bent), chosen_break: 1.0 },
+      study_of([(10.0, 4.0), (10.0, 16.0)] + outer),
+      study_of([(10.0, 4.0), (14.0, 16.0)] + outer),
+      study_of([(10.0, 4.0), (10.0, 16.0), (5.0, 100.0), (1.0, 400.0)]),
+      study_of([(10.0, 4.0), (14.0, 16.0), (8.0, 100.0), (1.0, 400.0)]),
+      study_of(steep_ended),
+      Study { ..study_of(bent + [(5.0, 324.0)]), chosen_break: 18.0 },
+      study_of([(10.0, 1.0), (9.0, 400.0), (1.0, 441.0)]),
+      study_of([(100.0, 1.0), (90.0, 2.0), (1.0, 4.0), (0.9, 400.0)], method: :one_segment),
+    ]
+    + curved_studies()
+}
+
+// These have each kind of limit, and each reason that a curve has for giving no volume.
+fn curved_studies() -> List<Study> {
+  plain = Eruption.all.map(it => it.first_study()) + [study_of(mended), study_of(mended[..3])]
+  law = study_of(inverse_square, method: :power_law)
+  [Method.power_law, Method.weibull].flat_map(method => plain.map(it => Study { ..it, method })) + [
+    law,
+    Study { ..law, near_limit: 0.5, far_limit: 200.0 },
+    Study { ..law, near_limit: 3.0, far_limit: 15.0 },
+    study_of([(1.0, 100.0), (2.0, 400.0)], method: :power_law),
   ]
 }
 
@@ -36,7 +53,11 @@ fn every_figure(study: Study) -> List<Figure> {
     all.append(LineFact.all.map(fact => Figure.line(side, fact)))
   }
 
+  all.append(CurveFact.all.map(fact => Figure.curve(fact)))
+  all.append(End.all.map(end => Figure.cutoff(end)))
+  for shape in 20..=200 { all.push(:misses(shape)) }
   for it in study.contours {
+    all.append(Axis.all.map(axis => Figure.straightened(it.id, axis)))
     all.append(ContourFact.all.map(fact => Figure.contour(it.id, fact)))
     all.push(:ring(it.id))
   }
@@ -183,4 +204,63 @@ test "a volume's sum can be keyed in, however gentle or steep its line" (
   } else {
     key_in_the_volumes(working)
   }
+}
+
+test "a curve's numbers rest on every kept contour, but a blank limit on just one" {
+  (method, figure, ids) = each(
+    (Method.power_law, Figure.portion(:near), "12346"),
+    (Method.power_law, Figure.curve(:coefficient), "12346"),
+    (Method.power_law, Figure.cutoff(:near), "1"),
+    (Method.power_law, Figure.cutoff(:far), "6"),
+    (Method.weibull, Figure.curve(:shape), "12346"),
+    (Method.weibull, Figure.portion(:distant), "12346"),
+  )
+  behind =
+    contours_behind(work_out(with_dropped(study_of(mended, method: method), 5, true)), figure)
+  for id in 1..=6 { expect behind.has(id) == ids.contains("{id}") }
+}
+
+test "n shows its misses beside those of the neighbours that were tried" {
+  // These come from another program.
+  working = work_out(study_of(mended, method: :weibull))
+  expect sources(working, :curve(:shape)).filter_map(it => value_of(working, it)?.exact.text())
+    == ["0.0103041 at n = 0.83", "0.0103023 at n = 0.84", "0.0103897 at n = 0.85"]
+  expect sources(work_out(study_of(inverse_square, method: :weibull)), :curve(:shape))
+    == [:misses(20), :misses(21)]
+}
+
+test "a power law's volumes can be keyed in, however gentle or steep it is, or close to m = 2" (
+  inward: Power,
+  outward: Power,
+) {
+  m = each(0.001, 1.0, 1.999, 1.999999, 2.0, 2.00001, 2.002, 2.02, 7.0)
+  scale = each(0.1, 1.0, 100.0)
+  rows = [1.0, 1.5, 4.0].map(x => (20.0 * x.pow(-m), (scale * x).powi(2)))
+  key_in_the_volumes(work_out(Study {
+    ..study_of(rows, method: :power_law),
+    near_limit: Reach.of(scale * 0.5.powi(inward)),
+    far_limit: Reach.of(scale * 4.0 * 2.0.powi(outward)),
+  }))
+}
+
+test "so can those of a power law whose C is too large for any number" {
+  study = study_of([(1000.0, 10_000.0), (0.01, 11_025.0)], method: :power_law)
+  working = work_out(Study { ..study, near_limit: 100.0 })
+  expect printed(working, :curve(:coefficient)) == "over 1e308"
+
+  // An m of 236 multiplies the rounding in the logs of the √areas.
+  for zone in Zone.all {
+    sum = explain(working, :portion(zone))?.sum else panic("a volume has no sum")
+    answer = calculate(printed(working, :portion(zone)))
+    expect calculate(written_out(working, sum)).is_near(answer, 0.5 + 236.0 * 1e-5 * answer)
+  }
+}
+
+test "a Weibull curve's volumes can be keyed in, however gentle or steep it is" (
+  shape: Shape,
+  gentleness: Gentleness,
+) {
+  (n, fall) = (F64(max(shape, 21)) / 100.0, 4.0 * 0.35.powi(gentleness))
+  rows = [0.5, 1.0, 1.25, 1.5].map(x => (x.pow(n - 2.0) * (fall * (1.0 - x.pow(n))).exp(), x * x))
+  key_in_the_volumes(work_out(study_of(rows, method: :weibull)))
 }

@@ -59,6 +59,7 @@ fn Keys.factor(edit self) -> F64 {
 
   value = @sum()
   if not @accept(")") { panic("a bracket isn't closed") }
+  if @accept("^") { return held(value.pow(@factor())) }
   if @accept("²") { value * value } else { value }
 }
 

@@ -3,9 +3,12 @@
 import ../rules/caution { Limit, caution_about, ring_within }
 import ../rules/doubts
 import ../rules/fit { Break, Segment, Side }
+import ../rules/model { Model }
 import ../rules/portions { Portions, Zone }
+import ../rules/power_law { End }
 import ../rules/printing { PrintedVolume, Quantity, are_printed_as, precise, significant }
 import ../rules/study { Contour }
+import ../rules/weibull { Shape, n_of, squared_misses }
 import ../rules/working { Working, plot }
 
 pub type ContourFact = thickness | area | root_area | log_thickness
@@ -24,6 +27,23 @@ pub type LineFact =
   | halving
   | volume
 
+// Each curve comes from a straight line of some z against some u, which depend on the curve.
+pub type Axis = u | z
+
+pub type CurveFact =
+  | mean_u
+  | mean_z
+  | sum_uu
+  | sum_uz
+  // How fast that line falls, which for the power law is m.
+  | fall
+  // The power law's C.
+  | coefficient
+  // The Weibull curve's n, λ and θ.
+  | shape
+  | lambda
+  | theta
+
 pub type Figure =
   | depth(index: Int)
   | contour(id: Int, fact: ContourFact)
@@ -32,6 +52,12 @@ pub type Figure =
   | vent_position
   | break_position
   | break_height
+  | straightened(id: Int, axis: Axis)
+  | curve(CurveFact)
+  // One of the power law's limits.
+  | cutoff(End)
+  // The sum of the squared misses with the Weibull curve's n, or with one of its neighbours.
+  | misses(Shape)
   | portion(Zone)
   | share(Zone)
   | extrapolated
@@ -95,6 +121,24 @@ pub fn value_of(working: Working, figure: Figure) -> Value? {
     :break_height => {
       some(:two(inner, _, joint)) = working.fit() else return none
       derived("Log thickness where the segments meet", inner.line.y_at(joint.x), "")
+    }
+    :straightened(id, axis) =>
+      straightened_value(try working.model, try working.study.contour(id), axis)
+    :curve(fact) => curve_value(try working.model, fact)
+    :cutoff(end) => {
+      some(:power_law(law)) = working.model else return none
+      (title, limit) = ("The power law’s {end.name} limit", law.limit(end))
+      if limit.origin == :typed {
+        given(title, limit.x, "km")
+      } else {
+        derived(title, limit.x, "km")
+      }
+    }
+    :misses(shape) => {
+      some(:weibull(curve)) = working.model else return none
+      if not curve.nearby_shapes().has(shape) { return none }
+      at = "at n = {n_of(shape).to_fixed(2)}"
+      given("Squared misses {at}", try squared_misses(working.points, shape), at)
     }
     :portion(zone) => portion_value(try working.portions(), zone)
     :share(zone) => {
@@ -189,15 +233,54 @@ fn line_value(segment: Segment, joint: Break?, fact: LineFact) -> Value? {
     )
     :weight => derived("Weight of {name} at the break", own.weight_at(try joint?.x), "")
     :thinning => derived("Thinning rate of {name}", line.thinning, "per km")
-    :vent_thickness => vent_thickness("Thickness at the vent, by {name}", line.thickness_at(0.0))
+    :vent_thickness =>
+      extended_thickness("Thickness at the vent, by {name}", line.thickness_at(0.0))
     :halving if line.thinning <= 0.0 => none
     :halving => derived("Halving distance of {name}", 2.0.ln() / line.thinning, "km")
     :volume => derived("Measured volume under {name}", segment.volume(), "m³")
   }
 }
 
-// A steep line that's followed back to the vent can pass the largest float.
-fn vent_thickness(title: Str, cm: F64) -> Value {
+fn straightened_value(model: Model, contour: Contour, axis: Axis) -> Value? {
+  spot = try model.trend()?.points.first_where(it => it.id == contour.id)
+  name = "the {contour.name()} contour"
+  match (model, axis) {
+    (:power_law(_), :u) => derived("Log √area of {name}", spot.x, "")
+    (:weibull(_), :u) => derived("√area of {name}, to the power n", spot.x, "")
+    (:weibull(_), :z) => derived("Adjusted log thickness of {name}", spot.y, "")
+    // The power law's z is just the log thickness.
+    else => none
+  }
+}
+
+fn curve_value(model: Model, fact: CurveFact) -> Value? {
+  trend = try model.trend()
+  (name, u, z) = if model is :power_law(_) {
+    ("the power law", "log √area", "log thickness")
+  } else {
+    ("the Weibull curve", "√area to the power n", "adjusted log thickness")
+  }
+
+  match (model, fact) {
+    (_, :mean_u) => derived("Mean {u}", trend.line.x, "")
+    (_, :mean_z) => derived("Mean {z}", trend.line.y, "")
+    (_, :sum_uu) => derived("Sum of squares for {name}", trend.sum_xx, "")
+    (_, :sum_uz) => derived("Sum of products for {name}", trend.sum_xy, "")
+    (:power_law(law), :fall) => derived("The power law’s m", law.exponent(), "")
+    (:power_law(law), :coefficient) => extended_thickness("The power law’s C", law.coefficient())
+    (:weibull(curve), :fall) => derived("Fall of the line behind {name}", curve.fall(), "")
+    (:weibull(curve), :shape) => {
+      quantity = Quantity { number: curve.n().to_fixed(2) }
+      Value { title: "The Weibull curve’s n", shown: quantity, exact: quantity }
+    }
+    (:weibull(curve), :lambda) => derived("The Weibull curve’s λ", try curve.lambda(), "km")
+    (:weibull(curve), :theta) => extended_thickness("The Weibull curve’s θ", try curve.theta())
+    else => none
+  }
+}
+
+// A steep fit that's followed far inside its contours can pass the largest float.
+fn extended_thickness(title: Str, cm: F64) -> Value {
   if cm.is_finite() { return derived(title, cm, "cm") }
   quantity = Quantity { number: "over 1e308", unit: "cm" }
   Value { title, shown: quantity, exact: quantity }

@@ -10,8 +10,8 @@ pub const about_units = "A centimetre of ash over a square kilometre is 10,000 m
 // The usual formulas don't suit a calculator everywhere. If ln(thickness) changes by less than
 // `gentle` along a stretch, they subtract two numbers that are nearly equal. If it changes by more
 // than `steep` from the vent, they multiply a vast number by a tiny one.
-const gentle = 0.005
-const steep = 20.0
+pub const gentle = 0.005
+pub const steep = 20.0
 
 const thickness_pattern = "exp(# − #\n× (# − #))"
 
@@ -101,7 +101,7 @@ pub fn explain_line(fit: Fit, side: Side, fact: LineFact) -> Explanation? {
   }
 }
 
-fn mean(formula: Str, figures: [Figure]) -> Explanation {
+pub fn mean(formula: Str, figures: [Figure]) -> Explanation {
   Explanation {
     note: "A least-squares line passes through the mean of its points.",
     formula,
@@ -293,9 +293,9 @@ fn constants(segment: Segment) -> (Figure, Figure) {
   (:line(segment.side, :vent_thickness), :line(segment.side, :thinning))
 }
 
-fn x_of(point: Plotted) -> Figure { :contour(point.id, :root_area) }
+pub fn x_of(point: Plotted) -> Figure { :contour(point.id, :root_area) }
 
-fn y_of(point: Plotted) -> Figure { :contour(point.id, :log_thickness) }
+pub fn y_of(point: Plotted) -> Figure { :contour(point.id, :log_thickness) }
 
 fn first_x(segment: Segment) -> Figure { x_of(segment.own.points[0]) }
 

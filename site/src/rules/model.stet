@@ -1,5 +1,6 @@
 // The four ways to follow the ash's thickness outward from the vent.
 import ./fit { Fit }
+import ./line { Trend }
 import ./power_law { PowerLaw }
 import ./study { Method }
 import ./weibull { Weibull }
@@ -13,5 +14,14 @@ pub fn Model.method(self) -> Method {
     :straight(:two(_, _, _)) => :two_segments
     :power_law(_) => :power_law
     :weibull(_) => :weibull
+  }
+}
+
+// The straight line that a curve comes from, on that curve's own axes.
+pub fn Model.trend(self) -> Trend? {
+  match self {
+    :straight(_) => none
+    :power_law(law) => law.trend
+    :weibull(curve) => curve.trend
   }
 }

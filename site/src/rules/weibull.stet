@@ -55,6 +55,11 @@ pub fn n_of(shape: Shape) -> F64 { F64(shape) / 100.0 }
 
 pub fn Weibull.n(self) -> F64 { n_of(@shape) }
 
+// Its own n, and the ones on either side that were tried.
+pub fn Weibull.nearby_shapes(self) -> List<Shape> {
+  [-1, 0, 1].filter_map(step => Shape.of(@shape + step))
+}
+
 // The rate at which its line falls, which is λ^(−n).
 pub fn Weibull.fall(self) -> F64 { @trend.line.thinning }
 
