@@ -80,7 +80,8 @@ view Page() {
       <Margin/>
     </main>
     <footer class="colophon">
-      "The method is that of Pyle (1989), and of Fierstein and Nathenson (1992). "
+      "The method is that of Pyle (1989), and of Fierstein and Nathenson (1992). The power law "
+      "follows Bonadonna and Houghton (2005), and the Weibull curve Bonadonna and Costa (2012). "
       "Mount Orrel and its eruptions are invented."
     </footer>
     <ContourEditor/>
@@ -123,10 +124,10 @@ view Article() {
     <p class="story">{desk.eruption.story()}</p>
     <Headline/>
     <ContourStep/>
-    if desk.current.fit() is some(fit) {
-      <FitStep fit={fit}/>
+    if desk.current.span() is some((from, to)) {
+      <FitStep from={from} to={to}/>
       if desk.current.outcome is :volume(_) {
-        <VolumeStep fit={fit}/>
+        if desk.current.fit() is some(fit) { <VolumeStep fit={fit}/> }
         <MassStep/>
         <TrialsStep/>
       }

@@ -39,3 +39,10 @@ pub view Annotation(spot: Point?, children: view(), ...p) {
     children()
   </p>
 }
+
+// Places at which to sample a curve. They're closest together near the vent, where it bends most.
+pub fn widening_steps(from: F64, to: F64) -> List<F64> {
+  require from > 0.0
+
+  List.filled_by(121, i => from * (to / from).pow(F64(i) / 120.0))
+}

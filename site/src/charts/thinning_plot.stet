@@ -1,8 +1,9 @@
-// The logarithm of thickness against the square root of area, with the fitted segments.
+// The logarithm of thickness against the square root of area, with the fitted segments or curve.
 import ../explain/figures { Figure, value_of }
 import ../rules/fit { Fit, Segment }
 import ../rules/geometry { Point, distance, point }
 import ../rules/line { Line, Plotted }
+import ../rules/model { Model }
 import ../rules/printing { precise }
 import ../rules/study { Contour }
 import ../rules/working { plot }
@@ -10,8 +11,9 @@ import ../state/desk
 import ../state/layout
 import ../state/selection
 import ../views/hatch { Hatch }
-import ../views/number { Number }
+import ../views/number { Number, Phrase }
 import ./break_handle { BreakHandle }
+import ./fitted_curve { FittedCurve, Remark, remarks_on }
 import ./parts { Annotation, RootAreaAxis, annotation_width, root_area_scale }
 import ./room { Patch, first_clear }
 import ./scale { Scale }
@@ -50,7 +52,14 @@ fn with_room_for_labels(whole: Scale, contours: [Contour]) -> Scale {
   Scale { ..whole, start: start.ceil() }
 }
 
-pub view ThinningPlot(fit: Fit) {
+// The kept contours run from `from` to `to`. There's no model if they're too few for her fit.
+pub view ThinningPlot(model: Model?, from: F64, to: F64) {
+  ash_ends = if model is some(:power_law(law)) {
+    min(law.far.x, @across.high)
+  } else {
+    @across.high
+  }
+
   <figure class="chart plot">
     <svg
       viewBox="0 0 {layout.width} {bottom + 42.0}"
@@ -58,17 +67,28 @@ pub view ThinningPlot(fit: Fit) {
       aria-label="Thickness against the square root of area"
     >
       <Hatch id="plot-hatch"/>
-      <Unmeasured from={0.0} to={fit.innermost().from}/>
-      <Unmeasured from={fit.outermost().to} to={@across.high}/>
+      <Unmeasured from={0.0} to={from}/>
+      <Unmeasured from={to} to={ash_ends}/>
       <ThicknessAxis/>
       <RootAreaAxis across={@across} y={bottom}/>
-      <FittedLines fit={fit}/>
-      if fit.joint() is some(joint) {
+      <clipPath id="plot-area"><rect y={top} width={@across.end} height={bottom - top}/></clipPath>
+      <g clip-path="url(#plot-area)">
+        match model {
+          some(:straight(fit)) => <FittedLines fit={fit}/>
+          some(curve) => <FittedCurve model={curve} from={from} to={to} across={@across} up={@up}/>
+          none => {}
+        }
+      </g>
+      if model is some(:straight(:two(_, _, joint))) {
         <BreakHandle x={joint.x} across={@across} top={top} bottom={bottom}/>
       }
-      for contour in desk.study.outward() { <Dot contour={contour} fit={fit}/> }
+      for contour in desk.study.outward() { <Dot contour={contour} model={model}/> }
     </svg>
-    <Remarks fit={fit}/>
+    match model {
+      some(:straight(fit)) => <Remarks fit={fit}/>
+      some(curve) => <CurveRemarks model={curve}/>
+      none => {}
+    }
   </figure>
 }
 
@@ -99,19 +119,16 @@ view ThicknessAxis() {
 view FittedLines(fit: Fit) {
   (first, last) = (fit.innermost(), fit.outermost())
 
-  <clipPath id="plot-area"><rect y={top} width={@across.end} height={bottom - top}/></clipPath>
-  <g clip-path="url(#plot-area)">
-    <Stretch line={first.line} from={0.0} to={first.from} class="extension"/>
-    <Stretch line={last.line} from={last.to} to={@across.high} class="extension"/>
-    for segment in fit.segments() key segment.side.name {
-      <Stretch
-        line={segment.line}
-        from={segment.from}
-        to={segment.to}
-        class="segment {segment.side.name}"
-      />
-    }
-  </g>
+  <Stretch line={first.line} from={0.0} to={first.from} class="extension"/>
+  <Stretch line={last.line} from={last.to} to={@across.high} class="extension"/>
+  for segment in fit.segments() key segment.side.name {
+    <Stretch
+      line={segment.line}
+      from={segment.from}
+      to={segment.to}
+      class="segment {segment.side.name}"
+    />
+  }
 }
 
 view Stretch(line: Line, from: F64, to: F64, ...line) {
@@ -124,11 +141,11 @@ view Stretch(line: Line, from: F64, to: F64, ...line) {
   />
 }
 
-view Dot(contour: Contour, fit: Fit) {
+view Dot(contour: Contour, model: Model?) {
   fn select() { selection.select(:contour(contour.id, :root_area)) }
 
-  (centre, label) = (dot_spot(contour), label_spot(contour, fit))
-  segment = segment_of(fit, plot(contour))
+  (centre, label) = (dot_spot(contour), label_spot(contour, model))
+  segment = segment_of(model, plot(contour))
 
   <g
     class="dot"
@@ -153,9 +170,14 @@ fn dot_spot(contour: Contour) -> Point {
 }
 
 // The middle of the label's baseline.
-fn label_spot(contour: Contour, fit: Fit) -> Point {
-  dot = dot_spot(contour)
-  is_rising = segment_of(fit, plot(contour)) is some(own) and own.line.thinning < 0.0
+fn label_spot(contour: Contour, model: read Model?) -> Point {
+  (dot, x) = (dot_spot(contour), plot(contour).x)
+  is_rising = match model {
+    some(:straight(_)) | none =>
+      segment_of(model, plot(contour)) is some(own) and own.line.thinning < 0.0
+    some(curve) => curve.y_at(1.01 * x) > curve.y_at(x)
+  }
+
   point(
     if is_rising { dot.x + label_offset } else { dot.x - label_offset },
     min(dot.y + label_offset, bottom - 3.0),
@@ -165,7 +187,8 @@ fn label_spot(contour: Contour, fit: Fit) -> Point {
 fn label_width(contour: Contour) -> F64 { F64(contour.name().char_count()) * letter_width }
 
 // A contour on the break is drawn as the outer segment's, unless the inner one has only one other.
-fn segment_of(fit: Fit, dot: Plotted) -> Segment? {
+fn segment_of(model: read Model?, dot: Plotted) -> Segment? {
+  some(:straight(fit)) = model else return none
   owners = fit.segments().filter(it => it.own.points.has(dot))
   if fit.innermost().own.points.size == 2 { owners.first() } else { owners.last() }
 }
@@ -189,22 +212,63 @@ view Remarks(fit: Fit) {
   }
 }
 
-// One spot is above the line at the vent, and one above each segment. Each keeps clear of the dots,
-// their labels and the remarks after it, and is none if there's no room nearby.
+// One spot is above the line at the vent, and one above each segment.
 fn remark_spots(fit: Fit) -> List<Point?> {
   first = fit.innermost()
   var choices: List<List<Patch>> = [
-    places_above(first.line, 0.0, :line(first.side, :vent_thickness)),
+    places_above_line(first.line, 0.0, :line(first.side, :vent_thickness)),
   ]
   for segment in fit.segments() {
     x = 0.6 * segment.from + 0.4 * segment.to
-    choices.push(places_above(segment.line, x, :line(segment.side, :halving)))
+    choices.push(places_above_line(segment.line, x, :line(segment.side, :halving)))
   }
 
+  clear_spots(choices, Model.straight(fit))
+}
+
+fn places_above_line(line: Line, x: F64, figure: Figure) -> List<Patch> {
+  places_above(x, 120.0 + 9.0 * letters_in(figure), it => line.y_at(it))
+}
+
+fn letters_in(figure: Figure) -> F64 {
+  F64(value_of(desk.current, figure)?.shown.text().char_count() else 0)
+}
+
+view CurveRemarks(model: Model) {
+  remarks = remarks_on(model, @across.high)
+  spots = clear_spots(remarks.map(it => places_above_curve(model, it)), model)
+
+  for i, remark in remarks key i {
+    <Annotation
+      spot={spots[i]}
+      class={if remark.is_extrapolated { "extrapolated" } else { "only" }}
+    >
+      <strong>{remark.title}</strong> <Phrase terms={remark.terms}/>
+    </Annotation>
+  }
+}
+
+fn places_above_curve(model: Model, remark: Remark) -> List<Patch> {
+  width = remark.terms.sum(term => match term {
+    :signs(words) => letter_width * F64(words.char_count())
+    :number(figure) => 9.0 * letters_in(figure)
+  })
+
+  // The Weibull curve has no thickness at the vent itself.
+  places_above(remark.x, 10.0 + width, x => model.y_at(max(x, @across.per_pixel())))
+}
+
+// Picks a place for each remark that's clear of the dots, their labels and the remarks after it, or
+// none if it has no such place.
+fn clear_spots(choices: [List<Patch>], model: read Model?) -> List<Point?> {
   var spots = List<Point?>()
   var taken = desk.study.contours.flat_map(contour => [
     Patch.around(dot_spot(contour), halo_radius, halo_radius),
-    Patch.around(label_spot(contour, fit) - point(0.0, 4.0), label_width(contour) / 2.0 + 2.0, 9.0),
+    Patch.around(
+      label_spot(contour, model) - point(0.0, 4.0),
+      label_width(contour) / 2.0 + 2.0,
+      9.0,
+    ),
   ])
   for places in choices.reversed() {
     found = first_clear(places, taken)
@@ -215,15 +279,14 @@ fn remark_spots(fit: Fit) -> List<Point?> {
   spots
 }
 
-// Where a remark with this number could go: just above the line at x, or else higher up or a little
-// way along it. The nearest come first.
-fn places_above(line: Line, x: F64, figure: Figure) -> List<Patch> {
-  letters = value_of(desk.current, figure)?.shown.text().char_count() else 0
-  width = max(annotation_width, 120.0 + 9.0 * F64(letters))
+// Where a remark could go: just above the fit at x, or else higher up or a little way along it. The
+// nearest come first.
+fn places_above(x: F64, text_width: F64, y_at: fn(F64) -> F64) -> List<Patch> {
+  width = max(annotation_width, text_width)
 
   var corners = List<Point>()
   for pixels in -120..=120 by 20 {
-    var corner = spot_above(line, max(x + F64(pixels) * @across.per_pixel(), 0.0))
+    var corner = spot_above(max(x + F64(pixels) * @across.per_pixel(), 0.0), y_at)
     corner.x = min(corner.x, layout.width - width)
     while corner.y >= top + remark_height {
       corners.push(corner)
@@ -231,14 +294,14 @@ fn places_above(line: Line, x: F64, figure: Figure) -> List<Patch> {
     }
   }
 
-  wanted = spot_above(line, x)
+  wanted = spot_above(x, y_at)
   corners.sorted_by(it => distance(it, wanted)).map(it => {
     Patch { left: it.x, right: it.x + width, top: it.y - remark_height, bottom: it.y }
   })
 }
 
-// A line that rises has to be cleared at the remark's far end.
-fn spot_above(line: Line, x: F64) -> Point {
-  highest = max(line.y_at(x), line.y_at(x + 180.0 * @across.per_pixel()))
+// A fit that rises has to be cleared at the remark's far end.
+fn spot_above(x: F64, y_at: fn(F64) -> F64) -> Point {
+  highest = max(y_at(x), y_at(x + 180.0 * @across.per_pixel()))
   point(@across.at(x) + 14.0, (@up.at(highest) - 10.0).clamp(top + remark_height, bottom))
 }

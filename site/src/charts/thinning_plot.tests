@@ -1,11 +1,17 @@
 import random
 import test_tabs { BrowserTab, css, open_tab }
-import ../views/reader { answer, coordinate, figure, open_with_areas }
+import ../views/reader { answer, coordinate, corners_of, figure, inverse_square, open_with_areas }
 
 with test_tabs
 
 // Reads a spot off the plot by its printed axes, as a √area and a thickness to one decimal place.
 fn read_off(tab: BrowserTab, selector: Str, x: Str, y: Str) -> (F64, F64) {
+  spot = (coordinate(tab, css(selector), x), coordinate(tab, css(selector), y))
+  (root_area, thickness) = by_the_axes(tab, [spot])[0]
+  (root_area.round_to(1), thickness.round_to(1))
+}
+
+fn by_the_axes(tab: BrowserTab, pixels: [(F64, F64)]) -> List<(F64, F64)> {
   [zero, ten_km] = ["0", "10"].map(
     it => coordinate(tab, css(".plot .across text", text: it), "x")
   ) else {
@@ -18,9 +24,9 @@ fn read_off(tab: BrowserTab, selector: Str, x: Str, y: Str) -> (F64, F64) {
     panic("no axis")
   }
 
-  root_area = 10.0 * (coordinate(tab, css(selector), x) - zero) / (ten_km - zero)
-  thickness = 10.0.pow((coordinate(tab, css(selector), y) - one) / (ten_cm - one))
-  (root_area.round_to(1), thickness.round_to(1))
+  pixels.map(
+    ((x, y)) => (10.0 * (x - zero) / (ten_km - zero), 10.0.pow((y - one) / (ten_cm - one)))
+  )
 }
 
 test "the dots and the segments are where the axes say" {
@@ -177,6 +183,14 @@ test "however the dots are scattered, no note covers one, its label or another n
       expect tab.count(css(".plot .annotation")) == 1 + tab.count(css(".plot .segment"))
       expect count_covered(tab) == 0
     }
+
+    for (method, notes) in [("Power law", 3), ("Weibull", Int(count >= 4))] {
+      tab.click(method)
+      expect tab.count(css(".plot .annotation")) == notes
+      if notes > 0 { expect count_covered(tab) == 0 }
+    }
+
+    tab.click("One segment")
   }
 }
 
@@ -188,4 +202,48 @@ test "a note that has no room goes below the plot, with its number" {
 
   tab.click("One segment")
   expect tab.count(css(".plot .annotation.below .figure")) == 2 and count_covered(tab) == 0
+}
+
+test "the power law is drawn where the axes say, and is level inside its near limit" {
+  tab = open_with_areas(inverse_square)
+  tab.click("Power law")
+  stretches = [
+    (".extension:first-child", 0.0, 2.0),
+    (".segment", 2.0, 20.0),
+    (".extension + .extension", 20.0, 26.0),
+  ]
+  for (selector, from, to) in stretches {
+    spots = by_the_axes(tab, corners_of(tab, ".plot {selector}"))
+    expect spots[0].0.is_near(from, 0.01) and spots[spots.size - 1].0.is_near(to, 0.01)
+    expect spots.all(((x, cm)) => (cm * max(x, 1.0).powi(2)).is_near(400.0, 1.0))
+  }
+
+  expect read_off(tab, ".cutoff.near", "x1", "y1").0 == 1.0 and tab.count(css(".cutoff")) == 1
+  expect tab.texts(css(".plot .annotation .figure")) == ["1.00 km", "60.0 km", "400 cm", "2.00"]
+  expect tab.has_text(css(".plot"), "The far limit, off the plot")
+  expect tab.texts(css(".equations .figure")) == ["400 cm", "2.00"]
+}
+
+test "the Weibull curve is drawn where the axes say, with its parameters" {
+  tab = open_tab("/")
+  tab.click("Out to sea")
+  tab.click("Weibull")
+  expect answer(tab)[0] == "172 million m³"
+  for within in [".plot .annotation", ".equations"] {
+    expect tab.texts(css("{within} .figure")) == ["1.72", "44.6 km", "7.47 cm"]
+  }
+
+  tab.click("Phoned in")
+  tab.click("Edit the 7 cm contour")
+  tab.type("Thickness in cm", "0.7")
+  tab.click("Save")
+  tab.click("Weibull")
+  for selector in [".extension:first-child", ".segment", ".extension + .extension"] {
+    for (x, cm) in by_the_axes(tab, corners_of(tab, ".plot {selector}")).filter(it => it.0 > 1.0) {
+      expect cm.is_near(
+        9.3595 * (x / 13.737).pow(-1.16) * (-(x / 13.737).pow(0.84)).exp(),
+        0.003 * cm,
+      )
+    }
+  }
 }

@@ -44,6 +44,11 @@ pub fn Fit.segments(self) -> List<Segment> {
 
 pub fn Fit.segment(self, side: Side) -> Segment? { @segments().first_where(it => it.side == side) }
 
+// On the break, both segments give the same thickness.
+pub fn Fit.segment_at(self, x: F64) -> Segment {
+  if x < @innermost().to { @innermost() } else { @outermost() }
+}
+
 pub fn Fit.joint(self) -> Break? {
   if self is :two(_, _, joint) { joint } else { none }
 }

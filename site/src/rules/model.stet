@@ -25,3 +25,12 @@ pub fn Model.trend(self) -> Trend? {
     :weibull(curve) => curve.trend
   }
 }
+
+// The log of the fitted thickness, for any x above zero.
+pub fn Model.y_at(self, x: F64) -> F64 {
+  match self {
+    :straight(fit) => fit.segment_at(x).line.y_at(x)
+    :power_law(law) => law.y_at(x)
+    :weibull(curve) => curve.y_at(x)
+  }
+}

@@ -288,6 +288,12 @@ fn whole(cubic_metres: F64) -> Int? {
   cubic_metres.round().to_int(0, most_cubic_metres)
 }
 
+// The √areas of the innermost and the outermost kept contour, if they differ.
+pub fn Working.span(self) -> (F64, F64)? {
+  (first, last) = (try @points.first()?.x, try @points.last()?.x)
+  if first < last { (first, last) } else { none }
+}
+
 // The straight segments, if that's what was fitted.
 pub fn Working.fit(self) -> Fit? {
   if @model is some(:straight(fitted)) { fitted } else { none }

@@ -1,41 +1,51 @@
 import ../charts/thinning_plot { ThinningPlot }
 import ../explain/summary { reason_for }
 import ../rules/fit { Fit, Placement }
+import ../rules/model { Model }
 import ../rules/study { Method }
 import ../state/desk
 import ./number { Number }
 import ./step { Step }
 
-pub view FitStep(fit: Fit) {
+// The kept contours run from `from` to `to`. She can choose another fit even if they're too few for
+// this one.
+pub view FitStep(from: F64, to: F64) {
+  model = desk.current.model
+
   <Step number={2} title="Find how fast it thins" class="fit">
     <p>
       "Each dot is a contour. On these axes, ash tends to lie along a straight line, or along two: "
-      "coarse grains drop out close to the vent, and fine ones drift on."
+      "coarse grains drop out close to the vent, and fine ones drift on. A power law or a Weibull "
+      "curve follows that bend without a break."
     </p>
     <div class="toolbar">
-      <div class="segmented" role="group" aria-label="Segments to fit">
-        <MethodButton method={:one_segment} label="One segment"/>
-        <MethodButton method={:two_segments} label="Two segments"/>
+      <div class="segmented" role="group" aria-label="Fit">
+        for method in Method.all { <MethodButton method={method}/> }
       </div>
-      if fit.joint() is some(joint) { <BreakStatus placement={joint.placement}/> }
+      if desk.current.fit()?.joint() is some(joint) { <BreakStatus placement={joint.placement}/> }
     </div>
-    <ThinningPlot fit={fit}/>
-    <Equations fit={fit}/>
+    <ThinningPlot model={model} from={from} to={to}/>
+    if model is some(found) { <Equations model={found}/> }
     if desk.current.outcome is :refused(refusal) {
       <p class="caution">
         <strong>"The working stops here. "</strong> {reason_for(desk.current, refusal)}
       </p>
     }
-    for caution in cautions(fit, desk.study.method) { <p class="caution">{caution}</p> }
+    if desk.current.fit() is some(fit) {
+      for caution in cautions(fit, desk.study.method) { <p class="caution">{caution}</p> }
+    }
+    if model is some(:power_law(_)) and desk.current.points.size == 2 {
+      <p class="caution">"The power law rests on only two contours, so nothing checks it."</p>
+    }
   </Step>
 }
 
-view MethodButton(method: Method, label: Str) {
+view MethodButton(method: Method) {
   <button
     aria-pressed={desk.study.method == method}
     on.click={desk.change(it => it.method = method)}
   >
-    {label}
+    {method.label}
   </button>
 }
 
@@ -55,13 +65,32 @@ table describe(placement: Placement) -> Str {
   :nudged      => "as near to your choice as it can be."
 }
 
-view Equations(fit: Fit) {
+view Equations(model: Model) {
   <div class="equations">
-    for segment in fit.segments() key segment.side.name {
-      <p class={segment.side.name}>
-        <strong>"The {segment.side.title}"</strong>
-        "thickness = " <Number figure={:line(segment.side, :vent_thickness)}/>
-        " × exp(−k √area), with k = " <Number figure={:line(segment.side, :thinning)}/>
+    match model {
+      :straight(fit) => {
+        for segment in fit.segments() key segment.side.name {
+          <p class={segment.side.name}>
+            <strong>"The {segment.side.title}"</strong>
+            "thickness = " <Number figure={:line(segment.side, :vent_thickness)}/>
+            " × exp(−k √area), with k = " <Number figure={:line(segment.side, :thinning)}/>
+          </p>
+        }
+      }
+      :power_law(_) => <p class="only">
+        <strong>"The power law"</strong>
+        "thickness = " <Number figure={:curve(:coefficient)}/> " × x" <sup>"−m"</sup>
+        ", where x is √area in km, with m = " <Number figure={:curve(:fall)}/>
+      </p>
+      :weibull(curve) => <p class="only">
+        <strong>"The Weibull curve"</strong>
+        "thickness = θ × (x/λ)" <sup>"n−2"</sup> " × exp(−(x/λ)" <sup>"n"</sup>
+        "), where x is √area, with n = " <Number figure={:curve(:shape)}/>
+        if curve.fall() > 0.0 {
+          ", λ = " <Number figure={:curve(:lambda)}/> " and θ = " <Number figure={:curve(:theta)}/>
+        } else {
+          ". There’s no λ or θ, since the fall of its line is " <Number figure={:curve(:fall)}/>
+        }
       </p>
     }
   </div>

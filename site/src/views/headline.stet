@@ -3,7 +3,7 @@ import ../explain/summary { caution_in_full, reason_for }
 import ../rules/caution { Caution, caution_about }
 import ../rules/portions { Portions, Zone }
 import ../state/desk
-import ./number { Number }
+import ./number { Number, Phrase }
 
 pub view Headline() {
   <section id="answer" class="headline" aria-label="The answer">
@@ -50,12 +50,7 @@ view Answer(portions: Portions) {
 view FullCaution(caution: Caution) {
   <p class="caution" role="status">
     <strong>"Caution: "</strong>
-    for i, term in caution_in_full(caution) key i {
-      match term {
-        :signs(words) => "{words}"
-        :number(figure) => <Number figure={figure} is_exact={true}/>
-      }
-    }
+    <Phrase terms={caution_in_full(caution)} is_exact={true}/>
   </p>
 }
 

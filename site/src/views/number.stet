@@ -1,4 +1,5 @@
 import ../explain/figures { Figure, value_of }
+import ../explain/sum { Term }
 import ../rules/variants { Basis }
 import ../state/desk
 import ../state/selection
@@ -18,4 +19,14 @@ pub view Number(figure: Figure, basis: Basis = :current, is_exact: Bool = false)
   >
     {if is_exact { value.exact.text() } else { value.shown.text() }}
   </button>
+}
+
+// Words with some of the current working's numbers among them.
+pub view Phrase(terms: [Term], is_exact: Bool = false) {
+  for i, term in terms key i {
+    match term {
+      :signs(words) => "{words}"
+      :number(figure) => <Number figure={figure} is_exact={is_exact}/>
+    }
+  }
 }

@@ -18,21 +18,31 @@ pub fn coordinate(tab: BrowserTab, target: Str, name: Str) -> F64 {
   tab.attribute(target, name)?.to_float() else panic("the attribute isn't a number")
 }
 
-// Measures a drawn path by trapezoids.
-pub fn area_inside(tab: BrowserTab, selector: Str) -> F64 {
+pub fn corners_of(tab: BrowserTab, selector: Str) -> List<(F64, F64)> {
   path = tab.attribute(css(selector), "d") else panic("no path")
-  numbers = path[1..path.size - 1].replace("L", " ")
+  numbers = path[1..]
+    .replace("Z", "")
+    .replace("L", " ")
     .words()
     .list()
     .map(it => it.to_float() else panic("not a number"))
+  List.filled_by(numbers.size / 2, i => (numbers[2 * i], numbers[2 * i + 1]))
+}
+
+// Measures a drawn path by trapezoids.
+pub fn area_inside(tab: BrowserTab, selector: Str) -> F64 {
+  corners = corners_of(tab, selector)
   var area = 0.0
-  for i in 0..numbers.size by 2 {
-    next = (i + 2) % numbers.size
-    area += (numbers[next] - numbers[i]) * (numbers[next + 1] + numbers[i + 1]) / 2.0
+  for i, here in corners {
+    next = corners[(i + 1) % corners.size]
+    area += (next.0 - here.0) * (next.1 + here.1) / 2.0
   }
 
   area.abs()
 }
+
+// The thickness is 400 cm ÷ x².
+pub const inverse_square: List<Text> = ["100, 4", "25, 16", "4, 100", "1, 400"]
 
 pub const areas_field = "On each line, a thickness in cm and an area in km²"
 

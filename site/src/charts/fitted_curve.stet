@@ -1,0 +1,88 @@
+// The power law or the Weibull curve, as it's drawn on the plot.
+import ../explain/figures { CurveFact, Figure }
+import ../explain/sum { Term }
+import ../rules/model { Model }
+import ../rules/power_law { End }
+import ../state/selection
+import ./parts { widening_steps }
+import ./scale { Scale }
+
+// The contours run from `from` to `to`.
+pub view FittedCurve(model: Model, from: F64, to: F64, across: Scale, up: Scale) {
+  // The Weibull curve has no thickness at the vent itself.
+  beside_the_vent = min(from, across.per_pixel()) / 10.0
+
+  if model is :power_law(law) {
+    near = [0.0] + widening_steps(law.near.x, from)
+    far = widening_steps(to, min(law.far.x, across.high))
+    <path class="extension" d={path_of(model, near, across, up)}/>
+    <path class="extension" d={path_of(model, far, across, up)}/>
+    for end in End.all.filter(it => law.limit(it).x <= across.high) {
+      x = across.at(law.limit(end).x)
+      <line
+        class="cutoff {end.name}"
+        class.lit={selection.is_lit(:cutoff(end))}
+        x1={x}
+        x2={x}
+        y1={up.start}
+        y2={up.end}
+      />
+    }
+  } else {
+    <path class="extension" d={path_of(model, widening_steps(beside_the_vent, from), across, up)}/>
+    <path class="extension" d={path_of(model, widening_steps(to, across.high), across, up)}/>
+  }
+  <path class="segment only" d={path_of(model, widening_steps(from, to), across, up)}/>
+}
+
+// A browser can't dash a line of any length, so one that's far off the plot is held nearer to it.
+fn path_of(model: Model, places: [F64], across: Scale, up: Scale) -> Text {
+  corners = places.map(x => "{across.at(x)} {up.at(model.y_at(x)).clamp(-5000.0, 5000.0)}")
+  "M{corners.join("L")}"
+}
+
+// A note on the plot, which belongs above the curve at x.
+pub data Remark { title: Text, terms: List<Term>, x: F64, is_extrapolated: Bool = false }
+
+// `edge` is the greatest √area on the plot.
+pub fn remarks_on(model: Model, edge: F64) -> List<Remark> {
+  match model {
+    :straight(_) => []
+    :power_law(law) => [
+      Remark {
+        title: "The near limit",
+        terms: [:signs("levels the ash inside "), :number(:cutoff(:near))],
+        x: law.near.x,
+        is_extrapolated: true,
+      },
+      Remark {
+        title: if law.far.x > edge { "The far limit, off the plot →" } else { "The far limit" },
+        terms: [:signs("ends the ash at "), :number(:cutoff(:far))],
+        x: min(law.far.x, edge),
+        is_extrapolated: true,
+      },
+      Remark {
+        title: "The power law",
+        terms: named("C = ", :coefficient) + named(", m = ", :fall),
+        x: 0.6 * law.from + 0.4 * law.to,
+      },
+    ]
+    :weibull(curve) => {
+      sizes: List<Term> = if curve.fall() > 0.0 {
+        named(", λ = ", :lambda) + named(", θ = ", :theta)
+      } else {
+        [:signs(", and never runs out")]
+      }
+
+      [
+        Remark {
+          title: "The Weibull curve",
+          terms: named("n = ", :shape) + sizes,
+          x: 0.6 * curve.from + 0.4 * curve.to,
+        },
+      ]
+    }
+  }
+}
+
+fn named(name: Str, fact: CurveFact) -> List<Term> { [:signs(name), :number(Figure.curve(fact))] }
