@@ -2,7 +2,7 @@
 // that could be read in two ways is refused, since a guess could be out by a factor of a thousand.
 import ./geometry { point }
 import ./study { Reading }
-import ./units { Area, Depth, Thickness }
+import ./units { Area, Depth, Reach, Thickness }
 
 // Half of the way round the Earth.
 const farthest_km = 20_000.0
@@ -47,7 +47,7 @@ pub spec fn Pasted.accounts_for(self, text: Str) -> Bool {
   0 <= text.lines().count(it => not it.is_blank()) - @rows.size - @mistakes.size <= 1
 }
 
-type Unreadable { problem: Text }
+pub data Unreadable { problem: Text }
 
 // How a paste is written. One row alone may not show that.
 type Style { is_split_at_commas: Bool, has_decimal_commas: Bool, has_decimal_points: Bool }
@@ -112,6 +112,13 @@ pub fn readings(text: Str) -> Pasted<Reading> {
   claim result.accounts_for(text)
 
   read_lines(text, reading_columns, most_readings, (cells, style) => read_reading(cells, style))
+}
+
+// One of the power law's limits as she types it, which is none if it's blank.
+pub fn limit(text: Str) -> Reach? fails Unreadable {
+  if text.is_blank() { return none }
+  Reach.of(style_of("").number(text.trim(), "km", it => Reach.of(it) is not none))
+    else fail Unreadable { problem: "A limit has to be a √area from 0.001 to 100,000 km." }
 }
 
 fn read_area(cells: [Text], style: Style) -> (Thickness, Area) {

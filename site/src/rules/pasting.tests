@@ -313,3 +313,18 @@ test "whichever spelling a message offers is taken in that cell, and means what 
 fn mistakes_in(text: Str, is_areas: Bool) -> List<Mistake> {
   if is_areas { areas(text).mistakes } else { readings(text).mistakes }
 }
+
+test "a limit is blank, or a √area from 0.001 to 100,000 km that can be read in only one way" {
+  expect limit("") is none and limit("  ") is none
+  for (typed, km) in [
+    ("0.001", 0.001), (" 100000 ", 1e5), ("2,5", 2.5), ("1.200", 1.2), ("300 km", 300.0),
+  ] {
+    expect limit(typed) == km
+  }
+
+  for typed in [
+    "0", "-5", "−5", "far", "0.00099", "100000.1", "NaN", "inf", "1e999", "1,200", "km",
+  ] {
+    expect limit(typed) fails Unreadable { .. }
+  }
+}

@@ -1,6 +1,7 @@
 // Everything that the geologist decides, and that the answer is worked out from.
 import ./geometry { Point }
 import ./outline { Outline }
+import ./power_law { End }
 import ./printing { precise }
 import ./units { Area, Density, Depth, Reach, Thickness }
 
@@ -44,6 +45,14 @@ pub data Study {
   // The power law's limits as she typed them. A fit may nudge them too, and never changes these.
   near_limit: Reach? = none,
   far_limit: Reach? = none,
+}
+
+pub fn Study.limit(self, end: End) -> Reach? {
+  if end == :near { @near_limit } else { @far_limit }
+}
+
+pub fn Study.set_limit(edit self, end: End, limit: Reach?) {
+  if end == :near { @near_limit = limit } else { @far_limit = limit }
 }
 
 pub fn Study.contour(self, id: Int) -> Contour? { @contours.first_where(it => it.id == id) }

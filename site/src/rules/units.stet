@@ -16,4 +16,4 @@ pub type Area = F64
 pub type Density = Int where 100 <= it <= 3000, "Give a whole number from 100 to 3,000 kg/m³."
 
 // A √area in kilometres, at which the power law stops.
-pub type Reach = F64 where 0.001 <= it <= 100_000.0, "Give a √area from 0.001 to 100,000 km."
+pub type Reach = F64 where 0.001 <= it <= 100_000.0

@@ -4,6 +4,7 @@ import ../rules/fit { Fit, Placement }
 import ../rules/model { Model }
 import ../rules/study { Method }
 import ../state/desk
+import ./limit_fields { LimitFields }
 import ./number { Number }
 import ./step { Step }
 
@@ -24,6 +25,7 @@ pub view FitStep(from: F64, to: F64) {
       </div>
       if desk.current.fit()?.joint() is some(joint) { <BreakStatus placement={joint.placement}/> }
     </div>
+    if model is some(:power_law(law)) { <LimitFields law={law}/> }
     <ThinningPlot model={model} from={from} to={to}/>
     if model is some(found) { <Equations model={found}/> }
     if desk.current.outcome is :refused(refusal) {

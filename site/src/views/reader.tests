@@ -54,3 +54,9 @@ pub fn open_with_areas(lines: [Text]) -> BrowserTab {
   tab.click("Use {lines.size} contours")
   tab
 }
+
+// `end` is "Near" or "Far".
+pub fn type_limit(tab: BrowserTab, end: Str, text: Str) {
+  tab.type("{end} limit, as √area in km", text)
+  tab.press("enter")
+}

@@ -1,0 +1,49 @@
+// The power law's two limits, which she can type or leave blank.
+import widgets/toasts
+import ../rules/pasting
+import ../rules/power_law { End, Origin, PowerLaw }
+import ../state/desk
+import ../state/selection
+import ./number { Number }
+
+pub view LimitFields(law: PowerLaw) {
+  <div class="limits">
+    for end in End.all {
+      <div class.lit={selection.is_lit(:cutoff(end))}>
+        <label class="inline">
+          {label_of(end)}
+          <input
+            inputmode="decimal"
+            value={desk.study.limit(end)?.without_exponent() else ""}
+            on.change={set_limit(end, value)}
+          />
+        </label>
+        <p role="status">
+          "It’s at " <Number figure={:cutoff(end)}/> ", {describe(end, law.limit(end).origin)}"
+        </p>
+      </div>
+    }
+  </div>
+}
+
+fn set_limit(end: End, typed: Str) {
+  limit = pasting.limit(typed) catch e {
+    toasts.show("{e.problem} The {end.name} limit hasn’t changed.", kind: :error, duration: 10s)
+    return
+  }
+
+  desk.change(it => it.set_limit(end, limit))
+}
+
+table label_of(end: End) -> Str {
+  :near => "Near limit, as √area in km"
+  :far  => "Far limit, as √area in km"
+}
+
+table describe(end: End, origin: Origin) -> Str {
+  _     | :typed  => "as you typed it."
+  :near | :blank  => "half the innermost contour’s √area."
+  :far  | :blank  => "three times the outermost contour’s √area."
+  :near | :nudged => "nudged in to the innermost contour."
+  :far  | :nudged => "nudged out to the outermost contour."
+}
