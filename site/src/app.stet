@@ -126,8 +126,8 @@ view Article() {
     <ContourStep/>
     if desk.current.span() is some((from, to)) {
       <FitStep from={from} to={to}/>
-      if desk.current.outcome is :volume(_) {
-        if desk.current.fit() is some(fit) { <VolumeStep fit={fit}/> }
+      if desk.current.outcome is :volume(_) and desk.current.model is some(model) {
+        <VolumeStep model={model}/>
         <MassStep/>
         <TrialsStep/>
       }

@@ -1,7 +1,6 @@
 // Where the volume lies. Equal areas under this curve hold equal volumes of ash.
-import ../rules/fit { Fit }
 import ../rules/geometry { Point, point }
-import ../rules/line { Line }
+import ../rules/model { Model }
 import ../rules/portions { Zone }
 import ../state/desk
 import ../state/layout
@@ -9,16 +8,16 @@ import ../state/selection
 import ../views/hatch { Hatch }
 import ../views/number { Number }
 import ./parts { Annotation, RootAreaAxis, root_area_scale }
+import ./profile { profile_of }
 import ./scale { Scale }
 
 const top = 104.0
 const bottom = 300.0
 
-pub view VolumeChart(fit: Fit) {
-  // Under 5% of the distant portion lies beyond this.
-  far = fit.outermost().to + 5.0 / fit.outermost().line.thinning
-  peak = Zone.all.flat_map(zone => curve_of(fit, zone, far)).map(it => it.y).max() else 1.0
-  across = root_area_scale(far)
+pub view VolumeChart(model: Model) {
+  profile = profile_of(model)
+  peak = profile.shapes.flat_map(it => it.edge).map(it => it.y).max() else 1.0
+  across = root_area_scale(profile.far)
   up = Scale { low: 0.0, high: peak, start: bottom, end: top }
 
   <figure class="chart volume-chart">
@@ -31,14 +30,14 @@ pub view VolumeChart(fit: Fit) {
       <g class="axis">
         <text class="axis-title" y="14">"↑ Ash in each thin ring round the vent"</text>
       </g>
-      for zone in Zone.all {
+      for shape in profile.shapes {
+        (zone, middle) = (shape.zone, shape.middle)
         <path
           class="portion {zone.name}"
           class.lit={selection.is_lit(:portion(zone))}
-          d={area_under(curve_of(fit, zone, far), across, up)}
+          d={area_under(shape.edge, across, up)}
           fill="url(#volume-hatch)"
         />
-        middle = balance_point(curve_of(fit, zone, far))
         x = across.at(middle.x)
         <line class="leader" x1={x} x2={x} y1={remark_y(zone) - 18.0} y2={up.at(middle.y)}/>
       }
@@ -53,8 +52,8 @@ pub view VolumeChart(fit: Fit) {
         />
       }
     </svg>
-    for zone in Zone.all {
-      x = across.at(balance_point(curve_of(fit, zone, far)).x)
+    for shape in profile.shapes {
+      (zone, x) = (shape.zone, across.at(shape.middle.x))
       <Annotation
         spot={point(x + 2.0, remark_y(zone))}
         class="one-line"
@@ -67,39 +66,16 @@ pub view VolumeChart(fit: Fit) {
       <span>"Equal areas on this chart hold equal volumes."</span>
       <span>"○ A contour"</span>
       <span><i class="swatch"></i>"Extrapolated"</span>
+      if profile.is_spike_levelled {
+        <span>"The spike at the vent is drawn as a block of the same volume."</span>
+      }
+      if profile.is_tail_cut { <span>"The ash runs on past the right edge."</span> }
     </figcaption>
   </figure>
 }
 
 // The remarks step down from left to right, so none can cross the next one's leader line.
 fn remark_y(zone: Zone) -> F64 { 50.0 + 22.0 * F64(Int(zone)) }
-
-// A point of a curve that has about half of its ash on either side.
-fn balance_point(points: [Point]) -> Point {
-  var remaining = points.sum(it => it.y) / 2.0
-  for candidate in points {
-    remaining -= candidate.y
-    if remaining <= 0.0 { return candidate }
-  }
-
-  points[points.size - 1]
-}
-
-fn curve_of(fit: Fit, zone: Zone, far: F64) -> List<Point> {
-  match zone {
-    :near => curve(fit.innermost().line, 0.0, fit.innermost().from)
-    :measured => fit.segments().flat_map(it => curve(it.line, it.from, it.to))
-    :distant => curve(fit.outermost().line, fit.outermost().to, far)
-  }
-}
-
-// A ring's area grows in step with x, so its ash is in proportion to x times its thickness.
-fn curve(line: Line, from: F64, to: F64) -> List<Point> {
-  List.filled_by(61, i => {
-    x = from + (to - from) * F64(i) / 60.0
-    point(x, x * line.thickness_at(x))
-  })
-}
 
 fn area_under(points: [Point], across: Scale, up: Scale) -> Text {
   edges = points.map(it => "L{across.at(it.x)} {up.at(it.y)}").join("")

@@ -48,10 +48,15 @@ pub fn PowerLaw.y_at(self, x: F64) -> F64 { @trend.line.y_at(max(x, @near.x).ln(
 
 pub fn PowerLaw.volume_in(self, zone: Zone) -> F64 {
   match zone {
-    :near => disc(@trend, @near.x) + volume_between(@trend, @near.x, @from)
+    :near => @volume_inside(@from)
     :measured => volume_between(@trend, @from, @to)
     :distant => volume_between(@trend, @to, @far.x)
   }
+}
+
+// In cubic metres, for any x from the near limit to the far one.
+pub fn PowerLaw.volume_inside(self, x: F64) -> F64 {
+  disc(@trend, @near.x) + volume_between(@trend, @near.x, x)
 }
 
 // The cubic metres inside x, if they all had the thickness that's there.

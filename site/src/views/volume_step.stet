@@ -1,19 +1,19 @@
 import ../charts/volume_chart { VolumeChart }
 import ../explain/figures { Figure }
-import ../rules/fit { Fit }
+import ../rules/model { Model }
 import ../rules/portions { Zone }
 import ../state/desk
 import ../state/selection
 import ./number { Number }
 import ./step { Step }
 
-pub view VolumeStep(fit: Fit) {
+pub view VolumeStep(model: Model) {
   <Step number={3} title="Add it up" class="volume">
     <p>
       "Cut the deposit into thin rings, and multiply each one’s area by the thickness that the fit "
       "gives it. Close in, the rings are deep but small. Far out they’re a dusting, but enormous."
     </p>
-    <VolumeChart fit={fit}/>
+    <VolumeChart model={model}/>
     <div class="big-sum">
       for i, zone in Zone.all key i {
         if i > 0 { <span>"+"</span> }

@@ -1,5 +1,7 @@
-import test_tabs { css, open_tab }
-import ./reader { answer, april_answer, area_inside, figure, open_with_areas, sum_lines }
+import test_tabs { BrowserTab, css, open_tab }
+import ./reader {
+  answer, april_answer, area_inside, figure, inverse_square, open_with_areas, sum_lines, type_limit,
+}
 
 with test_tabs
 
@@ -72,4 +74,50 @@ test "with no volume, there's none anywhere on the page, even in a sum that was 
   expect tab.has_text(css("main"), " m³") and tab.has_text(css("main"), "tonnes")
   tab.click("Restore the 7 cm contour")
   expect not tab.has_text(css("main"), " m³") and not tab.has_text(css("main"), "tonnes")
+}
+
+fn expect_ink(tab: BrowserTab, cubic_metres: [F64]) {
+  areas = ["near", "measured", "distant"].map(zone => area_inside(tab, ".volume-chart .{zone}"))
+  for i, area in areas {
+    expect (area / areas.sum()).is_near(cubic_metres[i] / cubic_metres.sum(), 0.001)
+  }
+}
+
+test "the chart follows the power law between its limits" {
+  tab = open_with_areas(inverse_square)
+  tab.click("Power law")
+  expect_ink(tab, [9_545_177.0, 18_420_681.0, 8_788_898.0])
+  type_limit(tab, "Near", "3")
+  type_limit(tab, "Far", "15")
+  expect_ink(tab, [4_000_000.0, 18_420_681.0, 0.0])
+  expect tab.count(css(".volume-chart .key > span")) == 3
+
+  // That's 400 × (1 + 2 ln 2,000) inside, and 800 ln 25 as far as the chart goes.
+  type_limit(tab, "Near", "0.001")
+  type_limit(tab, "Far", "100000")
+  expect_ink(tab, [64_807_220.0, 18_420_681.0, 25_751_007.0])
+  expect tab.texts(css(".volume-chart .key > span"))[3..] == [
+    "The spike at the vent is drawn as a block of the same volume.",
+    "The ash runs on past the right edge.",
+  ]
+}
+
+test "the chart follows the Weibull curve, even where it has no top" {
+  tab = open_with_areas(["30, 14", "15, 38", "8, 72", "3, 210", "1.5, 430", "0.7, 740"])
+  tab.click("Weibull")
+
+  // The chart leaves off the last 5% of the tail.
+  expect_ink(tab, [11_982_352.0, 22_944_547.0, 0.95 * 7_125_907.0])
+  expect tab.has_text(css(".volume-chart .key"), "The spike at the vent")
+
+  tab.click("Out to sea")
+  tab.click("Weibull")
+  tab.click(figure(".headline", "Total volume"))
+  [near, measured, distant, _] = sum_lines(tab)
+      .map(it => it.words().list().filter_map(word => word.replace(",", "").to_float())[0]) else {
+    panic("no sum")
+  }
+
+  expect_ink(tab, [near, measured, 0.95 * distant])
+  expect not tab.has_text(css(".volume-chart .key"), "The spike at the vent")
 }
