@@ -31,8 +31,7 @@ spec fn Variant.is_trial_of(self, study: Study) -> Bool {
   }
 }
 
-// The current working, then one without each contour in turn, and then one with the other kind of
-// fit.
+// The current working, then one without each contour in turn, and then one with each other fit.
 pub fn trials(current: Working) -> List<Variant> {
   // Each trial changes the one decision that it's named for, and nothing else.
   claim every trial in result { trial.is_trial_of(current.study) }
@@ -58,9 +57,17 @@ pub fn trials(current: Working) -> List<Variant> {
     })
   }
 
-  method: Method = if study.method == :one_segment { :two_segments } else { :one_segment }
-  refitted = work_out(Study { ..study, method })
-  if refitted.fit() != current.fit() {
+  found + other_fits(current)
+}
+
+// With fewer than four areas, two segments are fitted as one, so only one of those two gets a row.
+pub fn other_fits(current: Working) -> List<Variant> {
+  var found = List<Variant>()
+  for method in Method.all.filter(it => it != current.study.method) {
+    refitted = work_out(Study { ..copy current.study, method })
+    is_repeat = refitted.fit() is not none
+      and (refitted.fit() == current.fit() or found.any(it => it.working.fit() == refitted.fit()))
+    if is_repeat { continue }
     found.push(Variant { basis: :fitted(method), title: "With {method.title}", working: refitted })
   }
 

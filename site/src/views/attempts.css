@@ -1,5 +1,4 @@
 .attempts { --track-width: 7rem; }
 .about { min-width: 9rem; padding-block: 0.35rem; white-space: normal; }
 .about small { display: block; color: var(--faint-ink); font-size: 0.78rem; font-weight: 400; line-height: 1.3; }
-.about .caution { font-size: 0.78rem; font-weight: 700; line-height: 1.3; }
 .attempt-buttons { display: inline-flex; }

@@ -2,12 +2,11 @@
 import icons { Icon }
 import extra/data_table
 import widgets/toasts
-import ../explain/summary { caution_in_brief, decisions }
-import ../rules/caution { caution_about }
+import ../explain/summary { decisions }
 import ../rules/variants { Variant }
 import ../state/desk
 import ../state/selection
-import ./comparison { Comparison }
+import ./comparison { BriefCaution, Comparison }
 import ./leaving { go_to }
 import ./number { Number }
 import ./report { ReportButton }
@@ -53,9 +52,7 @@ view Cell(variant: Variant, field: Text) {
   match field {
     "title" => <div class="about">
       <strong>{variant.title}</strong> <small>{decisions(variant.working)}</small>
-      if caution_about(variant.working) is some(caution) {
-        <div class="caution">"Caution: {caution_in_brief(caution)}"</div>
-      }
+      <BriefCaution variant={variant}/>
     </div>
     "extrapolated" => <Number figure={:extrapolated} basis={variant.basis}/>
     "mass" => <Number figure={:mass} basis={variant.basis}/>

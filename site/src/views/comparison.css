@@ -2,3 +2,5 @@
 
 /* This marks the current answer on every bar. */
 .benchmark { position: absolute; inset-block: -0.55rem; border-left: 1.5px solid var(--ink); }
+
+.caution { font-size: 0.78rem; font-weight: 700; line-height: 1.3; }

@@ -1,5 +1,7 @@
 // A table of several workings, whose bars share one scale.
 import extra/data_table { Column }
+import ../explain/summary { caution_in_brief }
+import ../rules/caution { caution_about }
 import ../rules/variants { Variant }
 import ../rules/working { Refusal }
 import ../state/desk
@@ -40,6 +42,12 @@ pub view Comparison(
       }
     }
   </data_table.Table>
+}
+
+pub view BriefCaution(variant: Variant) {
+  caution = caution_about(variant.working) else return
+
+  <div class="caution">"Caution: {caution_in_brief(caution)}"</div>
 }
 
 view ScaledBar(variant: Variant, largest: Int) {

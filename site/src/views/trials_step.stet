@@ -1,6 +1,6 @@
 import ../rules/variants
 import ../state/desk
-import ./comparison { Comparison }
+import ./comparison { BriefCaution, Comparison }
 import ./number { Number }
 import ./step { Step }
 
@@ -19,12 +19,14 @@ pub view TrialsStep() {
       }
     </p>
     <Comparison label="Trials" variants={desk.trials}>
-      view other_cell(variant, _) { "{variant.title}" }
+      view other_cell(variant, _) {
+        <div>"{variant.title}" <BriefCaution variant={variant}/></div>
+      }
     </Comparison>
     <p class="caution">
-      "This isn’t a confidence interval. Every trial assumes that the lines stay straight "
-      "through the hatching. Real deposits often thin more slowly far away, so the true volume "
-      "may be larger than any of these."
+      "This isn’t a confidence interval. Every trial assumes that its own fit holds through the "
+      "hatching, and the power law’s depend on its limits too. A real deposit may follow none of "
+      "these fits there, so the true volume may be larger or smaller than any of them."
     </p>
   </Step>
 }
