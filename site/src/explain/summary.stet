@@ -1,5 +1,6 @@
 // A working in plain words.
 import ../rules/caution { Caution, Limit, caution_about }
+import ../rules/power_law { End }
 import ../rules/printing { listed, precise, significant }
 import ../rules/working { Refusal, Working }
 import ./arithmetic { explain }
@@ -12,10 +13,11 @@ pub fn decisions(working: Working) -> Text {
   dropped = working.study.outward().filter(it => it.is_dropped).map(it => precise(it.thickness))
   if not dropped.is_empty() { text += ", without {listed(dropped)} cm" }
 
-  text += match working.fit() {
-    some(:one(_)) => ". One segment"
-    some(:two(_, _, joint)) => ". Break at {significant(joint.x)} km"
-    none => ""
+  text += ". {(working.model?.method() else working.study.method).label}"
+  if working.fit()?.joint() is some(joint) { text += ". Break at {significant(joint.x)} km" }
+  if working.model is some(:power_law(_)) {
+    limits = End.all.map(end => known(working, :cutoff(end)).shown.number)
+    text += ", with limits of {listed(limits)} km"
   }
 
   "{text}. Density {working.study.density.with_commas()} kg/m³."
@@ -148,5 +150,5 @@ fn spelled(working: Working, term: Term) -> Text {
 }
 
 fn known(working: Working, figure: Figure) -> figures.Value {
-  value_of(working, figure) else panic("a working with a volume has all of its numbers")
+  value_of(working, figure) else panic("a working has every number that its words use")
 }

@@ -1,5 +1,5 @@
 import test_tabs { BrowserTab, css, in_row, open_tab }
-import ./reader { answer, april_answer, figure, open_with_areas, sum_lines }
+import ./reader { answer, april_answer, figure, open_with_areas, sum_lines, type_limit }
 
 with test_tabs
 
@@ -29,9 +29,9 @@ test "attempts hold still while the current working moves on, and outlast a relo
   expect tab.texts(figure(".attempts", "Total mass"))
     == ["144 million tonnes", "150 million tonnes", "173 million tonnes"]
   expect tab.texts(css(".attempts small")) == [
-    "7 contours. Break at 17.1 km. Density 950 kg/m³.",
+    "7 contours. Two segments. Break at 17.1 km. Density 950 kg/m³.",
     "7 contours. One segment. Density 1,200 kg/m³.",
-    "6 contours, without 2 cm. Break at 17.0 km. Density 1,200 kg/m³.",
+    "6 contours, without 2 cm. Two segments. Break at 17.0 km. Density 1,200 kg/m³.",
   ]
 }
 
@@ -137,4 +137,40 @@ test "saved work opens, and its attempts and its download have joined segments" 
   lines = tab.downloads()[0].text().lines()
   meeting = lines.find("Log thickness where the segments meet") else panic("they don't meet")
   expect lines[meeting + 2] == "  = 0.433217" and lines[meeting..].has("  = 138,268,811 m³")
+}
+
+test "the power law's limits belong to the study, whichever fit is chosen" {
+  trial = in_row("With the power law", figure("", "Total volume"))
+  tab = open_tab("/")
+  tab.click("Out to sea")
+  tab.click("Power law")
+  type_limit(tab, "Far", "300")
+  expect answer(tab)[0] == "1.46 km³"
+  keep(tab)
+  tab.click("One segment")
+  expect tab.texts(css(".attempts small")) == [
+    "4 contours. Power law, with limits of 5.56 and 300 km. Density 800 kg/m³.",
+    "4 contours. One segment. Density 800 kg/m³.",
+  ]
+  expect answer(tab)[0] == "225 million m³" and tab.texts(trial) == ["1.46 km³"]
+
+  tab.click("Start over")
+  tab.click("Discard and go on")
+  expect tab.texts(trial) == ["304 million m³"]
+  tab.reload()
+  tab.click("Go back to attempt 1")
+  expect answer(tab)[0] == "1.46 km³" and tab.value("Far limit, as √area in km") == "300"
+}
+
+test "an attempt names the Weibull curve even when it gave no volume" {
+  tab = open_tab("/")
+  tab.click("Weibull")
+  keep(tab)
+  for cm in [50, 20, 10, 5] { tab.click("Drop the {cm} cm contour") }
+  expect tab.texts(css(".attempts small")) == [
+    "7 contours. Weibull. Density 950 kg/m³.",
+    "3 contours, without 50, 20, 10 and 5 cm. Weibull. Density 950 kg/m³.",
+  ]
+  expect tab.texts(css(".attempts .muted"))
+    == ["No volume: n is 0.20, so the contours don’t settle it", "No volume: it needs four areas"]
 }
