@@ -3,14 +3,16 @@
 import ../rules/caution { Limit, Ring, ring_within, rings }
 import ../rules/doubts
 import ../rules/geometry
+import ../rules/line { Plotted }
+import ../rules/model { Model }
 import ../rules/portions { Zone }
 import ../rules/printing { precise }
 import ../rules/study { Contour }
 import ../rules/working { Working }
-import ./curve_arithmetic
+import ./curve_arithmetic { u_of, z_of }
 import ./curve_volumes
 import ./figures { ContourFact, Figure, value_of }
-import ./line_arithmetic
+import ./line_arithmetic { x_of, y_of }
 import ./sum { Explanation, Sum, repeated }
 
 // This is none if the working has no such number.
@@ -40,6 +42,16 @@ pub fn explain(working: Working, figure: Figure) -> Explanation? {
       curve_arithmetic.explain_cutoff(law, end)
     }
     :misses(_) => curve_arithmetic.explain_misses(working.points)
+    :miss(id) => explain_miss(try working.model, try working.points.first_where(it => it.id == id))
+    :typical_miss => Explanation {
+      note: "This is how far the fit usually is from a contour, in ln(thickness). A miss of 0.1 is "
+        + "about 10% of the thickness. It says nothing of the ash that nobody measured.",
+      formula: "√(Σ miss² ÷ contours)",
+      sum: Sum(
+        "√([{repeated("(#)²", working.points.size, "\n+ ")}]\n÷ {working.points.size})",
+        working.points.map(it => Figure.miss(it.id)),
+      ),
+    }
     :portion(zone) => match try working.model {
       :straight(fit) => line_arithmetic.explain_portion(fit, zone)
       :power_law(law) => curve_volumes.explain_power_law_portion(law, zone)
@@ -85,6 +97,25 @@ pub fn explain(working: Working, figure: Figure) -> Explanation? {
       ]),
     }
     :limit(limit) => explain_limit(rings(working.study), limit)
+  }
+}
+
+fn explain_miss(model: Model, point: Plotted) -> Explanation {
+  figures: List<Figure> = if model is :straight(fit) {
+    [y_of(point)] + line_arithmetic.thickness_at(fit.segment_at(point.x), x_of(point))
+  } else {
+    [z_of(model, point), :curve(:mean_z), :curve(:fall), u_of(point), :curve(:mean_u)]
+  }
+
+  Explanation {
+    note: "This is how far the contour’s log thickness is above the fit’s, or below it if negative.",
+    formula: match model {
+      :straight(:one(_)) => "y − [ȳ − k (x − x̄)]"
+      :straight(:two(_, _, _)) => "y − [break’s y − k (x − break’s x)]"
+      :power_law(_) => "y − [ȳ − m (u − ū)]"
+      :weibull(_) => "z − [z̄ − k (u − ū)]"
+    },
+    sum: Sum("# − [#\n− # × (# − #)]", figures),
   }
 }
 

@@ -45,7 +45,7 @@ fn curved_studies() -> List<Study> {
 fn every_figure(study: Study) -> List<Figure> {
   var all: List<Figure> = [
     :depth(0), :vent_position, :break_position, :break_height, :extrapolated, :total, :density,
-    :mass, :change(9_000_000),
+    :mass, :change(9_000_000), :typical_miss,
   ]
   for zone in Zone.all { all.extend([:portion(zone), :share(zone)]) }
   all.append(Limit.all.map(limit => Figure.limit(limit)))
@@ -59,7 +59,7 @@ fn every_figure(study: Study) -> List<Figure> {
   for it in study.contours {
     all.append(Axis.all.map(axis => Figure.straightened(it.id, axis)))
     all.append(ContourFact.all.map(fact => Figure.contour(it.id, fact)))
-    all.push(:ring(it.id))
+    all.extend([:ring(it.id), :miss(it.id)])
   }
 
   all
@@ -92,7 +92,7 @@ fn key_in_every_sum(study: Study, precision: F64) -> Int {
       // A share is a whole percentage, and everything else is printed to six figures.
       :share(_) => 1.0
       // This is a logarithm, so it's the thickness behind it that has those figures.
-      :line(_, :own_height) => precision
+      :line(_, :own_height) | :miss(_) => precision
       else => precision * answer.abs()
     }
 

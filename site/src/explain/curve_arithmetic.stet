@@ -122,8 +122,8 @@ pub fn explain_cutoff(law: PowerLaw, end: End) -> Explanation {
   }
 }
 
-fn u_of(point: Plotted) -> Figure { :straightened(point.id, :u) }
+pub fn u_of(point: Plotted) -> Figure { :straightened(point.id, :u) }
 
-fn z_of(model: Model, point: Plotted) -> Figure {
+pub fn z_of(model: Model, point: Plotted) -> Figure {
   if model is :power_law(_) { y_of(point) } else { :straightened(point.id, :z) }
 }

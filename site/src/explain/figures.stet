@@ -58,6 +58,9 @@ pub type Figure =
   | cutoff(End)
   // The sum of the squared misses with the Weibull curve's n, or with one of its neighbours.
   | misses(Shape)
+  // How far a kept contour is from the fit, and how far they all are, typically.
+  | miss(id: Int)
+  | typical_miss
   | portion(Zone)
   | share(Zone)
   | extrapolated
@@ -140,6 +143,13 @@ pub fn value_of(working: Working, figure: Figure) -> Value? {
       at = "at n = {n_of(shape).to_fixed(2)}"
       given("Squared misses {at}", try squared_misses(working.points, shape), at)
     }
+    :miss(id) => derived(
+      "Miss at the {try working.study.contour(id)?.name()} contour",
+      try working.model?.miss(try working.points.first_where(it => it.id == id)),
+      "",
+    )
+    :typical_miss if working.portions() is none => none
+    :typical_miss => derived("Typical miss", try working.model?.typical_miss(working.points), "")
     :portion(zone) => portion_value(try working.portions(), zone)
     :share(zone) => {
       percent(

@@ -162,7 +162,7 @@ fn steep_volume(segment: Segment, from: Figure, to: Figure, note: Str) -> Explan
 }
 
 // The numbers for `thickness_pattern`, which follows the line to x from a spot among its contours.
-fn thickness_at(segment: Segment, x: Figure) -> List<Figure> {
+pub fn thickness_at(segment: Segment, x: Figure) -> List<Figure> {
   (_, k) = constants(segment)
   if segment.side != :only { return [:break_height, k, x, :break_position] }
   [:line(:only, :mean_y), k, x, :line(:only, :mean_x)]

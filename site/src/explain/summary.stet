@@ -13,7 +13,7 @@ pub fn decisions(working: Working) -> Text {
   dropped = working.study.outward().filter(it => it.is_dropped).map(it => precise(it.thickness))
   if not dropped.is_empty() { text += ", without {listed(dropped)} cm" }
 
-  text += ". {(working.model?.method() else working.study.method).label}"
+  text += ". {working.method().label}"
   if working.fit()?.joint() is some(joint) { text += ". Break at {significant(joint.x)} km" }
   if working.model is some(:power_law(_)) {
     limits = End.all.map(end => known(working, :cutoff(end)).shown.number)

@@ -1,6 +1,6 @@
 // The four ways to follow the ash's thickness outward from the vent.
 import ./fit { Fit }
-import ./line { Trend }
+import ./line { Plotted, Trend, rounding }
 import ./power_law { PowerLaw }
 import ./study { Method }
 import ./weibull { Weibull }
@@ -33,4 +33,14 @@ pub fn Model.y_at(self, x: F64) -> F64 {
     :power_law(law) => law.y_at(x)
     :weibull(curve) => curve.y_at(x)
   }
+}
+
+// How far a contour's log thickness is above the fit's. Rounding alone isn't a miss.
+pub fn Model.miss(self, point: Plotted) -> F64 {
+  miss = point.y - @y_at(point.x)
+  if miss.abs() < rounding { 0.0 } else { miss }
+}
+
+pub fn Model.typical_miss(self, points: [Plotted]) -> F64 {
+  (points.sum(it => @miss(it).powi(2)) / F64(points.size)).sqrt()
 }

@@ -4,7 +4,7 @@ import ./line { Plotted, are_outward, has_two_areas }
 import ./model { Model }
 import ./portions { Portions, Zone }
 import ./power_law { PowerLaw }
-import ./study { Contour, Study }
+import ./study { Contour, Method, Study }
 import ./weibull { Weibull, least_shape }
 
 // This is 100,000 km³, which is over ten times the largest eruption known.
@@ -293,6 +293,9 @@ pub fn Working.span(self) -> (F64, F64)? {
   (first, last) = (try @points.first()?.x, try @points.last()?.x)
   if first < last { (first, last) } else { none }
 }
+
+// What was fitted, or else what she asked for.
+pub fn Working.method(self) -> Method { @model?.method() else @study.method }
 
 // The straight segments, if that's what was fitted.
 pub fn Working.fit(self) -> Fit? {

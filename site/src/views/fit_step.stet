@@ -39,6 +39,7 @@ pub view FitStep(from: F64, to: F64) {
     if model is some(:power_law(_)) and desk.current.points.size == 2 {
       <p class="caution">"The power law rests on only two contours, so nothing checks it."</p>
     }
+    <TypicalMisses/>
   </Step>
 }
 
@@ -95,6 +96,24 @@ view Equations(model: Model) {
         }
       </p>
     }
+  </div>
+}
+
+view TypicalMisses() {
+  fits = desk.fits.filter(it => it.working.portions() is not none)
+
+  if fits.is_empty() { return }
+
+  <div class="misses">
+    <p>"Each fit’s typical miss, in ln(thickness)"</p>
+    <dl>
+      for fit in fits key fit.working.study.method.name {
+        <div class.chosen={fit.basis == :current}>
+          <dt>{fit.working.method().label}</dt>
+          <dd><Number figure={:typical_miss} basis={fit.basis}/></dd>
+        </div>
+      }
+    </dl>
   </div>
 }
 

@@ -91,3 +91,32 @@ test "a power law that follows its contours poorly gets a caution" {
   expect tab.texts(css(".headline .caution .figure")) == ["16,178,056 m³", "36,320,000 m³"]
   expect tab.has_text(css(".headline .caution"), "below the least")
 }
+
+test "each fit's typical miss is the same whichever is chosen, and shows its own sum" {
+  tab = open_tab("/")
+  tab.click("Out to sea")
+  for fit in ["Weibull", "Power law", "Two segments", "One segment"] {
+    tab.click(fit)
+    expect tab.texts(css(".misses dt, .misses dd")) == [
+      "One segment", "0.0108", "Two segments", "0.00932", "Power law", "0.0401", "Weibull",
+      "0.0127",
+    ]
+  }
+
+  tab.click(css(".misses .figure", text: "0.0401"))
+  expect tab.texts(css(".arithmetic .basis")) == ["With the power law"]
+  expect tab.count(css(".sum .figure")) == 4 and tab.count(css(".dot.lit")) == 4
+}
+
+test "only a fit that has a volume has a typical miss" {
+  tab = open_tab("/")
+  tab.click("Phoned in")
+  expect tab.texts(css(".misses dt")) == ["One segment", "Power law"]
+  expect tab.texts(css(".misses dd"))[1] == "0.592"
+}
+
+test "a fit that passes through every contour misses by nothing" {
+  tab = open_with_areas(inverse_square[..3])
+  expect tab.texts(css(".misses dt")) == ["One segment", "Power law"]
+  expect tab.texts(css(".misses dd"))[1] == "0"
+}
