@@ -2,7 +2,9 @@
 import ../rules/caution { Caution, Limit, caution_about }
 import ../rules/power_law { End }
 import ../rules/printing { listed, precise, significant }
+import ../rules/variants { Variant, every_fit }
 import ../rules/working { Refusal, Working }
+import ./among_fits { Wording, among_the_fits }
 import ./arithmetic { explain }
 import ./figures { Figure, value_of }
 import ./sum { Term }
@@ -106,6 +108,10 @@ pub fn report(title: Str, working: Working) -> Text {
     paragraphs.push("Caution: " + caution_in_full(caution).map(it => spelled(working, it)).join(""))
   }
 
+  fits = every_fit(working)
+  sentence = among_the_fits(working, fits).map(it => worded(fits, it)).join("")
+  if not sentence.is_empty() { paragraphs.push(sentence) }
+
   paragraphs.extend([decisions(working), contours.join("\n")])
   var written = Set<Figure>()
   for figure in [Figure.mass, Figure.extrapolated, Figure.limit(:least), Figure.limit(:most)] {
@@ -113,6 +119,16 @@ pub fn report(title: Str, working: Working) -> Text {
   }
 
   paragraphs.join("\n\n") + "\n"
+}
+
+fn worded(fits: [Variant], wording: Wording) -> Text {
+  match wording {
+    :words(words) => words
+    :total(basis) => {
+      fit = fits.first_where(it => it.basis == basis) else panic("the sentence names only the fits")
+      known(fit.working, :total).shown.text()
+    }
+  }
 }
 
 fn verdict(working: Working) -> Text {

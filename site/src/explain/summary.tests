@@ -4,10 +4,13 @@ import ../rules/geometry { polar }
 import ../rules/study { Method, Study }
 import ../rules/working { work_out }
 
-// What the download says between its answer and its list of decisions.
+// What the download says between its answer and the sentence about the fits, or else its decisions.
 fn said_after_the_answer(working: Working) -> Text {
-  paragraph = report("", working).split_text("\n\n").list()[2]
-  if paragraph == decisions(working) { "" } else { paragraph }
+  paragraphs = report("", working).split_text("\n\n").list()
+  end = paragraphs.find(decisions(working)) else panic("no decisions")
+  has_volume = working.portions() is not none
+  expect paragraphs[end - 1].starts_with("This answer uses") == has_volume
+  paragraphs[2..end - Int(has_volume)].join("\n\n")
 }
 
 // It takes a cliff and then a long plain for a fit to pass the most.

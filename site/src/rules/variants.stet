@@ -43,7 +43,7 @@ pub fn trials(current: Working) -> List<Variant> {
   }
 
   study = current.study
-  var found: List<Variant> = [Variant { basis: :current, title: "As it stands", working: current }]
+  var found: List<Variant> = [as_it_stands(current)]
   kept = study.kept()
   for i, contour in kept {
     invariant every trial in found { trial.is_trial_of(study) }
@@ -60,8 +60,17 @@ pub fn trials(current: Working) -> List<Variant> {
   found + other_fits(current)
 }
 
+fn as_it_stands(current: Working) -> Variant {
+  Variant { basis: :current, title: "As it stands", working: current }
+}
+
+// The current working and one with each other fit.
+pub fn every_fit(current: Working) -> List<Variant> {
+  [as_it_stands(current)] + other_fits(current)
+}
+
 // With fewer than four areas, two segments are fitted as one, so only one of those two gets a row.
-pub fn other_fits(current: Working) -> List<Variant> {
+fn other_fits(current: Working) -> List<Variant> {
   var found = List<Variant>()
   for method in Method.all.filter(it => it != current.study.method) {
     refitted = work_out(Study { ..copy current.study, method })

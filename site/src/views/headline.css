@@ -6,6 +6,7 @@
 }
 .headline h2 > span { display: block; }
 .headline .caution { margin-bottom: 1.1rem; font-size: 1.05rem; }
+.among-fits { margin-bottom: 1.1rem; font: 1.15rem/1.4 var(--font-heading); }
 .unmeasured { color: var(--ember); }
 
 .refusal {

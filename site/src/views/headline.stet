@@ -1,4 +1,5 @@
 // The answer, or the reason that there isn't one.
+import ../explain/among_fits { among_the_fits }
 import ../explain/summary { caution_in_full, reason_for }
 import ../rules/caution { Caution, caution_about }
 import ../rules/portions { Portions, Zone }
@@ -31,6 +32,7 @@ view Answer(portions: Portions) {
     </span>
   </h2>
   if caution_about(desk.current) is some(caution) { <FullCaution caution={caution}/> }
+  <AmongTheFits/>
   <PortionBar portions={portions}/>
   <dl class="portions">
     for zone in Zone.all {
@@ -51,6 +53,20 @@ view FullCaution(caution: Caution) {
   <p class="caution" role="status">
     <strong>"Caution: "</strong>
     <Phrase terms={caution_in_full(caution)} is_exact={true}/>
+  </p>
+}
+
+view AmongTheFits() {
+  <p class="among-fits">
+    for i, wording in among_the_fits(desk.current, desk.fits) key i {
+      match wording {
+        :words(words) => "{words}"
+        :total(basis) => {
+          method = desk.variant(basis)?.working.method() else continue
+          <Number figure={:total} basis={basis} description="Total volume with {method.title}"/>
+        }
+      }
+    }
   </p>
 }
 

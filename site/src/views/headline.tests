@@ -98,3 +98,64 @@ test "readings on the wrong side give no caution, and nor does a refusal" {
   tab.click("Phoned in")
   expect tab.count(css(".refusal")) == 1 and cautions(tab) == []
 }
+
+// The sentence about the fits. The download has to give the same, after its answer and any caution.
+fn sentence(tab: BrowserTab) -> List<Text> {
+  shown = tab.texts(css(".headline :is(h2, .caution) + .among-fits"))
+  tab.click("Download the working")
+  paragraphs = (tab.downloads().last() else panic("no download")).text().split_text("\n\n").list()
+  expect paragraphs.count(it => it.starts_with("This answer uses")) == shown.size
+  if shown.first() is some(said) {
+    expect paragraphs[2 + tab.count(css(".headline .caution"))] == said
+  }
+
+  shown
+}
+
+test "one sentence names the chosen fit, the range of the fits, and any that gives no volume" {
+  tab = open_tab("/")
+  expect sentence(tab) == [
+    "This answer uses two segments, and the fits run from 125 million m³ to 198 million m³, but "
+      + "Weibull gives none.",
+  ]
+  tab.click("Out to sea")
+  for (fit, name) in [
+    ("One segment", "one segment"), ("Power law", "the power law"), ("Weibull", "Weibull"),
+  ] {
+    tab.click(fit)
+    expect sentence(tab)
+      == ["This answer uses {name}, and the fits run from 172 million m³ to 304 million m³."]
+  }
+
+  tab.click(figure(".headline", "Total volume with the power law"))
+  expect tab.texts(css(".arithmetic .basis, .arithmetic .value"))
+    == ["With the power law", "304 million m³"]
+}
+
+test "the sentence follows any caution, and a refusal has none" {
+  tab = open_tab("/")
+  tab.click("Phoned in")
+  expect sentence(tab) == []
+  tab.click("Power law")
+  expect sentence(tab) == [
+    "This answer uses the power law, and the fits run from 65.3 million m³ to 105 million m³, but "
+      + "two segments and Weibull give none.",
+  ]
+}
+
+test "the sentence is true when two segments are fitted as one, and when only one fit has a volume" {
+  tab = open_with_areas(["10, 49", "5, 196", "1, 900"])
+  expect sentence(tab) == [
+    "This answer uses one segment in place of two, and the fits run from 40.3 million m³ to "
+      + "61.9 million m³, but Weibull gives none.",
+  ]
+  tab.click("Power law")
+  tab.click("Drop the 1 cm contour")
+  tab.click("Edit the 5 cm contour")
+  tab.type("Thickness in cm", "9.9999")
+  tab.click("Save")
+  expect sentence(tab) == [
+    "This answer uses the power law, which gives 176 million m³, but one segment and Weibull give "
+      + "none.",
+  ]
+}
