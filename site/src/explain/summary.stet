@@ -113,12 +113,33 @@ pub fn report(title: Str, working: Working) -> Text {
   if not sentence.is_empty() { paragraphs.push(sentence) }
 
   paragraphs.extend([decisions(working), contours.join("\n")])
-  var written = Set<Figure>()
-  for figure in [Figure.mass, Figure.extrapolated, Figure.limit(:least), Figure.limit(:most)] {
-    write_sums(working, figure, edit written, edit paragraphs)
+  if working.portions() is not none {
+    paragraphs.append(sums_of(working, [:mass, :extrapolated, :limit(:least), :limit(:most)], ""))
+    for fit in fits[1..].filter(it => it.working.portions() is not none) {
+      paragraphs.append(other_working(fit))
+    }
   }
 
   paragraphs.join("\n\n") + "\n"
+}
+
+// The sums behind another fit's volume and its typical miss.
+fn other_working(fit: Variant) -> List<Text> {
+  working = fit.working
+  var heading = "{fit.title}: {known(working, :total).shown.text()}\n{decisions(working)}"
+  if caution_about(working) is some(caution) { heading += "\nCaution: {caution_in_brief(caution)}" }
+  [heading] + sums_of(working, [:total], ", with {working.method().title}")
+}
+
+// The sums for these numbers, and then for any of the fit's own that they didn't use. Each title
+// ends with `whose`.
+fn sums_of(working: Working, figures: [Figure], whose: Str) -> List<Text> {
+  var written = Set<Figure>(), paragraphs = List<Text>()
+  for figure in figures + [Figure.curve(:coefficient), Figure.typical_miss] {
+    write_sums(working, figure, whose, edit written, edit paragraphs)
+  }
+
+  paragraphs
 }
 
 fn worded(fits: [Variant], wording: Wording) -> Text {
@@ -145,17 +166,27 @@ fn verdict(working: Working) -> Text {
 fn write_sums(
   working: Working,
   figure: Figure,
+  whose: Str,
   edit written: Set<Figure>,
   edit paragraphs: List<Text>,
 ) {
   if written.has(figure) { return }
   written.add(figure)
-  sum = explain(working, figure)?.sum else return
-  for source in sum.figures() { write_sums(working, source, edit written, edit paragraphs) }
+  explanation = explain(working, figure) else return
+  steps = if figure == :curve(:shape) {
+    misses = explanation.counted.map(it => known(working, it).exact.text())
+    "The n with the least sum of squared misses: {misses.join("; ")}"
+  } else {
+    sum = explanation.sum else return
+    for source in sum.figures() {
+      write_sums(working, source, whose, edit written, edit paragraphs)
+    }
 
-  lines = sum.lines.map(line => line.map(term => spelled(working, term)).join(""))
+    sum.lines.map(line => line.map(term => spelled(working, term)).join("")).join(" ")
+  }
+
   value = known(working, figure)
-  paragraphs.push("{value.title}\n  {lines.join(" ")}\n  = {value.exact.text()}")
+  paragraphs.push("{value.title}{whose}\n  {steps}\n  = {value.exact.text()}")
 }
 
 fn spelled(working: Working, term: Term) -> Text {

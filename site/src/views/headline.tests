@@ -8,7 +8,10 @@ fn cautions(tab: BrowserTab) -> List<Text> {
   shown = tab.texts(css(".headline h2 + .caution"))
   tab.click("Download the working")
   paragraphs = (tab.downloads().last() else panic("no download")).text().split_text("\n\n").list()
-  expect paragraphs.count(it => it.contains("Caution")) == shown.size
+
+  // Each other fit's working comes later, under a heading that has its own caution.
+  expect paragraphs.count(it => it.contains("Caution") and not it.starts_with("With "))
+    == shown.size
   if shown.first() is some(caution) { expect paragraphs[2] == caution }
   shown
 }
@@ -70,9 +73,9 @@ test "the limit shows its sum and lights its sources, and the download has that 
   tab.click("Download the working")
   expect tab.downloads()[0]
     .text()
-    .ends_with(
+    .contains(
       "The least that the rings can hold\n  (9 cm × 399 km² + 1 cm × 41 km²) × 10,000\n"
-        + "  = 36,320,000 m³\n"
+        + "  = 36,320,000 m³\n\n"
     )
 }
 
