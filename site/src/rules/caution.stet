@@ -2,6 +2,7 @@
 import ./doubts { Doubt, doubt_between }
 import ./line { cubic_metres_per_cm_km2 }
 import ./study { Contour, Study }
+import ./variants { Basis, Variant }
 import ./working { Working, with_dropped, work_out }
 
 // The ground between two neighbouring contours that are kept.
@@ -81,11 +82,36 @@ pub fn caution_about(working: Working) -> Caution? {
     every i in 1..kept.size { kept[i].thickness < kept[i - 1].thickness }
   }
 
-  measured = try working.portions()?.measured
+  if working.portions() is none { return none }
   doubted = rings(working.study).filter_map(ring => {
     Doubted { contour: ring.outer, doubt: try doubt_between(ring.inner, ring.outer) }
   })
 
+  caution_given(working, doubted)
+}
+
+// The caution about each of one study's trials. Whether one line encloses another is slow to tell,
+// and the trials have most of their rings in common, so each ring is looked at once.
+pub fn cautions_about(trials: [Variant]) -> Map<Basis, Caution> {
+  var doubts = Map<(Int, Int), Doubt?>(), cautions = Map<Basis, Caution>()
+  for trial in trials {
+    var doubted = List<Doubted>()
+    for ring in rings(trial.working.study) {
+      ids = (ring.inner.id, ring.outer.id)
+      if not doubts.has(ids) { doubts[ids] = doubt_between(ring.inner, ring.outer) }
+      if doubts.get(ids) is some(some(doubt)) {
+        doubted.push(Doubted { contour: ring.outer, doubt })
+      }
+    }
+
+    if caution_given(trial.working, doubted) is some(caution) { cautions[trial.basis] = caution }
+  }
+
+  cautions
+}
+
+fn caution_given(working: Working, take doubted: List<Doubted>) -> Caution? {
+  measured = try working.portions()?.measured
   if not doubted.is_empty() { return :doubted(doubted) }
   if measured > Limit.most.cubic_metres(working.study) { return :poor_fit(:most) }
   if measured < Limit.least.cubic_metres(working.study) { return :poor_fit(:least) }

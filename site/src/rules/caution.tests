@@ -1,4 +1,8 @@
+import ./geometry { polar }
 import ./helpers { study_of }
+import ./outline { Outline }
+import ./study { Method }
+import ./variants { trials }
 
 test "each ring is as deep as its inner contour at most, and as its outer one at least" {
   study = with_dropped(study_of([(1.0, 441.0), (7.0, 420.0), (10.0, 1.0), (9.0, 400.0)]), 2, true)
@@ -17,4 +21,26 @@ test "a portion that equals the limits in whole cubic metres has no caution" {
 test "the thickest and widest contours that are accepted still have limits" {
   study = study_of([(100_000.0, 0.001), (0.001, 510_000_000.0)])
   expect F64(Limit.most.cubic_metres(study)).is_near(5.1e17, 1e7)
+}
+
+type Place = round_the_vent | far_away | pasted
+type Fall = Int where 0 <= it <= 5
+
+test "each trial has the caution that making its change would give" (
+  steps: [(Place, Fall); 6],
+  method: Method,
+) {
+  var study = Study { method }, cm = 500.0
+  for i, (place, fall) in steps {
+    centre = polar(if place == :far_away { 500.0 } else { 0.0 }, 0.0)
+    outline = Outline.through(List.filled_by(4, k => centre + polar(2.0.powi(i), F64(k) * 1.57)))
+    cm /= 1.0 + F64(fall)
+    study.add(cm, if place == :pasted { :pasted(outline.area) } else { :drawn(outline) })
+  }
+
+  tried = trials(work_out(study))
+  cautions = cautions_about(tried)
+  for trial in tried {
+    expect cautions.get(trial.basis) == caution_about(trial.working)
+  }
 }

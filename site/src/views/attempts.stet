@@ -3,6 +3,7 @@ import icons { Icon }
 import extra/data_table
 import widgets/toasts
 import ../explain/summary { decisions }
+import ../rules/caution { caution_about }
 import ../rules/variants { Variant }
 import ../state/desk
 import ../state/selection
@@ -52,7 +53,7 @@ view Cell(variant: Variant, field: Text) {
   match field {
     "title" => <div class="about">
       <strong>{variant.title}</strong> <small>{decisions(variant.working)}</small>
-      <BriefCaution variant={variant}/>
+      <BriefCaution caution={caution_about(variant.working)}/>
     </div>
     "extrapolated" => <Number figure={:extrapolated} basis={variant.basis}/>
     "mass" => <Number figure={:mass} basis={variant.basis}/>

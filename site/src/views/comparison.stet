@@ -1,7 +1,7 @@
 // A table of several workings, whose bars share one scale.
 import extra/data_table { Column }
 import ../explain/summary { caution_in_brief }
-import ../rules/caution { caution_about }
+import ../rules/caution { Caution }
 import ../rules/variants { Variant }
 import ../rules/working { Refusal }
 import ../state/desk
@@ -44,10 +44,10 @@ pub view Comparison(
   </data_table.Table>
 }
 
-pub view BriefCaution(variant: Variant) {
-  caution = caution_about(variant.working) else return
-
-  <div class="caution">"Caution: {caution_in_brief(caution)}"</div>
+pub view BriefCaution(caution: Caution?) {
+  if caution is some(found) {
+    <div class="caution">"Caution: {caution_in_brief(found)}"</div>
+  }
 }
 
 view ScaledBar(variant: Variant, largest: Int) {

@@ -1,3 +1,4 @@
+import ../rules/caution { cautions_about }
 import ../rules/variants
 import ../state/desk
 import ./comparison { BriefCaution, Comparison }
@@ -5,6 +6,8 @@ import ./number { Number }
 import ./step { Step }
 
 pub view TrialsStep() {
+  live cautions = cautions_about(desk.trials)
+
   (least, greatest) = variants.extremes(desk.trials) else return
 
   <Step number={5} title="See how firm it is" class="trials">
@@ -20,7 +23,7 @@ pub view TrialsStep() {
     </p>
     <Comparison label="Trials" variants={desk.trials}>
       view other_cell(variant, _) {
-        <div>"{variant.title}" <BriefCaution variant={variant}/></div>
+        <div>"{variant.title}" <BriefCaution caution={@cautions.get(variant.basis)}/></div>
       }
     </Comparison>
     <p class="caution">
