@@ -89,7 +89,8 @@ pub fn value_of(working: Working, figure: Figure) -> Value? {
     (result is none) == (working.outcome is :refused(_))
   }
 
-  claim if figure is :change(_) | :line(_, :volume) | :limit(_) and working.outcome is :refused(_) {
+  claim if figure is :change(_) | :line(_, :volume) | :limit(_) | :typical_miss
+      and working.outcome is :refused(_) {
     result is none
   }
 

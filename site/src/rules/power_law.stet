@@ -1,6 +1,6 @@
 // Thickness as C × x^(−m), where x is √area (Bonadonna and Houghton, 2005). Its volume is infinite
 // at one end or the other, so it's only followed between two limits.
-import ./line { Plotted, Trend, cubic_metres_per_cm_km2 }
+import ./line { Plotted, Trend, are_outward, cubic_metres_per_cm_km2 }
 import ./portions { Zone }
 import ./units { Reach }
 
@@ -15,8 +15,42 @@ pub data Cutoff { x: F64, origin: Origin }
 // from `from` to `to`.
 pub data PowerLaw { trend: Trend, from: F64, to: F64, near: Cutoff, far: Cutoff }
 
+// It runs from the innermost contour to the outermost, and each limit is where she typed it, or as
+// near to that as the contours allow, and its origin says which.
+pub spec fn PowerLaw.honours(
+  self,
+  points: [Plotted],
+  near_limit: Reach?,
+  far_limit: Reach?,
+) -> Bool {
+  if points.is_empty() { return false }
+  (first, last) = (points[0].x, points[points.size - 1].x)
+  is_near_right = match (@near.origin, near_limit) {
+    (:blank, none) => identical(@near.x, first / 2.0)
+    (:typed, some(typed)) => @near.x == typed and not (typed > first)
+    (:nudged, some(typed)) => @near.x == first and typed > first
+    else => false
+  }
+
+  is_far_right = match (@far.origin, far_limit) {
+    (:blank, none) => identical(@far.x, 3.0 * last)
+    (:typed, some(typed)) => @far.x == typed and not (typed < last)
+    (:nudged, some(typed)) => @far.x == last and typed < last
+    else => false
+  }
+
+  identical((@from, @to), (first, last)) and is_near_right and is_far_right
+}
+
 // This is none unless there are two different areas. The points are in order of x.
 pub fn PowerLaw.through(points: [Plotted], near_limit: Reach?, far_limit: Reach?) -> PowerLaw? {
+  claim if result is some(law) { law.honours(points, near_limit, far_limit) }
+
+  // Whatever she types, no measured ash is cut off or levelled.
+  claim if are_outward(points) and result is some(law) {
+    every point in points { law.near.x <= point.x <= law.far.x }
+  }
+
   trend = try Trend.through(points.map(it => Plotted { ..it, x: it.x.ln() }))
   (from, to) = (points[0].x, points[points.size - 1].x)
   near = match near_limit {

@@ -42,6 +42,13 @@ pub fn trials(current: Working) -> List<Variant> {
     contour.is_dropped or any trial in result { trial.basis == :without(contour.id) }
   }
 
+  // Nor is either curve.
+  claim every method: Method {
+    if method is :power_law | :weibull and method != current.study.method {
+      any trial in result { trial.basis == :fitted(method) }
+    }
+  }
+
   study = current.study
   var found: List<Variant> = [as_it_stands(current)]
   kept = study.kept()
@@ -71,8 +78,16 @@ pub fn every_fit(current: Working) -> List<Variant> {
 
 // With fewer than four areas, two segments are fitted as one, so only one of those two gets a row.
 fn other_fits(current: Working) -> List<Variant> {
+  claim every trial in result { trial.is_trial_of(current.study) }
+  claim every method: Method {
+    if method is :power_law | :weibull and method != current.study.method {
+      any trial in result { trial.basis == :fitted(method) }
+    }
+  }
+
   var found = List<Variant>()
-  for method in Method.all.filter(it => it != current.study.method) {
+  for method in Method.all {
+    if method == current.study.method { continue }
     refitted = work_out(Study { ..copy current.study, method })
     is_repeat = refitted.fit() is not none
       and (refitted.fit() == current.fit() or found.any(it => it.working.fit() == refitted.fit()))

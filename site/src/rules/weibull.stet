@@ -1,7 +1,7 @@
 // Thickness as θ × (x/λ)^(n−2) × exp(−(x/λ)^n), where x is √area (Bonadonna and Costa, 2012). For
 // any one n, that's a straight line of ln(thickness) − (n−2) ln x against x^n.
 import ./fit
-import ./line { Line, Plotted, Trend, cubic_metres_per_cm_km2, rounding }
+import ./line { Line, Plotted, Trend, are_outward, cubic_metres_per_cm_km2, rounding }
 import ./portions { Zone }
 
 // An n that's tried, in hundredths.
@@ -15,6 +15,12 @@ pub data Weibull { shape: Shape, trend: Trend, from: F64, to: F64 }
 
 // This is none unless there are four different areas. The points are in order of x.
 pub fn Weibull.through(points: [Plotted]) -> Weibull? {
+  claim if are_outward(points) and result is not none { fit.has_four_areas(points) }
+  claim if result is some(curve) {
+    not points.is_empty()
+      and identical((curve.from, curve.to), (points[0].x, points[points.size - 1].x))
+  }
+
   if fit.break_limits(points) is none { return none }
 
   var scores = List<Score>()
@@ -34,6 +40,12 @@ type Score { shape: Shape, misses: F64 }
 
 // The n with the least misses, and the smallest of any that tie.
 fn winner(scores: [Score]) -> Shape? {
+  claim (result is none) == scores.is_empty()
+  claim if result is some(shape) and scores.map(it => it.misses).min() is some(least) {
+    (any it in scores { it.shape == shape and not (it.misses > least + 1e-10) })
+      and every it in scores { it.shape >= shape or it.misses > least + 1e-10 }
+  }
+
   least = try scores.map(it => it.misses).min()
   scores.filter(it => not (it.misses > least + rounding)).min_by(it => it.shape)?.shape
 }

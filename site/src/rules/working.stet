@@ -5,6 +5,7 @@ import ./model { Model }
 import ./portions { Portions, Zone }
 import ./power_law { PowerLaw }
 import ./study { Contour, Method, Study }
+import ./units { Reach }
 import ./weibull { Weibull, least_shape }
 
 // This is 100,000 km³, which is over ten times the largest eruption known.
@@ -106,6 +107,43 @@ pub fn work_out(study: Study) -> Working {
     result.outcome.accounts_for(fitted, result.points)
   }
 
+  // She gets a curve only if she asks for it, and then it's fitted to just those points.
+  claim if result.model is some(:power_law(law)) {
+    study.method == :power_law
+      and law.honours(result.points, study.near_limit, study.far_limit)
+      and identical(PowerLaw.through(result.points, study.near_limit, study.far_limit), some(law))
+  }
+
+  claim if result.model is some(:weibull(curve)) {
+    study.method == :weibull
+      and has_four_areas(result.points)
+      and identical(Weibull.through(result.points), some(curve))
+  }
+
+  // The power law has no volume unless m is above zero. Otherwise each portion is its own ash.
+  claim if result.model is some(:power_law(law)) {
+    if law.exponent() > 0.0 {
+      result.outcome.counts(law.volume_in(:near), law.volume_in(:measured), law.volume_in(:distant))
+    } else {
+      result.outcome == :refused(:does_not_thin)
+    }
+  }
+
+  // The Weibull curve gives the first of its reasons that applies, or else its own ash.
+  claim if result.model is some(:weibull(curve)) {
+    if not (curve.fall() > 0.0) {
+      result.outcome == :refused(:never_runs_out)
+    } else if curve.shape == 20 {
+      result.outcome == :refused(:unsettled)
+    } else {
+      result.outcome.counts(
+        curve.volume_in(:near),
+        curve.volume_in(:measured),
+        curve.volume_in(:distant),
+      )
+    }
+  }
+
   points = plot_kept(study)
   model = model_for(study, points)
   outcome = match model {
@@ -154,6 +192,37 @@ spec fn Outcome.accounts_for(self, fitted: Fit, points: [Plotted]) -> Bool {
     :refused(:too_large(zone)) => not (0.0 <= ash_in(zone, fitted, points) <= 1e14)
     :refused(:too_small) => every zone: Zone { ash_in(zone, fitted, points).to_int() == 0 }
     else => false
+  }
+}
+
+// The same for a curve, whose zones hold these cubic metres.
+spec fn Outcome.counts(self, near: F64, measured: F64, distant: F64) -> Bool {
+  match self {
+    :volume(portions) => near.round().to_int() == portions.near
+      and measured.round().to_int() == portions.measured
+      and distant.round().to_int() == portions.distant
+    :refused(:too_large(:near)) => not (0.0 <= near.round() <= 1e14)
+    :refused(:too_large(:measured)) => not (0.0 <= measured.round() <= 1e14)
+    :refused(:too_large(:distant)) => not (0.0 <= distant.round() <= 1e14)
+    :refused(:too_small) => near.round().to_int() == 0
+      and measured.round().to_int() == 0
+      and distant.round().to_int() == 0
+    else => false
+  }
+}
+
+// The limits never change the measured portion, nor anything at all under another fit.
+pub proof fn limits_leave_the_measured_portion(
+  study: Study,
+  near_limit: Reach?,
+  far_limit: Reach?,
+) {
+  claim if work_out(study) returns before
+      and work_out(Study { ..study, near_limit, far_limit }) returns after {
+    (study.method == :power_law or after.outcome == before.outcome)
+      and if before.outcome is :volume(was) and after.outcome is :volume(now) {
+        now.measured == was.measured
+      }
   }
 }
 

@@ -1,7 +1,6 @@
 import ./helpers { bent, by_rings, inverse_square, mended, steep_ended, study_of }
 import ./line { Line }
 import ./printing { significant }
-import ./units { Reach }
 
 fn total_of(study: Study) -> F64 { F64(work_out(study).cubic_metres() else panic("no volume")) }
 
