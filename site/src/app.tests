@@ -29,6 +29,7 @@ test "level outer contours are the reason in the headline, the attempts and the 
 test "nothing is cut off on a phone, a tablet or a desktop" {
   tab = open_tab("/")
   tab.resize(each(360, 820, 1280), 800)
+  tab.click(each("Two segments", "Power law"))
   tab.click(css(".attempts button", text: "Keep this attempt"))
   expect not tab.overflows_horizontally(css("html"))
   article = tab.bounding_box(css("article"))
@@ -46,6 +47,22 @@ test "a reload comes back to the same eruption" {
   tab.click("Out to sea")
   tab.reload()
   expect tab.has_text(css(".story"), "A gale")
+}
+
+test "the most extreme contours don't break the page under either curve" {
+  set_time_limit(120s)
+  tab = open_with_areas(
+    each(
+      ["100000, 0.001", "5, 0.002", "2, 500000000", "0.001, 510000000"],
+      ["100000, 100", "10, 100.0001", "1, 100.0002", "0.001, 100.0003"],
+      ["0.001, 100", "1, 100.0001", "10, 100.0002", "100000, 100.0003"],
+    )
+  )
+  for fit in ["Power law", "Weibull"] {
+    tab.click(fit)
+    expect tab.count(css(".dot")) == 4 and tab.count(css(".plot .segment")) == 1
+    expect tab.count(css(".plot .annotation .figure")) > 0 and not tab.screen().contains("∞")
+  }
 }
 
 test "random use never breaks the page" {

@@ -28,7 +28,11 @@ pub fn profile_of(model: Model) -> Profile {
     :power_law(law) => {
       has_spike = law.exponent() > 1.0 and law.near.x < core_of(law.from)
       core = if has_spike { some(law.volume_inside(core_of(law.from))) } else { none }
-      curved_profile(model, [law.near.x, law.from, law.to, law.far.x], core)
+
+      // A steep law has all but a thousandth of its distant portion well inside its far limit.
+      fade = law.exponent() - 2.0
+      far = if fade > 0.0 { min(law.far.x, law.to * 1000.0.pow(1.0 / fade)) } else { law.far.x }
+      curved_profile(model, [law.near.x, law.from, law.to, far], core)
     }
     :weibull(curve) => {
       has_spike = curve.n() < 1.0

@@ -1,0 +1,52 @@
+import ../explain/summary { report }
+import ../rules/helpers { study_of }
+import ../rules/study { Method, Study }
+import ../rules/units { Reach }
+import ../rules/working { work_out }
+
+type Step = Int where 0 <= it <= 6
+type Steps = List<(Step, Step)> where 4 <= it.size <= 6
+
+// The steps run from areas that all but coincide to ones that are far apart, and from level to
+// steep. The limits cover all that the page accepts.
+test "any curve that has a volume has a chart that holds it, and a download" (
+  steps: Steps,
+  start: Step,
+  near: u8?,
+  far: u8?,
+) {
+  rows = List.filled_by(
+    steps.size,
+    i => (
+      10_000.0 * (-steps[..i + 1].sum(it => 0.07 * F64(it.0).powi(2))).exp(),
+      0.001 * 10.0.powi(start) * steps[..i + 1].sum(it => 2.0 * 0.2.powi(it.1 * it.1 / 3)).exp(),
+    ),
+  )
+  limits = [near, far].map(it => Reach.of(0.001 * 1.0749.powi(try it)))
+  study = study_of(rows, method: each(Method.power_law, Method.weibull))
+  working = work_out(Study { ..study, near_limit: limits[0], far_limit: limits[1] })
+  expect not report("", working).contains("∞")
+
+  (some(model), some(portions)) = (working.model, working.portions()) else return
+  profile = profile_of(model)
+  for shape in profile.shapes {
+    edge = shape.edge
+    expect edge.all(
+      it => 0.0 <= it.x <= 1.000001 * profile.far and it.y >= 0.0 and it.y.is_finite()
+    )
+    var drawn = 0.0
+    for i in 1..edge.size {
+      drawn += (edge[i].x - edge[i - 1].x) * (edge[i].y + edge[i - 1].y) * 10_000.0
+    }
+
+    // A tail may be cut short, and the straight edges of a steep curve add a little.
+    held = F64(portions.in_zone(shape.zone))
+    expect drawn < 1.0 + 1.05 * held
+    if shape.zone != :distant { expect drawn > 0.99 * held - 1.0 }
+  }
+}
+
+test "a steep power law's chart stops where its ash runs out" {
+  working = work_out(study_of([(100.0, 100.0), (1.0, 121.0)], method: :power_law))
+  expect working.model is some(model) and 11.0 < profile_of(model).far < 13.0
+}
