@@ -37,17 +37,18 @@ Here x is √area in km, and each kept contour counts once. Under either curve, 
 
 ## The rules that it keeps
 
-The proofs go from a study's contours to the text of its volumes and shares. They're about calls that return, so they don't rule out a panic. They take the least-squares arithmetic and the formula for the ash under a line as given, and say nothing of what a view draws. Those are only tested.
+The proofs go from a study's contours to the text of its volumes and shares. They're about calls that return, so they don't rule out a panic. They take the least-squares arithmetic and the formulas for the ash under a line or a curve as given, and say nothing of what a view draws. Those are only tested.
 
 **The near, measured and distant portions add up to the total.** They're whole cubic metres, and the total is defined as their sum.
-- Proved: each portion is what the formula gives for its own stretch and line, to the nearest cubic metre. The stretches run from the vent to the innermost contour, on through the break to the outermost, and then without end, with no gap or overlap.
+- Proved: under segments, each portion is what the formula gives for its own stretch and line, to the nearest cubic metre. The stretches run from the vent to the innermost contour, on through the break to the outermost, and then without end, with no gap or overlap.
+- Proved: under a curve, each portion is what that curve's formula gives for it, to the nearest cubic metre. That the formula covers the right stretch is only tested.
 - Proved: the printed total, read with its unit, is the total rounded to three figures. The printed portions add up to it, and none is out by a whole unit of that third figure.
 - Proved: the printed shares make 100%, the headline's is the near share plus the distant one, and none of the four is out by a whole point.
 - Proved: the sums print the portions and the total exactly, and the mass as exactly the total times your density.
-- Only tested: the formula, the mass in tonnes, and the printing of every other number.
+- Only tested: the formulas, the mass in tonnes, and the printing of every other number.
 
 **Restoring a dropped contour returns exactly the earlier answer.**
-- Proved: any run of drops and restores that leaves the same contours dropped gives an identical fit, break and volume.
+- Proved: any run of drops and restores that leaves the same contours dropped gives an identical fit, break, limits and volume, under every fit.
 - Proved: dropping a contour and restoring it gives an identical caution, or again none.
 - Only tested: the buttons, and restoring after a reload.
 
@@ -57,16 +58,27 @@ The proofs go from a study's contours to the text of its volumes and shares. The
 
 **You get the fit that you asked for, of the contours that you kept.**
 - Proved: each kept contour is handed to the fit once, at the root of its own area and the log of its own thickness, and no other is.
-- Proved: there's a fit exactly when there are two different areas, and it has two segments exactly when you ask for two and there are four.
+- Proved: you get segments exactly when you ask for them and there are two different areas, and two exactly when you ask for two and there are four.
+- Proved: you get a curve only if you ask for it, and the Weibull curve only with four different areas.
 - Proved: the break keeps to its limits. One that you chose is where you put it, to within 1e-10 km, or else at the nearer limit and marked as nudged.
-- Only tested: the area of a drawn contour, that the lines are the closest ones, and that the page's own break is the best.
+- Only tested: the area of a drawn contour, that the lines are the closest ones, that the page's own break is the best, and that enough areas always get their curve.
+
+**The power law's limits never change its measured portion.**
+- Proved: two studies that differ only in their limits, and both have a volume, have the same measured portion. Under any other fit they have the same volume, or the same refusal. A limit can make a portion too large, and then there's no volume at all.
+- Proved: a limit is where you typed it, or at the end contour and marked as nudged, or at its default if it's blank. Every kept contour lies between the two.
+- Only tested: reading what you type, the messages, Undo and saving.
+
+**A curve has no volume unless its contours allow one.**
+- Proved: the power law is refused for not thinning exactly when m isn't above zero. The Weibull curve is refused if its line doesn't fall, and otherwise if n is 0.20. Past those, either has a volume unless it's too large or too small.
+- Proved: of the n that are scored, the one that's taken is the smallest whose score ties with the least.
+- Only tested: finding m, scoring every n, C, λ and θ, the typical misses, and the words.
 
 **The fitted thickness is the same on both sides of the break.**
 - Checked at run time, whenever a line is made: its position and slope are finite numbers. That this check never fails is only tested.
 - Proved, given that check: wherever the break is, both lines have the same finite height there.
 - Only tested: how they're drawn.
 
-**There's no volume unless the outer segment thins with distance, and the contours at or beyond the break, fitted by themselves, do too.** The page says which failed, and names the segment if both did. With one segment, that's the only line.
+**Under segments, there's no volume unless the outer one thins with distance, and the contours at or beyond the break, fitted by themselves, do too.** The page says which failed, and names the segment if both did. With one segment, that's the only line.
 - Proved: the calculation refuses for the first reason exactly when the outermost line's thinning rate isn't above zero, and for the second exactly when that rate is but the rate of its own contours isn't. That second rate is fitted to exactly the kept contours at or beyond the break.
 - Proved: after any refusal there's no volume, share or mass to print.
 - Only tested: finding the two rates, and the words that give the reason.
@@ -74,18 +86,18 @@ The proofs go from a study's contours to the text of its volumes and shares. The
 **A doubtful volume is still given, but with a caution.** If any kept contour is no thinner than the one inside it, or doesn't enclose it, the caution names each such contour. Otherwise the measured portion is compared with the rings between neighbouring kept contours. The most that they can hold is the sum of each ring's area times its inner contour's thickness, and the least uses the outer contour's. Above the most or below the least, in whole m³, the caution gives the portion and that limit. Readings on the wrong side give no caution.
 - Proved: there's a caution exactly when there's a volume and either a contour is doubted or the portion passes a limit. It lists every doubted contour and no other, or else gives a limit that was passed.
 - Proved: a volume with no caution has kept contours that each are thinner than the last.
-- Only tested: putting the contours in order of area, whether one line encloses another, adding up the two limits, the words, and that the headline, the download and the rows show them. The headline and the download print the same sentence.
+- Only tested: putting the contours in order of area, whether one line encloses another, adding up the two limits, the words, and that the headline, the download and the rows show them. The trials' rows share their work, and that each gets the caution that's proved here is only tested. The headline and the download print the same sentence.
 
 **Sound contours aren't refused.**
-- Proved: "too few" means that there aren't two different areas. If both rates are above zero there's a volume, unless the formula's answer for a portion isn't a number from 0 to 100,000 km³ ("too large"), or all three round to 0 m³ ("too small").
+- Proved: under segments, "too few" means that there aren't two different areas. If both rates are above zero there's a volume, unless the formula's answer for a portion isn't a number from 0 to 100,000 km³ ("too large"), or all three round to 0 m³ ("too small").
 - Only tested: that the formula's answer is never negative, even under a line that's nearly level, and that contours which lie on thinning lines get rates above zero.
 
 **Smaller rules.**
-- Proved: there's a trial without each kept contour, each trial's study differs from yours only in the decision that it's named for, an attempt is worked out from the study that was kept, and the range's ends are the least and the greatest of the trials that have a volume. That the other fit gets its trial is only tested.
+- Proved: there's a trial without each kept contour and with each curve that isn't chosen, each trial's study differs from yours only in the decision that it's named for, an attempt is worked out from the study that was kept, and the range's ends are the least and the greatest of the trials that have a volume. Which straight fits get a trial, and the sentence under the headline, are only tested.
 - Proved: a paste never gives more rows than its limit, and every line that isn't blank is counted as a row or a mistake, bar one at most. That the one is a heading, and reading the numbers, are only tested.
 - Proved: the place that's chosen for a note on the plot overlaps none of the places that it's told are taken. That those are where the dots and labels are drawn, and that the note fits its place, are only tested.
 
-Everything else is only tested. The fit is compared with a plain model, and the volumes with the published formulas and with numerical integration. Every kind of sum that the page prints is keyed into a separate calculator, which has to get the printed answer. That's on sample studies, and for the volumes, on lines from nearly level to very steep, where the page prints other forms of the formula. A sum's numbers have six figures, so fewer are left when it subtracts the areas or √areas of two contours that almost coincide. Page tests read back the figures, the map, the charts and the bars, and try interrupted drags, bad pastes, touch, keys alone, two tabs and random use.
+Everything else is only tested. The segments and Weibull's n are compared with plain models, and the volumes with the published formulas and with numerical integration. Every kind of sum that the page prints is keyed into a separate calculator, which has to get the printed answer. That's on sample studies, and for the volumes, on lines and curves from nearly level to very steep, and on power laws whose m is all but 2, where the page prints other forms of the formula. A sum's numbers have six figures, so fewer are left when it subtracts the areas or √areas of two contours that almost coincide, or raises one to a very large m. A miss is the difference of two logs, so it's good to about five decimal places. Page tests read back the figures, the map, the charts and the bars, and try interrupted drags, bad pastes, touch, keys alone, two tabs and random use.
 
 ## Where the brief was silent
 
@@ -94,6 +106,12 @@ Everything else is only tested. The fit is compared with a plain model, and the 
 - **Left to the page, the break goes where that sum is least,** and nearest the vent on a tie. Sums that differ only by rounding are a tie.
 - **The break lies from the second-smallest area to the second-largest,** and may sit on a contour. One outside those limits is nudged, and with fewer than four different areas the page fits one segment. It says so, and remembers your choice. Areas so close that their roots are the same float count as one.
 - **The range isn't a confidence interval.** It's the least and the greatest of the trials that have a volume, each of which assumes that its fit holds where nobody measured.
+- **The trials show only when the chosen fit has a volume,** as before the curves came, since a refusal leaves no volume anywhere on the page. The other fits' typical misses still show, under the plot.
+- **With fewer than four areas, two segments are one.** There's then one trial and one typical miss for the two of them, and the sentence under the headline says "one segment in place of two" if you asked for two.
+- **A curve's line is level, and two n tie, by the same margins as for segments.** Areas so close that the curve's own axis can't tell them apart count as one. A miss under 1e-10 is rounding, and prints as 0.
+- **A limit is read as a pasted number is.** "2,5" and "300 km" are taken, and "1,200" and "100,000" get a message that offers other spellings. Its fields show while the power law is chosen.
+- **The volume chart can't show all of a curve.** Where there's a spike at the vent, the ash inside a quarter of the innermost contour's √area is drawn as a level block of the same volume. A tail stops at 25 times the outermost contour's √area. The chart's key says when it does either.
+- **The download gives the chosen fit's sums, and then those of each other fit that has a volume,** with any caution. After a refusal it has no sums.
 - **A contour has one trouble at a time.** If it's no thinner and also doesn't enclose the one inside, the table and the caution give the first. Enclosing is checked only when both were drawn.
 - **There's also no volume** if a portion is over 100,000 km³, or if all three round to 0 m³. A line that changes by less than a millionth along its length counts as level.
 - **A paste is taken whole or not at all.** It has to be in cm, km and km², and a cell such as "1,200" is refused as ambiguous. So is "1.200" if another number has a decimal comma, and a row such as "2,5" if any row is split by tabs, semicolons or spaces. It can bring the contours up to 100, or hold 2,000 readings.
@@ -121,7 +139,7 @@ Everything else is only tested. The fit is compared with a plain model, and the 
 
 | In site/src | |
 |-|-|
-| rules/ | The geometry, the fit, the volume and the rounding, with their claims. Start at working.stet. The lemmas are in rules/proofs/. |
+| rules/ | The geometry, the fits, the volume and the rounding, with their claims. Start at working.stet. The lemmas are in rules/proofs/. |
 | explain/ | The name, the value and the sum of every number. |
 | samples/ | The volcano and its eruptions. |
 | state/ | What's saved, undone, selected and dragged. |
