@@ -121,7 +121,13 @@ test "the largest pastes are drawn in full" {
   tab.click(css("dialog .primary"))
   expect tab.count(css(".map .reading")) == 2000
   expect tab.count(css(".contours .contour-buttons")) == 100
-    and tab.count(css(".trials .track")) == 102
+    and tab.count(css(".trials .track")) == 104
+  for fit in ["Power law", "Weibull"] {
+    tab.click(fit)
+    tab.click("Download the working")
+    expect tab.count(css(".trials .track")) == 104
+    expect tab.downloads().last()?.text().contains("Typical miss, with two segments") == true
+  }
 }
 
 test "extreme contours get a reason and not a broken page" {
