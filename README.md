@@ -13,7 +13,7 @@ Open one of four eruptions of the invented Mount Orrel, or **Your own**, where y
 
 1. **Draw a contour** by clicking or tracing, or **paste areas**. Select a drawn contour to drag its points. The table says which contours the readings contradict, and any can be dropped and restored.
 2. Fit **one or two segments**, a **power law** or a **Weibull** curve to ln(thickness) against √area. Drag the break, or move it with the arrow keys. Type the power law's **limits**, or leave them blank. Each fit that has a volume shows its **typical miss**.
-3. Read the volume in its three portions, and give your **density** for the mass. A doubtful volume has a **caution** under the headline, in the download, and on its trial's or attempt's row.
+3. Read the volume in its three portions, and give your **density** for the mass, and a **rock density** for the volume as dense rock. A doubtful volume has a **caution** under the headline, in the download, and on its trial's or attempt's row.
 4. See how far the answer moves when each contour is left out, or another fit is used. A sentence under the headline gives the least and the greatest volume among the fits.
 5. **Keep attempts** to compare them or go back to one, and download the working as text.
 
@@ -34,6 +34,13 @@ Here x is √area in km, and each kept contour counts once. Under either curve, 
 **The Weibull curve** is thickness = θ × (x/λ)^(n−2) × exp(−(x/λ)^n), from the vent without end. For each n from 0.20 to 2.00, in hundredths, the page takes the least-squares line of ln(thickness) − (n−2) ln x against x^n. It uses the n whose squared misses sum least, and the smallest on a tie. There's no volume, for the first of these reasons that applies: there aren't four different areas, that line doesn't fall, or n is 0.20.
 
 **A fit's typical miss** is the root of its mean squared miss in ln(thickness).
+
+## Dense rock
+
+A dense-rock volume is the volume × your ash density ÷ the rock density. **Weigh it** and the download give it for each portion and for the total, and an attempt's row gives its total.
+- The rock density starts at 2,500 kg/m³, as it does in work that was saved without one. It's a whole number from 2,000 to 3,300, and anything else gets a message and changes nothing. It belongs to the study, so Undo, attempts and saving include it.
+- The total is the mass ÷ the rock density, to the nearest m³, with a half going up. It's printed to three figures in the unit that suits its own size, and the portions have its unit and its decimal places.
+- There's none without a volume, or if the ash is denser than the rock. Equal densities are fine.
 
 ## The rules that it keeps
 
@@ -110,7 +117,9 @@ Everything else is only tested. The segments and Weibull's n are compared with p
 - **With fewer than four areas, two segments are one.** There's then one trial and one typical miss for the two of them, and the sentence under the headline says "one segment in place of two" if you asked for two.
 - **A curve's line is level, and two n tie, by the same margins as for segments.** Areas so close that the curve's own axis can't tell them apart count as one. A miss under 1e-10 is rounding, and prints as 0.
 - **A limit is read as a pasted number is.** "2,5" and "300 km" are taken, and "1,200" and "100,000" get a message that offers other spellings. Its fields show while the power law is chosen.
-- **The volume chart can't show all of a curve.** Where there's a spike at the vent, the ash inside a quarter of the innermost contour's √area is drawn as a level block of the same volume. A tail stops at 25 times the outermost contour's √area. The chart's key says when it does either.
+- **The volume chart can't show all of a curve.** Where the power law has a spike at the vent, the ash inside a quarter of the innermost contour's √area is drawn as a level block of the same volume. A tail stops at 25 times the outermost contour's √area. The chart's key says when it does either.
+- **Weibull's spike is spread out, and not levelled.** It has one when n is under 1, and the chart's scale then goes by x^n, on which the ash has a top and equal areas still hold equal volumes. The tail is left off once 95% of it is drawn, or sooner, to keep the outermost contour at least a quarter of the way across. The key says both.
+- **The dense-rock portions are rounded together,** so that they add up to their total. One can then be the whole m³ on the other side of its own sum. A deposit of a few m³ can come to 0 m³ of rock.
 - **The download gives the chosen fit's sums, and then those of each other fit that has a volume,** with any caution. After a refusal it has no sums.
 - **A contour has one trouble at a time.** If it's no thinner and also doesn't enclose the one inside, the table and the caution give the first. Enclosing is checked only when both were drawn.
 - **There's also no volume** if a portion is over 100,000 km³, or if all three round to 0 m³. A line that changes by less than a millionth along its length counts as level.
@@ -133,7 +142,7 @@ Everything else is only tested. The segments and Weibull's n are compared with p
 - **If the saved work can't be read,** the page says so and starts afresh.
 - **A note on the plot moves up or along its line** to keep clear of the dots, their labels and the other notes. If there's no room nearby it goes below the plot, as every note does on a phone.
 - **A drawn line may not cross or touch itself.**
-- **An attempt is the whole study,** so going back to one also brings back its readings and its density. Its answer isn't saved, so an old attempt is worked out again, and gets any caution, by today's rules.
+- **An attempt is the whole study,** so going back to one also brings back its readings and both of its densities. Its answer isn't saved, so an old attempt is worked out again, and gets any caution, by today's rules.
 
 ## The code
 
