@@ -3,7 +3,7 @@ import ./geometry { Point }
 import ./outline { Outline }
 import ./power_law { End }
 import ./printing { precise }
-import ./units { Area, Density, Depth, Reach, Thickness }
+import ./units { Area, Density, Depth, Reach, RockDensity, Thickness }
 
 pub data Reading { site: Text, place: Point, depth: Depth }
 
@@ -42,6 +42,7 @@ pub data Study {
   // put it elsewhere while a contour is dropped, but never changes this.
   chosen_break: F64? = none,
   density: Density = 1000,
+  rock_density: RockDensity = 2500,
   // The power law's limits as she typed them. A fit may nudge them too, and never changes these.
   near_limit: Reach? = none,
   far_limit: Reach? = none,
