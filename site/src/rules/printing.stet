@@ -103,7 +103,26 @@ pub fn PrintedVolume.new(cubic_metres: Portions) -> PrintedVolume {
   claim result.counts.stand_for(cubic_metres, result.place())
 
   proof digits_of(cubic_metres.total())
-  digits = "{cubic_metres.total()}".size
+  printed_as_for(cubic_metres, "{cubic_metres.total()}".size)
+}
+
+// A total that rounds up to a power of ten gains a figure, as in 100.0 or 1,000 million m³. This
+// prints those as 100 million m³ and 1.00 km³.
+pub fn PrintedVolume.strictly(cubic_metres: Portions) -> PrintedVolume {
+  claim result.place() == strict_last_place(cubic_metres.total())
+  claim result.counts.stand_for(cubic_metres, result.place())
+
+  // The total's digits are never more than three, nor fewer unless it's under 100 m³.
+  claim min(cubic_metres.total(), 100) <= result.counts.total() <= 999
+
+  proof digits_of(cubic_metres.total())
+  printed = PrintedVolume(cubic_metres)
+  if printed.counts.total() < 1000 { return printed }
+  printed_as_for(cubic_metres, "{cubic_metres.total()}".size + 1)
+}
+
+// Uses the unit and the last place that suit a total of this many digits.
+fn printed_as_for(cubic_metres: Portions, digits: Int) -> PrintedVolume {
   hidden_digits = max(digits - 3, 0)
   (unit, unit_digits) = volume_unit(digits)
   counts = cubic_metres.in_units_of(10.pow(hidden_digits))
@@ -168,6 +187,12 @@ pub spec fn last_place(number: Int) -> Int {
   claim result >= 1
 
   if number < 1000 { 1 } else { 10 * last_place(number / 10) }
+}
+
+// The same for the number once it's rounded, so that 9,995 has the last place of 10,000.
+pub spec fn strict_last_place(number: Int) -> Int {
+  place = last_place(number)
+  if 2 * number >= 1999 * place { 10 * place } else { place }
 }
 
 pub fn mass(kilograms: Int) -> Quantity {

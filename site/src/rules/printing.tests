@@ -37,6 +37,25 @@ test "a volume changes its unit at a million m³ and at a km³, and the largest 
     == ["1 m³", "999,000 m³", "1.00 million m³", "999 million m³", "1.00 km³", "300,000 km³"]
 }
 
+test "printed strictly, a total that rounds up to a power of ten still has three figures" {
+  totals = [0, 999, 9995, 999_500, 99_949_999, 99_950_000, 999_499_999, 999_500_000]
+  expect totals.map(
+    it => PrintedVolume.strictly(Portions { near: 0, measured: it, distant: 0 }).total().text()
+  )
+    == [
+      "0 m³", "999 m³", "10,000 m³", "1.00 million m³", "99.9 million m³", "100 million m³",
+      "999 million m³", "1.00 km³",
+    ]
+
+  volume = PrintedVolume.strictly(Portions {
+    near: 104_900_000,
+    measured: 594_800_000,
+    distant: 300_000_000,
+  })
+
+  expect Zone.all.map(zone => volume.in_zone(zone).text()) == ["0.11 km³", "0.59 km³", "0.30 km³"]
+}
+
 test "the digits that are printed add up" (near: u32, measured: u32, distant: u32) {
   numbers = printed(near, measured, distant).map(it => it.number)
   places = numbers.map(it => it.cut('.').1?.size)
