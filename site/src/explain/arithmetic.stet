@@ -88,6 +88,20 @@ pub fn explain(working: Working, figure: Figure) -> Explanation? {
       formula: "volume × density",
       sum: Sum("# × #", [:total, :density]),
     }
+    :rock_density => Explanation {
+      note: "This is yours to give. It’s the density of the solid rock that the ash was made from.",
+    }
+    :dense_portion(zone) => Explanation {
+      note: "This is the portion with its air taken out. The three are rounded together, so that "
+        + "they add up to their total.",
+      formula: "volume × ash density ÷ rock density",
+      sum: Sum("# × #\n÷ #", [:portion(zone), :density, :rock_density]),
+    }
+    :dense_total => Explanation {
+      note: "This is the volume of solid rock that weighs as much as the ash, to the nearest m³.",
+      formula: "mass ÷ rock density",
+      sum: Sum("#\n÷ #", [:mass, :rock_density]),
+    }
     :ring(id) => Explanation {
       note: "This is the ground inside one contour and outside the next smaller one that’s kept.",
       formula: "outer area − inner area",

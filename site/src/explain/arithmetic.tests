@@ -45,9 +45,12 @@ fn curved_studies() -> List<Study> {
 fn every_figure(study: Study) -> List<Figure> {
   var all: List<Figure> = [
     :depth(0), :vent_position, :break_position, :break_height, :extrapolated, :total, :density,
-    :mass, :change(9_000_000), :typical_miss,
+    :mass, :change(9_000_000), :typical_miss, :rock_density, :dense_total,
   ]
-  for zone in Zone.all { all.extend([:portion(zone), :share(zone)]) }
+  for zone in Zone.all {
+    all.extend([:portion(zone), :share(zone), :dense_portion(zone)])
+  }
+
   all.append(Limit.all.map(limit => Figure.limit(limit)))
   for side in Side.all {
     all.append(LineFact.all.map(fact => Figure.line(side, fact)))
@@ -110,6 +113,22 @@ test "every sum, as printed, gives its answer on a calculator" {
   expect key_in_every_sum(Study { ..study_of(steep_ended), chosen_break: 45.0 }, 2e-4) > 40
 }
 
+test "a dense-rock sum, as printed, gives its answer to the cubic metre" {
+  study = with_dropped(Eruption.april.first_study(), 6, true)
+  working = work_out(Study {
+    ..study,
+    method: each(Method.two_segments, Method.weibull),
+    rock_density: each(2000, 2711, 3300),
+  })
+
+  for figure in Zone.all.map(zone => Figure.dense_portion(zone)) + [Figure.dense_total] {
+    sum = explain(working, figure)?.sum else panic("a volume has no sum")
+    rounding = if figure == :dense_total { 0.5 } else { 1.0 }
+    expect calculate(written_out(working, sum))
+      .is_near(calculate(printed(working, figure)), rounding)
+  }
+}
+
 test "no sum is just another number" {
   for study in varied_studies() {
     working = work_out(study)
@@ -131,6 +150,9 @@ test "a number rests on just the contours that it uses, and a joined line uses t
     (Figure.mass, "12346"),
     (Figure.contour(2, :root_area), "2"),
     (Figure.density, ""),
+    (Figure.dense_portion(:near), "12346"),
+    (Figure.dense_total, "12346"),
+    (Figure.rock_density, ""),
   )
   behind = contours_behind(working, figure)
   for id in 1..=6 { expect behind.has(id) == ids.contains("{id}") }

@@ -1,6 +1,7 @@
 // Every number in the working has a name here. The views print numbers only by those names, so a
 // number reads the same wherever it appears, and any of them can be selected.
 import ../rules/caution { Limit, caution_about, ring_within }
+import ../rules/dense_rock { dense_rock_of }
 import ../rules/doubts
 import ../rules/fit { Break, Segment, Side }
 import ../rules/model { Model }
@@ -67,6 +68,9 @@ pub type Figure =
   | total
   | density
   | mass
+  | rock_density
+  | dense_portion(Zone)
+  | dense_total
   // The area between a kept contour and the one inside it.
   | ring(id: Int)
   // A working has this number only while its caution gives it.
@@ -178,6 +182,16 @@ pub fn value_of(working: Working, figure: Figure) -> Value? {
     :mass => {
       kilograms = try working.kilograms()
       whole("Total mass", printing.mass(kilograms), kilograms, "kg")
+    }
+    :rock_density => given("Density of the rock", F64(working.study.rock_density), "kg/m³")
+    :dense_portion(zone) => {
+      rock = try dense_rock_of(working)
+      shown = PrintedVolume.strictly(rock).in_zone(zone)
+      whole("{zone.title}: dense-rock volume", shown, rock.in_zone(zone), "m³")
+    }
+    :dense_total => {
+      rock = try dense_rock_of(working)
+      whole("Total dense-rock volume", PrintedVolume.strictly(rock).total(), rock.total(), "m³")
     }
   }
 }
