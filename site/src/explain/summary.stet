@@ -2,6 +2,7 @@
 import ../rules/caution { Caution, Limit, caution_about }
 import ../rules/power_law { End }
 import ../rules/printing { listed, precise, significant }
+import ../rules/study { Study }
 import ../rules/variants { Variant, every_fit }
 import ../rules/working { Refusal, Working }
 import ./among_fits { Wording, among_the_fits }
@@ -68,6 +69,13 @@ pub fn reason_for(working: Working, refusal: Refusal) -> Text {
     :too_small => "These contours hold only about a cubic metre of ash, or less. Check that the "
       + "thicknesses are in cm and the areas in km²."
   }
+}
+
+// Why a study that has a volume has none as dense rock.
+pub fn reason_for_no_dense_rock(study: Study) -> Text {
+  "There’s no dense-rock volume, since the ash, at {study.density.with_commas()} kg/m³, is denser "
+    + "than the rock, at {study.rock_density.with_commas()} kg/m³. Ash is rock and air, so it "
+    + "can’t be. Check both densities."
 }
 
 // The headline and the download both print this, with its numbers to the cubic metre.

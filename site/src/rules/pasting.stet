@@ -2,7 +2,7 @@
 // that could be read in two ways is refused, since a guess could be out by a factor of a thousand.
 import ./geometry { point }
 import ./study { Reading }
-import ./units { Area, Depth, Reach, Thickness }
+import ./units { Area, Depth, Reach, RockDensity, Thickness }
 
 // Half of the way round the Earth.
 const farthest_km = 20_000.0
@@ -119,6 +119,17 @@ pub fn limit(text: Str) -> Reach? fails Unreadable {
   if text.is_blank() { return none }
   Reach.of(style_of("").number(text.trim(), "km", it => Reach.of(it) is not none))
     else fail Unreadable { problem: "A limit has to be a √area from 0.001 to 100,000 km." }
+}
+
+// The rock density as she types it. It's a whole number, so a comma can only mark its thousands.
+pub fn rock_density(text: Str) -> RockDensity? {
+  digits = digits_in(text.trim(), "kg/m³")
+  plain = match digits.cut(',') {
+    (thousands, some(rest)) if rest.size == 3 => "{thousands}{rest}"
+    else => digits
+  }
+
+  RockDensity.of(try plain.to_int())
 }
 
 fn read_area(cells: [Text], style: Style) -> (Thickness, Area) {

@@ -328,3 +328,16 @@ test "a limit is blank, or a √area from 0.001 to 100,000 km that can be read i
     expect limit(typed) fails Unreadable { .. }
   }
 }
+
+test "a rock density is a whole number from 2,000 to 3,300, with or without its comma" {
+  for n in 1990..=3310 {
+    for typed in ["{n}", n.with_commas(), " {n} kg/m³ "] {
+      expect rock_density(typed) == RockDensity.of(n)
+    }
+  }
+
+  expect rock_density("2000") == 2000 and rock_density("3300") == 3300
+  for typed in ["1999", "3301", "", "2500.5", "2.700", "27,00", "270,0", "2,7", "-2700", "basalt"] {
+    expect rock_density(typed) is none
+  }
+}

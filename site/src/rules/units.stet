@@ -16,8 +16,7 @@ pub type Area = F64
 pub type Density = Int where 100 <= it <= 3000, "Give a whole number from 100 to 3,000 kg/m³."
 
 // The same, for the rock that the ash was made from.
-pub type RockDensity = Int
-  where 2000 <= it <= 3300, "Give a whole number from 2,000 to 3,300 kg/m³."
+pub type RockDensity = Int where 2000 <= it <= 3300
 
 // A √area in kilometres, at which the power law stops.
 pub type Reach = F64 where 0.001 <= it <= 100_000.0

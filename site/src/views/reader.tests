@@ -60,3 +60,14 @@ pub fn type_limit(tab: BrowserTab, end: Str, text: Str) {
   tab.type("{end} limit, as √area in km", text)
   tab.press("enter")
 }
+
+pub fn type_rock_density(tab: BrowserTab, text: Str) {
+  tab.type("Rock density in kg/m³", text)
+  tab.press("enter")
+}
+
+// The near, measured, distant and total dense-rock volumes, or nothing if there are none.
+pub fn dense_rock(tab: BrowserTab) -> List<Text> { tab.texts(css(".dense-rock .figure")) }
+
+// Gives each of these numbers the unit "million m³".
+pub fn millions(numbers: Str) -> List<Text> { numbers.words().list().map(it => "{it} million m³") }

@@ -4,9 +4,10 @@
 .big-sum input { width: 7.5rem; font: 1.55rem var(--font-heading); }
 .big-sum .lit input { background: var(--pale-marker); }
 .outcome { font-weight: 700; }
+.dense-rock { display: grid; gap: 0.9rem; }
 
 /* On a phone, the sum is set out in a column. */
 @media (width < 40rem) {
   .big-sum { display: grid; grid-template-columns: auto 1fr; }
-  .big-sum > :first-child { grid-column: 2; }
+  .big-sum > :first-child:not(:only-child) { grid-column: 2; }
 }

@@ -1,6 +1,10 @@
+import widgets/toasts
 import ../charts/volume_chart { VolumeChart }
 import ../explain/figures { Figure }
+import ../explain/summary { reason_for_no_dense_rock }
+import ../rules/dense_rock { dense_rock_of }
 import ../rules/model { Model }
+import ../rules/pasting
 import ../rules/portions { Zone }
 import ../state/desk
 import ../state/selection
@@ -14,14 +18,7 @@ pub view VolumeStep(model: Model) {
       "gives it. Close in, the rings are deep but small. Far out they’re a dusting, but enormous."
     </p>
     <VolumeChart model={model}/>
-    <div class="big-sum">
-      for i, zone in Zone.all key i {
-        if i > 0 { <span>"+"</span> }
-        <Term label={zone.title} figure={:portion(zone)} class.extrapolated={zone.is_extrapolated}/>
-      }
-      <span>"="</span>
-      <Term label="In all" figure={:total} class="outcome"/>
-    </div>
+    <SumOfPortions portions={Zone.all.map(zone => Figure.portion(zone))} total={:total}/>
   </Step>
 }
 
@@ -45,7 +42,59 @@ pub view MassStep() {
       <span>"="</span>
       <Term label="Mass" figure={:mass} class="outcome"/>
     </div>
+    <p>
+      "Eruptions are compared by their dense-rock volume, which is what the same mass would fill "
+      "as solid rock."
+    </p>
+    <DenseRock/>
   </Step>
+}
+
+view DenseRock() {
+  <div class="dense-rock">
+    <div class="big-sum">
+      <label class.lit={selection.is_lit(:rock_density)}>
+        <span class="term-label">"Rock density in kg/m³"</span>
+        // It's read as text, since a field that's tied to a number says nothing about a blank.
+        <input
+          inputmode="numeric"
+          value="{desk.study.rock_density}"
+          on.change={set_rock_density(value)}
+        />
+      </label>
+    </div>
+    if dense_rock_of(desk.current) is none {
+      <p class="caution" role="status">{reason_for_no_dense_rock(desk.study)}</p>
+    } else {
+      <SumOfPortions
+        portions={Zone.all.map(zone => Figure.dense_portion(zone))}
+        total={:dense_total}
+        label="As dense rock"
+      />
+    }
+  </div>
+}
+
+fn set_rock_density(typed: Str) {
+  rock_density = pasting.rock_density(typed) else {
+    problem = "The rock density has to be a whole number from 2,000 to 3,300 kg/m³."
+    toasts.show("{problem} It hasn’t changed.", kind: :error, duration: 10s)
+    return
+  }
+
+  desk.change(it => it.rock_density = rock_density)
+}
+
+// There's one of `portions` for each zone. The label is the total's.
+view SumOfPortions(portions: [Figure], total: Figure, label: Str = "In all") {
+  <div class="big-sum">
+    for i, zone in Zone.all key i {
+      if i > 0 { <span>"+"</span> }
+      <Term label={zone.title} figure={portions[i]} class.extrapolated={zone.is_extrapolated}/>
+    }
+    <span>"="</span>
+    <Term label={label} figure={total} class="outcome"/>
+  </div>
 }
 
 view Term(label: Str, figure: Figure, ...div) {

@@ -1,6 +1,7 @@
-import test_tabs { BrowserTab, css, open_tab }
+import test_tabs { BrowserTab, css, open_tab, wait }
 import ./reader {
-  answer, april_answer, area_inside, figure, inverse_square, open_with_areas, sum_lines, type_limit,
+  answer, april_answer, area_inside, figure, inverse_square, open_with_areas, sum_lines, dense_rock,
+  millions, type_limit, type_rock_density,
 }
 
 with test_tabs
@@ -20,7 +21,8 @@ test "the headline, the sum and the margin agree on what's extrapolated" {
     "Between the contours", "89 million m³ · 58%", "Measured",
     "Beyond the last contour", "21 million m³ · 14%", "Extrapolated",
   ]
-  expect tab.texts(css(".big-sum .extrapolated .figure")) == ["42 million m³", "21 million m³"]
+  expect tab.texts(css(".volume .big-sum .extrapolated .figure"))
+    == ["42 million m³", "21 million m³"]
   expect tab.texts(css(".tally .figure")) == april_answer
 }
 
@@ -120,4 +122,116 @@ test "the chart follows the Weibull curve, even where it has no top" {
 
   expect_ink(tab, [near, measured, 0.95 * distant])
   expect not tab.has_text(css(".volume-chart .key"), "The spike at the vent")
+}
+
+fn open_out_to_sea() -> BrowserTab {
+  tab = open_tab("/")
+  tab.click("Out to sea")
+  tab
+}
+
+fn volume_and_mass(tab: BrowserTab) -> List<Text> { tab.texts(css(".mass > .big-sum .figure")) }
+
+test "dense rock has its three portions and its total, and each shows its sum" {
+  tab = open_out_to_sea()
+  expect volume_and_mass(tab) == ["225 million m³", "180 million tonnes"]
+  expect tab.value("Rock density in kg/m³") == "2500"
+  expect dense_rock(tab) == millions("4.6 17.4 50.1 72.1")
+  expect tab.texts(css(".dense-rock .extrapolated .figure")) == millions("4.6 50.1")
+
+  for (title, sum, result) in [
+    ("Near the vent: dense-rock volume", "14,310,297 m³ × 800 kg/m³", "= 4,579,295 m³"),
+    ("Between the contours: dense-rock volume", "54,379,518 m³ × 800 kg/m³", "= 17,401,446 m³"),
+    ("Beyond the last contour: dense-rock volume", "156,492,973 m³ × 800 kg/m³", "= 50,077,751 m³"),
+    ("Total dense-rock volume", "180,146,230,400 kg", "= 72,058,492 m³"),
+  ] {
+    tab.click(figure(".dense-rock", title))
+    expect sum_lines(tab) == [sum, "÷ 2,500 kg/m³", result]
+  }
+}
+
+test "a dense-rock volume lights its sources" {
+  tab = open_out_to_sea()
+  lit_fields = css(".mass .lit .term-label")
+  expect tab.count(lit_fields) == 0
+
+  tab.click(figure(".dense-rock", "Beyond the last contour: dense-rock volume"))
+  expect tab.texts(lit_fields) == ["Density in kg/m³", "Rock density in kg/m³"]
+  expect tab.texts(css(".volume .source")) == ["157 million m³"]
+  expect tab.count(css(".portion.distant.lit")) == 1 and tab.count(css(".dot.lit")) == 4
+
+  tab.click(figure(".dense-rock", "Total dense-rock volume"))
+  expect tab.texts(lit_fields) == ["Rock density in kg/m³"]
+  expect tab.texts(css(".mass .source")) == ["180 million tonnes"]
+}
+
+test "the rock density changes only the dense rock, and a bad one gets a message and no Undo" {
+  tab = open_out_to_sea()
+  type_rock_density(tab, "2700")
+  saved = tab.stored(:local, "notebooks")
+  for i, typed in ["1999", "3301", "2500.5", "basalt", ""] {
+    expect not tab.screen().contains("from 2,000 to 3,300")
+    tab.type("Rock density in kg/m³", typed)
+    tab.press(if i % 2 == 0 { "enter" } else { "tab" })
+    expect tab.screen().contains("a whole number from 2,000 to 3,300 kg/m³. It hasn’t changed.")
+    expect tab.value("Rock density in kg/m³") == "2700" and tab.stored(:local, "notebooks") == saved
+    tab.click("Dismiss")
+    wait(1s)
+  }
+
+  expect dense_rock(tab) == millions("4.2 16.1 46.4 66.7")
+  expect volume_and_mass(tab) == ["225 million m³", "180 million tonnes"]
+  tab.click("Undo")
+  expect tab.value("Rock density in kg/m³") == "2500" and dense_rock(tab)[3] == "72.1 million m³"
+}
+
+test "the rock density outlasts a drop and a reload, and stays with its own eruption" {
+  tab = open_tab("/")
+  type_rock_density(tab, "2700")
+  expect dense_rock(tab) == millions("14.9 31.2 7.3 53.4")
+  tab.click("Drop the 2 cm contour")
+  expect dense_rock(tab) == millions("14.9 30.3 5.4 50.6")
+  tab.reload()
+  expect tab.value("Rock density in kg/m³") == "2700"
+  tab.click("Restore the 2 cm contour")
+  expect dense_rock(tab) == millions("14.9 31.2 7.3 53.4")
+  tab.click("Out to sea")
+  expect tab.value("Rock density in kg/m³") == "2500"
+}
+
+test "dense rock has the unit that suits its own size" {
+  tab = open_with_areas(["10, 2500", "5, 10000", "1, 40000"])
+  expect answer(tab)[0] == "1.87 km³" and dense_rock(tab) == millions("136 474 139 749")
+}
+
+test "ash that's as dense as the rock is its own dense rock, and denser ash has none" {
+  tab = open_with_areas(inverse_square)
+  tab.type("Density in kg/m³", "2500")
+  tab.press("enter")
+  expect tab.texts(css(".volume .big-sum .figure")) == millions("6.7 18.0 3.9 28.6")
+  expect dense_rock(tab) == millions("6.7 18.0 3.9 28.6")
+
+  tab.click(figure(".dense-rock", "Total dense-rock volume"))
+  tab.type("Density in kg/m³", "2501")
+  tab.press("enter")
+  expect dense_rock(tab) == [] and sum_lines(tab) == []
+  expect tab.has_text(
+    css(".dense-rock"),
+    "the ash, at 2,501 kg/m³, is denser than the rock, at 2,500 kg/m³",
+  )
+  expect volume_and_mass(tab) == ["28.6 million m³", "71.5 million tonnes"]
+
+  type_rock_density(tab, "2,501")
+  expect dense_rock(tab) == millions("6.7 18.0 3.9 28.6")
+}
+
+test "there's no dense rock until there's a volume, which may be a curve's" {
+  tab = open_tab("/")
+  tab.click("Phoned in")
+  expect tab.count(css("[aria-description*='dense-rock']")) == 0
+  tab.click("Edit the 7 cm contour")
+  tab.type("Thickness in cm", "0.7")
+  tab.click("Save")
+  tab.click("Weibull")
+  expect dense_rock(tab) == millions("5.3 10.1 3.1 18.5")
 }
