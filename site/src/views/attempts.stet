@@ -4,6 +4,7 @@ import extra/data_table
 import widgets/toasts
 import ../explain/summary { decisions }
 import ../rules/caution { caution_about }
+import ../rules/dense_rock { dense_rock_of }
 import ../rules/variants { Variant }
 import ../state/desk
 import ../state/selection
@@ -56,7 +57,10 @@ view Cell(variant: Variant, field: Text) {
       <BriefCaution caution={caution_about(variant.working)}/>
     </div>
     "extrapolated" => <Number figure={:extrapolated} basis={variant.basis}/>
-    "mass" => <Number figure={:mass} basis={variant.basis}/>
+    "mass" => <div>
+      <Number figure={:mass} basis={variant.basis}/>
+      <AsDenseRock variant={variant}/>
+    </div>
     else => {
       :attempt(id) = variant.basis else return
       <span class="attempt-buttons">
@@ -79,6 +83,20 @@ view Cell(variant: Variant, field: Text) {
       </span>
     }
   }
+}
+
+// This goes under the mass, since the table has no room for another column.
+view AsDenseRock(variant: Variant) {
+  <p class="as-dense-rock">
+    if variant.working.portions() is none {
+      "Rock density "
+    } else if dense_rock_of(variant.working) is none {
+      "No dense rock: the ash is denser than rock of "
+    } else {
+      <Number figure={:dense_total} basis={variant.basis}/> " of dense rock, at "
+    }
+    <Number figure={:rock_density} basis={variant.basis}/>
+  </p>
 }
 
 fn forget(id: Int) {

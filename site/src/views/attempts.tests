@@ -1,5 +1,8 @@
 import test_tabs { BrowserTab, css, in_row, open_tab }
-import ./reader { answer, april_answer, figure, open_with_areas, sum_lines, type_limit }
+import ./reader {
+  answer, april_answer, dense_rock, figure, millions, open_with_areas, sum_lines, type_limit,
+  type_rock_density,
+}
 
 with test_tabs
 
@@ -133,6 +136,11 @@ test "saved work opens, and its attempts and its download have joined segments" 
   tab.click("Your own")
   expect tab.texts(figure(".attempts", "Total volume")) == ["151 million m³", "138 million m³"]
 
+  // It was saved before there was a rock density.
+  expect tab.value("Rock density in kg/m³") == "2500" and tab.count(css(".unread")) == 0
+  expect tab.texts(figure(".attempts", "Density of the rock")) == ["2,500 kg/m³", "2,500 kg/m³"]
+  expect dense_rock(tab)[3] == "55.3 million m³"
+
   tab.click("Download the working")
   lines = tab.downloads()[0].text().lines()
   meeting = lines.find("Log thickness where the segments meet") else panic("they don't meet")
@@ -173,4 +181,34 @@ test "an attempt names the Weibull curve even when it gave no volume" {
   ]
   expect tab.texts(css(".attempts .muted"))
     == ["No volume: n is 0.20, so the contours don’t settle it", "No volume: it needs four areas"]
+}
+
+test "an attempt keeps its own rock density, and changing that alone is work to ask about" {
+  tab = open_tab("/")
+  tab.click("Out to sea")
+  type_rock_density(tab, "2700")
+  keep(tab)
+  type_rock_density(tab, "2300")
+  expect dense_rock(tab) == millions("5.0 18.9 54.4 78.3")
+  expect tab.texts(css(".as-dense-rock")) == [
+    "66.7 million m³ of dense rock, at 2,700 kg/m³",
+    "78.3 million m³ of dense rock, at 2,300 kg/m³",
+  ]
+  tab.click(in_row("Attempt 1", figure("", "Total dense-rock volume")))
+  expect sum_lines(tab) == ["180,146,230,400 kg", "÷ 2,700 kg/m³", "= 66,720,826 m³"]
+  expect tab.texts(css(".attempts .source")) == ["180 million tonnes", "2,700 kg/m³"]
+
+  tab.click("Go back to attempt 1")
+  expect dense_rock(tab)[3] == "78.3 million m³"
+  tab.click("Discard and go on")
+  expect dense_rock(tab)[3] == "66.7 million m³" and tab.value("Rock density in kg/m³") == "2700"
+}
+
+test "an attempt with no dense rock still gives its rock density" {
+  tab = open_tab("/")
+  tab.type("Density in kg/m³", "2501")
+  keep(tab)
+  tab.click("Weibull")
+  expect tab.texts(css(".as-dense-rock"))
+    == ["No dense rock: the ash is denser than rock of 2,500 kg/m³", "Rock density 2,500 kg/m³"]
 }
