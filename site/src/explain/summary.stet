@@ -1,5 +1,7 @@
 // A working in plain words.
 import ../rules/caution { Caution, Limit, caution_about }
+import ../rules/dense_rock { dense_rock_of }
+import ../rules/portions { Zone }
 import ../rules/power_law { End }
 import ../rules/printing { listed, precise, significant }
 import ../rules/study { Study }
@@ -122,13 +124,29 @@ pub fn report(title: Str, working: Working) -> Text {
 
   paragraphs.extend([decisions(working), contours.join("\n")])
   if working.portions() is not none {
-    paragraphs.append(sums_of(working, [:mass, :extrapolated, :limit(:least), :limit(:most)], ""))
+    paragraphs.push(as_dense_rock(working))
+    dense = Zone.all.map(zone => Figure.dense_portion(zone)) + [Figure.dense_total]
+    figures = [Figure.mass] + dense + [Figure.extrapolated, :limit(:least), :limit(:most)]
+    paragraphs.append(sums_of(working, figures, ""))
     for fit in fits[1..].filter(it => it.working.portions() is not none) {
       paragraphs.append(other_working(fit))
     }
   }
 
   paragraphs.join("\n\n") + "\n"
+}
+
+// The working has to have a volume.
+fn as_dense_rock(working: Working) -> Text {
+  if dense_rock_of(working) is none { return reason_for_no_dense_rock(working.study) }
+
+  portions = Zone.all.map(zone => {
+    mark = if zone.is_extrapolated { " (extrapolated)" } else { "" }
+    "\n  {zone.title}: {known(working, :dense_portion(zone)).shown.text()}{mark}"
+  })
+
+  "As dense rock of {known(working, :rock_density).shown.text()}, "
+    + "it’s {known(working, :dense_total).shown.text()}.{portions.join("")}"
 }
 
 // The sums behind another fit's volume and its typical miss.

@@ -1,4 +1,5 @@
 import test_tabs { BrowserTab, open_tab }
+import ./reader { inverse_square, open_with_areas, type_rock_density }
 
 with test_tabs
 
@@ -24,6 +25,7 @@ test "with no volume, the download says why" {
   tab.click("Download the working")
   text = tab.downloads()[0].text()
   expect text.contains("The outer segment doesn’t thin") and not text.contains("Total volume")
+  expect not text.contains("dense")
 }
 
 fn paragraphs_of(tab: BrowserTab) -> List<Text> {
@@ -80,4 +82,47 @@ test "another fit's volume in the download has its limits, and its caution if it
       + "6 contours. Power law, with limits of 1.87 and 81.6 km. Density 1,100 kg/m³.\n"
       + "Caution: check the 7 cm contour.",
   ]
+}
+
+test "the download has all four dense-rock volumes, with their sums" {
+  tab = open_tab("/")
+  tab.click("Out to sea")
+  paragraphs = paragraphs_of(tab)
+  expect paragraphs.has(
+    "As dense rock of 2,500 kg/m³, it’s 72.1 million m³.\n"
+      + "  Near the vent: 4.6 million m³ (extrapolated)\n"
+      + "  Between the contours: 17.4 million m³\n"
+      + "  Beyond the last contour: 50.1 million m³ (extrapolated)"
+  )
+  expect paragraphs
+      .filter(it => it.contains("dense-rock volume"))
+      .flat_map(it => it.lines().map(line => Text(line.trim())))
+    == [
+      "Near the vent: dense-rock volume",
+      "14,310,297 m³ × 800 kg/m³ ÷ 2,500 kg/m³",
+      "= 4,579,295 m³",
+      "Between the contours: dense-rock volume",
+      "54,379,518 m³ × 800 kg/m³ ÷ 2,500 kg/m³",
+      "= 17,401,446 m³",
+      "Beyond the last contour: dense-rock volume",
+      "156,492,973 m³ × 800 kg/m³ ÷ 2,500 kg/m³",
+      "= 50,077,751 m³",
+      "Total dense-rock volume",
+      "180,146,230,400 kg ÷ 2,500 kg/m³",
+      "= 72,058,492 m³",
+    ]
+
+  type_rock_density(tab, "2700")
+  expect answer_to("Total dense-rock volume", paragraphs_of(tab)) == "66,720,826 m³"
+}
+
+test "if her ash is denser than the rock, the download says so, and keeps the volume and the mass" {
+  tab = open_with_areas(inverse_square)
+  tab.type("Density in kg/m³", "2501")
+  paragraphs = paragraphs_of(tab)
+  expect paragraphs[1].starts_with(
+    "About 28.6 million m³ of ash fell, weighing 71.5 million tonnes."
+  )
+  [reason] = paragraphs.filter(it => it.contains("dense")) else panic("only the reason is given")
+  expect reason.contains("the ash, at 2,501 kg/m³, is denser than the rock, at 2,500 kg/m³")
 }
