@@ -9,15 +9,17 @@ pub fn root_area_scale(high: F64) -> Scale {
   Scale { low: 0.0, high, start: 46.0, end: layout.width - 10.0 }
 }
 
-pub view RootAreaAxis(across: Scale, y: F64) {
+// The scale's values are √areas to this `power`.
+pub view RootAreaAxis(across: Scale, y: F64, power: F64 = 1.0) {
   <g class="axis across">
     <line x1={across.start} x2={across.end} y1={y} y2={y}/>
-    for i, tick in across.ticks() key i {
-      <line x1={across.at(tick)} x2={across.at(tick)} y1={y} y2={y + 5.0}/>
-      <text x={across.at(tick)} y={y + 18.0} text-anchor="middle">{precise(tick)}</text>
+    for i, tick in across.ticks(power: power) key i {
+      x = across.at(tick.pow(power))
+      <line x1={x} x2={x} y1={y} y2={y + 5.0}/>
+      <text x={x} y={y + 18.0} text-anchor="middle">{precise(tick)}</text>
     }
     <text class="axis-title" x={across.end} y={y + 36.0} text-anchor="end">
-      "Square root of area, km →"
+      "Square root of area, km{if power == 1.0 { "" } else { ", on an uneven scale" }} →"
     </text>
   </g>
 }

@@ -5,6 +5,7 @@ import ../rules/geometry { Point, point }
 import ../rules/line { Line, cubic_metres_per_cm_km2 }
 import ../rules/model { Model }
 import ../rules/portions { Zone }
+import ../rules/weibull { Weibull }
 import ./parts { widening_steps }
 
 // A curve's tail can be so long that the contours would shrink to nothing beside it. So it's drawn
@@ -14,9 +15,11 @@ const longest_tail = 25.0
 // The top edge of one zone, and the point on it that has about half of its ash on either side.
 pub data Shape { key zone: Zone, edge: List<Point>, middle: Point }
 
+// The shapes and `far` are measured across in √area to this `power`.
 pub data Profile {
   shapes: List<Shape>,
   far: F64,
+  power: F64 = 1.0,
   is_spike_levelled: Bool = false,
   is_tail_cut: Bool = false,
 }
@@ -34,13 +37,11 @@ pub fn profile_of(model: Model) -> Profile {
       far = if fade > 0.0 { min(law.far.x, law.to * 1000.0.pow(1.0 / fade)) } else { law.far.x }
       curved_profile(model, [law.near.x, law.from, law.to, far], core)
     }
+    :weibull(curve) if curve.n() < 1.0 => stretched_profile(curve)
     :weibull(curve) => {
-      has_spike = curve.n() < 1.0
-      core = if has_spike { some(curve.volume_between(0.0, core_of(curve.from))) } else { none }
-
       // Under 5% of the distant portion lies beyond this.
       far = (curve.to.pow(curve.n()) + 3.0 / curve.fall()).pow(1.0 / curve.n())
-      curved_profile(model, [curve.from / 1000.0, curve.from, curve.to, far], core)
+      curved_profile(model, [curve.from / 1000.0, curve.from, curve.to, far], none)
     }
   }
 }
@@ -68,8 +69,35 @@ fn edge_of(line: Line, from: F64, to: F64) -> List<Point> {
   })
 }
 
-// A spike at the vent would leave no height for anything else, and Weibull's has no top. So the ash
-// inside this √area is then drawn as a level block of the same volume.
+// When n is under 1, Weibull's spike has no top and its tail is very long. Even a level block for
+// the whole near portion would dwarf the other two. So this goes across by u = x^n, which widens
+// the rings near the vent. The ash for each step of u is then the curve's own straight line, ÷ n.
+fn stretched_profile(curve: Weibull) -> Profile {
+  n = curve.n()
+  (first, last) = (curve.from.pow(n), curve.to.pow(n))
+
+  // This has 95% of the distant portion, unless the contours would then be in the first quarter.
+  far = min(last + 3.0 / curve.fall(), 4.0 * last)
+  shapes = Zone.all.map(zone => {
+    (from, to) = match zone {
+      :near => (0.0, first)
+      :measured => (first, last)
+      :distant => (last, far)
+    }
+
+    edge = List.filled_by(121, i => {
+      u = from + (to - from) * F64(i) / 120.0
+      point(u, curve.trend.line.thickness_at(u) / n)
+    })
+
+    Shape { zone, edge, middle: balance_point(edge, edge.map(it => it.y)) }
+  })
+
+  Profile { shapes, far, power: n, is_tail_cut: true }
+}
+
+// A power law's spike at the vent would leave no height for anything else. So the ash inside this
+// √area is then drawn as a level block of the same volume.
 fn core_of(innermost: F64) -> F64 { innermost / 4.0 }
 
 // `ends` are where the curve starts, the innermost and outermost contours, and where it stops.

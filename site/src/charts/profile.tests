@@ -46,6 +46,27 @@ test "any curve that has a volume has a chart that holds it, and a download" (
   }
 }
 
+type SpikyShape = Int where 21 <= it <= 99
+type Gentleness = Int where 0 <= it <= 12
+
+test "under any Weibull spike, the contours aren't huddled, and only a small portion is low" (
+  shape: SpikyShape,
+  gentleness: Gentleness,
+) {
+  (n, fall) = (F64(shape) / 100.0, 2.0 * 0.6.powi(gentleness))
+  rows = [0.5, 1.0, 2.0, 4.0].map(x => (100.0 * x.pow(n - 2.0) * (-fall * x.pow(n)).exp(), x * x))
+  working = work_out(study_of(rows, method: :weibull))
+  (some(model), some(portions)) = (working.model, working.portions()) else panic("no volume")
+  profile = profile_of(model)
+  [near, measured, distant] = profile.shapes.map(it => it.edge[0]) else panic("no shapes")
+  expect distant.x >= profile.far / 4.0 and profile.is_tail_cut
+
+  // Each portion starts as high as the share of the ash that it and those beyond it hold.
+  total = F64(portions.total())
+  expect (measured.y / near.y).is_near(F64(portions.measured + portions.distant) / total, 0.001)
+  expect (distant.y / near.y).is_near(F64(portions.distant) / total, 0.001)
+}
+
 test "a steep power law's chart stops where its ash runs out" {
   working = work_out(study_of([(100.0, 100.0), (1.0, 121.0)], method: :power_law))
   expect working.model is some(model) and 11.0 < profile_of(model).far < 13.0

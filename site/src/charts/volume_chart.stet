@@ -41,12 +41,12 @@ pub view VolumeChart(model: Model) {
         x = across.at(middle.x)
         <line class="leader" x1={x} x2={x} y1={remark_y(zone) - 18.0} y2={up.at(middle.y)}/>
       }
-      <RootAreaAxis across={across} y={bottom}/>
+      <RootAreaAxis across={across} y={bottom} power={profile.power}/>
       for contour in desk.current.points key contour.id {
         <circle
           class="contour-mark"
           class.lit={selection.lit_contours.has(contour.id)}
-          cx={across.at(contour.x)}
+          cx={across.at(contour.x.pow(profile.power))}
           cy={bottom - 9.0}
           r="3.5"
         />
@@ -68,6 +68,9 @@ pub view VolumeChart(model: Model) {
       <span><i class="swatch"></i>"Extrapolated"</span>
       if profile.is_spike_levelled {
         <span>"The spike at the vent is drawn as a block of the same volume."</span>
+      }
+      if profile.power < 1.0 {
+        <span>"The spike at the vent isn’t levelled, but spread out by stretching the scale there."</span>
       }
       if profile.is_tail_cut { <span>"The ash runs on past the right edge."</span> }
     </figcaption>

@@ -1,7 +1,7 @@
 import test_tabs { BrowserTab, css, open_tab, wait }
 import ./reader {
-  answer, april_answer, area_inside, figure, inverse_square, open_with_areas, sum_lines, dense_rock,
-  millions, type_limit, type_rock_density,
+  answer, april_answer, area_inside, coordinate, corners_of, figure, inverse_square,
+  open_with_areas, sum_lines, dense_rock, millions, type_limit, type_rock_density,
 }
 
 with test_tabs
@@ -85,6 +85,12 @@ fn expect_ink(tab: BrowserTab, cubic_metres: [F64]) {
   }
 }
 
+// The cubic metres in the total's sum, which has to be showing.
+fn summed_portions(tab: BrowserTab) -> List<F64> {
+  sum_lines(tab)[..3]
+    .map(it => it.words().list().filter_map(word => word.replace(",", "").to_float())[0])
+}
+
 test "the chart follows the power law between its limits" {
   tab = open_with_areas(inverse_square)
   tab.click("Power law")
@@ -115,13 +121,47 @@ test "the chart follows the Weibull curve, even where it has no top" {
   tab.click("Out to sea")
   tab.click("Weibull")
   tab.click(figure(".headline", "Total volume"))
-  [near, measured, distant, _] = sum_lines(tab)
-      .map(it => it.words().list().filter_map(word => word.replace(",", "").to_float())[0]) else {
-    panic("no sum")
-  }
-
+  [near, measured, distant] = summed_portions(tab) else panic("no sum")
   expect_ink(tab, [near, measured, 0.95 * distant])
   expect not tab.has_text(css(".volume-chart .key"), "The spike at the vent")
+}
+
+test "all three portions are easy to see under Weibull's spike" {
+  tab = open_tab("/")
+  tab.resize(each(360, 1280), 800)
+  tab.click("Drop the 2 cm contour")
+  tab.click("Weibull")
+  expect answer(tab)[0] == "312 million m³"
+
+  axis = css(".volume-chart .across > line:first-child")
+  (left, right) = (coordinate(tab, axis, "x1"), coordinate(tab, axis, "x2"))
+  outermost = coordinate(tab, css(".contour-mark:last-of-type"), "cx")
+  expect outermost - left >= (right - left) / 5.0
+
+  shapes = ["near", "measured", "distant"].map(zone => corners_of(tab, ".volume-chart .{zone}"))
+  heights =
+    shapes.map(corners => corners[0].1 - (corners.map(it => it.1).min() else panic("no corners")))
+  tallest = heights.max() else panic("no shapes")
+  expect heights[1] >= tallest / 5.0 and heights[2] >= tallest / 10.0
+  expect shapes[2][0].0 == outermost
+
+  // The chart leaves off the last 5% of the tail.
+  tab.click(figure(".headline", "Total volume"))
+  [near, measured, distant] = summed_portions(tab) else panic("no sum")
+  expect_ink(tab, [near, measured, 0.95 * distant])
+  expect tab.texts(css(".volume-chart .key > span"))[3..] == [
+    "The spike at the vent isn’t levelled, but spread out by stretching the scale there.",
+    "The ash runs on past the right edge.",
+  ]
+
+  // The ticks are on the same scale as the outermost contour, at 43.0 km, where n is 0.44.
+  labels = tab.texts(css(".volume-chart .across text:not(.axis-title)"))
+  expect labels.size >= 4
+  for i, label in labels {
+    km = label.to_float() else panic("not a number")
+    x = coordinate(tab, css(".volume-chart .across text:nth-of-type({i + 1})"), "x")
+    expect (x - left).is_near((outermost - left) * (km / 43.0).pow(0.44), 1.0)
+  }
 }
 
 fn open_out_to_sea() -> BrowserTab {
