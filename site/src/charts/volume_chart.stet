@@ -70,7 +70,9 @@ pub view VolumeChart(model: Model) {
         <span>"The spike at the vent is drawn as a block of the same volume."</span>
       }
       if profile.power < 1.0 {
-        <span>"The spike at the vent isn’t levelled, but spread out by stretching the scale there."</span>
+        <span>
+          "The spike at the vent isn’t levelled, but spread out by stretching the scale there."
+        </span>
       }
       if profile.is_tail_cut { <span>"The ash runs on past the right edge."</span> }
     </figcaption>

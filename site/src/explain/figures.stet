@@ -7,7 +7,9 @@ import ../rules/fit { Break, Segment, Side }
 import ../rules/model { Model }
 import ../rules/portions { Portions, Zone }
 import ../rules/power_law { End }
-import ../rules/printing { PrintedVolume, Quantity, are_printed_as, precise, significant }
+import ../rules/printing {
+  PrintedVolume, Quantity, are_printed_as, are_printed_to, precise, significant, strict_last_place,
+}
 import ../rules/study { Contour }
 import ../rules/weibull { Shape, n_of, squared_misses }
 import ../rules/working { Working, plot }
@@ -109,6 +111,21 @@ pub fn value_of(working: Working, figure: Figure) -> Value? {
     }
   }
 
+  // Dense rock is printed exactly when there's a volume, and her ash is no denser than the rock.
+  claim if figure is :dense_portion(_) | :dense_total {
+    (result is not none)
+      == (working.outcome is :volume(_) and working.study.density <= working.study.rock_density)
+  }
+
+  // Its sums show it to the cubic metre too.
+  claim if result is some(value) and dense_rock_of(working) returns some(rock) {
+    match figure {
+      :dense_portion(zone) => value.exact.is_exactly(rock.in_zone(zone), "m³")
+      :dense_total => value.exact.is_exactly(rock.near + rock.measured + rock.distant, "m³")
+      else => true
+    }
+  }
+
   match figure {
     :depth(index) => {
       reading = try working.study.readings.get(index)
@@ -205,6 +222,22 @@ pub proof fn the_printed_volumes_are_the_working_ones(working: Working, exact: P
       and value_of(working, :portion(:distant)) returns some(distant)
       and value_of(working, :total) returns some(total) {
     are_printed_as(exact, near.shown, measured.shown, distant.shown, total.shown)
+  }
+}
+
+// So do the dense-rock volumes, which are rounded to the third figure of their own total.
+pub proof fn the_printed_dense_rock_adds_up(working: Working) {
+  claim if dense_rock_of(working) returns some(exact)
+      and value_of(working, :dense_portion(:near)) returns some(near)
+      and value_of(working, :dense_portion(:measured)) returns some(measured)
+      and value_of(working, :dense_portion(:distant)) returns some(distant)
+      and value_of(working, :dense_total) returns some(total) {
+    place = strict_last_place(exact.near + exact.measured + exact.distant)
+    are_printed_to(place, exact, near.shown, measured.shown, distant.shown, total.shown)
+  }
+
+  if dense_rock_of(working) returns some(rock) {
+    printing.a_strictly_printed_volume_reads_back(rock)
   }
 }
 

@@ -117,12 +117,15 @@ pub fn PrintedVolume.strictly(cubic_metres: Portions) -> PrintedVolume {
 
   proof digits_of(cubic_metres.total())
   printed = PrintedVolume(cubic_metres)
+  proof rounds_to_three_figures(cubic_metres.total(), printed.counts.total())
   if printed.counts.total() < 1000 { return printed }
   printed_as_for(cubic_metres, "{cubic_metres.total()}".size + 1)
 }
 
 // Uses the unit and the last place that suit a total of this many digits.
 fn printed_as_for(cubic_metres: Portions, digits: Int) -> PrintedVolume {
+  require digits >= 0
+
   hidden_digits = max(digits - 3, 0)
   (unit, unit_digits) = volume_unit(digits)
   counts = cubic_metres.in_units_of(10.pow(hidden_digits))
@@ -158,6 +161,19 @@ pub proof fn a_printed_volume_reads_back(exact: Portions) {
   }
 }
 
+pub proof fn a_strictly_printed_volume_reads_back(exact: Portions) {
+  claim if PrintedVolume.strictly(exact) returns printed {
+    are_printed_to(
+      strict_last_place(exact.near + exact.measured + exact.distant),
+      exact,
+      printed.in_zone(:near),
+      printed.in_zone(:measured),
+      printed.in_zone(:distant),
+      printed.total(),
+    )
+  }
+}
+
 // The total is correctly rounded, the portions add up to it, and none is out by a whole last digit.
 pub spec fn are_printed_as(
   exact: Portions,
@@ -166,6 +182,21 @@ pub spec fn are_printed_as(
   distant: Quantity,
   total: Quantity,
 ) -> Bool {
+  place = last_place(exact.near + exact.measured + exact.distant)
+  are_printed_to(place, exact, near, measured, distant, total)
+}
+
+// The same, where the last digit counts `place` cubic metres.
+pub spec fn are_printed_to(
+  place: Int,
+  exact: Portions,
+  near: Quantity,
+  measured: Quantity,
+  distant: Quantity,
+  total: Quantity,
+) -> Bool {
+  require place >= 1
+
   (some(a), some(b), some(c), some(sum)) = (
     near.in_cubic_metres(),
     measured.in_cubic_metres(),
@@ -173,7 +204,6 @@ pub spec fn are_printed_as(
     total.in_cubic_metres(),
   ) else return false
   whole = exact.near + exact.measured + exact.distant
-  place = last_place(whole)
   a + b + c == sum
     and sum % place == 0
     and -place < 2 * (sum - whole) <= place
@@ -191,6 +221,8 @@ pub spec fn last_place(number: Int) -> Int {
 
 // The same for the number once it's rounded, so that 9,995 has the last place of 10,000.
 pub spec fn strict_last_place(number: Int) -> Int {
+  claim result >= 1
+
   place = last_place(number)
   if 2 * number >= 1999 * place { 10 * place } else { place }
 }

@@ -98,7 +98,7 @@ pub fn Weibull.volume_in(self, zone: Zone) -> F64 {
 }
 
 // In cubic metres. Subtracting one tail from the other would lose a gentle curve's figures.
-pub fn Weibull.volume_between(self, from: F64, to: F64) -> F64 {
+fn Weibull.volume_between(self, from: F64, to: F64) -> F64 {
   require @fall() > 0.0
 
   @volume_beyond(from) * -(-@fall() * (to.pow(@n()) - from.pow(@n()))).expm1()
