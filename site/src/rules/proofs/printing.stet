@@ -13,16 +13,6 @@ proof fn digits_of(number: Int) {
   if number >= 10 { digits_of(number / 10) }
 }
 
-proof fn three_figures_of(number: Int) {
-  require number >= 0
-  decreases number
-
-  claim number < 1000 * last_place(number)
-  claim if number >= 100 { 100 * last_place(number) <= number }
-
-  if number >= 1000 { three_figures_of(number / 10) }
-}
-
 // `count` is the number in units of its third figure, to the nearest.
 proof fn rounds_to_three_figures(number: Int, count: Int) {
   spec place = last_place(number)
@@ -32,8 +22,6 @@ proof fn rounds_to_three_figures(number: Int, count: Int) {
   claim min(number, 100) <= count <= 1000
   claim (count == 1000) == (2 * number >= 1999 * place)
   claim if count == 1000 { number >= 1000 }
-
-  three_figures_of(number)
 }
 
 proof fn commas_read_back(number: Int, fraction: [u8]) {
