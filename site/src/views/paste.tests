@@ -127,6 +127,8 @@ test "the largest pastes are drawn in full" {
     tab.click("Download the working")
     expect tab.count(css(".trials .track")) == 104
     expect tab.downloads().last()?.text().contains("Typical miss, with two segments") == true
+    expect tab.downloads().last()?.text().contains("Total dense-rock volume") == true
+    expect tab.count(css(".dense-rock .figure")) == 4
   }
 }
 
