@@ -54,6 +54,13 @@ The proofs go from a study's contours to the text of its volumes and shares. The
 - Proved: the sums print the portions and the total exactly, and the mass as exactly the total times your density.
 - Only tested: the formulas, the mass in tonnes, and the printing of every other number.
 
+**Dense rock never changes the ash, and is never more than it.**
+- Proved: two studies that differ only in their rock density have the same portions and mass, or the same refusal.
+- Proved: there's a dense-rock volume to print exactly when there's a volume and the ash is no denser than the rock. In whole m³, neither its total nor any portion is more than the ash's.
+- Proved: its total is the sum of its portions, and is the mass ÷ the rock density to the nearest m³, with a half going up. Each portion is less than 1 m³ from its own volume × the ash density ÷ the rock density.
+- Proved: the sums print all four exactly. The printed total, read with its unit, is the total rounded to three figures. The printed portions add up to it, and none is out by a whole unit of that third figure.
+- Only tested: which unit is chosen, reading what you type, the messages, the attempts' rows, the download, Undo, and opening earlier work.
+
 **Restoring a dropped contour returns exactly the earlier answer.**
 - Proved: any run of drops and restores that leaves the same contours dropped gives an identical fit, break, limits and volume, under every fit.
 - Proved: dropping a contour and restoring it gives an identical caution, or again none.
@@ -119,7 +126,10 @@ Everything else is only tested. The segments and Weibull's n are compared with p
 - **A limit is read as a pasted number is.** "2,5" and "300 km" are taken, and "1,200" and "100,000" get a message that offers other spellings. Its fields show while the power law is chosen.
 - **The volume chart can't show all of a curve.** Where the power law has a spike at the vent, the ash inside a quarter of the innermost contour's √area is drawn as a level block of the same volume. A tail stops at 25 times the outermost contour's √area. The chart's key says when it does either.
 - **Weibull's spike is spread out, and not levelled.** It has one when n is under 1, and the chart's scale then goes by x^n, on which the ash has a top and equal areas still hold equal volumes. The tail is left off once 95% of it is drawn, or sooner, to keep the outermost contour at least a quarter of the way across. The key says both.
-- **The dense-rock portions are rounded together,** so that they add up to their total. One can then be the whole m³ on the other side of its own sum. A deposit of a few m³ can come to 0 m³ of rock.
+- **The dense-rock portions are rounded together,** so that they add up to their total. So one may be rounded down where by itself it would go up, or the other way. A deposit of a few m³ can come to 0 m³ of rock.
+- **A dense-rock total keeps to three figures even when it rounds up to a power of ten,** as 100 million m³ or 1.00 km³. The volume of ash is printed as it always was, and there reads 100.0 or 1,000 million m³.
+- **A rock density can be typed as 2700, 2,700 or 2700 kg/m³.** Anything with a decimal point gets the message. Like the ash density's, its field shows only while there's a volume.
+- **Only the chosen fit is given as dense rock.** The trials and the download's other fits aren't. On an attempt's row, it's under the mass.
 - **The download gives the chosen fit's sums, and then those of each other fit that has a volume,** with any caution. After a refusal it has no sums.
 - **A contour has one trouble at a time.** If it's no thinner and also doesn't enclose the one inside, the table and the caution give the first. Enclosing is checked only when both were drawn.
 - **There's also no volume** if a portion is over 100,000 km³, or if all three round to 0 m³. A line that changes by less than a millionth along its length counts as level.
