@@ -26,10 +26,10 @@ I drove the built page in Chromium, by mouse, keys and touch.
 
 ### For the owner to decide
 
-- **Should full storage go on warning her?** README.md names the limit, which I met at the 37th attempt of the largest study. The page says "Your changes couldn't be saved on this device." But once that's dismissed, later changes bring no warning: the button says "Kept as attempt 2", and Start over's "Keep and go on" seems to work. After a reload, all of those attempts were gone.
+- **Should full storage go on warning her?** README.md names the limit, which I met at the 37th attempt of the largest study. The page says "Your changes couldn't be saved on this device." But once that's dismissed, later changes bring no warning. With the storage filled by hand, the button says "Kept as attempt 2", and Start over's "Keep and go on" seems to work. After a reload, all of those attempts were gone.
 - **Should the download carry the notes under the plot?** Paste 100, 4; 99, 16; 95, 36; 60, 64; 20, 81; 5, 100, and move the break as far in as it goes. Under the plot it says that the inner segment doesn't thin, "so the near portion may be far too small". The headline and the download give 65.0 million m³ with no caution. Likewise 10, 100; 9.99, 400 gives 20,000 km³ with no caution in the headline.
 - **Should two thicknesses with the same area get a caution?** 10, 100; 5, 100; 1, 400 gives 26.1 million m³ with none, though a repeated area is a likely slip.
-- **Should an area of "1.200" be questioned more often?** As README.md says, one thickness such as 0.5 lets a paste take it as 1.2 km². In an English browser the Edit dialog takes it so too. Both times, the only sign of trouble was that a contour was then doubted.
+- **Should an area of "1.200" be questioned more often?** As README.md says, one thickness such as 0.5 lets a paste take it as 1.2 km². In an English browser the Edit dialog takes it so too. Both times a contour was then doubted, but nothing pointed to the area.
 - **Is tracing fine enough on a phone?** At 390 px and without zooming, a finger that followed Out to sea's 10 cm contour exactly got from 96 to 116 km² for its 124, depending on where it began. On a desktop the same stroke got from 120 to 123.
 - **Should Weibull's chart be mended when n is 1 or a little more?** With 100, 4; 49, 16; 19.5, 100; 9.4, 400, n is 1.00, and the contours are huddled in the first 4% of the chart. README.md counts a spike only when n is under 1.
 - **May a portion of dense rock be printed as more than its ash?** With 100, 0.5; 20, 200; 4, 900; 1, 2000 and one segment, the near portion is "0 million m³" of ash and "0.2 million m³" of dense rock. Both follow the rules for rounding.
