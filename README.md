@@ -44,72 +44,78 @@ A dense-rock volume is the volume × your ash density ÷ the rock density. **Wei
 
 ## The rules that it keeps
 
-The proofs go from a study's contours to the text of its volumes and shares. They're about calls that return, so they don't rule out a panic. They take the least-squares arithmetic and the formulas for the ash under a line or a curve as given, and say nothing of what a view draws. Those are only tested.
+The proofs go from a study's contours to the text of its volumes and shares. They don't rule out a panic. Under every rule below, these are only tested:
+- the least-squares arithmetic, and the formulas for the ash under a line or a curve, which the proofs take as given
+- what the page draws and the download says, including which number goes where, and the words of each message
+- reading what you type, the buttons and dialogs, Undo, saving, and opening earlier work.
 
 **The near, measured and distant portions add up to the total.** They're whole cubic metres, and the total is defined as their sum.
 - Proved: under segments, each portion is what the formula gives for its own stretch and line, to the nearest cubic metre. The stretches run from the vent to the innermost contour, on through the break to the outermost, and then without end, with no gap or overlap.
 - Proved: under a curve, each portion is what that curve's formula gives for it, to the nearest cubic metre. That the formula covers the right stretch is only tested.
-- Proved: the printed total, read with its unit, is the total rounded to three figures. The printed portions add up to it, and none is out by a whole unit of that third figure.
-- Proved: the printed shares make 100%, the headline's is the near share plus the distant one, and none of the four is out by a whole point.
+- Proved: the printed total, read with its unit, is the total rounded to three figures. The printed portions add up to it, and each is out by less than 1 in that third figure.
+- Proved: the printed shares make 100%, and the headline's is the near share plus the distant one. Each of the four is out by less than a percentage point.
 - Proved: the sums print the portions and the total exactly, and the mass as exactly the total times your density.
-- Only tested: the formulas, the mass in tonnes, and the printing of every other number.
+- Only tested: the mass in tonnes, and the printing of every other number.
 
-**Dense rock never changes the ash, and is never more than it.**
+**The rock density never changes the ash, and there's never more dense rock than ash.**
 - Proved: two studies that differ only in their rock density have the same portions and mass, or the same refusal.
-- Proved: there's a dense-rock volume to print exactly when there's a volume and the ash is no denser than the rock. In whole m³, neither its total nor any portion is more than the ash's.
+- Proved: there's a dense-rock volume to print exactly when there's a volume and the ash is no denser than the rock.
+- Proved: in whole m³, neither its total nor any portion is more than the ash's. A printed portion can look more, since it may have more decimal places: 0.2 million m³ of rock, from "0 million m³" of ash.
 - Proved: its total is the sum of its portions, and is the mass ÷ the rock density to the nearest m³, with a half going up. Each portion is less than 1 m³ from its own volume × the ash density ÷ the rock density.
-- Proved: the sums print all four exactly. The printed total, read with its unit, is the total rounded to three figures. The printed portions add up to it, and none is out by a whole unit of that third figure.
-- Only tested: which unit is chosen, reading what you type, the messages, the attempts' rows, the download, Undo, and opening earlier work.
+- Proved: the sums print all four exactly. The printed total, read with its unit, is the total rounded to three figures. The printed portions add up to it, and each is out by less than 1 in that third figure.
+- Only tested: which unit is chosen.
 
 **Restoring a dropped contour returns exactly the earlier answer.**
 - Proved: any run of drops and restores that leaves the same contours dropped gives an identical fit, break, limits and volume, under every fit.
 - Proved: dropping a contour and restoring it gives an identical caution, or again none.
-- Only tested: the buttons, and restoring after a reload.
 
-**Start over and going back to an attempt never discard unkept work unless you say so.** Both ask first, unless the current study is the same as a kept attempt or the eruption's starting study. You can keep it as an attempt and go on, discard it and go on, or cancel, as Escape does. Either way of going on is one step of Undo.
-- Proved: the rule that both use asks exactly then. Unless you discard it, the study that you leave is afterwards a kept attempt or the starting study, and no attempt is lost.
-- Only tested: the buttons, the dialog, Undo and saving.
+**Start over and going back to an attempt never discard unkept work unless you say so.** You can keep it as an attempt and go on, discard it and go on, or cancel, as Escape does. Either way of going on is one step of Undo.
+- Proved: the rule that both use asks first, except when the current study is the same as a kept attempt or the eruption's starting study.
+- Proved: unless you discard it, the study that you leave is afterwards a kept attempt or the starting study. No attempt is lost.
+- That doesn't prove that an attempt is saved. If the browser's storage is full, a new one lasts only until a reload.
 
 **You get the fit that you asked for, of the contours that you kept.**
-- Proved: each kept contour is handed to the fit once, at the root of its own area and the log of its own thickness, and no other is.
-- Proved: you get segments exactly when you ask for them and there are two different areas, and two exactly when you ask for two and there are four.
-- Proved: you get a curve only if you ask for it, and the Weibull curve only with four different areas.
-- Proved: the break keeps to its limits. One that you chose is where you put it, to within 1e-10 km, or else at the nearer limit and marked as nudged.
+- Proved: each kept contour is handed to the fit once, at the root of its own area and the log of its own thickness. No other contour is.
+- Proved: if you ask for segments, you get them whenever there are two different areas. You get two segments exactly when you ask for two and there are four different areas.
+- Proved: you get segments or a curve only if you ask for that kind of fit, and the Weibull curve only with four different areas.
+- Proved: the break lies from the second-smallest area to the second-largest. One that you chose is where you put it, to within 1e-10 km, or else at the nearer end of that range and marked as nudged.
 - Only tested: the area of a drawn contour, that the lines are the closest ones, that the page's own break is the best, and that enough areas always get their curve.
 
 **The power law's limits never change its measured portion.**
-- Proved: two studies that differ only in their limits, and both have a volume, have the same measured portion. Under any other fit they have the same volume, or the same refusal. A limit can make a portion too large, and then there's no volume at all.
+- Proved: if two studies differ only in their limits and both have a volume, they have the same measured portion. A limit can make a portion too large, and then there's no volume at all.
+- Proved: under any other fit, the limits change neither the volume nor a refusal.
 - Proved: a limit is where you typed it, or at the end contour and marked as nudged, or at its default if it's blank. Every kept contour lies between the two.
-- Only tested: reading what you type, the messages, Undo and saving.
 
 **A curve has no volume unless its contours allow one.**
 - Proved: the power law is refused for not thinning exactly when m isn't above zero. The Weibull curve is refused if its line doesn't fall, and otherwise if n is 0.20. Past those, either has a volume unless it's too large or too small.
-- Proved: of the n that are scored, the one that's taken is the smallest whose score ties with the least.
-- Only tested: finding m, scoring every n, C, λ and θ, the typical misses, and the words.
+- Proved: given a score for each n, the step that chooses among them picks the best, and the smallest n on a tie.
+- Only tested: scoring every n, that the curve then uses the n that was picked, and finding m, C, λ, θ and the typical misses.
 
 **The fitted thickness is the same on both sides of the break.**
-- Checked at run time, whenever a line is made: its position and slope are finite numbers. That this check never fails is only tested.
+- Checked whenever a line is made: its position and slope are finite numbers. That this check never fails is only tested.
 - Proved, given that check: wherever the break is, both lines have the same finite height there.
-- Only tested: how they're drawn.
 
-**Under segments, there's no volume unless the outer one thins with distance, and the contours at or beyond the break, fitted by themselves, do too.** The page says which failed, and names the segment if both did. With one segment, that's the only line.
-- Proved: the calculation refuses for the first reason exactly when the outermost line's thinning rate isn't above zero, and for the second exactly when that rate is but the rate of its own contours isn't. That second rate is fitted to exactly the kept contours at or beyond the break.
-- Proved: after any refusal there's no volume, share or mass to print.
-- Only tested: finding the two rates, and the words that give the reason.
+**Under segments, there's no volume unless the outer one thins with distance, and its own contours do too.** Its own contours are the kept ones at or beyond the break, fitted by themselves. With one segment, there's just that line to check.
+- Proved: the segment is given as the reason exactly when its thinning rate isn't above zero. Its contours are the reason exactly when the segment's rate is above zero and theirs isn't.
+- Proved: their rate is fitted to just those contours.
+- Proved: after any refusal, that study has no volume, share or mass to print.
+- Only tested: finding the two rates.
 
-**A doubtful volume is still given, but with a caution.** If any kept contour is no thinner than the one inside it, or doesn't enclose it, the caution names each such contour. Otherwise the measured portion is compared with the rings between neighbouring kept contours. The most that they can hold is the sum of each ring's area times its inner contour's thickness, and the least uses the outer contour's. Above the most or below the least, in whole m³, the caution gives the portion and that limit. Readings on the wrong side give no caution.
-- Proved: there's a caution exactly when there's a volume and either a contour is doubted or the portion passes a limit. It lists every doubted contour and no other, or else gives a limit that was passed.
-- Proved: a volume with no caution has kept contours that each are thinner than the last.
-- Only tested: putting the contours in order of area, whether one line encloses another, adding up the two limits, the words, and that the headline, the download and the rows show them. The trials' rows share their work, and that each gets the caution that's proved here is only tested. The headline and the download print the same sentence.
-
-**Sound contours aren't refused.**
-- Proved: under segments, "too few" means that there aren't two different areas. If both rates are above zero there's a volume, unless the formula's answer for a portion isn't a number from 0 to 100,000 km³ ("too large"), or all three round to 0 m³ ("too small").
+**Segments that pass both of those checks have a volume, unless it's too large or too small.** Contours that are each thinner than the last can still fail the first check, as when you drag the break far out and the outer segment tilts up.
+- Proved: "too large" means that the formula's answer for a portion isn't a number from 0 to 100,000 km³, and "too small" that all three round to 0 m³. "Too few" means that there aren't two different areas.
 - Only tested: that the formula's answer is never negative, even under a line that's nearly level, and that contours which lie on thinning lines get rates above zero.
 
+**A doubtful volume is still given, but with a caution.** A kept contour is doubted if it's no thinner than the one inside it, or doesn't enclose it. If none is doubted, the measured portion is compared with what the rings between neighbouring kept contours can hold, in whole m³. The most is the sum of each ring's area times its inner contour's thickness, and the least uses the outer contour's. Nothing else gives a caution: not readings on the wrong side, nor the notes under the plot, such as that the inner segment doesn't thin.
+- Proved: there's a caution exactly when there's a volume, and either a contour is doubted or the measured portion is above that most or below that least. It names every doubted contour and no other, or else says which of the two was passed.
+- Proved: if a volume has no caution, each kept contour is thinner than the one before it.
+- Only tested: putting the contours in order of area, whether one line encloses another, adding up the most and the least, and that each trial's row gets its caution by this same rule.
+
 **Smaller rules.**
-- Proved: there's a trial without each kept contour and with each curve that isn't chosen, each trial's study differs from yours only in the decision that it's named for, an attempt is worked out from the study that was kept, and the range's ends are the least and the greatest of the trials that have a volume. Which straight fits get a trial, and the sentence under the headline, are only tested.
-- Proved: a paste never gives more rows than its limit, and every line that isn't blank is counted as a row or a mistake, bar one at most. That the one is a heading, and reading the numbers, are only tested.
-- Proved: the place that's chosen for a note on the plot overlaps none of the places that it's told are taken. That those are where the dots and labels are drawn, and that the note fits its place, are only tested.
+- Proved: there's a trial without each kept contour, and one with each curve that isn't chosen. Each trial's study differs from yours only in the decision that it's named for. Which straight fits get a trial is only tested.
+- Proved: the range runs from the least to the greatest of the trials that have a volume. The sentence under the headline is only tested.
+- Proved: an attempt is worked out from the study that was kept.
+- Proved: a paste never gives more rows than its limit. Every line that isn't blank becomes a row or a mistake, apart from one at most. That the one is a heading, and reading the numbers, are only tested.
+- Proved: a note on the plot is never placed over a spot that's marked as taken. That the dots and labels are marked where they're drawn, and that the note fits its place, are only tested.
 
 Everything else is only tested. The segments and Weibull's n are compared with plain models, and the volumes with the published formulas and with numerical integration. Every kind of sum that the page prints is keyed into a separate calculator, which has to get the printed answer. That's on sample studies, and for the volumes, on lines and curves from nearly level to very steep, and on power laws whose m is all but 2, where the page prints other forms of the formula. A sum's numbers have six figures, so fewer are left when it subtracts the areas or √areas of two contours that almost coincide, or raises one to a very large m. A miss is the difference of two logs, so it's good to about five decimal places. Page tests read back the figures, the map, the charts and the bars, and try interrupted drags, bad pastes, touch, keys alone, two tabs and random use.
 
