@@ -34,3 +34,35 @@ I drove the built page in Chromium, by mouse, keys and touch.
 - **Should Weibull's chart be mended when n is 1 or a little more?** With 100, 4; 49, 16; 19.5, 100; 9.4, 400, n is 1.00, and the contours are huddled in the first 4% of the chart. README.md counts a spike only when n is under 1.
 - **May a portion of dense rock be printed as more than its ash?** With 100, 0.5; 20, 200; 4, 900; 1, 2000 and one segment, the near portion is "0 million m³" of ash and "0.2 million m³" of dense rock. Both follow the rules for rounding.
 - **Should she be told that unreadable work is kept?** When the saved text is cut short, the page starts afresh and says that her next change will take its place. The old text is in fact kept in the browser, as "notebooks.unread", but neither the page nor README.md says so.
+
+## 2027-01-08, at b6bd29b
+
+A second look at the same code, in Chromium, where the review above didn't go. Its bugs are still there to mend, and I didn't try them again.
+
+**No panic or unreadable save turned up.** I pasted some 570 random studies, many at the limits of thickness and area, and tried each under all four fits. I checked that no broken number was printed, and that the volume chart's areas matched its shares. They did, except for absurd contours, such as areas within 1% of each other or from 0.18 to 30 million km². I didn't work out the volumes again. Some 5,000 random clicks, keys, strokes and reloads, across two tabs, brought no error, and no reload changed an answer. I also tried double clicks, printing, high contrast, drawing while zoomed, mistyped thicknesses, the Edit dialog in five locales, and a paste of 50,000 lines, which was refused in under two seconds. With 100 contours and 2,000 readings, selecting, zooming and downloading each took under half a second.
+
+### Bugs, worst first
+
+**1. A printed map has a false scale bar.**
+- Input: open the April eruption, and print it on A4. I printed to a PDF.
+- Right: the bar is as long as its label says. The map is 84 km wide, on paper as on the screen.
+- Seen: from a window 1,300 px wide, the bar marked **5 km** spans **6.1 km** of the map. From a phone's 390 px, the bar marked **20 km** spans **10.4 km**. So an area that a colleague measures from the paper comes out a third too small, or 3.7 times too large. The tables' numbers are right.
+
+**2. A double click on Forget this forgets two attempts.**
+- Input: in the April eruption, keep an attempt with one segment, one with two, and one with the power law. Scroll to 100 px or more above the foot of the page, and double-click attempt 1's bin.
+- Right: attempts 2 and 3 remain, since she pointed only at attempt 1.
+- Seen: attempt 2 moves up under the pointer, and is **forgotten too**. Each gets its message, but one Undo brings back only attempt 2, and a reload ends Undo. Pressing Enter twice on the bin does the same. At the very foot of the page, a double click forgot just one.
+
+**3. While a line is half drawn, Undo doesn't undo her last change.**
+- Input: in the April eruption, drop the 2 cm contour, for 144 million m³. Press Draw a contour, type 7 and click three points. Then press Start over, Discard and go on, and Undo.
+- Right: 144 million m³, with her three points. README.md says that either way of going on is one step of Undo.
+- Seen: it's still **152 million m³**, and a point has gone from her line. The study comes back only at the fourth Undo, when the whole line has gone. Likewise, after "Attempt 1 is forgotten. Undo brings it back", one Undo doesn't bring it back.
+
+### For the owner to decide
+
+- **Should a runaway near portion get a caution?** Paste 50, 100; 20, 110; 10, 300; 5, 700; 1, 2500, and touch nothing else. The page's own break gives **40,400 km³**, from ash 71,000 km deep at the vent, where another fit gives 168 million m³. The headline and the download give that range and say that 100% is extrapolated, but have no caution. README.md's rule allows this, since it looks only at the contours and the measured portion.
+- **Should she be able to draw beyond the map's edge?** It can't be zoomed out, and in Your own it ends just past her readings. I pasted six readings, none under 3 cm, and traced a 1 cm contour that ran off the top and the bottom. It was flattened along both edges, and saved as 397 km² for the stroke's 449, with no message and "Agrees with the readings".
+- **Should replacing the contours clear the power law's limits, as it clears the break?** Type a near limit of 0.01, choose two segments, and replace the contours with 100, 4; 25, 16; 4, 100; 1, 400. The headline says that the fits run up to 73.6 million m³, where blank limits give 36.8. The old limit's field isn't showing.
+- **Should a run of arrow keys be one step of Undo?** Undo keeps 200 steps, which README.md doesn't say, and each press is one. After 201 presses on the break, an attempt that she'd just forgotten couldn't be brought back.
+- **Should a pinch zoom the map while she's drawing?** On a phone it doesn't, and it added three points to her line.
+- **Should the bars show in high contrast?** With forced colours, the headline's bar and the margin's are blank, hatching and all. Their numbers still show.
