@@ -1,6 +1,7 @@
 // Tracing a contour in Your own. Spots are in screen pixels, from the map's top left corner.
 import test_tabs { BrowserTab, css, open_blank_tab }
 import ../rules/geometry { Point, point }
+import ../rules/strokes { Shape, any_stroke, enclosed }
 import ../views/reader { figure }
 
 with test_tabs
@@ -69,4 +70,40 @@ test "so has one that a finger traces on a phone" {
   tab = start_drawing(:phone)
   draw(tab, :phone, ellipse(100.0, 24.0, each(90.0, 0.0), 10.0))
   expect 91.3 <= area(tab) <= 96.9
+}
+
+fn expect_true_area(tab: BrowserTab, device: Device, stroke: [Point], zoom: F64 = 1.0) {
+  draw(tab, device, stroke)
+  right = enclosed(stroke) / (zoom * device.pixels_per_km).pow(2.0)
+  expect area(tab).is_near(right, 0.03 * right)
+}
+
+test "a stroke of any shape that ends where it began has the area that it encloses" {
+  set_time_limit(120s)
+  (device, shape) = (each(Device.all), each(Shape.all))
+  stroke = any_stroke(shape, 10 * Int(device) + Int(shape), longest: 180.0)
+  spots = stroke.spots(if device == :phone { 32 } else { 48 })
+  expect_true_area(start_drawing(device), device, spots.map(it => it + point(150.0, 112.0)))
+}
+
+test "so has one that runs along the map's very edge" {
+  set_time_limit(120s)
+  spots = ellipse(200.0, 20.0, 0.0, 10.0).map(it => it - point(9.0, 79.0))
+  expect_true_area(start_drawing(:desktop), :desktop, spots)
+}
+
+test "so has one on a map that's zoomed in until a metre is several pixels" {
+  set_time_limit(120s)
+  tab = start_drawing(:desktop)
+  tab.set_reduced_motion(true)
+  tab.click("Cancel")
+  tab.click("Paste readings")
+  tab.paste(css("textarea"), "Hut, 0.5, 0.5, 9")
+  tab.click("Use 1 reading")
+  for _ in 0..2 { tab.press_in("Zoom in", "enter") }
+  tab.click("Draw a contour")
+  tab.type("New contour, in cm", "5")
+
+  // The map is 0.62 km and 525 px high.
+  expect_true_area(tab, :desktop, ellipse(800.0, 22.0, 0.0, 7.5), zoom: 4.0 * 525.0 / 0.62 / 10.5)
 }
