@@ -21,6 +21,13 @@ Open one of four eruptions of the invented Mount Orrel, or **Your own**, where y
 
 To draw without a mouse, Tab until a cross appears on the map, move it with the arrow keys (with Shift for small steps), and press Enter at each point. **Find a reading**, under the map, selects one by its site.
 
+## Tracing
+
+A stroke that stays on the map and ends where it began gives an area within 3% of what it encloses. It closes when you lift, and the contour gets as many points as its shape needs.
+- **The limit is a mean width of 5 px,** which is twice the area over the length of the line. That's a circle 10 px across, or a long ellipse 7 px wide, so contours 20 px across are well within it. A stroke that's smaller or narrower, or encloses under 0.001 km², gets a message and saves nothing. Zoom in to trace it.
+- A stroke still closes if it passes within 24 px of its start, and any overshoot that stays within 48 px of the line is left out. One that stops a whole mean width to one side of its start is only halfway round. It stays open, to be carried on or finished.
+- A very quick stroke is taken to curve between the places that the browser reports, except where it turns by more than 35°.
+
 ## The two curves
 
 Here x is √area in km, and each kept contour counts once. Under either curve, the portions divide at the innermost and the outermost kept contour, and the rules for level lines, too large, too small and cautions are the same as for the segments.
@@ -79,7 +86,7 @@ The proofs go from a study's contours to the text of its volumes and shares. The
 - Proved: if you ask for segments, you get them whenever there are two different areas. You get two segments exactly when you ask for two and there are four different areas.
 - Proved: you get segments or a curve only if you ask for that kind of fit, and the Weibull curve only with four different areas.
 - Proved: the break lies from the second-smallest area to the second-largest. One that you chose is where you put it, to within 1e-10 km, or else at the nearer end of that range and marked as nudged.
-- Only tested: the area of a drawn contour, that the lines are the closest ones, that the page's own break is the best, and that enough areas always get their curve.
+- Only tested: the area of a drawn contour and that it follows your stroke, that the lines are the closest ones, that the page's own break is the best, and that enough areas always get their curve.
 
 **The power law's limits never change its measured portion.**
 - Proved: if two studies differ only in their limits and both have a volume, they have the same measured portion. A limit can make a portion too large, and then there's no volume at all.
@@ -157,7 +164,7 @@ Everything else is only tested. The segments and Weibull's n are compared with p
 - **Work is kept in the browser's local storage,** which can lose its last minute if the browser is killed, and is full after about 35 attempts of the largest study. Undo, a half-drawn line and the rows in a paste dialog don't outlast a reload.
 - **If the saved work can't be read,** the page says so and starts afresh.
 - **A note on the plot moves up or along its line** to keep clear of the dots, their labels and the other notes. If there's no room nearby it goes below the plot, as every note does on a phone.
-- **A drawn line may not cross or touch itself.**
+- **A drawn line may not cross or touch itself.** In a traced one, slips of the hand that come to no more than 1.5% of its area are left out, and ends that cross are trimmed.
 - **An attempt is the whole study,** so going back to one also brings back its readings and both of its densities. Its answer isn't saved, so an old attempt is worked out again, and gets any caution, by today's rules.
 
 ## The code

@@ -55,6 +55,15 @@ pub fn Frame.nearest_place(self, x: F64, y: F64) -> Point {
   @place_at(x.clamp(4.0, width - 4.0), y.clamp(4.0, height - 4.0)).map(km => km.round_to(3))
 }
 
+// The same for a stroke, which is followed to within a twentieth of a screen pixel. `pixel` is the
+// size of one, in the map's units.
+pub fn Frame.traced_place(self, x: F64, y: F64, pixel: F64) -> Point {
+  grain = pixel / 20.0
+  decimals = (@units_per_km / grain).log10().ceil().to_int_clamped(3, 15)
+  @place_at(x.clamp(grain, width - grain), y.clamp(grain, height - grain))
+    .map(km => km.round_to(decimals))
+}
+
 // An SVG path through these places.
 pub fn Frame.path(self, places: [Point]) -> Text {
   "M" + places.map(place => @spot(place)).map(spot => "{spot.x} {spot.y}").join("L")

@@ -2,8 +2,9 @@
 import widgets/shortcuts
 import widgets/toasts
 import ../rules/geometry { Point, distance }
-import ../rules/outline { Outline, smooth_loop }
+import ../rules/outline { Flaw, Outline, smooth_loop }
 import ../rules/study { Reading }
+import ../rules/tracing
 import ../rules/units { Thickness }
 import ../samples/eruptions { Eruption }
 import ../state/desk
@@ -11,11 +12,16 @@ import ../state/selection
 import ./camera { Pin }
 import ./frame { height, width }
 
-// In screen pixels. A stroke leaves a point every so often, and a press this near a point is on it.
-const stroke_spacing = 34.0
+// In screen pixels. A press this near a point is on it, and one that moves less is only a click.
 const on_point = 12.0
 
-type Sketch { points: List<Point> = [], taken_back: List<Point> = [], thickness: Thickness? = none }
+// A point of the line, and the way that she traced to it from the one before, if she did.
+type Leg { end: Point, is_traced: Bool = false, way: List<Point> = [] }
+
+type Sketch { points: List<Leg> = [], taken_back: List<Leg> = [], thickness: Thickness? = none }
+
+// `clicked` is where the point goes if this turns out to be a click. `travel` is in screen pixels.
+type Pen { pointer: Int, clicked: Point, stroke: List<Point>, travel: F64 = 0.0 }
 
 pub var is_drawing = false
 
@@ -24,8 +30,11 @@ var draft = Sketch {}
 // The lines that she was drawing in the eruptions that aren't open.
 var set_aside = Map<Eruption, Sketch>()
 
-// The pointer that's tracing, while it's down.
-var pen: Int? = none
+// The pointer that's drawing, while it's down.
+var pen: Pen? = none
+
+live line = @draft.points.flat_map(it => it.way + [it.end])
+live pixel_in_km = 1.0 / camera.pixels_per_km
 
 pub live has_points = @is_drawing and not @draft.points.is_empty()
 pub live can_put_back = @is_drawing and not @draft.taken_back.is_empty()
@@ -36,11 +45,11 @@ pub fn begin() {
 }
 
 pub fn take_back() {
-  if @draft.points.pop() is some(place) { @draft.taken_back.push(place) }
+  if @draft.points.pop() is some(leg) { @draft.taken_back.push(leg) }
 }
 
 pub fn put_back() {
-  if @draft.taken_back.pop() is some(place) { @draft.points.push(place) }
+  if @draft.taken_back.pop() is some(leg) { @draft.points.push(leg) }
 }
 
 pub fn change_eruption(from: Eruption, to: Eruption) {
@@ -56,23 +65,30 @@ pub fn should_enclose(reading: Reading) -> Bool {
   @is_drawing and @draft.thickness is some(least) and reading.depth >= least
 }
 
-fn finish() {
+fn drawn_outline() -> Outline {
+  is_traced = @draft.points.any(it => it.is_traced)
+  if is_traced { tracing.outline_along(@line, @pixel_in_km) } else { Outline.through(@line) }
+}
+
+// Returns what's wrong with the line, if anything is.
+fn finish() -> ignorable Flaw? {
   @pen = none
-  outline = Outline.through(@draft.points) catch flaw {
+  outline = drawn_outline() catch flaw {
     toasts.show(flaw.message, kind: :warning)
-    return
+    return flaw
   }
 
   given = @draft.thickness else {
     toasts.show("Give the contour’s thickness, and then finish it.")
     Window.focus("new-thickness")
-    return
+    return none
   }
 
   var id = 0
   desk.change(study => id = study.add(given, :drawn(outline)))
   selection.select(:contour(id, :area))
   @is_drawing = false
+  none
 }
 
 fn press(event: PointerEvent) {
@@ -81,61 +97,102 @@ fn press(event: PointerEvent) {
   event.prevent_default()
   if event.button != 0 or @pen is not none { return }
 
-  @pen = event.id
-  mark(place_under(event))
+  (x, y) = spot_under(event)
+  stroke: List<Point> = [camera.ground.traced_place(x, y, camera.pixel)]
+  @pen = Pen { pointer: event.id, clicked: camera.ground.nearest_place(x, y), stroke }
 }
 
-fn mark(place: Point) {
-  if is_closing(place, on_point) { finish() } else { extend_to(place, on_point) }
-}
-
-// A hand seldom comes back exactly to where it began, so a stroke closes from farther off than a
-// click.
-fn trace_to(place: Point) {
-  last = @draft.points.last() else return
-  if pixels_between(place, last) < on_point { return }
-  if is_closing(place, 2.0 * on_point) { finish() } else { extend_to(place, stroke_spacing) }
-}
-
-fn is_closing(place: Point, within: F64) -> Bool {
-  @draft.points.size >= 3 and pixels_between(place, @draft.points[0]) < within
-}
-
-fn extend_to(place: Point, spacing: F64) {
-  if @draft.points.last() is some(last) and pixels_between(place, last) < spacing { return }
-  @draft.points.push(place)
-  @draft.taken_back.clear()
+fn follow(event: PointerEvent) {
+  if edit @pen is some(held) and held.pointer == event.id {
+    (x, y) = spot_under(event)
+    place = camera.ground.traced_place(x, y, camera.pixel)
+    step = pixels_between(place, held.stroke[held.stroke.size - 1])
+    if step < 0.9 { return }
+    held.stroke.push(place)
+    held.travel += step
+  }
 }
 
 fn lift(event: PointerEvent) {
-  if @pen == event.id { @pen = none }
+  if @pen?.pointer != event.id { return }
+  Pen { clicked, stroke, travel, .. } = @pen.take() else return
+  if travel >= on_point and tracing.closing_part(@line, stroke, @pixel_in_km) is some(part) {
+    close_with(part)
+  } else if stroke.all(it => pixels_between(it, stroke[0]) < tracing.spacing) {
+    mark(clicked)
+  } else {
+    extend_along(stroke)
+  }
 }
 
-fn place_under(event: PointerEvent) -> Point {
-  camera.ground.nearest_place(event.x * width / event.width, event.y * height / event.height)
+fn mark(place: Point) {
+  if @draft.points.size >= 3 and pixels_between(place, @line[0]) < on_point {
+    finish()
+  } else if not (@line.last() is some(last) and pixels_between(place, last) < on_point) {
+    @draft.points.push(Leg { end: place })
+    @draft.taken_back.clear()
+  }
+}
+
+fn close_with(stroke: [Point]) {
+  before = copy @draft
+  extend_along(stroke)
+
+  // Taking back a point couldn't mend these, and the stroke would be in the way of her next one.
+  if finish() is some(:too_narrow | :no_area) { @draft = before }
+}
+
+fn extend_along(stroke: [Point]) {
+  places = tracing.with_straight_sides(stroke, @pixel_in_km)
+  ends = tracing.spaced(places, tracing.spacing * @pixel_in_km)
+  var way = List<Point>()
+  for i, place in places {
+    if ends.has(i) or i == places.size - 1 {
+      @draft.points.push(Leg { end: place, is_traced: true, way: replace(edit way, []) })
+    } else {
+      way.push(place)
+    }
+  }
+
+  @draft.taken_back.clear()
+}
+
+// In the map's units.
+fn spot_under(event: PointerEvent) -> (F64, F64) {
+  (event.x * width / event.width, event.y * height / event.height)
 }
 
 fn pixels_between(a: Point, b: Point) -> F64 { distance(a, b) * camera.pixels_per_km }
 
 pub view SketchLayer() {
-  if @draft.points.size >= 2 {
-    <path class="sketch" d={camera.ground.closed_path(smooth_loop(@draft.points))}/>
+  if @line.size >= 2 {
+    <path class="sketch" d={camera.ground.closed_path(smooth_loop(@line))}/>
   }
-  for i, place in @draft.points key i {
-    <Pin place={place} class="handle">
+  for i, leg in @draft.points key i {
+    <Pin place={leg.end} class="handle">
       <circle r={if i == 0 { 8 } else { 4 }}/>
     </Pin>
   }
+  <StrokeUnderWay/>
   <rect
     class="drawing-surface"
     width={width}
     height={height}
     on.pointerdown={press(event)}
-    on.pointermove={if @pen == event.id { trace_to(place_under(event)) }}
+    on.pointermove={follow(event)}
     on.pointerup={lift(event)}
     on.pointercancel={lift(event)}
   />
   <Pencil/>
+}
+
+view StrokeUnderWay() {
+  stroke = @pen?.stroke else return
+
+  <path class="sketch" d={camera.ground.path(stroke)}/>
+  <Pin place={stroke[0]} class="handle">
+    <circle r={if @has_points { 4 } else { 8 }}/>
+  </Pin>
 }
 
 // The keyboard's pointer, which shows only while it has the focus.

@@ -107,3 +107,28 @@ test "so has one on a map that's zoomed in until a metre is several pixels" {
   // The map is 0.62 km and 525 px high.
   expect_true_area(tab, :desktop, ellipse(800.0, 22.0, 0.0, 7.5), zoom: 4.0 * 525.0 / 0.62 / 10.5)
 }
+
+test "a stroke that's too small or narrow gets a message, and leaves nothing in the way" {
+  set_time_limit(120s)
+  tab = start_drawing(:desktop)
+  (length, width) = each((8.0, 8.0), (200.0, 4.0))
+  draw(tab, :desktop, ellipse(length, width, 90.0, 20.0))
+  expect tab.has_text(css(".toasts"), "too small or narrow to follow")
+  expect tab.stored(:local, "notebooks") is none and tab.count(css(".map .handle")) == 0
+  expect_true_area(tab, :desktop, ellipse(20.0, 20.0, 0.0, 15.0))
+}
+
+test "a narrow contour can be traced in two strokes, and wait for its thickness" {
+  set_time_limit(120s)
+  tab = start_drawing(:desktop)
+  tab.type("New contour, in cm", "")
+  spots = ellipse(200.0, 22.0, 90.0, 10.0)
+  draw(tab, :desktop, spots[..=18])
+  tab.click("Take back a point")
+  tab.click("Redo")
+  draw(tab, :desktop, spots[18..] + spots[1..4])
+  expect tab.has_text(css(".toasts"), "Give the contour’s thickness")
+  tab.type("New contour, in cm", "5")
+  tab.press("enter")
+  expect 30.4 <= area(tab) <= 32.3
+}

@@ -15,6 +15,12 @@ pub fn to_ten_metres(place: Point) -> Point { place.map(km => km.round_to(2)) }
 
 pub fn distance(a: Point, b: Point) -> F64 { (a - b).length() }
 
+pub fn distance_to_edge(place: Point, from: Point, to: Point) -> F64 {
+  along = (place - from).dot(to - from)
+  if along <= 0.0 { return distance(place, from) }
+  distance(place, from.mix(to, min(along / (to - from).length_squared(), 1.0)))
+}
+
 // A polygon's last corner is followed by its first.
 pub fn corner(polygon: [Point], index: Int) -> Point { polygon[index.floor_mod(polygon.size)] }
 
@@ -23,6 +29,12 @@ pub fn shoelace(polygon: [Point]) -> F64 {
   var sum = 0.0
   for i, here in polygon { sum += here.cross(corner(polygon, i + 1)) }
   sum.abs()
+}
+
+pub fn perimeter(polygon: [Point]) -> F64 {
+  var sum = 0.0
+  for i, here in polygon { sum += distance(here, corner(polygon, i + 1)) }
+  sum
 }
 
 pub fn encloses(polygon: [Point], place: Point) -> Bool {
@@ -65,6 +77,12 @@ pub fn touches_itself(polygon: [Point]) -> Bool {
 
 fn is_on_edge(from: Point, to: Point, place: Point) -> Bool {
   distance(from, place) + distance(place, to) - distance(from, to) < 1e-10
+}
+
+// Where the edge from `a` to `b` crosses the one from `c` to `d`.
+pub fn crossing(a: Point, b: Point, c: Point, d: Point) -> Point? {
+  if not edges_cross(a, b, c, d) { return none }
+  a.mix(b, (c - a).cross(d - c) / (b - a).cross(d - c))
 }
 
 fn edges_cross(a: Point, b: Point, c: Point, d: Point) -> Bool {

@@ -2,7 +2,7 @@
 import ./geometry { Point, corner, distance }
 import ./units { Area }
 
-const steps_between_handles = 8
+pub const steps_between_handles = 8
 
 // The map draws the same `boundary` that the area is measured from. `Outline.through` refuses a
 // line that crosses itself, which would cancel one loop's area against another's.
@@ -16,6 +16,7 @@ pub table Flaw   | message: Str {
   too_few_points | "A contour needs at least three points."
   crosses_itself | "That line crosses itself, so it has no single area."
   no_area        | "That line doesn’t enclose an area that can be measured."
+  too_narrow     | "That line is too small or narrow to follow. Zoom in, and trace it again."
 }
 
 pub fn Outline.through(handles: [Point]) -> Outline fails Flaw {
