@@ -1,3 +1,4 @@
+import random
 import test_tabs { BrowserTab, css, open_tab }
 import ./reader {
   answer, dense_rock, figure, inverse_square, open_with_areas, type_limit, type_rock_density,
@@ -76,4 +77,93 @@ test "an ash density that's refused gets a message with the range" {
   tab.type(density, "1,200")
   tab.press("enter")
   expect tab.texts(figure(".mass", "Total mass")) == ["270 million tonnes"]
+}
+
+const fields: List<Text> = [density, rock_density, "Near limit, as √area in km", far_limit]
+
+// `leaving` is the key that makes the entry. Undo and Redo are pressed with the focus in a field.
+type Step =
+  | enter(field: Int, leaving: Text)
+  | refuse(field: Int)
+  | type_and_undo(field: Int)
+  | undo(field: Int)
+  | redo(field: Int)
+  | undo_in(button: Text)
+
+fn shuffled_steps(seed: u8) -> List<Step> {
+  var steps: List<Step> = [:undo_in("Draw a contour"), :undo_in("Paste areas")]
+  for field in 0..fields.size {
+    steps.extend([:enter(field, "enter"), :enter(field, "tab"), :refuse(field)])
+    steps.extend([:type_and_undo(field), :undo(field), :redo(field)])
+  }
+
+  var rng = random.new(seed)
+  rng.shuffle(edit steps)
+  steps
+}
+
+// What the saved study holds for each of the fields.
+fn saved_entries(tab: BrowserTab) -> List<Text> {
+  saved = tab.stored(:local, "notebooks") else panic("nothing is saved")
+  ["density", "rock_density", "near_limit", "far_limit"].map(name => {
+    rest = saved.cut_text("\"{name}\":").1 else ""
+    rest.cut(',').0.cut('}').0.replace("null", "").replace(".0", "")
+  })
+}
+
+test "whatever she types or undoes, each field that she isn't typing shows what the study holds" {
+  set_time_limit(120s)
+  tab = open_out_to_sea()
+  tab.click("Power law")
+  var versions: List<List<Text>> = [["800", "2500", "", ""]], at = 0
+  for i, step in shuffled_steps(each(1, 2, 3)) {
+    match step {
+      :enter(field, leaving) => {
+        var next = copy versions[at]
+        next[field] = "{2001 + i}"
+        tab.type(fields[field], next[field])
+        tab.press(leaving)
+        versions = versions[..=at] + [next]
+        at += 1
+      }
+      :refuse(field) => {
+        tab.type(fields[field], "pumice")
+        tab.press("enter")
+        tab.click("Dismiss")
+      }
+      :type_and_undo(field) => {
+        tab.type(fields[field], "2999")
+        for _ in 0..4 { tab.press("ctrl+z") }
+        expect tab.is_focused(fields[field])
+        tab.press("tab")
+      }
+      :undo(_) if at == 0 => continue
+      :undo(field) => {
+        tab.press_in(fields[field], "ctrl+z")
+        at -= 1
+      }
+      :redo(field) => {
+        tab.press_in(fields[field], "ctrl+shift+z")
+        at = min(at + 1, versions.size - 1)
+      }
+      // Each opens a field that isn't the study's, and that has nothing of its own to undo.
+      :undo_in(button) => {
+        tab.click(button)
+        for _ in 0..2 { tab.press("ctrl+z") }
+        tab.press("escape")
+      }
+    }
+
+    expect fields.map(it => tab.value(it)) == versions[at] and saved_entries(tab) == versions[at]
+  }
+}
+
+test "Ctrl+Z in a new contour's thickness doesn't reach back to a density" {
+  tab = open_out_to_sea()
+  tab.type(density, "1200")
+  tab.press("enter")
+  tab.click("Draw a contour")
+  tab.press("ctrl+z")
+  expect density_and_mass(tab) == ["1200", "270 million tonnes"]
+  expect tab.is_focused("New contour, in cm")
 }
