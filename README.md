@@ -21,6 +21,8 @@ Open one of four eruptions of the invented Mount Orrel, or **Your own**, where y
 
 To draw without a mouse, Tab until a cross appears on the map, move it with the arrow keys (with Shift for small steps), and press Enter at each point. **Find a reading**, under the map, selects one by its site.
 
+In a density or a limit, the keys for Undo and Redo take back or put back only your typing, until you press Enter or leave the field. After that they do what the buttons do.
+
 ## Tracing
 
 A stroke that stays on the map and ends where it began gives an area within 3% of what it encloses. It closes when you lift, and the contour gets as many points as its shape needs.
@@ -141,7 +143,7 @@ Everything else is only tested. The segments and Weibull's n are compared with p
 - **Weibull's spike is spread out, and not levelled.** It has one when n is under 1, and the chart's scale then goes by x^n, on which the ash has a top and equal areas still hold equal volumes. The tail is left off once 95% of it is drawn, or sooner, to keep the outermost contour at least a quarter of the way across. The key says both.
 - **The dense-rock portions are rounded together,** so that they add up to their total. So one may be rounded down where by itself it would go up, or the other way. A deposit of a few m³ can come to 0 m³ of rock.
 - **A dense-rock total keeps to three figures even when it rounds up to a power of ten,** as 100 million m³ or 1.00 km³. The volume of ash is printed as it always was, and there reads 100.0 or 1,000 million m³.
-- **A rock density can be typed as 2700, 2,700 or 2700 kg/m³.** Anything with a decimal point gets the message. Like the ash density's, its field shows only while there's a volume.
+- **Either density can be typed as 2700, 2,700 or 2700 kg/m³.** The ash's is a whole number from 100 to 3,000. A blank, a decimal point or anything else gets a message with the range, and changes nothing. Their fields show only while there's a volume.
 - **Only the chosen fit is given as dense rock.** The trials and the download's other fits aren't. On an attempt's row, it's under the mass.
 - **The download gives the chosen fit's sums, and then those of each other fit that has a volume,** with any caution. After a refusal it has no sums.
 - **A contour has one trouble at a time.** If it's no thinner and also doesn't enclose the one inside, the table and the caution give the first. Enclosing is checked only when both were drawn.

@@ -4,6 +4,7 @@ import widgets/shortcuts
 import widgets/tabs
 import widgets/toasts
 import widgets/tooltips
+import ./commands { commands, run }
 import ./map/camera
 import ./map/sketch
 import ./samples/eruptions { Eruption }
@@ -19,26 +20,6 @@ import ./views/leaving { LeavingDialog, go_to }
 import ./views/margin { Margin }
 import ./views/trials_step { TrialsStep }
 import ./views/volume_step { MassStep, VolumeStep }
-
-type Command = undo | redo | escape
-
-const commands: List<shortcuts.Command<Command>> = [
-  shortcuts.Command { id: :undo, label: "Undo", keys: "mod+z" },
-  shortcuts.Command { id: :redo, label: "Redo", keys: "mod+shift+z" },
-  shortcuts.Command { id: :escape, label: "Cancel", keys: "escape" },
-]
-
-fn run(command: Command) {
-  if drag.cancel() { return }
-  match command {
-    :undo if sketch.has_points => sketch.take_back()
-    :undo => desk.undo()
-    :redo if sketch.can_put_back => sketch.put_back()
-    :redo => desk.redo()
-    :escape if sketch.is_drawing => sketch.abandon()
-    :escape => selection.clear()
-  }
-}
 
 fn open(eruption: Eruption) {
   selection.clear()

@@ -1,8 +1,9 @@
 // Reads contours or readings that are pasted from a spreadsheet or typed from a notebook. A number
 // that could be read in two ways is refused, since a guess could be out by a factor of a thousand.
+import unicode
 import ./geometry { point }
 import ./study { Reading }
-import ./units { Area, Depth, Reach, RockDensity, Thickness }
+import ./units { Area, Density, Depth, Reach, RockDensity, Thickness }
 
 // Half of the way round the Earth.
 const farthest_km = 20_000.0
@@ -121,15 +122,24 @@ pub fn limit(text: Str) -> Reach? fails Unreadable {
     else fail Unreadable { problem: "A limit has to be a √area from 0.001 to 100,000 km." }
 }
 
-// The rock density as she types it. It's a whole number, so a comma can only mark its thousands.
-pub fn rock_density(text: Str) -> RockDensity? {
-  digits = digits_in(text.trim(), "kg/m³")
+pub fn density(text: Str) -> Density? { Density.of(try whole_density(text)) }
+
+pub fn rock_density(text: Str) -> RockDensity? { RockDensity.of(try whole_density(text)) }
+
+// A density as she types it, in the digits of any script. It's a whole number, so a comma can only
+// mark its thousands.
+fn whole_density(text: Str) -> Int? {
+  var digits = ""
+  for sign in digits_in(unicode.trim(text), "kg/m³").chars {
+    digits.add(if unicode.digit_value(sign) is some(digit) { "{digit}" } else { "{sign}" })
+  }
+
   plain = match digits.cut(',') {
     (thousands, some(rest)) if rest.size == 3 => "{thousands}{rest}"
     else => digits
   }
 
-  RockDensity.of(try plain.to_int())
+  plain.to_int()
 }
 
 fn read_area(cells: [Text], style: Style) -> (Thickness, Area) {

@@ -341,3 +341,9 @@ test "a rock density is a whole number from 2,000 to 3,300, with or without its 
     expect rock_density(typed) is none
   }
 }
+
+test "an ash density is read in the same way, from 100 to 3,000" {
+  expect density("100") == 100 and density("3,000 kg/m³") == 3000
+  for typed in ["1200", "1,200", " +1200 ", "１２００", "١٢٠٠"] { expect density(typed) == 1200 }
+  for typed in ["99", "3001", "", "1.2", "1.200", "1,2", "pumice"] { expect density(typed) is none }
+}

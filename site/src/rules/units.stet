@@ -13,7 +13,7 @@ pub type Area = F64
   where 0.001 <= it <= 510_000_000.0, "Give an area from 0.001 to 510 million km²."
 
 // In kilograms per cubic metre, from the fluffiest fresh ash to solid basalt.
-pub type Density = Int where 100 <= it <= 3000, "Give a whole number from 100 to 3,000 kg/m³."
+pub type Density = Int where 100 <= it <= 3000
 
 // The same, for the rock that the ash was made from.
 pub type RockDensity = Int where 2000 <= it <= 3300

@@ -131,14 +131,12 @@ fn commit(next: Notebook) {
 
 pub fn undo() {
   var next = copy @notebook
-  if edit @histories.get(@eruption) is some(history) { history.undo(edit next) }
-  save(next)
+  if edit @histories.get(@eruption) is some(history) and history.undo(edit next) { save(next) }
 }
 
 pub fn redo() {
   var next = copy @notebook
-  if edit @histories.get(@eruption) is some(history) { history.redo(edit next) }
-  save(next)
+  if edit @histories.get(@eruption) is some(history) and history.redo(edit next) { save(next) }
 }
 
 fn save(next: Notebook) {

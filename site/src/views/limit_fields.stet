@@ -5,6 +5,7 @@ import ../rules/power_law { End, Origin, PowerLaw }
 import ../state/desk
 import ../state/selection
 import ./number { Number }
+import ./study_field { StudyField }
 
 pub view LimitFields(law: PowerLaw) {
   <div class="limits">
@@ -12,10 +13,10 @@ pub view LimitFields(law: PowerLaw) {
       <div class.lit={selection.is_lit(:cutoff(end))}>
         <label class="inline">
           {label_of(end)}
-          <input
+          <StudyField
             inputmode="decimal"
-            value={desk.study.limit(end)?.without_exponent() else ""}
-            on.change={set_limit(end, value)}
+            held={desk.study.limit(end)?.without_exponent() else ""}
+            on.entry={set_limit(end, value)}
           />
         </label>
         <p role="status">

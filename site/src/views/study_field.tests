@@ -69,10 +69,16 @@ test "an ash density that's refused gets a message with the range" {
   set_time_limit(120s)
   tab = open_tab("/")
   tab.click("Out to sea")
-  tab.type(density, each("", "50", "99", "3001", "1.2", "pumice"))
-  tab.press(each("enter", "tab"))
-  expect tab.screen().contains("from 100 to 3,000 kg/m³")
-  expect density_and_mass(tab) == ["800", "180 million tonnes"]
+  leaving = each("enter", "tab")
+  for typed in ["", "50", "99", "3001", "1.2", "pumice"] {
+    expect not tab.screen().contains("from 100 to 3,000 kg/m³")
+    tab.type(density, typed)
+    tab.press(leaving)
+    expect tab.screen().contains("from 100 to 3,000 kg/m³")
+    expect density_and_mass(tab) == ["800", "180 million tonnes"]
+    tab.click("Dismiss")
+    test_tabs.wait(1s)
+  }
 
   tab.type(density, "1,200")
   tab.press("enter")
@@ -166,4 +172,18 @@ test "Ctrl+Z in a new contour's thickness doesn't reach back to a density" {
   tab.press("ctrl+z")
   expect density_and_mass(tab) == ["1200", "270 million tonnes"]
   expect tab.is_focused("New contour, in cm")
+}
+
+test "with nothing to undo or redo, the keys save nothing, just as the buttons can't" {
+  tab = open_tab("/")
+  tab.press_in(each(density, "One segment"), each("ctrl+z", "ctrl+shift+z"))
+  expect tab.stored(:local, "notebooks") is none
+}
+
+test "another tab's density takes the place of one that she's typing" {
+  (first, second) = (open_tab("/"), open_tab("/"))
+  first.type(density, "12")
+  second.type(density, "1100")
+  second.press("enter")
+  expect density_and_mass(first) == ["1100", "167 million tonnes"]
 }

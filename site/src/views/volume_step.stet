@@ -10,6 +10,7 @@ import ../state/desk
 import ../state/selection
 import ./number { Number }
 import ./step { Step }
+import ./study_field { StudyField }
 
 pub view VolumeStep(model: Model) {
   <Step number={3} title="Add it up" class="volume">
@@ -33,11 +34,7 @@ pub view MassStep() {
       <span>"×"</span>
       <label class.lit={selection.is_lit(:density)}>
         <span class="term-label">"Density in kg/m³"</span>
-        <input
-          inputmode="numeric"
-          value={desk.study.density}
-          on.change={desk.change(it => it.density = value)}
-        />
+        <StudyField inputmode="numeric" held="{desk.study.density}" on.entry={set_density(value)}/>
       </label>
       <span>"="</span>
       <Term label="Mass" figure={:mass} class="outcome"/>
@@ -55,11 +52,10 @@ view DenseRock() {
     <div class="big-sum">
       <label class.lit={selection.is_lit(:rock_density)}>
         <span class="term-label">"Rock density in kg/m³"</span>
-        // It's read as text, since a field that's tied to a number says nothing about a blank.
-        <input
+        <StudyField
           inputmode="numeric"
-          value="{desk.study.rock_density}"
-          on.change={set_rock_density(value)}
+          held="{desk.study.rock_density}"
+          on.entry={set_rock_density(value)}
         />
       </label>
     </div>
@@ -75,14 +71,19 @@ view DenseRock() {
   </div>
 }
 
-fn set_rock_density(typed: Str) {
-  rock_density = pasting.rock_density(typed) else {
-    problem = "The rock density has to be a whole number from 2,000 to 3,300 kg/m³."
-    toasts.show("{problem} It hasn’t changed.", kind: :error, duration: 10s)
-    return
-  }
+fn set_density(typed: Str) {
+  density = pasting.density(typed) else return refuse("ash density", "100 to 3,000")
+  desk.change(it => it.density = density)
+}
 
+fn set_rock_density(typed: Str) {
+  rock_density = pasting.rock_density(typed) else return refuse("rock density", "2,000 to 3,300")
   desk.change(it => it.rock_density = rock_density)
+}
+
+fn refuse(name: Str, range: Str) {
+  problem = "The {name} has to be a whole number from {range} kg/m³."
+  toasts.show("{problem} It hasn’t changed.", kind: :error, duration: 10s)
 }
 
 // There's one of `portions` for each zone. The label is the total's.

@@ -1,0 +1,48 @@
+// A field for one of the study's numbers. It shows what the study holds, except while she's typing.
+import widgets/shortcuts
+import ../commands { run }
+
+// `on.entry` gets her text when she presses Enter or leaves the field, and may turn it down.
+pub view StudyField(held: Str, on.entry: Text, ...input) {
+  var typed: Text? = none
+  var is_taken_back = false
+  live shown = if @typed is some(text) and not @is_taken_back { text } else { Text(held) }
+
+  // Another tab may change the number under her.
+  task follow_study {
+    restart on held
+
+    @typed = none
+  }
+
+  fn enter() {
+    if @typed.take() is some(text) and not @is_taken_back { on.entry(text) }
+  }
+
+  fn press(event: KeyEvent) {
+    is_undo = match shortcuts.keys_of(event) {
+      some("mod+z") => true
+      some("mod+shift+z") => false
+      else => return
+    }
+
+    event.prevent_default()
+    if @typed is none {
+      run(if is_undo { :undo } else { :redo })
+    } else {
+      @is_taken_back = is_undo
+    }
+  }
+
+  <input
+    value={@shown}
+    on.input={(@typed, @is_taken_back) = (value, false)}
+    on.change={enter()}
+    on.blur={enter()}
+    on.keydown.enter={enter()}
+    on.keydown={press(event)}
+    // The browser's own Undo knows nothing of the study, and reaches here from other fields too.
+    on.beforeinput={if event.input_type.starts_with("history") { event.prevent_default() }}
+    ...
+  />
+}
