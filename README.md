@@ -81,7 +81,7 @@ The proofs go from a study's contours to the text of its volumes and shares. The
 **Start over and going back to an attempt never discard unkept work unless you say so.** You can keep it as an attempt and go on, discard it and go on, or cancel, as Escape does. Either way of going on is one step of Undo.
 - Proved: the rule that both use asks first, except when the current study is the same as a kept attempt or the eruption's starting study.
 - Proved: unless you discard it, the study that you leave is afterwards a kept attempt or the starting study. No attempt is lost.
-- That doesn't prove that an attempt is saved. If the browser's storage is full, a new one lasts only until a reload.
+- That doesn't prove that an attempt is saved. That the page warns you whenever one isn't is only tested.
 
 **You get the fit that you asked for, of the contours that you kept.**
 - Proved: each kept contour is handed to the fit once, at the root of its own area and the log of its own thickness. No other contour is.
@@ -164,6 +164,7 @@ Everything else is only tested. The segments and Weibull's n are compared with p
 
 - **Each eruption has its own Undo, and its own half-drawn line.** A change in another tab ends Undo for that eruption alone, and withdraws an open question about leaving its study. An open Edit dialog starts again from the new numbers.
 - **Work is kept in the browser's local storage,** which can lose its last minute if the browser is killed, and is full after about 35 attempts of the largest study. Undo, a half-drawn line and the rows in a paste dialog don't outlast a reload.
+- **From a failed save onward, a warning stays at the top of the window.** You can go on working, and every change tries to save all of your work again. The warning goes when one succeeds. If another tab has saved meanwhile, this one never saves over it, so the warning stays until you reload. Download the working first.
 - **If the saved work can't be read,** the page says so and starts afresh.
 - **A note on the plot moves up or along its line** to keep clear of the dots, their labels and the other notes. If there's no room nearby it goes below the plot, as every note does on a phone.
 - **A drawn line may not cross or touch itself.** In a traced one, slips of the hand that come to no more than 1.5% of its area are left out, and ends that cross are trimmed.

@@ -31,6 +31,10 @@ h2 { font-family: var(--font-heading); font-weight: 700; }
 
 .paper { max-width: 1260px; margin: 0 auto; padding: 1.25rem 24px 3rem; color: var(--ink); }
 
+/* The warning stays at the top of the window, and whatever is scrolled to stops below it. */
+.unsaved { position: sticky; top: 0; z-index: 10; margin-bottom: 0.75rem; padding: 0.5rem 0.75rem; background: var(--ink); color: var(--paper); font-size: 0.9rem; line-height: 1.3; print-color-adjust: exact; }
+:root:has(.unsaved) { --warning-height: 3.5rem; scroll-padding-top: 6rem; }
+
 .masthead {
   display: flex;
   flex-wrap: wrap;

@@ -38,6 +38,12 @@ view Page() {
     on.pointerup={drag.finish(event)}
     on.pointercancel={drag.cancel()}
   >
+    if desk.is_unsaved {
+      <p class="unsaved" role="alert">
+        <strong>"Your changes aren’t saved. A reload will lose work. "</strong>
+        "You can download the working, or forget attempts to make room in this browser."
+      </p>
+    }
     <header class="masthead">
       <h1>"How Much Ash Fell"</h1>
       <p>"From ash depths to an eruption’s volume, with every step shown"</p>

@@ -13,8 +13,12 @@ import ../samples/eruptions { Eruption }
 data Shelf { notebooks: Map<Text, Notebook> = Map() }
 Shelf is Json
 
-live shelf = storage.slot("notebooks", Shelf {}, on.outside_change: yield_to_other_tab())
+live shelf =
+  storage.slot("notebooks", Shelf {}, shows_notice: false, on.outside_change: yield_to_other_tab())
 pub live is_unreadable = @shelf.is_unreadable
+
+// Each save is of the whole shelf, so one that works makes up for all that failed before it.
+pub live is_unsaved = @shelf.has_failed
 
 var histories = Map<Eruption, History<Notebook>>()
 var saved_by_this_tab = Map<Eruption, Notebook>()
@@ -29,8 +33,8 @@ pub data Question { destination: Destination, about: Notebook }
 
 pub var question: Question? = none
 
-// Each browser tab remembers its own eruption through a reload.
-live opened = storage.slot("eruption", Text(""), area: :session)
+// Each browser tab remembers its own eruption through a reload. If it can't, no work is lost.
+live opened = storage.slot("eruption", Text(""), area: :session, shows_notice: false)
 
 pub live eruption = Eruption.from_name(@opened.value) else Eruption.april
 

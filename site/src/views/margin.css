@@ -1,10 +1,10 @@
 .margin {
   position: sticky;
-  top: 1rem;
+  top: var(--warning-height, 1rem);
   display: flex;
   flex-direction: column;
   align-self: start;
-  max-height: calc(100dvh - 2rem);
+  max-height: calc(100dvh - var(--warning-height, 1rem) - 1rem);
   margin-top: 1.25rem;
   border: 1px solid var(--rule);
   border-top: 3px solid var(--ink);

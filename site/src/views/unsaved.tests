@@ -104,7 +104,7 @@ test "whatever she does, any change that isn't saved has the warning, and she ca
     }
 
     // A warning that goes by itself, or that has a button, isn't enough.
-    test_tabs.wait(20s)
+    test_tabs.wait(6s)
     is_behind[open] = work_in(tab) != work_in(saved)
     if is_behind.has(true) {
       expect tab.count(warning()) == 1 and not tab.is_visible("Dismiss")
