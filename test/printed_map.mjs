@@ -61,8 +61,8 @@ function widthOf(pdf, colour) {
   assert.fail(`nothing is drawn in ${colour}`)
 }
 
-// The April eruption's map is 84 km wide. Paper is in inches.
-async function expectTrueBar(width, [paperWidth, paperHeight]) {
+// The April eruption's map is 84 km wide. Paper is in inches, and each zoom doubles the scale.
+async function expectTrueBar(width, [paperWidth, paperHeight], zooms) {
   const { targetId } = await send("Target.createTarget", { url: "about:blank" })
   const { sessionId } = await send("Target.attachToTarget", { targetId, flatten: true })
   const tell = (method, params) => send(method, params, sessionId)
@@ -75,6 +75,10 @@ async function expectTrueBar(width, [paperWidth, paperHeight]) {
   await tell("Page.navigate", { url: `http://127.0.0.1:${server.address().port}/` })
   while (!await run("document.querySelector('.scale-bar') != null")) await sleep(100)
   await settle()
+  for (let i = 0; i < zooms; i++) {
+    await run(`document.querySelector("[aria-label='Zoom in']").click()`)
+    await settle()
+  }
 
   await run(`document.querySelector(".map").style.background = "#0f0"`)
   await run(`document.querySelector(".scale-bar").style.borderColor = "#f00"`)
@@ -83,15 +87,20 @@ async function expectTrueBar(width, [paperWidth, paperHeight]) {
   await send("Target.closeTarget", { targetId })
 
   const pdf = Buffer.from(data, "base64").toString("latin1")
-  const km = widthOf(pdf, "1 0 0") / widthOf(pdf, "0 1 0") * 84
+  const km = widthOf(pdf, "1 0 0") / widthOf(pdf, "0 1 0") * 84 / 2 ** zooms
   const found = `From ${width} px, the bar marked ${label} km spans ${km.toFixed(2)} km.`
   assert(Math.abs(km / label - 1) <= 0.01, found)
 }
 
-const a4 = [8.27, 11.69]
+const a4 = [8.27, 11.69], a5 = [5.83, 8.27], a3Sideways = [16.54, 11.69]
 
 try {
-  for (const width of [1300, 390]) await expectTrueBar(width, a4)
+  for (const width of [1300, 390]) await expectTrueBar(width, a4, 0)
+  for (const [i, width] of [320, 700, 1100, 1920].entries()) {
+    for (const [j, paper] of [a4, a5, a3Sideways].entries()) {
+      await expectTrueBar(width, paper, (i + j) % 5)
+    }
+  }
 } finally {
   await send("Browser.close").catch(() => {})
   await exited

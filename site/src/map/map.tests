@@ -52,3 +52,21 @@ test "the scale bar stays true when the map is zoomed" {
   expect tab.texts(css(".scale-bar")) == ["2 km"]
     and tab.bounding_box(css(".scale-bar")).width == 80.0
 }
+
+test "on the screen, the scale bar is true to the drawing at any width and zoom" {
+  set_time_limit(120s)
+  tab = open_tab("/")
+  tab.set_reduced_motion(true)
+  (title, km_across) = each(("The April eruption", 84.0), ("Your own", 80.0))
+  tab.click(title)
+  for zooms in 0..=4 {
+    if zooms > 0 { tab.press_in("Zoom in", "enter") }
+    for window in [320, 391, 777, 1101, 1920] {
+      tab.resize(window, 800)
+      label = tab.texts(css(".scale-bar"))[0].cut(' ').0.to_float() else panic("not a number")
+      drawing = tab.bounding_box(css(".map svg[role=group]"))
+      spanned = tab.bounding_box(css(".scale-bar")).width / drawing.width * km_across
+      expect spanned.is_near(label, label / 100.0)
+    }
+  }
+}
