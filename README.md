@@ -3,7 +3,7 @@
 A web page that turns ash depths into an eruption's volume, shows every step, and hatches the part of the answer that lies where nobody measured. It has no server, and keeps your work in the browser. It's written in Stet, whose pages are experimental, and has been tried only in Chromium.
 
     stet run --watch    # serves the page, and needs Node 22.15 or later
-    stet test           # runs the tests, most of the page's in Chromium
+    stet test           # runs the tests, most of the page's in Chromium. --scripts also prints the map
     stet prove          # proves the claims
     stet release        # writes the site to site/dist
 
@@ -166,6 +166,7 @@ Everything else is only tested. The segments and Weibull's n are compared with p
 - **Work is kept in the browser's local storage,** which can lose its last minute if the browser is killed, and is full after about 35 attempts of the largest study. Undo, a half-drawn line and the rows in a paste dialog don't outlast a reload.
 - **From a failed save onward, a warning stays at the top of the window.** You can go on working, and every change tries to save all of your work again. The warning goes when one succeeds. If another tab has saved meanwhile, this one never saves over it, so the warning stays until you reload. Download the working first.
 - **If the saved work can't be read,** the page says so and starts afresh.
+- **The scale bar is true to within 1%,** on the screen and on paper. A printed map keeps the label that the bar had on the screen.
 - **A note on the plot moves up or along its line** to keep clear of the dots, their labels and the other notes. If there's no room nearby it goes below the plot, as every note does on a phone.
 - **A drawn line may not cross or touch itself.** In a traced one, slips of the hand that come to no more than 1.5% of its area are left out, and ends that cross are trimmed.
 - **An attempt is the whole study,** so going back to one also brings back its readings and both of its densities. Its answer isn't saved, so an old attempt is worked out again, and gets any caution, by today's rules.

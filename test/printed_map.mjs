@@ -44,19 +44,26 @@ async function send(method, params, sessionId) {
   return reply.result
 }
 
-// The width of the first rectangle that the PDF fills with this colour.
+// The widths of the rectangles that one of a PDF's objects fills with this colour.
+function* widthsIn(pdf, object, colour, scale) {
+  const [, head, body] = pdf.match(RegExp(`\n${object} 0 obj(.*?) stream\n(.*?)\nendstream`, "s"))
+  const drawing = head.includes("Flate") ? zlib.inflateSync(Buffer.from(body, "latin1")) : body
+  const saved = []
+  let fill = ""
+  for (const line of drawing.toString().split("\n")) {
+    const words = line.split(" "), operator = words.pop()
+    if (operator === "q") saved.push([scale, fill])
+    if (operator === "Q") [scale, fill] = saved.pop()
+    if (operator === "cm") scale *= words[0]
+    if (operator === "rg") fill = words.slice(-3).join(" ")
+    if (operator === "re" && fill === colour) yield words[2] * scale
+    if (operator === "Do") yield* widthsIn(pdf, words[0].replace("/X", ""), colour, scale)
+  }
+}
+
 function widthOf(pdf, colour) {
-  for (const [, packed] of pdf.matchAll(/FlateDecode[^>]*>>\s*stream\n(.*?)endstream/gs)) {
-    const saved = []
-    let scale = 1, fill = ""
-    for (const line of zlib.inflateSync(Buffer.from(packed, "latin1")).toString().split("\n")) {
-      const words = line.split(" "), operator = words.pop()
-      if (operator === "q") saved.push([scale, fill])
-      if (operator === "Q" && saved.length > 0) [scale, fill] = saved.pop()
-      if (operator === "cm") scale *= words[0]
-      if (operator === "rg") fill = words.slice(-3).join(" ")
-      if (operator === "re" && fill === colour) return words[2] * scale
-    }
+  for (const [, sheet] of pdf.matchAll(/\/Contents (\d+) 0 R/g)) {
+    for (const width of widthsIn(pdf, sheet, colour, 1)) return width
   }
   assert.fail(`nothing is drawn in ${colour}`)
 }
@@ -81,7 +88,7 @@ async function expectTrueBar(width, [paperWidth, paperHeight], zooms) {
   }
 
   await run(`document.querySelector(".map").style.background = "#0f0"`)
-  await run(`document.querySelector(".scale-bar").style.borderColor = "#f00"`)
+  await run(`document.querySelector(".scale-bar").style.color = "#f00"`)
   const label = parseFloat(await run("document.querySelector('.scale-bar').textContent"))
   const { data } = await tell("Page.printToPDF", { paperWidth, paperHeight, printBackground: true })
   await send("Target.closeTarget", { targetId })

@@ -49,11 +49,13 @@
   position: absolute;
   bottom: 0.7rem;
   left: 0.8rem;
-  border-bottom: 3px solid var(--ink);
   font-size: 0.75rem;
   white-space: nowrap;
   pointer-events: none;
 }
+
+/* A browser rounds a box to whole pixels, which can be 2% of the bar. So it's drawn long and shrunk. */
+.scale-bar::after { content: ""; display: block; width: 2000%; border-bottom: 3px solid; transform: scaleX(0.05); transform-origin: left; }
 
 @media (width < 40rem) {
   .map .town, .map .place-name { display: none; }

@@ -19,6 +19,9 @@ pub live ground = if desk.eruption.is_mapped {
 pub live pixel = frame.width / layout.width / @zoom.scale
 pub live pixels_per_km = @ground.units_per_km / @pixel
 
+// How much ground is in view, from side to side.
+pub live km_across = frame.width / @ground.units_per_km / @zoom.scale
+
 pub fn zoom_out() { @zoom = Zoom.new() }
 
 // The place that's in the middle of the screen.

@@ -23,8 +23,9 @@ pub view Vent() {
   <Pin place={vent}><path class="vent" d="M0 -7L7 5H-7Z"/></Pin>
 }
 
+// Its length is a share of the map's, since the page isn't told how wide the map is on paper.
 pub view ScaleBar() {
   km = printing.round_step(50.0 / camera.pixels_per_km)
 
-  <div class="scale-bar" style.width="{km * camera.pixels_per_km}px">"{precise(km)} km"</div>
+  <div class="scale-bar" style.width="{100.0 * km / camera.km_across}%">"{precise(km)} km"</div>
 }
