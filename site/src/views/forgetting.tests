@@ -47,3 +47,58 @@ test "so does pressing Enter twice, and she can go on to the next by keys alone"
   for key in ["tab", "tab", "enter"] { tab.press(key) }
   expect kept(tab) == ["3"]
 }
+
+type Gesture = double_click | double_click_at_foot | enter_twice | space_twice | hold_enter
+
+fn repeat_on(tab: BrowserTab, bin: Str, gesture: Gesture) {
+  tab.focus(bin)
+  match gesture {
+    :double_click | :double_click_at_foot => {
+      scroll_to(tab, if gesture == :double_click { 300.0 } else { 0.0 })
+      tab.double_click(bin)
+    }
+    :enter_twice => for _ in 0..2 { tab.press("enter") }
+    :space_twice => for _ in 0..2 { tab.press("space") }
+    :hold_enter => {
+      tab.key_down("enter")
+      for _ in 0..3 { tab.key_repeat("enter") }
+      tab.key_up("enter")
+    }
+  }
+}
+
+test "however a press on a bin is repeated, it forgets that attempt and changes nothing else" {
+  set_time_limit(120s)
+  tab = with_three_attempts(width: each(1300, 390))
+  gesture = each(Gesture.all)
+  saved = tab.stored(:local, "notebooks")
+  for id in ["1", "2", "3"] {
+    repeat_on(tab, "Forget attempt {id}", gesture)
+    expect kept(tab) == ["1", "2", "3"].filter(it => it != id).map(it => Text(it))
+    tab.press("ctrl+z")
+    expect tab.stored(:local, "notebooks") == saved
+    test_tabs.wait(6s)
+  }
+}
+
+test "she can forget them all, one after another, by clicks or by keys" {
+  set_time_limit(120s)
+  tab = with_three_attempts()
+  is_by_keys = each(false, true)
+  for id in [1, 3, 2] {
+    bin = "Forget attempt {id}"
+    expect kept(tab).has("{id}")
+    if is_by_keys {
+      for _ in 0..40 {
+        if tab.is_focused(bin) { break }
+        tab.press("tab")
+      }
+
+      tab.press("enter")
+    } else {
+      tab.click(bin)
+    }
+
+    expect not kept(tab).has("{id}")
+  }
+}
