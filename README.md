@@ -169,6 +169,7 @@ Everything else is only tested. The segments and Weibull's n are compared with p
 - **The scale bar is true to within 1%,** on the screen and on paper. A printed map keeps the label that the bar had on the screen.
 - **A note on the plot moves up or along its line** to keep clear of the dots, their labels and the other notes. If there's no room nearby it goes below the plot, as every note does on a phone.
 - **A drawn line may not cross or touch itself.** In a traced one, slips of the hand that come to no more than 1.5% of its area are left out, and ends that cross are trimmed.
+- **A double click on a bin forgets one attempt, and so does Enter twice.** To forget the next, click again after a pause, or Tab to its bin.
 - **An attempt is the whole study,** so going back to one also brings back its readings and both of its densities. Its answer isn't saved, so an old attempt is worked out again, and gets any caution, by today's rules.
 
 ## The code

@@ -61,28 +61,32 @@ view Cell(variant: Variant, field: Text) {
       <Number figure={:mass} basis={variant.basis}/>
       <AsDenseRock variant={variant}/>
     </div>
-    else => {
-      :attempt(id) = variant.basis else return
-      <span class="attempt-buttons">
-        <button
-          class="ghost icon small"
-          aria-label="Go back to attempt {id}"
-          data-tip="Go back to this"
-          on.click={go_to(:attempt(id))}
-        >
-          <Icon name={icons.rotate_ccw}/>
-        </button>
-        <button
-          class="ghost icon small"
-          aria-label="Forget attempt {id}"
-          data-tip="Forget this"
-          on.click={forget(id)}
-        >
-          <Icon name={icons.trash}/>
-        </button>
-      </span>
-    }
+    // When an attempt is forgotten, the next one moves into its row. That one gets new buttons, so
+    // the focus falls back to here, and a second Enter presses nothing.
+    else => <span class="attempt-buttons" tabindex="-1">
+      if variant.basis is :attempt(id) { <AttemptButtons id={id} key={id}/> }
+    </span>
   }
+}
+
+view AttemptButtons(id: Int) {
+  <button
+    class="ghost icon small"
+    aria-label="Go back to attempt {id}"
+    data-tip="Go back to this"
+    on.click={go_to(:attempt(id))}
+  >
+    <Icon name={icons.rotate_ccw}/>
+  </button>
+  <button
+    class="ghost icon small"
+    aria-label="Forget attempt {id}"
+    data-tip="Forget this"
+    // The second click of a double click was aimed at the bin that was here before.
+    on.click={if event.click_count <= 1 { forget(id) }}
+  >
+    <Icon name={icons.trash}/>
+  </button>
 }
 
 // This goes under the mass, since the table has no room for another column.

@@ -91,7 +91,7 @@ test "she can forget them all, one after another, by clicks or by keys" {
     if is_by_keys {
       for _ in 0..40 {
         if tab.is_focused(bin) { break }
-        tab.press("tab")
+        tab.press(if id == 2 { "shift+tab" } else { "tab" })
       }
 
       tab.press("enter")
