@@ -126,7 +126,7 @@ The proofs go from a study's contours to the text of its volumes and shares. The
 - Proved: a paste never gives more rows than its limit. Every line that isn't blank becomes a row or a mistake, apart from one at most. That the one is a heading, and reading the numbers, are only tested.
 - Proved: a note on the plot is never placed over a spot that's marked as taken. That the dots and labels are marked where they're drawn, and that the note fits its place, are only tested.
 
-Everything else is only tested. The segments and Weibull's n are compared with plain models, and the volumes with the published formulas and with numerical integration. Every kind of sum that the page prints is keyed into a separate calculator, which has to get the printed answer. That's on sample studies, and for the volumes, on lines and curves from nearly level to very steep, and on power laws whose m is all but 2, where the page prints other forms of the formula. A sum's numbers have six figures, so fewer are left when it subtracts the areas or √areas of two contours that almost coincide, or raises one to a very large m. A miss is the difference of two logs, so it's good to about five decimal places. Page tests read back the figures, the map, the charts and the bars, and try interrupted drags, bad pastes, touch, keys alone, two tabs and random use.
+Everything else is only tested. The segments and Weibull's n are compared with plain models, and the volumes with the published formulas and with numerical integration. Every kind of sum that the page prints is keyed into a separate calculator, which has to get the printed answer. That's on sample studies, and for the volumes, on lines and curves from nearly level to very steep, and on power laws whose m is all but 2, where the page prints other forms of the formula. A sum's numbers have six figures, so fewer are left when it subtracts the areas or √areas of two contours that almost coincide, or raises one to a very large m. A miss is the difference of two logs, so it's good to about five decimal places. Page tests read back the figures, the map, the charts and the bars, and try interrupted drags, bad pastes, touch, keys alone, two tabs, full storage and random use. Strokes of five shapes, steady and shaky, are compared with the area that they enclose, and a script measures the scale bar on printed sheets.
 
 ## Where the brief was silent
 
@@ -165,18 +165,31 @@ Everything else is only tested. The segments and Weibull's n are compared with p
 - **Each eruption has its own Undo, and its own half-drawn line.** A change in another tab ends Undo for that eruption alone, and withdraws an open question about leaving its study. An open Edit dialog starts again from the new numbers.
 - **Work is kept in the browser's local storage,** which can lose its last minute if the browser is killed, and is full after about 35 attempts of the largest study. Undo, a half-drawn line and the rows in a paste dialog don't outlast a reload.
 - **From a failed save onward, a warning stays at the top of the window.** You can go on working, and every change tries to save all of your work again. The warning goes when one succeeds. If another tab has saved meanwhile, this one never saves over it, so the warning stays until you reload. Download the working first.
-- **If the saved work can't be read,** the page says so and starts afresh.
+- **If the saved work can't be read,** the page says so and starts afresh. At your next change, the old text is kept in the browser's storage as "notebooks.unread".
 - **The scale bar is true to within 1%,** on the screen and on paper. A printed map keeps the label that the bar had on the screen.
 - **A note on the plot moves up or along its line** to keep clear of the dots, their labels and the other notes. If there's no room nearby it goes below the plot, as every note does on a phone.
 - **A drawn line may not cross or touch itself.** In a traced one, slips of the hand that come to no more than 1.5% of its area are left out, and ends that cross are trimmed.
 - **A double click on a bin forgets one attempt, and so does Enter twice.** To forget the next, click again after a pause, or Tab to its bin.
 - **An attempt is the whole study,** so going back to one also brings back its readings and both of its densities. Its answer isn't saved, so an old attempt is worked out again, and gets any caution, by today's rules.
 
+## Known limits
+
+- **No caution doesn't mean that a volume is sound.** Two close inner contours can give a runaway near portion, and nearly level ones a runaway distant portion. Two thicknesses with the same area get no caution either. Check the hatched share and the other fits.
+- **The notes under the plot aren't in the headline or the download,** even one that says the near portion may be far too small.
+- **An area of "1.200" can be taken as 1.2 km²** with no question, in the Edit dialog or in a paste that has a number such as 0.5.
+- **A stroke that runs off the map is flattened along its edge,** with no message, so its area is too small. The map can't be zoomed out, so paste that area instead.
+- **A pinch while you're drawing doesn't zoom,** and can add points to the line.
+- **Replacing the contours keeps the power law's limits.** They still count in its trial and in the range, even while their fields are hidden.
+- **While a line is half drawn, Undo takes back its points first,** before a later Start over, Forget or other change.
+- **Undo keeps 200 steps,** and each press of an arrow key is one.
+- **If another tab deletes the contour that you're editing,** the Edit dialog can come back on another eruption's contour. Cancel it.
+- **With forced colours, the bars of the portions are blank.** Their numbers still show.
+
 ## The code
 
 | In site/src | |
 |-|-|
-| rules/ | The geometry, the fits, the volume and the rounding, with their claims. Start at working.stet. The lemmas are in rules/proofs/. |
+| rules/ | The geometry, tracing, the fits, the volume and the rounding, with their claims. Start at working.stet. The lemmas are in rules/proofs/. |
 | explain/ | The name, the value and the sum of every number. |
 | samples/ | The volcano and its eruptions. |
 | state/ | What's saved, undone, selected and dragged. |
