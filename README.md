@@ -26,7 +26,7 @@ In a density or a limit, the keys for Undo and Redo take back or put back only y
 ## Tracing
 
 A stroke that stays on the map and ends where it began gives an area within 3% of what it encloses. It closes when you lift, and the contour gets as many points as its shape needs.
-- **The limit is a mean width of 5 px,** which is twice the area over the length of the line. That's a circle 10 px across, or a long ellipse 7 px wide, so contours 20 px across are well within it. A stroke that's smaller or narrower, or encloses under 0.001 km², gets a message and saves nothing. Zoom in to trace it.
+- **The limit is a mean width of 5 px,** which is twice the area over the length of the line. That's a circle 10 px across, or a long ellipse 7 px wide, so contours 20 px across are well within it. A stroke that's smaller or narrower, or encloses under 0.001 km², gets a message and saves nothing. Zoom in to trace it. A press that moves less than 12 px is only a click.
 - A stroke still closes if it passes within 24 px of its start, and any overshoot that stays within 48 px of the line is left out. One that stops a whole mean width to one side of its start is only halfway round. It stays open, to be carried on or finished.
 - A very quick stroke is taken to curve between the places that the browser reports, except where it turns by more than 35°.
 

@@ -3,11 +3,13 @@
 import ./geometry { Point, corner, distance, distance_to_edge, perimeter, shoelace }
 import ./outline { Flaw, Outline, smooth_loop, steps_between_handles }
 
-// These are in pixels. A stroke leaves a point every so often, and more where its shape needs them.
+// In pixels. A stroke leaves a point every so often, and more where its shape needs them.
 pub const spacing = 34.0
 
-// A hand seldom comes back exactly to where it began.
+// In pixels. A hand seldom comes back exactly to where it began.
 const closing_reach = 24.0
+
+// In pixels. A line that's any narrower is refused.
 const least_mean_width = 5.0
 
 // A sharper turn than this is a corner.

@@ -15,6 +15,7 @@ Shelf is Json
 
 live shelf =
   storage.slot("notebooks", Shelf {}, shows_notice: false, on.outside_change: yield_to_other_tab())
+
 pub live is_unreadable = @shelf.is_unreadable
 
 // Each save is of the whole shelf, so one that works makes up for all that failed before it.
