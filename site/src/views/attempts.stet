@@ -82,7 +82,8 @@ view AttemptButtons(id: Int) {
     class="ghost icon small"
     aria-label="Forget attempt {id}"
     data-tip="Forget this"
-    // Stet drops a second click on a new button for half a second, but a double click can be slower.
+    // Stet drops a second click on a new button for half a second, but a double click can be
+    // slower.
     on.click={if event.click_count <= 1 { forget(id) }}
   >
     <Icon name={icons.trash}/>
