@@ -1,7 +1,22 @@
 import test_tabs { css, open_tab }
-import ./views/reader { open_with_areas }
+import ./views/reader { dense_rock, figure, millions, open_with_areas }
 
 with test_tabs
+
+test "README.md's example runs as it's shown" {
+  tab = open_with_areas(["20, 45", "10, 130", "5, 410", "2, 1200", "1, 2100"])
+  expect tab.texts(css(".headline h2"))
+    == ["About 100 million m³ of ash fell. 32% of it lies where nobody measured."]
+  expect tab.count(css(".headline .caution")) == 0
+  expect tab.texts(css(".volume .big-sum .figure")) == millions("13 68 19 100")
+  expect tab.texts(figure(".fit", "The break between the segments")) == ["13.0 km"]
+  expect tab.texts(css(".among-fits .figure")) == millions("97.2 155")
+
+  tab.type("Density in kg/m³", "900")
+  tab.press("enter")
+  expect tab.texts(figure(".mass", "Total mass")) == ["90.4 million tonnes"]
+  expect dense_rock(tab)[3] == "36.2 million m³"
+}
 
 test "each eruption has its own answer, or its own reason for none" {
   tab = open_tab("/")

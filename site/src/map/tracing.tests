@@ -132,3 +132,13 @@ test "a narrow contour can be traced in two strokes, and wait for its thickness"
   tab.press("enter")
   expect 30.4 <= area(tab) <= 32.3
 }
+
+test "a short straight stroke is a click, and a longer one leaves points that Ctrl+Z takes back" {
+  set_time_limit(120s)
+  (moves, points) = each((6, 1), (20, 4))
+  tab = start_drawing(:desktop)
+  draw(tab, :desktop, List.filled_by(moves + 1, i => point(100.0 + 5.0 * F64(i), 90.0)))
+  expect tab.count(css(".map .handle")) == points and not tab.is_visible("Dismiss")
+  tab.press("ctrl+z")
+  expect tab.count(css(".map .handle")) == points - 1 and tab.value("New contour, in cm") == "5"
+}

@@ -120,3 +120,26 @@ test "a fit that passes through every contour misses by nothing" {
   expect tab.texts(css(".misses dt")) == ["One segment", "Power law"]
   expect tab.texts(css(".misses dd"))[1] == "0"
 }
+
+test "an inner segment that doesn't thin gets a note on the plot and under it, but no caution" {
+  tab = open_with_areas(["100, 4", "99, 16", "95, 36", "60, 64", "20, 81", "5, 100"])
+  tab.press_in("Break between the segments", "home")
+  expect tab.texts(figure(".fit", "The break between the segments")) == ["4.00 km"]
+  expect answer(tab)[0] == "65.0 million m³" and tab.count(css(".headline .caution")) == 0
+  expect tab.is_visible(
+    "The inner segment doesn’t thin with distance, so the near portion may be far too small."
+  )
+  expect tab.texts(css(".plot .annotation")) == [
+    "At the vent the line reaches 59.9 cm",
+    "The inner segment doesn’t thin with distance",
+    "The outer segment halves every 1.52 km",
+  ]
+}
+
+test "a Weibull curve whose line doesn't fall says so in its note and its equation" {
+  tab = open_with_areas(["1, 4", "2, 16", "4, 100", "8, 400"])
+  tab.click("Weibull")
+  expect answer(tab) == [] and tab.has_text(css(".refusal"), "Weibull curve doesn’t fall")
+  expect tab.texts(css(".plot .annotation")) == ["The Weibull curve n = 0.20, and never runs out"]
+  expect tab.has_text(css(".equations"), "There’s no λ or θ, since the fall of its line is −9.17")
+}

@@ -162,3 +162,12 @@ test "the sentence is true when two segments are fitted as one, and when only on
       + "none.",
   ]
 }
+
+test "contours that hold about a cubic metre give no volume, and she's asked to check the units" {
+  tab = open_with_areas(["0.002, 0.001", "0.001, 0.002"])
+  expect tab.texts(css(".headline h2, .refusal")) == [
+    "No volume can be given.",
+    "These contours hold only about a cubic metre of ash, or less. Check that the thicknesses are "
+      + "in cm and the areas in km².",
+  ]
+}

@@ -40,3 +40,13 @@ test "with one segment, the volume between the contours shows the sum that gives
   expect tab.has_text(css(".workings .formula"), "2T₀ ÷ k²")
   expect tab.is_visible("Rests on the 10, 8, 6 and 5 cm contours.")
 }
+
+test "a selected number that a change takes away is said to have gone, and Undo brings it back" {
+  tab = open_tab("/")
+  tab.click(figure(".fit", "The break between the segments"))
+  tab.click("One segment")
+  expect tab.texts(css(".arithmetic h2, .arithmetic .value")) == ["That number has gone"]
+  tab.click("Undo")
+  expect tab.texts(css(".arithmetic h2, .arithmetic .value"))
+    == ["The break between the segments", "17.1 km"]
+}

@@ -25,6 +25,21 @@ test "one bad line holds back the paste, and closing the dialog doesn't lose the
   expect tab.value(areas_field) == "10; 50\n5; 1,200"
 }
 
+test "the first four bad lines each get their own message, and all of them are counted" {
+  tab = open_tab("/")
+  tab.click("Your own")
+  tab.click("Paste areas")
+  tab.paste(areas_field, "20, 45\n0, 100\n5, 0\n5\n5, lots\n5, 1.200\n5;1,200")
+  expect tab.texts(css(".mistakes p")) == [
+    "Line 2: A thickness has to be from 0.001 to 100,000 cm.",
+    "Line 3: An area has to be from 0.001 to 510 million km².",
+    "Line 4: Give two numbers: a thickness, and then an area.",
+    "Line 5: “lots” isn’t a number of km².",
+    "In all, 6 lines can’t be read.",
+  ]
+  expect tab.is_disabled("Use 1 contour")
+}
+
 test "a German sheet's areas are held back until she says what they are" {
   tab = open_tab("/")
   tab.click("Your own")

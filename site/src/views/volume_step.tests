@@ -275,3 +275,19 @@ test "there's no dense rock until there's a volume, which may be a curve's" {
   tab.click("Weibull")
   expect dense_rock(tab) == millions("5.3 10.1 3.1 18.5")
 }
+
+test "a total that rounds up to a power of ten gains a figure as ash, but not as dense rock" {
+  tab = open_with_areas(["20, 100", "5, 515"])
+  tab.type("Density in kg/m³", "2500 kg/m³")
+  tab.press("tab")
+  expect tab.value("Density in kg/m³") == "2500"
+  expect tab.texts(css(".volume .big-sum .figure")) == millions("29.8 41.0 29.2 100.0")
+  expect dense_rock(tab) == millions("30 41 29 100")
+
+  tab.click("Paste areas")
+  tab.paste(css("textarea"), "200, 100\n50, 515")
+  tab.click("Replace the contours that are there")
+  tab.click("Use 2 contours")
+  expect answer(tab)[0] == "1,000 million m³"
+  expect dense_rock(tab) == ["0.30 km³", "0.41 km³", "0.29 km³", "1.00 km³"]
+}
