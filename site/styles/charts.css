@@ -14,8 +14,8 @@
 .segment { stroke: var(--tone); stroke-width: 3; stroke-linecap: round; }
 .extension { stroke: var(--ember); stroke-width: 2.5; stroke-dasharray: 6 4; }
 .segment, .extension { fill: none; }
-.cutoff { stroke: var(--ember); stroke-width: 1.5; }
-.cutoff.lit { filter: drop-shadow(0 0 2px var(--marker)) drop-shadow(0 0 3px var(--marker)); }
+.limit { stroke: var(--ember); stroke-width: 1.5; }
+.limit.lit { filter: drop-shadow(0 0 2px var(--marker)) drop-shadow(0 0 3px var(--marker)); }
 
 .dot { cursor: pointer; }
 .dot .centre { fill: var(--tone); stroke: var(--paper); stroke-width: 2; }

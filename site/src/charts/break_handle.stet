@@ -1,5 +1,5 @@
 // The break between the segments, which can be dragged, or moved by the arrow keys.
-import ../rules/fit { break_limits }
+import ../rules/fit { break_stops }
 import ../rules/printing { round_step, significant }
 import ../state/desk
 import ../state/drag
@@ -7,12 +7,12 @@ import ./scale { Scale }
 
 pub view BreakHandle(x: F64, across: Scale, top: F64, bottom: F64) {
   var grabbed_at = 0.0
-  live limits = break_limits(desk.current.points) else (x, x)
+  live stops = break_stops(desk.current.points) else (x, x)
 
   // Rounds to about a pixel, so that the break is a number that can be written down and used again.
   fn settle(wanted: F64) -> F64 {
     step = round_step(across.per_pixel())
-    ((wanted / step).round() * step).clamp(@limits.0, @limits.1)
+    ((wanted / step).round() * step).clamp(@stops.0, @stops.1)
   }
 
   fn follow(event: PointerEvent) {
@@ -26,8 +26,8 @@ pub view BreakHandle(x: F64, across: Scale, top: F64, bottom: F64) {
     place = match event.key {
       "ArrowLeft" | "ArrowDown" => settle(x - step)
       "ArrowRight" | "ArrowUp" => settle(x + step)
-      "Home" => @limits.0
-      "End" => @limits.1
+      "Home" => @stops.0
+      "End" => @stops.1
       else => return
     }
 
@@ -41,8 +41,8 @@ pub view BreakHandle(x: F64, across: Scale, top: F64, bottom: F64) {
     role="slider"
     tabindex="0"
     aria-label="Break between the segments"
-    aria-valuemin={@limits.0}
-    aria-valuemax={@limits.1}
+    aria-valuemin={@stops.0}
+    aria-valuemax={@stops.1}
     aria-valuenow={x}
     aria-valuetext="{significant(x)} km"
     on.pointerdown={if drag.start(event) { @grabbed_at = x }}

@@ -20,8 +20,8 @@ pub view FittedCurve(model: Model, from: F64, to: F64, across: Scale, up: Scale)
     for end in End.all.filter(it => law.limit(it).x <= across.high) {
       x = across.at(law.limit(end).x)
       <line
-        class="cutoff {end.name}"
-        class.lit={selection.is_lit(:cutoff(end))}
+        class="limit {end.name}"
+        class.lit={selection.is_lit(:limit(end))}
         x1={x}
         x2={x}
         y1={up.start}
@@ -51,13 +51,13 @@ pub fn remarks_on(model: Model, edge: F64) -> List<Remark> {
     :power_law(law) => [
       Remark {
         title: "The near limit",
-        terms: [:signs("levels the ash inside "), :number(:cutoff(:near))],
+        terms: [:signs("levels the ash inside "), :number(:limit(:near))],
         x: law.near.x,
         is_extrapolated: true,
       },
       Remark {
         title: if law.far.x > edge { "The far limit, off the plot →" } else { "The far limit" },
-        terms: [:signs("ends the ash at "), :number(:cutoff(:far))],
+        terms: [:signs("ends the ash at "), :number(:limit(:far))],
         x: min(law.far.x, edge),
         is_extrapolated: true,
       },

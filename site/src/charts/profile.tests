@@ -1,7 +1,7 @@
 import ../explain/summary { report }
 import ../rules/helpers { study_of }
 import ../rules/study { Method, Study }
-import ../rules/units { Reach }
+import ../rules/units { TypedLimit }
 import ../rules/working { work_out }
 
 type Step = Int where 0 <= it <= 6
@@ -22,7 +22,7 @@ test "any curve that has a volume has a chart that holds it, and a download" (
       0.001 * 10.0.powi(start) * steps[..i + 1].sum(it => 2.0 * 0.2.powi(it.1 * it.1 / 3)).exp(),
     ),
   )
-  limits = [near, far].map(it => Reach.of(0.001 * 1.0749.powi(try it)))
+  limits = [near, far].map(it => TypedLimit.of(0.001 * 1.0749.powi(try it)))
   study = study_of(rows, method: each(Method.power_law, Method.weibull))
   working = work_out(Study { ..study, near_limit: limits[0], far_limit: limits[1] })
   expect not report("", working).contains("∞")

@@ -218,7 +218,7 @@ test "the power law is drawn where the axes say, and is level inside its near li
     expect spots.all(((x, cm)) => (cm * max(x, 1.0).powi(2)).is_near(400.0, 1.0))
   }
 
-  expect read_off(tab, ".cutoff.near", "x1", "y1").0 == 1.0 and tab.count(css(".cutoff")) == 1
+  expect read_off(tab, ".limit.near", "x1", "y1").0 == 1.0 and tab.count(css(".limit")) == 1
   expect tab.texts(css(".plot .annotation .figure")) == ["1.00 km", "60.0 km", "400 cm", "2.00"]
   expect tab.has_text(css(".plot"), "The far limit, off the plot")
   expect tab.texts(css(".equations .figure")) == ["400 cm", "2.00"]

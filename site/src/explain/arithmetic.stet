@@ -1,6 +1,6 @@
 // The sum behind each number. A sum is written in terms of other numbers, which are its sources, so
 // what the page highlights can't differ from what the arithmetic uses.
-import ../rules/caution { Limit, Ring, ring_within, rings }
+import ../rules/caution { Bound, Ring, ring_within, rings }
 import ../rules/doubts
 import ../rules/geometry
 import ../rules/line { Plotted }
@@ -37,9 +37,9 @@ pub fn explain(working: Working, figure: Figure) -> Explanation? {
     :break_height => try line_arithmetic.explain_break_height(try working.fit())
     :straightened(id, axis) => curve_arithmetic.explain_straightened(try working.model, id, axis)
     :curve(fact) => try curve_arithmetic.explain_curve(try working.model, fact)
-    :cutoff(end) => {
+    :limit(end) => {
       some(:power_law(law)) = working.model else return none
-      curve_arithmetic.explain_cutoff(law, end)
+      curve_arithmetic.explain_limit(law, end)
     }
     :misses(_) => curve_arithmetic.explain_misses(working.points)
     :miss(id) => explain_miss(try working.model, try working.points.first_where(it => it.id == id))
@@ -110,7 +110,7 @@ pub fn explain(working: Working, figure: Figure) -> Explanation? {
         :contour((try ring_within(working.study, id)).inner.id, :area),
       ]),
     }
-    :limit(limit) => explain_limit(rings(working.study), limit)
+    :bound(bound) => explain_bound(rings(working.study), bound)
   }
 }
 
@@ -133,14 +133,14 @@ fn explain_miss(model: Model, point: Plotted) -> Explanation {
   }
 }
 
-fn explain_limit(between: [Ring], limit: Limit) -> Explanation {
-  side = if limit == :most { "inner" } else { "outer" }
+fn explain_bound(between: [Ring], bound: Bound) -> Explanation {
+  side = if bound == :most { "inner" } else { "outer" }
   Explanation {
     note: "This takes each ring between two neighbouring contours to be as deep as its {side} one, "
       + "and doesn’t use the fit. {line_arithmetic.about_units}",
     formula: "Σ ({side} thickness × ring’s area)",
     sum: Sum("({repeated("# × #", between.size, "\n+ ")})\n× 10,000", between.flat_map(it => [
-      Figure.contour(it.contour_for(limit).id, :thickness),
+      Figure.contour(it.contour_for(bound).id, :thickness),
       Figure.ring(it.outer.id),
     ])),
   }

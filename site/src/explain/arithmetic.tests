@@ -1,9 +1,9 @@
-import ../rules/caution { Limit }
+import ../rules/caution { Bound }
 import ../rules/fit { Side }
 import ../rules/helpers { bent, inverse_square, mended, steep_ended, study_of }
 import ../rules/power_law { End }
 import ../rules/study { Method, Study }
-import ../rules/units { Reach }
+import ../rules/units { TypedLimit }
 import ../rules/weibull { Shape }
 import ../rules/working { with_dropped, work_out }
 import ../samples/eruptions { Eruption }
@@ -51,13 +51,13 @@ fn every_figure(study: Study) -> List<Figure> {
     all.extend([:portion(zone), :share(zone), :dense_portion(zone)])
   }
 
-  all.append(Limit.all.map(limit => Figure.limit(limit)))
+  all.append(Bound.all.map(bound => Figure.bound(bound)))
   for side in Side.all {
     all.append(LineFact.all.map(fact => Figure.line(side, fact)))
   }
 
   all.append(CurveFact.all.map(fact => Figure.curve(fact)))
-  all.append(End.all.map(end => Figure.cutoff(end)))
+  all.append(End.all.map(end => Figure.limit(end)))
   for shape in 20..=200 { all.push(:misses(shape)) }
   for it in study.contours {
     all.append(Axis.all.map(axis => Figure.straightened(it.id, axis)))
@@ -232,8 +232,8 @@ test "a curve's numbers rest on every kept contour, but a blank limit on just on
   (method, figure, ids) = each(
     (Method.power_law, Figure.portion(:near), "12346"),
     (Method.power_law, Figure.curve(:coefficient), "12346"),
-    (Method.power_law, Figure.cutoff(:near), "1"),
-    (Method.power_law, Figure.cutoff(:far), "6"),
+    (Method.power_law, Figure.limit(:near), "1"),
+    (Method.power_law, Figure.limit(:far), "6"),
     (Method.weibull, Figure.curve(:shape), "12346"),
     (Method.weibull, Figure.portion(:distant), "12346"),
   )
@@ -260,8 +260,8 @@ test "a power law's volumes can be keyed in, however gentle or steep it is, or c
   rows = [1.0, 1.5, 4.0].map(x => (20.0 * x.pow(-m), (scale * x).powi(2)))
   key_in_the_volumes(work_out(Study {
     ..study_of(rows, method: :power_law),
-    near_limit: Reach.of(scale * 0.5.powi(inward)),
-    far_limit: Reach.of(scale * 4.0 * 2.0.powi(outward)),
+    near_limit: TypedLimit.of(scale * 0.5.powi(inward)),
+    far_limit: TypedLimit.of(scale * 4.0 * 2.0.powi(outward)),
   }))
 }
 

@@ -99,7 +99,7 @@ pub fn explain_misses(points: [Plotted]) -> Explanation {
   }
 }
 
-pub fn explain_cutoff(law: PowerLaw, end: End) -> Explanation {
+pub fn explain_limit(law: PowerLaw, end: End) -> Explanation {
   points = law.trend.points
   (contour, which, effect) = match end {
     :near => (points[0], "innermost", "Inside this, the thickness stays at its value here.")

@@ -14,14 +14,14 @@ pub fn explain_power_law_portion(law: PowerLaw, zone: Zone) -> Explanation {
   (first, last) = end_contours(law.trend)
   (a, b, ratio, stretch) = match zone {
     :near => (
-      Figure.cutoff(:near),
+      Figure.limit(:near),
       first,
       law.from / law.near.x,
       "near limit, at a, to the innermost contour",
     )
     :measured => (first, last, law.to / law.from, "innermost contour, at a, to the outermost")
     :distant =>
-      (last, Figure.cutoff(:far), law.far.x / law.to, "last contour, at a, to the far limit")
+      (last, Figure.limit(:far), law.far.x / law.to, "last contour, at a, to the far limit")
   }
 
   (inner, outer) = (disc(law, a), disc(law, b))

@@ -1,6 +1,6 @@
 // Every number in the working has a name here. The views print numbers only by those names, so a
 // number reads the same wherever it appears, and any of them can be selected.
-import ../rules/caution { Limit, caution_about, ring_within }
+import ../rules/caution { Bound, caution_about, ring_within }
 import ../rules/dense_rock { dense_rock_of }
 import ../rules/doubts
 import ../rules/fit { Break, Segment, Side }
@@ -58,7 +58,7 @@ pub type Figure =
   | straightened(id: Int, axis: Axis)
   | curve(CurveFact)
   // One of the power law's limits.
-  | cutoff(End)
+  | limit(End)
   // The sum of the squared misses with the Weibull curve's n, or with one of its neighbours.
   | misses(Shape)
   // How far a kept contour is from the fit, and how far they all are, typically.
@@ -75,8 +75,8 @@ pub type Figure =
   | dense_total
   // The area between a kept contour and the one inside it.
   | ring(id: Int)
-  // A working has this number only while its caution gives it.
-  | limit(Limit)
+  // What the rings can hold. A working has this number only while its caution gives it.
+  | bound(Bound)
   // How far this working's total is from another's, which is given in cubic metres.
   | change(from: Int?)
 
@@ -95,7 +95,7 @@ pub fn value_of(working: Working, figure: Figure) -> Value? {
     (result is none) == (working.outcome is :refused(_))
   }
 
-  claim if figure is :change(_) | :line(_, :volume) | :limit(_) | :typical_miss
+  claim if figure is :change(_) | :line(_, :volume) | :bound(_) | :typical_miss
       and working.outcome is :refused(_) {
     result is none
   }
@@ -150,7 +150,7 @@ pub fn value_of(working: Working, figure: Figure) -> Value? {
     :straightened(id, axis) =>
       straightened_value(try working.model, try working.study.contour(id), axis)
     :curve(fact) => curve_value(try working.model, fact)
-    :cutoff(end) => {
+    :limit(end) => {
       some(:power_law(law)) = working.model else return none
       (title, limit) = ("The power law’s {end.name} limit", law.limit(end))
       if limit.origin == :typed {
@@ -192,8 +192,8 @@ pub fn value_of(working: Working, figure: Figure) -> Value? {
       title = "Area between the {ring.inner.name()} and {ring.outer.name()} contours"
       derived(title, ring.area(), "km²")
     }
-    :limit(limit) if caution_about(working) != :poor_fit(limit) => none
-    :limit(limit) => limit_value(limit, limit.cubic_metres(working.study))
+    :bound(bound) if caution_about(working) != :poor_fit(bound) => none
+    :bound(bound) => bound_value(bound, bound.cubic_metres(working.study))
     :change(from) => change_value(try from, try working.cubic_metres())
     :density => given("Density of the deposit", F64(working.study.density), "kg/m³")
     :mass => {
@@ -348,9 +348,9 @@ fn portion_value(portions: Portions, zone: Zone) -> Value {
   whole("{zone.title}: volume", PrintedVolume(portions).in_zone(zone), portions.in_zone(zone), "m³")
 }
 
-fn limit_value(limit: Limit, cubic_metres: Int) -> Value {
+fn bound_value(bound: Bound, cubic_metres: Int) -> Value {
   quantity = Quantity { number: cubic_metres.with_commas(), unit: "m³" }
-  Value { title: "The {limit.name} that the rings can hold", shown: quantity, exact: quantity }
+  Value { title: "The {bound.name} that the rings can hold", shown: quantity, exact: quantity }
 }
 
 fn change_value(from: Int, to: Int) -> Value {

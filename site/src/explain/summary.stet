@@ -1,5 +1,5 @@
 // A working in plain words.
-import ../rules/caution { Caution, Limit, caution_about }
+import ../rules/caution { Bound, Caution, caution_about }
 import ../rules/dense_rock { dense_rock_of }
 import ../rules/portions { Zone }
 import ../rules/power_law { End }
@@ -21,7 +21,7 @@ pub fn decisions(working: Working) -> Text {
   text += ". {working.method().label}"
   if working.fit()?.joint() is some(joint) { text += ". Break at {significant(joint.x)} km" }
   if working.model is some(:power_law(_)) {
-    limits = End.all.map(end => known(working, :cutoff(end)).shown.number)
+    limits = End.all.map(end => known(working, :limit(end)).shown.number)
     text += ", with limits of {listed(limits)} km"
   }
 
@@ -86,17 +86,17 @@ pub fn caution_in_full(caution: Caution) -> List<Term> {
     :doubted(doubted) => [
       :signs(doubted.map(it => "The {it.contour.name()} contour {it.doubt.trouble}.").join(" ")),
     ]
-    :poor_fit(limit) => [
+    :poor_fit(bound) => [
       :signs("The fit follows the contours poorly. Its measured "),
       :number(:portion(:measured)),
-      :signs(" is {past(limit)} that the rings between them can hold, "),
-      :number(:limit(limit)),
+      :signs(" is {past(bound)} that the rings between them can hold, "),
+      :number(:bound(bound)),
       :signs("."),
     ]
   }
 }
 
-table past(limit: Limit) -> Str {
+table past(bound: Bound) -> Str {
   :least => "below the least"
   :most  => "above the most"
 }
@@ -126,7 +126,7 @@ pub fn report(title: Str, working: Working) -> Text {
   if working.portions() is not none {
     paragraphs.push(as_dense_rock(working))
     dense = Zone.all.map(zone => Figure.dense_portion(zone)) + [Figure.dense_total]
-    figures = [Figure.mass] + dense + [Figure.extrapolated, :limit(:least), :limit(:most)]
+    figures = [Figure.mass] + dense + [Figure.extrapolated, :bound(:least), :bound(:most)]
     paragraphs.append(sums_of(working, figures, ""))
     for fit in fits[1..].filter(it => it.working.portions() is not none) {
       paragraphs.append(other_working(fit))

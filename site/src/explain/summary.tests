@@ -1,6 +1,6 @@
+import ../rules/geometry { polar }
 import ../rules/helpers { study_of }
 import ../rules/outline { Outline }
-import ../rules/geometry { polar }
 import ../rules/study { Method, Study }
 import ../rules/working { work_out }
 
@@ -26,7 +26,7 @@ type Spread = Int where 1 <= it <= 5
 type Step { fall: Fall, growth: Growth, is_dropped: Bool }
 type Steps = List<Step> where 3 <= it.size <= 9
 
-// Whole centimetres and square kilometres give the limits exactly, with no float.
+// Whole centimetres and square kilometres give the bounds exactly, with no float.
 test "a volume has a caution exactly when its contours are out of order or rule it out" (
   steps: Steps,
   method: Method,

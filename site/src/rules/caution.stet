@@ -25,14 +25,14 @@ pub fn ring_within(study: Study, id: Int) -> Ring? {
 pub fn Ring.area(self) -> F64 { @outer.area() - @inner.area() }
 
 // The least and the most ash that the rings can hold.
-pub type Limit = least | most
+pub type Bound = least | most
 
 // The contour whose thickness the whole ring is taken to have.
-pub fn Ring.contour_for(self, limit: Limit) -> Contour {
-  if limit == :most { @inner } else { @outer }
+pub fn Ring.contour_for(self, bound: Bound) -> Contour {
+  if bound == :most { @inner } else { @outer }
 }
 
-pub fn Limit.cubic_metres(self, study: Study) -> Int {
+pub fn Bound.cubic_metres(self, study: Study) -> Int {
   cm_km2 = rings(study).sum(it => it.area() * it.contour_for(self).thickness)
   (cm_km2 * cubic_metres_per_cm_km2).round().to_int()
     else panic("a kilometre of ash over the whole Earth still fits an Int")
@@ -40,7 +40,7 @@ pub fn Limit.cubic_metres(self, study: Study) -> Int {
 
 pub data Doubted { contour: Contour, doubt: Doubt }
 
-pub type Caution = doubted(List<Doubted>) | poor_fit(passed: Limit)
+pub type Caution = doubted(List<Doubted>) | poor_fit(passed: Bound)
 
 pub fn caution_about(working: Working) -> Caution? {
   spec between = rings(working.study)
@@ -64,10 +64,10 @@ pub fn caution_about(working: Working) -> Caution? {
       }
   }
 
-  // Otherwise there's a caution exactly when the measured portion passes a limit, which it gives.
+  // Otherwise there's a caution exactly when the measured portion passes a bound, which it gives.
   claim if working.outcome is :volume(portions) and not has_doubt {
     (least, most) =
-      (Limit.least.cubic_metres(working.study), Limit.most.cubic_metres(working.study))
+      (Bound.least.cubic_metres(working.study), Bound.most.cubic_metres(working.study))
     match result {
       none => least <= portions.measured <= most
       some(:poor_fit(:least)) => portions.measured < least
@@ -113,8 +113,8 @@ pub fn cautions_about(trials: [Variant]) -> Map<Basis, Caution> {
 fn caution_given(working: Working, take doubted: List<Doubted>) -> Caution? {
   measured = try working.portions()?.measured
   if not doubted.is_empty() { return :doubted(doubted) }
-  if measured > Limit.most.cubic_metres(working.study) { return :poor_fit(:most) }
-  if measured < Limit.least.cubic_metres(working.study) { return :poor_fit(:least) }
+  if measured > Bound.most.cubic_metres(working.study) { return :poor_fit(:most) }
+  if measured < Bound.least.cubic_metres(working.study) { return :poor_fit(:least) }
   none
 }
 

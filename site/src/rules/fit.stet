@@ -169,7 +169,7 @@ pub fn two_segments(points: [Plotted], chosen_break: F64?) -> Fit? {
 }
 
 // The least and the greatest √area that a break can have.
-pub fn break_limits(points: [Plotted]) -> (F64, F64)? {
+pub fn break_stops(points: [Plotted]) -> (F64, F64)? {
   claim if are_outward(points) { (result is not none) == has_four_areas(points) }
   claim if are_outward(points) and result is some((low, high)) {
     every x: F64 { can_break_at(points, x) == (low <= x <= high) }
@@ -199,7 +199,7 @@ fn middle_places(points: [Plotted]) -> List<F64> {
       can_break_at(points, x) == (places[1] <= x <= places[places.size - 2])
     }
   } by {
-    limits_of(points, places)
+    stops_of(points, places)
   }
 
   if places.size < 4 { [] } else { places[1..places.size - 1] }
@@ -244,7 +244,7 @@ fn nearest_break(points: [Plotted], wanted: F64) -> Break? {
     can_break_at(points, joint.x) and joint.honours(wanted, points)
   }
 
-  (low, high) = try break_limits(points)
+  (low, high) = try break_stops(points)
 
   // Rounding mustn't leave a contour out of the outer segment when she put the break on it.
   meant = middle_places(points).first_where(it => it.is_near(wanted, rounding)) else wanted

@@ -56,7 +56,7 @@ test "a chosen break decides which contours each segment has" {
 test "a break is nudged so that each segment keeps two contours" {
   expect two_segments(bend, 0.5)?.joint() == Break { x: 2.0, placement: :nudged }
   expect two_segments(bend, 99.0)?.joint() == Break { x: 20.0, placement: :nudged }
-  expect break_limits(bend) == (2.0, 20.0)
+  expect break_stops(bend) == (2.0, 20.0)
 }
 
 test "a break that isn't a number doesn't cost her the second segment" {

@@ -3,13 +3,13 @@
 import unicode
 import ./geometry { point }
 import ./study { Reading }
-import ./units { Area, Density, Depth, Reach, RockDensity, Thickness }
+import ./units { Area, Density, Depth, RockDensity, Thickness, TypedLimit }
 
 // Half of the way round the Earth.
 const farthest_km = 20_000.0
 
-// The trials take time that grows with the cube of the number of contours. Without these limits, a
-// paste of the wrong sheet would be saved, and would then freeze the page at every visit.
+// The trials take time that grows with the cube of the number of contours. If a paste could be
+// any size, the wrong sheet would be saved, and would then freeze the page at every visit.
 const most_contours = 100
 const most_readings = 2000
 
@@ -116,9 +116,9 @@ pub fn readings(text: Str) -> Pasted<Reading> {
 }
 
 // One of the power law's limits as she types it, which is none if it's blank.
-pub fn limit(text: Str) -> Reach? fails Unreadable {
+pub fn limit(text: Str) -> TypedLimit? fails Unreadable {
   if text.is_blank() { return none }
-  Reach.of(style_of("").number(text.trim(), "km", it => Reach.of(it) is not none))
+  TypedLimit.of(style_of("").number(text.trim(), "km", it => TypedLimit.of(it) is not none))
     else fail Unreadable { problem: "A limit has to be a √area from 0.001 to 100,000 km." }
 }
 

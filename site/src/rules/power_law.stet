@@ -2,26 +2,27 @@
 // at one end or the other, so it's only followed between two limits.
 import ./line { Plotted, Trend, are_outward, cubic_metres_per_cm_km2 }
 import ./portions { Zone }
-import ./units { Reach }
+import ./units { TypedLimit }
 
 pub type End = near | far
 
 // Why a limit is where it is. It's `nudged` if what she typed would cut into the contours.
 pub type Origin = blank | typed | nudged
 
-pub data Cutoff { x: F64, origin: Origin }
+// The √area at which the power law levels off, or ends.
+pub data Limit { x: F64, origin: Origin }
 
 // `trend` is the line of ln(thickness) against ln x, so its thinning rate is m. The contours run
 // from `from` to `to`.
-pub data PowerLaw { trend: Trend, from: F64, to: F64, near: Cutoff, far: Cutoff }
+pub data PowerLaw { trend: Trend, from: F64, to: F64, near: Limit, far: Limit }
 
 // It runs from the innermost contour to the outermost, and each limit is where she typed it, or as
 // near to that as the contours allow, and its origin says which.
 pub spec fn PowerLaw.honours(
   self,
   points: [Plotted],
-  near_limit: Reach?,
-  far_limit: Reach?,
+  near_limit: TypedLimit?,
+  far_limit: TypedLimit?,
 ) -> Bool {
   if points.is_empty() { return false }
   (first, last) = (points[0].x, points[points.size - 1].x)
@@ -43,7 +44,11 @@ pub spec fn PowerLaw.honours(
 }
 
 // This is none unless there are two different areas. The points are in order of x.
-pub fn PowerLaw.through(points: [Plotted], near_limit: Reach?, far_limit: Reach?) -> PowerLaw? {
+pub fn PowerLaw.through(
+  points: [Plotted],
+  near_limit: TypedLimit?,
+  far_limit: TypedLimit?,
+) -> PowerLaw? {
   claim if result is some(law) { law.honours(points, near_limit, far_limit) }
 
   // Whatever she types, no measured ash is cut off or levelled.
@@ -54,15 +59,15 @@ pub fn PowerLaw.through(points: [Plotted], near_limit: Reach?, far_limit: Reach?
   trend = try Trend.through(points.map(it => Plotted { ..it, x: it.x.ln() }))
   (from, to) = (points[0].x, points[points.size - 1].x)
   near = match near_limit {
-    none => Cutoff { x: from / 2.0, origin: :blank }
-    some(x) if x > from => Cutoff { x: from, origin: :nudged }
-    some(x) => Cutoff { x, origin: :typed }
+    none => Limit { x: from / 2.0, origin: :blank }
+    some(x) if x > from => Limit { x: from, origin: :nudged }
+    some(x) => Limit { x, origin: :typed }
   }
 
   far = match far_limit {
-    none => Cutoff { x: 3.0 * to, origin: :blank }
-    some(x) if x < to => Cutoff { x: to, origin: :nudged }
-    some(x) => Cutoff { x, origin: :typed }
+    none => Limit { x: 3.0 * to, origin: :blank }
+    some(x) if x < to => Limit { x: to, origin: :nudged }
+    some(x) => Limit { x, origin: :typed }
   }
 
   PowerLaw { trend, from, to, near, far }
@@ -73,7 +78,7 @@ pub fn PowerLaw.exponent(self) -> F64 { @trend.line.thinning }
 // The C of the formula, which is its thickness at 1 km.
 pub fn PowerLaw.coefficient(self) -> F64 { @trend.line.thickness_at(0.0) }
 
-pub fn PowerLaw.limit(self, end: End) -> Cutoff {
+pub fn PowerLaw.limit(self, end: End) -> Limit {
   if end == :near { @near } else { @far }
 }
 

@@ -1,6 +1,6 @@
 import ./helpers { by_widening_rings, inverse_square, points_of }
 
-fn law_of(rows: [(F64, F64)], near: Reach? = none, far: Reach? = none) -> PowerLaw {
+fn law_of(rows: [(F64, F64)], near: TypedLimit? = none, far: TypedLimit? = none) -> PowerLaw {
   PowerLaw.through(points_of(rows), near, far) else panic("no fit")
 }
 
@@ -9,8 +9,8 @@ fn portions_of(law: PowerLaw) -> List<F64> { Zone.all.map(zone => law.volume_in(
 test "blank limits are half the innermost √area and three times the outermost" {
   law = law_of(inverse_square)
   expect law.coefficient().is_near(400.0, 1e-9) and law.exponent().is_near(2.0, 1e-12)
-  expect law.near == Cutoff { x: 1.0, origin: :blank }
-  expect law.far == Cutoff { x: 60.0, origin: :blank }
+  expect law.near == Limit { x: 1.0, origin: :blank }
+  expect law.far == Limit { x: 60.0, origin: :blank }
   expect portions_of(law) == [9_545_177.0, 18_420_681.0, 8_788_898.0]
 }
 
@@ -21,8 +21,8 @@ test "typed limits change the outer two portions" {
 
 test "a limit among the contours is nudged, and one on the end contour isn't" {
   (near, far, origin) = each((3.0, 15.0, Origin.nudged), (2.0, 20.0, Origin.typed))
-  law = law_of(inverse_square, near: Reach.of(near), far: Reach.of(far))
-  expect law.near == Cutoff { x: 2.0, origin } and law.far == Cutoff { x: 20.0, origin }
+  law = law_of(inverse_square, near: TypedLimit.of(near), far: TypedLimit.of(far))
+  expect law.near == Limit { x: 2.0, origin } and law.far == Limit { x: 20.0, origin }
   expect portions_of(law) == [4_000_000.0, 18_420_681.0, 0.0]
 }
 
@@ -46,7 +46,11 @@ test "contours read off a power law get the ash that's under it, even if m is al
   m = each(0.01, 1.0, 1.9, 2.0 - 1e-13, 2.0, 2.0 + 1e-9, 6.5)
   places = List.filled_by(3, i => F64(gaps[..i + 1].sum(it => Int(it))))
   (near, far) = (places[0] / 2.0.powi(inward), places[2] * 2.0.powi(outward))
-  law = law_of(places.map(x => (70.0 * x.pow(-m), x * x)), near: Reach.of(near), far: Reach.of(far))
+  law = law_of(
+    places.map(x => (70.0 * x.pow(-m), x * x)),
+    near: TypedLimit.of(near),
+    far: TypedLimit.of(far),
+  )
 
   ends = [0.0, places[0], places[2], far]
   for i, zone in Zone.all {

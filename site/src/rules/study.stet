@@ -3,7 +3,7 @@ import ./geometry { Point }
 import ./outline { Outline }
 import ./power_law { End }
 import ./printing { precise }
-import ./units { Area, Density, Depth, Reach, RockDensity, Thickness }
+import ./units { Area, Density, Depth, RockDensity, Thickness, TypedLimit }
 
 pub data Reading { site: Text, place: Point, depth: Depth }
 
@@ -44,15 +44,15 @@ pub data Study {
   density: Density = 1000,
   rock_density: RockDensity = 2500,
   // The power law's limits as she typed them. A fit may nudge them too, and never changes these.
-  near_limit: Reach? = none,
-  far_limit: Reach? = none,
+  near_limit: TypedLimit? = none,
+  far_limit: TypedLimit? = none,
 }
 
-pub fn Study.limit(self, end: End) -> Reach? {
+pub fn Study.limit(self, end: End) -> TypedLimit? {
   if end == :near { @near_limit } else { @far_limit }
 }
 
-pub fn Study.set_limit(edit self, end: End, limit: Reach?) {
+pub fn Study.set_limit(edit self, end: End, limit: TypedLimit?) {
   if end == :near { @near_limit = limit } else { @far_limit = limit }
 }
 

@@ -1,4 +1,4 @@
-// The quantities that a person gives the page. Their limits are far outside any real ash fall, and
+// The quantities that a person gives the page. Their ranges end far outside any real ash fall, and
 // keep every logarithm and square root finite.
 
 // In centimetres.
@@ -18,5 +18,5 @@ pub type Density = Int where 100 <= it <= 3000
 // The same, for the rock that the ash was made from.
 pub type RockDensity = Int where 2000 <= it <= 3300
 
-// A √area in kilometres, at which the power law stops.
-pub type Reach = F64 where 0.001 <= it <= 100_000.0
+// One of the power law's limits as she gives it, which is a √area in kilometres.
+pub type TypedLimit = F64 where 0.001 <= it <= 100_000.0

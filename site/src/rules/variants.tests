@@ -1,5 +1,5 @@
 import ./helpers { bent, mended, study_of }
-import ./units { Reach }
+import ./units { TypedLimit }
 
 fn bases(study: Study) -> List<Basis> { trials(work_out(study)).map(it => it.basis) }
 
@@ -34,8 +34,8 @@ test "a trial with no volume isn't taken for the smallest" {
 
 test "a trial gives exactly what making its change would give" (
   method: Method,
-  near: Reach?,
-  far: Reach?,
+  near: TypedLimit?,
+  far: TypedLimit?,
 ) {
   study = Study {
     ..study_of(mended, method: method),

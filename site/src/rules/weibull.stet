@@ -21,7 +21,7 @@ pub fn Weibull.through(points: [Plotted]) -> Weibull? {
       and identical((curve.from, curve.to), (points[0].x, points[points.size - 1].x))
   }
 
-  if fit.break_limits(points) is none { return none }
+  if fit.break_stops(points) is none { return none }
 
   var scores = List<Score>()
   for shape in least_shape..=greatest_shape {

@@ -5,7 +5,7 @@ import ./model { Model }
 import ./portions { Portions, Zone }
 import ./power_law { PowerLaw }
 import ./study { Contour, Method, Study }
-import ./units { Reach }
+import ./units { TypedLimit }
 import ./weibull { Weibull, least_shape }
 
 // This is 100,000 km³, which is over ten times the largest eruption known.
@@ -91,7 +91,7 @@ pub fn work_out(study: Study) -> Working {
   // The break lies from the second-smallest area to the second-largest.
   claim if result.fit() is some(:two(_, _, joint)) { can_break_at(result.points, joint.x) }
 
-  // It's where she put it, or as near to that as those limits allow.
+  // It's where she put it, or as near to that as it can be.
   claim if result.fit() is some(:two(_, _, joint)) {
     joint.honours(study.chosen_break, result.points)
   }
@@ -180,7 +180,7 @@ spec fn ash_in(zone: Zone, fitted: Fit, points: [Plotted]) -> F64 {
   cubic_metres.round()
 }
 
-// The outcome of a fit that thins. The limit, 1e14 m³, is 100,000 km³.
+// The outcome of a fit that thins. The most that a portion can be, 1e14 m³, is 100,000 km³.
 spec fn Outcome.accounts_for(self, fitted: Fit, points: [Plotted]) -> Bool {
   require thins(fitted)
 
@@ -214,8 +214,8 @@ spec fn Outcome.counts(self, near: F64, measured: F64, distant: F64) -> Bool {
 // The limits never change the measured portion, nor anything at all under another fit.
 pub proof fn limits_leave_the_measured_portion(
   study: Study,
-  near_limit: Reach?,
-  far_limit: Reach?,
+  near_limit: TypedLimit?,
+  far_limit: TypedLimit?,
 ) {
   claim if work_out(study) returns before
       and work_out(Study { ..study, near_limit, far_limit }) returns after {

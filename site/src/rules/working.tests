@@ -165,7 +165,7 @@ test "areas that all but coincide still get lines that are numbers" (
   }
 }
 
-test "the limit is 100,000 km³ for each portion, and not for the total" {
+test "each portion may be up to 100,000 km³, even if the total is then more" {
   // With T₀ = 100 m and k = 1 per 1,000 km there are 200,000 km³, and (1 + kx) exp(−kx) of that
   // lies beyond x. That share is a half at 1,678.35 km.
   (last, is_refused) = each((1678.0, true), (1679.0, false))
@@ -215,7 +215,7 @@ test "limits that are nudged are remembered, and hold again once there's room fo
 
 // The steps cover every limit that the page accepts.
 test "the power law's limits never change its measured portion" (near: u8?, far: u8?) {
-  limits = [near, far].map(it => Reach.of(0.001 * 1.0749.powi(try it)))
+  limits = [near, far].map(it => TypedLimit.of(0.001 * 1.0749.powi(try it)))
   (near_limit, far_limit) = (limits[0], limits[1])
   working = work_out(Study { ..study_of(mended, method: :power_law), near_limit, far_limit })
   expect working.portions()?.measured == 21_863_953

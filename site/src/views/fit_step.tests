@@ -16,7 +16,7 @@ test "each of the power law's portions shows the sum that gives it" {
   expect sum_lines(tab).last() == "= 8,788,898 m³"
   expect tab.texts(css(".plot .source")) == ["60.0 km", "400 cm", "2.00"]
   tab.click(figure(".headline", "Near the vent: volume"))
-  expect sum_lines(tab).last() == "= 9,545,177 m³" and tab.count(css(".cutoff.near.lit")) == 1
+  expect sum_lines(tab).last() == "= 9,545,177 m³" and tab.count(css(".limit.near.lit")) == 1
 }
 
 test "Phoned in, once it's mended, has a volume under each fit" {

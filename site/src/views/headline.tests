@@ -60,7 +60,7 @@ test "so does one that counts less than they must hold" {
   ]
 }
 
-test "the limit shows its sum and lights its sources, and the download has that sum too" {
+test "the least that the rings can hold shows its sum and sources, and is in the download" {
   tab = open_with_areas(["10, 1", "9, 400", "5, 420", "1, 441"])
   tab.click("Drop the 5 cm contour")
   tab.click(figure(".headline", "The least that the rings can hold"))
@@ -79,7 +79,7 @@ test "the limit shows its sum and lights its sources, and the download has that 
     )
 }
 
-test "every doubted contour is named, and the limits then go unsaid" {
+test "every doubted contour is named, and what the rings can hold then goes unsaid" {
   tab = open_with_areas(["10, 1", "12, 4", "9, 400", "9, 420", "1, 441"])
   tab.click("One segment")
   expect cautions(tab) == [

@@ -10,7 +10,7 @@ import ./study_field { StudyField }
 pub view LimitFields(law: PowerLaw) {
   <div class="limits">
     for end in End.all {
-      <div class.lit={selection.is_lit(:cutoff(end))}>
+      <div class.lit={selection.is_lit(:limit(end))}>
         <label class="inline">
           {label_of(end)}
           <StudyField
@@ -20,7 +20,7 @@ pub view LimitFields(law: PowerLaw) {
           />
         </label>
         <p role="status">
-          "It’s at " <Number figure={:cutoff(end)}/> ", {describe(end, law.limit(end).origin)}"
+          "It’s at " <Number figure={:limit(end)}/> ", {describe(end, law.limit(end).origin)}"
         </p>
       </div>
     }

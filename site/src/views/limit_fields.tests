@@ -28,7 +28,7 @@ test "typed limits change the outer portions, are marked on the plot and can be 
 
   // The hatching stops where the ash does.
   type_limit(tab, "Far", "23")
-  (band, mark) = (tab.bounding_boxes(css(".plot .band"))[1], tab.bounding_box(css(".cutoff.far")))
+  (band, mark) = (tab.bounding_boxes(css(".plot .band"))[1], tab.bounding_box(css(".limit.far")))
   expect (band.x + band.width).is_near(mark.x + mark.width / 2.0, 0.1)
 
   tab.click("Undo")

@@ -1,7 +1,7 @@
 import test_tabs { BrowserTab, css, open_tab, wait }
 import ./reader {
-  answer, april_answer, area_inside, coordinate, corners_of, figure, inverse_square,
-  open_with_areas, sum_lines, dense_rock, millions, type_limit, type_rock_density,
+  answer, april_answer, area_inside, coordinate, corners_of, dense_rock, figure, inverse_square,
+  millions, open_with_areas, sum_lines, type_limit, type_rock_density,
 }
 
 with test_tabs

@@ -1,7 +1,7 @@
 part of fit
 
 // `places` is each different √area, in order.
-proof fn limits_of(points: [Plotted], places: [F64]) {
+proof fn stops_of(points: [Plotted], places: [F64]) {
   require places.size >= 4
   require every i in 0..places.size {
     every j in 0..i { places[j] < places[i] }
