@@ -113,8 +113,8 @@ view Article() {
     <ContourStep/>
     if desk.current.span() is some((from, to)) {
       <FitStep from={from} to={to}/>
-      if desk.current.outcome is :volume(_) and desk.current.model is some(model) {
-        <VolumeStep model={model}/>
+      if desk.current.outcome is :volume(_) and desk.current.fit is some(fit) {
+        <VolumeStep fit={fit}/>
         <MassStep/>
         <TrialsStep/>
       }

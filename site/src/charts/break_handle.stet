@@ -1,6 +1,6 @@
 // The break between the segments, which can be dragged, or moved by the arrow keys.
-import ../rules/fit { break_stops }
 import ../rules/printing { round_step, significant }
+import ../rules/segments { break_stops }
 import ../state/desk
 import ../state/drag
 import ./scale { Scale }

@@ -1,22 +1,22 @@
 // The power law or the Weibull curve, as it's drawn on the plot.
 import ../explain/figures { CurveFact, Figure }
 import ../explain/sum { Term }
-import ../rules/model { Model }
+import ../rules/fit { Fit }
 import ../rules/power_law { End }
 import ../state/selection
 import ./parts { widening_steps }
 import ./scale { Scale }
 
 // The contours run from `from` to `to`.
-pub view FittedCurve(model: Model, from: F64, to: F64, across: Scale, up: Scale) {
+pub view FittedCurve(fit: Fit, from: F64, to: F64, across: Scale, up: Scale) {
   // The Weibull curve has no thickness at the vent itself.
   beside_the_vent = min(from, across.per_pixel()) / 10.0
 
-  if model is :power_law(law) {
+  if fit is :power_law(law) {
     near = [0.0] + widening_steps(law.near.x, from)
     far = widening_steps(to, min(law.far.x, across.high))
-    <path class="extension" d={path_of(model, near, across, up)}/>
-    <path class="extension" d={path_of(model, far, across, up)}/>
+    <path class="extension" d={path_of(fit, near, across, up)}/>
+    <path class="extension" d={path_of(fit, far, across, up)}/>
     for end in End.all.filter(it => law.limit(it).x <= across.high) {
       x = across.at(law.limit(end).x)
       <line
@@ -29,15 +29,15 @@ pub view FittedCurve(model: Model, from: F64, to: F64, across: Scale, up: Scale)
       />
     }
   } else {
-    <path class="extension" d={path_of(model, widening_steps(beside_the_vent, from), across, up)}/>
-    <path class="extension" d={path_of(model, widening_steps(to, across.high), across, up)}/>
+    <path class="extension" d={path_of(fit, widening_steps(beside_the_vent, from), across, up)}/>
+    <path class="extension" d={path_of(fit, widening_steps(to, across.high), across, up)}/>
   }
-  <path class="segment only" d={path_of(model, widening_steps(from, to), across, up)}/>
+  <path class="segment only" d={path_of(fit, widening_steps(from, to), across, up)}/>
 }
 
 // A browser can't dash a line of any length, so one that's far off the plot is held nearer to it.
-fn path_of(model: Model, places: [F64], across: Scale, up: Scale) -> Text {
-  corners = places.map(x => "{across.at(x)} {up.at(model.y_at(x)).clamp(-5000.0, 5000.0)}")
+fn path_of(fit: Fit, places: [F64], across: Scale, up: Scale) -> Text {
+  corners = places.map(x => "{across.at(x)} {up.at(fit.y_at(x)).clamp(-5000.0, 5000.0)}")
   "M{corners.join("L")}"
 }
 
@@ -45,9 +45,9 @@ fn path_of(model: Model, places: [F64], across: Scale, up: Scale) -> Text {
 pub data Remark { title: Text, terms: List<Term>, x: F64, is_extrapolated: Bool = false }
 
 // `edge` is the greatest √area on the plot.
-pub fn remarks_on(model: Model, edge: F64) -> List<Remark> {
-  match model {
-    :straight(_) => []
+pub fn remarks_on(fit: Fit, edge: F64) -> List<Remark> {
+  match fit {
+    :segments(_) => []
     :power_law(law) => [
       Remark {
         title: "The near limit",

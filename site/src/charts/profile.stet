@@ -3,8 +3,8 @@
 import ../rules/fit { Fit }
 import ../rules/geometry { Point, point }
 import ../rules/line { Line, cubic_metres_per_cm_km2 }
-import ../rules/model { Model }
 import ../rules/portions { Zone }
+import ../rules/segments { Segments }
 import ../rules/weibull { Weibull }
 import ./parts { widening_steps }
 
@@ -24,10 +24,10 @@ pub data Profile {
   is_tail_cut: Bool = false,
 }
 
-// The model has to have a volume.
-pub fn profile_of(model: Model) -> Profile {
-  match model {
-    :straight(fit) => straight_profile(fit)
+// The fit has to have a volume.
+pub fn profile_of(fit: Fit) -> Profile {
+  match fit {
+    :segments(segments) => segments_profile(segments)
     :power_law(law) => {
       has_spike = law.exponent() > 1.0 and law.near.x < core_of(law.from)
       core = if has_spike { some(law.volume_inside(core_of(law.from))) } else { none }
@@ -35,25 +35,25 @@ pub fn profile_of(model: Model) -> Profile {
       // A steep law has all but a thousandth of its distant portion well inside its far limit.
       fade = law.exponent() - 2.0
       far = if fade > 0.0 { min(law.far.x, law.to * 1000.0.pow(1.0 / fade)) } else { law.far.x }
-      curved_profile(model, [law.near.x, law.from, law.to, far], core)
+      curved_profile(fit, [law.near.x, law.from, law.to, far], core)
     }
     :weibull(curve) if curve.n() < 1.0 => stretched_profile(curve)
     :weibull(curve) => {
       // Under 5% of the distant portion lies beyond this.
       far = (curve.to.pow(curve.n()) + 3.0 / curve.fall()).pow(1.0 / curve.n())
-      curved_profile(model, [curve.from / 1000.0, curve.from, curve.to, far], none)
+      curved_profile(fit, [curve.from / 1000.0, curve.from, curve.to, far], none)
     }
   }
 }
 
-fn straight_profile(fit: Fit) -> Profile {
+fn segments_profile(segments: Segments) -> Profile {
   // Under 5% of the distant portion lies beyond this.
-  far = fit.outermost().to + 5.0 / fit.outermost().line.thinning
+  far = segments.outermost().to + 5.0 / segments.outermost().line.thinning
   shapes = Zone.all.map(zone => {
     edge = match zone {
-      :near => edge_of(fit.innermost().line, 0.0, fit.innermost().from)
-      :measured => fit.segments().flat_map(it => edge_of(it.line, it.from, it.to))
-      :distant => edge_of(fit.outermost().line, fit.outermost().to, far)
+      :near => edge_of(segments.innermost().line, 0.0, segments.innermost().from)
+      :measured => segments.list().flat_map(it => edge_of(it.line, it.from, it.to))
+      :distant => edge_of(segments.outermost().line, segments.outermost().to, far)
     }
 
     Shape { zone, edge, middle: balance_point(edge, edge.map(it => it.y)) }
@@ -102,16 +102,16 @@ fn core_of(innermost: F64) -> F64 { innermost / 4.0 }
 
 // `ends` are where the curve starts, the innermost and outermost contours, and where it stops.
 // `core` is the cubic metres in the block that stands for its spike, if it has one.
-fn curved_profile(model: Model, ends: [F64; 4], core: F64?) -> Profile {
+fn curved_profile(fit: Fit, ends: [F64; 4], core: F64?) -> Profile {
   [start, first, last, stop] = ends
   far = min(stop, longest_tail * last)
   shapes = Zone.all.map(zone => {
     edge = match zone {
       :near if core is some(cubic_metres) =>
-        block(core_of(first), cubic_metres) + curved_edge(model, core_of(first), first)
-      :near => [point(0.0, 0.0)] + curved_edge(model, start, first)
-      :measured => curved_edge(model, first, last)
-      :distant => curved_edge(model, last, far)
+        block(core_of(first), cubic_metres) + curved_edge(fit, core_of(first), first)
+      :near => [point(0.0, 0.0)] + curved_edge(fit, start, first)
+      :measured => curved_edge(fit, first, last)
+      :distant => curved_edge(fit, last, far)
     }
 
     ash = List.filled_by(edge.size, i => edge[i].y * (edge[i].x - edge[max(i - 1, 0)].x))
@@ -121,8 +121,8 @@ fn curved_profile(model: Model, ends: [F64; 4], core: F64?) -> Profile {
   Profile { shapes, far, is_spike_levelled: core is not none, is_tail_cut: far < stop }
 }
 
-fn curved_edge(model: Model, from: F64, to: F64) -> List<Point> {
-  widening_steps(from, to).map(x => point(x, x * model.y_at(x).exp()))
+fn curved_edge(fit: Fit, from: F64, to: F64) -> List<Point> {
+  widening_steps(from, to).map(x => point(x, x * fit.y_at(x).exp()))
 }
 
 fn block(width: F64, cubic_metres: F64) -> List<Point> {

@@ -27,8 +27,8 @@ test "any curve that has a volume has a chart that holds it, and a download" (
   working = work_out(Study { ..study, near_limit: limits[0], far_limit: limits[1] })
   expect not report("", working).contains("∞")
 
-  (some(model), some(portions)) = (working.model, working.portions()) else return
-  profile = profile_of(model)
+  (some(fit), some(portions)) = (working.fit, working.portions()) else return
+  profile = profile_of(fit)
   for shape in profile.shapes {
     edge = shape.edge
     expect edge.all(
@@ -56,8 +56,8 @@ test "under any Weibull spike, the contours aren't huddled, and only a small por
   (n, fall) = (F64(shape) / 100.0, 2.0 * 0.6.powi(gentleness))
   rows = [0.5, 1.0, 2.0, 4.0].map(x => (100.0 * x.pow(n - 2.0) * (-fall * x.pow(n)).exp(), x * x))
   working = work_out(study_of(rows, method: :weibull))
-  (some(model), some(portions)) = (working.model, working.portions()) else panic("no volume")
-  profile = profile_of(model)
+  (some(fit), some(portions)) = (working.fit, working.portions()) else panic("no volume")
+  profile = profile_of(fit)
   [near, measured, distant] = profile.shapes.map(it => it.edge[0]) else panic("no shapes")
   expect distant.x >= profile.far / 4.0 and profile.is_tail_cut
 
@@ -69,5 +69,5 @@ test "under any Weibull spike, the contours aren't huddled, and only a small por
 
 test "a steep power law's chart stops where its ash runs out" {
   working = work_out(study_of([(100.0, 100.0), (1.0, 121.0)], method: :power_law))
-  expect working.model is some(model) and 11.0 < profile_of(model).far < 13.0
+  expect working.fit is some(fit) and 11.0 < profile_of(fit).far < 13.0
 }

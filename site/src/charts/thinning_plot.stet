@@ -1,10 +1,10 @@
 // The logarithm of thickness against the square root of area, with the fitted segments or curve.
 import ../explain/figures { Figure, value_of }
-import ../rules/fit { Fit, Segment }
+import ../rules/fit { Fit }
 import ../rules/geometry { Point, distance, point }
 import ../rules/line { Line, Plotted }
-import ../rules/model { Model }
 import ../rules/printing { precise }
+import ../rules/segments { Segment, Segments }
 import ../rules/study { Contour }
 import ../rules/working { plot }
 import ../state/desk
@@ -52,13 +52,9 @@ fn with_room_for_labels(whole: Scale, contours: [Contour]) -> Scale {
   Scale { ..whole, start: start.ceil() }
 }
 
-// The kept contours run from `from` to `to`. There's no model if they're too few for her fit.
-pub view ThinningPlot(model: Model?, from: F64, to: F64) {
-  ash_ends = if model is some(:power_law(law)) {
-    min(law.far.x, @across.high)
-  } else {
-    @across.high
-  }
+// The kept contours run from `from` to `to`. There's no fit if they're too few for her choice.
+pub view ThinningPlot(fit: Fit?, from: F64, to: F64) {
+  ash_ends = if fit is some(:power_law(law)) { min(law.far.x, @across.high) } else { @across.high }
 
   <figure class="chart plot">
     <svg
@@ -73,20 +69,20 @@ pub view ThinningPlot(model: Model?, from: F64, to: F64) {
       <RootAreaAxis across={@across} y={bottom}/>
       <clipPath id="plot-area"><rect y={top} width={@across.end} height={bottom - top}/></clipPath>
       <g clip-path="url(#plot-area)">
-        match model {
-          some(:straight(fit)) => <FittedLines fit={fit}/>
-          some(curve) => <FittedCurve model={curve} from={from} to={to} across={@across} up={@up}/>
+        match fit {
+          some(:segments(segments)) => <FittedLines segments={segments}/>
+          some(curve) => <FittedCurve fit={curve} from={from} to={to} across={@across} up={@up}/>
           none => {}
         }
       </g>
-      if model is some(:straight(:two(_, _, joint))) {
+      if fit is some(:segments(:two(_, _, joint))) {
         <BreakHandle x={joint.x} across={@across} top={top} bottom={bottom}/>
       }
-      for contour in desk.study.outward() { <Dot contour={contour} model={model}/> }
+      for contour in desk.study.outward() { <Dot contour={contour} fit={fit}/> }
     </svg>
-    match model {
-      some(:straight(fit)) => <Remarks fit={fit}/>
-      some(curve) => <CurveRemarks model={curve}/>
+    match fit {
+      some(:segments(segments)) => <Remarks segments={segments}/>
+      some(curve) => <CurveRemarks fit={curve}/>
       none => {}
     }
   </figure>
@@ -116,12 +112,12 @@ view ThicknessAxis() {
   </g>
 }
 
-view FittedLines(fit: Fit) {
-  (first, last) = (fit.innermost(), fit.outermost())
+view FittedLines(segments: Segments) {
+  (first, last) = (segments.innermost(), segments.outermost())
 
   <Stretch line={first.line} from={0.0} to={first.from} class="extension"/>
   <Stretch line={last.line} from={last.to} to={@across.high} class="extension"/>
-  for segment in fit.segments() key segment.side.name {
+  for segment in segments.list() key segment.side.name {
     <Stretch
       line={segment.line}
       from={segment.from}
@@ -141,11 +137,11 @@ view Stretch(line: Line, from: F64, to: F64, ...line) {
   />
 }
 
-view Dot(contour: Contour, model: Model?) {
+view Dot(contour: Contour, fit: Fit?) {
   fn select() { selection.select(:contour(contour.id, :root_area)) }
 
-  (centre, label) = (dot_spot(contour), label_spot(contour, model))
-  segment = segment_of(model, plot(contour))
+  (centre, label) = (dot_spot(contour), label_spot(contour, fit))
+  segment = segment_of(fit, plot(contour))
 
   <g
     class="dot"
@@ -170,11 +166,11 @@ fn dot_spot(contour: Contour) -> Point {
 }
 
 // The middle of the label's baseline.
-fn label_spot(contour: Contour, model: read Model?) -> Point {
+fn label_spot(contour: Contour, fit: read Fit?) -> Point {
   (dot, x) = (dot_spot(contour), plot(contour).x)
-  is_rising = match model {
-    some(:straight(_)) | none =>
-      segment_of(model, plot(contour)) is some(own) and own.line.thinning < 0.0
+  is_rising = match fit {
+    some(:segments(_)) | none =>
+      segment_of(fit, plot(contour)) is some(own) and own.line.thinning < 0.0
     some(curve) => curve.y_at(1.01 * x) > curve.y_at(x)
   }
 
@@ -187,20 +183,20 @@ fn label_spot(contour: Contour, model: read Model?) -> Point {
 fn label_width(contour: Contour) -> F64 { F64(contour.name().char_count()) * letter_width }
 
 // A contour on the break is drawn as the outer segment's, unless the inner one has only one other.
-fn segment_of(model: read Model?, dot: Plotted) -> Segment? {
-  some(:straight(fit)) = model else return none
-  owners = fit.segments().filter(it => it.own.points.has(dot))
-  if fit.innermost().own.points.size == 2 { owners.first() } else { owners.last() }
+fn segment_of(fit: read Fit?, dot: Plotted) -> Segment? {
+  some(:segments(segments)) = fit else return none
+  owners = segments.list().filter(it => it.own.points.has(dot))
+  if segments.innermost().own.points.size == 2 { owners.first() } else { owners.last() }
 }
 
-view Remarks(fit: Fit) {
-  spots = remark_spots(fit)
+view Remarks(segments: Segments) {
+  spots = remark_spots(segments)
 
   <Annotation spot={spots[0]} class="extrapolated">
     <strong>"At the vent"</strong>
-    "the line reaches " <Number figure={:line(fit.innermost().side, :vent_thickness)}/>
+    "the line reaches " <Number figure={:line(segments.innermost().side, :vent_thickness)}/>
   </Annotation>
-  for i, segment in fit.segments() key i {
+  for i, segment in segments.list() key i {
     <Annotation spot={spots[i + 1]} class={segment.side.name}>
       <strong>"The {segment.side.title}"</strong>
       if segment.line.thinning > 0.0 {
@@ -213,17 +209,17 @@ view Remarks(fit: Fit) {
 }
 
 // One spot is above the line at the vent, and one above each segment.
-fn remark_spots(fit: Fit) -> List<Point?> {
-  first = fit.innermost()
+fn remark_spots(segments: Segments) -> List<Point?> {
+  first = segments.innermost()
   var choices: List<List<Patch>> = [
     places_above_line(first.line, 0.0, :line(first.side, :vent_thickness)),
   ]
-  for segment in fit.segments() {
+  for segment in segments.list() {
     x = 0.6 * segment.from + 0.4 * segment.to
     choices.push(places_above_line(segment.line, x, :line(segment.side, :halving)))
   }
 
-  clear_spots(choices, Model.straight(fit))
+  clear_spots(choices, Fit.segments(segments))
 }
 
 fn places_above_line(line: Line, x: F64, figure: Figure) -> List<Patch> {
@@ -234,9 +230,9 @@ fn letters_in(figure: Figure) -> F64 {
   F64(value_of(desk.current, figure)?.shown.text().char_count() else 0)
 }
 
-view CurveRemarks(model: Model) {
-  remarks = remarks_on(model, @across.high)
-  spots = clear_spots(remarks.map(it => places_above_curve(model, it)), model)
+view CurveRemarks(fit: Fit) {
+  remarks = remarks_on(fit, @across.high)
+  spots = clear_spots(remarks.map(it => places_above_curve(fit, it)), fit)
 
   for i, remark in remarks key i {
     <Annotation
@@ -248,27 +244,23 @@ view CurveRemarks(model: Model) {
   }
 }
 
-fn places_above_curve(model: Model, remark: Remark) -> List<Patch> {
+fn places_above_curve(fit: Fit, remark: Remark) -> List<Patch> {
   width = remark.terms.sum(term => match term {
     :signs(words) => letter_width * F64(words.char_count())
     :number(figure) => 9.0 * letters_in(figure)
   })
 
   // The Weibull curve has no thickness at the vent itself.
-  places_above(remark.x, 10.0 + width, x => model.y_at(max(x, @across.per_pixel())))
+  places_above(remark.x, 10.0 + width, x => fit.y_at(max(x, @across.per_pixel())))
 }
 
 // Picks a place for each remark that's clear of the dots, their labels and the remarks after it, or
 // none if it has no such place.
-fn clear_spots(choices: [List<Patch>], model: read Model?) -> List<Point?> {
+fn clear_spots(choices: [List<Patch>], fit: read Fit?) -> List<Point?> {
   var spots = List<Point?>()
   var taken = desk.study.contours.flat_map(contour => [
     Patch.around(dot_spot(contour), halo_radius, halo_radius),
-    Patch.around(
-      label_spot(contour, model) - point(0.0, 4.0),
-      label_width(contour) / 2.0 + 2.0,
-      9.0,
-    ),
+    Patch.around(label_spot(contour, fit) - point(0.0, 4.0), label_width(contour) / 2.0 + 2.0, 9.0),
   ])
   for places in choices.reversed() {
     found = first_clear(places, taken)

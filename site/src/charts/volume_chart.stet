@@ -1,6 +1,6 @@
 // Where the volume lies. Equal areas under this curve hold equal volumes of ash.
+import ../rules/fit { Fit }
 import ../rules/geometry { Point, point }
-import ../rules/model { Model }
 import ../rules/portions { Zone }
 import ../state/desk
 import ../state/layout
@@ -14,8 +14,8 @@ import ./scale { Scale }
 const top = 104.0
 const bottom = 300.0
 
-pub view VolumeChart(model: Model) {
-  profile = profile_of(model)
+pub view VolumeChart(fit: Fit) {
+  profile = profile_of(fit)
   peak = profile.shapes.flat_map(it => it.edge).map(it => it.y).max() else 1.0
   across = root_area_scale(profile.far)
   up = Scale { low: 0.0, high: peak, start: bottom, end: top }

@@ -2,9 +2,9 @@
 // what the page highlights can't differ from what the arithmetic uses.
 import ../rules/caution { Bound, Ring, ring_within, rings }
 import ../rules/doubts
+import ../rules/fit { Fit }
 import ../rules/geometry
 import ../rules/line { Plotted }
-import ../rules/model { Model }
 import ../rules/portions { Zone }
 import ../rules/printing { precise }
 import ../rules/study { Contour }
@@ -31,18 +31,18 @@ pub fn explain(working: Working, figure: Figure) -> Explanation? {
         index => Figure.depth(index)
       ),
     }
-    :line(side, fact) => try line_arithmetic.explain_line(try working.fit(), side, fact)
+    :line(side, fact) => try line_arithmetic.explain_line(try working.segments(), side, fact)
     :vent_position => Explanation { note: "A contour at the vent itself would have no area." }
-    :break_position => try line_arithmetic.explain_break(try working.fit())
-    :break_height => try line_arithmetic.explain_break_height(try working.fit())
-    :straightened(id, axis) => curve_arithmetic.explain_straightened(try working.model, id, axis)
-    :curve(fact) => try curve_arithmetic.explain_curve(try working.model, fact)
+    :break_position => try line_arithmetic.explain_break(try working.segments())
+    :break_height => try line_arithmetic.explain_break_height(try working.segments())
+    :straightened(id, axis) => curve_arithmetic.explain_straightened(try working.fit, id, axis)
+    :curve(fact) => try curve_arithmetic.explain_curve(try working.fit, fact)
     :limit(end) => {
-      some(:power_law(law)) = working.model else return none
+      some(:power_law(law)) = working.fit else return none
       curve_arithmetic.explain_limit(law, end)
     }
     :misses(_) => curve_arithmetic.explain_misses(working.points)
-    :miss(id) => explain_miss(try working.model, try working.points.first_where(it => it.id == id))
+    :miss(id) => explain_miss(try working.fit, try working.points.first_where(it => it.id == id))
     :typical_miss => Explanation {
       note: "This is how far the fit usually is from a contour, in ln(thickness). A miss of 0.1 is "
         + "about 10% of the thickness. It says nothing of the ash that nobody measured.",
@@ -52,8 +52,8 @@ pub fn explain(working: Working, figure: Figure) -> Explanation? {
         working.points.map(it => Figure.miss(it.id)),
       ),
     }
-    :portion(zone) => match try working.model {
-      :straight(fit) => line_arithmetic.explain_portion(fit, zone)
+    :portion(zone) => match try working.fit {
+      :segments(segments) => line_arithmetic.explain_portion(segments, zone)
       :power_law(law) => curve_volumes.explain_power_law_portion(law, zone)
       :weibull(curve) => curve_volumes.explain_weibull_portion(curve, zone)
     }
@@ -114,18 +114,18 @@ pub fn explain(working: Working, figure: Figure) -> Explanation? {
   }
 }
 
-fn explain_miss(model: Model, point: Plotted) -> Explanation {
-  figures: List<Figure> = if model is :straight(fit) {
-    [y_of(point)] + line_arithmetic.thickness_at(fit.segment_at(point.x), x_of(point))
+fn explain_miss(fit: Fit, point: Plotted) -> Explanation {
+  figures: List<Figure> = if fit is :segments(segments) {
+    [y_of(point)] + line_arithmetic.thickness_at(segments.segment_at(point.x), x_of(point))
   } else {
-    [z_of(model, point), :curve(:mean_z), :curve(:fall), u_of(point), :curve(:mean_u)]
+    [z_of(fit, point), :curve(:mean_z), :curve(:fall), u_of(point), :curve(:mean_u)]
   }
 
   Explanation {
     note: "This is how far the contour’s log thickness is above the fit’s, or below it if negative.",
-    formula: match model {
-      :straight(:one(_)) => "y − [ȳ − k (x − x̄)]"
-      :straight(:two(_, _, _)) => "y − [break’s y − k (x − break’s x)]"
+    formula: match fit {
+      :segments(:one(_)) => "y − [ȳ − k (x − x̄)]"
+      :segments(:two(_, _, _)) => "y − [break’s y − k (x − break’s x)]"
       :power_law(_) => "y − [ȳ − m (u − ū)]"
       :weibull(_) => "z − [z̄ − k (u − ū)]"
     },

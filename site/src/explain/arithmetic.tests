@@ -1,7 +1,7 @@
 import ../rules/caution { Bound }
-import ../rules/fit { Side }
 import ../rules/helpers { bent, inverse_square, mended, steep_ended, study_of }
 import ../rules/power_law { End }
+import ../rules/segments { Side }
 import ../rules/study { Method, Study }
 import ../rules/units { TypedLimit }
 import ../rules/weibull { Shape }
@@ -161,7 +161,7 @@ test "a number rests on just the contours that it uses, and a joined line uses t
 test "a break that the page placed rests on every contour" {
   for study in varied_studies().filter(it => it.chosen_break is none) {
     working = work_out(study)
-    if working.fit()?.joint() is none { continue }
+    if working.segments()?.joint() is none { continue }
     expect contours_behind(working, :break_position).size == working.points.size
   }
 }
@@ -181,7 +181,7 @@ test "following a number's sources never leads back to it" {
 fn key_in_the_volumes(working: Working) {
   figures: List<Figure> = Zone.all.map(zone => Figure.portion(zone))
   for figure in figures
-      + (working.fit()?.segments() else []).map(it => Figure.line(it.side, :volume)) {
+      + (working.segments()?.list() else []).map(it => Figure.line(it.side, :volume)) {
     sum = explain(working, figure)?.sum else panic("a volume has no sum")
     answer = calculate(printed(working, figure))
 

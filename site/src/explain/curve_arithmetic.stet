@@ -1,14 +1,14 @@
 // The sums behind the power law and the Weibull curve.
+import ../rules/fit { Fit }
 import ../rules/line { Plotted }
-import ../rules/model { Model }
 import ../rules/power_law { End, PowerLaw }
 import ./figures { Axis, CurveFact, Figure }
 import ./line_arithmetic { mean, x_of, y_of }
 import ./sum { Explanation, Sum, repeated }
 
-pub fn explain_straightened(model: Model, id: Int, axis: Axis) -> Explanation {
+pub fn explain_straightened(fit: Fit, id: Int, axis: Axis) -> Explanation {
   x = Figure.contour(id, :root_area)
-  if model is :power_law(_) {
+  if fit is :power_law(_) {
     return Explanation {
       note: "A power law is a straight line of log thickness against this.",
       formula: "u = ln x",
@@ -28,14 +28,14 @@ pub fn explain_straightened(model: Model, id: Int, axis: Axis) -> Explanation {
   }
 }
 
-pub fn explain_curve(model: Model, fact: CurveFact) -> Explanation? {
-  points = try model.trend()?.points
+pub fn explain_curve(fit: Fit, fact: CurveFact) -> Explanation? {
+  points = try fit.trend()?.points
   (mean_u, mean_z, fall) = (Figure.curve(:mean_u), Figure.curve(:mean_z), Figure.curve(:fall))
-  (z, z_bar) = if model is :power_law(_) { ("y", "ȳ") } else { ("z", "z̄") }
+  (z, z_bar) = if fit is :power_law(_) { ("y", "ȳ") } else { ("z", "z̄") }
 
   match fact {
     :mean_u => mean("ū = Σu ÷ contours", points.map(u_of))
-    :mean_z => mean("{z_bar} = Σ{z} ÷ contours", points.map(it => z_of(model, it)))
+    :mean_z => mean("{z_bar} = Σ{z} ÷ contours", points.map(it => z_of(fit, it)))
     :sum_uu => Explanation {
       note: "This is how widely the contours are spread along the line that the curve comes from.",
       formula: "Σ (u − ū)²",
@@ -49,13 +49,13 @@ pub fn explain_curve(model: Model, fact: CurveFact) -> Explanation? {
       formula: "Σ (u − ū)({z} − {z_bar})",
       sum: Sum(
         repeated("(# − #)\n× (# − #)", points.size, "\n+ "),
-        points.flat_map(it => [u_of(it), mean_u, z_of(model, it), mean_z]),
+        points.flat_map(it => [u_of(it), mean_u, z_of(fit, it), mean_z]),
       ),
     }
     :fall => Explanation {
       note: "This is the downward slope of the least-squares line of {z} against u. There’s a "
         + "volume only if it’s above zero.",
-      formula: "{if model is :power_law(_) { "m" } else { "k" }} = −Σ(u − ū)({z} − {z_bar}) ÷ Σ(u − ū)²",
+      formula: "{if fit is :power_law(_) { "m" } else { "k" }} = −Σ(u − ū)({z} − {z_bar}) ÷ Σ(u − ū)²",
       sum: Sum("−# ÷ #", [:curve(:sum_uz), :curve(:sum_uu)]),
     }
     :coefficient => Explanation {
@@ -64,7 +64,7 @@ pub fn explain_curve(model: Model, fact: CurveFact) -> Explanation? {
       sum: Sum("exp(#\n+ # × #)", [mean_z, fall, mean_u]),
     }
     :shape => {
-      :weibull(curve) = model else return none
+      :weibull(curve) = fit else return none
       Explanation {
         note: "Each n from 0.20 to 2.00, in hundredths, has its own least-squares line. This one’s "
           + "squared misses sum least, and a tie goes to the smallest n. Here is that sum, beside "
@@ -124,6 +124,6 @@ pub fn explain_limit(law: PowerLaw, end: End) -> Explanation {
 
 pub fn u_of(point: Plotted) -> Figure { :straightened(point.id, :u) }
 
-pub fn z_of(model: Model, point: Plotted) -> Figure {
-  if model is :power_law(_) { y_of(point) } else { :straightened(point.id, :z) }
+pub fn z_of(fit: Fit, point: Plotted) -> Figure {
+  if fit is :power_law(_) { y_of(point) } else { :straightened(point.id, :z) }
 }

@@ -3,13 +3,13 @@
 import ../rules/caution { Bound, caution_about, ring_within }
 import ../rules/dense_rock { dense_rock_of }
 import ../rules/doubts
-import ../rules/fit { Break, Segment, Side }
-import ../rules/model { Model }
+import ../rules/fit { Fit }
 import ../rules/portions { Portions, Zone }
 import ../rules/power_law { End }
 import ../rules/printing {
   PrintedVolume, Quantity, are_printed_as, are_printed_to, precise, significant, strict_last_place,
 }
+import ../rules/segments { Break, Segment, Side }
 import ../rules/study { Contour }
 import ../rules/weibull { Shape, n_of, squared_misses }
 import ../rules/working { Working, plot }
@@ -139,19 +139,20 @@ pub fn value_of(working: Working, figure: Figure) -> Value? {
       given("On the wrong side of the {contour.name()} contour", F64(count), unit)
     }
     :line(_, :volume) if working.portions() is none => none
-    :line(side, fact) => line_value(try working.fit()?.segment(side), working.fit()?.joint(), fact)
+    :line(side, fact) =>
+      line_value(try working.segments()?.segment(side), working.segments()?.joint(), fact)
     :vent_position => given("√area at the vent", 0.0, "km")
     :break_position =>
-      derived("The break between the segments", try working.fit()?.joint()?.x, "km")
+      derived("The break between the segments", try working.segments()?.joint()?.x, "km")
     :break_height => {
-      some(:two(inner, _, joint)) = working.fit() else return none
+      some(:two(inner, _, joint)) = working.segments() else return none
       derived("Log thickness where the segments meet", inner.line.y_at(joint.x), "")
     }
     :straightened(id, axis) =>
-      straightened_value(try working.model, try working.study.contour(id), axis)
-    :curve(fact) => curve_value(try working.model, fact)
+      straightened_value(try working.fit, try working.study.contour(id), axis)
+    :curve(fact) => curve_value(try working.fit, fact)
     :limit(end) => {
-      some(:power_law(law)) = working.model else return none
+      some(:power_law(law)) = working.fit else return none
       (title, limit) = ("The power law’s {end.name} limit", law.limit(end))
       if limit.origin == :typed {
         given(title, limit.x, "km")
@@ -160,18 +161,18 @@ pub fn value_of(working: Working, figure: Figure) -> Value? {
       }
     }
     :misses(shape) => {
-      some(:weibull(curve)) = working.model else return none
+      some(:weibull(curve)) = working.fit else return none
       if not curve.nearby_shapes().has(shape) { return none }
       at = "at n = {n_of(shape).to_fixed(2)}"
       given("Squared misses {at}", try squared_misses(working.points, shape), at)
     }
     :miss(id) => derived(
       "Miss at the {try working.study.contour(id)?.name()} contour",
-      try working.model?.miss(try working.points.first_where(it => it.id == id)),
+      try working.fit?.miss(try working.points.first_where(it => it.id == id)),
       "",
     )
     :typical_miss if working.portions() is none => none
-    :typical_miss => derived("Typical miss", try working.model?.typical_miss(working.points), "")
+    :typical_miss => derived("Typical miss", try working.fit?.typical_miss(working.points), "")
     :portion(zone) => portion_value(try working.portions(), zone)
     :share(zone) => {
       percent(
@@ -299,10 +300,10 @@ fn line_value(segment: Segment, joint: Break?, fact: LineFact) -> Value? {
   }
 }
 
-fn straightened_value(model: Model, contour: Contour, axis: Axis) -> Value? {
-  spot = try model.trend()?.points.first_where(it => it.id == contour.id)
+fn straightened_value(fit: Fit, contour: Contour, axis: Axis) -> Value? {
+  spot = try fit.trend()?.points.first_where(it => it.id == contour.id)
   name = "the {contour.name()} contour"
-  match (model, axis) {
+  match (fit, axis) {
     (:power_law(_), :u) => derived("Log √area of {name}", spot.x, "")
     (:weibull(_), :u) => derived("√area of {name}, to the power n", spot.x, "")
     (:weibull(_), :z) => derived("Adjusted log thickness of {name}", spot.y, "")
@@ -311,15 +312,15 @@ fn straightened_value(model: Model, contour: Contour, axis: Axis) -> Value? {
   }
 }
 
-fn curve_value(model: Model, fact: CurveFact) -> Value? {
-  trend = try model.trend()
-  (name, u, z) = if model is :power_law(_) {
+fn curve_value(fit: Fit, fact: CurveFact) -> Value? {
+  trend = try fit.trend()
+  (name, u, z) = if fit is :power_law(_) {
     ("the power law", "log √area", "log thickness")
   } else {
     ("the Weibull curve", "√area to the power n", "adjusted log thickness")
   }
 
-  match (model, fact) {
+  match (fit, fact) {
     (_, :mean_u) => derived("Mean {u}", trend.line.x, "")
     (_, :mean_z) => derived("Mean {z}", trend.line.y, "")
     (_, :sum_uu) => derived("Sum of squares for {name}", trend.sum_xx, "")

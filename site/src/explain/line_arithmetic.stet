@@ -1,7 +1,7 @@
 // The sums behind the fitted lines, and behind the volumes under them.
-import ../rules/fit { Fit, Segment, Side }
 import ../rules/line { Plotted }
 import ../rules/portions { Zone }
+import ../rules/segments { Segment, Segments, Side }
 import ./figures { Figure, LineFact }
 import ./sum { Explanation, Sum, repeated }
 
@@ -15,8 +15,8 @@ pub const steep = 20.0
 
 const thickness_pattern = "exp(# − #\n× (# − #))"
 
-pub fn explain_line(fit: Fit, side: Side, fact: LineFact) -> Explanation? {
-  segment = try fit.segment(side)
+pub fn explain_line(segments: Segments, side: Side, fact: LineFact) -> Explanation? {
+  segment = try segments.segment(side)
   points = segment.own.points
   (mean_x, mean_y, k) =
     (Figure.line(side, :mean_x), Figure.line(side, :mean_y), Figure.line(side, :thinning))
@@ -168,11 +168,11 @@ pub fn thickness_at(segment: Segment, x: Figure) -> List<Figure> {
   [:line(:only, :mean_y), k, x, :line(:only, :mean_x)]
 }
 
-pub fn explain_portion(fit: Fit, zone: Zone) -> Explanation {
+pub fn explain_portion(segments: Segments, zone: Zone) -> Explanation {
   match zone {
-    :near => near_volume(fit.innermost())
-    :distant => distant_volume(fit.outermost())
-    :measured if fit is :one(only) => volume_between(only, first_x(only), last_x(only))
+    :near => near_volume(segments.innermost())
+    :distant => distant_volume(segments.outermost())
+    :measured if segments is :one(only) => volume_between(only, first_x(only), last_x(only))
     :measured => Explanation {
       note: "This is the ash between the innermost and the outermost contour, where the fit "
         + "has contours on both sides.",
@@ -223,8 +223,8 @@ fn distant_volume(segment: Segment) -> Explanation {
   }
 }
 
-pub fn explain_break(fit: Fit) -> Explanation? {
-  :two(inner, outer, joint) = fit else return none
+pub fn explain_break(segments: Segments) -> Explanation? {
+  :two(inner, outer, joint) = segments else return none
   search = "Of all the places where two lines could meet, this one misses the contours least."
 
   match joint.placement {
@@ -258,8 +258,8 @@ pub fn explain_break(fit: Fit) -> Explanation? {
   }
 }
 
-pub fn explain_break_height(fit: Fit) -> Explanation? {
-  :two(_, outer, joint) = fit else return none
+pub fn explain_break_height(segments: Segments) -> Explanation? {
+  :two(_, outer, joint) = segments else return none
   (inner_w, outer_w) = (Figure.line(:inner, :weight), Figure.line(:outer, :weight))
   weighted: List<Figure> = [
     inner_w,

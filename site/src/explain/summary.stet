@@ -19,8 +19,8 @@ pub fn decisions(working: Working) -> Text {
   if not dropped.is_empty() { text += ", without {listed(dropped)} cm" }
 
   text += ". {working.method().label}"
-  if working.fit()?.joint() is some(joint) { text += ". Break at {significant(joint.x)} km" }
-  if working.model is some(:power_law(_)) {
+  if working.segments()?.joint() is some(joint) { text += ". Break at {significant(joint.x)} km" }
+  if working.fit is some(:power_law(_)) {
     limits = End.all.map(end => known(working, :limit(end)).shown.number)
     text += ", with limits of {listed(limits)} km"
   }
@@ -29,8 +29,8 @@ pub fn decisions(working: Working) -> Text {
 }
 
 pub fn reason_for(working: Working, refusal: Refusal) -> Text {
-  outer = working.fit()?.outermost().side.title else "curve"
-  is_power_law = working.model is some(:power_law(_))
+  outer = working.segments()?.outermost().side.title else "curve"
+  is_power_law = working.fit is some(:power_law(_))
   match refusal {
     :too_few_contours =>
       "It takes at least two contours of different areas to fit a line. Draw some "
@@ -128,8 +128,8 @@ pub fn report(title: Str, working: Working) -> Text {
     dense = Zone.all.map(zone => Figure.dense_portion(zone)) + [Figure.dense_total]
     figures = [Figure.mass] + dense + [Figure.extrapolated, :bound(:least), :bound(:most)]
     paragraphs.append(sums_of(working, figures, ""))
-    for fit in fits[1..].filter(it => it.working.portions() is not none) {
-      paragraphs.append(other_working(fit))
+    for variant in fits[1..].filter(it => it.working.portions() is not none) {
+      paragraphs.append(other_working(variant))
     }
   }
 
@@ -150,9 +150,9 @@ fn as_dense_rock(working: Working) -> Text {
 }
 
 // The sums behind another fit's volume and its typical miss.
-fn other_working(fit: Variant) -> List<Text> {
-  working = fit.working
-  var heading = "{fit.title}: {known(working, :total).shown.text()}\n{decisions(working)}"
+fn other_working(variant: Variant) -> List<Text> {
+  working = variant.working
+  var heading = "{variant.title}: {known(working, :total).shown.text()}\n{decisions(working)}"
   if caution_about(working) is some(caution) { heading += "\nCaution: {caution_in_brief(caution)}" }
   [heading] + sums_of(working, [:total], ", with {working.method().title}")
 }
@@ -172,8 +172,9 @@ fn worded(fits: [Variant], wording: Wording) -> Text {
   match wording {
     :words(words) => words
     :total(basis) => {
-      fit = fits.first_where(it => it.basis == basis) else panic("the sentence names only the fits")
-      known(fit.working, :total).shown.text()
+      variant =
+        fits.first_where(it => it.basis == basis) else panic("the sentence names only the fits")
+      known(variant.working, :total).shown.text()
     }
   }
 }

@@ -89,8 +89,9 @@ fn other_fits(current: Working) -> List<Variant> {
   for method in Method.all {
     if method == current.study.method { continue }
     refitted = work_out(Study { ..copy current.study, method })
-    is_repeat = refitted.fit() is not none
-      and (refitted.fit() == current.fit() or found.any(it => it.working.fit() == refitted.fit()))
+    is_repeat = refitted.segments() is not none
+      and (refitted.segments() == current.segments()
+        or found.any(it => it.working.segments() == refitted.segments()))
     if is_repeat { continue }
     found.push(Variant { basis: :fitted(method), title: "With {method.title}", working: refitted })
   }

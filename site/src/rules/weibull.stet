@@ -1,8 +1,8 @@
 // Thickness as θ × (x/λ)^(n−2) × exp(−(x/λ)^n), where x is √area (Bonadonna and Costa, 2012). For
 // any one n, that's a straight line of ln(thickness) − (n−2) ln x against x^n.
-import ./fit
 import ./line { Line, Plotted, Trend, are_outward, cubic_metres_per_cm_km2, rounding }
 import ./portions { Zone }
+import ./segments { break_stops, has_four_areas }
 
 // An n that's tried, in hundredths.
 pub type Shape = Int where least_shape <= it <= greatest_shape
@@ -15,13 +15,13 @@ pub data Weibull { shape: Shape, trend: Trend, from: F64, to: F64 }
 
 // This is none unless there are four different areas. The points are in order of x.
 pub fn Weibull.through(points: [Plotted]) -> Weibull? {
-  claim if are_outward(points) and result is not none { fit.has_four_areas(points) }
+  claim if are_outward(points) and result is not none { has_four_areas(points) }
   claim if result is some(curve) {
     not points.is_empty()
       and identical((curve.from, curve.to), (points[0].x, points[points.size - 1].x))
   }
 
-  if fit.break_stops(points) is none { return none }
+  if break_stops(points) is none { return none }
 
   var scores = List<Score>()
   for shape in least_shape..=greatest_shape {

@@ -1,9 +1,9 @@
 // The whole calculation, from a study's contours to a volume and a mass, or to a reason for none.
-import ./fit { Fit, can_break_at, has_four_areas }
+import ./fit { Fit }
 import ./line { Plotted, are_outward, has_two_areas }
-import ./model { Model }
 import ./portions { Portions, Zone }
 import ./power_law { PowerLaw }
+import ./segments { Segments, can_break_at, has_four_areas, one_segment, two_segments }
 import ./study { Contour, Method, Study }
 import ./units { TypedLimit }
 import ./weibull { Weibull, least_shape }
@@ -29,7 +29,7 @@ pub type Outcome = volume(Portions) | refused(Refusal)
 pub type Working {
   pub readonly study: Study,
   pub readonly points: List<Plotted>,
-  pub readonly model: Model?,
+  pub readonly fit: Fit?,
   pub readonly outcome: Outcome,
 }
   claim if @outcome is :volume(portions) {
@@ -39,27 +39,27 @@ pub type Working {
 
 pub fn work_out(study: Study) -> Working {
   // The ash never steps up or down at the break.
-  claim if result.fit() is some(fitted) { fitted.meets() }
+  claim if result.segments() is some(segments) { segments.meets() }
 
   // If the outer segment fails to thin, there's no volume, and that's the reason given.
-  claim if result.fit() is some(fitted) {
-    (result.outcome == :refused(:does_not_thin)) == not (fitted.outermost().line.thinning > 0.0)
+  claim if result.segments() is some(segments) {
+    (result.outcome == :refused(:does_not_thin)) == not (segments.outermost().line.thinning > 0.0)
   }
 
   // If it thins but its own contours don't, that's the reason instead.
-  claim if result.fit() is some(fitted) {
-    outer = fitted.outermost()
+  claim if result.segments() is some(segments) {
+    outer = segments.outermost()
     (result.outcome == :refused(:contours_do_not_thin))
       == (outer.line.thinning > 0.0 and not (outer.own.line.thinning > 0.0))
   }
 
   // Joining the lines never hides a bad outer end.
-  claim if result.outcome is :volume(_) and result.fit() is some(:two(_, outer, _)) {
+  claim if result.outcome is :volume(_) and result.segments() is some(:two(_, outer, _)) {
     outer.line.thinning > 0.0 and outer.own.line.thinning > 0.0
   }
 
   // There's never a volume without a fit behind it, or one that can't be shared out.
-  claim if result.outcome is :volume(portions) { result.model is not none and portions.total() > 0 }
+  claim if result.outcome is :volume(portions) { result.fit is not none and portions.total() > 0 }
 
   // Each kept contour is plotted once, at its own area and thickness, and nothing else is.
   claim is_permutation(
@@ -75,53 +75,53 @@ pub fn work_out(study: Study) -> Working {
   }
 
   // She gets segments whenever she asks for them and has two different areas.
-  claim (result.fit() is not none)
+  claim (result.segments() is not none)
     == (study.method is :one_segment | :two_segments and has_two_areas(result.points))
 
   // Contours are too few exactly when they give no fit.
   claim (result.outcome == :refused(:too_few_contours))
-    == (result.model is none and study.method != :weibull)
+    == (result.fit is none and study.method != :weibull)
   claim (result.outcome == :refused(:too_few_for_weibull))
-    == (result.model is none and study.method == :weibull)
+    == (result.fit is none and study.method == :weibull)
 
   // She gets two segments exactly when she asks for them and has four different areas.
-  claim (result.fit() is some(:two(_, _, _)))
+  claim (result.segments() is some(:two(_, _, _)))
     == (study.method == :two_segments and has_four_areas(result.points))
 
   // The break lies from the second-smallest area to the second-largest.
-  claim if result.fit() is some(:two(_, _, joint)) { can_break_at(result.points, joint.x) }
+  claim if result.segments() is some(:two(_, _, joint)) { can_break_at(result.points, joint.x) }
 
   // It's where she put it, or as near to that as it can be.
-  claim if result.fit() is some(:two(_, _, joint)) {
+  claim if result.segments() is some(:two(_, _, joint)) {
     joint.honours(study.chosen_break, result.points)
   }
 
   // The outer segment's own contours are exactly the kept ones at or beyond the break.
-  claim if result.fit() is some(fitted) { fitted.shares_out(result.points) }
+  claim if result.segments() is some(segments) { segments.shares_out(result.points) }
 
   // The measured stretch runs from the innermost contour to the outermost, with no gap or overlap.
-  claim if result.fit() is some(fitted) { fitted.spans(result.points) }
+  claim if result.segments() is some(segments) { segments.spans(result.points) }
 
   // Each portion is the ash in its own stretch, and a refusal for size is true of that ash.
-  claim if result.fit() is some(fitted) and thins(fitted) {
-    result.outcome.accounts_for(fitted, result.points)
+  claim if result.segments() is some(segments) and thins(segments) {
+    result.outcome.accounts_for(segments, result.points)
   }
 
   // She gets a curve only if she asks for it, and then it's fitted to just those points.
-  claim if result.model is some(:power_law(law)) {
+  claim if result.fit is some(:power_law(law)) {
     study.method == :power_law
       and law.honours(result.points, study.near_limit, study.far_limit)
       and identical(PowerLaw.through(result.points, study.near_limit, study.far_limit), some(law))
   }
 
-  claim if result.model is some(:weibull(curve)) {
+  claim if result.fit is some(:weibull(curve)) {
     study.method == :weibull
       and has_four_areas(result.points)
       and identical(Weibull.through(result.points), some(curve))
   }
 
   // The power law has no volume unless m is above zero. Otherwise each portion is its own ash.
-  claim if result.model is some(:power_law(law)) {
+  claim if result.fit is some(:power_law(law)) {
     if law.exponent() > 0.0 {
       result.outcome.counts(law.volume_in(:near), law.volume_in(:measured), law.volume_in(:distant))
     } else {
@@ -130,7 +130,7 @@ pub fn work_out(study: Study) -> Working {
   }
 
   // The Weibull curve gives the first of its reasons that applies, or else its own ash.
-  claim if result.model is some(:weibull(curve)) {
+  claim if result.fit is some(:weibull(curve)) {
     if not (curve.fall() > 0.0) {
       result.outcome == :refused(:never_runs_out)
     } else if curve.shape == 20 {
@@ -145,31 +145,31 @@ pub fn work_out(study: Study) -> Working {
   }
 
   points = plot_kept(study)
-  model = model_for(study, points)
-  outcome = match model {
-    some(:straight(fitted)) => integrate(fitted, proof_only(points))
+  fit = fit_for(study, points)
+  outcome = match fit {
+    some(:segments(segments)) => integrate(segments, proof_only(points))
     some(:power_law(law)) => integrate_power_law(law)
     some(:weibull(curve)) => integrate_weibull(curve)
     none if study.method == :weibull => :refused(:too_few_for_weibull)
     none => :refused(:too_few_contours)
   }
 
-  Working { study, points, model, outcome }
+  Working { study, points, fit, outcome }
 }
 
-spec fn thins(fitted: Fit) -> Bool {
-  match fitted {
+spec fn thins(segments: Segments) -> Bool {
+  match segments {
     :one(outer) | :two(_, outer, _) => outer.line.thinning > 0.0 and outer.own.line.thinning > 0.0
   }
 }
 
 // The cubic metres in a zone, to the nearest one. Each stretch begins where the one before it ends:
 // at the vent, the innermost contour, the break and the outermost contour.
-spec fn ash_in(zone: Zone, fitted: Fit, points: [Plotted]) -> F64 {
-  require thins(fitted) and not points.is_empty()
+spec fn ash_in(zone: Zone, segments: Segments, points: [Plotted]) -> F64 {
+  require thins(segments) and not points.is_empty()
 
   (first, last) = (points[0].x, points[points.size - 1].x)
-  cubic_metres = match (zone, fitted) {
+  cubic_metres = match (zone, segments) {
     (:near, :one(inner) | :two(inner, _, _)) => inner.line.volume_between(0.0, first)
     (:measured, :one(only)) => only.line.volume_between(first, last)
     (:measured, :two(inner, outer, joint)) =>
@@ -180,17 +180,17 @@ spec fn ash_in(zone: Zone, fitted: Fit, points: [Plotted]) -> F64 {
   cubic_metres.round()
 }
 
-// The outcome of a fit that thins. The most that a portion can be, 1e14 m³, is 100,000 km³.
-spec fn Outcome.accounts_for(self, fitted: Fit, points: [Plotted]) -> Bool {
-  require thins(fitted)
+// The outcome of segments that thin. The most that a portion can be, 1e14 m³, is 100,000 km³.
+spec fn Outcome.accounts_for(self, segments: Segments, points: [Plotted]) -> Bool {
+  require thins(segments)
 
   not points.is_empty() and match self {
     :volume(portions) => every zone: Zone {
       portions.in_zone(zone) <= 100_000 * 1_000_000_000
-        and ash_in(zone, fitted, points).to_int() == portions.in_zone(zone)
+        and ash_in(zone, segments, points).to_int() == portions.in_zone(zone)
     }
-    :refused(:too_large(zone)) => not (0.0 <= ash_in(zone, fitted, points) <= 1e14)
-    :refused(:too_small) => every zone: Zone { ash_in(zone, fitted, points).to_int() == 0 }
+    :refused(:too_large(zone)) => not (0.0 <= ash_in(zone, segments, points) <= 1e14)
+    :refused(:too_small) => every zone: Zone { ash_in(zone, segments, points).to_int() == 0 }
     else => false
   }
 }
@@ -292,39 +292,42 @@ pub fn plot(contour: Contour) -> Plotted {
   Plotted { id: contour.id, x: contour.area().sqrt(), y: contour.thickness.ln() }
 }
 
-fn model_for(study: Study, points: [Plotted]) -> Model? {
+fn fit_for(study: Study, points: [Plotted]) -> Fit? {
   proved require are_outward(points)
 
   match study.method {
-    :one_segment | :two_segments => :straight(try fit_for(study, points))
+    :one_segment | :two_segments => :segments(try segments_for(study, points))
     :power_law => :power_law(try PowerLaw.through(points, study.near_limit, study.far_limit))
     :weibull => :weibull(try Weibull.through(points))
   }
 }
 
 // A study that asks for two segments gets one for as long as it has too few contours for two.
-fn fit_for(study: Study, points: [Plotted]) -> Fit? {
+fn segments_for(study: Study, points: [Plotted]) -> Segments? {
   proved require are_outward(points)
 
-  if study.method == :two_segments and fit.two_segments(points, study.chosen_break) is some(two) {
+  if study.method == :two_segments and two_segments(points, study.chosen_break) is some(two) {
     return two
   }
 
-  fit.one_segment(points)
+  one_segment(points)
 }
 
-fn integrate(fitted: Fit, points: ProofOnly<List<Plotted>>) -> Outcome {
-  proved require fitted.spans(points)
-  claim if thins(fitted) { result.accounts_for(fitted, points) }
+fn integrate(segments: Segments, points: ProofOnly<List<Plotted>>) -> Outcome {
+  proved require segments.spans(points)
+  claim if thins(segments) { result.accounts_for(segments, points) }
 
-  (first, last) = (fitted.innermost(), fitted.outermost())
+  (first, last) = (segments.innermost(), segments.outermost())
   if not (last.line.thinning > 0.0) { return :refused(:does_not_thin) }
   if not (last.own.line.thinning > 0.0) { return :refused(:contours_do_not_thin) }
 
-  between = if fitted is :one(only) { only.volume() } else { first.volume() + last.volume() }
-  prove identical(ash_in(:near, fitted, points), first.line.volume_between(0.0, first.from).round())
-  prove identical(ash_in(:measured, fitted, points), between.round())
-  prove identical(ash_in(:distant, fitted, points), last.line.volume_beyond(last.to).round())
+  between = if segments is :one(only) { only.volume() } else { first.volume() + last.volume() }
+  prove identical(
+    ash_in(:near, segments, points),
+    first.line.volume_between(0.0, first.from).round(),
+  )
+  prove identical(ash_in(:measured, segments, points), between.round())
+  prove identical(ash_in(:distant, segments, points), last.line.volume_beyond(last.to).round())
   counted(first.line.volume_between(0.0, first.from), between, last.line.volume_beyond(last.to))
 }
 
@@ -364,11 +367,11 @@ pub fn Working.span(self) -> (F64, F64)? {
 }
 
 // What was fitted, or else what she asked for.
-pub fn Working.method(self) -> Method { @model?.method() else @study.method }
+pub fn Working.method(self) -> Method { @fit?.method() else @study.method }
 
 // The straight segments, if that's what was fitted.
-pub fn Working.fit(self) -> Fit? {
-  if @model is some(:straight(fitted)) { fitted } else { none }
+pub fn Working.segments(self) -> Segments? {
+  if @fit is some(:segments(segments)) { segments } else { none }
 }
 
 pub fn Working.portions(self) -> Portions? {

@@ -37,7 +37,7 @@ test "an outer segment that's level or thickens gives no volume" {
 test "outer contours that don't thin give no volume, even though the joined line does thin" {
   rows = [(40.0, 25.0), (20.0, 100.0), (10.0, 225.0), (2.0, 400.0), (each(2.0, 2.1), 900.0)]
   working = work_out(study_of(rows))
-  some(:two(_, outer, joint)) = working.fit() else panic("no break")
+  some(:two(_, outer, joint)) = working.segments() else panic("no break")
   expect joint.x == 20.0 and outer.line.thinning > 0.0
   expect working.outcome == :refused(:contours_do_not_thin)
 }
@@ -57,7 +57,7 @@ test "there's no volume unless the contours at or beyond the break thin" (
 ) {
   study = study_of(rows.map(((y, x)) => (2.0.powi(y), F64(x * x))))
   working = work_out(Study { ..study, chosen_break: wanted.map(x => F64(x)) })
-  joint = working.fit()?.joint() else return
+  joint = working.segments()?.joint() else return
   outer = rows.filter(((_, x)) => F64(x) >= joint.x)
   rise = outer.sum(a => outer.sum(b => (a.0 - b.0) * (a.1 - b.1)))
   if rise >= 0 {
@@ -109,7 +109,7 @@ test "a chosen break survives while there are too few contours for it" {
   earlier = Study { ..study_of(bent), chosen_break: 25.0 }
   var study = copy earlier
   for id in [6, 5, 4] { study.set_dropped(id, true) }
-  expect work_out(study).fit() is some(:one(_))
+  expect work_out(study).segments() is some(:one(_))
   for id in [5, 6, 4] { study.set_dropped(id, false) }
   expect work_out(study) == work_out(earlier)
 }
@@ -131,7 +131,7 @@ test "both lines give the same thickness at the page's break, and at the farthes
   (chosen_break, km, cm, total) =
     each((none, "13.3", "11.0", 150_988_862), (some(99.0), "45.0", "1.54", 138_268_811))
   working = work_out(Study { ..study_of(steep_ended), chosen_break })
-  some(:two(inner, outer, joint)) = working.fit() else panic("no break")
+  some(:two(inner, outer, joint)) = working.segments() else panic("no break")
   expect significant(joint.x) == km and working.cubic_metres() == total
   for segment in [inner, outer] { expect significant(segment.line.thickness_at(joint.x)) == cm }
 }
@@ -151,7 +151,7 @@ test "areas that all but coincide still get lines that are numbers" (
     )
   )
   chosen_break = if is_chosen { some(rows[0].1.sqrt()) } else { none }
-  segments = work_out(Study { ..study_of(rows), chosen_break }).fit()?.segments() else []
+  segments = work_out(Study { ..study_of(rows), chosen_break }).segments()?.list() else []
 
   areas = Set.of(rows.map(it => it.1.sqrt().bits())).size
   expect segments.size == min(areas / 2, 2)
@@ -160,8 +160,8 @@ test "areas that all but coincide still get lines that are numbers" (
   // A curve may take such areas for one, but it's always fitted to those that are well apart.
   apart = Set.of(crowd.map(it => max(Int(it.1), 1))).size > 1
   for (method, needed) in [(Method.power_law, 2), (Method.weibull, 4)] {
-    has_model = work_out(study_of(rows, method: method)).model is not none
-    if apart or areas < needed { expect has_model == (areas >= needed) }
+    has_fit = work_out(study_of(rows, method: method)).fit is not none
+    if apart or areas < needed { expect has_fit == (areas >= needed) }
   }
 }
 
@@ -242,7 +242,7 @@ test "the Weibull curve gives the first of its reasons that applies" {
 
   rising = [2.0, 4.0, 10.0, 20.0].map(x => (x.pow(-1.8) * x.pow(0.2).exp(), x * x))
   working = work_out(study_of(rising, method: :weibull))
-  expect working.model is some(:weibull(curve)) and curve.shape == 20
+  expect working.fit is some(:weibull(curve)) and curve.shape == 20
   expect working.outcome == :refused(:never_runs_out)
 }
 

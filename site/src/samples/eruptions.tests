@@ -1,7 +1,7 @@
 import ../rules/working { with_dropped, work_out }
 
 test "April's segments cross between their contours" {
-  expect work_out(april_study).fit()?.joint()?.placement == :at_crossing
+  expect work_out(april_study).segments()?.joint()?.placement == :at_crossing
   expect april_study.contour(6)?.thickness == 2.0
 }
 
@@ -20,5 +20,5 @@ test "the areas that were phoned in give a volume only once the slip is mended" 
 test "April's ash doesn't leap at the break when its 3 cm contour is dropped" {
   working = work_out(with_dropped(april_study, 5, true))
   expect working.cubic_metres() == 152_944_665
-  expect working.fit()?.joint()?.x.round_to(1) == 16.7
+  expect working.segments()?.joint()?.x.round_to(1) == 16.7
 }

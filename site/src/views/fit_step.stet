@@ -1,7 +1,7 @@
 import ../charts/thinning_plot { ThinningPlot }
 import ../explain/summary { reason_for }
-import ../rules/fit { Fit, Placement }
-import ../rules/model { Model }
+import ../rules/fit as fit { Fit }
+import ../rules/segments { Placement, Segments }
 import ../rules/study { Method }
 import ../state/desk
 import ./limit_fields { LimitFields }
@@ -11,7 +11,7 @@ import ./step { Step }
 // The kept contours run from `from` to `to`. She can choose another fit even if they're too few for
 // this one.
 pub view FitStep(from: F64, to: F64) {
-  model = desk.current.model
+  fit = desk.current.fit
 
   <Step number={2} title="Find how fast it thins" class="fit">
     <p>
@@ -23,20 +23,22 @@ pub view FitStep(from: F64, to: F64) {
       <div class="segmented" role="group" aria-label="Fit">
         for method in Method.all { <MethodButton method={method}/> }
       </div>
-      if desk.current.fit()?.joint() is some(joint) { <BreakStatus placement={joint.placement}/> }
+      if desk.current.segments()?.joint() is some(joint) {
+        <BreakStatus placement={joint.placement}/>
+      }
     </div>
-    if model is some(:power_law(law)) { <LimitFields law={law}/> }
-    <ThinningPlot model={model} from={from} to={to}/>
-    if model is some(found) { <Equations model={found}/> }
+    if fit is some(:power_law(law)) { <LimitFields law={law}/> }
+    <ThinningPlot fit={fit} from={from} to={to}/>
+    if fit is some(found) { <Equations fit={found}/> }
     if desk.current.outcome is :refused(refusal) {
       <p class="caution">
         <strong>"The working stops here. "</strong> {reason_for(desk.current, refusal)}
       </p>
     }
-    if desk.current.fit() is some(fit) {
-      for caution in cautions(fit, desk.study.method) { <p class="caution">{caution}</p> }
+    if desk.current.segments() is some(segments) {
+      for caution in cautions(segments, desk.study.method) { <p class="caution">{caution}</p> }
     }
-    if model is some(:power_law(_)) and desk.current.points.size == 2 {
+    if fit is some(:power_law(_)) and desk.current.points.size == 2 {
       <p class="caution">"The power law rests on only two contours, so nothing checks it."</p>
     }
     <TypicalMisses/>
@@ -68,11 +70,11 @@ table describe(placement: Placement) -> Str {
   :nudged      => "as near to your choice as it can be."
 }
 
-view Equations(model: Model) {
+view Equations(fit: Fit) {
   <div class="equations">
-    match model {
-      :straight(fit) => {
-        for segment in fit.segments() key segment.side.name {
+    match fit {
+      :segments(segments) => {
+        for segment in segments.list() key segment.side.name {
           <p class={segment.side.name}>
             <strong>"The {segment.side.title}"</strong>
             "thickness = " <Number figure={:line(segment.side, :vent_thickness)}/>
@@ -107,31 +109,31 @@ view TypicalMisses() {
   <div class="misses">
     <p>"Each fit’s typical miss, in ln(thickness)"</p>
     <dl>
-      for fit in fits key fit.working.study.method.name {
-        <div class.chosen={fit.basis == :current}>
-          <dt>{fit.working.method().label}</dt>
-          <dd><Number figure={:typical_miss} basis={fit.basis}/></dd>
+      for variant in fits key variant.working.study.method.name {
+        <div class.chosen={variant.basis == :current}>
+          <dt>{variant.working.method().label}</dt>
+          <dd><Number figure={:typical_miss} basis={variant.basis}/></dd>
         </div>
       }
     </dl>
   </div>
 }
 
-fn cautions(fit: Fit, method: Method) -> List<Text> {
+fn cautions(segments: Segments, method: Method) -> List<Text> {
   var found = List<Text>()
-  if method == :two_segments and fit is :one(_) {
+  if method == :two_segments and segments is :one(_) {
     found.push("Two segments need four contours of different areas, so there’s only one for now.")
   }
 
-  if fit is :two(inner, _, _) and inner.line.thinning <= 0.0 {
+  if segments is :two(inner, _, _) and inner.line.thinning <= 0.0 {
     found.push(
       "The inner segment doesn’t thin with distance, so the near portion may be far too small."
     )
   }
 
   // Joined segments rest on each other's contours too.
-  verb = if fit is :one(_) { "rests on" } else { "spans" }
-  for segment in fit.segments().filter(it => it.own.points.size == 2) {
+  verb = if segments is :one(_) { "rests on" } else { "spans" }
+  for segment in segments.list().filter(it => it.own.points.size == 2) {
     found.push("The {segment.side.title} {verb} only two contours, so nothing checks it.")
   }
 

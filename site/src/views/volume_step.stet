@@ -3,7 +3,7 @@ import ../charts/volume_chart { VolumeChart }
 import ../explain/figures { Figure }
 import ../explain/summary { reason_for_no_dense_rock }
 import ../rules/dense_rock { dense_rock_of }
-import ../rules/model { Model }
+import ../rules/fit { Fit }
 import ../rules/pasting
 import ../rules/portions { Zone }
 import ../state/desk
@@ -12,13 +12,13 @@ import ./number { Number }
 import ./step { Step }
 import ./study_field { StudyField }
 
-pub view VolumeStep(model: Model) {
+pub view VolumeStep(fit: Fit) {
   <Step number={3} title="Add it up" class="volume">
     <p>
       "Cut the deposit into thin rings, and multiply each one’s area by the thickness that the fit "
       "gives it. Close in, the rings are deep but small. Far out they’re a dusting, but enormous."
     </p>
-    <VolumeChart model={model}/>
+    <VolumeChart fit={fit}/>
     <SumOfPortions portions={Zone.all.map(zone => Figure.portion(zone))} total={:total}/>
   </Step>
 }

@@ -5,12 +5,14 @@ fn plotted(points: [(F64, F64)]) -> List<Plotted> {
   List.filled_by(points.size, i => Plotted { id: i + 1, x: points[i].0, y: points[i].1 })
 }
 
-fn inner_ids(fit: Fit?) -> List<Int>? { fit.map(it => it.innermost().own.points.map(p => p.id)) }
+fn inner_ids(segments: Segments?) -> List<Int>? {
+  segments.map(it => it.innermost().own.points.map(p => p.id))
+}
 
 test "left to itself, the break goes where the best two lines cross" {
-  fit = two_segments(bend, none)
-  joint = fit?.joint() else panic("no break")
-  expect inner_ids(fit) == [1, 2, 3]
+  segments = two_segments(bend, none)
+  joint = segments?.joint() else panic("no break")
+  expect inner_ids(segments) == [1, 2, 3]
   expect joint.x.is_near(5.0, 1e-9) and joint.placement == :at_crossing
 }
 
@@ -48,9 +50,9 @@ test "a break that misses a contour only by rounding is on it" {
 }
 
 test "a chosen break decides which contours each segment has" {
-  fit = two_segments(bend, 12.0)
-  expect inner_ids(fit) == [1, 2, 3, 4]
-  expect fit?.joint() == Break { x: 12.0, placement: :chosen }
+  segments = two_segments(bend, 12.0)
+  expect inner_ids(segments) == [1, 2, 3, 4]
+  expect segments?.joint() == Break { x: 12.0, placement: :chosen }
 }
 
 test "a break is nudged so that each segment keeps two contours" {

@@ -1,4 +1,4 @@
-part of fit
+part of segments
 
 // `places` is each different √area, in order.
 proof fn stops_of(points: [Plotted], places: [F64]) {
