@@ -1,6 +1,6 @@
 import ../explain/summary { report }
 import ../rules/helpers { study_of }
-import ../rules/study { Method, Study }
+import ../rules/study { FitKind, Study }
 import ../rules/units { TypedLimit }
 import ../rules/working { work_out }
 
@@ -23,7 +23,7 @@ test "any curve that has a volume has a chart that holds it, and a download" (
     ),
   )
   limits = [near, far].map(it => TypedLimit.of(0.001 * 1.0749.powi(try it)))
-  study = study_of(rows, method: each(Method.power_law, Method.weibull))
+  study = study_of(rows, fit_kind: each(FitKind.power_law, FitKind.weibull))
   working = work_out(Study { ..study, near_limit: limits[0], far_limit: limits[1] })
   expect not report("", working).contains("∞")
 
@@ -55,7 +55,7 @@ test "under any Weibull spike, the contours aren't huddled, and only a small por
 ) {
   (n, fall) = (F64(shape) / 100.0, 2.0 * 0.6.powi(gentleness))
   rows = [0.5, 1.0, 2.0, 4.0].map(x => (100.0 * x.pow(n - 2.0) * (-fall * x.pow(n)).exp(), x * x))
-  working = work_out(study_of(rows, method: :weibull))
+  working = work_out(study_of(rows, fit_kind: :weibull))
   (some(fit), some(portions)) = (working.fit, working.portions()) else panic("no volume")
   profile = profile_of(fit)
   [near, measured, distant] = profile.shapes.map(it => it.edge[0]) else panic("no shapes")
@@ -68,6 +68,6 @@ test "under any Weibull spike, the contours aren't huddled, and only a small por
 }
 
 test "a steep power law's chart stops where its ash runs out" {
-  working = work_out(study_of([(100.0, 100.0), (1.0, 121.0)], method: :power_law))
+  working = work_out(study_of([(100.0, 100.0), (1.0, 121.0)], fit_kind: :power_law))
   expect working.fit is some(fit) and 11.0 < profile_of(fit).far < 13.0
 }

@@ -178,14 +178,14 @@ test "however the dots are scattered, no note covers one, its label or another n
     tab.paste(css("textarea"), rows.join("\n"))
     tab.click("Replace the contours that are there")
     tab.click("Use {count} contours")
-    for method in ["One segment", "Two segments"] {
-      tab.click(method)
+    for fit_kind in ["One segment", "Two segments"] {
+      tab.click(fit_kind)
       expect tab.count(css(".plot .annotation")) == 1 + tab.count(css(".plot .segment"))
       expect count_covered(tab) == 0
     }
 
-    for (method, notes) in [("Power law", 3), ("Weibull", Int(count >= 4))] {
-      tab.click(method)
+    for (fit_kind, notes) in [("Power law", 3), ("Weibull", Int(count >= 4))] {
+      tab.click(fit_kind)
       expect tab.count(css(".plot .annotation")) == notes
       if notes > 0 { expect count_covered(tab) == 0 }
     }

@@ -2,7 +2,7 @@ import ../rules/caution { Bound }
 import ../rules/helpers { bent, inverse_square, mended, steep_ended, study_of }
 import ../rules/power_law { End }
 import ../rules/segments { Side }
-import ../rules/study { Method, Study }
+import ../rules/study { FitKind, Study }
 import ../rules/units { TypedLimit }
 import ../rules/weibull { Shape }
 import ../rules/working { with_dropped, work_out }
@@ -25,7 +25,7 @@ fn varied_studies() -> List<Study> {
       study_of(steep_ended),
       Study { ..study_of(bent + [(5.0, 324.0)]), chosen_break: 18.0 },
       study_of([(10.0, 1.0), (9.0, 400.0), (1.0, 441.0)]),
-      study_of([(100.0, 1.0), (90.0, 2.0), (1.0, 4.0), (0.9, 400.0)], method: :one_segment),
+      study_of([(100.0, 1.0), (90.0, 2.0), (1.0, 4.0), (0.9, 400.0)], fit_kind: :one_segment),
     ]
     + curved_studies()
 }
@@ -33,13 +33,17 @@ fn varied_studies() -> List<Study> {
 // These have each kind of limit, and each reason that a curve has for giving no volume.
 fn curved_studies() -> List<Study> {
   plain = Eruption.all.map(it => it.first_study()) + [study_of(mended), study_of(mended[..3])]
-  law = study_of(inverse_square, method: :power_law)
-  [Method.power_law, Method.weibull].flat_map(method => plain.map(it => Study { ..it, method })) + [
-    law,
-    Study { ..law, near_limit: 0.5, far_limit: 200.0 },
-    Study { ..law, near_limit: 3.0, far_limit: 15.0 },
-    study_of([(1.0, 100.0), (2.0, 400.0)], method: :power_law),
-  ]
+  law = study_of(inverse_square, fit_kind: :power_law)
+  [FitKind.power_law, FitKind.weibull].flat_map(fit_kind => plain.map(it => Study {
+    ..it,
+    fit_kind,
+  }))
+    + [
+      law,
+      Study { ..law, near_limit: 0.5, far_limit: 200.0 },
+      Study { ..law, near_limit: 3.0, far_limit: 15.0 },
+      study_of([(1.0, 100.0), (2.0, 400.0)], fit_kind: :power_law),
+    ]
 }
 
 fn every_figure(study: Study) -> List<Figure> {
@@ -117,7 +121,7 @@ test "a dense-rock sum, as printed, gives its answer to the cubic metre" {
   study = with_dropped(Eruption.april.first_study(), 6, true)
   working = work_out(Study {
     ..study,
-    method: each(Method.two_segments, Method.weibull),
+    fit_kind: each(FitKind.two_segments, FitKind.weibull),
     rock_density: each(2000, 2711, 3300),
   })
 
@@ -229,25 +233,25 @@ test "a volume's sum can be keyed in, however gentle or steep its line" (
 }
 
 test "a curve's numbers rest on every kept contour, but a blank limit on just one" {
-  (method, figure, ids) = each(
-    (Method.power_law, Figure.portion(:near), "12346"),
-    (Method.power_law, Figure.curve(:coefficient), "12346"),
-    (Method.power_law, Figure.limit(:near), "1"),
-    (Method.power_law, Figure.limit(:far), "6"),
-    (Method.weibull, Figure.curve(:shape), "12346"),
-    (Method.weibull, Figure.portion(:distant), "12346"),
+  (fit_kind, figure, ids) = each(
+    (FitKind.power_law, Figure.portion(:near), "12346"),
+    (FitKind.power_law, Figure.curve(:coefficient), "12346"),
+    (FitKind.power_law, Figure.limit(:near), "1"),
+    (FitKind.power_law, Figure.limit(:far), "6"),
+    (FitKind.weibull, Figure.curve(:shape), "12346"),
+    (FitKind.weibull, Figure.portion(:distant), "12346"),
   )
   behind =
-    contours_behind(work_out(with_dropped(study_of(mended, method: method), 5, true)), figure)
+    contours_behind(work_out(with_dropped(study_of(mended, fit_kind: fit_kind), 5, true)), figure)
   for id in 1..=6 { expect behind.has(id) == ids.contains("{id}") }
 }
 
 test "n shows its misses beside those of the neighbours that were tried" {
   // These come from another program.
-  working = work_out(study_of(mended, method: :weibull))
+  working = work_out(study_of(mended, fit_kind: :weibull))
   expect sources(working, :curve(:shape)).filter_map(it => value_of(working, it)?.exact.text())
     == ["0.0103041 at n = 0.83", "0.0103023 at n = 0.84", "0.0103897 at n = 0.85"]
-  expect sources(work_out(study_of(inverse_square, method: :weibull)), :curve(:shape))
+  expect sources(work_out(study_of(inverse_square, fit_kind: :weibull)), :curve(:shape))
     == [:misses(20), :misses(21)]
 }
 
@@ -259,14 +263,14 @@ test "a power law's volumes can be keyed in, however gentle or steep it is, or c
   scale = each(0.1, 1.0, 100.0)
   rows = [1.0, 1.5, 4.0].map(x => (20.0 * x.pow(-m), (scale * x).powi(2)))
   key_in_the_volumes(work_out(Study {
-    ..study_of(rows, method: :power_law),
+    ..study_of(rows, fit_kind: :power_law),
     near_limit: TypedLimit.of(scale * 0.5.powi(inward)),
     far_limit: TypedLimit.of(scale * 4.0 * 2.0.powi(outward)),
   }))
 }
 
 test "so can those of a power law whose C is too large for any number" {
-  study = study_of([(1000.0, 10_000.0), (0.01, 11_025.0)], method: :power_law)
+  study = study_of([(1000.0, 10_000.0), (0.01, 11_025.0)], fit_kind: :power_law)
   working = work_out(Study { ..study, near_limit: 100.0 })
   expect printed(working, :curve(:coefficient)) == "over 1e308"
 
@@ -284,5 +288,5 @@ test "a Weibull curve's volumes can be keyed in, however gentle or steep it is" 
 ) {
   (n, fall) = (F64(max(shape, 21)) / 100.0, 4.0 * 0.35.powi(gentleness))
   rows = [0.5, 1.0, 1.25, 1.5].map(x => (x.pow(n - 2.0) * (fall * (1.0 - x.pow(n))).exp(), x * x))
-  key_in_the_volumes(work_out(study_of(rows, method: :weibull)))
+  key_in_the_volumes(work_out(study_of(rows, fit_kind: :weibull)))
 }

@@ -18,7 +18,7 @@ pub fn decisions(working: Working) -> Text {
   dropped = working.study.outward().filter(it => it.is_dropped).map(it => precise(it.thickness))
   if not dropped.is_empty() { text += ", without {listed(dropped)} cm" }
 
-  text += ". {working.method().label}"
+  text += ". {working.fit_kind().label}"
   if working.segments()?.joint() is some(joint) { text += ". Break at {significant(joint.x)} km" }
   if working.fit is some(:power_law(_)) {
     limits = End.all.map(end => known(working, :limit(end)).shown.number)
@@ -154,7 +154,7 @@ fn other_working(variant: Variant) -> List<Text> {
   working = variant.working
   var heading = "{variant.title}: {known(working, :total).shown.text()}\n{decisions(working)}"
   if caution_about(working) is some(caution) { heading += "\nCaution: {caution_in_brief(caution)}" }
-  [heading] + sums_of(working, [:total], ", with {working.method().title}")
+  [heading] + sums_of(working, [:total], ", with {working.fit_kind().title}")
 }
 
 // The sums for these numbers, and then for any of the fit's own that they didn't use. Each title

@@ -1,7 +1,7 @@
 import ../rules/geometry { polar }
 import ../rules/helpers { study_of }
 import ../rules/outline { Outline }
-import ../rules/study { Method, Study }
+import ../rules/study { FitKind, Study }
 import ../rules/working { work_out }
 
 // What the download says between its answer and the sentence about the fits, or else its decisions.
@@ -29,7 +29,7 @@ type Steps = List<Step> where 3 <= it.size <= 9
 // Whole centimetres and square kilometres give the bounds exactly, with no float.
 test "a volume has a caution exactly when its contours are out of order or rule it out" (
   steps: Steps,
-  method: Method,
+  fit_kind: FitKind,
   slip: u8,
   spread: Spread,
 ) {
@@ -40,7 +40,7 @@ test "a volume has a caution exactly when its contours are out of order or rule 
   })
 
   // They're pasted from the outside in, so that their ids don't give their order.
-  var study = study_of(rows.reversed().map(((cm, km2)) => (F64(cm), F64(km2))), method: method)
+  var study = study_of(rows.reversed().map(((cm, km2)) => (F64(cm), F64(km2))), fit_kind: fit_kind)
   var kept = List<(Int, Int)>()
   for i, step in steps {
     if step.is_dropped { study.set_dropped(steps.size - i, true) } else { kept.push(rows[i]) }
@@ -85,7 +85,7 @@ type Ring = round_the_vent | far_away | pasted | dropped
 test "a caution names each drawn contour that doesn't enclose the kept one inside it" (
   rings: [Ring; 5],
 ) {
-  var study = Study { method: :one_segment }, inside: Ring? = none, troubles = ""
+  var study = Study { fit_kind: :one_segment }, inside: Ring? = none, troubles = ""
   for i, ring in rings {
     centre = polar(if ring == :round_the_vent { 0.0 } else { 50.0 }, 0.0)
     outline = Outline.through(List.filled_by(6, k => centre + polar(F64(i + 1), F64(k) * 1.047)))

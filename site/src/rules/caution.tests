@@ -1,7 +1,7 @@
 import ./geometry { polar }
 import ./helpers { study_of }
 import ./outline { Outline }
-import ./study { Method }
+import ./study { FitKind }
 import ./variants { trials }
 
 test "each ring is as deep as its inner contour at most, and as its outer one at least" {
@@ -28,9 +28,9 @@ type Fall = Int where 0 <= it <= 5
 
 test "each trial has the caution that making its change would give" (
   steps: [(Place, Fall); 6],
-  method: Method,
+  fit_kind: FitKind,
 ) {
-  var study = Study { method }, cm = 500.0
+  var study = Study { fit_kind }, cm = 500.0
   for i, (place, fall) in steps {
     centre = polar(if place == :far_away { 500.0 } else { 0.0 }, 0.0)
     outline = Outline.through(List.filled_by(4, k => centre + polar(2.0.powi(i), F64(k) * 1.57)))

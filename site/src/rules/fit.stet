@@ -2,13 +2,13 @@
 import ./line { Plotted, Trend, rounding }
 import ./power_law { PowerLaw }
 import ./segments { Segments }
-import ./study { Method }
+import ./study { FitKind }
 import ./weibull { Weibull }
 
 pub type Fit = segments(Segments) | power_law(PowerLaw) | weibull(Weibull)
 
 // What was fitted, which may be one segment where she asked for two.
-pub fn Fit.method(self) -> Method {
+pub fn Fit.kind(self) -> FitKind {
   match self {
     :segments(:one(_)) => :one_segment
     :segments(:two(_, _, _)) => :two_segments

@@ -1,9 +1,9 @@
 import ./line { Line, Plotted }
-import ./study { Method, Study }
+import ./study { FitKind, Study }
 
 // A study of pasted contours, each a thickness and an area. Their ids count from 1.
-pub fn study_of(rows: [(F64, F64)], method: Method = :two_segments) -> Study {
-  var study = Study { method }
+pub fn study_of(rows: [(F64, F64)], fit_kind: FitKind = :two_segments) -> Study {
+  var study = Study { fit_kind }
   for (thickness, area) in rows { study.add(thickness, :pasted(area)) }
   study
 }

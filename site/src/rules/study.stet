@@ -1,4 +1,5 @@
 // Everything that the geologist decides, and that the answer is worked out from.
+import json { Json }
 import ./geometry { Point }
 import ./outline { Outline }
 import ./power_law { End }
@@ -26,18 +27,18 @@ pub fn Contour.outline(self) -> Outline? {
   if @extent is :drawn(outline) { outline } else { none }
 }
 
-// The label stands alone, and the title goes in a sentence.
-pub table Method | label: Str     | title: Str {
-  one_segment    | "One segment"  | "one segment"
-  two_segments   | "Two segments" | "two segments"
-  power_law      | "Power law"    | "the power law"
-  weibull        | "Weibull"      | "Weibull"
+// The four fits that she can ask for. The label stands alone, and the title goes in a sentence.
+pub table FitKind | label: Str     | title: Str {
+  one_segment     | "One segment"  | "one segment"
+  two_segments    | "Two segments" | "two segments"
+  power_law       | "Power law"    | "the power law"
+  weibull         | "Weibull"      | "Weibull"
 }
 
 pub data Study {
   readings: List<Reading> = [],
   contours: List<Contour> = [],
-  method: Method = :two_segments,
+  fit_kind: FitKind = :two_segments,
   // Where she put the break, as a √area in km, or none to leave that to the page. A fit may have to
   // put it elsewhere while a contour is dropped, but never changes this.
   chosen_break: F64? = none,
@@ -47,6 +48,9 @@ pub data Study {
   near_limit: TypedLimit? = none,
   far_limit: TypedLimit? = none,
 }
+
+// Work that's saved in people's browsers has this spelling.
+pub Study is Json { fit_kind as "method" }
 
 pub fn Study.limit(self, end: End) -> TypedLimit? {
   if end == :near { @near_limit } else { @far_limit }

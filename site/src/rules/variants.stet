@@ -1,10 +1,10 @@
 // Other workings to set beside the current one. The page's only measure of uncertainty is how far
 // the answer moves when one decision is changed.
-import ./study { Contour, Method, Study }
+import ./study { Contour, FitKind, Study }
 import ./working { Working, with_dropped, work_out }
 
 // Which working a number belongs to.
-pub type Basis = current | without(id: Int) | fitted(Method) | attempt(id: Int)
+pub type Basis = current | without(id: Int) | fitted(FitKind) | attempt(id: Int)
 
 pub data Variant { basis: Basis, title: Text, working: Working }
 
@@ -21,7 +21,8 @@ spec fn Variant.is_trial_of(self, study: Study) -> Bool {
   tried = @working.study
   match @basis {
     :current => identical(tried, study)
-    :fitted(method) => method != study.method and identical(tried, Study { ..study, method })
+    :fitted(fit_kind) =>
+      fit_kind != study.fit_kind and identical(tried, Study { ..study, fit_kind })
     :without(id) => identical(tried, Study { ..study, contours: tried.contours })
       and tried.contours.size == study.contours.size
       and every i, was in study.contours {
@@ -43,9 +44,9 @@ pub fn trials(current: Working) -> List<Variant> {
   }
 
   // Nor is either curve.
-  claim every method: Method {
-    if method is :power_law | :weibull and method != current.study.method {
-      any trial in result { trial.basis == :fitted(method) }
+  claim every fit_kind: FitKind {
+    if fit_kind is :power_law | :weibull and fit_kind != current.study.fit_kind {
+      any trial in result { trial.basis == :fitted(fit_kind) }
     }
   }
 
@@ -79,21 +80,25 @@ pub fn every_fit(current: Working) -> List<Variant> {
 // With fewer than four areas, two segments are fitted as one, so only one of those two gets a row.
 fn other_fits(current: Working) -> List<Variant> {
   claim every trial in result { trial.is_trial_of(current.study) }
-  claim every method: Method {
-    if method is :power_law | :weibull and method != current.study.method {
-      any trial in result { trial.basis == :fitted(method) }
+  claim every fit_kind: FitKind {
+    if fit_kind is :power_law | :weibull and fit_kind != current.study.fit_kind {
+      any trial in result { trial.basis == :fitted(fit_kind) }
     }
   }
 
   var found = List<Variant>()
-  for method in Method.all {
-    if method == current.study.method { continue }
-    refitted = work_out(Study { ..copy current.study, method })
+  for fit_kind in FitKind.all {
+    if fit_kind == current.study.fit_kind { continue }
+    refitted = work_out(Study { ..copy current.study, fit_kind })
     is_repeat = refitted.segments() is not none
       and (refitted.segments() == current.segments()
         or found.any(it => it.working.segments() == refitted.segments()))
     if is_repeat { continue }
-    found.push(Variant { basis: :fitted(method), title: "With {method.title}", working: refitted })
+    found.push(Variant {
+      basis: :fitted(fit_kind),
+      title: "With {fit_kind.title}",
+      working: refitted,
+    })
   }
 
   found

@@ -11,19 +11,19 @@ test "each kept contour is left out once, and then every other fit is tried" {
 }
 
 test "with four areas, each fit has a trial of all three others" {
-  method = Method.all[each(0..4)]
-  expect bases(study_of(bent, method: method))[7..]
-    == Method.all.filter(it => it != method).map(it => Basis.fitted(it))
+  fit_kind = FitKind.all[each(0..4)]
+  expect bases(study_of(bent, fit_kind: fit_kind))[7..]
+    == FitKind.all.filter(it => it != fit_kind).map(it => Basis.fitted(it))
 }
 
 test "with three areas, there's only one row for a straight fit" {
-  (method, first, second) = each(
-    (Method.one_segment, Method.power_law, Method.weibull),
-    (Method.two_segments, Method.power_law, Method.weibull),
-    (Method.power_law, Method.one_segment, Method.weibull),
-    (Method.weibull, Method.one_segment, Method.power_law),
+  (fit_kind, first, second) = each(
+    (FitKind.one_segment, FitKind.power_law, FitKind.weibull),
+    (FitKind.two_segments, FitKind.power_law, FitKind.weibull),
+    (FitKind.power_law, FitKind.one_segment, FitKind.weibull),
+    (FitKind.weibull, FitKind.one_segment, FitKind.power_law),
   )
-  expect bases(study_of(bent[..3], method: method))[4..] == [:fitted(first), :fitted(second)]
+  expect bases(study_of(bent[..3], fit_kind: fit_kind))[4..] == [:fitted(first), :fitted(second)]
 }
 
 test "a trial with no volume isn't taken for the smallest" {
@@ -33,12 +33,12 @@ test "a trial with no volume isn't taken for the smallest" {
 }
 
 test "a trial gives exactly what making its change would give" (
-  method: Method,
+  fit_kind: FitKind,
   near: TypedLimit?,
   far: TypedLimit?,
 ) {
   study = Study {
-    ..study_of(mended, method: method),
+    ..study_of(mended, fit_kind: fit_kind),
     chosen_break: 9.0,
     near_limit: near,
     far_limit: far,
@@ -47,7 +47,7 @@ test "a trial gives exactly what making its change would give" (
   for trial in trials(work_out(study)) {
     var changed = copy study
     if trial.basis is :without(id) { changed.set_dropped(id, true) }
-    if trial.basis is :fitted(other) { changed.method = other }
+    if trial.basis is :fitted(other) { changed.fit_kind = other }
     expect trial.working == work_out(changed)
   }
 }

@@ -4,7 +4,7 @@ import ./line { Plotted, are_outward, has_two_areas }
 import ./portions { Portions, Zone }
 import ./power_law { PowerLaw }
 import ./segments { Segments, can_break_at, has_four_areas, one_segment, two_segments }
-import ./study { Contour, Method, Study }
+import ./study { Contour, FitKind, Study }
 import ./units { TypedLimit }
 import ./weibull { Weibull, least_shape }
 
@@ -76,17 +76,17 @@ pub fn work_out(study: Study) -> Working {
 
   // She gets segments whenever she asks for them and has two different areas.
   claim (result.segments() is not none)
-    == (study.method is :one_segment | :two_segments and has_two_areas(result.points))
+    == (study.fit_kind is :one_segment | :two_segments and has_two_areas(result.points))
 
   // Contours are too few exactly when they give no fit.
   claim (result.outcome == :refused(:too_few_contours))
-    == (result.fit is none and study.method != :weibull)
+    == (result.fit is none and study.fit_kind != :weibull)
   claim (result.outcome == :refused(:too_few_for_weibull))
-    == (result.fit is none and study.method == :weibull)
+    == (result.fit is none and study.fit_kind == :weibull)
 
   // She gets two segments exactly when she asks for them and has four different areas.
   claim (result.segments() is some(:two(_, _, _)))
-    == (study.method == :two_segments and has_four_areas(result.points))
+    == (study.fit_kind == :two_segments and has_four_areas(result.points))
 
   // The break lies from the second-smallest area to the second-largest.
   claim if result.segments() is some(:two(_, _, joint)) { can_break_at(result.points, joint.x) }
@@ -109,13 +109,13 @@ pub fn work_out(study: Study) -> Working {
 
   // She gets a curve only if she asks for it, and then it's fitted to just those points.
   claim if result.fit is some(:power_law(law)) {
-    study.method == :power_law
+    study.fit_kind == :power_law
       and law.honours(result.points, study.near_limit, study.far_limit)
       and identical(PowerLaw.through(result.points, study.near_limit, study.far_limit), some(law))
   }
 
   claim if result.fit is some(:weibull(curve)) {
-    study.method == :weibull
+    study.fit_kind == :weibull
       and has_four_areas(result.points)
       and identical(Weibull.through(result.points), some(curve))
   }
@@ -150,7 +150,7 @@ pub fn work_out(study: Study) -> Working {
     some(:segments(segments)) => integrate(segments, proof_only(points))
     some(:power_law(law)) => integrate_power_law(law)
     some(:weibull(curve)) => integrate_weibull(curve)
-    none if study.method == :weibull => :refused(:too_few_for_weibull)
+    none if study.fit_kind == :weibull => :refused(:too_few_for_weibull)
     none => :refused(:too_few_contours)
   }
 
@@ -219,7 +219,7 @@ pub proof fn limits_leave_the_measured_portion(
 ) {
   claim if work_out(study) returns before
       and work_out(Study { ..study, near_limit, far_limit }) returns after {
-    (study.method == :power_law or after.outcome == before.outcome)
+    (study.fit_kind == :power_law or after.outcome == before.outcome)
       and if before.outcome is :volume(was) and after.outcome is :volume(now) {
         now.measured == was.measured
       }
@@ -295,7 +295,7 @@ pub fn plot(contour: Contour) -> Plotted {
 fn fit_for(study: Study, points: [Plotted]) -> Fit? {
   proved require are_outward(points)
 
-  match study.method {
+  match study.fit_kind {
     :one_segment | :two_segments => :segments(try segments_for(study, points))
     :power_law => :power_law(try PowerLaw.through(points, study.near_limit, study.far_limit))
     :weibull => :weibull(try Weibull.through(points))
@@ -306,7 +306,7 @@ fn fit_for(study: Study, points: [Plotted]) -> Fit? {
 fn segments_for(study: Study, points: [Plotted]) -> Segments? {
   proved require are_outward(points)
 
-  if study.method == :two_segments and two_segments(points, study.chosen_break) is some(two) {
+  if study.fit_kind == :two_segments and two_segments(points, study.chosen_break) is some(two) {
     return two
   }
 
@@ -367,7 +367,7 @@ pub fn Working.span(self) -> (F64, F64)? {
 }
 
 // What was fitted, or else what she asked for.
-pub fn Working.method(self) -> Method { @fit?.method() else @study.method }
+pub fn Working.fit_kind(self) -> FitKind { @fit?.kind() else @study.fit_kind }
 
 // The straight segments, if that's what was fitted.
 pub fn Working.segments(self) -> Segments? {

@@ -7,7 +7,7 @@ fn total_of(study: Study) -> F64 { F64(work_out(study).cubic_metres() else panic
 test "one segment gives Pyle's 2T₀/k²" {
   // T₀ is 1.28 m, and k is ln 2 for every 2,000 m.
   expected = 2.0 * 1.28 / (2.0.ln() / 2000.0).powi(2)
-  expect total_of(study_of(bent[..3], method: :one_segment)).is_near(expected, 2.0)
+  expect total_of(study_of(bent[..3], fit_kind: :one_segment)).is_near(expected, 2.0)
 }
 
 test "two segments that meet give Fierstein and Nathenson's volume" {
@@ -116,10 +116,10 @@ test "a chosen break survives while there are too few contours for it" {
 
 // The steps cover every thickness and area that the page accepts.
 test "any contours have an outcome, which doesn't depend on their order" (steps: List<(u8, u8)>) {
-  method = each(Method.one_segment, Method.two_segments, Method.power_law, Method.weibull)
+  fit_kind = each(FitKind.one_segment, FitKind.two_segments, FitKind.power_law, FitKind.weibull)
   rows = steps.map(((a, b)) => (0.001 * 1.074.powi(a), 0.001 * 1.111.powi(b)))
-  expect work_out(study_of(rows, method: method)).outcome
-    == work_out(study_of(rows.reversed(), method: method)).outcome
+  expect work_out(study_of(rows, fit_kind: fit_kind)).outcome
+    == work_out(study_of(rows.reversed(), fit_kind: fit_kind)).outcome
 }
 
 test "a steep pair of outer contours doesn't pile up ash inside them" {
@@ -159,8 +159,8 @@ test "areas that all but coincide still get lines that are numbers" (
 
   // A curve may take such areas for one, but it's always fitted to those that are well apart.
   apart = Set.of(crowd.map(it => max(Int(it.1), 1))).size > 1
-  for (method, needed) in [(Method.power_law, 2), (Method.weibull, 4)] {
-    has_fit = work_out(study_of(rows, method: method)).fit is not none
+  for (fit_kind, needed) in [(FitKind.power_law, 2), (FitKind.weibull, 4)] {
+    has_fit = work_out(study_of(rows, fit_kind: fit_kind)).fit is not none
     if apart or areas < needed { expect has_fit == (areas >= needed) }
   }
 }
@@ -204,7 +204,12 @@ test "contours read off two lines get the ash that's under those lines" (
 }
 
 test "limits that are nudged are remembered, and hold again once there's room for them" {
-  study = Study { ..study_of(inverse_square, method: :power_law), near_limit: 3.0, far_limit: 15.0 }
+  study = Study {
+    ..study_of(inverse_square, fit_kind: :power_law),
+    near_limit: 3.0,
+    far_limit: 15.0,
+  }
+
   expect work_out(study).portions()
     == Portions { near: 4_000_000, measured: 18_420_681, distant: 0 }
   dropped = with_dropped(study, 1, true)
@@ -217,16 +222,16 @@ test "limits that are nudged are remembered, and hold again once there's room fo
 test "the power law's limits never change its measured portion" (near: u8?, far: u8?) {
   limits = [near, far].map(it => TypedLimit.of(0.001 * 1.0749.powi(try it)))
   (near_limit, far_limit) = (limits[0], limits[1])
-  working = work_out(Study { ..study_of(mended, method: :power_law), near_limit, far_limit })
+  working = work_out(Study { ..study_of(mended, fit_kind: :power_law), near_limit, far_limit })
   expect working.portions()?.measured == 21_863_953
 }
 
 test "contours that thicken outward, or are level, give no volume under any fit" {
   step = each(0.0, 1.0)
   rows = List.filled_by(4, i => (1.0 + step * F64(i), 100.0 * F64(i + 1).powi(2)))
-  for method in Method.all {
-    reason: Refusal = if method == :weibull { :never_runs_out } else { :does_not_thin }
-    expect work_out(study_of(rows, method: method)).outcome == :refused(reason)
+  for fit_kind in FitKind.all {
+    reason: Refusal = if fit_kind == :weibull { :never_runs_out } else { :does_not_thin }
+    expect work_out(study_of(rows, fit_kind: fit_kind)).outcome == :refused(reason)
   }
 }
 
@@ -238,24 +243,24 @@ test "the Weibull curve gives the first of its reasons that applies" {
     (-2.0, 4, Refusal.unsettled),
   )
   rows = [2.0, 4.0, 10.0, 20.0][..count].map(x => (400.0 * x.pow(power), x * x))
-  expect work_out(study_of(rows, method: :weibull)).outcome == :refused(reason)
+  expect work_out(study_of(rows, fit_kind: :weibull)).outcome == :refused(reason)
 
   rising = [2.0, 4.0, 10.0, 20.0].map(x => (x.pow(-1.8) * x.pow(0.2).exp(), x * x))
-  working = work_out(study_of(rising, method: :weibull))
+  working = work_out(study_of(rising, fit_kind: :weibull))
   expect working.fit is some(:weibull(curve)) and curve.shape == 20
   expect working.outcome == :refused(:never_runs_out)
 }
 
 test "a curve's volume is refused too if no eruption could have it" {
-  steep = study_of([(1000.0, 100.0), (1.0, 400.0)], method: :power_law)
+  steep = study_of([(1000.0, 100.0), (1.0, 400.0)], fit_kind: :power_law)
   expect work_out(steep).outcome is :volume(_)
   expect work_out(Study { ..steep, near_limit: 0.001 }).outcome == :refused(:too_large(:near))
-  gentle = Study { ..study_of([(10.0, 4.0), (9.0, 400.0)], method: :power_law), far_limit: 1e5 }
+  gentle = Study { ..study_of([(10.0, 4.0), (9.0, 400.0)], fit_kind: :power_law), far_limit: 1e5 }
   expect work_out(gentle).outcome == :refused(:too_large(:distant))
 
-  method = each(Method.power_law, Method.weibull)
-  vast = study_of(mended.map(((cm, km2)) => (cm * 3000.0, km2 * 1e5)), method: method)
+  fit_kind = each(FitKind.power_law, FitKind.weibull)
+  vast = study_of(mended.map(((cm, km2)) => (cm * 3000.0, km2 * 1e5)), fit_kind: fit_kind)
   expect work_out(vast).outcome == :refused(:too_large(:near))
   dusting = [(0.004, 0.001), (0.003, 0.0015), (0.002, 0.002), (0.001, 0.0025)]
-  expect work_out(study_of(dusting, method: method)).outcome == :refused(:too_small)
+  expect work_out(study_of(dusting, fit_kind: fit_kind)).outcome == :refused(:too_small)
 }

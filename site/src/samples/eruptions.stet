@@ -56,7 +56,7 @@ const gale = Plume {
   profile: [(10.0, 11.0), (8.0, 17.5), (6.0, 24.5), (5.0, 30.0)],
 }
 
-const gale_study = Study { ..gale.study(), method: :one_segment, density: 800 }
+const gale_study = Study { ..gale.study(), fit_kind: :one_segment, density: 800 }
 
 const phoned_in_study =
   from_areas([(30.0, 14.0), (15.0, 38.0), (8.0, 72.0), (3.0, 210.0), (1.5, 430.0), (7.0, 740.0)])

@@ -50,7 +50,7 @@ pub live trials = variants.trials(@current)
 // The chosen fit and the others, in the order of their buttons.
 pub live fits = @trials
   .filter(it => it.basis is :current | :fitted(_))
-  .sorted_by(it => Int(it.working.study.method))
+  .sorted_by(it => Int(it.working.study.fit_kind))
 
 pub live attempts = @notebook.attempts.map(it => it.variant())
 

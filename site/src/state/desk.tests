@@ -72,3 +72,15 @@ test "she's told when her saved work can't be read, and only then" {
   tab.reload()
   expect tab.has_text(css(".unread"), "can’t be read")
 }
+
+test "a study's fit and limits are read and saved under the names that saved work has" {
+  contours = `[{"id":1,"thickness":100,"extent":{"pasted":4}},`
+    + `{"id":2,"thickness":1,"extent":{"pasted":400}}]`
+  saved = `{"contours":` + contours + `,"method":"power_law","near_limit":0.5,"far_limit":200}`
+  tab = open_on("Your own")
+  tab.store(:local, "notebooks", `{"notebooks":{"own":{"study":` + saved + `}}}`)
+  tab.reload()
+  expect tab.texts(css(".limits .figure")) == ["0.5 km", "200 km"]
+  tab.click("One segment")
+  expect tab.stored(:local, "notebooks")?.contains(`"method":"one_segment"`) == true
+}

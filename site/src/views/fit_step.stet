@@ -2,7 +2,7 @@ import ../charts/thinning_plot { ThinningPlot }
 import ../explain/summary { reason_for }
 import ../rules/fit as fit { Fit }
 import ../rules/segments { Placement, Segments }
-import ../rules/study { Method }
+import ../rules/study { FitKind }
 import ../state/desk
 import ./limit_fields { LimitFields }
 import ./number { Number }
@@ -21,7 +21,7 @@ pub view FitStep(from: F64, to: F64) {
     </p>
     <div class="toolbar">
       <div class="segmented" role="group" aria-label="Fit">
-        for method in Method.all { <MethodButton method={method}/> }
+        for fit_kind in FitKind.all { <FitButton fit_kind={fit_kind}/> }
       </div>
       if desk.current.segments()?.joint() is some(joint) {
         <BreakStatus placement={joint.placement}/>
@@ -36,7 +36,7 @@ pub view FitStep(from: F64, to: F64) {
       </p>
     }
     if desk.current.segments() is some(segments) {
-      for caution in cautions(segments, desk.study.method) { <p class="caution">{caution}</p> }
+      for caution in cautions(segments, desk.study.fit_kind) { <p class="caution">{caution}</p> }
     }
     if fit is some(:power_law(_)) and desk.current.points.size == 2 {
       <p class="caution">"The power law rests on only two contours, so nothing checks it."</p>
@@ -45,12 +45,12 @@ pub view FitStep(from: F64, to: F64) {
   </Step>
 }
 
-view MethodButton(method: Method) {
+view FitButton(fit_kind: FitKind) {
   <button
-    aria-pressed={desk.study.method == method}
-    on.click={desk.change(it => it.method = method)}
+    aria-pressed={desk.study.fit_kind == fit_kind}
+    on.click={desk.change(it => it.fit_kind = fit_kind)}
   >
-    {method.label}
+    {fit_kind.label}
   </button>
 }
 
@@ -109,9 +109,9 @@ view TypicalMisses() {
   <div class="misses">
     <p>"Each fit’s typical miss, in ln(thickness)"</p>
     <dl>
-      for variant in fits key variant.working.study.method.name {
+      for variant in fits key variant.working.study.fit_kind.name {
         <div class.chosen={variant.basis == :current}>
-          <dt>{variant.working.method().label}</dt>
+          <dt>{variant.working.fit_kind().label}</dt>
           <dd><Number figure={:typical_miss} basis={variant.basis}/></dd>
         </div>
       }
@@ -119,9 +119,9 @@ view TypicalMisses() {
   </div>
 }
 
-fn cautions(segments: Segments, method: Method) -> List<Text> {
+fn cautions(segments: Segments, fit_kind: FitKind) -> List<Text> {
   var found = List<Text>()
-  if method == :two_segments and segments is :one(_) {
+  if fit_kind == :two_segments and segments is :one(_) {
     found.push("Two segments need four contours of different areas, so there’s only one for now.")
   }
 

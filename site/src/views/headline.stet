@@ -62,8 +62,8 @@ view AmongTheFits() {
       match wording {
         :words(words) => "{words}"
         :total(basis) => {
-          method = desk.variant(basis)?.working.method() else continue
-          <Number figure={:total} basis={basis} description="Total volume with {method.title}"/>
+          fit_kind = desk.variant(basis)?.working.fit_kind() else continue
+          <Number figure={:total} basis={basis} description="Total volume with {fit_kind.title}"/>
         }
       }
     }
