@@ -80,7 +80,7 @@ main { display: grid; grid-template-columns: minmax(0, 1fr) 340px; gap: 32px; }
 label.inline { display: flex; gap: 0.5rem; align-items: center; }
 label.inline input { width: 4.5rem; }
 .hint { color: var(--faint-ink); font-size: 0.85rem; line-height: 1.25; }
-p.caution { padding-left: 0.75rem; border-left: 3px solid var(--ink); font: 0.95rem/1.4 var(--font-sans); }
+p.callout { padding-left: 0.75rem; border-left: 3px solid var(--ink); font: 0.95rem/1.4 var(--font-sans); }
 p.unread { margin-top: 1.25rem; }
 
 .hatch-line { fill: var(--ember); }

@@ -103,7 +103,7 @@ view HistoryButtons() {
 view Article() {
   <article>
     if desk.is_unreadable {
-      <p class="caution unread" role="alert">
+      <p class="callout unread" role="alert">
         <strong>"The work that’s saved in this browser can’t be read. "</strong>
         "The page has started afresh, and your next change will take its place."
       </p>

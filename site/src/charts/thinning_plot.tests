@@ -68,7 +68,7 @@ test "the page says so when there are too few contours for two segments" {
   tab.click("Two segments")
   expect tab.is_visible("The outer segment spans only two contours, so nothing checks it.")
   tab.click("Drop the 8 cm contour")
-  expect tab.has_text(css(".fit .caution"), "there’s only one for now")
+  expect tab.has_text(css(".fit .callout"), "there’s only one for now")
 }
 
 test "the hatching and the dashes lie outside the contours, and each dash extends its own segment" {

@@ -1,21 +1,23 @@
-// A straight line through ln(thickness) against √area, and the volume of ash that it stands for.
-// The method is Pyle's (1989), as Fierstein and Nathenson (1992) extended it to two segments.
+// Least-squares lines, which every fit is made from, and the volume of ash under a segment's line.
+// What x and y are depends on the fit:
+// - for segments, √area in km and ln(thickness in cm), as on the plot
+// - for the power law, ln(√area) and ln(thickness)
+// - for the Weibull curve, (√area)^n and ln(thickness) − (n − 2) ln(√area).
 
 // One centimetre of ash over one square kilometre.
 pub const cubic_metres_per_cm_km2 = 10_000.0
 
-// A line whose thickness changes by less than this fraction across its points is level. Otherwise
-// rounding could give a level line a slope of 1e-17, and so a volume.
+// A line whose y changes by less than this across its points is level. Otherwise rounding could
+// give a level line a slope of 1e-17, and so a volume.
 const least_change = 1e-6
 
 // Two places, or two fits' misses, that are closer than this differ only by rounding.
 pub const rounding = 1e-10
 
-// A contour on the plot, where x is its √area in km, and y is the natural log of its thickness in
-// cm.
+// The contour with this id, on one fit's axes. A Working's own points are on the plot's.
 pub data Plotted { id: Int, x: F64, y: F64 }
 
-// The points are in order of √area, and each is a finite way from the vent.
+// The points are in order of x, which is finite and never negative, as a √area is.
 pub spec fn are_outward(points: [Plotted]) -> Bool {
   every i, point in points {
     0.0 <= point.x and point.x.is_finite() and every j in 0..i { points[j].x <= point.x }
@@ -28,9 +30,9 @@ pub spec fn has_two_areas(points: [Plotted]) -> Bool {
   }
 }
 
-// A line through the spot (x, y). `thinning` is the k in T = T₀ e^(−kx), which is positive if the
-// ash thins with distance. The prover can't bound a logarithm, so that these are all numbers is
-// checked whenever a line is made.
+// A line through the spot (x, y), which falls by `thinning` for each step of x. For a segment,
+// that's the k in T = T₀ e^(−kx). The prover can't bound a logarithm, so that these are all numbers
+// is checked whenever a line is made.
 pub data Line { x: F64, y: F64, thinning: F64 }
   where x.is_finite() and y.is_finite() and thinning.is_finite()
 
@@ -66,7 +68,7 @@ pub fn Trend.weight_at(self, x: F64) -> F64 {
 }
 
 // The line that's closest to the points, of those that pass through (x, y). `span` is the stretch
-// of √area that it will cover.
+// of x that it will cover.
 pub fn Trend.pinned_at(self, x: F64, y: F64, span: F64) -> Line {
   (count, across, up) = (F64(@points.size), @line.x - x, @line.y - y)
   slope = (@sum_xy + count * across * up) / (@sum_xx + count * across * across)
@@ -79,6 +81,7 @@ fn thinning_of(slope: F64, span: F64) -> F64 {
 
 pub fn Line.y_at(self, x: F64) -> F64 { @y - @thinning * (x - @x) }
 
+// This is in cm where y is ln(thickness), which it isn't on the Weibull curve's axes.
 pub fn Line.thickness_at(self, x: F64) -> F64 { @y_at(x).exp() }
 
 // The sum of the squares of the points' heights above or below the line.
@@ -90,6 +93,9 @@ pub fn Line.crossing(self, other: Line) -> F64? {
   if @thinning == other.thinning { return none }
   (@y_at(0.0) - other.y_at(0.0)) / (@thinning - other.thinning)
 }
+
+// The rest of this file is only for segments, so x is √area. The method is Pyle's (1989), as
+// Fierstein and Nathenson (1992) extended it to two segments.
 
 // The cubic metres that lie outside the contour whose √area is x, however far the ash goes.
 pub fn Line.volume_beyond(self, x: F64) -> F64 {

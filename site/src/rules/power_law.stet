@@ -12,8 +12,8 @@ pub type Origin = blank | typed | nudged
 // The √area at which the power law levels off, or ends.
 pub data Limit { x: F64, origin: Origin }
 
-// `trend` is the line of ln(thickness) against ln x, so its thinning rate is m. The contours run
-// from `from` to `to`.
+// `trend` is the line of ln(thickness) against ln x, so its thinning rate is m. The contours'
+// √areas run from `from` to `to`.
 pub data PowerLaw { trend: Trend, from: F64, to: F64, near: Limit, far: Limit }
 
 // It runs from the innermost contour to the outermost, and each limit is where she typed it, or as

@@ -10,7 +10,7 @@ pub type Shape = Int where least_shape <= it <= greatest_shape
 pub const least_shape = 20
 const greatest_shape = 200
 
-// `trend` is the straight line for that n, and the contours run from `from` to `to`.
+// `trend` is the straight line for that n, and the contours' √areas run from `from` to `to`.
 pub data Weibull { shape: Shape, trend: Trend, from: F64, to: F64 }
 
 // This is none unless there are four different areas. The points are in order of x.

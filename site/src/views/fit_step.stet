@@ -3,6 +3,7 @@ import ../explain/summary { reason_for }
 import ../rules/fit as fit { Fit }
 import ../rules/segments { Placement, Segments }
 import ../rules/study { FitKind }
+import ../rules/working { Working }
 import ../state/desk
 import ./limit_fields { LimitFields }
 import ./number { Number }
@@ -31,16 +32,11 @@ pub view FitStep(from: F64, to: F64) {
     <ThinningPlot fit={fit} from={from} to={to}/>
     if fit is some(found) { <Equations fit={found}/> }
     if desk.current.outcome is :refused(refusal) {
-      <p class="caution">
+      <p class="callout">
         <strong>"The working stops here. "</strong> {reason_for(desk.current, refusal)}
       </p>
     }
-    if desk.current.segments() is some(segments) {
-      for caution in cautions(segments, desk.study.fit_kind) { <p class="caution">{caution}</p> }
-    }
-    if fit is some(:power_law(_)) and desk.current.points.size == 2 {
-      <p class="caution">"The power law rests on only two contours, so nothing checks it."</p>
-    }
+    for note in notes_under_plot(desk.current) { <p class="callout">{note}</p> }
     <TypicalMisses/>
   </Step>
 }
@@ -119,9 +115,20 @@ view TypicalMisses() {
   </div>
 }
 
-fn cautions(segments: Segments, fit_kind: FitKind) -> List<Text> {
+// These aren't cautions, so the headline and the download don't have them.
+fn notes_under_plot(working: Working) -> List<Text> {
+  match working.fit {
+    some(:segments(segments)) => notes_about(segments, working.study.fit_kind)
+    some(:power_law(_)) if working.points.size == 2 => [
+      "The power law rests on only two contours, so nothing checks it.",
+    ]
+    else => []
+  }
+}
+
+fn notes_about(segments: Segments, asked_for: FitKind) -> List<Text> {
   var found = List<Text>()
-  if fit_kind == :two_segments and segments is :one(_) {
+  if asked_for == :two_segments and segments is :one(_) {
     found.push("Two segments need four contours of different areas, so there’s only one for now.")
   }
 

@@ -126,9 +126,8 @@ test "an inner segment that doesn't thin gets a note on the plot and under it, b
   tab.press_in("Break between the segments", "home")
   expect tab.texts(figure(".fit", "The break between the segments")) == ["4.00 km"]
   expect answer(tab)[0] == "65.0 million m³" and tab.count(css(".headline .caution")) == 0
-  expect tab.is_visible(
-    "The inner segment doesn’t thin with distance, so the near portion may be far too small."
-  )
+  expect tab.texts(css(".fit .callout"))
+    .has("The inner segment doesn’t thin with distance, so the near portion may be far too small.")
   expect tab.texts(css(".plot .annotation")) == [
     "At the vent the line reaches 59.9 cm",
     "The inner segment doesn’t thin with distance",

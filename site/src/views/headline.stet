@@ -50,7 +50,7 @@ view Answer(portions: Portions) {
 }
 
 view FullCaution(caution: Caution) {
-  <p class="caution" role="status">
+  <p class="callout caution" role="status">
     <strong>"Caution: "</strong>
     <Phrase terms={caution_in_full(caution)} is_exact={true}/>
   </p>

@@ -26,7 +26,7 @@ pub view TrialsStep() {
         <div>"{variant.title}" <BriefCaution caution={@cautions.get(variant.basis)}/></div>
       }
     </Comparison>
-    <p class="caution">
+    <p class="callout">
       "This isn’t a confidence interval. Every trial assumes that its own fit holds through the "
       "hatching, and the power law’s depend on its limits too. A real deposit may follow none of "
       "these fits there, so the true volume may be larger or smaller than any of them."

@@ -60,7 +60,7 @@ view DenseRock() {
       </label>
     </div>
     if dense_rock_of(desk.current) is none {
-      <p class="caution" role="status">{reason_for_no_dense_rock(desk.study)}</p>
+      <p class="callout" role="status">{reason_for_no_dense_rock(desk.study)}</p>
     } else {
       <SumOfPortions
         portions={Zone.all.map(zone => Figure.dense_portion(zone))}
