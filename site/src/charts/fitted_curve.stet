@@ -1,6 +1,6 @@
 // The power law or the Weibull curve, as it's drawn on the plot.
 import ../explain/figures { CurveFact, Figure }
-import ../explain/sum { Term }
+import ../explain/phrase { Term }
 import ../rules/fit { Fit }
 import ../rules/power_law { End }
 import ../state/selection
@@ -42,7 +42,7 @@ fn path_of(fit: Fit, places: [F64], across: Scale, up: Scale) -> Text {
 }
 
 // A note on the plot, which belongs above the curve at x.
-pub data Remark { title: Text, terms: List<Term>, x: F64, is_extrapolated: Bool = false }
+pub data Remark { title: Text, terms: List<Term<Figure>>, x: F64, is_extrapolated: Bool = false }
 
 // `edge` is the greatest √area on the plot.
 pub fn remarks_on(fit: Fit, edge: F64) -> List<Remark> {
@@ -51,13 +51,13 @@ pub fn remarks_on(fit: Fit, edge: F64) -> List<Remark> {
     :power_law(law) => [
       Remark {
         title: "The near limit",
-        terms: [:signs("levels the ash inside "), :number(:limit(:near))],
+        terms: [:words("levels the ash inside "), :number(:limit(:near))],
         x: law.near.x,
         is_extrapolated: true,
       },
       Remark {
         title: if law.far.x > edge { "The far limit, off the plot →" } else { "The far limit" },
-        terms: [:signs("ends the ash at "), :number(:limit(:far))],
+        terms: [:words("ends the ash at "), :number(:limit(:far))],
         x: min(law.far.x, edge),
         is_extrapolated: true,
       },
@@ -68,10 +68,10 @@ pub fn remarks_on(fit: Fit, edge: F64) -> List<Remark> {
       },
     ]
     :weibull(curve) => {
-      sizes: List<Term> = if curve.fall() > 0.0 {
+      sizes: List<Term<Figure>> = if curve.fall() > 0.0 {
         named(", λ = ", :lambda) + named(", θ = ", :theta)
       } else {
-        [:signs(", and never runs out")]
+        [:words(", and never runs out")]
       }
 
       [
@@ -85,4 +85,6 @@ pub fn remarks_on(fit: Fit, edge: F64) -> List<Remark> {
   }
 }
 
-fn named(name: Str, fact: CurveFact) -> List<Term> { [:signs(name), :number(Figure.curve(fact))] }
+fn named(name: Str, fact: CurveFact) -> List<Term<Figure>> {
+  [:words(name), :number(Figure.curve(fact))]
+}

@@ -11,7 +11,8 @@ import ../state/desk
 import ../state/layout
 import ../state/selection
 import ../views/hatch { Hatch }
-import ../views/number { Number, Phrase }
+import ../views/number { Number }
+import ../views/phrase { Phrase }
 import ./break_handle { BreakHandle }
 import ./fitted_curve { FittedCurve, Remark, remarks_on }
 import ./parts { Annotation, RootAreaAxis, annotation_width, root_area_scale }
@@ -239,14 +240,17 @@ view CurveRemarks(fit: Fit) {
       spot={spots[i]}
       class={if remark.is_extrapolated { "extrapolated" } else { "only" }}
     >
-      <strong>{remark.title}</strong> <Phrase terms={remark.terms}/>
+      <strong>{remark.title}</strong>
+      <Phrase terms={remark.terms}>
+        view number(figure) { <Number figure={figure}/> }
+      </Phrase>
     </Annotation>
   }
 }
 
 fn places_above_curve(fit: Fit, remark: Remark) -> List<Patch> {
   width = remark.terms.sum(term => match term {
-    :signs(words) => letter_width * F64(words.char_count())
+    :words(words) => letter_width * F64(words.char_count())
     :number(figure) => 9.0 * letters_in(figure)
   })
 

@@ -4,24 +4,24 @@ import ../rules/printing { listed }
 import ../rules/study { FitKind }
 import ../rules/variants { Basis, Variant, extremes }
 import ../rules/working { Working }
+import ./phrase { Term }
 
-pub type Wording = words(Text) | total(Basis)
-
-// `fits` has the current working, and one for each other fit. There's no sentence without a volume.
-pub fn among_the_fits(current: Working, fits: [Variant]) -> List<Wording> {
+// `fits` has the current working, and one for each other fit. Each number in the sentence is the
+// total of the fit that it names. There's no sentence without a volume.
+pub fn among_the_fits(current: Working, fits: [Variant]) -> List<Term<Basis>> {
   if current.portions() is none { return [] }
   (least, greatest) = extremes(fits) else panic("the current fit is one of the fits")
   refused = fits.filter(it => it.working.portions() is none).map(it => it.working.fit_kind())
 
   opening = "This answer uses {current.fit_kind().title}"
     + (if current.fit_kind() != current.study.fit_kind { " in place of two" } else { "" })
-  volumes: List<Wording> = if fits.size - refused.size == 1 {
-    [:words("{opening}, which gives "), :total(least)]
+  volumes: List<Term<Basis>> = if fits.size - refused.size == 1 {
+    [:words("{opening}, which gives "), :number(least)]
   } else {
-    [:words("{opening}, and the fits run from "), :total(least), :words(" to "), :total(greatest)]
+    [:words("{opening}, and the fits run from "), :number(least), :words(" to "), :number(greatest)]
   }
 
-  volumes + [Wording.words(ending(refused))]
+  volumes + [Term<Basis>.words(ending(refused))]
 }
 
 fn ending(refused: [FitKind]) -> Text {

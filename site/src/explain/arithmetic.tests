@@ -80,7 +80,7 @@ fn written_out(working: Working, sum: Sum) -> Text {
   terms = sum.lines.flat_map(line => line)
   terms
     .map(term => match term {
-      :signs(signs) => signs
+      :words(signs) => signs
       :number(figure) => printed(working, figure)
     })
     .join("")

@@ -1,9 +1,8 @@
 // A sum as it's written out, with its numbers left as names so that each can be selected in turn.
 import ./figures { Figure }
+import ./phrase { Term }
 
-pub type Term = signs(Text) | number(Figure)
-
-pub type Sum { pub readonly lines: List<List<Term>> }
+pub type Sum { pub readonly lines: List<List<Term<Figure>>> }
 
 // A number that was measured or chosen has no sum, and nor does a count.
 pub data Explanation {
@@ -16,16 +15,16 @@ pub data Explanation {
 
 // Each # in the pattern stands for the next of the figures.
 pub fn Sum.new(pattern: Str, figures: [Figure]) -> Sum {
-  var lines = List<List<Term>>(), used = 0
+  var lines = List<List<Term<Figure>>>(), used = 0
   for line in pattern.lines() {
-    var terms = List<Term>()
+    var terms = List<Term<Figure>>()
     for i, signs in line.split('#').list() {
       if i > 0 {
         terms.push(:number(figures[used]))
         used += 1
       }
 
-      if not signs.is_empty() { terms.push(:signs(signs)) }
+      if not signs.is_empty() { terms.push(:words(signs)) }
     }
 
     lines.push(terms)

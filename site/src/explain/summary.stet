@@ -5,12 +5,12 @@ import ../rules/portions { Zone }
 import ../rules/power_law { End }
 import ../rules/printing { listed, precise, significant }
 import ../rules/study { Study }
-import ../rules/variants { Variant, every_fit }
+import ../rules/variants { Basis, Variant, every_fit }
 import ../rules/working { Refusal, Working }
-import ./among_fits { Wording, among_the_fits }
+import ./among_fits { among_the_fits }
 import ./arithmetic { explain }
 import ./figures { Figure, value_of }
-import ./sum { Term }
+import ./phrase { Term, spelled }
 
 // The choices that tell one attempt from another.
 pub fn decisions(working: Working) -> Text {
@@ -81,17 +81,17 @@ pub fn reason_for_no_dense_rock(study: Study) -> Text {
 }
 
 // The headline and the download both print this, with its numbers to the cubic metre.
-pub fn caution_in_full(caution: Caution) -> List<Term> {
+pub fn caution_in_full(caution: Caution) -> List<Term<Figure>> {
   match caution {
     :doubted(doubted) => [
-      :signs(doubted.map(it => "The {it.contour.name()} contour {it.doubt.trouble}.").join(" ")),
+      :words(doubted.map(it => "The {it.contour.name()} contour {it.doubt.trouble}.").join(" ")),
     ]
     :poor_fit(bound) => [
-      :signs("The fit follows the contours poorly. Its measured "),
+      :words("The fit follows the contours poorly. Its measured "),
       :number(:portion(:measured)),
-      :signs(" is {past(bound)} that the rings between them can hold, "),
+      :words(" is {past(bound)} that the rings between them can hold, "),
       :number(:bound(bound)),
-      :signs("."),
+      :words("."),
     ]
   }
 }
@@ -115,11 +115,11 @@ pub fn report(title: Str, working: Working) -> Text {
 
   var paragraphs: List<Text> = ["How Much Ash Fell: {title}", verdict(working)]
   if caution_about(working) is some(caution) {
-    paragraphs.push("Caution: " + caution_in_full(caution).map(it => spelled(working, it)).join(""))
+    paragraphs.push("Caution: " + spelled_exactly(working, caution_in_full(caution)))
   }
 
   fits = every_fit(working)
-  sentence = among_the_fits(working, fits).map(it => worded(fits, it)).join("")
+  sentence = spelled(among_the_fits(working, fits), basis => total_among(fits, basis))
   if not sentence.is_empty() { paragraphs.push(sentence) }
 
   paragraphs.extend([decisions(working), contours.join("\n")])
@@ -168,15 +168,9 @@ fn sums_of(working: Working, figures: [Figure], whose: Str) -> List<Text> {
   paragraphs
 }
 
-fn worded(fits: [Variant], wording: Wording) -> Text {
-  match wording {
-    :words(words) => words
-    :total(basis) => {
-      variant =
-        fits.first_where(it => it.basis == basis) else panic("the sentence names only the fits")
-      known(variant.working, :total).shown.text()
-    }
-  }
+fn total_among(fits: [Variant], basis: Basis) -> Text {
+  variant = fits.first_where(it => it.basis == basis) else panic("the sentence names only the fits")
+  known(variant.working, :total).shown.text()
 }
 
 fn verdict(working: Working) -> Text {
@@ -209,18 +203,15 @@ fn write_sums(
       write_sums(working, source, whose, edit written, edit paragraphs)
     }
 
-    sum.lines.map(line => line.map(term => spelled(working, term)).join("")).join(" ")
+    sum.lines.map(line => spelled_exactly(working, line)).join(" ")
   }
 
   value = known(working, figure)
   paragraphs.push("{value.title}{whose}\n  {steps}\n  = {value.exact.text()}")
 }
 
-fn spelled(working: Working, term: Term) -> Text {
-  match term {
-    :signs(signs) => signs
-    :number(figure) => known(working, figure).in_a_sum()
-  }
+fn spelled_exactly(working: Working, terms: [Term<Figure>]) -> Text {
+  spelled(terms, figure => known(working, figure).in_a_sum())
 }
 
 fn known(working: Working, figure: Figure) -> figures.Value {

@@ -4,7 +4,8 @@ import ../explain/summary { caution_in_full, reason_for }
 import ../rules/caution { Caution, caution_about }
 import ../rules/portions { Portions, Zone }
 import ../state/desk
-import ./number { Number, Phrase }
+import ./number { Number }
+import ./phrase { Phrase }
 
 pub view Headline() {
   <section id="answer" class="headline" aria-label="The answer">
@@ -52,21 +53,20 @@ view Answer(portions: Portions) {
 view FullCaution(caution: Caution) {
   <p class="callout caution" role="status">
     <strong>"Caution: "</strong>
-    <Phrase terms={caution_in_full(caution)} is_exact={true}/>
+    <Phrase terms={caution_in_full(caution)}>
+      view number(figure) { <Number figure={figure} is_exact={true}/> }
+    </Phrase>
   </p>
 }
 
 view AmongTheFits() {
   <p class="among-fits">
-    for i, wording in among_the_fits(desk.current, desk.fits) key i {
-      match wording {
-        :words(words) => "{words}"
-        :total(basis) => {
-          fit_kind = desk.variant(basis)?.working.fit_kind() else continue
-          <Number figure={:total} basis={basis} description="Total volume with {fit_kind.title}"/>
-        }
+    <Phrase terms={among_the_fits(desk.current, desk.fits)}>
+      view number(basis) {
+        fit_kind = desk.variant(basis)?.working.fit_kind() else return
+        <Number figure={:total} basis={basis} description="Total volume with {fit_kind.title}"/>
       }
-    }
+    </Phrase>
   </p>
 }
 

@@ -11,6 +11,7 @@ import ./attempts { KeepButton }
 import ./contour_buttons { ContourButtons }
 import ./headline { PortionBar }
 import ./number { Number }
+import ./phrase { Phrase }
 
 pub view Margin() {
   <aside
@@ -98,12 +99,9 @@ view Arithmetic(working: Working, figure: Figure) {
 view WrittenSum(working: Working, sum: Sum) {
   for row, line in sum.lines key row {
     <p class="sum">
-      for column, term in line key column {
-        match term {
-          :signs(signs) => "{signs}"
-          :number(source) => <Source working={working} figure={source}/>
-        }
-      }
+      <Phrase terms={line}>
+        view number(source) { <Source working={working} figure={source}/> }
+      </Phrase>
     </p>
   }
 }

@@ -1,5 +1,4 @@
 import ../explain/figures { Figure, value_of }
-import ../explain/sum { Term }
 import ../rules/variants { Basis }
 import ../state/desk
 import ../state/selection
@@ -25,14 +24,4 @@ pub view Number(
   >
     {if is_exact { value.exact.text() } else { value.shown.text() }}
   </button>
-}
-
-// Words with some of the current working's numbers among them.
-pub view Phrase(terms: [Term], is_exact: Bool = false) {
-  for i, term in terms key i {
-    match term {
-      :signs(words) => "{words}"
-      :number(figure) => <Number figure={figure} is_exact={is_exact}/>
-    }
-  }
 }

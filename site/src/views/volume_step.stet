@@ -30,14 +30,14 @@ pub view MassStep() {
       "the density that you measured."
     </p>
     <div class="big-sum">
-      <Term label="Volume" figure={:total}/>
+      <CaptionedNumber label="Volume" figure={:total}/>
       <span>"×"</span>
       <label class.lit={selection.is_lit(:density)}>
         <span class="term-label">"Density in kg/m³"</span>
         <StudyField inputmode="numeric" held="{desk.study.density}" on.entry={set_density(value)}/>
       </label>
       <span>"="</span>
-      <Term label="Mass" figure={:mass} class="outcome"/>
+      <CaptionedNumber label="Mass" figure={:mass} class="outcome"/>
     </div>
     <p>
       "Eruptions are compared by their dense-rock volume, which is what the same mass would fill "
@@ -91,13 +91,17 @@ view SumOfPortions(portions: [Figure], total: Figure, label: Str = "In all") {
   <div class="big-sum">
     for i, zone in Zone.all key i {
       if i > 0 { <span>"+"</span> }
-      <Term label={zone.title} figure={portions[i]} class.extrapolated={zone.is_extrapolated}/>
+      <CaptionedNumber
+        label={zone.title}
+        figure={portions[i]}
+        class.extrapolated={zone.is_extrapolated}
+      />
     }
     <span>"="</span>
-    <Term label={label} figure={total} class="outcome"/>
+    <CaptionedNumber label={label} figure={total} class="outcome"/>
   </div>
 }
 
-view Term(label: Str, figure: Figure, ...div) {
+view CaptionedNumber(label: Str, figure: Figure, ...div) {
   <div ...><span class="term-label">{label}</span> <Number figure={figure}/></div>
 }
