@@ -5,7 +5,7 @@ import ../rules/portions { Zone }
 import ../rules/power_law { End }
 import ../rules/printing { listed, precise, significant }
 import ../rules/study { Study }
-import ../rules/variants { Basis, Variant, every_fit }
+import ../rules/variants { Basis, Variant }
 import ../rules/working { Refusal, Working }
 import ./among_fits { among_the_fits }
 import ./arithmetic { explain }
@@ -107,8 +107,9 @@ pub fn caution_in_brief(caution: Caution) -> Text {
   "check the {names} cm {if doubted.size == 1 { "contour" } else { "contours" }}."
 }
 
-// The whole working as plain text, for a report or for a colleague to check.
-pub fn report(title: Str, working: Working) -> Text {
+// The whole working as plain text, for a report or for a colleague to check. `fits` has that
+// working, and one for each other fit.
+pub fn report(title: Str, working: Working, fits: [Variant]) -> Text {
   contours = working.study.outward().map(it => {
     "{it.name()}, {precise(it.area())} km²{if it.is_dropped { " (dropped)" } else { "" }}"
   })
@@ -118,7 +119,6 @@ pub fn report(title: Str, working: Working) -> Text {
     paragraphs.push("Caution: " + spelled_exactly(working, caution_in_full(caution)))
   }
 
-  fits = every_fit(working)
   sentence = spelled(among_the_fits(working, fits), basis => total_among(fits, basis))
   if not sentence.is_empty() { paragraphs.push(sentence) }
 
@@ -128,7 +128,7 @@ pub fn report(title: Str, working: Working) -> Text {
     dense = Zone.all.map(zone => Figure.dense_portion(zone)) + [Figure.dense_total]
     figures = [Figure.mass] + dense + [Figure.extrapolated, :bound(:least), :bound(:most)]
     paragraphs.append(sums_of(working, figures, ""))
-    for variant in fits[1..].filter(it => it.working.portions() is not none) {
+    for variant in fits.filter(it => it.basis != :current and it.working.portions() is not none) {
       paragraphs.append(other_working(variant))
     }
   }

@@ -51,7 +51,7 @@ pub fn trials(current: Working) -> List<Variant> {
   }
 
   study = current.study
-  var found: List<Variant> = [as_it_stands(current)]
+  var found: List<Variant> = [Variant { basis: :current, title: "As it stands", working: current }]
   kept = study.kept()
   for i, contour in kept {
     invariant every trial in found { trial.is_trial_of(study) }
@@ -66,15 +66,6 @@ pub fn trials(current: Working) -> List<Variant> {
   }
 
   found + other_fits(current)
-}
-
-fn as_it_stands(current: Working) -> Variant {
-  Variant { basis: :current, title: "As it stands", working: current }
-}
-
-// The current working and one with each other fit.
-pub fn every_fit(current: Working) -> List<Variant> {
-  [as_it_stands(current)] + other_fits(current)
 }
 
 // With fewer than four areas, two segments are fitted as one, so only one of those two gets a row.
@@ -102,6 +93,13 @@ fn other_fits(current: Working) -> List<Variant> {
   }
 
   found
+}
+
+// Picks out the current working and the trial of each other fit, in the order of the fits' buttons.
+pub fn fits_among(tried: [Variant]) -> List<Variant> {
+  tried
+    .filter(it => it.basis is :current | :fitted(_))
+    .sorted_by(it => Int(it.working.study.fit_kind))
 }
 
 spec fn has_less(a: Variant, b: Variant) -> Bool {

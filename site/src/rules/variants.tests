@@ -26,6 +26,11 @@ test "with three areas, there's only one row for a straight fit" {
   expect bases(study_of(bent[..3], fit_kind: fit_kind))[4..] == [:fitted(first), :fitted(second)]
 }
 
+test "the fits are listed in the same order, whichever is chosen" {
+  tried = trials(work_out(study_of(bent, fit_kind: each(FitKind.all))))
+  expect fits_among(tried).map(it => it.working.fit_kind()) == FitKind.all
+}
+
 test "a trial with no volume isn't taken for the smallest" {
   expect extremes(trials(work_out(study_of(bent[..2]))))
     == (Basis.current, Basis.fitted(:power_law))

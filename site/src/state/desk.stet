@@ -46,12 +46,7 @@ pub live saved_study = @notebook.study
 pub live study = @previewed else @saved_study
 pub live current = work_out(@study)
 pub live trials = variants.trials(@current)
-
-// The chosen fit and the others, in the order of their buttons.
-pub live fits = @trials
-  .filter(it => it.basis is :current | :fitted(_))
-  .sorted_by(it => Int(it.working.study.fit_kind))
-
+pub live fits = variants.fits_among(@trials)
 pub live attempts = @notebook.attempts.map(it => it.variant())
 
 // The id of the attempt that's the same as the current study.

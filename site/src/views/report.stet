@@ -5,7 +5,7 @@ import ../state/desk
 
 pub view ReportButton() {
   fn download() {
-    text = summary.report(desk.eruption.title, desk.current)
+    text = summary.report(desk.eruption.title, desk.current, desk.fits)
     Files.download(File([text], "how-much-ash-fell.txt"))
   }
 
