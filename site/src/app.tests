@@ -76,7 +76,7 @@ test "the most extreme contours don't break the page under either curve" {
   for fit in ["Power law", "Weibull"] {
     tab.click(fit)
     expect tab.count(css(".dot")) == 4 and tab.count(css(".plot .segment")) == 1
-    expect tab.count(css(".plot .annotation .figure")) > 0 and not tab.screen().contains("∞")
+    expect tab.count(css(".plot .chart-note .figure")) > 0 and not tab.screen().contains("∞")
   }
 }
 

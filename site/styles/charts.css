@@ -39,7 +39,7 @@
 .break:is(:hover, :focus-visible) .grip { stroke: var(--marker); stroke-width: 7; paint-order: stroke; }
 .break text { fill: var(--paper); font-size: 12px; font-weight: 700; text-anchor: middle; pointer-events: none; }
 
-.annotation {
+.chart-note {
   position: absolute;
   padding: 1px 5px 3px;
   background: color-mix(in srgb, var(--paper) 88%, transparent);
@@ -48,12 +48,12 @@
   translate: 0 -100%;
   pointer-events: none;
 }
-.annotation button.figure { font-style: normal; font-weight: 700; pointer-events: auto; }
-.annotation strong, .equations strong { display: block; color: var(--tone); font: 700 12.5px/17px var(--font-sans); }
+.chart-note button.figure { font-style: normal; font-weight: 700; pointer-events: auto; }
+.chart-note strong, .equations strong { display: block; color: var(--tone); font: 700 12.5px/17px var(--font-sans); }
 
-.annotation.below { position: static; translate: none; }
-.annotation.below strong { display: inline; margin-right: 0.3em; }
-.annotation.one-line strong { display: inline; }
+.chart-note.below { position: static; translate: none; }
+.chart-note.below strong { display: inline; margin-right: 0.3em; }
+.chart-note.one-line strong { display: inline; }
 .leader { stroke: var(--faint-ink); }
 
 .equations { display: flex; flex-wrap: wrap; gap: 0.5rem 1.5rem; font-size: 0.85rem; }
@@ -61,6 +61,6 @@
 
 @media (width < 40rem), print {
   .leader { display: none; }
-  .annotation { position: static; white-space: normal; translate: none; }
-  .annotation strong { display: inline; margin-right: 0.3em; }
+  .chart-note { position: static; white-space: normal; translate: none; }
+  .chart-note strong { display: inline; margin-right: 0.3em; }
 }

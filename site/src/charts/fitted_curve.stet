@@ -1,6 +1,4 @@
 // The power law or the Weibull curve, as it's drawn on the plot.
-import ../explain/figures { CurveFact, Figure }
-import ../explain/phrase { Term }
 import ../rules/fit { Fit }
 import ../rules/power_law { End }
 import ../state/selection
@@ -39,52 +37,4 @@ pub view FittedCurve(fit: Fit, from: F64, to: F64, across: Scale, up: Scale) {
 fn path_of(fit: Fit, places: [F64], across: Scale, up: Scale) -> Text {
   corners = places.map(x => "{across.at(x)} {up.at(fit.y_at(x)).clamp(-5000.0, 5000.0)}")
   "M{corners.join("L")}"
-}
-
-// A note on the plot, which belongs above the curve at x.
-pub data Remark { title: Text, terms: List<Term<Figure>>, x: F64, is_extrapolated: Bool = false }
-
-// `edge` is the greatest √area on the plot.
-pub fn remarks_on(fit: Fit, edge: F64) -> List<Remark> {
-  match fit {
-    :segments(_) => []
-    :power_law(law) => [
-      Remark {
-        title: "The near limit",
-        terms: [:words("levels the ash inside "), :number(:limit(:near))],
-        x: law.near.x,
-        is_extrapolated: true,
-      },
-      Remark {
-        title: if law.far.x > edge { "The far limit, off the plot →" } else { "The far limit" },
-        terms: [:words("ends the ash at "), :number(:limit(:far))],
-        x: min(law.far.x, edge),
-        is_extrapolated: true,
-      },
-      Remark {
-        title: "The power law",
-        terms: named("C = ", :coefficient) + named(", m = ", :fall),
-        x: 0.6 * law.from + 0.4 * law.to,
-      },
-    ]
-    :weibull(curve) => {
-      sizes: List<Term<Figure>> = if curve.fall() > 0.0 {
-        named(", λ = ", :lambda) + named(", θ = ", :theta)
-      } else {
-        [:words(", and never runs out")]
-      }
-
-      [
-        Remark {
-          title: "The Weibull curve",
-          terms: named("n = ", :shape) + sizes,
-          x: 0.6 * curve.from + 0.4 * curve.to,
-        },
-      ]
-    }
-  }
-}
-
-fn named(name: Str, fact: CurveFact) -> List<Term<Figure>> {
-  [:words(name), :number(Figure.curve(fact))]
 }

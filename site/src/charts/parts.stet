@@ -24,15 +24,15 @@ pub view RootAreaAxis(across: Scale, y: F64, power: F64 = 1.0) {
   </g>
 }
 
-// In pixels, the room that a remark is allowed, unless it has a long number.
-pub const annotation_width = 190.0
+// In pixels, the room that a note is allowed, unless it has a long number.
+pub const note_width = 190.0
 
-// A remark that's laid over a chart, with its bottom left corner at a spot. On a phone, or if it
+// A note that's laid over a chart, with its bottom left corner at a spot. On a phone, or if it
 // has no spot, it goes below.
-pub view Annotation(spot: Point?, children: view(), ...p) {
-  left = (spot?.x else 0.0).min_ignoring_nan(layout.width - annotation_width)
+pub view ChartNote(spot: Point?, children: view(), ...p) {
+  left = (spot?.x else 0.0).min_ignoring_nan(layout.width - note_width)
   <p
-    class="annotation"
+    class="chart-note"
     class.below={spot is none}
     style.left="{left}px"
     style.top="{spot?.y else 0.0}px"

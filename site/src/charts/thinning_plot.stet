@@ -1,5 +1,5 @@
 // The logarithm of thickness against the square root of area, with the fitted segments or curve.
-import ../explain/figures { Figure, value_of }
+import ../explain/figures { value_of }
 import ../rules/fit { Fit }
 import ../rules/geometry { Point, distance, point }
 import ../rules/line { Line, Plotted }
@@ -14,8 +14,9 @@ import ../views/hatch { Hatch }
 import ../views/number { Number }
 import ../views/phrase { Phrase }
 import ./break_handle { BreakHandle }
-import ./fitted_curve { FittedCurve, Remark, remarks_on }
-import ./parts { Annotation, RootAreaAxis, annotation_width, root_area_scale }
+import ./fitted_curve { FittedCurve }
+import ./parts { ChartNote, RootAreaAxis, note_width, root_area_scale }
+import ./plot_notes { Note, notes_on }
 import ./room { Patch, first_clear }
 import ./scale { Scale }
 
@@ -27,7 +28,10 @@ const label_offset = 22.0
 const letter_width = 7.0
 
 const halo_radius = 13.0
-const remark_height = 40.0
+const note_height = 40.0
+
+// A note's numbers are bold, so they're wider than its words.
+const digit_width = 9.0
 
 // The axes allow for dropped contours too, so they hold still while the fit changes.
 live points = desk.study.contours.map(plot)
@@ -81,11 +85,7 @@ pub view ThinningPlot(fit: Fit?, from: F64, to: F64) {
       }
       for contour in desk.study.outward() { <Dot contour={contour} fit={fit}/> }
     </svg>
-    match fit {
-      some(:segments(segments)) => <Remarks segments={segments}/>
-      some(curve) => <CurveRemarks fit={curve}/>
-      none => {}
-    }
+    if fit is some(found) { <Notes fit={found}/> }
   </figure>
 }
 
@@ -190,84 +190,33 @@ fn segment_of(fit: read Fit?, dot: Plotted) -> Segment? {
   if segments.innermost().own.points.size == 2 { owners.first() } else { owners.last() }
 }
 
-view Remarks(segments: Segments) {
-  spots = remark_spots(segments)
+view Notes(fit: Fit) {
+  notes = notes_on(fit, @across.high)
+  spots = spots_for(notes, fit)
 
-  <Annotation spot={spots[0]} class="extrapolated">
-    <strong>"At the vent"</strong>
-    "the line reaches " <Number figure={:line(segments.innermost().side, :vent_thickness)}/>
-  </Annotation>
-  for i, segment in segments.list() key i {
-    <Annotation spot={spots[i + 1]} class={segment.side.name}>
-      <strong>"The {segment.side.title}"</strong>
-      if segment.line.thinning > 0.0 {
-        "halves every " <Number figure={:line(segment.side, :halving)}/>
-      } else {
-        "doesn’t thin with distance"
-      }
-    </Annotation>
-  }
-}
-
-// One spot is above the line at the vent, and one above each segment.
-fn remark_spots(segments: Segments) -> List<Point?> {
-  first = segments.innermost()
-  var choices: List<List<Patch>> = [
-    places_above_line(first.line, 0.0, :line(first.side, :vent_thickness)),
-  ]
-  for segment in segments.list() {
-    x = 0.6 * segment.from + 0.4 * segment.to
-    choices.push(places_above_line(segment.line, x, :line(segment.side, :halving)))
-  }
-
-  clear_spots(choices, Fit.segments(segments))
-}
-
-fn places_above_line(line: Line, x: F64, figure: Figure) -> List<Patch> {
-  places_above(x, 120.0 + 9.0 * letters_in(figure), it => line.y_at(it))
-}
-
-fn letters_in(figure: Figure) -> F64 {
-  F64(value_of(desk.current, figure)?.shown.text().char_count() else 0)
-}
-
-view CurveRemarks(fit: Fit) {
-  remarks = remarks_on(fit, @across.high)
-  spots = clear_spots(remarks.map(it => places_above_curve(fit, it)), fit)
-
-  for i, remark in remarks key i {
-    <Annotation
+  for i, note in notes key i {
+    <ChartNote
       spot={spots[i]}
-      class={if remark.is_extrapolated { "extrapolated" } else { "only" }}
+      class={if note.side is some(side) { side.name } else { "extrapolated" }}
     >
-      <strong>{remark.title}</strong>
-      <Phrase terms={remark.terms}>
+      <strong>{note.title}</strong>
+      <Phrase terms={note.terms}>
         view number(figure) { <Number figure={figure}/> }
       </Phrase>
-    </Annotation>
+    </ChartNote>
   }
 }
 
-fn places_above_curve(fit: Fit, remark: Remark) -> List<Patch> {
-  width = remark.terms.sum(term => match term {
-    :words(words) => letter_width * F64(words.char_count())
-    :number(figure) => 9.0 * letters_in(figure)
-  })
-
-  // The Weibull curve has no thickness at the vent itself.
-  places_above(remark.x, 10.0 + width, x => fit.y_at(max(x, @across.per_pixel())))
-}
-
-// Picks a place for each remark that's clear of the dots, their labels and the remarks after it, or
-// none if it has no such place.
-fn clear_spots(choices: [List<Patch>], fit: read Fit?) -> List<Point?> {
+// Picks a spot for each note that's clear of the dots, their labels and the notes after it, or none
+// if it has no such spot.
+fn spots_for(notes: [Note], fit: Fit) -> List<Point?> {
   var spots = List<Point?>()
   var taken = desk.study.contours.flat_map(contour => [
     Patch.around(dot_spot(contour), halo_radius, halo_radius),
     Patch.around(label_spot(contour, fit) - point(0.0, 4.0), label_width(contour) / 2.0 + 2.0, 9.0),
   ])
-  for places in choices.reversed() {
-    found = first_clear(places, taken)
+  for note in notes.reversed() {
+    found = first_clear(places_for(note, fit), taken)
     if found is some(patch) { taken.push(patch) }
     spots.insert(0, found.map(it => point(it.left, it.bottom)))
   }
@@ -275,29 +224,50 @@ fn clear_spots(choices: [List<Patch>], fit: read Fit?) -> List<Point?> {
   spots
 }
 
-// Where a remark could go: just above the fit at x, or else higher up or a little way along it. The
-// nearest come first.
-fn places_above(x: F64, text_width: F64, y_at: fn(F64) -> F64) -> List<Patch> {
-  width = max(annotation_width, text_width)
+// Where a note could go: just above the fit at its x, or else higher up or a little way along it.
+// The nearest come first.
+fn places_for(note: Note, fit: Fit) -> List<Patch> {
+  width = max(note_width, text_width(note))
 
   var corners = List<Point>()
   for pixels in -120..=120 by 20 {
-    var corner = spot_above(max(x + F64(pixels) * @across.per_pixel(), 0.0), y_at)
+    var corner = spot_above(max(note.x + F64(pixels) * @across.per_pixel(), 0.0), note, fit)
     corner.x = min(corner.x, layout.width - width)
-    while corner.y >= top + remark_height {
+    while corner.y >= top + note_height {
       corners.push(corner)
       corner.y -= 4.0
     }
   }
 
-  wanted = spot_above(x, y_at)
+  wanted = spot_above(note.x, note, fit)
   corners.sorted_by(it => distance(it, wanted)).map(it => {
-    Patch { left: it.x, right: it.x + width, top: it.y - remark_height, bottom: it.y }
+    Patch { left: it.x, right: it.x + width, top: it.y - note_height, bottom: it.y }
   })
 }
 
-// A fit that rises has to be cleared at the remark's far end.
-fn spot_above(x: F64, y_at: fn(F64) -> F64) -> Point {
-  highest = max(y_at(x), y_at(x + 180.0 * @across.per_pixel()))
-  point(@across.at(x) + 14.0, (@up.at(highest) - 10.0).clamp(top + remark_height, bottom))
+// Every segment's note has much the same few words, so they're all allowed the same room.
+fn text_width(note: Note) -> F64 {
+  var letters = 0, digits = 0
+  for term in note.terms {
+    match term {
+      :words(words) => letters += words.char_count()
+      :number(figure) => digits += value_of(desk.current, figure)?.shown.text().char_count() else 0
+    }
+  }
+
+  for_words = if note.line is none { 10.0 + letter_width * F64(letters) } else { 120.0 }
+  for_words + digit_width * F64(digits)
+}
+
+// A fit that rises has to be cleared at the note's far end.
+fn spot_above(x: F64, note: Note, fit: Fit) -> Point {
+  highest = max(y_under(x, note, fit), y_under(x + 180.0 * @across.per_pixel(), note, fit))
+  point(@across.at(x) + 14.0, (@up.at(highest) - 10.0).clamp(top + note_height, bottom))
+}
+
+fn y_under(x: F64, note: Note, fit: Fit) -> F64 {
+  if note.line is some(line) { return line.y_at(x) }
+
+  // The Weibull curve has no thickness at the vent itself.
+  fit.y_at(max(x, @across.per_pixel()))
 }

@@ -39,9 +39,9 @@ test "the dots and the segments are where the axes say" {
   expect tab.count(css(".dot.outer")) == 4
 }
 
-test "the remarks and equations give each segment's own numbers" {
+test "the notes and equations give each segment's own numbers" {
   tab = open_tab("/")
-  expect tab.texts(css(".plot .annotation .figure")) == ["210 cm", "3.42 km", "10.5 km"]
+  expect tab.texts(css(".plot .chart-note .figure")) == ["210 cm", "3.42 km", "10.5 km"]
   expect tab.texts(css(".equations .figure"))
     == ["210 cm", "0.202 per km", "20.3 cm", "0.0662 per km"]
   tab.click(figure(".plot", "Halving distance of the outer segment"))
@@ -58,7 +58,7 @@ test "one segment goes through all of the contours" {
 test "the plot still shows a segment that fails to thin" {
   tab = open_tab("/")
   tab.click("Phoned in")
-  expect tab.has_text(css(".annotation.outer"), "doesn’t thin with distance")
+  expect tab.has_text(css(".chart-note.outer"), "doesn’t thin with distance")
   expect answer(tab) == []
 }
 
@@ -137,7 +137,7 @@ test "no label touches a number of either axis, whatever its length and place" {
 // How many times a note lies over a dot, a dot's label or another note.
 fn count_covered(tab: BrowserTab) -> Int {
   marks = tab.bounding_boxes(css(".plot .halo, .plot .dot-label"))
-  notes = tab.bounding_boxes(css(".plot .annotation"))
+  notes = tab.bounding_boxes(css(".plot .chart-note"))
   var covered = 0
   for i, note in notes {
     covered += (marks + notes[..i]).count(it => it.overlaps(note))
@@ -151,7 +151,7 @@ test "no note hides a contour of Phoned in, and each dot can be selected" {
   tab.resize(each(1280, 390), 800)
   tab.click("Phoned in")
   tab.click("One segment")
-  expect tab.count(css(".plot .annotation:not(.below)")) == 2 and count_covered(tab) == 0
+  expect tab.count(css(".plot .chart-note:not(.below)")) == 2 and count_covered(tab) == 0
   for cm in ["30", "15", "8", "3", "1.5", "7"] {
     tab.click("The {cm} cm contour on the plot")
     expect tab.texts(css(".arithmetic h2")) == ["√area of the {cm} cm contour"]
@@ -180,13 +180,13 @@ test "however the dots are scattered, no note covers one, its label or another n
     tab.click("Use {count} contours")
     for fit_kind in ["One segment", "Two segments"] {
       tab.click(fit_kind)
-      expect tab.count(css(".plot .annotation")) == 1 + tab.count(css(".plot .segment"))
+      expect tab.count(css(".plot .chart-note")) == 1 + tab.count(css(".plot .segment"))
       expect count_covered(tab) == 0
     }
 
     for (fit_kind, notes) in [("Power law", 3), ("Weibull", Int(count >= 4))] {
       tab.click(fit_kind)
-      expect tab.count(css(".plot .annotation")) == notes
+      expect tab.count(css(".plot .chart-note")) == notes
       if notes > 0 { expect count_covered(tab) == 0 }
     }
 
@@ -201,7 +201,7 @@ test "a note that has no room goes below the plot, with its number" {
   }))
 
   tab.click("One segment")
-  expect tab.count(css(".plot .annotation.below .figure")) == 2 and count_covered(tab) == 0
+  expect tab.count(css(".plot .chart-note.below .figure")) == 2 and count_covered(tab) == 0
 }
 
 test "the power law is drawn where the axes say, and is level inside its near limit" {
@@ -219,7 +219,7 @@ test "the power law is drawn where the axes say, and is level inside its near li
   }
 
   expect read_off(tab, ".limit.near", "x1", "y1").0 == 1.0 and tab.count(css(".limit")) == 1
-  expect tab.texts(css(".plot .annotation .figure")) == ["1.00 km", "60.0 km", "400 cm", "2.00"]
+  expect tab.texts(css(".plot .chart-note .figure")) == ["1.00 km", "60.0 km", "400 cm", "2.00"]
   expect tab.has_text(css(".plot"), "The far limit, off the plot")
   expect tab.texts(css(".equations .figure")) == ["400 cm", "2.00"]
 }
@@ -229,7 +229,7 @@ test "the Weibull curve is drawn where the axes say, with its parameters" {
   tab.click("Out to sea")
   tab.click("Weibull")
   expect answer(tab)[0] == "172 million m³"
-  for within in [".plot .annotation", ".equations"] {
+  for within in [".plot .chart-note", ".equations"] {
     expect tab.texts(css("{within} .figure")) == ["1.72", "44.6 km", "7.47 cm"]
   }
 

@@ -7,7 +7,7 @@ import ../state/layout
 import ../state/selection
 import ../views/hatch { Hatch }
 import ../views/number { Number }
-import ./parts { Annotation, RootAreaAxis, root_area_scale }
+import ./parts { ChartNote, RootAreaAxis, root_area_scale }
 import ./profile { profile_of }
 import ./scale { Scale }
 
@@ -39,7 +39,7 @@ pub view VolumeChart(fit: Fit) {
           fill="url(#volume-hatch)"
         />
         x = across.at(middle.x)
-        <line class="leader" x1={x} x2={x} y1={remark_y(zone) - 18.0} y2={up.at(middle.y)}/>
+        <line class="leader" x1={x} x2={x} y1={note_y(zone) - 18.0} y2={up.at(middle.y)}/>
       }
       <RootAreaAxis across={across} y={bottom} power={profile.power}/>
       for contour in desk.current.points key contour.id {
@@ -54,13 +54,13 @@ pub view VolumeChart(fit: Fit) {
     </svg>
     for shape in profile.shapes {
       (zone, x) = (shape.zone, across.at(shape.middle.x))
-      <Annotation
-        spot={point(x + 2.0, remark_y(zone))}
+      <ChartNote
+        spot={point(x + 2.0, note_y(zone))}
         class="one-line"
         class.extrapolated={zone.is_extrapolated}
       >
         <strong>"{zone.title} "</strong> <Number figure={:share(zone)}/>
-      </Annotation>
+      </ChartNote>
     }
     <figcaption class="key">
       <span>"Equal areas on this chart hold equal volumes."</span>
@@ -79,8 +79,8 @@ pub view VolumeChart(fit: Fit) {
   </figure>
 }
 
-// The remarks step down from left to right, so none can cross the next one's leader line.
-fn remark_y(zone: Zone) -> F64 { 50.0 + 22.0 * F64(Int(zone)) }
+// The notes step down from left to right, so none can cross the next one's leader line.
+fn note_y(zone: Zone) -> F64 { 50.0 + 22.0 * F64(Int(zone)) }
 
 fn area_under(points: [Point], across: Scale, up: Scale) -> Text {
   edges = points.map(it => "L{across.at(it.x)} {up.at(it.y)}").join("")

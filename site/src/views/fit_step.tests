@@ -128,7 +128,7 @@ test "an inner segment that doesn't thin gets a note on the plot and under it, b
   expect answer(tab)[0] == "65.0 million m³" and tab.count(css(".headline .caution")) == 0
   expect tab.texts(css(".fit .callout"))
     .has("The inner segment doesn’t thin with distance, so the near portion may be far too small.")
-  expect tab.texts(css(".plot .annotation")) == [
+  expect tab.texts(css(".plot .chart-note")) == [
     "At the vent the line reaches 59.9 cm",
     "The inner segment doesn’t thin with distance",
     "The outer segment halves every 1.52 km",
@@ -139,6 +139,6 @@ test "a Weibull curve whose line doesn't fall says so in its note and its equati
   tab = open_with_areas(["1, 4", "2, 16", "4, 100", "8, 400"])
   tab.click("Weibull")
   expect answer(tab) == [] and tab.has_text(css(".refusal"), "Weibull curve doesn’t fall")
-  expect tab.texts(css(".plot .annotation")) == ["The Weibull curve n = 0.20, and never runs out"]
+  expect tab.texts(css(".plot .chart-note")) == ["The Weibull curve n = 0.20, and never runs out"]
   expect tab.has_text(css(".equations"), "There’s no λ or θ, since the fall of its line is −9.17")
 }

@@ -10,7 +10,7 @@ test "the portions add up to the total" {
   tab = open_tab("/")
   expect tab.texts(css(".volume .big-sum .figure"))
     == ["42 million m³", "89 million m³", "21 million m³", "152 million m³"]
-  expect tab.texts(css(".volume .annotation"))
+  expect tab.texts(css(".volume .chart-note"))
     == ["Near the vent 28%", "Between the contours 58%", "Beyond the last contour 14%"]
 }
 
