@@ -1,9 +1,10 @@
-// Reads contours or readings that are pasted from a spreadsheet or typed from a notebook. A number
-// that could be read in two ways is refused, since a guess could be out by a factor of a thousand.
-import unicode
+// Reads the rows of contours or readings that she gives in a paste dialog.
 import ./geometry { point }
+import ./numerals {
+  Notation, Unreadable, digits_in, is_like_thousands, may_mark_thousands, value_of,
+}
 import ./study { Reading }
-import ./units { Area, Density, Depth, RockDensity, Thickness, TypedLimit }
+import ./units { Area, Depth, Thickness }
 
 // Half of the way round the Earth.
 const farthest_km = 20_000.0
@@ -48,18 +49,18 @@ pub spec fn Pasted.accounts_for(self, text: Str) -> Bool {
   0 <= text.lines().count(it => not it.is_blank()) - @rows.size - @mistakes.size <= 1
 }
 
-pub data Unreadable { problem: Text }
-
 // How a paste is written. One row alone may not show that.
-type Style { is_split_at_commas: Bool, has_decimal_commas: Bool, has_decimal_points: Bool }
+type Style { is_split_at_commas: Bool, notation: Notation, area_notation: Notation }
 
 fn style_of(text: Str) -> Style {
   rows = text.lines().filter(line => not is_heading(cells_of(line)))
-  Style {
-    is_split_at_commas: not rows.any(line => has_other_separator(line)),
-    has_decimal_commas: rows.any(line => cells_of(line).any(cell => has_decimal_comma(cell))),
-    has_decimal_points: rows.any(line => cells_of(line).any(cell => has_decimal_point(cell))),
+  is_split_at_commas = not rows.any(line => has_other_separator(line))
+  if rows.any(line => cells_of(line).any(cell => has_decimal_comma(cell))) {
+    return Style { is_split_at_commas, notation: :decimal_commas, area_notation: :decimal_commas }
   }
+
+  is_point_decimal = rows.any(line => cells_of(line).any(cell => has_decimal_point(cell)))
+  Style { is_split_at_commas, notation: :plain, area_notation: :large(is_point_decimal) }
 }
 
 fn has_other_separator(line: Str) -> Bool {
@@ -77,22 +78,6 @@ fn has_decimal_point(cell: Str) -> Bool {
     digits = digits_in(cell, unit)
     digits.has('.') and digits.to_float() is not none and not is_like_thousands(digits)
   })
-}
-
-// One to three digits that don't start with 0, a point, and exactly three more, as in 1.200.
-fn is_like_thousands(digits: Str) -> Bool {
-  unsigned = digits.strip_prefix("+") else digits
-  (whole, some(rest)) = unsigned.bytes.cut('.') else return false
-  1 <= whole.size <= 3
-    and whole[0] != '0'
-    and rest.size == 3
-    and [whole, rest].all(part => part.all(it => it.is_digit()))
-}
-
-// As the comma may in 1,200, but not in 1,25 or 0,125.
-fn may_mark_thousands(digits: Str, mark: u8) -> Bool {
-  (whole, some(rest)) = digits.bytes.cut(mark) else return false
-  whole.any(it => it is '1'..='9') and rest.skip(0, ascii_set("0123456789")) == 3
 }
 
 // `existing` is the number of contours that these would join.
@@ -115,43 +100,22 @@ pub fn readings(text: Str) -> Pasted<Reading> {
   read_lines(text, reading_columns, most_readings, (cells, style) => read_reading(cells, style))
 }
 
-// One of the power law's limits as she types it, which is none if it's blank.
-pub fn limit(text: Str) -> TypedLimit? fails Unreadable {
-  if text.is_blank() { return none }
-  TypedLimit.of(style_of("").number(text.trim(), "km", it => TypedLimit.of(it) is not none))
-    else fail Unreadable { problem: "A limit has to be a √area from 0.001 to 100,000 km." }
-}
-
-pub fn density(text: Str) -> Density? { Density.of(try whole_density(text)) }
-
-pub fn rock_density(text: Str) -> RockDensity? { RockDensity.of(try whole_density(text)) }
-
-// A density as she types it, in the digits of any script. It's a whole number, so a comma can only
-// mark its thousands.
-fn whole_density(text: Str) -> Int? {
-  var digits = ""
-  for sign in digits_in(unicode.trim(text), "kg/m³").chars {
-    digits.add(if unicode.digit_value(sign) is some(digit) { "{digit}" } else { "{sign}" })
-  }
-
-  plain = match digits.cut(',') {
-    (thousands, some(rest)) if rest.size == 3 => "{thousands}{rest}"
-    else => digits
-  }
-
-  plain.to_int()
-}
-
 fn read_area(cells: [Text], style: Style) -> (Thickness, Area) {
-  [thickness, area] = cells
+  [typed_thickness, typed_area] = cells
     else fail Unreadable { problem: "Give two numbers: a thickness, and then an area." }
-  (
-    Thickness.of(style.number(thickness, "cm", it => Thickness.of(it) is not none))
-      else fail Unreadable { problem: "A thickness has to be from 0.001 to 100,000 cm." },
-    Area.of(
-      style.number(area.replace("km2", "km²"), "km²", it => Area.of(it) is not none, is_area: true)
-    ) else fail Unreadable { problem: "An area has to be from 0.001 to 510 million km²." },
+
+  cm = style.notation.number(typed_thickness, "cm", it => Thickness.of(it) is not none)
+  thickness = Thickness.of(cm)
+    else fail Unreadable { problem: "A thickness has to be from 0.001 to 100,000 cm." }
+
+  km2 = style.area_notation.number(
+    typed_area.replace("km2", "km²"),
+    "km²",
+    it => Area.of(it) is not none,
   )
+  area = Area.of(km2)
+    else fail Unreadable { problem: "An area has to be from 0.001 to 510 million km²." }
+  (thickness, area)
 }
 
 fn read_reading(cells: [Text], style: Style) -> Reading {
@@ -160,13 +124,13 @@ fn read_reading(cells: [Text], style: Style) -> Reading {
 
   // A north that can't be read gets its own message, once the east has been read.
   least_north = value_of(digits_in(north, "km")) else 0.0
-  x = style.number(east, "km", it => is_on_earth(it, least_north))
-  y = style.number(north, "km", it => is_on_earth(x, it))
+  x = style.notation.number(east, "km", it => is_on_earth(it, least_north))
+  y = style.notation.number(north, "km", it => is_on_earth(x, it))
   if not is_on_earth(x, y) {
     fail Unreadable { problem: "Give the site’s place in km from the vent." }
   }
 
-  depth = Depth.of(style.number(typed_depth, "cm", it => Depth.of(it) is not none))
+  depth = Depth.of(style.notation.number(typed_depth, "cm", it => Depth.of(it) is not none))
     else fail Unreadable { problem: "A depth has to be from 0 to 100,000 cm." }
   Reading { site, place: point(x, y), depth }
 }
@@ -263,52 +227,3 @@ fn Column.is_named_by(self, cell: Str) -> Bool {
 }
 
 fn squeezed(text: Str) -> Text { text.lower_ascii().replace(" ", "") }
-
-fn digits_in(cell: Str, unit: Str) -> Text {
-  (cell.strip_suffix(unit) else cell).trim().replace("−", "-")
-}
-
-// Takes a comma or a point for a decimal mark.
-fn value_of(digits: Str) -> F64? { digits.replace(",", ".").to_float() }
-
-// The caller refuses a number that's out of range. `is_in_range` keeps a message from offering one.
-fn Style.number(
-  self,
-  cell: Str,
-  unit: Str,
-  is_in_range: fn(F64) -> Bool,
-  is_area: Bool = false,
-) -> F64 {
-  digits = digits_in(cell, unit)
-  value = value_of(digits) else fail Unreadable { problem: "“{cell}” isn’t a number of {unit}." }
-  is_ambiguous = may_mark_thousands(digits, ',')
-    or (@has_decimal_commas and may_mark_thousands(digits, '.'))
-    or (is_area and not @has_decimal_points and is_like_thousands(digits))
-  if not is_ambiguous { return value }
-
-  pointed = digits.replace(",", ".")
-  fraction = if @has_decimal_commas {
-    with_four_places(digits)
-  } else if is_area {
-    with_four_places(pointed)
-  } else {
-    pointed
-  }
-
-  offered = [pointed.replace(".", ""), fraction].filter(
-    it => value_of(it) is some(meant) and is_in_range(meant)
-  )
-  problem = match offered {
-    [] => return value
-    [only] => "“{cell}” could be misread. If you mean {only}, write that."
-    else => "“{cell}” could be {offered.join(" or ")}. Write one of those."
-  }
-
-  fail Unreadable { problem }
-}
-
-// The zero goes before any exponent.
-fn with_four_places(digits: Str) -> Text {
-  end = digits.bytes.find_in(ascii_set("eE")) else digits.size
-  "{digits[..end]}0{digits[end..]}"
-}

@@ -13,10 +13,16 @@ pub type Area = F64
   where 0.001 <= it <= 510_000_000.0, "Give an area from 0.001 to 510 million km²."
 
 // In kilograms per cubic metre, from the fluffiest fresh ash to solid basalt.
-pub type Density = Int where 100 <= it <= 3000
+pub type Density = Int where least_density <= it <= most_density
+
+pub const least_density = 100
+pub const most_density = 3000
 
 // The same, for the rock that the ash was made from.
-pub type RockDensity = Int where 2000 <= it <= 3300
+pub type RockDensity = Int where least_rock_density <= it <= most_rock_density
+
+pub const least_rock_density = 2000
+pub const most_rock_density = 3300
 
 // One of the power law's limits as she gives it, which is a √area in kilometres.
 pub type TypedLimit = F64 where 0.001 <= it <= 100_000.0

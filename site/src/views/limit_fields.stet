@@ -1,11 +1,10 @@
 // The power law's two limits, which she can type or leave blank.
-import widgets/toasts
-import ../rules/pasting
 import ../rules/power_law { End, Origin, PowerLaw }
+import ../rules/typing
 import ../state/desk
 import ../state/selection
 import ./number { Number }
-import ./study_field { StudyField }
+import ./study_field { StudyField, turn_down }
 
 pub view LimitFields(law: PowerLaw) {
   <div class="limits">
@@ -28,11 +27,7 @@ pub view LimitFields(law: PowerLaw) {
 }
 
 fn set_limit(end: End, typed: Str) {
-  limit = pasting.limit(typed) catch e {
-    toasts.show("{e.problem} The {end.name} limit hasn’t changed.", kind: :error, duration: 10s)
-    return
-  }
-
+  limit = typing.limit(typed) catch e { return turn_down(e, subject: "The {end.name} limit") }
   desk.change(it => it.set_limit(end, limit))
 }
 

@@ -1,6 +1,8 @@
 // A field for one of the study's numbers. It shows what the study holds, except while she's typing.
 import widgets/shortcuts
+import widgets/toasts
 import ../commands { run }
+import ../rules/numerals { Unreadable }
 
 // `on.entry` gets her text when she presses Enter or leaves the field, and may turn it down.
 pub view StudyField(held: Str, on.entry: Text, ...input) {
@@ -45,4 +47,9 @@ pub view StudyField(held: Str, on.entry: Text, ...input) {
     on.beforeinput={if event.input_type.starts_with("history") { event.prevent_default() }}
     ...
   />
+}
+
+// Tells her why an entry is turned down. `subject` is what it would have changed.
+pub fn turn_down(reason: Unreadable, subject: Str = "It") {
+  toasts.show("{reason.problem} {subject} hasn’t changed.", kind: :error, duration: 10s)
 }

@@ -1,16 +1,15 @@
-import widgets/toasts
 import ../charts/volume_chart { VolumeChart }
 import ../explain/figures { Figure }
 import ../explain/summary { reason_for_no_dense_rock }
 import ../rules/dense_rock { dense_rock_of }
 import ../rules/fit { Fit }
-import ../rules/pasting
 import ../rules/portions { Zone }
+import ../rules/typing
 import ../state/desk
 import ../state/selection
 import ./number { Number }
 import ./step { Step }
-import ./study_field { StudyField }
+import ./study_field { StudyField, turn_down }
 
 pub view VolumeStep(fit: Fit) {
   <Step number={3} title="Add it up" class="volume">
@@ -72,18 +71,13 @@ view DenseRock() {
 }
 
 fn set_density(typed: Str) {
-  density = pasting.density(typed) else return refuse("ash density", "100 to 3,000")
+  density = typing.density(typed) catch e { return turn_down(e) }
   desk.change(it => it.density = density)
 }
 
 fn set_rock_density(typed: Str) {
-  rock_density = pasting.rock_density(typed) else return refuse("rock density", "2,000 to 3,300")
+  rock_density = typing.rock_density(typed) catch e { return turn_down(e) }
   desk.change(it => it.rock_density = rock_density)
-}
-
-fn refuse(name: Str, range: Str) {
-  problem = "The {name} has to be a whole number from {range} kg/m³."
-  toasts.show("{problem} It hasn’t changed.", kind: :error, duration: 10s)
 }
 
 // There's one of `portions` for each zone. The label is the total's.
