@@ -1,4 +1,4 @@
-import ../explain/summary { report }
+import ../explain/download { download_text }
 import ../rules/helpers { study_of }
 import ../rules/study { FitKind, Study }
 import ../rules/units { TypedLimit }
@@ -26,7 +26,7 @@ test "any curve that has a volume has a chart that holds it, and a download" (
   limits = [near, far].map(it => TypedLimit.of(0.001 * 1.0749.powi(try it)))
   study = study_of(rows, fit_kind: each(FitKind.power_law, FitKind.weibull))
   working = work_out(Study { ..study, near_limit: limits[0], far_limit: limits[1] })
-  expect not report("", working, fits_among(trials(working))).contains("∞")
+  expect not download_text("", working, fits_among(trials(working))).contains("∞")
 
   (some(fit), some(portions)) = (working.fit, working.portions()) else return
   profile = profile_of(fit)

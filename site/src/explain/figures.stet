@@ -214,6 +214,11 @@ pub fn value_of(working: Working, figure: Figure) -> Value? {
   }
 }
 
+// For a number that the working is sure to have.
+pub fn known_value(working: Working, figure: Figure) -> Value {
+  value_of(working, figure) else panic("a working has every number that its words use")
+}
+
 // The volumes in the page's sentences add up as they're printed, and are the working's, rounded.
 pub proof fn the_printed_volumes_are_the_working_ones(working: Working, exact: Portions) {
   require working.outcome == :volume(exact)

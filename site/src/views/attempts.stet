@@ -2,16 +2,16 @@
 import icons { Icon }
 import extra/data_table
 import widgets/toasts
-import ../explain/summary { decisions }
+import ../explain/decisions { decisions }
 import ../rules/caution { caution_about }
 import ../rules/dense_rock { dense_rock_of }
 import ../rules/variants { Variant }
 import ../state/desk
 import ../state/selection
 import ./comparison { BriefCaution, Comparison }
+import ./download { DownloadButton }
 import ./leaving { go_to }
 import ./number { Number }
-import ./report { ReportButton }
 import ./tables { numbers }
 
 pub view KeepButton(...button) {
@@ -38,7 +38,7 @@ pub view Attempts() {
       "Keep an attempt, change your mind about something, and see the two side by side. "
       "You can go back to any that you keep."
     </p>
-    <div class="toolbar"><KeepButton/><ReportButton/></div>
+    <div class="toolbar"><KeepButton/><DownloadButton/></div>
     if not desk.attempts.is_empty() {
       <Comparison
         label="Attempts"

@@ -1,9 +1,9 @@
 // A table of several workings, whose bars share one scale.
 import extra/data_table { Column }
-import ../explain/summary { caution_in_brief }
+import ../explain/cautions { caution_in_brief }
+import ../explain/refusals { reason_in_brief }
 import ../rules/caution { Caution }
 import ../rules/variants { Variant }
-import ../rules/working { Refusal }
 import ../state/desk
 import ./headline { PortionBar }
 import ./number { Number }
@@ -52,7 +52,7 @@ pub view BriefCaution(caution: Caution?) {
 
 view ScaledBar(variant: Variant, largest: Int) {
   match variant.working.outcome {
-    :refused(refusal) => <span class="muted">"No volume: {in_brief(refusal)}"</span>
+    :refused(refusal) => <span class="muted">"No volume: {reason_in_brief(refusal)}"</span>
     :volume(portions) => {
       <div class="track">
         <div class="scaled" style.width="{percent_of(portions.total(), largest)}%">
@@ -67,14 +67,3 @@ view ScaledBar(variant: Variant, largest: Int) {
 }
 
 fn percent_of(part: Int, whole: Int) -> F64 { (100.0 * F64(part) / F64(whole)).round_to(2) }
-
-table in_brief(refusal: Refusal) -> Str {
-  :too_few_contours     => "too few contours"
-  :does_not_thin        => "it doesn’t thin"
-  :contours_do_not_thin => "its outer contours don’t thin"
-  :too_few_for_weibull  => "it needs four areas"
-  :never_runs_out       => "its line doesn’t fall"
-  :unsettled            => "n is 0.20, so the contours don’t settle it"
-  :too_large(_)         => "impossibly large"
-  :too_small            => "too small to count"
-}

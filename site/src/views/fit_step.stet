@@ -1,5 +1,5 @@
 import ../charts/thinning_plot { ThinningPlot }
-import ../explain/summary { reason_for }
+import ../explain/refusals { reason_for }
 import ../rules/fit as fit { Fit }
 import ../rules/segments { Placement, Segments }
 import ../rules/study { FitKind }

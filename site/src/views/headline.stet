@@ -1,6 +1,7 @@
 // The answer, or the reason that there isn't one.
 import ../explain/among_fits { among_the_fits }
-import ../explain/summary { caution_in_full, reason_for }
+import ../explain/cautions { caution_in_full }
+import ../explain/refusals { reason_for }
 import ../rules/caution { Caution, caution_about }
 import ../rules/portions { Portions, Zone }
 import ../state/desk

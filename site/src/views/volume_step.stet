@@ -1,6 +1,6 @@
 import ../charts/volume_chart { VolumeChart }
 import ../explain/figures { Figure }
-import ../explain/summary { reason_for_no_dense_rock }
+import ../explain/refusals { reason_for_no_dense_rock }
 import ../rules/dense_rock { dense_rock_of }
 import ../rules/fit { Fit }
 import ../rules/portions { Zone }

@@ -7,7 +7,7 @@ import ../rules/working { work_out }
 
 // What the download says between its answer and the sentence about the fits, or else its decisions.
 fn said_after_the_answer(working: Working) -> Text {
-  paragraphs = report("", working, fits_among(trials(working))).split_text("\n\n").list()
+  paragraphs = download_text("", working, fits_among(trials(working))).split_text("\n\n").list()
   end = paragraphs.find(decisions(working)) else panic("no decisions")
   has_volume = working.portions() is not none
   expect paragraphs[end - 1].starts_with("This answer uses") == has_volume
