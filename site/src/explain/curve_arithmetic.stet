@@ -70,6 +70,7 @@ pub fn explain_curve(fit: Fit, fact: CurveFact) -> Explanation? {
           + "squared misses sum least, and a tie goes to the smallest n. Here is that sum, beside "
           + "its neighbours’.",
         counted: curve.nearby_shapes().map(shape => Figure.misses(shape)),
+        picked_as: "The n with the least sum of squared misses",
       }
     }
     :lambda => Explanation {

@@ -3,6 +3,7 @@ import ../rules/caution { caution_about }
 import ../rules/dense_rock { dense_rock_of }
 import ../rules/portions { Zone }
 import ../rules/printing { precise }
+import ../rules/study { FitKind }
 import ../rules/variants { Basis, Variant }
 import ../rules/working { Working }
 import ./among_fits { among_the_fits }
@@ -66,11 +67,17 @@ fn other_working(variant: Variant) -> List<Text> {
 // ends with `whose`.
 fn sums_of(working: Working, figures: [Figure], whose: Str) -> List<Text> {
   var written = Set<Figure>(), paragraphs = List<Text>()
-  for figure in figures + [Figure.curve(:coefficient), Figure.typical_miss] {
+  for figure in figures + always_given(working.fit_kind()) {
     write_sums(working, figure, whose, edit written, edit paragraphs)
   }
 
   paragraphs
+}
+
+table always_given(fit_kind: FitKind) -> List<Figure> {
+  // The sums for a steep power law's volumes do without its C.
+  :power_law => [:curve(:coefficient), :typical_miss]
+  else       => [:typical_miss]
 }
 
 fn total_among(fits: [Variant], basis: Basis) -> Text {
@@ -99,9 +106,8 @@ fn write_sums(
   if written.has(figure) { return }
   written.add(figure)
   explanation = explain(working, figure) else return
-  steps = if figure == :curve(:shape) {
-    misses = explanation.counted.map(it => known_value(working, it).exact.text())
-    "The n with the least sum of squared misses: {misses.join("; ")}"
+  steps = if explanation.picked_as is some(rule) {
+    "{rule}: {explanation.counted.map(it => known_value(working, it).exact.text()).join("; ")}"
   } else {
     sum = explanation.sum else return
     for source in sum.figures() {

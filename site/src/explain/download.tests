@@ -107,3 +107,11 @@ test "a caution names each drawn contour that doesn't enclose the kept one insid
   expect said_after_the_answer(work_out(study))
     == if troubles.is_empty() { "" } else { "Caution:{troubles}" }
 }
+
+test "the download gives a power law's C once, even if it's too steep for its volumes to use it" {
+  outer = each((1.0, 40_000.0), (0.01, 11_025.0))
+  study = study_of([(1000.0, 10_000.0), outer], fit_kind: :power_law)
+  working = work_out(Study { ..study, near_limit: 100.0 })
+  lines = download_text("", working, fits_among(trials(working))).lines()
+  expect lines.count(it => it == "The power law’s C") == 1
+}

@@ -11,6 +11,8 @@ pub data Explanation {
   sum: Sum? = none,
   // The numbers that it takes into account without their being in a sum.
   counted: List<Figure> = [],
+  // If it was picked by comparing those numbers, the download gives this rule in place of a sum.
+  picked_as: Text? = none,
 }
 
 // Each # in the pattern stands for the next of the figures.
