@@ -12,8 +12,12 @@ import ../state/selection
 import ./camera { Pin }
 import ./frame { height, width }
 
-// In screen pixels. A press this near a point is on it, and one that moves less is only a click.
-const on_point = 12.0
+// In screen pixels. A click this near one of the line's points is on that point.
+const point_radius = 12.0
+
+// In screen pixels. A press that travels less than this can't close the line, so a hand that
+// wobbles as it clicks isn't taken to have traced a tiny loop.
+const least_closing_travel = 12.0
 
 // A point of the line, and the way that she traced to it from the one before, if she did.
 type Leg { end: Point, is_traced: Bool = false, way: List<Point> = [] }
@@ -107,7 +111,7 @@ fn follow(event: PointerEvent) {
     (x, y) = spot_under(event)
     place = camera.ground.traced_place(x, y, camera.pixel)
     step = pixels_between(place, held.stroke[held.stroke.size - 1])
-    if step < 0.9 { return }
+    if step < tracing.least_step { return }
     held.stroke.push(place)
     held.travel += step
   }
@@ -116,19 +120,26 @@ fn follow(event: PointerEvent) {
 fn lift(event: PointerEvent) {
   if @pen?.pointer != event.id { return }
   Pen { clicked, stroke, travel, .. } = @pen.take() else return
-  if travel >= on_point and tracing.closing_part(@line, stroke, @pixel_in_km) is some(part) {
+  can_close = travel >= least_closing_travel
+  if can_close and tracing.closing_part(@line, stroke, @pixel_in_km) is some(part) {
     close_with(part)
-  } else if stroke.all(it => pixels_between(it, stroke[0]) < tracing.spacing) {
+  } else if is_only_a_click(stroke) {
     mark(clicked)
   } else {
     extend_along(stroke)
   }
 }
 
+// A stroke leaves its points `tracing.spacing` apart. One that never gets so far from its start is
+// too short to need a second point, so it's taken for a click that slipped.
+fn is_only_a_click(stroke: [Point]) -> Bool {
+  stroke.all(it => pixels_between(it, stroke[0]) < tracing.spacing)
+}
+
 fn mark(place: Point) {
-  if @draft.points.size >= 3 and pixels_between(place, @line[0]) < on_point {
+  if @draft.points.size >= 3 and pixels_between(place, @line[0]) < point_radius {
     finish()
-  } else if not (@line.last() is some(last) and pixels_between(place, last) < on_point) {
+  } else if not (@line.last() is some(last) and pixels_between(place, last) < point_radius) {
     @draft.points.push(Leg { end: place })
     @draft.taken_back.clear()
   }
