@@ -4,7 +4,8 @@ import widgets/shortcuts
 import widgets/tabs
 import widgets/toasts
 import widgets/tooltips
-import ./commands { commands, run }
+import ./commands { can_run, run }
+import ./keys
 import ./map/camera
 import ./map/sketch
 import ./samples/eruptions { Eruption }
@@ -34,7 +35,7 @@ view Page() {
 
   <div
     class="paper"
-    on.keydown={if @listener.press(event, commands) is some(command) { run(command) }}
+    on.keydown={if @listener.press(event, keys.bindings) is some(command) { run(command) }}
     on.pointerup={drag.finish(event)}
     on.pointercancel={drag.cancel()}
   >
@@ -80,18 +81,10 @@ view Page() {
 
 view HistoryButtons() {
   <div class="history">
-    <button
-      class="ghost small"
-      disabled={not (desk.can_undo or sketch.has_points)}
-      on.click={run(:undo)}
-    >
+    <button class="ghost small" disabled={not can_run(:undo)} on.click={run(:undo)}>
       <Icon name={icons.undo_2}/>"Undo"
     </button>
-    <button
-      class="ghost small"
-      disabled={not (desk.can_redo or sketch.can_put_back)}
-      on.click={run(:redo)}
-    >
+    <button class="ghost small" disabled={not can_run(:redo)} on.click={run(:redo)}>
       <Icon name={icons.redo_2}/>"Redo"
     </button>
     <button class="ghost small" disabled={desk.is_untouched} on.click={go_to(:start)}>

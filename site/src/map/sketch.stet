@@ -1,6 +1,6 @@
 // Drawing a new contour, by clicking its points or by tracing it in one stroke.
-import widgets/shortcuts
 import widgets/toasts
+import ../keys
 import ../rules/geometry { Point, distance }
 import ../rules/outline { Flaw, Outline, smooth_loop }
 import ../rules/study { Reading }
@@ -233,11 +233,12 @@ view Pencil() {
   </Pin>
 }
 
-// The thickness keeps the focus while she draws, and the page's Undo isn't heard from a field.
+// The thickness keeps the focus while she draws. There, Undo and Redo reach the line's points or
+// her typing, and never the study.
 fn press_in_thickness(event: KeyEvent) {
-  match shortcuts.keys_of(event) {
-    some("mod+z") if @has_points => take_back()
-    some("mod+shift+z") if @can_put_back => put_back()
+  match keys.command_for(event) {
+    some(:undo) if @has_points => take_back()
+    some(:redo) if @can_put_back => put_back()
     else => return
   }
 

@@ -1,7 +1,7 @@
 // A field for one of the study's numbers. It shows what the study holds, except while she's typing.
-import widgets/shortcuts
 import widgets/toasts
 import ../commands { run }
+import ../keys
 import ../rules/numerals { Unreadable }
 
 // `on.entry` gets her text when she presses Enter or leaves the field, and may turn it down.
@@ -22,18 +22,11 @@ pub view StudyField(held: Str, on.entry: Text, ...input) {
   }
 
   fn press(event: KeyEvent) {
-    is_undo = match shortcuts.keys_of(event) {
-      some("mod+z") => true
-      some("mod+shift+z") => false
-      else => return
-    }
+    command = keys.command_for(event) else return
+    if command == :escape { return }
 
     event.prevent_default()
-    if @typed is none {
-      run(if is_undo { :undo } else { :redo })
-    } else {
-      @is_taken_back = is_undo
-    }
+    if @typed is none { run(command) } else { @is_taken_back = command == :undo }
   }
 
   <input
