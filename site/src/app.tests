@@ -1,5 +1,6 @@
 import test_tabs { css, open_tab }
-import ./views/reader { dense_rock, figure, millions, open_with_areas }
+import ./views/driver { keep_attempt, open_eruption, open_with_areas }
+import ./views/reader { dense_rock, figure, millions }
 
 with test_tabs
 
@@ -34,7 +35,7 @@ test "level outer contours are the reason in the headline, the attempts and the 
   reason = "The contours at or beyond the break, fitted by themselves, don’t thin with distance."
   expect tab.texts(css(".headline h2")) == ["No volume can be given."]
   expect tab.has_text(css(".refusal"), reason)
-  tab.click(css(".attempts button", text: "Keep this attempt"))
+  keep_attempt(tab)
   expect tab.has_text(css(".attempts"), "No volume: its outer contours don’t thin")
   tab.click("Download the working")
   text = tab.downloads()[0].text()
@@ -45,7 +46,7 @@ test "nothing is cut off on a phone, a tablet or a desktop" {
   tab = open_tab("/")
   tab.resize(each(360, 820, 1280), 800)
   tab.click(each("Two segments", "Power law"))
-  tab.click(css(".attempts button", text: "Keep this attempt"))
+  keep_attempt(tab)
   expect not tab.overflows_horizontally(css("html"))
   article = tab.bounding_box(css("article"))
   for box in tab.bounding_boxes(css("article button, article .track"))
@@ -58,8 +59,7 @@ test "nothing is cut off on a phone, a tablet or a desktop" {
 }
 
 test "a reload comes back to the same eruption" {
-  tab = open_tab("/")
-  tab.click("Out to sea")
+  tab = open_eruption("Out to sea")
   tab.reload()
   expect tab.has_text(css(".story"), "A gale")
 }

@@ -1,6 +1,10 @@
 import random
 import test_tabs { BrowserTab, css, open_tab }
-import ../views/reader { answer, coordinate, corners_of, figure, inverse_square, open_with_areas }
+import ../rules/helpers { inverse_square, steep_ended }
+import ../views/driver {
+  as_lines, correct_thickness, open_eruption, open_with_areas, replace_areas,
+}
+import ../views/reader { answer, coordinate, corners_of, figure }
 
 with test_tabs
 
@@ -56,15 +60,13 @@ test "one segment goes through all of the contours" {
 }
 
 test "the plot still shows a segment that fails to thin" {
-  tab = open_tab("/")
-  tab.click("Phoned in")
+  tab = open_eruption("Phoned in")
   expect tab.has_text(css(".chart-note.outer"), "doesn’t thin with distance")
   expect answer(tab) == []
 }
 
 test "the page says so when there are too few contours for two segments" {
-  tab = open_tab("/")
-  tab.click("Out to sea")
+  tab = open_eruption("Out to sea")
   tab.click("Two segments")
   expect tab.is_visible("The outer segment spans only two contours, so nothing checks it.")
   tab.click("Drop the 8 cm contour")
@@ -82,7 +84,7 @@ test "the hatching and the dashes lie outside the contours, and each dash extend
 }
 
 test "the segments are drawn to meet, even where their own contours' lines wouldn't" {
-  tab = open_with_areas(["50, 25", "20, 100", "10, 225", "5, 625", "2, 2025", "1, 2100"])
+  tab = open_with_areas(as_lines(steep_ended))
   expect answer(tab) == ["151 million m³", "29%"]
   expect read_off(tab, ".segment.inner", "x2", "y2") == (13.3, 11.0)
   expect read_off(tab, ".segment.outer", "x1", "y1") == (13.3, 11.0)
@@ -174,10 +176,7 @@ test "however the dots are scattered, no note covers one, its label or another n
       "{thickness.to_fixed(4)}, {(1.0 + 30.0 * along).powi(2).to_fixed(1)}"
     })
 
-    tab.click("Paste areas")
-    tab.paste(css("textarea"), rows.join("\n"))
-    tab.click("Replace the contours that are there")
-    tab.click("Use {count} contours")
+    replace_areas(tab, rows)
     for fit_kind in ["One segment", "Two segments"] {
       tab.click(fit_kind)
       expect tab.count(css(".plot .chart-note")) == 1 + tab.count(css(".plot .segment"))
@@ -205,7 +204,7 @@ test "a note that has no room goes below the plot, with its number" {
 }
 
 test "the power law is drawn where the axes say, and is level inside its near limit" {
-  tab = open_with_areas(inverse_square)
+  tab = open_with_areas(as_lines(inverse_square))
   tab.click("Power law")
   stretches = [
     (".extension:first-child", 0.0, 2.0),
@@ -225,8 +224,7 @@ test "the power law is drawn where the axes say, and is level inside its near li
 }
 
 test "the Weibull curve is drawn where the axes say, with its parameters" {
-  tab = open_tab("/")
-  tab.click("Out to sea")
+  tab = open_eruption("Out to sea")
   tab.click("Weibull")
   expect answer(tab)[0] == "172 million m³"
   for within in [".plot .chart-note", ".equations"] {
@@ -234,9 +232,7 @@ test "the Weibull curve is drawn where the axes say, with its parameters" {
   }
 
   tab.click("Phoned in")
-  tab.click("Edit the 7 cm contour")
-  tab.type("Thickness in cm", "0.7")
-  tab.click("Save")
+  correct_thickness(tab, "7", "0.7")
   tab.click("Weibull")
   for selector in [".extension:first-child", ".segment", ".extension + .extension"] {
     for (x, cm) in by_the_axes(tab, corners_of(tab, ".plot {selector}")).filter(it => it.0 > 1.0) {

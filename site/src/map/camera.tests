@@ -1,5 +1,6 @@
 // What a mouse can do on the map, done with keys alone.
 import test_tabs { BrowserTab, css, open_tab }
+import ../views/driver { open_eruption }
 
 with test_tabs
 
@@ -22,8 +23,7 @@ fn take_pencil(tab: BrowserTab) {
 
 test "a contour can be drawn with the keyboard" {
   set_time_limit(120s)
-  tab = open_tab("/")
-  tab.click("Last night")
+  tab = open_eruption("Last night")
   take_pencil(tab)
   for key in "enter right right enter up up space left left down down enter".words() {
     tab.press(key)

@@ -1,4 +1,6 @@
 import test_tabs { BrowserTab, css, open_tab }
+import ../rules/geometry { point }
+import ../views/driver { click_at, start_drawing }
 import ../views/reader { area_inside, figure }
 
 with test_tabs
@@ -72,14 +74,10 @@ fn select_contour_that_fills_the_map() -> BrowserTab {
   tab = open_tab("/")
   tab.resize(1280, 1200)
   tab.click("Your own")
-  tab.click("Draw a contour")
-  tab.type("New contour, in cm", "5")
-  for (x, y) in [(620.0, 262.0), (420.0, 137.0), (220.0, 262.0), (420.0, 387.0)] {
-    tab.point_at(css(".drawing-surface"), x, y)
-    tab.pointer_down()
-    tab.pointer_up()
-  }
-
+  start_drawing(tab, "5")
+  click_at(tab, [
+    point(620.0, 262.0), point(420.0, 137.0), point(220.0, 262.0), point(420.0, 387.0),
+  ])
   tab.click("Finish")
   tab.click("Paste areas")
   tab.paste(css("textarea"), "50, 10")

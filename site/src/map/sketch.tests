@@ -1,25 +1,10 @@
 import test_tabs { BrowserTab, css, open_tab }
+import ../views/driver { click_at, open_eruption, start_drawing }
 import ../views/reader { answer, figure }
 
 with test_tabs
 
 const surface = ".drawing-surface"
-
-fn start_drawing(typed: Str) -> BrowserTab {
-  tab = open_tab("/")
-  tab.click("Last night")
-  tab.click("Draw a contour")
-  tab.type("New contour, in cm", typed)
-  tab
-}
-
-fn click_at(tab: BrowserTab, spots: [Point]) {
-  for spot in spots {
-    tab.point_at(css(surface), spot.x, spot.y)
-    tab.pointer_down()
-    tab.pointer_up()
-  }
-}
 
 // Spots round a circle on the screen. The map has ten pixels to a kilometre.
 fn circle(radius: F64, count: Size) -> List<Point> {
@@ -37,13 +22,13 @@ fn area_of(tab: BrowserTab, name: Str) -> F64 {
 
 test "two contours, one clicked and one traced, give a volume" {
   set_time_limit(120s)
-  tab = start_drawing("20")
+  tab = open_eruption("Last night")
+  start_drawing(tab, "20")
   click_at(tab, circle(50.0, 10))
   tab.click("Finish")
   expect area_of(tab, "20 cm").is_near(78.5, 0.5) and answer(tab) == []
 
-  tab.click("Draw a contour")
-  tab.type("New contour, in cm", "5")
+  start_drawing(tab, "5")
   stroke = circle(100.0, 36)
   tab.point_at(css(surface), stroke[0].x, stroke[0].y)
   tab.pointer_down()
@@ -57,7 +42,8 @@ test "two contours, one clicked and one traced, give a volume" {
 }
 
 test "the readings that belong inside light up as the thickness is typed" {
-  tab = start_drawing("10")
+  tab = open_eruption("Last night")
+  start_drawing(tab, "10")
   depths = tab.texts(css(".reading text"))
   expect tab.texts(css(".reading.lit text"))
     == depths.filter(it => (it.to_float() else 0.0) >= 10.0)
@@ -65,7 +51,8 @@ test "the readings that belong inside light up as the thickness is typed" {
 }
 
 test "a line that's closed before it has a thickness waits for one" {
-  tab = start_drawing("")
+  tab = open_eruption("Last night")
+  start_drawing(tab, "")
   click_at(tab, circle(50.0, 5) + circle(50.0, 1))
   expect tab.is_focused("New contour, in cm") and tab.count(css(".map .handle")) == 5
   tab.type("New contour, in cm", "2.5")
@@ -74,7 +61,8 @@ test "a line that's closed before it has a thickness waits for one" {
 }
 
 test "a line that crosses itself is refused, and can be mended" {
-  tab = start_drawing("5")
+  tab = open_eruption("Last night")
+  start_drawing(tab, "5")
   click_at(tab, circle(80.0, 4) + [geometry.point(330.0, 420.0)])
   tab.click("Finish")
   expect tab.has_text(css(".toasts"), "crosses itself") and tab.count(css(".map .contour")) == 0
@@ -84,7 +72,8 @@ test "a line that crosses itself is refused, and can be mended" {
 }
 
 test "a double click makes one point, and two points aren't a contour" {
-  tab = start_drawing("5")
+  tab = open_eruption("Last night")
+  start_drawing(tab, "5")
   click_at(tab, circle(80.0, 1) + circle(80.0, 2))
   expect tab.count(css(".map .handle")) == 2
   tab.click("Finish")
@@ -92,7 +81,8 @@ test "a double click makes one point, and two points aren't a contour" {
 }
 
 test "a half-drawn line goes at Escape, and doesn't follow her to another eruption" {
-  tab = start_drawing("5")
+  tab = open_eruption("Last night")
+  start_drawing(tab, "5")
   click_at(tab, circle(80.0, 4))
   if each(true, false) { tab.press("escape") } else { tab.click("Your own") }
   expect tab.count(css(".map .sketch")) == 0
@@ -101,7 +91,8 @@ test "a half-drawn line goes at Escape, and doesn't follow her to another erupti
 }
 
 test "a contour that's drawn while zoomed in has its true area" {
-  tab = start_drawing("20")
+  tab = open_eruption("Last night")
+  start_drawing(tab, "20")
   tab.click("Zoom in")
   test_tabs.wait(1s)
   click_at(tab, circle(100.0, 10).map(it => it + geometry.point(500.0, 250.0)))
@@ -110,7 +101,8 @@ test "a contour that's drawn while zoomed in has its true area" {
 }
 
 test "Undo in the middle of a line takes back a point, and not the contour before it" {
-  tab = start_drawing("20")
+  tab = open_eruption("Last night")
+  start_drawing(tab, "20")
   click_at(tab, circle(50.0, 3) + circle(50.0, 1))
   tab.click("Draw a contour")
   click_at(tab, circle(90.0, 2))
@@ -124,8 +116,7 @@ test "a finger can trace a contour, and carry on after its touch is cut off" {
   tab.add_touch_screen()
   tab.visit("/")
   tab.click("Last night")
-  tab.click("Draw a contour")
-  tab.type("New contour, in cm", "5")
+  start_drawing(tab, "5")
   stroke = circle(100.0, 24) + circle(100.0, 1)
   for i, spot in stroke {
     if i == 5 { tab.cancel_touch() }
@@ -143,7 +134,8 @@ test "a finger can trace a contour, and carry on after its touch is cut off" {
 }
 
 test "a stroke that just misses its start still closes, and its overshoot is ignored" {
-  tab = start_drawing("5")
+  tab = open_eruption("Last night")
+  start_drawing(tab, "5")
   stroke = circle(100.0, 12) + circle(80.0, 12)[..3]
   tab.point_at(css(surface), stroke[0].x, stroke[0].y)
   tab.pointer_down()
@@ -153,7 +145,8 @@ test "a stroke that just misses its start still closes, and its overshoot is ign
 }
 
 test "Ctrl+Z in the middle of a line takes back a point, and not its thickness" {
-  tab = start_drawing("5")
+  tab = open_eruption("Last night")
+  start_drawing(tab, "5")
   click_at(tab, circle(90.0, 2))
   tab.press("ctrl+z")
   expect tab.count(css(".map .handle")) == 1 and tab.value("New contour, in cm") == "5"
@@ -164,8 +157,7 @@ test "Undo and Redo step through a line's points, by key or by button, and touch
   tab = open_tab("/")
   tab.click("Drop the 2 cm contour")
   tab.click("Undo")
-  tab.click("Draw a contour")
-  tab.type("New contour, in cm", "5")
+  start_drawing(tab, "5")
   click_at(tab, circle(90.0, 5))
   drawn = tab.attribute(css(".sketch"), "d")
 
@@ -189,16 +181,14 @@ test "Undo and Redo step through a line's points, by key or by button, and touch
 test "everything that's unfinished waits while she looks at each other eruption" {
   set_time_limit(120s)
   dialogs = ["Paste areas", "Paste readings"]
-  tab = open_tab("/")
-  tab.click("Your own")
+  tab = open_eruption("Your own")
   for name in dialogs {
     tab.click(name)
     tab.paste(css("textarea"), name)
     tab.press("escape")
   }
 
-  tab.click("Draw a contour")
-  tab.type("New contour, in cm", "5")
+  start_drawing(tab, "5")
   click_at(tab, circle(90.0, 3))
   drawn = tab.attribute(css(".sketch"), "d")
   for other in ["The April eruption", "Out to sea", "Phoned in", "Last night"] {

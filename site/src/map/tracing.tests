@@ -2,6 +2,7 @@
 import test_tabs { BrowserTab, css, open_blank_tab }
 import ../rules/geometry { Point, point }
 import ../rules/strokes { Shape, any_stroke, enclosed }
+import ../views/driver { start_drawing }
 import ../views/reader { figure }
 
 with test_tabs
@@ -11,14 +12,12 @@ table Device | width: Int | pixels_per_km: F64 {
   phone      | 390        | 4.475
 }
 
-fn start_drawing(device: Device) -> BrowserTab {
+fn open_your_own(device: Device) -> BrowserTab {
   tab = open_blank_tab()
   if device == :phone { tab.add_touch_screen() }
   tab.resize(device.width, 900)
   tab.visit("/")
   tab.click("Your own")
-  tab.click("Draw a contour")
-  tab.type("New contour, in cm", "5")
   tab
 }
 
@@ -52,14 +51,16 @@ fn area(tab: BrowserTab) -> F64 {
 
 test "a narrow ellipse has its whole area, from a tip or either side, and either way round" {
   set_time_limit(120s)
-  tab = start_drawing(:desktop)
+  tab = open_your_own(:desktop)
+  start_drawing(tab, "5")
   draw(tab, :desktop, ellipse(200.0, 22.0, each(90.0, 270.0, 0.0), each(5.0, -5.0)))
   expect 30.4 <= area(tab) <= 32.3
 }
 
 test "so has one that's longer, or wider" {
   set_time_limit(120s)
-  tab = start_drawing(:desktop)
+  tab = open_your_own(:desktop)
+  start_drawing(tab, "5")
   (length, width) = each((400.0, 20.0), (200.0, 40.0))
   draw(tab, :desktop, ellipse(length, width, each(90.0, 0.0), 6.0))
   expect 55.3 <= area(tab) <= 58.7
@@ -67,7 +68,8 @@ test "so has one that's longer, or wider" {
 
 test "so has one that a finger traces on a phone" {
   set_time_limit(120s)
-  tab = start_drawing(:phone)
+  tab = open_your_own(:phone)
+  start_drawing(tab, "5")
   draw(tab, :phone, ellipse(100.0, 24.0, each(90.0, 0.0), 10.0))
   expect 91.3 <= area(tab) <= 96.9
 }
@@ -83,26 +85,28 @@ test "a stroke of any shape that ends where it began has the area that it enclos
   (device, shape) = (each(Device.all), each(Shape.all))
   stroke = any_stroke(shape, 10 * Int(device) + Int(shape), longest: 180.0)
   spots = stroke.spots(if device == :phone { 32 } else { 48 })
-  expect_true_area(start_drawing(device), device, spots.map(it => it + point(150.0, 112.0)))
+  tab = open_your_own(device)
+  start_drawing(tab, "5")
+  expect_true_area(tab, device, spots.map(it => it + point(150.0, 112.0)))
 }
 
 test "so has one that runs along the map's very edge" {
   set_time_limit(120s)
   spots = ellipse(200.0, 20.0, 0.0, 10.0).map(it => it - point(9.0, 79.0))
-  expect_true_area(start_drawing(:desktop), :desktop, spots)
+  tab = open_your_own(:desktop)
+  start_drawing(tab, "5")
+  expect_true_area(tab, :desktop, spots)
 }
 
 test "so has one on a map that's zoomed in until a metre is several pixels" {
   set_time_limit(120s)
-  tab = start_drawing(:desktop)
+  tab = open_your_own(:desktop)
   tab.set_reduced_motion(true)
-  tab.click("Cancel")
   tab.click("Paste readings")
   tab.paste(css("textarea"), "Hut, 0.5, 0.5, 9")
   tab.click("Use 1 reading")
   for _ in 0..2 { tab.press_in("Zoom in", "enter") }
-  tab.click("Draw a contour")
-  tab.type("New contour, in cm", "5")
+  start_drawing(tab, "5")
 
   // The map is 0.62 km and 525 px high.
   expect_true_area(tab, :desktop, ellipse(800.0, 22.0, 0.0, 7.5), zoom: 4.0 * 525.0 / 0.62 / 10.5)
@@ -110,7 +114,8 @@ test "so has one on a map that's zoomed in until a metre is several pixels" {
 
 test "a stroke that's too small or narrow gets a message, and leaves nothing in the way" {
   set_time_limit(120s)
-  tab = start_drawing(:desktop)
+  tab = open_your_own(:desktop)
+  start_drawing(tab, "5")
   (length, width) = each((8.0, 8.0), (200.0, 4.0))
   draw(tab, :desktop, ellipse(length, width, 90.0, 20.0))
   expect tab.has_text(css(".toasts"), "too small or narrow to follow")
@@ -120,8 +125,8 @@ test "a stroke that's too small or narrow gets a message, and leaves nothing in 
 
 test "a narrow contour can be traced in two strokes, and wait for its thickness" {
   set_time_limit(120s)
-  tab = start_drawing(:desktop)
-  tab.type("New contour, in cm", "")
+  tab = open_your_own(:desktop)
+  start_drawing(tab, "")
   spots = ellipse(200.0, 22.0, 90.0, 10.0)
   draw(tab, :desktop, spots[..=18])
   tab.click("Take back a point")
@@ -136,7 +141,8 @@ test "a narrow contour can be traced in two strokes, and wait for its thickness"
 test "a short straight stroke is a click, and a longer one leaves points that Ctrl+Z takes back" {
   set_time_limit(120s)
   (moves, points) = each((6, 1), (20, 4))
-  tab = start_drawing(:desktop)
+  tab = open_your_own(:desktop)
+  start_drawing(tab, "5")
   draw(tab, :desktop, List.filled_by(moves + 1, i => point(100.0 + 5.0 * F64(i), 90.0)))
   expect tab.count(css(".map .handle")) == points and not tab.is_visible("Dismiss")
   tab.press("ctrl+z")

@@ -1,15 +1,10 @@
-import test_tabs { BrowserTab, css, open_tab }
+import test_tabs { css, open_tab }
+import ../views/driver { open_eruption, replace_areas }
 
 with test_tabs
 
-fn open_on(title: Str) -> BrowserTab {
-  tab = open_tab("/")
-  tab.click(title)
-  tab
-}
-
 test "correcting a thickness keeps the area that another tab corrected meanwhile" {
-  (first, second) = (open_on("Phoned in"), open_on("Phoned in"))
+  (first, second) = (open_eruption("Phoned in"), open_eruption("Phoned in"))
   for tab in [first, second] { tab.click("Edit the 7 cm contour") }
   second.type("Area in km²", "800")
   second.click("Save")
@@ -19,7 +14,7 @@ test "correcting a thickness keeps the area that another tab corrected meanwhile
 }
 
 test "Start over can still be undone after another tab has changed another eruption" {
-  (first, second) = (open_on("Phoned in"), open_on("Out to sea"))
+  (first, second) = (open_eruption("Phoned in"), open_eruption("Out to sea"))
   first.click("Drop the 7 cm contour")
   first.click("Start over")
   first.click("Discard and go on")
@@ -30,13 +25,10 @@ test "Start over can still be undone after another tab has changed another erupt
 
 test "saving a dialog that she hasn't typed in changes nothing, whatever another tab has done" {
   set_time_limit(120s)
-  (first, second) = (open_on("Phoned in"), open_on("Phoned in"))
+  (first, second) = (open_eruption("Phoned in"), open_eruption("Phoned in"))
   for contour in ["40, 14", "40, 9", "25, 20"] {
     first.click(css(".contours tbody tr:first-child button", text: "Edit"))
-    second.click("Paste areas")
-    second.paste(css("textarea"), contour)
-    second.click("Replace the contours that are there")
-    second.click("Use 1 contour")
+    replace_areas(second, [contour])
     theirs = second.stored(:local, "notebooks")
     first.click("Save")
     expect first.stored(:local, "notebooks") == theirs
@@ -77,7 +69,7 @@ test "a study's fit and limits are read and saved under the names that saved wor
   contours = `[{"id":1,"thickness":100,"extent":{"pasted":4}},`
     + `{"id":2,"thickness":1,"extent":{"pasted":400}}]`
   saved = `{"contours":` + contours + `,"method":"power_law","near_limit":0.5,"far_limit":200}`
-  tab = open_on("Your own")
+  tab = open_eruption("Your own")
   tab.store(:local, "notebooks", `{"notebooks":{"own":{"study":` + saved + `}}}`)
   tab.reload()
   expect tab.texts(css(".limits .figure")) == ["0.5 km", "200 km"]

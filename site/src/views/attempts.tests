@@ -1,22 +1,18 @@
 import test_tabs { BrowserTab, css, in_row, open_tab }
-import ./reader {
-  answer, april_answer, dense_rock, figure, millions, open_with_areas, sum_lines, type_limit,
-  type_rock_density,
+import ./driver {
+  correct_thickness, keep_attempt, open_eruption, open_with_areas, type_limit, type_rock_density,
 }
+import ./reader { answer, april_answer, dense_rock, figure, millions, sum_lines }
 
 with test_tabs
-
-fn keep(tab: BrowserTab) {
-  tab.click(css(".attempts button", text: "Keep this attempt"))
-}
 
 // April as it comes, and then with one segment and a greater density.
 fn with_two_attempts() -> BrowserTab {
   tab = open_tab("/")
-  keep(tab)
+  keep_attempt(tab)
   tab.type("Density in kg/m³", "1200")
   tab.click("One segment")
-  keep(tab)
+  keep_attempt(tab)
   tab
 }
 
@@ -51,7 +47,7 @@ test "going back to an attempt brings back its readings" {
     tab.click("Paste readings")
     tab.type(css("textarea"), "School,6,3,{depth}")
     tab.click("Use 1 reading")
-    keep(tab)
+    keep_attempt(tab)
   }
 
   tab.click("Go back to attempt 1")
@@ -78,9 +74,8 @@ test "forgetting an attempt can be undone, and starting over forgets none" {
 }
 
 test "an attempt that gave no volume can be compared too" {
-  tab = open_tab("/")
-  tab.click("Phoned in")
-  keep(tab)
+  tab = open_eruption("Phoned in")
+  keep_attempt(tab)
   tab.click("Drop the 7 cm contour")
   expect tab.has_text(css(".attempts"), "No volume: it doesn’t thin")
   expect tab.count(figure(".attempts", "Total volume")) == 1
@@ -93,16 +88,14 @@ test "an attempt that's refused for its size or for too few contours says which"
     ("5, 100", "2, 100", "too few contours"),
   )
   tab = open_with_areas([inner, outer])
-  keep(tab)
+  keep_attempt(tab)
   expect tab.has_text(css(".attempts"), "No volume: {reason}")
 }
 
 test "an attempt doesn't light a contour that has changed since it was kept" {
   tab = open_tab("/")
-  keep(tab)
-  tab.click("Edit the 2 cm contour")
-  tab.type("Thickness in cm", "1.5")
-  tab.click("Save")
+  keep_attempt(tab)
+  correct_thickness(tab, "2", "1.5")
   tab.click(in_row("Attempt 1", figure("", "Total volume")))
   expect tab.texts(css(".dot:not(.lit) + .dot-label")) == ["1.5 cm"]
 }
@@ -149,12 +142,11 @@ test "saved work opens, and its attempts and its download have joined segments" 
 
 test "the power law's limits belong to the study, whichever fit is chosen" {
   trial = in_row("With the power law", figure("", "Total volume"))
-  tab = open_tab("/")
-  tab.click("Out to sea")
+  tab = open_eruption("Out to sea")
   tab.click("Power law")
   type_limit(tab, "Far", "300")
   expect answer(tab)[0] == "1.46 km³"
-  keep(tab)
+  keep_attempt(tab)
   tab.click("One segment")
   expect tab.texts(css(".attempts small")) == [
     "4 contours. Power law, with limits of 5.56 and 300 km. Density 800 kg/m³.",
@@ -173,7 +165,7 @@ test "the power law's limits belong to the study, whichever fit is chosen" {
 test "an attempt names the Weibull curve even when it gave no volume" {
   tab = open_tab("/")
   tab.click("Weibull")
-  keep(tab)
+  keep_attempt(tab)
   for cm in [50, 20, 10, 5] { tab.click("Drop the {cm} cm contour") }
   expect tab.texts(css(".attempts small")) == [
     "7 contours. Weibull. Density 950 kg/m³.",
@@ -184,10 +176,9 @@ test "an attempt names the Weibull curve even when it gave no volume" {
 }
 
 test "an attempt keeps its own rock density, and changing that alone is work to ask about" {
-  tab = open_tab("/")
-  tab.click("Out to sea")
+  tab = open_eruption("Out to sea")
   type_rock_density(tab, "2700")
-  keep(tab)
+  keep_attempt(tab)
   type_rock_density(tab, "2300")
   expect dense_rock(tab) == millions("5.0 18.9 54.4 78.3")
   expect tab.texts(css(".as-dense-rock")) == [
@@ -207,7 +198,7 @@ test "an attempt keeps its own rock density, and changing that alone is work to 
 test "an attempt with no dense rock still gives its rock density" {
   tab = open_tab("/")
   tab.type("Density in kg/m³", "2501")
-  keep(tab)
+  keep_attempt(tab)
   tab.click("Weibull")
   expect tab.texts(css(".as-dense-rock"))
     == ["No dense rock: the ash is denser than rock of 2,500 kg/m³", "Rock density 2,500 kg/m³"]

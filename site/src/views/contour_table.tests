@@ -1,11 +1,11 @@
 import test_tabs { css, open_tab }
+import ./driver { open_eruption }
 import ./reader { answer, april_answer, figure, sum_lines }
 
 with test_tabs
 
 test "each row has its contour's thickness and area, and their root and logarithm" {
-  tab = open_tab("/")
-  tab.click("Phoned in")
+  tab = open_eruption("Phoned in")
   cells = tab.texts(css(".contours .figure"))
   expect cells.size == 24
   expect cells[..8] == ["30 cm", "14 km²", "3.74 km", "3.40", "15 cm", "38 km²", "6.16 km", "2.71"]
@@ -32,8 +32,7 @@ test "a contour that's restored after a reload gives the same answer to the cubi
 }
 
 test "correcting the slip that was phoned in gives a volume" {
-  tab = open_tab("/")
-  tab.click("Phoned in")
+  tab = open_eruption("Phoned in")
   tab.click("Edit the 7 cm contour")
   tab.type("Thickness in cm", "0.7")
   tab.type("Area in km²", "800")
@@ -102,8 +101,7 @@ test "the readings that contradict the hurried contour light up on the map" {
 }
 
 test "the table points out the contour that was phoned in wrongly" {
-  tab = open_tab("/")
-  tab.click("Phoned in")
+  tab = open_eruption("Phoned in")
   expect tab.texts(css(".check")) == ["No thinner than the one inside"]
   expect tab.texts(css("tr:has(.check) .figure")).first() == "7 cm"
 }

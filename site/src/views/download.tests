@@ -1,5 +1,6 @@
 import test_tabs { BrowserTab, open_tab }
-import ./reader { inverse_square, open_with_areas, type_rock_density }
+import ../rules/helpers { inverse_square }
+import ./driver { as_lines, correct_thickness, open_eruption, open_with_areas, type_rock_density }
 
 with test_tabs
 
@@ -20,8 +21,7 @@ test "the download has the answer, what was dropped, and each sum after its sour
 }
 
 test "with no volume, the download says why" {
-  tab = open_tab("/")
-  tab.click("Phoned in")
+  tab = open_eruption("Phoned in")
   tab.click("Download the working")
   text = tab.downloads()[0].text()
   expect text.contains("The outer segment doesn’t thin") and not text.contains("Total volume")
@@ -40,11 +40,8 @@ fn answer_to(title: Str, paragraphs: [Text]) -> Text {
 }
 
 test "the download has a curve's sums, and then those of each other fit that has a volume" {
-  tab = open_tab("/")
-  tab.click("Phoned in")
-  tab.click("Edit the 7 cm contour")
-  tab.type("Thickness in cm", "0.7")
-  tab.click("Save")
+  tab = open_eruption("Phoned in")
+  correct_thickness(tab, "7", "0.7")
   tab.click("Weibull")
   paragraphs = paragraphs_of(tab)
   expect paragraphs.has(
@@ -74,8 +71,7 @@ test "the download has a curve's sums, and then those of each other fit that has
 }
 
 test "another fit's volume in the download has its limits, and its caution if it's doubtful" {
-  tab = open_tab("/")
-  tab.click("Phoned in")
+  tab = open_eruption("Phoned in")
   tab.click("One segment")
   expect paragraphs_of(tab).filter(it => it.starts_with("With ")) == [
     "With the power law: 105 million m³\n"
@@ -85,8 +81,7 @@ test "another fit's volume in the download has its limits, and its caution if it
 }
 
 test "the download has all four dense-rock volumes, with their sums" {
-  tab = open_tab("/")
-  tab.click("Out to sea")
+  tab = open_eruption("Out to sea")
   paragraphs = paragraphs_of(tab)
   expect paragraphs.has(
     "As dense rock of 2,500 kg/m³, it’s 72.1 million m³.\n"
@@ -117,7 +112,7 @@ test "the download has all four dense-rock volumes, with their sums" {
 }
 
 test "if her ash is denser than the rock, the download says so, and keeps the volume and the mass" {
-  tab = open_with_areas(inverse_square)
+  tab = open_with_areas(as_lines(inverse_square))
   tab.type("Density in kg/m³", "2501")
   paragraphs = paragraphs_of(tab)
   expect paragraphs[1].starts_with(

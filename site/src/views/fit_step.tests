@@ -1,10 +1,12 @@
 import test_tabs { css, open_tab }
-import ./reader { answer, figure, inverse_square, open_with_areas, sum_lines }
+import ../rules/helpers { inverse_square }
+import ./driver { as_lines, correct_thickness, open_eruption, open_with_areas }
+import ./reader { answer, figure, sum_lines }
 
 with test_tabs
 
 test "each of the power law's portions shows the sum that gives it" {
-  tab = open_with_areas(inverse_square)
+  tab = open_with_areas(as_lines(inverse_square))
   tab.click("Power law")
   expect answer(tab)[0] == "36.8 million m³"
   tab.click(figure(".headline", "Between the contours: volume"))
@@ -20,11 +22,8 @@ test "each of the power law's portions shows the sum that gives it" {
 }
 
 test "Phoned in, once it's mended, has a volume under each fit" {
-  tab = open_tab("/")
-  tab.click("Phoned in")
-  tab.click("Edit the 7 cm contour")
-  tab.type("Thickness in cm", "0.7")
-  tab.click("Save")
+  tab = open_eruption("Phoned in")
+  correct_thickness(tab, "7", "0.7")
   for (fit, millions) in [
     ("One segment", 31.8), ("Two segments", 33.2), ("Power law", 47.4), ("Weibull", 42.1),
   ] {
@@ -44,8 +43,7 @@ test "Phoned in, once it's mended, has a volume under each fit" {
 }
 
 test "Phoned in's slip gets a caution under the power law, and no volume under Weibull" {
-  tab = open_tab("/")
-  tab.click("Phoned in")
+  tab = open_eruption("Phoned in")
   tab.click("Power law")
   expect answer(tab)[0] == "105 million m³"
   expect tab.texts(css(".headline .caution"))
@@ -93,8 +91,7 @@ test "a power law that follows its contours poorly gets a caution" {
 }
 
 test "each fit's typical miss is the same whichever is chosen, and shows its own sum" {
-  tab = open_tab("/")
-  tab.click("Out to sea")
+  tab = open_eruption("Out to sea")
   for fit in ["Weibull", "Power law", "Two segments", "One segment"] {
     tab.click(fit)
     expect tab.texts(css(".misses dt, .misses dd")) == [
@@ -109,14 +106,13 @@ test "each fit's typical miss is the same whichever is chosen, and shows its own
 }
 
 test "only a fit that has a volume has a typical miss" {
-  tab = open_tab("/")
-  tab.click("Phoned in")
+  tab = open_eruption("Phoned in")
   expect tab.texts(css(".misses dt")) == ["One segment", "Power law"]
   expect tab.texts(css(".misses dd"))[1] == "0.592"
 }
 
 test "a fit that passes through every contour misses by nothing" {
-  tab = open_with_areas(inverse_square[..3])
+  tab = open_with_areas(as_lines(inverse_square[..3]))
   expect tab.texts(css(".misses dt")) == ["One segment", "Power law"]
   expect tab.texts(css(".misses dd"))[1] == "0"
 }

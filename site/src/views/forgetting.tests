@@ -1,4 +1,5 @@
 import test_tabs { BrowserTab, css, open_blank_tab }
+import ./driver { keep_attempt }
 
 with test_tabs
 
@@ -8,7 +9,7 @@ fn with_three_attempts(width: Int = 1300) -> BrowserTab {
   tab.visit("/")
   for fit in ["One segment", "Two segments", "Power law"] {
     tab.click(fit)
-    tab.click(css(".attempts button", text: "Keep this attempt"))
+    keep_attempt(tab)
   }
 
   tab

@@ -1,5 +1,6 @@
 import test_tabs { BrowserTab, css, open_tab }
-import ./reader { answer, figure, open_with_areas, sum_lines }
+import ./driver { correct_thickness, keep_attempt, open_eruption, open_with_areas }
+import ./reader { answer, figure, sum_lines }
 
 with test_tabs
 
@@ -18,8 +19,7 @@ fn cautions(tab: BrowserTab) -> List<Text> {
 
 test "Phoned in's slip gets a caution with either fit, for as long as it's kept" {
   slip: List<Text> = ["Caution: The 7 cm contour is no thinner than the one inside."]
-  tab = open_tab("/")
-  tab.click("Phoned in")
+  tab = open_eruption("Phoned in")
   tab.press_in("Break between the segments", "home")
   expect answer(tab)[0] == "97.1 million m³" and cautions(tab) == slip
   tab.click("One segment")
@@ -42,7 +42,7 @@ test "a fit that counts more ash than the contours can hold gets a caution" {
       + "most that the rings between them can hold, 51,213,910,000 m³.",
   ]
 
-  tab.click(css(".attempts button", text: "Keep this attempt"))
+  keep_attempt(tab)
   expect tab.count(css(".attempts .caution")) == 2
   tab.click("Two segments")
   expect answer(tab)[0] == "70.9 km³" and cautions(tab) == []
@@ -86,7 +86,7 @@ test "every doubted contour is named, and what the rings can hold then goes unsa
     "Caution: The 12 cm contour is no thinner than the one inside. "
       + "The 9 cm contour is no thinner than the one inside.",
   ]
-  tab.click(css(".attempts button", text: "Keep this attempt"))
+  keep_attempt(tab)
   expect tab.texts(css(".attempts tbody tr:first-child .caution"))
     == ["Caution: check the 12 and 9 cm contours."]
 }
@@ -136,8 +136,7 @@ test "one sentence names the chosen fit, the range of the fits, and any that giv
 }
 
 test "the sentence follows any caution, and a refusal has none" {
-  tab = open_tab("/")
-  tab.click("Phoned in")
+  tab = open_eruption("Phoned in")
   expect sentence(tab) == []
   tab.click("Power law")
   expect sentence(tab) == [
@@ -154,9 +153,7 @@ test "the sentence is true when two segments are fitted as one, and when only on
   ]
   tab.click("Power law")
   tab.click("Drop the 1 cm contour")
-  tab.click("Edit the 5 cm contour")
-  tab.type("Thickness in cm", "9.9999")
-  tab.click("Save")
+  correct_thickness(tab, "5", "9.9999")
   expect sentence(tab) == [
     "This answer uses the power law, which gives 176 million m³, but one segment and Weibull give "
       + "none.",

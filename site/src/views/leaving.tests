@@ -1,6 +1,7 @@
 import random
 import test_tabs { BrowserTab, css, open_tab }
-import ./reader { answer, figure, open_with_areas }
+import ./driver { keep_attempt, open_eruption, open_with_areas }
+import ./reader { answer, figure }
 
 with test_tabs
 
@@ -8,10 +9,6 @@ const keep_it = "Keep and go on"
 const discard_it = "Discard and go on"
 
 fn is_asking(tab: BrowserTab) -> Bool { tab.count(css("dialog")) == 1 }
-
-fn keep_attempt(tab: BrowserTab) {
-  tab.click(css(".attempts button", text: "Keep this attempt"))
-}
 
 // The attempts' volumes, and then the current one.
 fn volumes(tab: BrowserTab) -> List<Text> { tab.texts(figure(".attempts", "Total volume")) }
@@ -58,8 +55,7 @@ test "going back to an attempt asks, and either way of going on is one step of U
 }
 
 test "readings with no contours can be kept too, and Enter keeps them" {
-  tab = open_tab("/")
-  tab.click("Your own")
+  tab = open_eruption("Your own")
   tab.click("Paste readings")
   tab.paste(css("textarea"), "A, 1, 1, 12")
   tab.click("Use 1 reading")
@@ -128,8 +124,7 @@ fn shuffled_steps(seed: u8) -> List<Step> {
 
 test "whatever she has done, a study that isn't kept goes only if she discards it" {
   set_time_limit(120s)
-  tab = open_tab("/")
-  tab.click("Out to sea")
+  tab = open_eruption("Out to sea")
   keep_attempt(tab)
   tab.click("Two segments")
   var current = Choices { is_one_segment: false }, kept: List<Choices> = [Choices {}]

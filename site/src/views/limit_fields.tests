@@ -1,10 +1,12 @@
 import test_tabs { BrowserTab, css }
-import ./reader { answer, figure, inverse_square, open_with_areas, sum_lines, type_limit }
+import ../rules/helpers { inverse_square }
+import ./driver { as_lines, open_with_areas, type_limit }
+import ./reader { answer, figure, sum_lines }
 
 with test_tabs
 
 fn open_power_law() -> BrowserTab {
-  tab = open_with_areas(inverse_square)
+  tab = open_with_areas(as_lines(inverse_square))
   tab.click("Power law")
   tab
 }

@@ -1,4 +1,5 @@
 import test_tabs { css, open_tab }
+import ./driver { open_eruption }
 import ./reader { figure, sum_lines }
 
 with test_tabs
@@ -31,8 +32,7 @@ test "the selection goes when it's closed, or when another eruption is opened" {
 }
 
 test "with one segment, the volume between the contours shows the sum that gives it" {
-  tab = open_tab("/")
-  tab.click("Out to sea")
+  tab = open_eruption("Out to sea")
   expect tab.texts(figure(".headline", "Total volume")) == ["225 million m³"]
   tab.click(figure(".headline", "Between the contours: volume"))
   lines = sum_lines(tab)

@@ -1,5 +1,6 @@
 import test_tabs { css, open_tab }
-import ./reader { answer, april_answer, areas_field, open_with_areas }
+import ./driver { areas_field, open_eruption, open_with_areas }
+import ./reader { answer, april_answer }
 
 with test_tabs
 
@@ -26,8 +27,7 @@ test "one bad line holds back the paste, and closing the dialog doesn't lose the
 }
 
 test "the first four bad lines each get their own message, and all of them are counted" {
-  tab = open_tab("/")
-  tab.click("Your own")
+  tab = open_eruption("Your own")
   tab.click("Paste areas")
   tab.paste(areas_field, "20, 45\n0, 100\n5, 0\n5\n5, lots\n5, 1.200\n5;1,200")
   expect tab.texts(css(".mistakes p")) == [
@@ -41,8 +41,7 @@ test "the first four bad lines each get their own message, and all of them are c
 }
 
 test "a German sheet's areas are held back until she says what they are" {
-  tab = open_tab("/")
-  tab.click("Your own")
+  tab = open_eruption("Your own")
   tab.click("Paste areas")
   tab.type(areas_field, "10;1.200\n5;3.400\n2;9.800")
   expect tab.count(css(".mistakes p")) == 3 and tab.is_disabled("Use 0 contours")
@@ -57,8 +56,7 @@ test "a German sheet's areas are held back until she says what they are" {
 }
 
 test "a heading for other numbers holds back the paste until it's mended or deleted" {
-  tab = open_tab("/")
-  tab.click("Your own")
+  tab = open_eruption("Your own")
   tab.click("Paste areas")
   tab.type(areas_field, "Thickness (cm),Sqrt area (km)\n10,7\n5,14\n1,30")
   expect tab.texts(css(".mistakes p")) == [
@@ -73,8 +71,7 @@ test "a heading for other numbers holds back the paste until it's mended or dele
 }
 
 test "a wrong heading over readings is answered with the readings' columns" {
-  tab = open_tab("/")
-  tab.click("Your own")
+  tab = open_eruption("Your own")
   tab.click("Paste readings")
   tab.type(css("textarea"), "Site,North,East,Depth\nSchool,6,3,14")
   expect tab.has_text(
@@ -117,8 +114,7 @@ test "a break that she chose goes with the contours that are replaced" {
 }
 
 test "pasted readings appear on the map, with north up and east to the right" {
-  tab = open_tab("/")
-  tab.click("Your own")
+  tab = open_eruption("Your own")
   tab.click("Paste readings")
   tab.type(css("textarea"), "Site,East,North,Depth\nSchool,6,3,14\nBridge,-2,-1,0.5")
   tab.click("Use 2 readings")

@@ -1,6 +1,6 @@
 // Helpers for reading the page. The volumes that the page tests expect were worked out in another
 // program, by Simpson's rule and not by the page's formulas.
-import test_tabs { BrowserTab, css, open_tab }
+import test_tabs { BrowserTab, css }
 
 // The number with this title, in one part of the page.
 pub fn figure(within: Str, title: Str) -> Text { css("{within} [aria-description='{title}']") }
@@ -39,31 +39,6 @@ pub fn area_inside(tab: BrowserTab, selector: Str) -> F64 {
   }
 
   area.abs()
-}
-
-// The thickness is 400 cm ÷ x².
-pub const inverse_square: List<Text> = ["100, 4", "25, 16", "4, 100", "1, 400"]
-
-pub const areas_field = "On each line, a thickness in cm and an area in km²"
-
-pub fn open_with_areas(lines: [Text]) -> BrowserTab {
-  tab = open_tab("/")
-  tab.click("Your own")
-  tab.click("Paste areas")
-  tab.paste(areas_field, lines.join("\n"))
-  tab.click("Use {lines.size} contours")
-  tab
-}
-
-// `end` is "Near" or "Far".
-pub fn type_limit(tab: BrowserTab, end: Str, text: Str) {
-  tab.type("{end} limit, as √area in km", text)
-  tab.press("enter")
-}
-
-pub fn type_rock_density(tab: BrowserTab, text: Str) {
-  tab.type("Rock density in kg/m³", text)
-  tab.press("enter")
 }
 
 // The near, measured, distant and total dense-rock volumes, or nothing if there are none.

@@ -1,8 +1,8 @@
 import random
 import test_tabs { BrowserTab, css, open_tab }
-import ./reader {
-  answer, dense_rock, figure, inverse_square, open_with_areas, type_limit, type_rock_density,
-}
+import ../rules/helpers { inverse_square }
+import ./driver { as_lines, open_eruption, open_with_areas, type_limit, type_rock_density }
+import ./reader { answer, dense_rock, figure }
 
 with test_tabs
 
@@ -16,19 +16,13 @@ fn in_chromium(tab: BrowserTab) -> BrowserTab {
   tab
 }
 
-fn open_out_to_sea() -> BrowserTab {
-  tab = in_chromium(open_tab("/"))
-  tab.click("Out to sea")
-  tab
-}
-
 fn density_and_mass(tab: BrowserTab) -> List<Text> {
   [tab.value(density)] + tab.texts(figure(".mass", "Total mass"))
 }
 
 test "after a density is entered, the keys undo and redo both the field and the answer" {
   set_time_limit(120s)
-  tab = open_out_to_sea()
+  tab = in_chromium(open_eruption("Out to sea"))
   tab.type(density, "1200")
   tab.press("enter")
   expect density_and_mass(tab) == ["1200", "270 million tonnes"]
@@ -48,7 +42,7 @@ test "after a density is entered, the keys undo and redo both the field and the 
 
 test "Ctrl+Z undoes a limit that's entered, but only the typing of one that isn't" {
   set_time_limit(120s)
-  tab = in_chromium(open_with_areas(inverse_square))
+  tab = in_chromium(open_with_areas(as_lines(inverse_square)))
   tab.click("Power law")
   type_limit(tab, "Far", "300")
   expect answer(tab)[0] == "49.6 million m³"
@@ -67,8 +61,7 @@ test "Ctrl+Z undoes a limit that's entered, but only the typing of one that isn'
 
 test "an ash density that's refused gets a message with the range" {
   set_time_limit(120s)
-  tab = open_tab("/")
-  tab.click("Out to sea")
+  tab = open_eruption("Out to sea")
   leaving = each("enter", "tab")
   for typed in ["", "50", "99", "3001", "1.2", "pumice"] {
     expect not tab.screen().contains("from 100 to 3,000 kg/m³")
@@ -119,7 +112,7 @@ fn saved_entries(tab: BrowserTab) -> List<Text> {
 
 test "whatever she types or undoes, each field that she isn't typing shows what the study holds" {
   set_time_limit(120s)
-  tab = open_out_to_sea()
+  tab = in_chromium(open_eruption("Out to sea"))
   tab.click("Power law")
   var versions: List<List<Text>> = [["800", "2500", "", ""]], at = 0
   for i, step in shuffled_steps(each(1, 2, 3)) {
@@ -165,7 +158,7 @@ test "whatever she types or undoes, each field that she isn't typing shows what 
 }
 
 test "Ctrl+Z in a new contour's thickness doesn't reach back to a density" {
-  tab = open_out_to_sea()
+  tab = in_chromium(open_eruption("Out to sea"))
   tab.type(density, "1200")
   tab.press("enter")
   tab.click("Draw a contour")

@@ -1,5 +1,6 @@
 import test_tabs { css, open_tab }
-import ./reader { figure, open_with_areas, sum_lines, type_limit }
+import ./driver { open_eruption, open_with_areas, type_limit }
+import ./reader { figure, sum_lines }
 
 with test_tabs
 
@@ -44,8 +45,7 @@ test "every bar is marked at the current answer" {
 }
 
 test "Out to sea's range takes in every fit" {
-  tab = open_tab("/")
-  tab.click("Out to sea")
+  tab = open_eruption("Out to sea")
   expect tab.texts(css(".trials tbody tr > :first-child"))[5..]
     == ["With two segments", "With the power law", "With Weibull"]
   expect tab.texts(figure(".trials table", "Total volume"))[5..]
@@ -55,8 +55,7 @@ test "Out to sea's range takes in every fit" {
 }
 
 test "a doubtful trial has a caution on its row, and one with no volume says why" {
-  tab = open_tab("/")
-  tab.click("Phoned in")
+  tab = open_eruption("Phoned in")
   tab.click(each("One segment", "Power law"))
   rows = tab.texts(css(".trials tbody tr"))
   for row in rows {

@@ -1,14 +1,11 @@
 import random
 import test_tabs { BrowserTab, css, open_tab }
+import ./driver { keep_attempt }
 import ./reader { answer, april_answer, figure }
 
 with test_tabs
 
 fn warning() -> Text { css("[role=alert]", showing: "A reload will lose") }
-
-fn keep(tab: BrowserTab) {
-  tab.click(css(".attempts button", text: "Keep this attempt"))
-}
 
 fn expect_warning_in_view(tab: BrowserTab) {
   expect tab.count(warning()) == 1 and not tab.is_visible("Dismiss")
@@ -24,7 +21,7 @@ test "from a failed save onward there's a warning in view, until everything is s
   set_time_limit(120s)
   tab = open_tab("/")
   tab.resize(each(1300, 390), 800)
-  keep(tab)
+  keep_attempt(tab)
   tab.set_storage_full(true)
   expect tab.count(warning()) == 0
   tab.click("Drop the 2 cm contour")
@@ -32,7 +29,7 @@ test "from a failed save onward there's a warning in view, until everything is s
   expect_warning_in_view(tab)
   expect tab.has_text(warning(), "download the working, or forget attempts to make room")
 
-  keep(tab)
+  keep_attempt(tab)
   expect_warning_in_view(tab)
   tab.scroll_by(warning(), 0.0, 20_000.0)
   expect tab.bounding_box(css(".colophon")).y < 800.0
@@ -115,7 +112,7 @@ test "whatever she does, any change that isn't saved has the warning, and she ca
 test "the warning stays if another tab saves meanwhile, and neither's work is erased" {
   (tab, other) = (open_tab("/"), open_tab("/"))
   tab.set_storage_full(true)
-  keep(tab)
+  keep_attempt(tab)
   tab.set_storage_full(false)
   other.click("One segment")
   theirs = other.stored(:local, "notebooks")

@@ -1,7 +1,12 @@
 import test_tabs { BrowserTab, css, open_tab, wait }
+import ../rules/helpers { inverse_square, mended }
+import ./driver {
+  as_lines, correct_thickness, open_eruption, open_with_areas, replace_areas, type_limit,
+  type_rock_density,
+}
 import ./reader {
-  answer, april_answer, area_inside, coordinate, corners_of, dense_rock, figure, inverse_square,
-  millions, open_with_areas, sum_lines, type_limit, type_rock_density,
+  answer, april_answer, area_inside, coordinate, corners_of, dense_rock, figure, millions,
+  sum_lines,
 }
 
 with test_tabs
@@ -68,8 +73,7 @@ test "a density that no ash has is turned down" {
 }
 
 test "with no volume, there's none anywhere on the page, even in a sum that was open" {
-  tab = open_tab("/")
-  tab.click("Phoned in")
+  tab = open_eruption("Phoned in")
   tab.click("Drop the 7 cm contour")
   tab.click(figure(".headline", "Between the contours: volume"))
   tab.click(css(".sum .figure:first-child"))
@@ -92,7 +96,7 @@ fn summed_portions(tab: BrowserTab) -> List<F64> {
 }
 
 test "the chart follows the power law between its limits" {
-  tab = open_with_areas(inverse_square)
+  tab = open_with_areas(as_lines(inverse_square))
   tab.click("Power law")
   expect_ink(tab, [9_545_177.0, 18_420_681.0, 8_788_898.0])
   type_limit(tab, "Near", "3")
@@ -111,7 +115,7 @@ test "the chart follows the power law between its limits" {
 }
 
 test "the chart follows the Weibull curve, even where it has no top" {
-  tab = open_with_areas(["30, 14", "15, 38", "8, 72", "3, 210", "1.5, 430", "0.7, 740"])
+  tab = open_with_areas(as_lines(mended))
   tab.click("Weibull")
 
   // The chart leaves off the last 5% of the tail.
@@ -164,16 +168,10 @@ test "all three portions are easy to see under Weibull's spike" {
   }
 }
 
-fn open_out_to_sea() -> BrowserTab {
-  tab = open_tab("/")
-  tab.click("Out to sea")
-  tab
-}
-
 fn volume_and_mass(tab: BrowserTab) -> List<Text> { tab.texts(css(".mass > .big-sum .figure")) }
 
 test "dense rock has its three portions and its total, and each shows its sum" {
-  tab = open_out_to_sea()
+  tab = open_eruption("Out to sea")
   expect volume_and_mass(tab) == ["225 million m³", "180 million tonnes"]
   expect tab.value("Rock density in kg/m³") == "2500"
   expect dense_rock(tab) == millions("4.6 17.4 50.1 72.1")
@@ -191,7 +189,7 @@ test "dense rock has its three portions and its total, and each shows its sum" {
 }
 
 test "a dense-rock volume lights its sources" {
-  tab = open_out_to_sea()
+  tab = open_eruption("Out to sea")
   lit_fields = css(".mass .lit .term-label")
   expect tab.count(lit_fields) == 0
 
@@ -206,7 +204,7 @@ test "a dense-rock volume lights its sources" {
 }
 
 test "the rock density changes only the dense rock, and a bad one gets a message and no Undo" {
-  tab = open_out_to_sea()
+  tab = open_eruption("Out to sea")
   type_rock_density(tab, "2700")
   saved = tab.stored(:local, "notebooks")
   for i, typed in ["1999", "3301", "2500.5", "basalt", ""] {
@@ -245,7 +243,7 @@ test "dense rock has the unit that suits its own size" {
 }
 
 test "ash that's as dense as the rock is its own dense rock, and denser ash has none" {
-  tab = open_with_areas(inverse_square)
+  tab = open_with_areas(as_lines(inverse_square))
   tab.type("Density in kg/m³", "2500")
   tab.press("enter")
   expect tab.texts(css(".volume .big-sum .figure")) == millions("6.7 18.0 3.9 28.6")
@@ -266,12 +264,9 @@ test "ash that's as dense as the rock is its own dense rock, and denser ash has 
 }
 
 test "there's no dense rock until there's a volume, which may be a curve's" {
-  tab = open_tab("/")
-  tab.click("Phoned in")
+  tab = open_eruption("Phoned in")
   expect tab.count(css("[aria-description*='dense-rock']")) == 0
-  tab.click("Edit the 7 cm contour")
-  tab.type("Thickness in cm", "0.7")
-  tab.click("Save")
+  correct_thickness(tab, "7", "0.7")
   tab.click("Weibull")
   expect dense_rock(tab) == millions("5.3 10.1 3.1 18.5")
 }
@@ -284,10 +279,7 @@ test "a total that rounds up to a power of ten gains a figure as ash, but not as
   expect tab.texts(css(".volume .big-sum .figure")) == millions("29.8 41.0 29.2 100.0")
   expect dense_rock(tab) == millions("30 41 29 100")
 
-  tab.click("Paste areas")
-  tab.paste(css("textarea"), "200, 100\n50, 515")
-  tab.click("Replace the contours that are there")
-  tab.click("Use 2 contours")
+  replace_areas(tab, ["200, 100", "50, 515"])
   expect answer(tab)[0] == "1,000 million m³"
   expect dense_rock(tab) == ["0.30 km³", "0.41 km³", "0.29 km³", "1.00 km³"]
 }
