@@ -1,5 +1,6 @@
 import random
 import test_tabs { BrowserTab, css, open_tab }
+import ../rules/geometry { Point, point }
 import ../rules/helpers { inverse_square, steep_ended }
 import ../views/driver {
   as_lines, correct_thickness, open_eruption, open_with_areas, replace_areas,
@@ -10,12 +11,12 @@ with test_tabs
 
 // Reads a spot off the plot by its printed axes, as a √area and a thickness to one decimal place.
 fn read_off(tab: BrowserTab, selector: Str, x: Str, y: Str) -> (F64, F64) {
-  spot = (coordinate(tab, css(selector), x), coordinate(tab, css(selector), y))
+  spot = point(coordinate(tab, css(selector), x), coordinate(tab, css(selector), y))
   (root_area, thickness) = by_the_axes(tab, [spot])[0]
   (root_area.round_to(1), thickness.round_to(1))
 }
 
-fn by_the_axes(tab: BrowserTab, pixels: [(F64, F64)]) -> List<(F64, F64)> {
+fn by_the_axes(tab: BrowserTab, pixels: [Point]) -> List<(F64, F64)> {
   [zero, ten_km] = ["0", "10"].map(
     it => coordinate(tab, css(".plot .across text", text: it), "x")
   ) else {
@@ -29,7 +30,7 @@ fn by_the_axes(tab: BrowserTab, pixels: [(F64, F64)]) -> List<(F64, F64)> {
   }
 
   pixels.map(
-    ((x, y)) => (10.0 * (x - zero) / (ten_km - zero), 10.0.pow((y - one) / (ten_cm - one)))
+    it => (10.0 * (it.x - zero) / (ten_km - zero), 10.0.pow((it.y - one) / (ten_cm - one)))
   )
 }
 

@@ -1,7 +1,8 @@
 import test_tabs { BrowserTab, css, open_tab }
 import ../rules/geometry { point }
+import ../rules/strokes { enclosed }
 import ../views/driver { click_at, start_drawing }
-import ../views/reader { area_inside, figure }
+import ../views/reader { area_of, corners_of, figure }
 
 with test_tabs
 
@@ -21,44 +22,40 @@ fn pull_tip_to(tab: BrowserTab, x: F64) {
   tab.point_at(css(".map"), x, 220.0)
 }
 
-fn area(tab: BrowserTab) -> Text {
-  tab.texts(figure(".contours", "Area inside the 5 cm contour"))[0]
-}
-
 test "a point follows the pointer, and the area follows the line" {
   tab = select_contour()
   pull_tip_to(tab, 470.0)
   tab.pointer_up()
   handle = tab.bounding_box(tip)
   expect (handle.x + handle.width / 2.0 - tab.bounding_box(css(".map")).x).is_near(470.0, 1.0)
-  drawn = area_inside(tab, ".map [data-id='4'] .line") / 100.0
-  expect drawn > 470.0 and area(tab) == "{drawn.to_fixed(0)} km²"
+  drawn = enclosed(corners_of(tab, ".map [data-id='4'] .line")) / 100.0
+  expect drawn > 470.0 and area_of(tab, "5 cm") == drawn.round()
   tab.click("Undo")
-  expect area(tab) == "455 km²" and tab.is_disabled("Undo")
+  expect area_of(tab, "5 cm") == 455.0 and tab.is_disabled("Undo")
 }
 
 test "a point can't be pulled through the far side" {
   tab = select_contour()
   pull_tip_to(tab, 20.0)
   tab.pointer_up()
-  expect area(tab) == "455 km²" and tab.is_disabled("Undo")
+  expect area_of(tab, "5 cm") == 455.0 and tab.is_disabled("Undo")
 }
 
 test "Escape puts a point back" {
   tab = select_contour()
   pull_tip_to(tab, 470.0)
-  expect area(tab) != "455 km²"
+  expect area_of(tab, "5 cm") != 455.0
   tab.press("escape")
   tab.pointer_up()
-  expect area(tab) == "455 km²"
+  expect area_of(tab, "5 cm") == 455.0
 }
 
 test "the arrow keys move a point" {
   tab = select_contour()
   tab.press_in(tip, "right")
-  expect area(tab) > "455 km²"
+  expect area_of(tab, "5 cm") > 455.0
   tab.press("left")
-  expect area(tab) == "455 km²"
+  expect area_of(tab, "5 cm") == 455.0
 }
 
 test "a contour that's selected on the plot can be dropped from the margin" {
@@ -86,20 +83,18 @@ fn select_contour_that_fills_the_map() -> BrowserTab {
   tab
 }
 
-fn square_km(tab: BrowserTab) -> F64 { area(tab).cut(' ').0.to_float() else panic("not a number") }
-
 test "the easternmost point on the map can be moved east" {
   tab = select_contour_that_fills_the_map()
-  before = square_km(tab)
+  before = area_of(tab, "5 cm")
   tab.press_in(tip, "right")
-  expect square_km(tab) > before
+  expect area_of(tab, "5 cm") > before
 }
 
 test "on every side of the map, a point goes where it's sent and the ground holds still" {
   set_time_limit(120s)
   tab = select_contour_that_fills_the_map()
   for i, outward in ["right", "up", "left", "down"] {
-    (name, before) = ("Move point {i + 1}", square_km(tab))
+    (name, before) = ("Move point {i + 1}", area_of(tab, "5 cm"))
     tab.hover(name)
     (map, vent, start) =
       (tab.bounding_box(css(".map")), tab.bounding_box(css(".vent")), tab.bounding_box(name))
@@ -114,6 +109,6 @@ test "on every side of the map, a point goes where it's sent and the ground hold
     tab.pointer_up()
 
     tab.press_in(name, outward)
-    expect square_km(tab) > before
+    expect area_of(tab, "5 cm") > before
   }
 }

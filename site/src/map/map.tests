@@ -1,5 +1,6 @@
 import test_tabs { BrowserTab, css, open_tab }
-import ../views/reader { area_inside, figure }
+import ../rules/strokes { enclosed }
+import ../views/reader { corners_of, figure }
 
 with test_tabs
 
@@ -12,7 +13,7 @@ test "the line on the map encloses the area in the table" {
   expect tab.count(css(".map .reading")) == 64
 
   // The map has ten units to a kilometre.
-  expect (area_inside(tab, ".map [data-id='4'] .line") / 100.0).round() == 455.0
+  expect (enclosed(corners_of(tab, ".map [data-id='4'] .line")) / 100.0).round() == 455.0
   expect tab.texts(figure(".contours", "Area inside the 5 cm contour")) == ["455 km²"]
 }
 

@@ -1,6 +1,6 @@
-import test_tabs { BrowserTab, css, open_tab }
+import test_tabs { css, open_tab }
 import ../views/driver { click_at, open_eruption, start_drawing }
-import ../views/reader { answer, figure }
+import ../views/reader { answer, area_of }
 
 with test_tabs
 
@@ -13,11 +13,6 @@ fn circle(radius: F64, count: Size) -> List<Point> {
     count,
     i => centre + geometry.polar(radius, (360.0 * F64(i) / F64(count)).to_radians()),
   )
-}
-
-fn area_of(tab: BrowserTab, name: Str) -> F64 {
-  shown = tab.texts(figure(".contours", "Area inside the {name} contour"))[0]
-  shown.cut(' ').0.to_float() else panic("not a number")
 }
 
 test "two contours, one clicked and one traced, give a volume" {

@@ -3,7 +3,7 @@ import test_tabs { BrowserTab, css, open_blank_tab }
 import ../rules/geometry { Point, point }
 import ../rules/strokes { Shape, any_stroke, enclosed }
 import ../views/driver { start_drawing }
-import ../views/reader { figure }
+import ../views/reader { area_of }
 
 with test_tabs
 
@@ -43,18 +43,12 @@ fn ellipse(length: F64, width: F64, from: F64, step: F64) -> List<Point> {
   })
 }
 
-fn area(tab: BrowserTab) -> F64 {
-  [shown] = tab.texts(figure(".contours", "Area inside the 5 cm contour"))
-    else panic("there isn't one contour")
-  shown.cut(' ').0.to_float() else panic("not a number")
-}
-
 test "a narrow ellipse has its whole area, from a tip or either side, and either way round" {
   set_time_limit(120s)
   tab = open_your_own(:desktop)
   start_drawing(tab, "5")
   draw(tab, :desktop, ellipse(200.0, 22.0, each(90.0, 270.0, 0.0), each(5.0, -5.0)))
-  expect 30.4 <= area(tab) <= 32.3
+  expect 30.4 <= area_of(tab, "5 cm") <= 32.3
 }
 
 test "so has one that's longer, or wider" {
@@ -63,7 +57,7 @@ test "so has one that's longer, or wider" {
   start_drawing(tab, "5")
   (length, width) = each((400.0, 20.0), (200.0, 40.0))
   draw(tab, :desktop, ellipse(length, width, each(90.0, 0.0), 6.0))
-  expect 55.3 <= area(tab) <= 58.7
+  expect 55.3 <= area_of(tab, "5 cm") <= 58.7
 }
 
 test "so has one that a finger traces on a phone" {
@@ -71,13 +65,13 @@ test "so has one that a finger traces on a phone" {
   tab = open_your_own(:phone)
   start_drawing(tab, "5")
   draw(tab, :phone, ellipse(100.0, 24.0, each(90.0, 0.0), 10.0))
-  expect 91.3 <= area(tab) <= 96.9
+  expect 91.3 <= area_of(tab, "5 cm") <= 96.9
 }
 
 fn expect_true_area(tab: BrowserTab, device: Device, stroke: [Point], zoom: F64 = 1.0) {
   draw(tab, device, stroke)
   right = enclosed(stroke) / (zoom * device.pixels_per_km).pow(2.0)
-  expect area(tab).is_near(right, 0.03 * right)
+  expect area_of(tab, "5 cm").is_near(right, 0.03 * right)
 }
 
 test "a stroke of any shape that ends where it began has the area that it encloses" {
@@ -135,7 +129,7 @@ test "a narrow contour can be traced in two strokes, and wait for its thickness"
   expect tab.has_text(css(".toasts"), "Give the contour’s thickness")
   tab.type("New contour, in cm", "5")
   tab.press("enter")
-  expect 30.4 <= area(tab) <= 32.3
+  expect 30.4 <= area_of(tab, "5 cm") <= 32.3
 }
 
 test "a short straight stroke is a click, and a longer one leaves points that Ctrl+Z takes back" {

@@ -43,7 +43,7 @@ pub fn Stroke.spots(self, moves: Size) -> List<Point> {
   List.filled_by(moves + 1, i => @at(F64(i) / F64(moves)))
 }
 
-// What a stroke encloses, by trapezoids.
+// What a stroke or a drawn path encloses. It goes by trapezoids, so as not to share the page's sum.
 pub fn enclosed(spots: [Point]) -> F64 {
   var sum = 0.0
   for i, here in spots {

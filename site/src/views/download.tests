@@ -1,6 +1,7 @@
-import test_tabs { BrowserTab, open_tab }
+import test_tabs { open_tab }
 import ../rules/helpers { inverse_square }
 import ./driver { as_lines, correct_thickness, open_eruption, open_with_areas, type_rock_density }
+import ./reader { downloaded_paragraphs }
 
 with test_tabs
 
@@ -28,12 +29,6 @@ test "with no volume, the download says why" {
   expect not text.contains("dense")
 }
 
-fn paragraphs_of(tab: BrowserTab) -> List<Text> {
-  tab.click("Download the working")
-  text = (tab.downloads().last() else panic("no download")).text()
-  text.trim().split_text("\n\n").list().map(it => Text(it))
-}
-
 fn answer_to(title: Str, paragraphs: [Text]) -> Text {
   paragraph = paragraphs.first_where(it => it.starts_with("{title}\n")) else panic("no such sum")
   paragraph.lines()[2].replace("  = ", "")
@@ -43,7 +38,7 @@ test "the download has a curve's sums, and then those of each other fit that has
   tab = open_eruption("Phoned in")
   correct_thickness(tab, "7", "0.7")
   tab.click("Weibull")
-  paragraphs = paragraphs_of(tab)
+  paragraphs = downloaded_paragraphs(tab)
   expect paragraphs.has(
     "The Weibull curve’s n\n  The n with the least sum of squared misses: 0.0103041 at n = 0.83; "
       + "0.0103023 at n = 0.84; 0.0103897 at n = 0.85\n  = 0.84"
@@ -73,7 +68,7 @@ test "the download has a curve's sums, and then those of each other fit that has
 test "another fit's volume in the download has its limits, and its caution if it's doubtful" {
   tab = open_eruption("Phoned in")
   tab.click("One segment")
-  expect paragraphs_of(tab).filter(it => it.starts_with("With ")) == [
+  expect downloaded_paragraphs(tab).filter(it => it.starts_with("With ")) == [
     "With the power law: 105 million m³\n"
       + "6 contours. Power law, with limits of 1.87 and 81.6 km. Density 1,100 kg/m³.\n"
       + "Caution: check the 7 cm contour.",
@@ -82,7 +77,7 @@ test "another fit's volume in the download has its limits, and its caution if it
 
 test "the download has all four dense-rock volumes, with their sums" {
   tab = open_eruption("Out to sea")
-  paragraphs = paragraphs_of(tab)
+  paragraphs = downloaded_paragraphs(tab)
   expect paragraphs.has(
     "As dense rock of 2,500 kg/m³, it’s 72.1 million m³.\n"
       + "  Near the vent: 4.6 million m³ (extrapolated)\n"
@@ -108,13 +103,13 @@ test "the download has all four dense-rock volumes, with their sums" {
     ]
 
   type_rock_density(tab, "2700")
-  expect answer_to("Total dense-rock volume", paragraphs_of(tab)) == "66,720,826 m³"
+  expect answer_to("Total dense-rock volume", downloaded_paragraphs(tab)) == "66,720,826 m³"
 }
 
 test "if her ash is denser than the rock, the download says so, and keeps the volume and the mass" {
   tab = open_with_areas(as_lines(inverse_square))
   tab.type("Density in kg/m³", "2501")
-  paragraphs = paragraphs_of(tab)
+  paragraphs = downloaded_paragraphs(tab)
   expect paragraphs[1].starts_with(
     "About 28.6 million m³ of ash fell, weighing 71.5 million tonnes."
   )

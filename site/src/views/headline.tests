@@ -1,14 +1,13 @@
 import test_tabs { BrowserTab, css, open_tab }
 import ./driver { correct_thickness, keep_attempt, open_eruption, open_with_areas }
-import ./reader { answer, figure, sum_lines }
+import ./reader { answer, downloaded_paragraphs, figure, sum_lines }
 
 with test_tabs
 
 // The cautions under the headline. The download has to give the same, directly after its answer.
 fn cautions(tab: BrowserTab) -> List<Text> {
   shown = tab.texts(css(".headline h2 + .caution"))
-  tab.click("Download the working")
-  paragraphs = (tab.downloads().last() else panic("no download")).text().split_text("\n\n").list()
+  paragraphs = downloaded_paragraphs(tab)
 
   // Each other fit's working comes later, under a heading that has its own caution.
   expect paragraphs.count(it => it.contains("Caution") and not it.starts_with("With "))
@@ -105,8 +104,7 @@ test "readings on the wrong side give no caution, and nor does a refusal" {
 // The sentence about the fits. The download has to give the same, after its answer and any caution.
 fn sentence(tab: BrowserTab) -> List<Text> {
   shown = tab.texts(css(".headline :is(h2, .caution) + .among-fits"))
-  tab.click("Download the working")
-  paragraphs = (tab.downloads().last() else panic("no download")).text().split_text("\n\n").list()
+  paragraphs = downloaded_paragraphs(tab)
   expect paragraphs.count(it => it.starts_with("This answer uses")) == shown.size
   if shown.first() is some(said) {
     expect paragraphs[2 + tab.count(css(".headline .caution"))] == said

@@ -1,6 +1,7 @@
 // Helpers for reading the page. The volumes that the page tests expect were worked out in another
 // program, by Simpson's rule and not by the page's formulas.
 import test_tabs { BrowserTab, css }
+import ../rules/geometry { Point, point }
 
 // The number with this title, in one part of the page.
 pub fn figure(within: Str, title: Str) -> Text { css("{within} [aria-description='{title}']") }
@@ -18,7 +19,7 @@ pub fn coordinate(tab: BrowserTab, target: Str, name: Str) -> F64 {
   tab.attribute(target, name)?.to_float() else panic("the attribute isn't a number")
 }
 
-pub fn corners_of(tab: BrowserTab, selector: Str) -> List<(F64, F64)> {
+pub fn corners_of(tab: BrowserTab, selector: Str) -> List<Point> {
   path = tab.attribute(css(selector), "d") else panic("no path")
   numbers = path[1..]
     .replace("Z", "")
@@ -26,19 +27,21 @@ pub fn corners_of(tab: BrowserTab, selector: Str) -> List<(F64, F64)> {
     .words()
     .list()
     .map(it => it.to_float() else panic("not a number"))
-  List.filled_by(numbers.size / 2, i => (numbers[2 * i], numbers[2 * i + 1]))
+  List.filled_by(numbers.size / 2, i => point(numbers[2 * i], numbers[2 * i + 1]))
 }
 
-// Measures a drawn path by trapezoids.
-pub fn area_inside(tab: BrowserTab, selector: Str) -> F64 {
-  corners = corners_of(tab, selector)
-  var area = 0.0
-  for i, here in corners {
-    next = corners[(i + 1) % corners.size]
-    area += (next.0 - here.0) * (next.1 + here.1) / 2.0
-  }
+// In km², as the table of contours prints it. `name` is such as "5 cm".
+pub fn area_of(tab: BrowserTab, name: Str) -> F64 {
+  [shown] = tab.texts(figure(".contours", "Area inside the {name} contour"))
+    else panic("there isn't one such contour")
+  shown.strip_suffix(" km²")?.to_float() else panic("not a number of km²")
+}
 
-  area.abs()
+// Downloads the working.
+pub fn downloaded_paragraphs(tab: BrowserTab) -> List<Text> {
+  tab.click("Download the working")
+  text = (tab.downloads().last() else panic("no download")).text()
+  text.trim().split_text("\n\n").list().map(it => Text(it))
 }
 
 // The near, measured, distant and total dense-rock volumes, or nothing if there are none.

@@ -1,12 +1,12 @@
 import test_tabs { BrowserTab, css, open_tab, wait }
 import ../rules/helpers { inverse_square, mended }
+import ../rules/strokes { enclosed }
 import ./driver {
   as_lines, correct_thickness, open_eruption, open_with_areas, replace_areas, type_limit,
   type_rock_density,
 }
 import ./reader {
-  answer, april_answer, area_inside, coordinate, corners_of, dense_rock, figure, millions,
-  sum_lines,
+  answer, april_answer, coordinate, corners_of, dense_rock, figure, millions, sum_lines,
 }
 
 with test_tabs
@@ -41,7 +41,7 @@ test "a mass that's too large for a float to hold is still exact" {
 test "the bar and the chart give each portion its true share of the ink" {
   tab = open_tab("/")
   zones = ["near", "measured", "distant"]
-  areas = zones.map(zone => area_inside(tab, ".volume-chart .{zone}"))
+  areas = zones.map(zone => enclosed(corners_of(tab, ".volume-chart .{zone}")))
   widths = zones.map(zone => tab.bounding_box(css(".headline .bar .{zone}")).width)
   for i, share in [0.2796, 0.5843, 0.1361] {
     expect (widths[i] / widths.sum()).is_near(share, 0.001)
@@ -83,7 +83,8 @@ test "with no volume, there's none anywhere on the page, even in a sum that was 
 }
 
 fn expect_ink(tab: BrowserTab, cubic_metres: [F64]) {
-  areas = ["near", "measured", "distant"].map(zone => area_inside(tab, ".volume-chart .{zone}"))
+  areas =
+    ["near", "measured", "distant"].map(zone => enclosed(corners_of(tab, ".volume-chart .{zone}")))
   for i, area in areas {
     expect (area / areas.sum()).is_near(cubic_metres[i] / cubic_metres.sum(), 0.001)
   }
@@ -144,10 +145,10 @@ test "all three portions are easy to see under Weibull's spike" {
 
   shapes = ["near", "measured", "distant"].map(zone => corners_of(tab, ".volume-chart .{zone}"))
   heights =
-    shapes.map(corners => corners[0].1 - (corners.map(it => it.1).min() else panic("no corners")))
+    shapes.map(corners => corners[0].y - (corners.map(it => it.y).min() else panic("no corners")))
   tallest = heights.max() else panic("no shapes")
   expect heights[1] >= tallest / 5.0 and heights[2] >= tallest / 10.0
-  expect shapes[2][0].0 == outermost
+  expect shapes[2][0].x == outermost
 
   // The chart leaves off the last 5% of the tail.
   tab.click(figure(".headline", "Total volume"))
