@@ -199,7 +199,7 @@ test "the volumes under a nearly level line can be keyed in" {
   key_in_the_volumes(work_out(study_of(rows)))
 }
 
-test "so can those under a line that would be too thick for any number at the vent" {
+test "the volumes can be keyed in even if the line is too thick for any number at the vent" {
   working = work_out(study_of([(20.0, 100.0), (10.0, 400.0), (2.0, 2025.0), (1.0, 2027.7009)]))
   key_in_the_volumes(working)
   expect printed(working, :line(:outer, :vent_thickness)) == "over 1e308"
@@ -269,7 +269,7 @@ test "a power law's volumes can be keyed in, however gentle or steep it is, or c
   }))
 }
 
-test "so can those of a power law whose C is too large for any number" {
+test "a power law's volumes can be keyed in even if its C is too large for any number" {
   study = study_of([(1000.0, 10_000.0), (0.01, 11_025.0)], fit_kind: :power_law)
   working = work_out(Study { ..study, near_limit: 100.0 })
   expect printed(working, :curve(:coefficient)) == "over 1e308"

@@ -51,7 +51,7 @@ test "a narrow ellipse has its whole area, from a tip or either side, and either
   expect 30.4 <= area_of(tab, "5 cm") <= 32.3
 }
 
-test "so has one that's longer, or wider" {
+test "a traced ellipse that's 400 px long, or 40 px wide, has its whole area" {
   set_time_limit(120s)
   tab = open_your_own(:desktop)
   start_drawing(tab, "5")
@@ -60,7 +60,7 @@ test "so has one that's longer, or wider" {
   expect 55.3 <= area_of(tab, "5 cm") <= 58.7
 }
 
-test "so has one that a finger traces on a phone" {
+test "a narrow ellipse that a finger traces on a phone has its whole area" {
   set_time_limit(120s)
   tab = open_your_own(:phone)
   start_drawing(tab, "5")
@@ -84,7 +84,7 @@ test "a stroke of any shape that ends where it began has the area that it enclos
   expect_true_area(tab, device, spots.map(it => it + point(150.0, 112.0)))
 }
 
-test "so has one that runs along the map's very edge" {
+test "a stroke that runs along the map's very edge has the area that it encloses" {
   set_time_limit(120s)
   spots = ellipse(200.0, 20.0, 0.0, 10.0).map(it => it - point(9.0, 79.0))
   tab = open_your_own(:desktop)
@@ -92,7 +92,7 @@ test "so has one that runs along the map's very edge" {
   expect_true_area(tab, :desktop, spots)
 }
 
-test "so has one on a map that's zoomed in until a metre is several pixels" {
+test "a stroke has its true area on a map that's zoomed in until a metre is several pixels" {
   set_time_limit(120s)
   tab = open_your_own(:desktop)
   tab.set_reduced_motion(true)

@@ -2,7 +2,7 @@ import ../samples/eruptions { Eruption }
 import ./helpers { inverse_square, study_of }
 import ./units { Density }
 
-test "Out to sea as dense rock, at the density that a study starts with" {
+test "Out to sea has its known dense-rock portions, at the density that a study starts with" {
   expect dense_rock_of(work_out(Eruption.gale.first_study()))
     == Portions { near: 4_579_295, measured: 17_401_446, distant: 50_077_751 }
 }
@@ -36,7 +36,7 @@ test "the total is the nearest whole m³ to the mass ÷ the rock density, at any
     == if density > rock_density { none } else { some(nearest) }
 }
 
-test "a half goes up" {
+test "a dense-rock total that ends in half a cubic metre is rounded up" {
   working = work_out(Study { ..study_of(sizes[1]), density: 1250 })
   expect working.cubic_metres() == 19_717_310_260_697
   expect dense_rock_of(working)?.total() == 9_858_655_130_349

@@ -6,7 +6,7 @@ fn trend_of(points: [(F64, F64)]) -> Trend? {
 
 fn line_of(points: [(F64, F64)]) -> Line? { trend_of(points)?.line }
 
-test "a least-squares line, worked by hand" {
+test "a least-squares line has the mean, sums and slope that were worked by hand" {
   trend = trend_of([(1.0, 4.0), (2.0, 2.0), (6.0, 0.0)]) else panic("no line")
   line = trend.line
   expect (line.x, line.y, trend.sum_xx, trend.sum_xy) == (3.0, 2.0, 14.0, -10.0)

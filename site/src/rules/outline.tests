@@ -41,7 +41,7 @@ test "a line that crosses itself at one of its own points is refused" {
   expect Outline.through(each(looped, twice_round)) fails :crosses_itself
 }
 
-test "but one that's already saved still opens" {
+test "a saved line still opens even if it crosses itself at one of its own points" {
   expect Outline.from_stand_in(looped)?.handles == looped
 }
 

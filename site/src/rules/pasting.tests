@@ -67,7 +67,7 @@ test "a heading of recognised names, with no units or the right ones, is skipped
     == Pasted { rows: [(10.0, 49.0), (5.0, 196.0), (1.0, 900.0)] }
 }
 
-test "so is such a heading over readings" {
+test "a heading of recognised names over readings is skipped" {
   heading = each(
     "Site,East,North,Depth",
     "Name,East (km),North (km),Depth (cm)",

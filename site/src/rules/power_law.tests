@@ -26,7 +26,7 @@ test "a limit among the contours is nudged, and one on the end contour isn't" {
   expect portions_of(law) == [4_000_000.0, 18_420_681.0, 0.0]
 }
 
-test "it takes two different areas" {
+test "the power law takes two different areas" {
   rows = [(5.0, 100.0), (2.0, 100.0)]
   expect PowerLaw.through(points_of(rows[..each(0..=2)]), none, none) is none
 }

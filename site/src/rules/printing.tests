@@ -3,7 +3,7 @@ fn printed(near: Size, measured: Size, distant: Size) -> List<Quantity> {
   Zone.all.map(zone => volume.in_zone(zone)) + [volume.total()]
 }
 
-test "three significant figures" {
+test "a number is printed to three significant figures" {
   values = [0.0, 2.5, 0.073449, -1.2345, 9.996, 999.5, 12_345.0, 1.5e20, F64.infinity()]
   expected: List<Text> = ["0", "2.50", "0.0734", "−1.23", "10.0", "1,000", "12,300", "1.50e20", "∞"]
   expect values.map(it => significant(it)) == expected

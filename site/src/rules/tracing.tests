@@ -37,20 +37,27 @@ test "a stroke that ends where it began has its area" (shape: Shape, seed: u32, 
   expect_area(spots, enclosed(spots))
 }
 
-test "so has one from a shaky hand" (shape: Shape, seed: u32, step: Step) {
+test "a stroke from a shaky hand has the area that it encloses" (
+  shape: Shape,
+  seed: u32,
+  step: Step,
+) {
   set_time_limit(120s)
   spots = shaky(steady(any_stroke(shape, seed, longest: 400.0), F64(step)), seed)
   expect_area(spots + spots[..1], enclosed(spots))
 }
 
-test "so has one that's 20 px across each way" (shape: Shape, seed: u32) {
+test "a stroke that's 20 px across each way has the area that it encloses" (
+  shape: Shape,
+  seed: u32,
+) {
   if shape == :peanut { return }
   stroke = Stroke { ..any_stroke(shape, seed, longest: 60.0), length: 20.0, width: 20.0 }
   spots = steady(stroke, 1.0).map(it => it.map(px => px.round()))
   expect_area(spots, enclosed(spots))
 }
 
-test "one that stops short or overshoots still closes" (shape: Shape, seed: u32, more: u8) {
+test "a stroke that stops short or overshoots closes" (shape: Shape, seed: u32, more: u8) {
   set_time_limit(120s)
   stroke = any_stroke(shape, seed, longest: 400.0)
   (once, twice) = (steady(stroke, 2.0), steady(stroke, 2.0, laps: 1.9))
@@ -60,7 +67,7 @@ test "one that stops short or overshoots still closes" (shape: Shape, seed: u32,
   expect_area(short, enclosed(short))
 }
 
-test "one that drifts to either side of its start still closes" (shape: Shape, seed: u32) {
+test "a stroke that drifts to either side of its start still closes" (shape: Shape, seed: u32) {
   set_time_limit(120s)
   expect_drift_closes(shape, seed)
 }
@@ -85,7 +92,7 @@ const narrow = Stroke {
   way: 1.0,
 }
 
-test "a narrow one that stops on its far side is left open, and can be carried on" {
+test "a narrow stroke that stops on its far side is left open, and can be carried on" {
   spots = narrow.spots(200)
   lifted = each(95, 100, 105, 120, 160)
   expect traced(spots[..lifted]) is none
@@ -143,7 +150,9 @@ test "a round contour has few enough points to reshape" {
   expect (traced(spots)?.handles.size else 0) is 17..=30
 }
 
-test "no scribble breaks it" (spots: List<(u8, u8)>) {
+test "any scribble is refused, left open or made into a contour that can be saved" (
+  spots: List<(u8, u8)>,
+) {
   stroke = [point(9.0, 99.0)] + spots.map(((x, y)) => point(F64(x), F64(y))) + [point(9.0, 99.0)]
   outline = (traced(stroke) catch _ { return }) else return
   expect Outline.from_stand_in(outline.stand_in()) == outline

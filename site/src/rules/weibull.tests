@@ -12,7 +12,7 @@ test "Phoned in's mended contours have their own n, λ, θ and portions" {
     == [11_982_352.0, 22_944_547.0, 7_125_907.0]
 }
 
-test "it takes four different areas, however many contours there are" {
+test "the Weibull curve takes four different areas, however many contours there are" {
   expect Weibull.through(points_of(mended[..each(0..=3)])) is none
   expect Weibull.through(points_of(mended[..3] + [(7.0, 72.0), (6.0, 72.0)])) is none
   expect Weibull.through(points_of(mended[..4])) is not none
@@ -29,7 +29,7 @@ test "contours that lie on 1 ÷ x, or are level, have a level line and no λ or 
   expect curve.lambda() is none and curve.theta() is none
 }
 
-test "a tie goes to the smallest n" {
+test "a tie between Weibull curves goes to the smallest n" {
   // With each pair of areas all but the same, every n misses by the same amount.
   rows = [(10.0, 4.0), (8.0, 4.0 + 1e-12), (2.0, 100.0), (1.0, 100.0 + 1e-11)]
   expect curve_of(rows).shape == 20
@@ -72,7 +72,7 @@ fn plain_misses(rows: [(F64, F64)], n: F64) -> F64 {
 
 type Scatter = List<(Small, Small)> where 4 <= it.size <= 7
 
-test "no other n misses scattered contours by less" (steps: Scatter) {
+test "no n misses scattered contours by less than the Weibull curve's own" (steps: Scatter) {
   rows = List.filled_by(steps.size, i => {
     (F64(steps[i].0) * 0.3.powi(i), F64(steps[..i + 1].sum(it => Int(it.1))).powi(2))
   })

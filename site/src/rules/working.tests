@@ -67,7 +67,7 @@ test "there's no volume unless the contours at or beyond the break thin" (
   }
 }
 
-test "a single line that thickens gives no volume either" {
+test "a single line that thickens gives no volume" {
   expect work_out(study_of([(1.0, 4.0), (2.0, 9.0)])).outcome == :refused(:does_not_thin)
 }
 
@@ -251,7 +251,7 @@ test "the Weibull curve gives the first of its reasons that applies" {
   expect working.outcome == :refused(:never_runs_out)
 }
 
-test "a curve's volume is refused too if no eruption could have it" {
+test "a curve's volume is refused if no eruption could have it" {
   steep = study_of([(1000.0, 100.0), (1.0, 400.0)], fit_kind: :power_law)
   expect work_out(steep).outcome is :volume(_)
   expect work_out(Study { ..steep, near_limit: 0.001 }).outcome == :refused(:too_large(:near))

@@ -73,7 +73,7 @@ test "forgetting an attempt can be undone, and starting over forgets none" {
   expect tab.texts(css(".attempts strong")) == ["Attempt 1", "Attempt 2", "As it stands"]
 }
 
-test "an attempt that gave no volume can be compared too" {
+test "an attempt that gave no volume can still be compared" {
   tab = open_eruption("Phoned in")
   keep_attempt(tab)
   tab.click("Drop the 7 cm contour")

@@ -35,7 +35,7 @@ test "a double click on a bin forgets only its attempt, which one Undo brings ba
   expect kept(tab) == ["1", "2", "3"]
 }
 
-test "so does pressing Enter twice, and she can go on to the next by keys alone" {
+test "Enter twice on a bin forgets only its attempt, and the keys can go on to the next" {
   set_time_limit(120s)
   tab = with_three_attempts()
   tab.press_in("Forget attempt 1", "enter")
@@ -82,7 +82,7 @@ test "however a press on a bin is repeated, it forgets that attempt and changes 
   }
 }
 
-test "she can forget them all, one after another, by clicks or by keys" {
+test "she can forget every attempt, one after another, by clicks or by keys" {
   set_time_limit(120s)
   tab = with_three_attempts()
   is_by_keys = each(false, true)

@@ -50,7 +50,7 @@ test "a fit that counts more ash than the contours can hold gets a caution" {
     == ["Caution: the fit follows the contours poorly."]
 }
 
-test "so does one that counts less than they must hold" {
+test "a fit that counts less ash than the contours must hold gets a caution" {
   tab = open_with_areas(["10, 1", "9, 400", "1, 441"])
   expect answer(tab)[0] == "51.9 million m³"
   expect cautions(tab) == [
@@ -133,7 +133,7 @@ test "one sentence names the chosen fit, the range of the fits, and any that giv
     == ["With the power law", "304 million m³"]
 }
 
-test "the sentence follows any caution, and a refusal has none" {
+test "the sentence about the fits follows any caution, and a refusal has none" {
   tab = open_eruption("Phoned in")
   expect sentence(tab) == []
   tab.click("Power law")
@@ -143,7 +143,7 @@ test "the sentence follows any caution, and a refusal has none" {
   ]
 }
 
-test "the sentence is true when two segments are fitted as one, and when only one fit has a volume" {
+test "the sentence about the fits is true of two segments fitted as one, and of a lone volume" {
   tab = open_with_areas(["10, 49", "5, 196", "1, 900"])
   expect sentence(tab) == [
     "This answer uses one segment in place of two, and the fits run from 40.3 million m³ to "

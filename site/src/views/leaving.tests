@@ -87,7 +87,7 @@ test "a drawn starting study is still known for one after a reload" {
   expect not is_asking(tab) and answer(tab)[0] == "144 million m³"
 }
 
-test "the question is withdrawn if another tab changes that eruption, and only then" {
+test "Start over's question is withdrawn if another tab changes that eruption, and only then" {
   (first, second) = (open_tab("/"), open_tab("/"))
   first.click("Drop the 2 cm contour")
   first.click("Start over")

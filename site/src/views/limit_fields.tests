@@ -39,7 +39,7 @@ test "typed limits change the outer portions, are marked on the plot and can be 
   expect answer(tab)[0] == "36.8 million m³" and tab.value("Near limit, as √area in km") == ""
 }
 
-test "anything else gets a message, and changes nothing" {
+test "a limit that's out of range or can't be read gets a message, and changes nothing" {
   (typed, message) = each(
     ("0", "from 0.001 to 100,000 km"),
     ("−5", "from 0.001 to 100,000 km"),

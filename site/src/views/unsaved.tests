@@ -109,7 +109,7 @@ test "whatever she does, any change that isn't saved has the warning, and she ca
   }
 }
 
-test "the warning stays if another tab saves meanwhile, and neither's work is erased" {
+test "the unsaved warning stays if another tab saves meanwhile, and neither's work is erased" {
   (tab, other) = (open_tab("/"), open_tab("/"))
   tab.set_storage_full(true)
   keep_attempt(tab)
